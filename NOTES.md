@@ -1,0 +1,14 @@
+# Notes
+
+## Open questions
+- **What are "balanced letters"?** Labs usually mean the share of G and C, but that lets in a tag with no G and no T at all. So there are two limits: one on G and C together, and one on any single letter.
+- **What is a "long repeat"?** It's taken to be any stretch that comes too many times in a row, so the limit that rules out AAA rules out ACACAC too.
+- **When is a read ambiguous?** When two tags tie for nearest. That can only happen beyond the promised edits, where by default no read is assigned anyway. So such reads are only told apart from other unassigned ones if the user asks to look further than the promise.
+- **Should each sample's reads be written out?** The spec's outputs are the tags, the counts and the unassigned reads, so assigned reads are only counted.
+
+## Rules that must always hold
+1. A read whose tag has no more than the promised number of inserted, dropped or changed letters reaches the right sample, whatever follows the tag, even if nothing does.
+2. Every tag obeys the letter-balance and repeat limits.
+3. Each read is counted exactly once.
+4. A read that's equally near to two tags, with none nearer, goes to no sample.
+5. The file of unassigned reads has exactly the reads that went to no sample, unchanged and in order.
