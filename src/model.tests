@@ -21,3 +21,33 @@ pub fn plain_distance(tag: [u8], sequence: [u8]) -> Int {
 
   row.min() else panic("a row is never empty")
 }
+
+pub fn all_words(alphabet: Str, length: Int) -> List<Text> {
+  var words: List<Text> = [""]
+  for _ in 0..length {
+    words = words.flat_map(word => alphabet.char_list().map(letter => "{word}{letter}"))
+  }
+
+  words
+}
+
+pub fn is_balanced(tag: Str, min_gc: Int, max_gc: Int, max_letter: Int) -> Bool {
+  F64(min_gc) <= percent_of(tag, "GC") <= F64(max_gc)
+    and ["A", "C", "G", "T"].all(letter => percent_of(tag, letter) <= F64(max_letter))
+}
+
+fn percent_of(tag: Str, letters: Str) -> F64 {
+  100.0 * F64(tag.bytes.count(letter => letters.bytes.has(letter))) / F64(tag.size)
+}
+
+// The most times that any stretch of the tag comes in a row.
+pub fn most_repeats(tag: Str) -> Int {
+  var most = 1
+  for start in 0..tag.size {
+    for end in start + 1..=tag.size {
+      while tag.contains(tag[start..end].repeat(most + 1)) { most += 1 }
+    }
+  }
+
+  most
+}
