@@ -1,4 +1,5 @@
 // Slow and obvious versions for the tests to compare with. They call none of the program's code.
+import random
 
 // With so few letters, generated sequences are often near each other.
 pub type Letter = a | c | g | t
@@ -50,4 +51,32 @@ pub fn most_repeats(tag: Str) -> Int {
   }
 
   most
+}
+
+pub fn plain_separation(a: [u8], b: [u8]) -> Int { min(plain_distance(a, b), plain_distance(b, a)) }
+
+pub fn random_word(edit rng: random.Rng, alphabet: [u8], length: Size) -> List<u8> {
+  List.filled_by(length, _ => alphabet[rng.below(alphabet.size)])
+}
+
+// Everything that one inserted, dropped or changed letter can make of the word.
+pub fn neighbors(word: [u8], alphabet: [u8]) -> List<List<u8>> {
+  var found = List<List<u8>>()
+  for at in 0..=word.size {
+    for letter in alphabet { found.push(concat([word[..at], [letter], word[at..]])) }
+    if at == word.size { break }
+    for letter in alphabet { found.push(concat([word[..at], [letter], word[at + 1..]])) }
+    found.push(concat([word[..at], word[at + 1..]]))
+  }
+
+  found
+}
+
+pub fn with_edits(edit rng: random.Rng, word: [u8], alphabet: [u8], edits: Int) -> List<u8> {
+  var edited = copy word
+  for _ in 0..edits {
+    edited = rng.choice(neighbors(edited, alphabet)) else panic("a letter can always be inserted")
+  }
+
+  edited
 }
