@@ -1,0 +1,38 @@
+import ./model
+
+fn usual(length: Length, edits: Int) -> Rules {
+  Rules { length, edits, min_gc: 40, max_gc: 60, max_letter: 40, max_repeat: 2 }
+}
+
+type Short = Int where 1 <= it <= 5
+
+test "the scrambled order has every word once" (length: Short, seed: u64) {
+  words = Words.new(length, seed)
+  listed = List.filled_by(words.count(), index => words.at(index)[..length].utf8_lossy())
+  expect listed.sorted() == model.all_words("ACGT", length)
+}
+
+test "it keeps the same tags as a plain greedy search" {
+  (length, edits) = each((4, 0), (6, 1), (7, 2))
+  words = Words.new(length, 7)
+  var expected = List<Text>()
+  for index in 0..words.count() {
+    word = words.at(index)[..length].utf8_lossy()
+    if model.is_balanced(word, 40, 60, 40)
+        and model.most_repeats(word) <= 2
+        and expected.all(tag => model.plain_separation(tag, word) > 2 * edits) {
+      expected.push(word)
+    }
+  }
+
+  expect design(usual(length, edits), 10_000, 7).tags.map(tag => tag.utf8_lossy()) == expected
+}
+
+test "asking for more tags keeps the earlier ones" {
+  rules = usual(each(12, max_length), 1)
+  expect design(rules, 96, 1).tags[..24] == design(rules, 24, 1).tags
+}
+
+test "it gives up on rules that no word obeys" {
+  expect design(Rules { ..usual(max_length, 1), max_letter: 20 }, 1, 1, patience: 500).size() == 0
+}
