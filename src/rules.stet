@@ -91,10 +91,3 @@ spec fn repeats(tag: [u8], start: Int, unit: Int, span: Int) -> Bool {
     and start + span <= tag.size
     and tag[start..start + span - unit] == tag[start + unit..start + span]
 }
-
-pub fn process(take input: List<u8>) -> List<u8> {
-  // `process` returns every byte that it's given, in order.
-  claim result == old input
-
-  input
-}
