@@ -4,7 +4,7 @@ import ./rules { max_length }
 
 // Each letter takes two bits, with the last letter lowest. A single 1 bit above the first letter
 // marks the length, so A and AA differ, and no word is 0.
-pub type Packed { pub readonly bits: u64 }
+pub data Packed { bits: u64 }
 
 // Packs the sequence's first letters, up to its first unknown one or as many as fit.
 pub inline fn pack_known_prefix(sequence: [u8]) -> Packed {
