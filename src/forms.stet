@@ -32,8 +32,6 @@ pub fn Forms.new(set: TagSet, budget: Int) -> Forms {
   Forms { length, depth, slots }
 }
 
-pub fn Forms.longest(self) -> Int { @length + @depth }
-
 // Returns the sample of a form that these letters begin with.
 pub inline fn Forms.find(self, letters: Packed) -> u32? {
   // Most reads have an intact tag, so the likeliest lengths go first.

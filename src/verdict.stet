@@ -1,0 +1,34 @@
+// Where a read goes, given its distance from each tag.
+
+pub type Verdict = sample(u32) | ambiguous | unmatched
+
+// The nearest tag wins, if it's within reach and no other is as near.
+pub simd fn judge(distances: [u8], reach: Int) -> Verdict {
+  // A read never goes to a sample while another is as near.
+  claim if result is :sample(chosen) { wins(distances, chosen, reach) }
+
+  // A read that has a clear winner is never thrown away.
+  claim every index in 0..distances.size {
+    if wins(distances, index, reach) { result is :sample(chosen) and chosen == index }
+  }
+
+  claim (result is :unmatched) == every distance in distances { distance > reach }
+
+  least = distances.min() else return :unmatched
+  if least > reach { return :unmatched }
+  first = distances.find_or_end(least)
+  if distances[first + 1..].has(least) { :ambiguous } else { :sample(u32(first)) }
+}
+
+spec fn wins(distances: [u8], index: Int, reach: Int) -> Bool {
+  0 <= index < distances.size
+    and distances[index] <= reach
+    and every other in 0..distances.size { other == index or distances[other] > distances[index] }
+}
+
+test "only a tie for nearest is ambiguous" {
+  expect judge([3, 3, 2], 3) == :sample(2)
+  expect judge([2, 3, 2], 2) == :ambiguous
+  expect judge([2, 3, 2], 1) == :unmatched
+  expect judge([], 1) == :unmatched
+}
