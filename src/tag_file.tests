@@ -1,0 +1,38 @@
+import ./design { design }
+
+const first_line = "# length=8 edits=1 min-gc=40 max-gc=60 max-letter=40 max-repeat=2\n"
+
+test "what's written reads back the same" {
+  rules = Rules { length: 10, edits: 1, min_gc: 30, max_gc: 70, max_letter: 50, max_repeat: 3 }
+  set = design(rules, 10, 1)
+  samples = parse(format(set).replace("\n", each("\n", "\r\n", "\n\n")))
+  expect samples.set.rules == rules and samples.set.tags == set.tags
+  expect samples.names[0] == "S01" and samples.names[9] == "S10"
+}
+
+test "a bad line is named" {
+  (line, message) = each(
+    ("lung", "expected a sample's name and its tag"),
+    ("left lung TCGATACG", "expected a sample's name and its tag"),
+    ("liver TCGATACG", "liver is listed twice"),
+    ("unmatched TCGATACG", "a sample can't be called unmatched"),
+    ("lung TCGATAC", "the tag of lung has the wrong length"),
+    ("lung TTTGCACG", "the tag of lung has a long repeat"),
+    ("lung GACTATGC", "the tag of lung is too near to that of liver"),
+  )
+  expect parse("{first_line}liver CGACTATG\n\n{line}") fails BadLine { number: 4, message }
+}
+
+test "a file needs its rules, in range, and a tag" {
+  tag = "S1 CGACTATG"
+  text = each("", tag, first_line, first_line.replace("=8", "=32") + tag)
+  expect parse(text) fails BadLine { number: 1, .. }
+}
+
+test "a damaged file is read or refused, with no panic" (position: u8, new_byte: u8?) {
+  var bytes = concat([first_line, "S1\tCGACTATG\nS2\tTCGATACG\n"])
+  at = Int(position) % bytes.size
+  if new_byte is some(byte) { bytes[at] = byte } else { bytes.truncate(at) }
+  samples = parse(bytes.utf8_lossy()) catch _ { return }
+  expect samples.names.size == samples.set.size()
+}
