@@ -4,11 +4,13 @@ import io
 import system
 import ./design
 import ./rules { Edits, Length, Percent, Rules }
-import ./tag_file
+import ./simulate { Damage, Plan, Probability }
+import ./tag_file { Samples }
 
 // Designs DNA sample tags that survive inserted, dropped and changed letters.
 type Command =
-  | design(DesignOptions)  // make a set of tags
+  | design(DesignOptions)                      // make a set of tags
+  | simulate(tags: cli.File, SimulateOptions)  // make up damaged reads, as FASTQ
 
 Command is cli.Cli
 
@@ -28,6 +30,17 @@ data DesignOptions {
 
 DesignOptions is cli.Cli { out as "-o --out FILE" }
 
+data SimulateOptions {
+  reads: Size = 1_000_000,   // how many reads
+  error_rate: Probability?,  // chance of an edit for each letter of the tag (0.02 by default)
+  edits: Edits?,             // make exactly this many edits in every tag instead
+  tail: Size = 50,           // random letters after the tag
+  seed: u64 = 1,             // another seed gives other reads
+  out: cli.File?,            // where to write, in place of standard output
+} where error_rate is none or edits is none, "give --error-rate or --edits, but not both"
+
+SimulateOptions is cli.Cli { out as "-o --out FILE" }
+
 // A fault in what was asked for or given, with a message for the user.
 type Problem { message: Text }
 
@@ -45,9 +58,40 @@ fn run_design(options: DesignOptions) {
   io.save_or_print(options.out?.path(), add => add(tag_file.format(set)))
 }
 
+fn load_samples(file: cli.File) -> Samples {
+  text = io.read_text(file.path())
+  tag_file.parse(text) catch line {
+    fail Problem { message: "{file.text()}: line {line.number}: {line.message}" }
+  }
+}
+
+// Returns the path to write to, unless that would destroy an input.
+fn output_path(out: cli.File?, inputs: [cli.File]) -> Path? {
+  file = try out
+  for input in inputs {
+    if io.is_same_file(file.path(), input.path()) {
+      fail Problem { message: "{file.text()} is an input, so it won't be overwritten" }
+    }
+  }
+
+  file.path()
+}
+
+fn run_simulate(tags: cli.File, options: SimulateOptions) {
+  samples = load_samples(tags)
+  damage: Damage = match options.edits {
+    some(edits) => :exactly(edits)
+    none => :per_letter(options.error_rate else 0.02)
+  }
+
+  plan = Plan { reads: options.reads, damage, tail: options.tail, seed: options.seed }
+  io.save_or_print(output_path(options.out, [tags]), add => simulate.simulate(samples, plan, add))
+}
+
 fn run(command: Command) {
   match command {
     :design(options) => run_design(options)
+    :simulate(tags, options) => run_simulate(tags, options)
   }
 }
 
