@@ -87,7 +87,7 @@ fn Slots.grow(edit self) {
 }
 
 fn Slots.with_one_more_edit(self) -> Slots {
-  var deeper = self
+  var deeper = copy self
   for slot, key in @keys {
     if key == empty { continue }
     Packed { bits: key }.each_neighbor(form => deeper.add(form.bits, @samples[slot]))

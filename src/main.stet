@@ -6,11 +6,16 @@ import ./design
 import ./rules { Edits, Length, Percent, Rules }
 import ./simulate { Damage, Plan, Probability }
 import ./tag_file { Samples }
+import ./tally { BadRead, Tally }
 
-// Designs DNA sample tags that survive inserted, dropped and changed letters.
+// How much FASTQ is sorted at a time.
+const piece_bytes = 1 << 20
+
+// Designs DNA sample tags that survive inserted, dropped and changed letters, and sorts reads.
 type Command =
-  | design(DesignOptions)                      // make a set of tags
-  | simulate(tags: cli.File, SimulateOptions)  // make up damaged reads, as FASTQ
+  | design(DesignOptions)                                // make a set of tags
+  | simulate(tags: cli.File, SimulateOptions)            // make up damaged reads, as FASTQ
+  | sort(tags: cli.File, reads: cli.File?, SortOptions)  // count the reads of each sample
 
 Command is cli.Cli
 
@@ -41,6 +46,13 @@ data SimulateOptions {
 
 SimulateOptions is cli.Cli { out as "-o --out FILE" }
 
+data SortOptions {
+  rescue: Edits = 0,      // allow this many edits beyond the promise, at the risk of a wrong sample
+  unassigned: cli.File?,  // where to write the reads that go to no sample
+}
+
+SortOptions is cli.Cli { unassigned as "-u --unassigned FILE" }
+
 // A fault in what was asked for or given, with a message for the user.
 type Problem { message: Text }
 
@@ -65,19 +77,17 @@ fn load_samples(file: cli.File) -> Samples {
   }
 }
 
-// Returns the path to write to, unless that would destroy an input.
-fn output_path(out: cli.File?, inputs: [cli.File]) -> Path? {
-  file = try out
-  for input in inputs {
-    if io.is_same_file(file.path(), input.path()) {
-      fail Problem { message: "{file.text()} is an input, so it won't be overwritten" }
-    }
+fn refuse_to_overwrite(out: cli.File?, input: io.Stat?) {
+  if out is some(file)
+      and input is some(source)
+      and io.stat(file.path()) is some(target)
+      and target.is_same_file(source) {
+    fail Problem { message: "{file.text()} is an input, so it won't be overwritten" }
   }
-
-  file.path()
 }
 
 fn run_simulate(tags: cli.File, options: SimulateOptions) {
+  refuse_to_overwrite(options.out, io.stat(tags.path()))
   samples = load_samples(tags)
   damage: Damage = match options.edits {
     some(edits) => :exactly(edits)
@@ -85,21 +95,62 @@ fn run_simulate(tags: cli.File, options: SimulateOptions) {
   }
 
   plan = Plan { reads: options.reads, damage, tail: options.tail, seed: options.seed }
-  io.save_or_print(output_path(options.out, [tags]), add => simulate.simulate(samples, plan, add))
+  io.save_or_print(options.out?.path(), add => simulate.simulate(samples, plan, add))
+}
+
+fn open_reads(reads: cli.File?, out: cli.File?) -> io.Reader {
+  if reads is some(named) {
+    refuse_to_overwrite(out, io.stat(named.path()))
+    return io.reader(named.path())
+  }
+
+  redirected = io.open_stdin() else return io.stdin()
+  refuse_to_overwrite(out, redirected.stat())
+  redirected.into_reader()
+}
+
+fn sort_reads(edit tally: Tally, edit input: io.Reader, keep_unassigned: fn([u8]) fails io.Error) {
+  var unassigned = List<u8>()
+  loop {
+    // A record that's longer than a piece doubles the next one, until it fits.
+    wanted = max(piece_bytes, 2 * input.buffered().size)
+    is_last = input.fill(wanted) < wanted
+    used = tally.add(input.buffered(), is_last, edit unassigned)
+    keep_unassigned(unassigned)
+    if is_last { return }
+    input.skip(used)
+    unassigned.clear()
+  }
+}
+
+fn run_sort(tags: cli.File, reads: cli.File?, options: SortOptions) {
+  refuse_to_overwrite(options.unassigned, io.stat(tags.path()))
+  var input = open_reads(reads, options.unassigned)
+  var tally = Tally.new(load_samples(tags), options.rescue)
+  match options.unassigned?.path() {
+    some(path) => io.save_or_print(path, add => sort_reads(edit tally, edit input, add))
+    none => sort_reads(edit tally, edit input, _ => {})
+  }
+
+  io.with_stdout(add => add(tally.report()))
 }
 
 fn run(command: Command) {
   match command {
     :design(options) => run_design(options)
     :simulate(tags, options) => run_simulate(tags, options)
+    :sort(tags, reads, options) => run_sort(tags, reads, options)
   }
 }
+
+fn report_problem(message: Str) -> u8 { io.report(1, "sliptag: {system.unquoted_line(message)}") }
 
 fn main() -> u8 {
   command = cli.read<Command>("sliptag") catch e { return cli.report(e) }
   run(command) catch e {
     return match e {
-      Problem(problem) => io.report(1, "sliptag: {system.unquoted_line(problem.message)}")
+      Problem(problem) => report_problem(problem.message)
+      BadRead(bad) => report_problem("read {bad.number}: {bad.fault.message}")
       io.Error(reason) => io.report(2, "sliptag: {reason}")
     }
   }

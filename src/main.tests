@@ -1,11 +1,35 @@
 // These tests run the real main on a simulated machine.
-import server/scenarios { CommandResult, read_file, run_command, write_file }
+import server/scenarios { CommandResult, check_all_or_nothing, read_file, run_command, write_file }
 
 const three_tags = "# length=8 edits=1 min-gc=40 max-gc=60 max-letter=40 max-repeat=2\n"
   + "S1\tCGACTATG\nS2\tTCGATACG\nS3\tTGCTCAAC\n"
 
+const tied = "CCGATATG"  // It's two edits from both S1 and S2.
+const worn = "TGGTCTAC"  // It's two edits from S3.
+const junk = "GGGGGGGG"
+
+fn fastq_of(reads: [Str]) -> Text {
+  reads.map(letters => "@read\n{letters}\n+\n{"I".repeat(letters.size)}\n").join("")
+}
+
+fn mixed_reads() -> Text {
+  fastq_of(["CGACTATGAA", tied, "CGCTATG", "TCGATTACGA", worn, "TGCNCAACN", junk, "cgactctg"])
+}
+
+fn counts_of(samples: [Int; 3], ambiguous: Int, unmatched: Int) -> CommandResult {
+  CommandResult {
+    stdout: "sample\ttag\treads\nS1\tCGACTATG\t{samples[0]}\nS2\tTCGATACG\t{samples[1]}\n"
+      + "S3\tTGCTCAAC\t{samples[2]}\nambiguous\t-\t{ambiguous}\nunmatched\t-\t{unmatched}\n",
+  }
+}
+
 fn with_tool(scene: fn()) {
-  scenarios.run(main, autostart: false, files: [("tags", three_tags)], scene)
+  scenarios.run(
+    main,
+    autostart: false,
+    files: [("tags", three_tags), ("reads", mixed_reads())],
+    scene,
+  )
 }
 
 test "design prints its tags, or saves them" with scenarios {
@@ -64,4 +88,53 @@ test "a tag file that's missing or wrong is reported, and is never overwritten" 
     expect run_command("simulate tags -o ./tags").exit_code == 1
     expect read_file("tags") == three_tags
   })
+}
+
+test "sort counts each read once, and saves the unassigned ones" with scenarios {
+  with_tool(() => {
+    expect run_command("sort tags reads -u rest") == counts_of([3, 1, 1], 0, 3)
+    expect read_file("rest") == fastq_of([tied, worn, junk])
+    expect run_command("sort tags", input: mixed_reads()) == counts_of([3, 1, 1], 0, 3)
+    expect run_command("sort tags -u rest", input: "") == counts_of([0, 0, 0], 0, 0)
+    expect read_file("rest") == ""
+  })
+}
+
+test "a rescue takes a read with one nearest tag, and leaves a tie" with scenarios {
+  with_tool(() => {
+    expect run_command("sort tags reads --rescue 1 -u rest") == counts_of([3, 1, 2], 1, 1)
+    expect read_file("rest") == fastq_of([tied, junk])
+  })
+}
+
+test "reads that are longer than a piece are counted once" with scenarios {
+  tail = "A".repeat(piece_bytes)
+  with_tool(() => {
+    write_file("long", fastq_of([junk, "CGACTATG" + tail, junk + tail, "TCGATACG"]))
+    expect run_command("sort tags long -u rest") == counts_of([1, 1, 0], 0, 2)
+    expect read_file("rest") == fastq_of([junk, junk + tail])
+  })
+}
+
+test "after a bad record, there are no counts and no file" with scenarios {
+  with_tool(() => {
+    expect run_command("sort tags -u rest", input: mixed_reads() + "@last\nAC") == CommandResult {
+      exit_code: 1,
+      stderr: "sliptag: read 9: the input ends in the middle of it\n",
+    }
+
+    expect read_file("rest") is none
+  })
+}
+
+test "sort overwrites neither input" with scenarios {
+  input = each("tags", "reads")
+  with_tool(() => {
+    expect run_command("sort tags reads -u {input}").exit_code == 1
+    expect read_file("tags") == three_tags and read_file("reads") == mixed_reads()
+  })
+}
+
+test "whatever fails, the unassigned reads are saved whole or not at all" with scenarios {
+  with_tool(() => check_all_or_nothing("sort tags reads -u rest"))
 }
