@@ -91,3 +91,11 @@ spec fn repeats(tag: [u8], start: Int, unit: Int, span: Int) -> Bool {
     and start + span <= tag.size
     and tag[start..start + span - unit] == tag[start + unit..start + span]
 }
+
+// A long run of one letter is where a sequencer is likeliest to slip, and no allowed tag has one.
+pub proof fn no_long_run(tag: [u8], rules: Rules, start: Size) {
+  require obeys(tag, rules), start + rules.max_repeat < tag.size
+  claim any at in start..start + rules.max_repeat { tag[at] != tag[at + 1] }
+
+  prove not repeats(tag, start, 1, rules.max_repeat + 1)
+}

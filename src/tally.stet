@@ -24,6 +24,9 @@ pub fn Tally.new(take samples: Samples, rescue: Edits) -> Tally {
 // Counts the piece's whole records, and adds those that go to no sample to `unassigned`. Returns
 // how many bytes it has used. The rest have to begin the next piece.
 pub fn Tally.add(edit self, piece: [u8], is_last: Bool, edit unassigned: List<u8>) -> Size {
+  // Each record that's found is counted once, and a bad piece counts nothing.
+  claim @counts.total == old @counts.total + if succeeds { @records.size } else { 0 }
+
   @records.clear()
   used = fastq.split(piece, is_last, edit @records) catch fault {
     fail BadRead { number: @counts.total + @records.size + 1, fault }
