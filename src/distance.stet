@@ -81,10 +81,7 @@ proof fn slips_bound_distance(tag: [u8], slips: [Slip], tail: [u8]) {
 proof fn intact_is_free(tag: [u8], tail: [u8]) {
   claim distance(tag, tag + tail) == 0
 
-  if tag.size > 0 {
-    intact_is_free(tag[1..], tail)
-    prove (tag + tail)[1..] == tag[1..] + tail
-  }
+  if tag.size > 0 { intact_is_free(tag[1..], tail) }
 }
 
 proof fn slip_costs_one(tag: [u8], letters: [u8], slip: Slip, tail: [u8]) {
@@ -108,10 +105,7 @@ proof fn splice_costs_one(tag: [u8], before: [u8], after: [u8], at: Int, removed
   decreases tag.size + at
   claim distance(tag, after) <= distance(tag, before) + 1
 
-  if at == 0 {
-    first_letter_costs_one(tag, before)
-    first_letter_costs_one(tag, after)
-  } else {
+  if at > 0 {
     splice_costs_one(tag, before[1..], after[1..], at - 1, removed, added)
     if tag.size > 0 {
       splice_costs_one(tag[1..], before[1..], after[1..], at - 1, removed, added)
@@ -121,12 +115,4 @@ proof fn splice_costs_one(tag: [u8], before: [u8], after: [u8], at: Int, removed
   if tag.size > 0 {
     splice_costs_one(tag[1..], before, after, at, removed, added)
   }
-}
-
-proof fn first_letter_costs_one(tag: [u8], sequence: [u8]) {
-  claim if sequence.size > 0 {
-    -1 <= distance(tag, sequence) - distance(tag, sequence[1..]) <= 1
-  }
-
-  if tag.size > 0 { first_letter_costs_one(tag[1..], sequence) }
 }

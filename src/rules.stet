@@ -58,8 +58,6 @@ fn has_repeat(tag: [u8], unit: Size, span: Size) -> Bool {
   claim result == any start in 0..tag.size { repeats(tag, start, unit, span) }
 
   for start in 0..tag.size - span + 1 {
-    invariant every earlier in 0..start { not repeats(tag, earlier, unit, span) }
-
     if tag[start..start + span - unit] == tag[start + unit..start + span] { return true }
   }
 
