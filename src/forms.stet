@@ -7,7 +7,8 @@ import ./packed { Packed, neighbor_count, pack_known_prefix }
 import ./rules { Edits, Length, max_length }
 import ./tag_set { TagSet }
 
-// The most forms to make in one round of edits. It keeps the table to 400 MB at most.
+// The most forms to make in one round of edits. It keeps the table to 400 MB, or 600 MB while it
+// grows.
 pub const default_budget = 1 << 24
 
 const empty: u64 = 0
