@@ -1,0 +1,50 @@
+// A sequence's first 32 letters, packed at two bits a letter.
+import masks
+
+pub const head_size = 32
+
+// A position in a head, or a number of its letters.
+pub type Span = Int where 0 <= it <= head_size
+
+// Bit i of `low` and of `high` are the two bits of letter i. Bit i of `known` is clear if there's
+// no such letter, or it's one like N that matches nothing, and then the other two mean nothing.
+pub data Head { low: u32, high: u32, known: u32 }
+
+// These two bits of ASCII tell the four letters apart, in either case.
+const low_bit: u8 = 0b010
+const high_bit: u8 = 0b100
+const case_bit: u8 = 0b10_0000
+
+// The letter that ends in these three bits. Where there's none, it's one that ends in others.
+const letter_by_ending: [u8; 8] = ['A', 'A', 'A', 'C', 'T', 'A', 'A', 'G']
+
+pub simd fn Head.of(sequence: [u8]) -> Head { Head.at(sequence, 0, sequence.size) }
+
+// The head of bytes[start..end]. It's fastest if there are 32 bytes from `start` on.
+pub inline fn Head.at(bytes: [u8], start: Size, end: Size) -> Head {
+  size = min(end - start, head_size)
+  if start + head_size <= bytes.size { return pack(bytes[start..start + head_size], size) }
+
+  var padded = [u8(0); head_size]
+  padded[..size].copy_from(bytes[start..end])
+  pack(padded, size)
+}
+
+inline fn pack(block: [u8], size: Span) -> Head {
+  require block.size == head_size
+
+  letters = masks.bitmask_x32(k => block[k] & ~case_bit == letter_by_ending[block[k] & 7])
+  Head {
+    low: masks.bitmask_x32(k => block[k] & low_bit != 0),
+    high: masks.bitmask_x32(k => block[k] & high_bit != 0),
+    known: letters & first_bits(size),
+  }
+}
+
+// The `width` letters from `start`, as a number below 4^width.
+pub inline fn Head.key(self, start: Span, width: Span) -> Int {
+  mask = u64(first_bits(width))
+  Int((((u64(@high) >> start) & mask) << width) | ((u64(@low) >> start) & mask))
+}
+
+pub inline fn first_bits(count: Span) -> u32 { u32((u64(1) << count) - 1) }
