@@ -48,3 +48,15 @@ pub inline fn Head.key(self, start: Span, width: Span) -> Int {
 }
 
 pub inline fn first_bits(count: Span) -> u32 { u32((u64(1) << count) - 1) }
+
+// Puts one of the four letters at a position.
+pub inline fn Head.with_letter(self, at: Int, code: Int) -> Head {
+  require 0 <= at < head_size, 0 <= code < 4
+
+  bit = u32(1) << at
+  Head {
+    low: (@low & ~bit) | (u32(code & 1) << at),
+    high: (@high & ~bit) | (u32(code >> 1) << at),
+    known: @known | bit,
+  }
+}

@@ -31,36 +31,51 @@ pub fn parse(text: Str) -> Samples {
   rules = parse_header(lines.first() else "")
     else fail BadLine { number: 1, message: "expected the line of rules that `design` writes" }
 
-  var set = TagSet.new(rules), names = Set<Text>()
-  for index in 1..lines.size {
-    number = index + 1
-    if lines[index].is_blank() { continue }
-    [name, tag] = lines[index].words().list()
-      else fail BadLine { number, message: "expected a sample's name and its tag" }
-
-    // The table of counts has rows with these names.
-    if name is "ambiguous" | "unmatched" {
-      fail BadLine { number, message: "a sample can't be called {name}" }
+  // A bad tag on an earlier line is reported before a line that can't be read.
+  var listing = Listing {}
+  unreadable = listing.add_lines(lines)
+  Listing { names, tags, line_numbers } = take listing
+  set = TagSet.of(rules, tags) catch refused {
+    listed = names.keys()
+    reason: Text = match refused.refusal {
+      :flawed(flaw) => flaw.message
+      :too_near(other) => "is too near to that of {listed[other]}"
     }
 
-    if names.has(name) { fail BadLine { number, message: "{name} is listed twice" } }
-    if set.add(tag) is some(refusal) {
-      reason: Text = match refusal {
-        :flawed(flaw) => flaw.message
-        :too_near(other) => "is too near to that of {names.keys()[other]}"
-      }
-
-      fail BadLine { number, message: "the tag of {name} {reason}" }
-    }
-
-    names.add(name)
+    message = "the tag of {listed[refused.index]} {reason}"
+    fail BadLine { number: line_numbers[refused.index], message }
   }
 
+  if unreadable is some(line) { fail line }
   if names.is_empty() {
     fail BadLine { number: 1, message: "no tags follow the rules" }
   }
 
   Samples { set, names: names.keys() }
+}
+
+// The samples as the file lists them, before their tags are checked.
+type Listing { names: Set<Text> = Set(), tags: List<List<u8>> = [], line_numbers: List<Int> = [] }
+
+// Stops at the first bad line, and returns it.
+fn Listing.add_lines(edit self, lines: [Str]) -> BadLine? {
+  for index in 1..lines.size {
+    number = index + 1
+    if lines[index].is_blank() { continue }
+    [name, tag] = lines[index].words().list()
+      else return BadLine { number, message: "expected a sample's name and its tag" }
+
+    // The table of counts has rows with these names.
+    if name is "ambiguous" | "unmatched" {
+      return BadLine { number, message: "a sample can't be called {name}" }
+    }
+
+    if not @names.add(name) { return BadLine { number, message: "{name} is listed twice" } }
+    @tags.push(tag.bytes)
+    @line_numbers.push(number)
+  }
+
+  none
 }
 
 fn parse_header(line: Str) -> Rules? {

@@ -23,6 +23,12 @@ test "a bad line is named" {
   expect parse("{first_line}liver CGACTATG\n\n{line}") fails BadLine { number: 4, message }
 }
 
+test "of two bad lines, the first is named" {
+  (first, second) =
+    each(("lung", "skin GACTATGC"), ("skin GACTATGC", "lung"), ("skin GACTATGC", "lung T"))
+  expect parse("{first_line}liver CGACTATG\n{first}\n{second}") fails BadLine { number: 3, .. }
+}
+
 test "a file needs its rules, in range, and a tag" {
   tag = "S1 CGACTATG"
   text = each("", tag, first_line, first_line.replace("=8", "=32") + tag)

@@ -1,5 +1,8 @@
-// A set of tags that keeps its promise. Designed tags and those from a file both come in by `add`.
+// A set of tags that keeps its promise. Designed tags come in by `add`, and a file's by `of`.
+import ./band { Depth }
+import ./head { Head }
 import ./panel { Panel }
+import ./pieces
 import ./rules { Flaw, Rules, obeys }
 
 pub type TagSet {
@@ -27,4 +30,34 @@ pub fn TagSet.add(edit self, tag: [u8]) -> Refusal? {
   @tags.push(tag)
   @panel.add(tag)
   none
+}
+
+pub data Refused { index: Int, refusal: Refusal }
+
+// Makes the set that adding each tag in turn would, or fails with the first that would be refused.
+pub fn TagSet.of(rules: Rules, take tags: List<List<u8>>) -> TagSet {
+  tested claim same as one_by_one
+
+  // Comparing every pair takes long, so it's only done if the index can't clear them all.
+  if not tags.all(tag => rules.flaw(tag) is none) or not are_surely_apart(rules, tags) {
+    return one_by_one(rules, tags)
+  }
+
+  var panel = Panel.new(rules.length)
+  for tag in tags { panel.add(tag) }
+  TagSet { rules, tags, panel }
+}
+
+fn are_surely_apart(rules: Rules, tags: [List<u8>]) -> Bool {
+  depth = Depth.of(2 * rules.edits) else return false
+  pieces.are_apart(tags.map(tag => Head.of(tag)), rules.length, depth)
+}
+
+fn one_by_one(rules: Rules, take tags: List<List<u8>>) -> TagSet {
+  var set = TagSet.new(rules)
+  for index, tag in tags {
+    if set.add(tag) is some(refusal) { fail Refused { index, refusal } }
+  }
+
+  set
 }

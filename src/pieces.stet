@@ -1,0 +1,156 @@
+// Finds every tag that's within some edits of a read, while testing only a few of them.
+//
+// Cut the read's beginning into one more piece than there are edits, and number the pieces from 0.
+// Then some piece j has no edit of its own and just j edits before it, so it's a stretch of the tag
+// that has slipped by at most j places. Each piece has a table of those slipped stretches.
+import parallel
+import ./band { Depth, Reads, Tags, lanes, within }
+import ./head { Head, Span }
+import ./rules { Length }
+
+// A piece is `width` letters of the read from `start`, which may have slipped by `slip` places.
+data Cut { start: Span, width: Span, slip: Depth }
+
+// With no letters to go by, every tag is tested.
+const no_letters = Cut { start: 0, width: 0, slip: 0 }
+
+fn cuts(tag_count: Size, length: Length, depth: Depth) -> List<Cut> {
+  // A damaged tag fills at least `length - depth` letters. The pieces take in one more, which makes
+  // them tell tags apart better, though it may not be the tag's.
+  letters = length - depth + min(depth, 1)
+  if letters <= depth { return [no_letters] }
+
+  var chosen = List<Cut>(), start = 0, tests = 0
+  for slip in 0..=depth {
+    // More than a few keys for each entry would only take up room.
+    entries = tag_count * (2 * slip + 1)
+    width = min((letters - start) / (depth + 1 - slip), entries.bit_width() / 2 + 1)
+    chosen.push(Cut { start, width, slip })
+    start += width
+    tests += 1 + (entries >> (2 * width)) / lanes
+  }
+
+  if tests < tag_count.ceil_div(lanes) { chosen } else { [no_letters] }
+}
+
+// Visits the key of each stretch of the tag that could be this piece.
+inline fn Cut.each_key(self, tag: Head, length: Length, visit: fn(Int)) {
+  for from in @start - @slip..=@start + @slip {
+    if from + @width <= length {
+      visit(tag.key(from, @width))
+    } else {
+      for code in 0..4 { visit(tag.with_letter(length, code).key(from, @width)) }
+    }
+  }
+}
+
+// The tags that have a key are entries starts[key]..starts[key + 1] of the other three lists. Tests
+// take 16 entries at a time, and may run past those. That does no harm, since every entry is a real
+// tag, even in the padding at the end.
+pub type Piece {
+  cut: Cut,
+  length: Length,
+  depth: Depth,
+  starts: List<u32>,
+  low: List<u32>,
+  high: List<u32>,
+  samples: List<u32>,
+}
+
+// Between them, these pieces find every tag that's within `depth` edits of a head.
+pub fn index(tags: [Head], length: Length, depth: Depth) -> List<Piece> {
+  cuts(tags.size, length, depth).map(cut => Piece.new(tags, length, depth, cut))
+}
+
+fn Piece.new(tags: [Head], length: Length, depth: Depth, cut: Cut) -> Piece {
+  // This is a counting sort, which fills each key's entries from their end.
+  var starts = List.filled((1 << (2 * cut.width)) + 1, u32(0)), total = u32(0)
+  for tag in tags {
+    cut.each_key(tag, length, key => { starts[key] += 1 })
+  }
+
+  for edit start in starts {
+    total += start
+    start = total
+  }
+
+  var samples = List.filled(if total == 0 { 0 } else { Int(total) + lanes - 1 }, u32(0))
+  for sample, tag in reverse tags {
+    cut.each_key(tag, length, key => {
+      starts[key] -= 1
+      samples[starts[key]] = u32(sample)
+    })
+  }
+
+  low = samples.map(sample => tags[sample].low)
+  high = samples.map(sample => tags[sample].high)
+  Piece { cut, length, depth, starts, low, high, samples }
+}
+
+// A test that found something. Bit k of `near` stands for entry `first + k`.
+pub type Hit { head: u32, first: u32, near: u16 }
+
+// Calls `found` with a head's position and a sample, for each tag within the depth that this piece
+// leads to. A pair may come more than once. `hits` is scratch space.
+pub inline fn Piece.search(self, heads: [Head], edit hits: List<Hit>, found: fn(u32, u32)) {
+  count = @test(heads, edit hits)
+  for hit in hits[..count] {
+    var near = hit.near
+    while near != 0 {
+      found(hit.head, @samples[Int(hit.first) + near.trailing_zeros()])
+      near &= near - 1
+    }
+  }
+}
+
+// Returns how many hits it has written.
+simd fn Piece.test(self, heads: [Head], edit hits: List<Hit>) -> Size {
+  var count: Size = 0
+  for position, head in heads {
+    key = head.key(@cut.start, @cut.width)
+    for first in Int(@starts[key])..Int(@starts[key + 1]) by lanes {
+      near = within(@tags_from(first), @length, Reads.repeat(head), @depth)
+
+      // A miss is written too, and then written over, since a branch here can't be predicted.
+      if count == hits.size { hits.grow_by(heads.size, Hit { head: 0, first: 0, near: 0 }) }
+      hits[count] = Hit { head: u32(position), first: u32(first), near }
+      count += Int(near != 0)
+    }
+  }
+
+  count
+}
+
+inline fn Piece.tags_from(self, first: Size) -> Tags {
+  low = @low[first..first + lanes]
+  high = @high[first..first + lanes]
+  var tags = Tags {}
+  for k in 0..lanes { tags.low[k] = low[k] }
+  for k in 0..lanes { tags.high[k] = high[k] }
+  tags
+}
+
+const tags_per_job = 64
+
+// Whether the `separation` of every two tags is more than `depth`.
+pub fn are_apart(tags: [Head], length: Length, depth: Depth) -> Bool {
+  jobs = tags.chunks(tags_per_job).list()
+  cuts(tags.size, length, depth).all(cut => {
+    piece = Piece.new(tags, length, depth, cut)
+    parallel.each_index(jobs.size, job => {
+      var hits = List<Hit>(), is_clear = true
+      piece.search(jobs[job], edit hits, (position, sample) => {
+        if sample != job * tags_per_job + position { is_clear = false }
+      })
+
+      if not is_clear { fail TooNear {} }
+    }) catch _ {
+      return false
+    }
+
+    true
+  })
+}
+
+// It stops the other jobs.
+type TooNear {}
