@@ -60,3 +60,20 @@ pub inline fn Head.with_letter(self, at: Int, code: Int) -> Head {
     known: @known | bit,
   }
 }
+
+// Visits what each edit of the first `width` letters makes of this head. Some come more than once.
+pub inline fn Head.each_neighbor(self, width: Span, visit: fn(Head)) {
+  for at in 0..width {
+    front = first_bits(at)
+    visit(@map(bits => (bits & front) | ((bits >> 1) & ~front)))
+    opened = @map(bits => (bits & front) | ((bits <<% 1) & ~front))
+    for code in 0..4 {
+      visit(opened.with_letter(at, code))
+      visit(@with_letter(at, code))
+    }
+  }
+}
+
+inline fn Head.map(self, change: fn(u32) -> u32) -> Head {
+  Head { low: change(@low), high: change(@high), known: change(@known) }
+}

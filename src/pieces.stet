@@ -88,32 +88,42 @@ fn Piece.new(tags: [Head], length: Length, depth: Depth, cut: Cut) -> Piece {
 }
 
 // A test that found something. Bit k of `near` stands for entry `first + k`.
-pub type Hit { head: u32, first: u32, near: u16 }
+pub type Hit { position: u32, first: u32, near: u16 }
 
-// Calls `found` with a head's position and a sample, for each tag within the depth that this piece
-// leads to. A pair may come more than once. `hits` is scratch space.
-pub inline fn Piece.search(self, heads: [Head], edit hits: List<Hit>, found: fn(u32, u32)) {
-  count = @test(heads, edit hits)
+// Looks up the heads at these positions, and calls `found` with a position and a sample for each
+// near tag that this piece leads to. A pair may come more than once. `hits` is scratch space.
+pub inline fn Piece.search(
+  self,
+  heads: [Head],
+  positions: [u32],
+  edit hits: List<Hit>,
+  found: fn(u32, u32),
+) {
+  count = @test(heads, positions, edit hits)
   for hit in hits[..count] {
     var near = hit.near
     while near != 0 {
-      found(hit.head, @samples[Int(hit.first) + near.trailing_zeros()])
+      found(hit.position, @samples[Int(hit.first) + near.trailing_zeros()])
       near &= near - 1
     }
   }
 }
 
 // Returns how many hits it has written.
-simd fn Piece.test(self, heads: [Head], edit hits: List<Hit>) -> Size {
+simd fn Piece.test(self, heads: [Head], positions: [u32], edit hits: List<Hit>) -> Size {
   var count: Size = 0
-  for position, head in heads {
+  for position in positions {
+    head = heads[position]
     key = head.key(@cut.start, @cut.width)
     for first in Int(@starts[key])..Int(@starts[key + 1]) by lanes {
       near = within(@tags_from(first), @length, Reads.repeat(head), @depth)
 
       // A miss is written too, and then written over, since a branch here can't be predicted.
-      if count == hits.size { hits.grow_by(heads.size, Hit { head: 0, first: 0, near: 0 }) }
-      hits[count] = Hit { head: u32(position), first: u32(first), near }
+      if count == hits.size {
+        hits.grow_by(positions.size, Hit { position: 0, first: 0, near: 0 })
+      }
+
+      hits[count] = Hit { position, first: u32(first), near }
       count += Int(near != 0)
     }
   }
@@ -134,23 +144,19 @@ const tags_per_job = 64
 
 // Whether the `separation` of every two tags is more than `depth`.
 pub fn are_apart(tags: [Head], length: Length, depth: Depth) -> Bool {
-  jobs = tags.chunks(tags_per_job).list()
+  positions = List.filled_by(tags.size, position => u32(position))
+  jobs = positions.chunks(tags_per_job).list()
   cuts(tags.size, length, depth).all(cut => {
     piece = Piece.new(tags, length, depth, cut)
-    parallel.each_index(jobs.size, job => {
-      var hits = List<Hit>(), is_clear = true
-      piece.search(jobs[job], edit hits, (position, sample) => {
-        if sample != job * tags_per_job + position { is_clear = false }
-      })
-
-      if not is_clear { fail TooNear {} }
-    }) catch _ {
-      return false
-    }
-
-    true
+    parallel.find_where(jobs, job => piece.finds_another(tags, job)) is none
   })
 }
 
-// It stops the other jobs.
-type TooNear {}
+fn Piece.finds_another(self, tags: [Head], positions: [u32]) -> Bool {
+  var hits = List<Hit>(), is_found = false
+  @search(tags, positions, edit hits, (position, sample) => {
+    if sample != position { is_found = true }
+  })
+
+  is_found
+}

@@ -37,9 +37,12 @@ test "the pieces find the tags that the model finds" {
   var found = Set<(Int, Int)>(), expected = Set<(Int, Int)>()
   pieces = index(tags.map(tag => Head.of(tag)), length, depth)
   for piece in pieces {
-    piece.search(reads.map(word => Head.of(word)), edit hits, (position, sample) => {
-      found.add((position, sample))
-    })
+    piece.search(
+      reads.map(word => Head.of(word)),
+      List.filled_by(10, at => u32(at)),
+      edit hits,
+      (position, sample) => { found.add((position, sample)) },
+    )
   }
 
   for position, word in reads {

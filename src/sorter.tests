@@ -1,7 +1,7 @@
 import random
 import ./design { design }
 import ./model { all_words, neighbors, plain_distance, random_word, with_edits }
-import ./rules { Length, Rules }
+import ./rules { Rules }
 
 fn designed(length: Length, edits: Edits, count: Int, seed: u64) -> TagSet {
   rules = Rules { length, edits, min_gc: 0, max_gc: 100, max_letter: 100, max_repeat: 3 }
@@ -17,6 +17,23 @@ fn plain_sort(tags: [List<u8>], sequence: [u8], reach: Int) -> Verdict {
   }
 
   :unmatched
+}
+
+// Guesses are only made for whole rows of reads, so the last row is filled up.
+fn Sorter.sort_all(self, reads: [List<u8>]) -> List<Verdict> {
+  var batch = Batch.new()
+  batch.heads = List.filled_by(reads.size.round_up(lanes), at => Head.of(reads[at % reads.size]))
+  @sort(edit batch, at => reads[at % reads.size])
+  copy batch.verdicts[..reads.size]
+}
+
+// Sorts the read both with a guess and without one.
+fn Sorter.sort_one(self, sequence: [u8]) -> Verdict {
+  var alone = Batch.new()
+  alone.heads.push(Head.of(sequence))
+  @sort(edit alone, _ => sequence)
+  expect @sort_all([copy sequence]) == alone.verdicts
+  alone.verdicts[0]
 }
 
 type Few = Int where 0 <= it <= 3
@@ -35,7 +52,7 @@ test "a read with the promised edits reaches its sample" (
   for sample, tag in set.tags {
     tail_size = rng.below(6)
     tail = random_word(edit rng, "ACGTN", tail_size)
-    expect sorter.sort(with_edits(edit rng, tag, "ACGTN", edits) + tail) == :sample(u32(sample))
+    expect sorter.sort_one(with_edits(edit rng, tag, "ACGTN", edits) + tail) == :sample(u32(sample))
   }
 }
 
@@ -45,9 +62,9 @@ test "every way to make two edits reaches the right sample" {
   expect set.size() == 4
   tail = each("", "AA", "CC", "GG", "TT", "NN")
   for sample, tag in set.tags {
-    for word in Set.of(neighbors(tag, "ACGTN").flat_map(once => neighbors(once, "ACGTN"))) {
-      expect sorter.sort(concat([word, tail])) == :sample(u32(sample))
-    }
+    words = Set.of(neighbors(tag, "ACGTN").flat_map(once => neighbors(once, "ACGTN")))
+    verdicts = sorter.sort_all(words.map(word => concat([word, tail])))
+    expect verdicts.all(verdict => verdict == :sample(u32(sample)))
   }
 }
 
@@ -58,11 +75,10 @@ test "every short read is sorted as the model sorts it" {
   without_table = Sorter.new(set, rescue, budget: 0)
   var ambiguous = 0
   for size in 0..=6 {
-    for word in all_words("ACGTN", size) {
-      expected = plain_sort(set.tags, word, 1 + rescue)
-      expect with_table.sort(word) == expected and without_table.sort(word) == expected
-      ambiguous += Int(expected is :ambiguous)
-    }
+    words = all_words("ACGTN", size).map(word => copy word.bytes)
+    expected = words.map(word => plain_sort(set.tags, word, 1 + rescue))
+    expect with_table.sort_all(words) == expected and without_table.sort_all(words) == expected
+    ambiguous += expected.count(verdict => verdict is :ambiguous)
   }
 
   // Within the promise, no read can belong to two tags.
@@ -82,6 +98,23 @@ test "badly damaged reads are sorted as the model sorts them" (
   sorter = Sorter.new(set, rescue, budget)
   for extra, tag in set.tags {
     sequence = with_edits(edit rng, tag, "ACGTacgtN", edits + extra) + tail
-    expect sorter.sort(sequence) == plain_sort(set.tags, sequence, edits + rescue)
+    expect sorter.sort_one(sequence) == plain_sort(set.tags, sequence, edits + rescue)
+  }
+}
+
+// A few tags are all tested against every read, so it takes many to bring in the pieces.
+test "with many tags, a batch is sorted as its reads are when they're measured" {
+  (length, edits, rescue) =
+    each((6, 0, 1), (9, 1, 0), (10, 1, 2), (14, 2, 1), (29, 2, 1), (31, 2, 0))
+  set = designed(length, edits, 120, 1)
+  sorter = Sorter.new(set, rescue)
+  expect sorter.sure.size == edits + 1 and sorter.rescues.size == rescue
+
+  var rng = random.new(1), batch = Batch.new()
+  for slips in 0..=edits + rescue + 1 {
+    reads = set.tags[slips..].map(tag => with_edits(edit rng, tag, "ACGTN", slips) + tag[..3])
+    batch.heads = reads.map(word => Head.of(word))
+    sorter.sort(edit batch, at => reads[at])
+    expect batch.verdicts == reads.map(word => sorter.measure(word))
   }
 }

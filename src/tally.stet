@@ -2,8 +2,9 @@
 import parallel
 import ./counts { Counts }
 import ./fastq { Fault, Record }
+import ./head { Head }
 import ./rules { Edits }
-import ./sorter { Sorter }
+import ./sorter { Batch, Sorter }
 import ./tag_file { Samples }
 
 pub type Tally {
@@ -32,9 +33,17 @@ pub fn Tally.add(edit self, piece: [u8], is_last: Bool, edit unassigned: List<u8
     fail BadRead { number: @counts.total + @records.size + 1, fault }
   }
 
-  verdicts = parallel.map(@records, record => {
-    @sorter.sort(piece[record.letters_start..record.letters_end])
-  })
+  verdicts = parallel
+    .map(@records.chunks(1024).list(), records => {
+      var batch = Batch.new()
+      for record in records {
+        batch.heads.push(Head.at(piece, record.letters_start, record.letters_end))
+      }
+
+      @sorter.sort(edit batch, at => piece[records[at].letters_start..records[at].letters_end])
+      copy batch.verdicts
+    })
+    .flatten()
 
   for index, record in @records {
     @counts.add(verdicts[index])

@@ -2,6 +2,11 @@
 
 pub type Verdict = sample(u32) | ambiguous | unmatched
 
+// The verdict once this sample's tag is known to be among the nearest within reach.
+pub inline fn Verdict.with_nearest(self, sample: u32) -> Verdict {
+  if self is :unmatched or self == :sample(sample) { :sample(sample) } else { :ambiguous }
+}
+
 // The nearest tag wins, if it's within reach and no other is as near.
 pub simd fn judge(distances: [u8], reach: Int) -> Verdict {
   // A read never goes to a sample while another is as near.
