@@ -1,5 +1,6 @@
 // Splits FASTQ into records. Each has four lines: a header, the letters, a plus sign, and a quality
 // for each letter.
+import masks
 
 // These are offsets into the bytes that were split. The record includes its last line's ending.
 pub data Record { start: Size, letters_start: Size, letters_end: Size, end: Size }
@@ -13,7 +14,65 @@ pub table Fault | message: Str {
 
 // Adds each whole record to `records`, and returns how many bytes it has used. The rest have to be
 // passed again, with more after them. If it fails, the records before the bad one have been added.
-pub fn split(bytes: [u8], is_last: Bool, edit records: List<Record>) -> Size {
+pub simd fn split(bytes: [u8], is_last: Bool, edit records: List<Record>) -> Size {
+  tested claim same as plain_split
+
+  var at: Size = 0
+  while at < bytes.size {
+    if bytes[at] is '\n' | '\r' {
+      at += 1
+    } else if (quick_record_at(bytes, at) else record_at(bytes, at, is_last)) is some(record) {
+      records.push(record)
+      at = record.end
+    } else if is_last {
+      fail Fault.cut_short
+    } else {
+      break
+    }
+  }
+
+  at
+}
+
+// Returns none unless a good record begins here, and may also if it's near the end of the bytes.
+inline fn quick_record_at(bytes: [u8], start: Size) -> Record? {
+  var lines = try Lines.from(bytes, start)
+  letters_start = try lines.next(bytes)
+  plus_start = try lines.next(bytes)
+  quality_start = try lines.next(bytes)
+
+  // Working out the end, and only then checking it, lets the processor go on to the next record
+  // while it searches the qualities.
+  end = quality_start + (plus_start - letters_start)
+  var qualities = try Lines.from(bytes, quality_start)
+  if qualities.next(bytes) != end or bytes[start] != '@' or bytes[plus_start] != '+' { return none }
+
+  has_return = bytes[plus_start - 2] == '\r'
+  if has_return != (bytes[end - 2] == '\r') { return none }
+  Record { start, letters_start, letters_end: plus_start - 1 - Int(has_return), end }
+}
+
+const block_bytes = 64
+
+// Finds where lines begin. `endings` has a bit for each LF that's still to come in the block.
+type Lines { block: Size, endings: u64 }
+
+inline fn Lines.from(bytes: [u8], block: Size) -> Lines? {
+  if block + block_bytes > bytes.size { return none }
+  var row = [u8(0); block_bytes]
+  for k in 0..block_bytes { row[k] = bytes[block + k] }
+  Lines { block, endings: masks.bitmask_x64(k => row[k] == '\n') }
+}
+
+inline fn Lines.next(edit self, bytes: [u8]) -> Size? {
+  while @endings == 0 { self = try Lines.from(bytes, @block + block_bytes) }
+  ending = @block + masks.first_set_bit(@endings)
+  @endings = masks.clear_first_set_bit(@endings)
+  ending + 1
+}
+
+// The plain version, which `split` has to agree with.
+fn plain_split(bytes: [u8], is_last: Bool, edit records: List<Record>) -> Size {
   var at: Size = 0
   while at < bytes.size {
     if bytes[at] is '\n' | '\r' {

@@ -1,3 +1,6 @@
+import random
+import ./model { random_fastq }
+
 // Returns each read's letters, from input that arrives in two pieces.
 fn letters_of(input: [u8], cut: Size = 0) -> List<Text> {
   var early = List<Record>(), late = List<Record>()
@@ -32,4 +35,31 @@ test "damaged input has one outcome, wherever it's cut" (position: u8, new_byte:
   })
 
   expect Set.of(outcomes).size == 1
+}
+
+// The records, and then the bytes used or the fault.
+fn outcome(splitter: fn(edit List<Record>) -> Size fails Fault) -> (List<Record>, Text) {
+  var records = List<Record>()
+  ending = ("{splitter(edit records)}") catch fault { copy fault.message }
+  (records, ending)
+}
+
+fn expect_plain_outcome(input: [u8], is_last: Bool) {
+  expect outcome((edit records) => split(input, is_last, edit records))
+    == outcome((edit records) => plain_split(input, is_last, edit records))
+}
+
+test "long lines are split as the plain version splits them" (seed: u32, is_last: Bool) {
+  var rng = random.new(seed)
+  expect_plain_outcome(random_fastq(edit rng, ["ACGT"], 8, 200, seed % 3), is_last)
+}
+
+test "a stray byte anywhere in a long record is noticed" {
+  record = "@r\n{"A".repeat(70)}\n+\n{"I".repeat(70)}\n".replace("\n", each("\n", "\r\n"))
+  stray = each('\n', '\r', u8('x'))
+  for at in 0..record.size {
+    var input = copy record.repeat(3).bytes
+    input[at] = stray
+    expect_plain_outcome(input, true)
+  }
 }

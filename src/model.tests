@@ -80,3 +80,33 @@ pub fn with_edits(edit rng: random.Rng, word: [u8], alphabet: [u8], edits: Int) 
 
   edited
 }
+
+// Records in every allowed form, whose lines often look like each other. Their letters mostly begin
+// with one of `starts`. Then `damage` bytes are overwritten.
+pub fn random_fastq(
+  edit rng: random.Rng,
+  starts: [Str],
+  count: Int,
+  longest: Int,
+  damage: Int,
+) -> List<u8> {
+  var fastq = List<u8>()
+  for _ in 0..count {
+    sizes = [rng.below(longest), rng.below(longest), rng.below(2) * rng.below(longest)]
+    ending = if rng.below(4) == 0 { "\r\n" } else { "\n" }
+    start = if rng.below(4) == 0 { "" } else { starts[rng.below(starts.size)] }
+    letters = concat([start, random_word(edit rng, "AC+@", sizes[1])])
+    fastq.extend(concat(["@", random_word(edit rng, "x+@", sizes[0]), ending, letters, ending]))
+    fastq.extend(concat(["+", random_word(edit rng, "x+@", sizes[2]), ending]))
+    fastq.extend(concat([random_word(edit rng, "I+@", letters.size), ending]))
+    if rng.below(6) == 0 { fastq.extend(random_word(edit rng, "\r\n", sizes[0])) }
+  }
+
+  for _ in 0..damage {
+    at = rng.below(fastq.size)
+    fastq[at] = "\r\n@+A".bytes[rng.below(5)]
+  }
+
+  fastq.truncate(fastq.size - rng.below(2))
+  fastq
+}
