@@ -12,15 +12,18 @@ pub table Fault | message: Str {
   cut_short     | "the input ends in the middle of it"
 }
 
-// Adds each whole record to `records`, and returns how many bytes it has used. The rest have to be
-// passed again, with more after them. If it fails, the records before the bad one have been added.
-pub simd fn split(bytes: [u8], is_last: Bool, edit records: List<Record>) -> Size {
+// Adds each whole record that begins before `stop` to `records`, and returns how many bytes it has
+// used. The rest have to be passed again, with more after them. If it fails, the records before the
+// bad one have been added.
+pub simd fn split(bytes: [u8], stop: Int, is_last: Bool, edit records: List<Record>) -> Size {
   tested claim same as plain_split
 
   var at: Size = 0
   while at < bytes.size {
     if bytes[at] is '\n' | '\r' {
       at += 1
+    } else if at >= stop {
+      break
     } else if (quick_record_at(bytes, at) else record_at(bytes, at, is_last)) is some(record) {
       records.push(record)
       at = record.end
@@ -71,12 +74,25 @@ inline fn Lines.next(edit self, bytes: [u8]) -> Size? {
   ending + 1
 }
 
+// Where a record seems to begin, in bytes that come from the middle of the input. It can be wrong.
+pub fn guess_start(bytes: [u8]) -> Size? {
+  var at: Size = 0
+  while at < bytes.size {
+    if (record_at(bytes, at, false) catch _ { none }) is not none { return at }
+    at = try next_line(bytes, at)
+  }
+
+  none
+}
+
 // The plain version, which `split` has to agree with.
-fn plain_split(bytes: [u8], is_last: Bool, edit records: List<Record>) -> Size {
+fn plain_split(bytes: [u8], stop: Int, is_last: Bool, edit records: List<Record>) -> Size {
   var at: Size = 0
   while at < bytes.size {
     if bytes[at] is '\n' | '\r' {
       at += 1
+    } else if at >= stop {
+      break
     } else if record_at(bytes, at, is_last) is some(record) {
       records.push(record)
       at = record.end

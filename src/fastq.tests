@@ -4,8 +4,8 @@ import ./model { random_fastq }
 // Returns each read's letters, from input that arrives in two pieces.
 fn letters_of(input: [u8], cut: Size = 0) -> List<Text> {
   var early = List<Record>(), late = List<Record>()
-  rest = input[split(input[..cut], false, edit early)..]
-  used = split(rest, true, edit late)
+  rest = input[split(input[..cut], cut, false, edit early)..]
+  used = split(rest, rest.size, true, edit late)
   expect used == rest.size
   early.map(record => input[record.letters_start..record.letters_end].utf8_lossy())
     + late.map(record => rest[record.letters_start..record.letters_end].utf8_lossy())
@@ -44,14 +44,14 @@ fn outcome(splitter: fn(edit List<Record>) -> Size fails Fault) -> (List<Record>
   (records, ending)
 }
 
-fn expect_plain_outcome(input: [u8], is_last: Bool) {
-  expect outcome((edit records) => split(input, is_last, edit records))
-    == outcome((edit records) => plain_split(input, is_last, edit records))
+fn expect_plain_outcome(input: [u8], stop: Int, is_last: Bool) {
+  expect outcome((edit records) => split(input, stop, is_last, edit records))
+    == outcome((edit records) => plain_split(input, stop, is_last, edit records))
 }
 
 test "long lines are split as the plain version splits them" (seed: u32, is_last: Bool) {
   var rng = random.new(seed)
-  expect_plain_outcome(random_fastq(edit rng, ["ACGT"], 8, 200, seed % 3), is_last)
+  expect_plain_outcome(random_fastq(edit rng, ["ACGT"], 8, 200, seed % 3), seed % 8000, is_last)
 }
 
 test "a stray byte anywhere in a long record is noticed" {
@@ -60,6 +60,6 @@ test "a stray byte anywhere in a long record is noticed" {
   for at in 0..record.size {
     var input = copy record.repeat(3).bytes
     input[at] = stray
-    expect_plain_outcome(input, true)
+    expect_plain_outcome(input, input.size, true)
   }
 }

@@ -1,15 +1,17 @@
-// The command line, and all reading and writing of files.
+// The command line, and the files that it names.
 import cli
+import file_changes
 import io
 import system
+import ./counts { Counts }
 import ./design
 import ./rules { Edits, Length, Percent, Rules }
+import ./sections { Sizes }
 import ./simulate { Damage, Plan, Probability }
+import ./sorter { Sorter }
+import ./stream
 import ./tag_file { Samples }
-import ./tally { BadRead, Tally }
-
-// How much FASTQ is sorted at a time.
-const piece_bytes = 1 << 20
+import ./tally { BadRead }
 
 // Designs DNA sample tags that survive inserted, dropped and changed letters, and sorts reads.
 type Command =
@@ -98,41 +100,66 @@ fn run_simulate(tags: cli.File, options: SimulateOptions) {
   io.save_or_print(options.out?.path(), add => simulate.simulate(samples, plan, add))
 }
 
-fn open_reads(reads: cli.File?, out: cli.File?) -> io.Reader {
+// Returns none for standard input that isn't a file.
+fn open_reads(reads: cli.File?, out: cli.File?) -> io.File? {
   if reads is some(named) {
     refuse_to_overwrite(out, io.stat(named.path()))
-    return io.reader(named.path())
+    return io.open(named.path())
   }
 
-  redirected = io.open_stdin() else return io.stdin()
+  redirected = try io.open_stdin()
   refuse_to_overwrite(out, redirected.stat())
-  redirected.into_reader()
+  redirected
 }
 
-fn sort_reads(edit tally: Tally, edit input: io.Reader, keep_unassigned: fn([u8]) fails io.Error) {
-  var unassigned = List<u8>()
-  loop {
-    // A record that's longer than a piece doubles the next one, until it fits.
-    wanted = max(piece_bytes, 2 * input.buffered().size)
-    is_last = input.fill(wanted) < wanted
-    used = tally.add(input.buffered(), is_last, edit unassigned)
-    keep_unassigned(unassigned)
-    if is_last { return }
-    input.skip(used)
-    unassigned.clear()
+// Every core has to be able to read the input and write the output, which rules out pipes.
+fn suits_sections(input: io.Stat, out: Path?) -> Bool {
+  if input.kind is not :file or input.size <= Sizes {}.section { return false }
+  path = out else return true
+  (io.stat_no_follow(path)?.kind else :file) is :file
+}
+
+fn sort_in_sections(sorter: Sorter, file: io.File, out: Path?) -> Counts {
+  path = out else return sections.sort(sorter, file, none).counts
+  var counts: Counts? = none
+  file_changes.save_by_writer(path, writer => {
+    finished = sections.sort(sorter, file, writer.take())
+    counts = take finished.counts
+    writer = take finished.unassigned else panic("the writer is handed back")
+  })
+
+  take counts else panic("a save that succeeds has run its function")
+}
+
+fn sort_in_order(sorter: Sorter, take file: io.File?, out: Path?) -> Counts {
+  var counts = Counts.new(sorter.sample_count())
+  var input = match take file {
+    some(opened) => opened.into_reader()
+    none => io.stdin()
   }
+
+  match out {
+    some(path) => io.save_or_print(path, add => stream.sort(sorter, edit input, edit counts, add))
+    none => stream.sort(sorter, edit input, edit counts, _ => {})
+  }
+
+  counts
 }
 
 fn run_sort(tags: cli.File, reads: cli.File?, options: SortOptions) {
   refuse_to_overwrite(options.unassigned, io.stat(tags.path()))
-  var input = open_reads(reads, options.unassigned)
-  var tally = Tally.new(load_samples(tags), options.rescue)
-  match options.unassigned?.path() {
-    some(path) => io.save_or_print(path, add => sort_reads(edit tally, edit input, add))
-    none => sort_reads(edit tally, edit input, _ => {})
+  input = open_reads(reads, options.unassigned)
+  out = options.unassigned?.path()
+  samples = load_samples(tags)
+  sorter = Sorter.new(samples.set, options.rescue)
+
+  counts = if input is some(file) and suits_sections(file.stat(), out) {
+    sort_in_sections(sorter, file, out)
+  } else {
+    sort_in_order(sorter, input, out)
   }
 
-  io.with_stdout(add => add(tally.report()))
+  io.with_stdout(add => add(tally.report(samples, counts)))
 }
 
 fn run(command: Command) {

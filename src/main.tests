@@ -108,11 +108,14 @@ test "a rescue takes a read with one nearest tag, and leaves a tie" with scenari
 }
 
 test "reads that are longer than a piece are counted once" with scenarios {
-  tail = "A".repeat(piece_bytes)
+  tail = "A".repeat(stream.piece_bytes)
   with_tool(() => {
-    write_file("long", fastq_of([junk, "CGACTATG" + tail, junk + tail, "TCGATACG"]))
-    expect run_command("sort tags long -u rest") == counts_of([1, 1, 0], 0, 2)
-    expect read_file("rest") == fastq_of([junk, junk + tail])
+    reads = fastq_of([junk, "CGACTATG" + tail, junk + tail, "TCGATACG"])
+    write_file("long", reads)
+    for source in ["tags long", "tags"] {
+      expect run_command("sort {source} -u rest", input: reads) == counts_of([1, 1, 0], 0, 2)
+      expect read_file("rest") == fastq_of([junk, junk + tail])
+    }
   })
 }
 
@@ -137,4 +140,32 @@ test "sort overwrites neither input" with scenarios {
 
 test "whatever fails, the unassigned reads are saved whole or not at all" with scenarios {
   with_tool(() => check_all_or_nothing("sort tags reads -u rest"))
+}
+
+// It has two sections, with unassigned reads in each.
+fn large_file() -> Text {
+  mixed_reads()
+    + fastq_of(["CGACTATG" + "A".repeat(Sizes {}.section / 16)]).repeat(8)
+    + mixed_reads()
+}
+
+test "after a bad record in a later section, the old file is left" with scenarios {
+  with_tool(() => {
+    write_file("large", large_file() + "AC\n")
+    write_file("rest", "old")
+    expect run_command("sort tags large -u rest") == CommandResult {
+      exit_code: 1,
+      stderr: "sliptag: read 25: its first line doesn't begin with @\n",
+    }
+
+    expect read_file("rest") == "old"
+  })
+}
+
+test "a file that's sorted in sections is also saved whole or not at all" with scenarios {
+  set_time_limit(120s)
+  with_tool(() => {
+    write_file("large", large_file())
+    check_all_or_nothing("sort tags large -u rest")
+  })
 }

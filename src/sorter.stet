@@ -41,6 +41,8 @@ pub fn Sorter.new(set: TagSet, rescue: Edits, budget: Int = forms.default_budget
   Sorter { length, tags, forms, sure_depth, sure, rescues, panel: set.panel, reach }
 }
 
+pub fn Sorter.sample_count(self) -> Size { @tags.size }
+
 // Whether a band can hold this many edits, and a head can hold a tag with that many insertions.
 fn can_index(length: Length, reach: Size) -> Bool {
   reach <= max_depth and length + reach <= head_size

@@ -1,64 +1,50 @@
-// Sorts and counts a stream of FASTQ, a piece at a time.
-import parallel
+// Sorts stretches of FASTQ, which any core may do, and then counts them in order.
 import ./counts { Counts }
 import ./fastq { Fault, Record }
 import ./head { Head }
-import ./rules { Edits }
 import ./sorter { Batch, Sorter }
 import ./tag_file { Samples }
+import ./verdict { Verdict }
 
-pub type Tally {
-  samples: Samples,
+// What some consecutive records came to.
+pub data Sorted { verdicts: List<Verdict> = [], unassigned: List<u8> = [] }
+
+// Sorts records that were split from these bytes. `batch` is scratch space.
+pub simd fn Sorted.add(
+  edit self,
   sorter: Sorter,
-  counts: Counts,
-  records: List<Record> = [],  // This is scratch space for one piece.
+  bytes: [u8],
+  records: [Record],
+  edit batch: Batch,
+) {
+  batch.heads.clear()
+  for record in records {
+    batch.heads.push(Head.at(bytes, record.letters_start, record.letters_end))
+  }
+
+  sorter.sort(edit batch, at => bytes[records[at].letters_start..records[at].letters_end])
+  @verdicts.extend(batch.verdicts)
+  for at, verdict in batch.verdicts {
+    if verdict is not :sample(_) {
+      @unassigned.extend(bytes[records[at].start..records[at].end])
+    }
+  }
 }
 
 pub data BadRead { number: Int, fault: Fault }
 
-pub fn Tally.new(take samples: Samples, rescue: Edits) -> Tally {
-  sorter = Sorter.new(samples.set, rescue)
-  counts = Counts.new(samples.set.size())
-  Tally { samples, sorter, counts }
-}
+pub fn count(edit counts: Counts, verdicts: [Verdict]) {
+  claim counts.total == old counts.total + verdicts.size
 
-// Counts the piece's whole records, and adds those that go to no sample to `unassigned`. Returns
-// how many bytes it has used. The rest have to begin the next piece.
-pub fn Tally.add(edit self, piece: [u8], is_last: Bool, edit unassigned: List<u8>) -> Size {
-  // Each record that's found is counted once, and a bad piece counts nothing.
-  claim @counts.total == old @counts.total + if succeeds { @records.size } else { 0 }
-
-  @records.clear()
-  used = fastq.split(piece, is_last, edit @records) catch fault {
-    fail BadRead { number: @counts.total + @records.size + 1, fault }
-  }
-
-  verdicts = parallel
-    .map(@records.chunks(1024).list(), records => {
-      var batch = Batch.new()
-      for record in records {
-        batch.heads.push(Head.at(piece, record.letters_start, record.letters_end))
-      }
-
-      @sorter.sort(edit batch, at => piece[records[at].letters_start..records[at].letters_end])
-      copy batch.verdicts
-    })
-    .flatten()
-
-  for index, record in @records {
-    @counts.add(verdicts[index])
-    if verdicts[index] is not :sample(_) { unassigned.extend(piece[record.start..record.end]) }
-  }
-
-  used
+  for verdict in verdicts { counts.add(verdict) }
 }
 
 // A table with tabs between its columns. Every read is in exactly one row.
-pub fn Tally.report(self) -> Text {
+pub fn report(samples: Samples, counts: Counts) -> Text {
   var text = "sample\ttag\treads\n"
-  for index, name in @samples.names {
-    text.add("{name}\t{@samples.set.tags[index].utf8_lossy()}\t{@counts.by_sample[index]}\n")
+  for index, name in samples.names {
+    text.add("{name}\t{samples.set.tags[index].utf8_lossy()}\t{counts.by_sample[index]}\n")
   }
 
-  text + "ambiguous\t-\t{@counts.ambiguous}\nunmatched\t-\t{@counts.unmatched}\n"
+  text + "ambiguous\t-\t{counts.ambiguous}\nunmatched\t-\t{counts.unmatched}\n"
 }

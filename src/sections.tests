@@ -1,0 +1,79 @@
+import random
+import system { FakeDisk }
+import ./model { random_fastq }
+import ./stream
+import ./tag_file
+
+with Fs, Disk, FileInfo, FileControl = FakeDisk.new()
+
+fn two_tag_sorter() -> Sorter {
+  rules = "# length=8 edits=1 min-gc=40 max-gc=60 max-letter=40 max-repeat=2"
+  Sorter.new(tag_file.parse("{rules}\nS1 CGACTATG\nS2 TCGATACG").set, 1)
+}
+
+// The last is as near to one tag as to the other.
+const starts: [Str; 3] = ["CGACTATG", "TCGTACG", "CCGATATG"]
+
+type Outcome = good(Counts, unassigned: List<u8>) | bad(BadRead)
+
+fn in_order(sorter: Sorter) -> Outcome {
+  var input = io.reader("reads"), counts = Counts.new(2), unassigned = List<u8>()
+  stream.sort(
+    sorter,
+    edit input,
+    edit counts,
+    bytes => unassigned.extend(bytes),
+  ) catch BadRead(bad) {
+    return :bad(bad)
+  }
+
+  :good(counts, unassigned)
+}
+
+fn in_sections(sorter: Sorter, sizes: Sizes) -> Outcome {
+  var counts = Counts.new(0)
+  file_changes.save_by_writer("rest", writer => {
+    finished = sort(sorter, io.open("reads"), writer.take(), sizes)
+    counts = take finished.counts
+    writer = take finished.unassigned else panic("the writer was lost")
+  }) catch BadRead(bad) {
+    return :bad(bad)
+  }
+
+  :good(counts, io.read("rest"))
+}
+
+test "wherever the sections are cut, the outcome is that of reading in order" (seed: u32) {
+  var rng = random.new(seed)
+  sorter = two_tag_sorter()
+  longest = 1 + rng.below(60)
+  io.save("reads", random_fastq(edit rng, starts, 12, longest, seed % 2))
+  sizes = Sizes {
+    section: 10 + rng.below(300),
+    piece: 1 + rng.below(200),
+    overrun: 1 + rng.below(99),
+  }
+
+  expect in_sections(sorter, sizes) == in_order(sorter)
+}
+
+test "qualities that pass for a header don't mislead it" {
+  // Begun at any line of qualities, this is good FASTQ too.
+  reads = "@a\n+A\n+b\n@I\n".repeat(6)
+  expect fastq.guess_start(reads[1..]) == 8
+  io.save("reads", reads)
+  outcome = in_sections(two_tag_sorter(), Sizes { section: each(1..=26) })
+  expect outcome is :good(counts, unassigned) and counts.total == 6 and unassigned == reads.bytes
+}
+
+test "however the cores take turns, each read is counted once and kept in order" {
+  var rng = random.new(1)
+  sorter = two_tag_sorter()
+  io.save("reads", random_fastq(edit rng, starts, 12, 10, 0))
+  expected = in_order(sorter)
+  expect expected is :good(_, _)
+  simulate(() => {
+    outcome = in_sections(sorter, Sizes { section: 70 }) catch io.Error(_) { return }
+    expect outcome == expected
+  })
+}
