@@ -1,10 +1,10 @@
 // The command line, and the files that it names.
 import cli
-import file_changes
 import io
 import system
 import ./counts { Counts }
 import ./design
+import ./draft
 import ./rules { Edits, Length, Percent, Rules }
 import ./sections { Sizes }
 import ./simulate { Damage, Plan, Probability }
@@ -120,15 +120,10 @@ fn suits_sections(input: io.Stat, out: Path?) -> Bool {
 }
 
 fn sort_in_sections(sorter: Sorter, file: io.File, out: Path?) -> Counts {
-  path = out else return sections.sort(sorter, file, none).counts
-  var counts: Counts? = none
-  file_changes.save_by_writer(path, writer => {
-    finished = sections.sort(sorter, file, writer.take())
-    counts = take finished.counts
-    writer = take finished.unassigned else panic("the writer is handed back")
-  })
-
-  take counts else panic("a save that succeeds has run its function")
+  match out {
+    some(path) => draft.save(path, unassigned => sections.sort(sorter, file, unassigned))
+    none => sections.sort(sorter, file, none)
+  }
 }
 
 fn sort_in_order(sorter: Sorter, take file: io.File?, out: Path?) -> Counts {

@@ -4,7 +4,6 @@
 // may look like a header. So a core guesses, and the guess is checked when the results are added up
 // in order. A section that didn't begin where the last one ended is sorted again.
 import cores
-import file_changes { Writer }
 import io
 import ./counts { Counts }
 import ./fastq { Fault, Record }
@@ -20,41 +19,42 @@ pub data Sizes {
 }
 
 // Everything before the offset `at` has been counted.
-pub data Progress { counts: Counts, unassigned: Writer?, at: Size = 0 }
+data Progress { counts: Counts, written: Size = 0, at: Size = 0 }
 
-// Anything that's added to the file meanwhile is left out. The writer is handed back in the result.
+// Anything that's added to the file meanwhile is left out.
 pub fn sort(
   sorter: Sorter,
   file: io.File,
-  take unassigned: Writer?,
+  unassigned: read io.File?,
   sizes: Sizes = Sizes {},
-) -> Progress {
+) -> Counts {
   size = file.size()
   (finished, _) = cores.fold_stream(
     0,
     (edit from) => if from < size { replace(edit from, from + sizes.section) } else { none },
     :in_order,
-    Progress { counts: Counts.new(sorter.sample_count()), unassigned },
+    Progress { counts: Counts.new(sorter.sample_count()) },
     from => {
       bounds = Bounds { from, stop: min(from + sizes.section, size), file_end: size }
       sort_section(sorter, file, bounds, is_guess: from > 0, sizes)
     },
     (edit progress, take section) => {
-      if section.start == progress.at { return progress.add(section) }
+      if section.start == progress.at { return progress.add(section, unassigned) }
       bounds = Bounds { from: progress.at, stop: section.stop, file_end: size }
-      progress.add(sort_section(sorter, file, bounds, is_guess: false, sizes))
+      progress.add(sort_section(sorter, file, bounds, is_guess: false, sizes), unassigned)
     },
   )
 
-  finished
+  finished.counts
 }
 
-fn Progress.add(edit self, section: Section) {
+fn Progress.add(edit self, section: Section, unassigned: read io.File?) {
   require section.start == @at
 
   tally.count(edit @counts, section.sorted.verdicts)
   if section.fault is some(fault) { fail BadRead { number: @counts.total + 1, fault } }
-  if edit @unassigned is some(writer) { writer.add(section.sorted.unassigned) }
+  if unassigned is some(out) { out.write_at(@written, section.sorted.unassigned) }
+  @written += section.sorted.unassigned.size
   @at = section.end
 }
 

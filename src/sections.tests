@@ -1,5 +1,6 @@
 import random
 import system { FakeDisk }
+import ./draft
 import ./model { random_fastq }
 import ./stream
 import ./tag_file
@@ -31,12 +32,10 @@ fn in_order(sorter: Sorter) -> Outcome {
 }
 
 fn in_sections(sorter: Sorter, sizes: Sizes) -> Outcome {
-  var counts = Counts.new(0)
-  file_changes.save_by_writer("rest", writer => {
-    finished = sort(sorter, io.open("reads"), writer.take(), sizes)
-    counts = take finished.counts
-    writer = take finished.unassigned else panic("the writer was lost")
-  }) catch BadRead(bad) {
+  counts = draft.save(
+    "rest",
+    unassigned => sort(sorter, io.open("reads"), unassigned, sizes),
+  ) catch BadRead(bad) {
     return :bad(bad)
   }
 
