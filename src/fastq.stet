@@ -1,9 +1,24 @@
 // Splits FASTQ into records. Each has four lines: a header, the letters, a plus sign, and a quality
 // for each letter.
 import masks
+import ./head { Head }
 
 // These are offsets into the bytes that were split. The record includes its last line's ending.
 pub data Record { start: Size, letters_start: Size, letters_end: Size, end: Size }
+
+// Records, and the head of each one's letters. Splitting mostly waits to learn where the next
+// record is, so packing the heads at the same time costs next to nothing.
+pub data Records { places: List<Record> = [], heads: List<Head> = [] }
+
+pub fn Records.clear(edit self) {
+  @places.clear()
+  @heads.clear()
+}
+
+inline fn Records.add(edit self, bytes: [u8], record: Record) {
+  @places.push(record)
+  @heads.push(Head.at(bytes, record.letters_start, record.letters_end))
+}
 
 pub table Fault | message: Str {
   no_header     | "its first line doesn't begin with @"
@@ -15,7 +30,7 @@ pub table Fault | message: Str {
 // Adds each whole record that begins before `stop` to `records`, and returns how many bytes it has
 // used. The rest have to be passed again, with more after them. If it fails, the records before the
 // bad one have been added.
-pub simd fn split(bytes: [u8], stop: Int, is_last: Bool, edit records: List<Record>) -> Size {
+pub simd fn split(bytes: [u8], stop: Int, is_last: Bool, edit records: Records) -> Size {
   tested claim same as plain_split
 
   var at: Size = 0
@@ -25,7 +40,7 @@ pub simd fn split(bytes: [u8], stop: Int, is_last: Bool, edit records: List<Reco
     } else if at >= stop {
       break
     } else if (quick_record_at(bytes, at) else record_at(bytes, at, is_last)) is some(record) {
-      records.push(record)
+      records.add(bytes, record)
       at = record.end
     } else if is_last {
       fail Fault.cut_short
@@ -42,7 +57,11 @@ inline fn quick_record_at(bytes: [u8], start: Size) -> Record? {
   var lines = try Lines.from(bytes, start)
   letters_start = try lines.next(bytes)
   plus_start = try lines.next(bytes)
-  quality_start = try lines.next(bytes)
+  quality_start = if bytes.get(plus_start + 1) == '\n' {
+    plus_start + 2
+  } else {
+    try lines.next(bytes)
+  }
 
   // Working out the end, and only then checking it, lets the processor go on to the next record
   // while it searches the qualities.
@@ -86,7 +105,7 @@ pub fn guess_start(bytes: [u8]) -> Size? {
 }
 
 // The plain version, which `split` has to agree with.
-fn plain_split(bytes: [u8], stop: Int, is_last: Bool, edit records: List<Record>) -> Size {
+fn plain_split(bytes: [u8], stop: Int, is_last: Bool, edit records: Records) -> Size {
   var at: Size = 0
   while at < bytes.size {
     if bytes[at] is '\n' | '\r' {
@@ -94,7 +113,7 @@ fn plain_split(bytes: [u8], stop: Int, is_last: Bool, edit records: List<Record>
     } else if at >= stop {
       break
     } else if record_at(bytes, at, is_last) is some(record) {
-      records.push(record)
+      records.add(bytes, record)
       at = record.end
     } else if is_last {
       fail Fault.cut_short

@@ -3,12 +3,12 @@ import ./model { random_fastq }
 
 // Returns each read's letters, from input that arrives in two pieces.
 fn letters_of(input: [u8], cut: Size = 0) -> List<Text> {
-  var early = List<Record>(), late = List<Record>()
+  var early = Records {}, late = Records {}
   rest = input[split(input[..cut], cut, false, edit early)..]
   used = split(rest, rest.size, true, edit late)
   expect used == rest.size
-  early.map(record => input[record.letters_start..record.letters_end].utf8_lossy())
-    + late.map(record => rest[record.letters_start..record.letters_end].utf8_lossy())
+  early.places.map(record => input[record.letters_start..record.letters_end].utf8_lossy())
+    + late.places.map(record => rest[record.letters_start..record.letters_end].utf8_lossy())
 }
 
 // It has qualities that look like other lines, an empty read, and a blank line.
@@ -38,8 +38,8 @@ test "damaged input has one outcome, wherever it's cut" (position: u8, new_byte:
 }
 
 // The records, and then the bytes used or the fault.
-fn outcome(splitter: fn(edit List<Record>) -> Size fails Fault) -> (List<Record>, Text) {
-  var records = List<Record>()
+fn outcome(splitter: fn(edit Records) -> Size fails Fault) -> (Records, Text) {
+  var records = Records {}
   ending = ("{splitter(edit records)}") catch fault { copy fault.message }
   (records, ending)
 }

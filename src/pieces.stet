@@ -87,20 +87,21 @@ fn Piece.new(tags: [Head], length: Length, depth: Depth, cut: Cut) -> Piece {
   Piece { cut, length, depth, starts, low, high, samples }
 }
 
-// A test that found something. Bit k of `near` stands for entry `first + k`.
-pub type Hit { position: u32, first: u32, near: u16 }
+// A test of one head against 16 entries. Bit k of `near` is its result for entry `first + k`.
+pub type Probe { position: u32, first: u32, near: u32 = 0 }
 
 // Looks up the heads at these positions, and calls `found` with a position and a sample for each
-// near tag that this piece leads to. A pair may come more than once. `hits` is scratch space.
+// near tag that this piece leads to. A pair may come more than once. `probes` is scratch space.
 pub inline fn Piece.search(
   self,
   heads: [Head],
   positions: [u32],
-  edit hits: List<Hit>,
+  edit probes: List<Probe>,
   found: fn(u32, u32),
 ) {
-  count = @test(heads, positions, edit hits)
-  for hit in hits[..count] {
+  planned = @plan(heads, positions, edit probes)
+  hits = @run(heads, edit probes[..planned])
+  for hit in probes[..hits] {
     var near = hit.near
     while near != 0 {
       found(hit.position, @samples[Int(hit.first) + near.trailing_zeros()])
@@ -109,26 +110,53 @@ pub inline fn Piece.search(
   }
 }
 
-// Returns how many hits it has written.
-simd fn Piece.test(self, heads: [Head], positions: [u32], edit hits: List<Hit>) -> Size {
+// Lists the probes that these heads need, and returns how many there are. This and `run` always
+// write a probe, and then count it or not, since a branch would be mispredicted.
+fn Piece.plan(self, heads: [Head], positions: [u32], edit probes: List<Probe>) -> Size {
   var count: Size = 0
+  probes.grow_to(2 * positions.size, Probe { position: 0, first: 0 })
   for position in positions {
-    head = heads[position]
-    key = head.key(@cut.start, @cut.width)
-    for first in Int(@starts[key])..Int(@starts[key + 1]) by lanes {
-      near = within(@tags_from(first), @length, Reads.repeat(head), @depth)
-
-      // A miss is written too, and then written over, since a branch here can't be predicted.
-      if count == hits.size {
-        hits.grow_by(positions.size, Hit { position: 0, first: 0, near: 0 })
-      }
-
-      hits[count] = Hit { position, first: u32(first), near }
-      count += Int(near != 0)
+    key = heads[position].key(@cut.start, @cut.width)
+    first = @starts[key]
+    end = @starts[key + 1]
+    probes[count] = Probe { position, first }
+    probes[count + 1] = Probe { position, first: first + lanes }
+    count += Int(first < end) + Int(first + lanes < end)
+    for later in Int(first) + 2 * lanes..Int(end) by lanes {
+      probes.grow_to(count + 1 + 2 * positions.size, Probe { position, first })
+      probes[count] = Probe { position, first: u32(later) }
+      count += 1
     }
   }
 
   count
+}
+
+// How early a probe's entries are fetched from memory.
+const probes_ahead = 8
+
+// Moves the probes that find something to the front, and returns how many there are.
+simd fn Piece.run(self, heads: [Head], edit probes: [Probe]) -> Size {
+  var hits: Size = 0
+  for index in 0..probes.size {
+    if probes.get(index + probes_ahead) is some(soon) {
+      @low.prefetch(soon.first)
+      @low.prefetch(Int(soon.first) + lanes - 1)
+      @high.prefetch(soon.first)
+      @high.prefetch(Int(soon.first) + lanes - 1)
+    }
+
+    Probe { position, first, .. } = probes[index]
+    probes[index].near = within(@tags_from(first), @length, Reads.repeat(heads[position]), @depth)
+  }
+
+  for index in 0..probes.size {
+    probe = probes[index]
+    probes[hits] = probe
+    hits += Int(probe.near != 0)
+  }
+
+  hits
 }
 
 inline fn Piece.tags_from(self, first: Size) -> Tags {
@@ -153,8 +181,8 @@ pub fn are_apart(tags: [Head], length: Length, depth: Depth) -> Bool {
 }
 
 fn Piece.finds_another(self, tags: [Head], positions: [u32]) -> Bool {
-  var hits = List<Hit>(), is_found = false
-  @search(tags, positions, edit hits, (position, sample) => {
+  var probes = List<Probe>(), is_found = false
+  @search(tags, positions, edit probes, (position, sample) => {
     if sample != position { is_found = true }
   })
 

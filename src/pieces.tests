@@ -30,7 +30,7 @@ test "some piece of a damaged tag is among its keys" (
 
 test "the pieces find the tags that the model finds" {
   (length, depth) = each((5, 0), (6, 1), (12, 2), (14, 3), (31, 5), (3, 4))
-  var rng = random.new(1), hits = List<Hit>()
+  var rng = random.new(1), probes = List<Probe>()
   tags = List.filled_by(150, _ => random_word(edit rng, "ACGT", length))
   reads = tags[..10].map(tag => with_edits(edit rng, tag, "ACGTN", depth))
 
@@ -40,7 +40,7 @@ test "the pieces find the tags that the model finds" {
     piece.search(
       reads.map(word => Head.of(word)),
       List.filled_by(10, at => u32(at)),
-      edit hits,
+      edit probes,
       (position, sample) => { found.add((position, sample)) },
     )
   }

@@ -6,7 +6,7 @@
 import cores
 import io
 import ./counts { Counts }
-import ./fastq { Fault, Record }
+import ./fastq { Fault, Records }
 import ./sorter { Batch, Sorter }
 import ./tally { BadRead, Sorted }
 
@@ -80,7 +80,7 @@ fn sort_section(
 ) -> Section {
   Bounds { from, stop, file_end } = bounds
   var section = Section { start: if is_guess { none } else { from }, stop, end: from }
-  var buffer = List<u8>(), records = List<Record>(), batch = Batch.new(), needed: Size = 0
+  var buffer = List<u8>(), records = Records {}, batch = Batch.new(), needed: Size = 0
   while section.end < stop and section.fault is none {
     at = section.end
     size = min(max(needed, min(sizes.piece, stop - at) + sizes.overrun), file_end - at)
@@ -102,7 +102,7 @@ fn sort_section(
       0
     }
 
-    section.sorted.add(sorter, piece, records, edit batch)
+    section.sorted.add(sorter, piece, records.places, records.heads, edit batch)
     section.end = at + skipped + used
 
     // A record that's longer than a piece doubles the next one, until it fits.

@@ -7,7 +7,7 @@ import ./band { Depth, Reads, Tags, lanes, max_depth, within }
 import ./forms { Forms }
 import ./head { Head, head_size }
 import ./panel { Panel }
-import ./pieces { Hit, Piece }
+import ./pieces { Piece, Probe }
 import ./rules { Edits, Length }
 import ./tag_set { TagSet }
 import ./verdict { Verdict, judge }
@@ -48,20 +48,19 @@ fn can_index(length: Length, reach: Size) -> Bool {
   reach <= max_depth and length + reach <= head_size
 }
 
-// Some reads and their verdicts. The other lists are scratch space, so use one batch many times.
+// Some reads' verdicts. The other lists are scratch space, so use one batch many times.
 pub type Batch {
-  pub heads: List<Head> = [],
   pub readonly verdicts: List<Verdict> = [],
   open: List<u32> = [],  // The positions of the reads that aren't settled yet.
-  hits: List<Hit> = [],
+  probes: List<Probe> = [],
 }
 
 pub fn Batch.new() -> Batch { Batch {} }
 
-// Gives each of the batch's heads a verdict. `sequence` returns the read that a head is from.
-pub inline fn Sorter.sort(self, edit batch: Batch, sequence: fn(Int) -> [u8]) {
-  @try_guesses(batch.heads, edit batch.verdicts, edit batch.open)
-  @search(edit batch)
+// Gives each head a verdict. `sequence` returns the read that a head is from.
+pub inline fn Sorter.sort(self, heads: [Head], edit batch: Batch, sequence: fn(Int) -> [u8]) {
+  @try_guesses(heads, edit batch.verdicts, edit batch.open)
+  @search(heads, edit batch)
   if not can_index(@length, @reach) {
     for position in batch.open { batch.verdicts[position] = @measure(sequence(position)) }
   }
@@ -97,22 +96,22 @@ simd fn Sorter.try_guesses(
   for position in open { verdicts[position] = :unmatched }
 }
 
-fn Sorter.search(self, edit batch: Batch) {
+fn Sorter.search(self, heads: [Head], edit batch: Batch) {
   // A guess is usually wrong because of an early edit, so the later pieces go first.
   for piece in reverse @sure {
-    batch.search(piece)
+    batch.search(heads, piece)
     batch.settle()
   }
 
   // No open read has a nearer tag, so all that one index finds for it are equally near.
   for index in @rescues {
-    for piece in index { batch.search(piece) }
+    for piece in index { batch.search(heads, piece) }
     batch.settle()
   }
 }
 
-fn Batch.search(edit self, piece: Piece) {
-  piece.search(@heads, @open, edit @hits, (position, sample) => {
+fn Batch.search(edit self, heads: [Head], piece: Piece) {
+  piece.search(heads, @open, edit @probes, (position, sample) => {
     @verdicts[position] = @verdicts[position].with_nearest(sample)
   })
 }

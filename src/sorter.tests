@@ -22,16 +22,15 @@ fn plain_sort(tags: [List<u8>], sequence: [u8], reach: Int) -> Verdict {
 // Guesses are only made for whole rows of reads, so the last row is filled up.
 fn Sorter.sort_all(self, reads: [List<u8>]) -> List<Verdict> {
   var batch = Batch.new()
-  batch.heads = List.filled_by(reads.size.round_up(lanes), at => Head.of(reads[at % reads.size]))
-  @sort(edit batch, at => reads[at % reads.size])
+  heads = List.filled_by(reads.size.round_up(lanes), at => Head.of(reads[at % reads.size]))
+  @sort(heads, edit batch, at => reads[at % reads.size])
   copy batch.verdicts[..reads.size]
 }
 
 // Sorts the read both with a guess and without one.
 fn Sorter.sort_one(self, sequence: [u8]) -> Verdict {
   var alone = Batch.new()
-  alone.heads.push(Head.of(sequence))
-  @sort(edit alone, _ => sequence)
+  @sort([Head.of(sequence)], edit alone, _ => sequence)
   expect @sort_all([copy sequence]) == alone.verdicts
   alone.verdicts[0]
 }
@@ -113,8 +112,7 @@ test "with many tags, a batch is sorted as its reads are when they're measured" 
   var rng = random.new(1), batch = Batch.new()
   for slips in 0..=edits + rescue + 1 {
     reads = set.tags[slips..].map(tag => with_edits(edit rng, tag, "ACGTN", slips) + tag[..3])
-    batch.heads = reads.map(word => Head.of(word))
-    sorter.sort(edit batch, at => reads[at])
+    sorter.sort(reads.map(word => Head.of(word)), edit batch, at => reads[at])
     expect batch.verdicts == reads.map(word => sorter.measure(word))
   }
 }

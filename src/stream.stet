@@ -2,7 +2,7 @@
 import io
 import parallel
 import ./counts { Counts }
-import ./fastq { Record }
+import ./fastq { Records }
 import ./sorter { Batch, Sorter }
 import ./tally { BadRead, Sorted }
 
@@ -17,7 +17,7 @@ pub fn sort(
   edit counts: Counts,
   keep_unassigned: fn([u8]) fails io.Error,
 ) {
-  var records = List<Record>()
+  var records = Records {}
   loop {
     // A record that's longer than a piece doubles the next one, until it fits.
     wanted = max(piece_bytes, 2 * input.buffered().size)
@@ -26,12 +26,14 @@ pub fn sort(
 
     records.clear()
     used = fastq.split(piece, piece.size, is_last, edit records) catch fault {
-      fail BadRead { number: counts.total + records.size + 1, fault }
+      fail BadRead { number: counts.total + records.places.size + 1, fault }
     }
 
-    results = parallel.map(records.chunks(reads_per_job).list(), job => {
+    results = parallel.filled_by(records.places.size.ceil_div(reads_per_job), job => {
+      places = records.places.chunk_up_to(job, reads_per_job)
+      heads = records.heads.chunk_up_to(job, reads_per_job)
       var sorted = Sorted {}, batch = Batch.new()
-      sorted.add(sorter, piece, job, edit batch)
+      sorted.add(sorter, piece, places, heads, edit batch)
       sorted
     })
 

@@ -10,19 +10,17 @@ import ./verdict { Verdict }
 pub data Sorted { verdicts: List<Verdict> = [], unassigned: List<u8> = [] }
 
 // Sorts records that were split from these bytes. `batch` is scratch space.
-pub simd fn Sorted.add(
+pub fn Sorted.add(
   edit self,
   sorter: Sorter,
   bytes: [u8],
   records: [Record],
+  heads: [Head],
   edit batch: Batch,
 ) {
-  batch.heads.clear()
-  for record in records {
-    batch.heads.push(Head.at(bytes, record.letters_start, record.letters_end))
-  }
+  require heads.size == records.size
 
-  sorter.sort(edit batch, at => bytes[records[at].letters_start..records[at].letters_end])
+  sorter.sort(heads, edit batch, at => bytes[records[at].letters_start..records[at].letters_end])
   @verdicts.extend(batch.verdicts)
   for at, verdict in batch.verdicts {
     if verdict is not :sample(_) {
