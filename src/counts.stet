@@ -1,31 +1,21 @@
 // How many reads went where.
-import ./verdict { Verdict }
+import ./verdict { Bin, Verdict, first_sample_bin }
 
-pub type Counts {
-  pub readonly by_sample: List<Int>,
-  pub readonly ambiguous: Int = 0,
-  pub readonly unmatched: Int = 0,
-  pub readonly total: Int = 0,
+pub type Counts { pub readonly by_bin: List<Int>, pub readonly total: Int = 0 }
+  claim @total == @by_bin.sum()
+
+pub fn Counts.new(samples: Size) -> Counts {
+  Counts { by_bin: List.filled(first_sample_bin + samples, 0) }
 }
-  claim @total == @by_sample.sum() + @ambiguous + @unmatched
 
-pub fn Counts.new(samples: Size) -> Counts { Counts { by_sample: List.filled(samples, 0) } }
+pub fn Counts.of(self, verdict: Verdict) -> Int { @by_bin[verdict.bin()] }
 
-pub fn Counts.add(edit self, verdict: Verdict) {
+pub fn Counts.add(edit self, bin: Bin) {
   // A read adds one to the count that its verdict names, and changes no other.
   claim @total == old @total + 1
-  claim @ambiguous == old @ambiguous + Int(verdict is :ambiguous)
-  claim @unmatched == old @unmatched + Int(verdict is :unmatched)
-  claim @by_sample.size == (old @by_sample).size
-  claim every index, before in old @by_sample {
-    @by_sample[index] == before + Int(verdict is :sample(chosen) and chosen == index)
-  }
+  claim @by_bin.size == (old @by_bin).size
+  claim every index, before in old @by_bin { @by_bin[index] == before + Int(bin == index) }
 
-  match verdict {
-    :sample(index) => @by_sample[index] += 1
-    :ambiguous => @ambiguous += 1
-    :unmatched => @unmatched += 1
-  }
-
+  @by_bin[bin] += 1
   @total += 1
 }

@@ -10,11 +10,14 @@ import ./rules { Rules }
 pub const default_budget = 1 << 16
 
 // With this many, a tag's forms seldom meet another's.
-const slots_per_tag = 1024
+const slots_per_tag = 512
 
-pub type Forms { width: Span, guesses: List<u16> }
+// It goes by the `width` letters of a read from `start`.
+pub type Forms { start: Span, width: Span, guesses: List<u16> }
 
-pub fn Forms.new(tags: [Head], rules: Rules, budget: Int) -> Forms {
+// One table goes by a read's first letters. If the tags are long enough, a second goes by later
+// ones, for the reads whose first letters were too damaged.
+pub fn tables(tags: [Head], rules: Rules, budget: Int) -> List<Forms> {
   var width = 0
   while width < rules.length and 4 << (2 * width) <= min(budget, slots_per_tag * tags.size) {
     width += 1
@@ -22,17 +25,24 @@ pub fn Forms.new(tags: [Head], rules: Rules, budget: Int) -> Forms {
 
   // Any tags that a slot can't name are never guessed, and are found by the search that follows.
   named = tags.first_items(1 << 16)
+  later = min(width, rules.length - 1 - width)
+  starts: List<Int> = if rules.edits > 0 and later > width / 2 { [0, later] } else { [0] }
+  starts.map(start => Forms.new(named, start, width))
+}
+
+fn Forms.new(tags: [Head], start: Span, width: Span) -> Forms {
+  // The likeliest forms come last, and so take the slots. Any drop or insertion before `start`
+  // looks like one at the very beginning, so those two are likelier than the other edits.
   var guesses = List.filled(1 << (2 * width), u16(0))
-  if rules.edits > 0 {
-    for sample, tag in named {
-      tag.each_neighbor(width, form => { guesses[form.key(0, width)] = u16(sample) })
+  for edited in [start + width, min(start, 1)] {
+    for sample, tag in tags {
+      tag.each_neighbor(edited, form => { guesses[form.key(start, width)] = u16(sample) })
     }
   }
 
-  // An intact beginning is far likelier than a damaged one, so it takes the slot.
-  for sample, tag in named { guesses[tag.key(0, width)] = u16(sample) }
-  Forms { width, guesses }
+  for sample, tag in tags { guesses[tag.key(start, width)] = u16(sample) }
+  Forms { start, width, guesses }
 }
 
 // Returns the sample that's likeliest for this read, or any if there's none.
-pub inline fn Forms.guess(self, head: Head) -> u16 { @guesses[head.key(0, @width)] }
+pub inline fn Forms.guess(self, head: Head) -> u16 { @guesses[head.key(@start, @width)] }

@@ -51,7 +51,7 @@ pub fn sort(
 fn Progress.add(edit self, section: Section, unassigned: read io.File?) {
   require section.start == @at
 
-  tally.count(edit @counts, section.sorted.verdicts)
+  tally.count(edit @counts, section.sorted.bins)
   if section.fault is some(fault) { fail BadRead { number: @counts.total + 1, fault } }
   if unassigned is some(out) { out.write_at(@written, section.sorted.unassigned) }
   @written += section.sorted.unassigned.size

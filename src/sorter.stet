@@ -10,12 +10,12 @@ import ./panel { Panel }
 import ./pieces { Piece, Probe }
 import ./rules { Edits, Length }
 import ./tag_set { TagSet }
-import ./verdict { Verdict, judge }
+import ./verdict { Bin, Verdict, ambiguous_bin, first_sample_bin, judge, unmatched_bin }
 
 pub type Sorter {
   length: Length,
   tags: List<Head>,
-  forms: Forms,
+  tables: List<Forms>,
   sure_depth: Depth,  // A tag this near is within the promise, so every other is further away.
   sure: List<Piece>,
   rescues: List<List<Piece>>,  // Each of these indexes goes one edit further than the last.
@@ -37,8 +37,8 @@ pub fn Sorter.new(set: TagSet, rescue: Edits, budget: Int = forms.default_budget
   }
 
   sure = pieces.index(tags, length, sure_depth)
-  forms = Forms.new(tags, set.rules, budget)
-  Sorter { length, tags, forms, sure_depth, sure, rescues, panel: set.panel, reach }
+  tables = forms.tables(tags, set.rules, budget)
+  Sorter { length, tags, tables, sure_depth, sure, rescues, panel: set.panel, reach }
 }
 
 pub fn Sorter.sample_count(self) -> Size { @tags.size }
@@ -48,10 +48,12 @@ fn can_index(length: Length, reach: Size) -> Bool {
   reach <= max_depth and length + reach <= head_size
 }
 
-// Some reads' verdicts. The other lists are scratch space, so use one batch many times.
+// Some reads' verdicts. The private lists are scratch space, so use one batch many times.
 pub type Batch {
-  pub readonly verdicts: List<Verdict> = [],
-  open: List<u32> = [],  // The positions of the reads that aren't settled yet.
+  pub readonly bins: List<Bin> = [],
+  pub readonly unassigned: List<u32> = [],  // The positions of the reads that go to no sample.
+  open: List<u32> = [],                     // Those of the reads that aren't settled yet.
+  trials: List<Trial> = [],
   probes: List<Probe> = [],
 }
 
@@ -59,41 +61,66 @@ pub fn Batch.new() -> Batch { Batch {} }
 
 // Gives each head a verdict. `sequence` returns the read that a head is from.
 pub inline fn Sorter.sort(self, heads: [Head], edit batch: Batch, sequence: fn(Int) -> [u8]) {
-  @try_guesses(heads, edit batch.verdicts, edit batch.open)
+  batch.open_all(heads.size)
+  for table in @tables {
+    rows = batch.guess(heads, table, @tags)
+    @try_guesses(edit batch.trials[..rows])
+    batch.accept_guesses(rows)
+  }
+
+  batch.unassigned.clear()
+  batch.unassigned.extend(batch.open)
   @search(heads, edit batch)
   if not can_index(@length, @reach) {
-    for position in batch.open { batch.verdicts[position] = @measure(sequence(position)) }
+    for position in batch.open { batch.bins[position] = @measure(sequence(position)).bin() }
+  }
+
+  keep_below(edit batch.unassigned, batch.bins, first_sample_bin)
+}
+
+fn Batch.open_all(edit self, count: Size) {
+  @bins.clear()
+  @bins.grow_to(count, unmatched_bin)
+  @open.clear()
+  @open.grow_to(count, 0)
+  for position in u32(0)..u32(count) { @open[position] = position }
+}
+
+// Sixteen open reads, and a guess for each.
+data Trial { reads: Reads = Reads {}, tags: Tags = Tags {}, bins: [Bin; lanes] = [0; lanes] }
+
+// Returns how many trials it has filled. The few reads that are left over get no guess.
+fn Batch.guess(edit self, heads: [Head], table: Forms, tags: [Head]) -> Size {
+  rows = @open.size / lanes
+  @trials.grow_to(rows, Trial {})
+  for row, edit trial in @trials[..rows] {
+    for lane, position in @open.chunk(row, lanes) {
+      head = heads[position]
+      sample = table.guess(head)
+      trial.reads.put(lane, head)
+      trial.tags.put(lane, tags[sample])
+      trial.bins[lane] = first_sample_bin + sample
+    }
+  }
+
+  rows
+}
+
+simd fn Sorter.try_guesses(self, edit trials: [Trial]) {
+  for edit trial in trials {
+    near = u32(within(trial.tags, @length, trial.reads, @sure_depth))
+    for k in 0..lanes {
+      trial.bins[k] = if near & (u32(1) << k) != 0 { trial.bins[k] } else { unmatched_bin }
+    }
   }
 }
 
-simd fn Sorter.try_guesses(
-  self,
-  heads: [Head],
-  edit verdicts: List<Verdict>,
-  edit open: List<u32>,
-) {
-  verdicts.truncate(heads.size)
-  verdicts.grow_to(heads.size, :unmatched)
-  open.clear()
-  whole = heads.size - heads.size % lanes
-  for first in 0..whole by lanes {
-    var tags = Tags {}, reads = Reads {}
-    for k in 0..lanes {
-      guess = @forms.guess(heads[first + k])
-      reads.put(k, heads[first + k])
-      tags.put(k, @tags[guess])
-      verdicts[first + k] = :sample(guess)
-    }
-
-    var wrong = ~within(tags, @length, reads, @sure_depth)
-    while wrong != 0 {
-      open.push(u32(first + wrong.trailing_zeros()))
-      wrong &= wrong - 1
-    }
+fn Batch.accept_guesses(edit self, rows: Size) {
+  for row, trial in @trials[..rows] {
+    for lane, position in @open.chunk(row, lanes) { @bins[position] = trial.bins[lane] }
   }
 
-  for position in whole..heads.size { open.push(u32(position)) }
-  for position in open { verdicts[position] = :unmatched }
+  @settle()
 }
 
 fn Sorter.search(self, heads: [Head], edit batch: Batch) {
@@ -112,20 +139,25 @@ fn Sorter.search(self, heads: [Head], edit batch: Batch) {
 
 fn Batch.search(edit self, heads: [Head], piece: Piece) {
   piece.search(heads, @open, edit @probes, (position, sample) => {
-    @verdicts[position] = @verdicts[position].with_nearest(sample)
+    bin = first_sample_bin + sample
+    is_alone = @bins[position] == unmatched_bin or @bins[position] == bin
+    @bins[position] = if is_alone { bin } else { ambiguous_bin }
   })
 }
 
-// Closes the reads for which a tag has been found. It's `retain` without a branch.
-fn Batch.settle(edit self) {
+// Closes the reads for which a tag has been found.
+fn Batch.settle(edit self) { keep_below(edit @open, @bins, ambiguous_bin) }
+
+// Keeps the positions whose bins are below the limit. It's `retain` without a branch.
+fn keep_below(edit positions: List<u32>, bins: [Bin], limit: Bin) {
   var kept: Size = 0
-  for index in 0..@open.size {
-    position = @open[index]
-    @open[kept] = position
-    kept += Int(@verdicts[position] is :unmatched)
+  for index in 0..positions.size {
+    position = positions[index]
+    positions[kept] = position
+    kept += Int(bins[position] < limit)
   }
 
-  @open.truncate(kept)
+  positions.truncate(kept)
 }
 
 // The plain way, which is right for any read.

@@ -19,20 +19,32 @@ fn plain_sort(tags: [List<u8>], sequence: [u8], reach: Int) -> Verdict {
   :unmatched
 }
 
+fn Batch.verdicts(self) -> List<Verdict> {
+  verdicts = @bins.map(bin => match bin {
+    0 => Verdict.unmatched
+    1 => Verdict.ambiguous
+    else => Verdict.sample(bin - 2)
+  })
+
+  positions = List.filled_by(verdicts.size, position => u32(position))
+  expect @unassigned == positions.filter(position => verdicts[position] is not :sample(_))
+  verdicts
+}
+
 // Guesses are only made for whole rows of reads, so the last row is filled up.
 fn Sorter.sort_all(self, reads: [List<u8>]) -> List<Verdict> {
   var batch = Batch.new()
   heads = List.filled_by(reads.size.round_up(lanes), at => Head.of(reads[at % reads.size]))
   @sort(heads, edit batch, at => reads[at % reads.size])
-  copy batch.verdicts[..reads.size]
+  copy batch.verdicts()[..reads.size]
 }
 
 // Sorts the read both with a guess and without one.
 fn Sorter.sort_one(self, sequence: [u8]) -> Verdict {
   var alone = Batch.new()
   @sort([Head.of(sequence)], edit alone, _ => sequence)
-  expect @sort_all([copy sequence]) == alone.verdicts
-  alone.verdicts[0]
+  expect @sort_all([copy sequence]) == alone.verdicts()
+  alone.verdicts()[0]
 }
 
 type Few = Int where 0 <= it <= 3
@@ -113,6 +125,6 @@ test "with many tags, a batch is sorted as its reads are when they're measured" 
   for slips in 0..=edits + rescue + 1 {
     reads = set.tags[slips..].map(tag => with_edits(edit rng, tag, "ACGTN", slips) + tag[..3])
     sorter.sort(reads.map(word => Head.of(word)), edit batch, at => reads[at])
-    expect batch.verdicts == reads.map(word => sorter.measure(word))
+    expect batch.verdicts() == reads.map(word => sorter.measure(word))
   }
 }

@@ -38,7 +38,7 @@ pub fn sort(
     })
 
     for sorted in results {
-      tally.count(edit counts, sorted.verdicts)
+      tally.count(edit counts, sorted.bins)
       keep_unassigned(sorted.unassigned)
     }
 

@@ -4,10 +4,10 @@ import ./fastq { Fault, Record }
 import ./head { Head }
 import ./sorter { Batch, Sorter }
 import ./tag_file { Samples }
-import ./verdict { Verdict }
+import ./verdict { Bin }
 
 // What some consecutive records came to.
-pub data Sorted { verdicts: List<Verdict> = [], unassigned: List<u8> = [] }
+pub data Sorted { bins: List<Bin> = [], unassigned: List<u8> = [] }
 
 // Sorts records that were split from these bytes. `batch` is scratch space.
 pub fn Sorted.add(
@@ -21,28 +21,27 @@ pub fn Sorted.add(
   require heads.size == records.size
 
   sorter.sort(heads, edit batch, at => bytes[records[at].letters_start..records[at].letters_end])
-  @verdicts.extend(batch.verdicts)
-  for at, verdict in batch.verdicts {
-    if verdict is not :sample(_) {
-      @unassigned.extend(bytes[records[at].start..records[at].end])
-    }
+  @bins.extend(batch.bins)
+  for at in batch.unassigned {
+    @unassigned.extend(bytes[records[at].start..records[at].end])
   }
 }
 
 pub data BadRead { number: Int, fault: Fault }
 
-pub fn count(edit counts: Counts, verdicts: [Verdict]) {
-  claim counts.total == old counts.total + verdicts.size
+pub fn count(edit counts: Counts, bins: [Bin]) {
+  claim counts.total == old counts.total + bins.size
 
-  for verdict in verdicts { counts.add(verdict) }
+  for bin in bins { counts.add(bin) }
 }
 
 // A table with tabs between its columns. Every read is in exactly one row.
 pub fn report(samples: Samples, counts: Counts) -> Text {
   var text = "sample\ttag\treads\n"
   for index, name in samples.names {
-    text.add("{name}\t{samples.set.tags[index].utf8_lossy()}\t{counts.by_sample[index]}\n")
+    tag = samples.set.tags[index].utf8_lossy()
+    text.add("{name}\t{tag}\t{counts.of(:sample(u32(index)))}\n")
   }
 
-  text + "ambiguous\t-\t{counts.ambiguous}\nunmatched\t-\t{counts.unmatched}\n"
+  text + "ambiguous\t-\t{counts.of(:ambiguous)}\nunmatched\t-\t{counts.of(:unmatched)}\n"
 }

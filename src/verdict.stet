@@ -2,9 +2,19 @@
 
 pub type Verdict = sample(u32) | ambiguous | unmatched
 
-// The verdict once this sample's tag is known to be among the nearest within reach.
-pub inline fn Verdict.with_nearest(self, sample: u32) -> Verdict {
-  if self is :unmatched or self == :sample(sample) { :sample(sample) } else { :ambiguous }
+// A verdict as one number, which the hot loops can store and count without a branch.
+pub type Bin = u32
+
+pub const unmatched_bin: Bin = 0
+pub const ambiguous_bin: Bin = 1
+pub const first_sample_bin: Bin = 2
+
+pub inline fn Verdict.bin(self) -> Bin {
+  match self {
+    :unmatched => unmatched_bin
+    :ambiguous => ambiguous_bin
+    :sample(index) => first_sample_bin + index
+  }
 }
 
 // The nearest tag wins, if it's within reach and no other is as near.
