@@ -19,3 +19,12 @@ pub fn Counts.add(edit self, bin: Bin) {
   @by_bin[bin] += 1
   @total += 1
 }
+
+pub fn Counts.add_all(edit self, other: Counts) {
+  require other.by_bin.size == @by_bin.size
+
+  for bin, count in other.by_bin {
+    @by_bin[bin] += count
+    @total += count
+  }
+}

@@ -6,7 +6,7 @@ import ./counts { Counts }
 import ./design
 import ./draft
 import ./rules { Edits, Length, Percent, Rules }
-import ./sections { Sizes }
+import ./sections
 import ./simulate { Damage, Plan, Probability }
 import ./sorter { Sorter }
 import ./stream
@@ -112,9 +112,10 @@ fn open_reads(reads: cli.File?, out: cli.File?) -> io.File? {
   redirected
 }
 
-// Every core has to be able to read the input and write the output, which rules out pipes.
+// Every core has to be able to read the input and write the output, which rules out pipes. A
+// tiny file isn't worth starting them for.
 fn suits_sections(input: io.Stat, out: Path?) -> Bool {
-  if input.kind is not :file or input.size <= Sizes {}.section { return false }
+  if input.kind is not :file or input.size <= stream.piece_bytes { return false }
   path = out else return true
   (io.stat_no_follow(path)?.kind else :file) is :file
 }

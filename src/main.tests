@@ -142,10 +142,10 @@ test "whatever fails, the unassigned reads are saved whole or not at all" with s
   with_tool(() => check_all_or_nothing("sort tags reads -u rest"))
 }
 
-// It has two sections, with unassigned reads in each.
+// It's sorted in sections, and the first and the last have unassigned reads.
 fn large_file() -> Text {
   mixed_reads()
-    + fastq_of(["CGACTATG" + "A".repeat(Sizes {}.section / 16)]).repeat(8)
+    + fastq_of(["CGACTATG" + "A".repeat(stream.piece_bytes / 16)]).repeat(8)
     + mixed_reads()
 }
 

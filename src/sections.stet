@@ -1,113 +1,164 @@
-// Sorts a FASTQ file on all cores, each of which reads its own sections of it.
-//
-// Only the records before a section can show where its first one begins, since a line of qualities
-// may look like a header. So a core guesses, and the guess is checked when the results are added up
-// in order. A section that didn't begin where the last one ended is sorted again.
+// Sorts a FASTQ file on all cores. Each reads, sorts, counts and writes its own sections of it,
+// with buffers that it keeps, and they share only a ledger that says when a section's work stands.
 import cores
 import io
+import tasks
 import ./counts { Counts }
-import ./fastq { Fault, Records }
+import ./fastq { Records }
+import ./ledger { Finding, Ledger, Ruling }
 import ./sorter { Batch, Sorter }
-import ./tally { BadRead, Sorted }
+import ./tally { Sorted }
 
 type Bytes = Size where it > 0
 
 pub data Sizes {
-  section: Bytes = 1 << 20,
+  section: Bytes = 1 << 22,  // A section has the records that begin in this many bytes.
   piece: Bytes = 1 << 17,    // It's read this much at a time, which stays in the core's cache.
   overrun: Bytes = 1 << 11,  // This much past its end is usually enough to finish its last record.
 }
 
-// Everything before the offset `at` has been counted.
-data Progress { counts: Counts, written: Size = 0, at: Size = 0 }
+// A small file gets smaller sections, so that every core has some.
+const min_sections = 16
+
+// A core goes on to another section while earlier ones await their rulings, until they hold this
+// much.
+const max_pending_bytes = 1 << 19
 
 // Anything that's added to the file meanwhile is left out.
 pub fn sort(
   sorter: Sorter,
   file: io.File,
   unassigned: read io.File?,
-  sizes: Sizes = Sizes {},
+  largest: Sizes = Sizes {},
 ) -> Counts {
   size = file.size()
-  (finished, _) = cores.fold_stream(
-    0,
-    (edit from) => if from < size { replace(edit from, from + sizes.section) } else { none },
-    :in_order,
-    Progress { counts: Counts.new(sorter.sample_count()) },
-    from => {
-      bounds = Bounds { from, stop: min(from + sizes.section, size), file_end: size }
-      sort_section(sorter, file, bounds, is_guess: from > 0, sizes)
-    },
-    (edit progress, take section) => {
-      if section.start == progress.at { return progress.add(section, unassigned) }
-      bounds = Bounds { from: progress.at, stop: section.stop, file_end: size }
-      progress.add(sort_section(sorter, file, bounds, is_guess: false, sizes), unassigned)
-    },
-  )
+  sizes = Sizes { ..largest, section: min(largest.section, size / min_sections + 1) }
+  sections = size.ceil_div(sizes.section)
+  with Progress = Shared { sections, counts: Counts.new(sorter.sample_count()) } {
+    cores.each(min(cores.count(), sections), _ => {
+      var worker = Worker { counts: Counts.new(sorter.sample_count()) }
+      worker.run(Job { sorter, file, size, unassigned, sizes })
+      Progress.add_counts(worker.counts)
+    })
 
-  finished.counts
+    Progress.total_counts()
+  }
 }
 
-fn Progress.add(edit self, section: Section, unassigned: read io.File?) {
-  require section.start == @at
-
-  tally.count(edit @counts, section.sorted.bins)
-  if section.fault is some(fault) { fail BadRead { number: @counts.total + 1, fault } }
-  if unassigned is some(out) { out.write_at(@written, section.sorted.unassigned) }
-  @written += section.sorted.unassigned.size
-  @at = section.end
-}
-
-// A section has the records that begin in from..stop. The last one may end much later.
-data Bounds { from: Size, stop: Size, file_end: Size }
-
-// The good records in start..end, and the fault of any that follows them. There's no start if there
-// was nothing to guess by.
-data Section {
-  start: Size?,
-  stop: Size,
-  end: Size,
-  sorted: Sorted = Sorted {},
-  fault: Fault? = none,
-}
-
-fn sort_section(
-  sorter: Sorter,
-  file: io.File,
-  bounds: Bounds,
-  is_guess: Bool,
+type Job {
+  sorter: read Sorter,
+  file: read io.File,
+  size: Size,
+  unassigned: read io.File?,
   sizes: Sizes,
-) -> Section {
-  Bounds { from, stop, file_end } = bounds
-  var section = Section { start: if is_guess { none } else { from }, stop, end: from }
-  var buffer = List<u8>(), records = Records {}, batch = Batch.new(), needed: Size = 0
-  while section.end < stop and section.fault is none {
-    at = section.end
-    size = min(max(needed, min(sizes.piece, stop - at) + sizes.overrun), file_end - at)
-    buffer.grow_to(size, 0)
-    if file.read_at(at, edit buffer[..size]) < size { fail file.error(:busy) }  // It has shrunk.
+}
 
-    skipped = if section.start is none { fastq.guess_start(buffer[..size]) else break } else { 0 }
-    if section.start is none { section.start = at + skipped }
-    piece = buffer[skipped..size]
+locked port Progress = Shared {
+  claim_section,
+  enter,
+  has_ruling,
+  take_ruling,
+  add_counts,
+  total_counts,
+}
 
-    records.clear()
-    used = fastq.split(
-      piece,
-      stop - at - skipped,
-      at + size == file_end,
-      edit records,
-    ) catch fault {
-      section.fault = fault
+const ledger_changed = tasks.Notify.new()
+
+type Shared { sections: Size, claimed: Size = 0, ledger: Ledger = Ledger.new(), counts: Counts }
+
+fn Shared.claim_section(edit self) -> Size? {
+  if @claimed < @sections { replace(edit @claimed, @claimed + 1) } else { none }
+}
+
+fn Shared.enter(edit self, section: Size, finding: Finding) { @ledger.enter(section, finding) }
+fn Shared.has_ruling(self, section: Size) -> Bool { @ledger.has_ruling(section) }
+fn Shared.take_ruling(edit self, section: Size) -> Ruling? { @ledger.take_ruling(section) }
+fn Shared.add_counts(edit self, counts: Counts) { @counts.add_all(counts) }
+fn Shared.total_counts(self) -> Counts { @counts }
+
+// One core's state. `pending` has the sections that await a ruling, and the rest is scratch space.
+type Worker {
+  counts: Counts,
+  pending: Deque<(Size, Sorted)> = Deque(),
+  spare: List<Sorted> = [],
+  buffer: List<u8> = [],
+  records: Records = Records {},
+  batch: Batch = Batch.new(),
+}
+
+fn Worker.run(edit self, job: Job) {
+  loop {
+    @follow_rulings(job)
+    held = @pending.map(((_, sorted)) => sorted.bytes()).sum()
+    if held < max_pending_bytes and Progress.claim_section() is some(section) {
+      sorted = @sort_section(job, section, none)
+      @pending.push_back((section, sorted))
+    } else {
+      (oldest, _) = @pending.first() else return
+      if not ledger_changed.wait_until(() => Progress.has_ruling(oldest)) {
+        fail job.file.error(:canceled)
+      }
+    }
+  }
+}
+
+fn Worker.follow_rulings(edit self, job: Job) {
+  while @pending.first() is some((oldest, _)) and Progress.take_ruling(oldest) is some(ruling) {
+    (section, sorted) = @pending.pop_front() else panic("it has a first")
+    match ruling {
+      :accepted(offset) => {
+        tally.count(edit @counts, sorted.bins)
+        if job.unassigned is some(out) { out.write_at(offset, sorted.unassigned) }
+      }
+      :redo(start) => {
+        again = @sort_section(job, section, start)
+        @pending.push_front((section, again))
+      }
+      :bad(bad_read) => fail bad_read
+    }
+
+    @spare.push(sorted)
+  }
+}
+
+// Sorts a section and enters it in the ledger. If its start isn't known, that's guessed.
+fn Worker.sort_section(edit self, job: Job, section: Size, start: Size?) -> Sorted {
+  var sorted = @spare.pop() else Sorted {}
+  sorted.clear()
+
+  stop = min((section + 1) * job.sizes.section, job.size)
+  var finding = Finding { start, end: start else (section * job.sizes.section) }, needed: Size = 0
+  while finding.end < stop and finding.fault is none {
+    at = finding.end
+    size = min(max(needed, min(job.sizes.piece, stop - at) + job.sizes.overrun), job.size - at)
+    @read(job.file, at, size)
+
+    skipped = if finding.start is none { fastq.guess_start(@buffer[..size]) else break } else { 0 }
+    if finding.start is none { finding.start = at + skipped }
+    piece = @buffer[skipped..size]
+    is_last = at + size == job.size
+
+    @records.clear()
+    used = fastq.split(piece, stop - at - skipped, is_last, edit @records) catch fault {
+      finding.fault = fault
       0
     }
 
-    section.sorted.add(sorter, piece, records.places, records.heads, edit batch)
-    section.end = at + skipped + used
+    sorted.add(job.sorter, piece, @records.places, @records.heads, edit @batch)
+    finding.end = at + skipped + used
 
     // A record that's longer than a piece doubles the next one, until it fits.
     needed = 2 * (piece.size - used)
   }
 
-  section
+  finding.reads = sorted.bins.size
+  finding.unassigned_bytes = sorted.unassigned.size
+  Progress.enter(section, finding)
+  ledger_changed.wake_all()
+  sorted
+}
+
+fn Worker.read(edit self, file: io.File, at: Size, size: Size) {
+  @buffer.grow_to(size, 0)
+  if file.read_at(at, edit @buffer[..size]) < size { fail file.error(:busy) }  // It has shrunk.
 }

@@ -4,6 +4,7 @@ import ./draft
 import ./model { random_fastq }
 import ./stream
 import ./tag_file
+import ./tally { BadRead }
 
 with Fs, Disk, FileInfo, FileControl = FakeDisk.new()
 
@@ -46,7 +47,7 @@ test "wherever the sections are cut, the outcome is that of reading in order" (s
   var rng = random.new(seed)
   sorter = two_tag_sorter()
   longest = 1 + rng.below(60)
-  io.save("reads", random_fastq(edit rng, starts, 12, longest, seed % 2))
+  io.save("reads", random_fastq(edit rng, starts, 60, longest, seed % 2))
   sizes = Sizes {
     section: 10 + rng.below(300),
     piece: 1 + rng.below(200),
@@ -58,11 +59,11 @@ test "wherever the sections are cut, the outcome is that of reading in order" (s
 
 test "qualities that pass for a header don't mislead it" {
   // Begun at any line of qualities, this is good FASTQ too.
-  reads = "@a\n+A\n+b\n@I\n".repeat(6)
+  reads = "@a\n+A\n+b\n@I\n".repeat(32)
   expect fastq.guess_start(reads[1..]) == 8
   io.save("reads", reads)
   outcome = in_sections(two_tag_sorter(), Sizes { section: each(1..=26) })
-  expect outcome is :good(counts, unassigned) and counts.total == 6 and unassigned == reads.bytes
+  expect outcome is :good(counts, unassigned) and counts.total == 32 and unassigned == reads.bytes
 }
 
 test "however the cores take turns, each read is counted once and kept in order" {

@@ -1,4 +1,4 @@
-// Sorts stretches of FASTQ, which any core may do, and then counts them in order.
+// Sorts stretches of FASTQ, counts their reads, and reports the counts.
 import ./counts { Counts }
 import ./fastq { Fault, Record }
 import ./head { Head }
@@ -8,6 +8,13 @@ import ./verdict { Bin }
 
 // What some consecutive records came to.
 pub data Sorted { bins: List<Bin> = [], unassigned: List<u8> = [] }
+
+pub fn Sorted.clear(edit self) {
+  @bins.clear()
+  @unassigned.clear()
+}
+
+pub fn Sorted.bytes(self) -> Int { 4 * @bins.size + @unassigned.size }
 
 // Sorts records that were split from these bytes. `batch` is scratch space.
 pub fn Sorted.add(
