@@ -40,31 +40,40 @@ pub inline fn Tags.put(edit self, lane: Int, head: Head) {
   @high[lane] = head.high
 }
 
-// Returns a bit for each lane where the `distance` from the tag to the read's head is at most
+// What's measured between a tag and a read. For `separation`, the read has to be a tag too.
+pub type Measure = distance | separation
+
+// Returns a bit for each lane where the measure, of the tag and the read's head, is at most
 // `depth`.
-pub inline fn within(tags: Tags, length: Length, reads: Reads, depth: Depth) -> u16 {
+pub inline fn within(
+  measure: Measure,
+  tags: Tags,
+  length: Length,
+  reads: Reads,
+  depth: Depth,
+) -> u16 {
   // Each depth and each step of it has its own copy of the code, so that the loops are unrolled,
   // their tests vanish and the band stays in registers. Plain loops take seven times as long.
   match depth {
-    0 => within_fixed<0>(tags, length, reads)
-    1 => within_fixed<1>(tags, length, reads)
-    2 => within_fixed<2>(tags, length, reads)
-    3 => within_fixed<3>(tags, length, reads)
-    4 => within_fixed<4>(tags, length, reads)
-    5 => within_fixed<5>(tags, length, reads)
-    else => within_fixed<max_depth>(tags, length, reads)
+    0 => within_fixed<0>(measure, tags, length, reads)
+    1 => within_fixed<1>(measure, tags, length, reads)
+    2 => within_fixed<2>(measure, tags, length, reads)
+    3 => within_fixed<3>(measure, tags, length, reads)
+    4 => within_fixed<4>(measure, tags, length, reads)
+    5 => within_fixed<5>(measure, tags, length, reads)
+    else => within_fixed<max_depth>(measure, tags, length, reads)
   }
 }
 
-inline fn within_fixed<depth>(tags: Tags, length: Length, reads: Reads) -> u16 {
+inline fn within_fixed<depth>(measure: Measure, tags: Tags, length: Length, reads: Reads) -> u16 {
   var band = Band {}
-  band.widen<0>(tags, reads)
-  if depth >= 1 { band.widen<1>(tags, reads) }
-  if depth >= 2 { band.widen<2>(tags, reads) }
-  if depth >= 3 { band.widen<3>(tags, reads) }
-  if depth >= 4 { band.widen<4>(tags, reads) }
-  if depth >= 5 { band.widen<5>(tags, reads) }
-  if depth >= 6 { band.widen<6>(tags, reads) }
+  band.widen<0>(measure, tags, reads)
+  if depth >= 1 { band.widen<1>(measure, tags, reads) }
+  if depth >= 2 { band.widen<2>(measure, tags, reads) }
+  if depth >= 3 { band.widen<3>(measure, tags, reads) }
+  if depth >= 4 { band.widen<4>(measure, tags, reads) }
+  if depth >= 5 { band.widen<5>(measure, tags, reads) }
+  if depth >= 6 { band.widen<6>(measure, tags, reads) }
 
   last_letter = u32(1) << (length - 1)
   masks.bitmask_x16(k => band.never_passed[k] & last_letter == 0)
@@ -80,7 +89,7 @@ type Band {
 }
 
 // Allows one more edit, to make `edits` in all.
-inline fn Band.widen<edits>(edit self, tags: Tags, reads: Reads) {
+inline fn Band.widen<edits>(edit self, measure: Measure, tags: Tags, reads: Reads) {
   before = copy @ahead
   for diagonal in max_depth - edits..max_depth + edits + 1 {
     shift = diagonal - max_depth
@@ -98,7 +107,11 @@ inline fn Band.widen<edits>(edit self, tags: Tags, reads: Reads) {
       if shift - 1 > -edits { stops &= before[diagonal - 1][k] }
 
       @ahead[diagonal][k] = stops | (0 -% stops)  // Every bit from the lowest one up.
-      @never_passed[k] &= @ahead[diagonal][k]
+
+      // For a separation it's enough to reach the end of the other tag, which insertions bring
+      // nearer.
+      head_start = if measure is :separation { max(shift, 0) } else { 0 }
+      @never_passed[k] &= @ahead[diagonal][k] <<% head_start
     }
   }
 }

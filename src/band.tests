@@ -1,6 +1,6 @@
 import random
 import ./head { head_size }
-import ./model { plain_distance, random_word, with_edits }
+import ./model { plain_distance, plain_separation, random_word, with_edits }
 
 test "each lane agrees with the model" (seed: u32, length: Length, depth: Depth) {
   var rng = random.new(seed), expected = u16(0)
@@ -15,7 +15,7 @@ test "each lane agrees with the model" (seed: u32, length: Length, depth: Depth)
     if plain_distance(tag, sequence.first_items(head_size)) <= depth { expected |= u16(1) << lane }
   }
 
-  expect within(tags, length, reads, depth) == expected
+  expect within(:distance, tags, length, reads, depth) == expected
 }
 
 test "the band's edges are reached by insertions alone, and by drops alone" {
@@ -24,6 +24,20 @@ test "the band's edges are reached by insertions alone, and by drops alone" {
   var tags = Tags {}
   tags.put(0, Head.of(tag))
   reads = Reads.repeat(Head.of(each("N".repeat(depth) + tag, tag[depth..] + "NNNNNN")))
-  expect within(tags, tag.size, reads, depth) == 1
-  expect within(tags, tag.size, reads, depth - 1) == 0
+  expect within(:distance, tags, tag.size, reads, depth) == 1
+  expect within(:distance, tags, tag.size, reads, depth - 1) == 0
+}
+
+test "separations agree with the model" (seed: u32, length: Length, depth: Depth) {
+  var rng = random.new(seed), expected = u16(0)
+  var tags = Tags {}, others = Reads {}
+  for lane in 0..lanes {
+    tag = random_word(edit rng, "ACGT", length)
+    other = copy (with_edits(edit rng, tag, "ACGT", depth + lane % 3) + tag)[..length]
+    tags.put(lane, Head.of(tag))
+    others.put(lane, Head.of(other))
+    if plain_separation(tag, other) <= depth { expected |= u16(1) << lane }
+  }
+
+  expect within(:separation, tags, length, others, depth) == expected
 }

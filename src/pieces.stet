@@ -44,9 +44,9 @@ inline fn Cut.each_key(self, tag: Head, length: Length, visit: fn(Int)) {
   }
 }
 
-// The tags that have a key are entries starts[key]..starts[key + 1] of the other three lists. Tests
-// take 16 entries at a time, and may run past those. That does no harm, since every entry is a real
-// tag, even in the padding at the end.
+// The tags that have a key are entries starts[key]..starts[key + 1] of the other three lists, in
+// their order. Tests take 16 entries at a time, and may run past those. That does no harm, since
+// every entry is a real tag, even in the padding at the end.
 pub type Piece {
   cut: Cut,
   length: Length,
@@ -147,7 +147,8 @@ simd fn Piece.run(self, heads: [Head], edit probes: [Probe]) -> Size {
     }
 
     Probe { position, first, .. } = probes[index]
-    probes[index].near = within(@tags_from(first), @length, Reads.repeat(heads[position]), @depth)
+    reads = Reads.repeat(heads[position])
+    probes[index].near = within(:distance, @tags_from(first), @length, reads, @depth)
   }
 
   for index in 0..probes.size {
@@ -168,23 +169,27 @@ inline fn Piece.tags_from(self, first: Size) -> Tags {
   tags
 }
 
-const tags_per_job = 64
-
 // Whether the `separation` of every two tags is more than `depth`.
 pub fn are_apart(tags: [Head], length: Length, depth: Depth) -> Bool {
-  positions = List.filled_by(tags.size, position => u32(position))
-  jobs = positions.chunks(tags_per_job).list()
+  samples = List.filled_by(tags.size, sample => u32(sample))
   cuts(tags.size, length, depth).all(cut => {
     piece = Piece.new(tags, length, depth, cut)
-    parallel.find_where(jobs, job => piece.finds_another(tags, job)) is none
+    parallel.find_where(samples, sample => piece.finds_another(sample, tags[sample])) is none
   })
 }
 
-fn Piece.finds_another(self, tags: [Head], positions: [u32]) -> Bool {
-  var probes = List<Probe>(), is_found = false
-  @search(tags, positions, edit probes, (position, sample) => {
-    if sample != position { is_found = true }
-  })
+// It only has to look among the earlier tags, since a separation is the same from either side.
+simd fn Piece.finds_another(self, sample: u32, tag: Head) -> Bool {
+  key = tag.key(@cut.start, @cut.width)
+  reads = Reads.repeat(tag)
+  for first in Int(@starts[key])..Int(@starts[key + 1]) by lanes {
+    if @samples[first] >= sample { break }
+    var near = within(:separation, @tags_from(first), @length, reads, @depth)
+    while near != 0 {
+      if @samples[first + near.trailing_zeros()] != sample { return true }
+      near &= near - 1
+    }
+  }
 
-  is_found
+  false
 }

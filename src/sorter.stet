@@ -108,7 +108,7 @@ fn Batch.guess(edit self, heads: [Head], table: Forms, tags: [Head]) -> Size {
 
 simd fn Sorter.try_guesses(self, edit trials: [Trial]) {
   for edit trial in trials {
-    near = u32(within(trial.tags, @length, trial.reads, @sure_depth))
+    near = u32(within(:distance, trial.tags, @length, trial.reads, @sure_depth))
     for k in 0..lanes {
       trial.bins[k] = if near & (u32(1) << k) != 0 { trial.bins[k] } else { unmatched_bin }
     }

@@ -1,4 +1,5 @@
 // A set of tags that keeps its promise. Designed tags come in by `add`, and a file's by `of`.
+import parallel
 import ./band { Depth }
 import ./head { Head }
 import ./panel { Panel }
@@ -39,9 +40,8 @@ pub fn TagSet.of(rules: Rules, take tags: List<List<u8>>) -> TagSet {
   tested claim same as one_by_one
 
   // Comparing every pair takes long, so it's only done if the index can't clear them all.
-  if not tags.all(tag => rules.flaw(tag) is none) or not are_surely_apart(rules, tags) {
-    return one_by_one(rules, tags)
-  }
+  is_flawed = parallel.find_where(tags, tag => rules.flaw(tag) is not none) is not none
+  if is_flawed or not are_surely_apart(rules, tags) { return one_by_one(rules, tags) }
 
   var panel = Panel.new(rules.length)
   for tag in tags { panel.add(tag) }
