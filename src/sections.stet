@@ -125,6 +125,7 @@ fn Worker.follow_rulings(edit self, job: Job) {
 fn Worker.sort_section(edit self, job: Job, section: Size, start: Size?) -> Sorted {
   var sorted = @spare.pop() else Sorted {}
   sorted.clear()
+  sorted.unassigned.reserve(job.sizes.section / 4)  // Unused room costs less than outgrown buffers.
 
   stop = min((section + 1) * job.sizes.section, job.size)
   var finding = Finding { start, end: start else (section * job.sizes.section) }, needed: Size = 0

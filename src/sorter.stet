@@ -1,6 +1,6 @@
 // Decides which sample each of a batch of reads belongs to. Each stage settles most of the reads
 // that it's given, and leaves the rest to a slower one:
-// 1. The table of damaged forms guesses one tag, and that's tested.
+// 1. The tables of damaged forms each guess one tag, and that's tested.
 // 2. The index of pieces finds any tag within the promise, and then those at each rescued edit.
 // 3. If the reach goes beyond the index, the read is measured against every tag.
 import ./band { Depth, Reads, Tags, lanes, max_depth, within }
@@ -61,12 +61,8 @@ pub fn Batch.new() -> Batch { Batch {} }
 
 // Gives each head a verdict. `sequence` returns the read that a head is from.
 pub inline fn Sorter.sort(self, heads: [Head], edit batch: Batch, sequence: fn(Int) -> [u8]) {
-  batch.open_all(heads.size)
-  for table in @tables {
-    rows = batch.guess(heads, table, @tags)
-    @try_guesses(edit batch.trials[..rows])
-    batch.accept_guesses(rows)
-  }
+  @guess_all(heads, edit batch)
+  for table in @tables[1..] { @guess_again(heads, table, edit batch) }
 
   batch.unassigned.clear()
   batch.unassigned.extend(batch.open)
@@ -78,49 +74,66 @@ pub inline fn Sorter.sort(self, heads: [Head], edit batch: Batch, sequence: fn(I
   keep_below(edit batch.unassigned, batch.bins, first_sample_bin)
 }
 
-fn Batch.open_all(edit self, count: Size) {
-  @bins.clear()
-  @bins.grow_to(count, unmatched_bin)
-  @open.clear()
-  @open.grow_to(count, 0)
-  for position in u32(0)..u32(count) { @open[position] = position }
+// Opens the reads that the first table doesn't settle.
+fn Sorter.guess_all(self, heads: [Head], edit batch: Batch) {
+  rows = @guess(@tables[0], heads.size, edit batch.trials, position => heads[position])
+  batch.bins.clear()
+  for trial in batch.trials[..rows] { batch.bins.extend(trial.bins) }
+  batch.bins.grow_to(heads.size, unmatched_bin)
+
+  var count: Size = 0
+  batch.open.grow_to(heads.size, 0)
+  for position in u32(0)..u32(heads.size) {
+    batch.open[count] = position
+    count += Int(batch.bins[position] == unmatched_bin)
+  }
+
+  batch.open.truncate(count)
 }
 
-// Sixteen open reads, and a guess for each.
+fn Sorter.guess_again(self, heads: [Head], table: Forms, edit batch: Batch) {
+  rows = @guess(table, batch.open.size, edit batch.trials, index => heads[batch.open[index]])
+  for row, trial in batch.trials[..rows] {
+    for lane, position in batch.open.chunk(row, lanes) { batch.bins[position] = trial.bins[lane] }
+  }
+
+  batch.settle()
+}
+
+// Sixteen reads, and a guess for each.
 data Trial { reads: Reads = Reads {}, tags: Tags = Tags {}, bins: [Bin; lanes] = [0; lanes] }
 
-// Returns how many trials it has filled. The few reads that are left over get no guess.
-fn Batch.guess(edit self, heads: [Head], table: Forms, tags: [Head]) -> Size {
-  rows = @open.size / lanes
-  @trials.grow_to(rows, Trial {})
-  for row, edit trial in @trials[..rows] {
-    for lane, position in @open.chunk(row, lanes) {
-      head = heads[position]
+// Fills and tests some trials, and returns how many. The few reads that are left over get no guess.
+inline fn Sorter.guess(
+  self,
+  table: Forms,
+  count: Size,
+  edit trials: List<Trial>,
+  head_at: fn(Int) -> Head,
+) -> Size {
+  rows = count / lanes
+  trials.grow_to(rows, Trial {})
+  for row, edit trial in trials[..rows] {
+    for lane in 0..lanes {
+      head = head_at(row * lanes + lane)
       sample = table.guess(head)
       trial.reads.put(lane, head)
-      trial.tags.put(lane, tags[sample])
+      trial.tags.put(lane, @tags[sample])
       trial.bins[lane] = first_sample_bin + sample
     }
   }
 
+  @reject_wrong_guesses(edit trials[..rows])
   rows
 }
 
-simd fn Sorter.try_guesses(self, edit trials: [Trial]) {
+simd fn Sorter.reject_wrong_guesses(self, edit trials: [Trial]) {
   for edit trial in trials {
     near = u32(within(:distance, trial.tags, @length, trial.reads, @sure_depth))
     for k in 0..lanes {
       trial.bins[k] = if near & (u32(1) << k) != 0 { trial.bins[k] } else { unmatched_bin }
     }
   }
-}
-
-fn Batch.accept_guesses(edit self, rows: Size) {
-  for row, trial in @trials[..rows] {
-    for lane, position in @open.chunk(row, lanes) { @bins[position] = trial.bins[lane] }
-  }
-
-  @settle()
 }
 
 fn Sorter.search(self, heads: [Head], edit batch: Batch) {
