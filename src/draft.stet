@@ -11,6 +11,7 @@ const pause_between_syncs = 1ms
 // a regular file or a free name.
 pub fn save<R: Owned, E>(path: Path, fill: fn(io.File) -> R fails E | io.Error) -> R
     fails E | io.Error {
+  check_path(path)
   folder = match take Disk.open_to_change(:path(path)) {
     :ok(handle) => handle
     :failed(reason) => fail io.error(path, reason)
@@ -29,6 +30,14 @@ pub fn save<R: Owned, E>(path: Path, fill: fn(io.File) -> R fails E | io.Error) 
 
   io.sync_parent(path)
   result
+}
+
+type Abandoned {}
+
+// Begins an ordinary save and abandons it, so that the same paths are refused. The steps above
+// would take "reads/" for "reads", and would make a file in /dev.
+fn check_path(path: Path) {
+  io.save_with(path, _ => fail Abandoned {}) catch Abandoned(_) {}
 }
 
 fn fill_and_publish<R: Owned, E>(draft: io.File, fill: fn(io.File) -> R fails E | io.Error) -> R

@@ -149,6 +149,15 @@ fn large_file() -> Text {
     + mixed_reads()
 }
 
+test "a large input isn't overwritten either, however it's spelled" with scenarios {
+  (out, exit_code) = each(("./large", 1), ("large/", 2), ("tags/", 2))
+  with_tool(() => {
+    write_file("large", large_file())
+    expect run_command("sort tags large -u {out}").exit_code == exit_code
+    expect read_file("tags") == three_tags and read_file("large") == large_file()
+  })
+}
+
 test "after a bad record in a later section, the old file is left" with scenarios {
   with_tool(() => {
     write_file("large", large_file() + "AC\n")

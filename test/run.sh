@@ -42,3 +42,5 @@ awk 'NR == FNR { if (FNR % 4 == 1) kept[$0]; next } FNR % 4 == 1 { show = $0 in 
 
 if "$PROGRAM" sort tags.tsv -u reads.fastq < reads.fastq 2> err; then die "an input was replaced"; fi
 grep -q "is an input" err
+if "$PROGRAM" sort tags.tsv reads.fastq -u reads.fastq/ 2> err; then die "a slash was ignored"; fi
+grep -q "is invalid" err
