@@ -20,8 +20,9 @@ pub data Sizes {
 // A small file gets smaller sections, so that every core has some.
 const min_sections = 16
 
-// A core goes on to another section while earlier ones await their rulings, until they hold this
-// much.
+// A core goes on to another section while earlier ones await their rulings, until they're this many
+// or hold this much.
+const max_pending = 16
 const max_pending_bytes = 1 << 19
 
 // Anything that's added to the file meanwhile is left out.
@@ -89,8 +90,7 @@ type Worker {
 fn Worker.run(edit self, job: Job) {
   loop {
     @follow_rulings(job)
-    held = @pending.map(((_, sorted)) => sorted.bytes()).sum()
-    if held < max_pending_bytes and Progress.claim_section() is some(section) {
+    if @has_room() and Progress.claim_section() is some(section) {
       sorted = @sort_section(job, section, none)
       @pending.push_back((section, sorted))
     } else {
@@ -100,6 +100,11 @@ fn Worker.run(edit self, job: Job) {
       }
     }
   }
+}
+
+fn Worker.has_room(self) -> Bool {
+  held = @pending.map(((_, sorted)) => sorted.bytes()).sum()
+  @pending.size < max_pending and held < max_pending_bytes
 }
 
 fn Worker.follow_rulings(edit self, job: Job) {

@@ -22,7 +22,9 @@ if tail -n +2 tags.tsv | cut -f 2 | grep '\(..*\)\1\1'; then die "a tag has a lo
 check_promise tags.tsv 2 2000000 10
 check_promise tags.tsv 2 100000 0
 
-# These sets have more damaged forms, or longer ones, than the table holds.
+# These sets have many tags, many edits, and damaged tags that are too long for the index.
+"$PROGRAM" design --count 10000 --length 20 -o many.tsv
+check_promise many.tsv 2 200000 10
 "$PROGRAM" design --length 18 --edits 3 -o deep.tsv
 check_promise deep.tsv 3 200000 10
 "$PROGRAM" design --count 1000 --length 31 --edits 5 -o long.tsv
@@ -33,6 +35,12 @@ check_promise long.tsv 5 100000 10
   "$PROGRAM" sort tags.tsv --rescue 1 -u rest.fastq > counts.tsv
 [ "$(awk 'NR > 1 { n += $3 } END { print n }' counts.tsv)" = 300000 ] || die "the total is wrong"
 grep -q '^ambiguous	-	[1-9]' counts.tsv || die "no read was ambiguous"
+
+# A file is read in sections, and gives what the pipe gave, on any number of cores.
+for cores in 1 3 16; do
+  STET_CORES=$cores "$PROGRAM" sort tags.tsv reads.fastq --rescue 1 -u same.fastq | cmp - counts.tsv
+  cmp same.fastq rest.fastq
+done
 
 # The unassigned reads are the ones that were counted so, unchanged and in order.
 "$PROGRAM" sort tags.tsv rest.fastq --rescue 1 | awk 'NR > 1 && $3 > 0' > again.tsv
