@@ -22,6 +22,9 @@ pub fn Counts.add(edit self, bin: Bin) {
 
 pub fn Counts.add_all(edit self, other: Counts) {
   require other.by_bin.size == @by_bin.size
+  claim @total == old @total + other.total
+  claim @by_bin.size == (old @by_bin).size
+  claim every index, before in old @by_bin { @by_bin[index] == before + other.by_bin[index] }
 
   for bin, count in other.by_bin {
     @by_bin[bin] += count

@@ -76,6 +76,8 @@ pub inline fn Sorter.sort(self, heads: [Head], edit batch: Batch, sequence: fn(I
 
 // Opens the reads that the first table doesn't settle.
 fn Sorter.guess_all(self, heads: [Head], edit batch: Batch) {
+  claim batch.bins.size == heads.size
+
   rows = @guess(@tables[0], heads.size, edit batch.trials, position => heads[position])
   batch.bins.clear()
   for trial in batch.trials[..rows] { batch.bins.extend(trial.bins) }

@@ -27,6 +27,9 @@ pub fn Sorted.add(
 ) {
   require heads.size == records.size
 
+  // Each record that's found gets one verdict.
+  claim @bins.size == old @bins.size + records.size
+
   sorter.sort(heads, edit batch, at => bytes[records[at].letters_start..records[at].letters_end])
   @bins.extend(batch.bins)
   for at in batch.unassigned {
