@@ -17,6 +17,7 @@
 - In a read, lower case counts as upper case, and any other byte, such as N, matches no letter. Qualities are ignored, but there has to be one for each letter.
 - A FASTQ record has exactly four lines. CR LF, blank lines between records and a missing last newline are accepted.
 - A bad record stops `sort`. It names the read's number, prints no counts and leaves the file of unassigned reads as it was.
+- `sort` reads a file as far as the size that it had when sorting began. If it shrinks meanwhile, `sort` fails.
 - A sample's name is one word, is listed once, and isn't `ambiguous` or `unmatched`. Its tag is in upper case.
 - The same options and seed give the same output. A larger `--count` keeps the tags that a smaller one gave.
 - `design` gives up after 16,777,216 refused words in a row, or once it has tried every word. It then says how many tags it found, and writes none. The search is greedy, so a larger set may exist.

@@ -26,25 +26,36 @@ Each command has `--help`. The exit code is 1 for bad data or a request that can
 ## How it works
 A dropped letter pulls the next one into the tag's place, so the usual edit distance is too hopeful. Here the distance from a tag to a read is the fewest edits that turn the tag into *some beginning* of the read (src/distance.stet). Any two tags are more than twice the promised edits apart by that measure, in both directions.
 
-`sort` puts every damaged form of every tag in a hash table, at two bits a letter (src/forms.stet). A read that the table can't settle, such as one with an N in its tag, is measured against all the tags by bit-parallel vector code (src/panel.stet). If the table would be too large, it covers fewer edits and more reads take that path, with the same answers.
+`sort` packs each read's first 32 letters at two bits a letter, and takes it through up to three stages (src/sorter.stet). They give the same answers, and differ only in speed.
+1. Small tables of how the tags' damaged forms begin give a guess (src/forms.stet). Vector code tests it, 16 reads at a time (src/band.stet).
+2. If that fails, an index of the tags' pieces lists the few tags that could be within reach, and those are tested (src/pieces.stet). The same index checks a tag file that promises up to three edits.
+3. If the reach is over six edits, or it and a tag's length come to over 32, a read that's still left is measured against every tag (src/panel.stet).
+
+Each core reads and sorts its own sections of a file (src/sections.stet), and the unassigned reads go to the disk meanwhile (src/draft.stet). If the reads come from a pipe, or `--unassigned` names a pipe, a device or a link, one core does all the reading, which takes several times as long.
+
+bench/load.sh makes and times the first five runs below. Each read has 100 letters after its tag, the input is in the system's cache, and the unassigned reads are saved. About half of the time is the system's, in reading and writing.
 
 | On four cores | Time | Memory |
 |-|-:|-:|
-| Sorting 10 million reads (1.6 GB) by the 96 default tags | 0.6 s | 22 MB |
-| Sorting a million two-edit reads by 1,000 tags of 14 letters | 1 s | 300 MB |
-| The same by 10,000 tags of 20 letters, which outgrow the table | 16 s | 80 MB |
+| Sorting 20 million reads (5.1 GB) by the 96 default tags | 0.21 s | 7 MB |
+| The same with `--rescue 1` | 0.21 s | 7 MB |
+| 10 million by 1,536 two-edit tags of 16 letters | 0.14 s | 8 MB |
+| 10 million by 384 three-edit tags of 18 letters | 0.13 s | 7 MB |
+| 5 million by 10,000 two-edit tags of 20 letters | 0.10 s | 12 MB |
 | Designing 100,000 one-edit tags of 16 letters | 40 s | 13 MB |
-| Sorting a million reads by those, which is mostly checking each pair of tags | 32 s | 600 MB |
+| Sorting half a million reads by those | 0.09 s | 40 MB |
 
 ## What's proved
 - Every tag in a set, whether designed or read from a file, obeys that set's limits on length, letter balance and repeats. The check of those limits refuses no tag that obeys them.
 - If two tags are far enough apart, a read of one with at most the promised edits is within the promise of that tag and outside the other's, whatever follows it. This is about the definition of distance. That the fast code measures that distance is only tested.
-- Given a read's distance from each tag, it goes to a sample exactly when that tag is within reach and nearer than every other, so a tie goes to none. That the table's shortcut gives the same answers is only tested.
-- Each record that's found adds one to the total, and the total is always the sum of the samples', ambiguous and unmatched counts. Finding the records and printing the counts are only tested.
+- In the third stage, given a read's distance from each tag, it goes to a sample exactly when that tag is within reach and nearer than every other, so a tie goes to none. That the first two stages give the same answers is only tested, and they usually settle every read.
+- Each record that's found gets one verdict, each verdict that's counted adds one to its own row and no other, and adding up the cores' counts loses none. The total is always the sum of the rows. Finding the records, counting each section of a file just once and printing the counts are only tested.
 
 ## What's only tested
-- The vector code, the table and the search for tags are compared with slow, plain versions. For small sets, that includes every read of up to six letters, and every way to make two edits.
+- The vector code, the tables, the index and the search for tags are compared with slow, plain versions. For small sets, that includes every read of up to six letters, and every way to make two edits.
+- Two claims are tested and not proved: that FASTQ is split as the plain splitter does it, and that a tag file is judged as it would be pair by pair.
+- Sorting a file in sections is compared with reading it in order, with cuts in many places, and with qualities that look like headers.
 - test/run.sh sorts over two million reads that have the full promised damage, and compares the counts with the truth in their headers.
 - Reading and writing files is tested on damaged input, and saving the unassigned reads under simulated crashes and disk failures.
 
-Indexes and arithmetic that the compiler can't prove safe are checked at run time, and so is the rule that no two tags share a damaged form in the table.
+Indexes and arithmetic that the compiler can't prove safe are checked at run time.
