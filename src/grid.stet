@@ -1,0 +1,204 @@
+// The textbook grid of edit distances, which both fast methods fill in, and how `distance` is read
+// off it. A row stands for a letter of the tag, and a column for a letter of the sequence.
+import ./distance { distance }
+
+// Past either end nothing matches, so the grid goes on forever.
+pub spec fn matches(tag: [u8], sequence: [u8], row: Int, column: Int) -> Bool {
+  0 <= row < tag.size and 0 <= column < sequence.size and tag[row] == sequence[column]
+}
+
+// The fewest edits that turn the tag's first `row` letters into the sequence's first `column`.
+pub spec fn cell(tag: [u8], sequence: [u8], row: Int, column: Int) -> Int {
+  opaque
+
+  decreases max(row, 0) + max(column, 0)
+  claim result >= row - column and result >= column - row
+
+  if row <= 0 or column <= 0 { return max(row - column, column - row) }
+  paired = cell(tag, sequence, row - 1, column - 1)
+    + if matches(tag, sequence, row - 1, column - 1) { 0 } else { 1 }
+  dropped = cell(tag, sequence, row - 1, column) + 1
+  inserted = cell(tag, sequence, row, column - 1) + 1
+  min(paired, min(dropped, inserted))
+}
+
+// A cell is within one of those above it and to its left, and never less than the one before it on
+// its diagonal.
+pub proof fn neighbors_are_close(tag: [u8], sequence: [u8], row: Int, column: Int) {
+  require row >= 0, column >= 0
+  decreases row + column
+
+  spec here = cell(tag, sequence, row, column)
+  claim -1 <= cell(tag, sequence, row + 1, column) - here <= 1
+  claim -1 <= cell(tag, sequence, row, column + 1) - here <= 1
+  claim 0 <= cell(tag, sequence, row + 1, column + 1) - here <= 1
+
+  if row > 0 { neighbors_are_close(tag, sequence, row - 1, column) }
+  if column > 0 { neighbors_are_close(tag, sequence, row, column - 1) }
+  unfold cell(tag, sequence, row, column)
+  unfold cell(tag, sequence, row + 1, column)
+  unfold cell(tag, sequence, row, column + 1)
+  unfold cell(tag, sequence, row + 1, column + 1)
+}
+
+pub proof fn is_symmetric(a: [u8], b: [u8], row: Int, column: Int) {
+  decreases max(row, 0) + max(column, 0)
+  claim cell(a, b, row, column) == cell(b, a, column, row)
+
+  unfold cell(a, b, row, column)
+  unfold cell(b, a, column, row)
+  if row > 0 and column > 0 {
+    is_symmetric(a, b, row - 1, column - 1)
+    is_symmetric(a, b, row - 1, column)
+    is_symmetric(a, b, row, column - 1)
+  }
+}
+
+// The distance is the least cell in the tag's last row.
+pub proof fn distance_is_least_cell(tag: [u8], sequence: [u8]) {
+  spec least = distance(tag, sequence)
+  claim any column in 0..=sequence.size { cell(tag, sequence, tag.size, column) == least }
+
+  unfold cell(tag, sequence, 0, 0)
+  prove remaining(tag, sequence, 0, 0) == least
+  last = best_column(tag, sequence, 0, 0)
+  best_column_is_reached(tag, sequence, 0, 0)
+  no_cell_is_less(tag, sequence, last)
+  prove cell(tag, sequence, tag.size, last) == least
+}
+
+pub proof fn no_cell_is_less(tag: [u8], sequence: [u8], column: Int) {
+  require column >= 0
+  claim distance(tag, sequence) <= cell(tag, sequence, tag.size, column)
+
+  any_path_is_a_bound(tag, sequence, tag.size, column)
+}
+
+// The distance that's left to go from a cell.
+spec fn remaining(tag: [u8], sequence: [u8], row: Int, column: Int) -> Int {
+  require 0 <= row <= tag.size, 0 <= column
+
+  distance(tag[row..], sequence[min(column, sequence.size)..])
+}
+
+proof fn remaining_takes_a_step(tag: [u8], sequence: [u8], row: Int, column: Int) {
+  require 0 <= row <= tag.size, 0 <= column
+
+  spec here = remaining(tag, sequence, row, column)
+  claim if row == tag.size or column >= sequence.size { here == tag.size - row }
+  claim if row < tag.size {
+    paired = remaining(tag, sequence, row + 1, column + 1)
+      + if matches(tag, sequence, row, column) { 0 } else { 1 }
+    dropped = remaining(tag, sequence, row + 1, column) + 1
+    inserted = remaining(tag, sequence, row, column + 1) + 1
+    here == min(paired, min(dropped, inserted))
+  }
+
+  if row < tag.size and column < sequence.size {
+    prove tag[row..][1..] == tag[row + 1..], sequence[column..][1..] == sequence[column + 1..]
+    unfold distance(tag[row..], sequence[column..])
+  }
+}
+
+proof fn any_path_is_a_bound(tag: [u8], sequence: [u8], row: Int, column: Int) {
+  require 0 <= row <= tag.size, 0 <= column
+  decreases row + column
+  claim distance(tag, sequence)
+    <= cell(tag, sequence, row, column) + remaining(tag, sequence, row, column)
+
+  unfold cell(tag, sequence, row, column)
+  remaining_takes_a_step(tag, sequence, row, column)
+  if row > 0 {
+    any_path_is_a_bound(tag, sequence, row - 1, column)
+    remaining_takes_a_step(tag, sequence, row - 1, column)
+    unfold cell(tag, sequence, row - 1, column)
+  }
+
+  if column > 0 {
+    any_path_is_a_bound(tag, sequence, row, column - 1)
+    remaining_takes_a_step(tag, sequence, row, column - 1)
+    unfold cell(tag, sequence, row, column - 1)
+  }
+
+  if row > 0 and column > 0 {
+    any_path_is_a_bound(tag, sequence, row - 1, column - 1)
+    remaining_takes_a_step(tag, sequence, row - 1, column - 1)
+  }
+}
+
+// Where the best path from a cell reaches the last row.
+spec fn best_column(tag: [u8], sequence: [u8], row: Int, column: Int) -> Int {
+  opaque
+
+  require 0 <= row <= tag.size, 0 <= column <= sequence.size
+  decreases tag.size - row + sequence.size - column
+  claim 0 <= result <= sequence.size
+
+  if row == tag.size { return column }
+  here = remaining(tag, sequence, row, column)
+  if column == sequence.size or here == remaining(tag, sequence, row + 1, column) + 1 {
+    best_column(tag, sequence, row + 1, column)
+  } else if here == remaining(tag, sequence, row, column + 1) + 1 {
+    best_column(tag, sequence, row, column + 1)
+  } else {
+    best_column(tag, sequence, row + 1, column + 1)
+  }
+}
+
+proof fn best_column_is_reached(tag: [u8], sequence: [u8], row: Int, column: Int) {
+  require 0 <= row <= tag.size, 0 <= column <= sequence.size
+  decreases tag.size - row + sequence.size - column
+  claim cell(tag, sequence, tag.size, best_column(tag, sequence, row, column))
+    <= cell(tag, sequence, row, column) + remaining(tag, sequence, row, column)
+
+  unfold best_column(tag, sequence, row, column)
+  remaining_takes_a_step(tag, sequence, row, column)
+  if row < tag.size {
+    neighbors_are_close(tag, sequence, row, column)
+    remaining_takes_a_step(tag, sequence, row + 1, column)
+    best_column_is_reached(tag, sequence, row + 1, column)
+    if column < sequence.size {
+      unfold cell(tag, sequence, row + 1, column + 1)
+      best_column_is_reached(tag, sequence, row, column + 1)
+      best_column_is_reached(tag, sequence, row + 1, column + 1)
+    }
+  }
+}
+
+// In its first `columns` letters, `b` matches the tag wherever `a` does.
+pub spec fn matches_as_well(tag: [u8], a: [u8], b: [u8], columns: Int) -> Bool {
+  every column in 0..min(columns, a.size) {
+    if tag.has(a[column]) { column < b.size and b[column] == a[column] }
+  }
+}
+
+pub proof fn more_matches_cost_less(tag: [u8], a: [u8], b: [u8], row: Int, column: Int) {
+  require matches_as_well(tag, a, b, column)
+  decreases max(row, 0) + max(column, 0)
+  claim cell(tag, b, row, column) <= cell(tag, a, row, column)
+
+  unfold cell(tag, a, row, column)
+  unfold cell(tag, b, row, column)
+  if row > 0 and column > 0 {
+    prove if matches(tag, a, row - 1, column - 1) { matches(tag, b, row - 1, column - 1) }
+    more_matches_cost_less(tag, a, b, row - 1, column - 1)
+    more_matches_cost_less(tag, a, b, row - 1, column)
+    more_matches_cost_less(tag, a, b, row, column - 1)
+  }
+}
+
+// A distance depends only on the letters that match, among those that so many edits can reach. So a
+// read can be cut short, padded or packed.
+pub proof fn only_near_matches_count(tag: [u8], a: [u8], b: [u8]) {
+  claim if matches_as_well(tag, a, b, tag.size + distance(tag, a)) {
+    distance(tag, b) <= distance(tag, a)
+  }
+
+  if matches_as_well(tag, a, b, tag.size + distance(tag, a)) {
+    unfold cell(tag, a, 0, 0)
+    last = best_column(tag, a, 0, 0)
+    best_column_is_reached(tag, a, 0, 0)
+    more_matches_cost_less(tag, a, b, tag.size, last)
+    no_cell_is_less(tag, b, last)
+  }
+}
