@@ -1,5 +1,8 @@
 // A sequence's first 32 letters, packed at two bits a letter.
 import masks
+import ./distance { distance }
+import ./dna { capital, capitals, is_dna, is_letter }
+import ./grid
 
 pub const head_size = 32
 
@@ -10,6 +13,72 @@ pub type Span = Int where 0 <= it <= head_size
 // no such letter, or it's one like N that matches nothing, and then the other two mean nothing.
 pub data Head { low: u32, high: u32, known: u32 }
 
+// The letter that a position's two bits spell, whether or not it's known.
+pub spec fn Head.spelling(self, at: Int) -> u8 {
+  if has_bit32(@high, at) {
+    if has_bit32(@low, at) { 'G' } else { 'T' }
+  } else {
+    if has_bit32(@low, at) { 'C' } else { 'A' }
+  }
+}
+
+// The head as a read, with an N wherever it has no letter.
+pub spec fn Head.letters(self) -> [u8] {
+  opaque
+
+  claim result.size == head_size
+  claim every at in 0..head_size {
+    result[at] == if has_bit32(@known, at) { @spelling(at) } else { 'N' }
+  }
+
+  range_list(0, head_size).map(at => if has_bit32(@known, at) { @spelling(at) } else { 'N' })
+}
+
+// The head as a tag, all of whose letters are known.
+pub spec fn Head.tag(self, length: Span) -> [u8] {
+  opaque
+
+  claim result.size == length
+  claim every at in 0..length { result[at] == @spelling(at) }
+
+  range_list(0, length).map(at => @spelling(at))
+}
+
+pub spec fn Head.is_of(self, sequence: [u8]) -> Bool {
+  opaque
+  every at in 0..head_size {
+    @letters()[at]
+      == if at < sequence.size and is_letter(capital(sequence[at])) {
+        capital(sequence[at])
+      } else {
+        'N'
+      }
+  }
+}
+
+// A head is never nearer to a tag than its read is, and is just as near if those edits fit in it.
+pub proof fn stands_for_its_read(tag: [u8], head: Head, sequence: [u8]) {
+  require is_dna(tag), head.is_of(sequence)
+
+  spec whole = distance(tag, capitals(sequence))
+  claim whole <= distance(tag, head.letters())
+  claim if tag.size + whole <= head_size { whole == distance(tag, head.letters()) }
+
+  unfold head.is_of(sequence)
+  prove not tag.has('N')
+  prove grid.matches_as_well(tag, capitals(sequence), head.letters(), head_size)
+  grid.only_near_matches_count(tag, head.letters(), capitals(sequence))
+  grid.only_near_matches_count(tag, capitals(sequence), head.letters())
+}
+
+pub proof fn spells_its_tag(head: Head, tag: [u8]) {
+  require is_dna(tag), tag.size <= head_size, head.is_of(tag)
+  claim head.tag(tag.size) == tag, head.letters()[..tag.size] == tag
+
+  unfold head.is_of(tag)
+  prove every at in 0..tag.size { head.letters()[at] == tag[at] }
+}
+
 // These two bits of ASCII tell the four letters apart, in either case.
 const low_bit: u8 = 0b010
 const high_bit: u8 = 0b100
@@ -18,10 +87,16 @@ const case_bit: u8 = 0b10_0000
 // The letter that ends in these three bits. Where there's none, it's one that ends in others.
 const letter_by_ending: [u8; 8] = ['A', 'A', 'A', 'C', 'T', 'A', 'A', 'G']
 
-pub simd fn Head.of(sequence: [u8]) -> Head { Head.at(sequence, 0, sequence.size) }
+pub simd fn Head.of(sequence: [u8]) -> Head {
+  claim result.is_of(sequence)
+
+  Head.at(sequence, 0, sequence.size)
+}
 
 // The head of bytes[start..end]. It's fastest if there are 32 bytes from `start` on.
 pub inline fn Head.at(bytes: [u8], start: Size, end: Size) -> Head {
+  claim if start <= end <= bytes.size { result.is_of(bytes[start..end]) }
+
   size = min(end - start, head_size)
   if start + head_size <= bytes.size { return pack(bytes[start..start + head_size], size) }
 
@@ -32,6 +107,7 @@ pub inline fn Head.at(bytes: [u8], start: Size, end: Size) -> Head {
 
 inline fn pack(block: [u8], size: Span) -> Head {
   require block.size == head_size
+  claim result.is_of(block[..size])
 
   letters = masks.bitmask_x32(k => block[k] & ~case_bit == letter_by_ending[block[k] & 7])
   Head {
