@@ -4,8 +4,12 @@
 // In the textbook table of edit distances, a path with few edits stays in a band of diagonals, and
 // it's enough to know how far down each diagonal it can get. That's kept as a word with a bit set
 // for each letter of the tag that's still *ahead*, so a run of matches is passed in one step.
+part proofs/band
+
 import masks
-import ./head { Head }
+import ./distance { distance, separation }
+import ./grid { cell, matches }
+import ./head { Head, head_size, tag_of }
 import ./rules { Length }
 
 pub const lanes = 16
@@ -22,6 +26,12 @@ pub data Reads {
   known: [u32; lanes] = [0; lanes],
 }
 
+pub spec fn Reads.head(self, lane: Int) -> Head {
+  require 0 <= lane < lanes
+
+  Head { low: @low[lane], high: @high[lane], known: @known[lane] }
+}
+
 pub inline fn Reads.repeat(head: Head) -> Reads {
   Reads { low: [head.low; lanes], high: [head.high; lanes], known: [head.known; lanes] }
 }
@@ -35,6 +45,12 @@ pub inline fn Reads.put(edit self, lane: Int, head: Head) {
 // A tag's head in each lane. All of a tag's letters are known.
 pub data Tags { low: [u32; lanes] = [0; lanes], high: [u32; lanes] = [0; lanes] }
 
+pub spec fn Tags.tag(self, lane: Int, length: Length) -> [u8] {
+  require 0 <= lane < lanes
+
+  tag_of(@low[lane], @high[lane], length)
+}
+
 pub inline fn Tags.put(edit self, lane: Int, head: Head) {
   @low[lane] = head.low
   @high[lane] = head.high
@@ -42,6 +58,13 @@ pub inline fn Tags.put(edit self, lane: Int, head: Head) {
 
 // What's measured between a tag and a read. For `separation`, the read has to be a tag too.
 pub type Measure = distance | separation
+
+pub spec fn measured(measure: Measure, tag: [u8], head: Head) -> Int {
+  match measure {
+    :distance => distance(tag, head.letters())
+    :separation => separation(tag, head.letters()[..min(tag.size, head_size)])
+  }
+}
 
 // Returns a bit for each lane where the measure, of the tag and the read's head, is at most
 // `depth`.
@@ -52,6 +75,10 @@ pub inline fn within(
   reads: Reads,
   depth: Depth,
 ) -> u16 {
+  claim every k in 0..lanes {
+    has_bit(result, k) == (measured(measure, tags.tag(k, length), reads.head(k)) <= depth)
+  }
+
   // Each depth and each step of it has its own copy of the code, so that the loops are unrolled,
   // their tests vanish and the band stays in registers. Plain loops take seven times as long.
   match depth {
@@ -66,15 +93,21 @@ pub inline fn within(
 }
 
 inline fn within_fixed<depth>(measure: Measure, tags: Tags, length: Length, reads: Reads) -> u16 {
-  var band = Band {}
-  band.widen<0>(measure, tags, reads)
-  if depth >= 1 { band.widen<1>(measure, tags, reads) }
-  if depth >= 2 { band.widen<2>(measure, tags, reads) }
-  if depth >= 3 { band.widen<3>(measure, tags, reads) }
-  if depth >= 4 { band.widen<4>(measure, tags, reads) }
-  if depth >= 5 { band.widen<5>(measure, tags, reads) }
-  if depth >= 6 { band.widen<6>(measure, tags, reads) }
+  proved require depth <= max_depth
+  claim every k in 0..lanes {
+    has_bit(result, k) == (measured(measure, tags.tag(k, length), reads.head(k)) <= depth)
+  }
 
+  var band = Band {}
+  band.widen<0>(measure, tags, length, reads)
+  if depth >= 1 { band.widen<1>(measure, tags, length, reads) }
+  if depth >= 2 { band.widen<2>(measure, tags, length, reads) }
+  if depth >= 3 { band.widen<3>(measure, tags, length, reads) }
+  if depth >= 4 { band.widen<4>(measure, tags, length, reads) }
+  if depth >= 5 { band.widen<5>(measure, tags, length, reads) }
+  if depth >= 6 { band.widen<6>(measure, tags, length, reads) }
+
+  prove band.allows(pairs_of(measure, tags, length, reads), depth)
   last_letter = u32(1) << (length - 1)
   masks.bitmask_x16(k => band.never_passed[k] & last_letter == 0)
 }
@@ -89,16 +122,39 @@ type Band {
 }
 
 // Allows one more edit, to make `edits` in all.
-inline fn Band.widen<edits>(edit self, measure: Measure, tags: Tags, reads: Reads) {
+inline fn Band.widen<edits>(
+  edit self,
+  measure: Measure,
+  tags: Tags,
+  _length: Length,
+  reads: Reads,
+) {
+  spec pairs = pairs_of(measure, tags, _length, reads)
+  proved require edits <= max_depth and @allows(pairs, edits - 1)
+  claim @allows(pairs, edits)
+
   before = copy @ahead
   for diagonal in max_depth - edits..max_depth + edits + 1 {
+    invariant every lane in 0..lanes { @is_done_below(diagonal, lane, pairs[lane], edits) }
+
     shift = diagonal - max_depth
     for k in 0..lanes {
+      invariant every lane in 0..lanes {
+        @is_done_below(diagonal + Int(lane < k), lane, pairs[lane], edits)
+      }
+
+      spec earlier = self
       if shift == edits or shift == -edits {
         @differs[diagonal][k] = ~slide(reads.known[k], shift)
           | (tags.low[k] ^ slide(reads.low[k], shift))
           | (tags.high[k] ^ slide(reads.high[k], shift))
       }
+
+      proof if shift == edits or shift == -edits {
+        slid_words_show_differences(measure, tags, _length, reads, k, shift)
+      }
+
+      prove pairs[k].differs(@differs[diagonal][k], shift)
 
       // The last edit changed, dropped or inserted a letter.
       var stops = @differs[diagonal][k]
@@ -112,7 +168,28 @@ inline fn Band.widen<edits>(edit self, measure: Measure, tags: Tags, reads: Read
       // nearer.
       head_start = if measure is :separation { max(shift, 0) } else { 0 }
       @never_passed[k] &= @ahead[diagonal][k] <<% head_start
+      proof {
+        one_more_edit(
+          pairs[k],
+          shift,
+          edits,
+          @differs[diagonal][k],
+          before[diagonal][k],
+          before[min(diagonal + 1, diagonals - 1)][k],
+          before[max(diagonal - 1, 0)][k],
+          stops,
+        )
+        prove pairs[k].is_ahead(@ahead[diagonal][k], shift, edits)
+        passing_is_noted(pairs[k], shift, edits, earlier.never_passed[k], @ahead[diagonal][k])
+        prove @is_done_below(diagonal + 1, k, pairs[k], edits)
+      }
     }
+  }
+
+  prove every lane in 0..lanes {
+    pairs[lane].is_open_below(edits + 1, edits) == (pairs[lane].apart() > edits)
+  } by {
+    band_decides(pairs[lane], edits)
   }
 }
 

@@ -54,17 +54,21 @@ pub proof fn is_symmetric(a: [u8], b: [u8], row: Int, column: Int) {
   }
 }
 
-// The distance is the least cell in the tag's last row.
-pub proof fn distance_is_least_cell(tag: [u8], sequence: [u8]) {
-  spec least = distance(tag, sequence)
-  claim any column in 0..=sequence.size { cell(tag, sequence, tag.size, column) == least }
+// The distance is the least cell in the tag's last row, and this is where that is.
+pub spec fn nearest_column(tag: [u8], sequence: [u8]) -> Int {
+  opaque
 
-  unfold cell(tag, sequence, 0, 0)
-  prove remaining(tag, sequence, 0, 0) == least
+  claim 0 <= result <= sequence.size
+  claim cell(tag, sequence, tag.size, result) == distance(tag, sequence)
+
   last = best_column(tag, sequence, 0, 0)
-  best_column_is_reached(tag, sequence, 0, 0)
-  no_cell_is_less(tag, sequence, last)
-  prove cell(tag, sequence, tag.size, last) == least
+  proof {
+    unfold cell(tag, sequence, 0, 0)
+    best_column_is_reached(tag, sequence, 0, 0)
+    no_cell_is_less(tag, sequence, last)
+  }
+
+  last
 }
 
 pub proof fn no_cell_is_less(tag: [u8], sequence: [u8], column: Int) {
@@ -195,9 +199,7 @@ pub proof fn only_near_matches_count(tag: [u8], a: [u8], b: [u8]) {
   }
 
   if matches_as_well(tag, a, b, tag.size + distance(tag, a)) {
-    unfold cell(tag, a, 0, 0)
-    last = best_column(tag, a, 0, 0)
-    best_column_is_reached(tag, a, 0, 0)
+    last = nearest_column(tag, a)
     more_matches_cost_less(tag, a, b, tag.size, last)
     no_cell_is_less(tag, b, last)
   }

@@ -14,11 +14,11 @@ pub type Span = Int where 0 <= it <= head_size
 pub data Head { low: u32, high: u32, known: u32 }
 
 // The letter that a position's two bits spell, whether or not it's known.
-pub spec fn Head.spelling(self, at: Int) -> u8 {
-  if has_bit32(@high, at) {
-    if has_bit32(@low, at) { 'G' } else { 'T' }
+pub spec fn spelling(low: u32, high: u32, at: Int) -> u8 {
+  if has_bit32(high, at) {
+    if has_bit32(low, at) { 'G' } else { 'T' }
   } else {
-    if has_bit32(@low, at) { 'C' } else { 'A' }
+    if has_bit32(low, at) { 'C' } else { 'A' }
   }
 }
 
@@ -28,20 +28,23 @@ pub spec fn Head.letters(self) -> [u8] {
 
   claim result.size == head_size
   claim every at in 0..head_size {
-    result[at] == if has_bit32(@known, at) { @spelling(at) } else { 'N' }
+    result[at] == if has_bit32(@known, at) { spelling(@low, @high, at) } else { 'N' }
   }
 
-  range_list(0, head_size).map(at => if has_bit32(@known, at) { @spelling(at) } else { 'N' })
+  range_list(0, head_size)
+    .map(at => if has_bit32(@known, at) { spelling(@low, @high, at) } else { 'N' })
 }
 
 // The head as a tag, all of whose letters are known.
-pub spec fn Head.tag(self, length: Span) -> [u8] {
+pub spec fn Head.tag(self, length: Span) -> [u8] { tag_of(@low, @high, length) }
+
+pub spec fn tag_of(low: u32, high: u32, length: Span) -> [u8] {
   opaque
 
   claim result.size == length
-  claim every at in 0..length { result[at] == @spelling(at) }
+  claim every at in 0..length { result[at] == spelling(low, high, at) }
 
-  range_list(0, length).map(at => @spelling(at))
+  range_list(0, length).map(at => spelling(low, high, at))
 }
 
 pub spec fn Head.is_of(self, sequence: [u8]) -> Bool {
