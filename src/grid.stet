@@ -13,6 +13,7 @@ pub spec fn cell(tag: [u8], sequence: [u8], row: Int, column: Int) -> Int {
 
   decreases max(row, 0) + max(column, 0)
   claim result >= row - column and result >= column - row
+  claim if row >= 0 and column >= 0 { result <= max(row, column) }
 
   if row <= 0 or column <= 0 { return max(row - column, column - row) }
   paired = cell(tag, sequence, row - 1, column - 1)

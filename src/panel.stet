@@ -3,7 +3,11 @@
 // In the textbook table of edit distances, a row stands for a letter of the tag and a column for a
 // letter of the sequence. Neighboring cells differ by at most one, so a whole column fits in two
 // words, which say where it rises and where it falls. Each tag has a vector lane of its own.
-import ./dna
+part proofs/panel
+
+import ./distance { distance, separation }
+import ./dna { capitals, is_dna }
+import ./grid
 import ./rules { Length }
 
 const lanes = 16
@@ -13,25 +17,75 @@ const lanes = 16
 // is therefore never nearer to anything than a real tag is.
 type Block { places: [[u32; lanes]; 5] }
 
-pub type Panel { length: Length, size: Size = 0, blocks: List<Block> = [] }
+pub type Panel {
+  pub readonly length: Length,
+  pub readonly size: Size = 0,
+  blocks: List<Block> = [],
+}
+  claim @blocks.size == (@size + lanes - 1) / lanes
+  claim every index, block in @blocks {
+    every k in 0..lanes { block.lane(k).is_sound(@length, index * lanes + k < @size) }
+  }
+
+// The tag that was added at this index.
+pub spec fn Panel.tag(self, index: Int) -> [u8] {
+  if 0 <= index < @size { @blocks[index / lanes].lane(index % lanes).tag(@length) } else { [] }
+}
+
+// Keeps a cell of the table within a u32.
+const max_sequence = 1 << 30
 
 pub fn Panel.new(length: Length) -> Panel { Panel { length } }
 
 pub fn Panel.add(edit self, tag: [u8]) {
   require tag.size == @length, tag.all(letter => dna.code_of(letter) != dna.unknown)
+  claim @size == old @size + 1 and @length == old @length
+  claim @tag(old @size) == capitals(tag)
+  claim every index in 0..old @size { @tag(index) == (old self).tag(index) }
 
   lane = @size % lanes
   if lane == 0 { @blocks.push(Block { places: [[0; lanes]; 5] }) }
   edit block = @blocks[@size / lanes]
-  for at, letter in tag { block.places[dna.code_of(letter)][lane] |= u32(1) << at }
+  block.put(lane, tag)
+  proof spelling_is_read_back(block.lane(lane), capitals(tag), @length)
   @size += 1
+}
+
+inline fn Block.put(edit self, lane: Int, tag: [u8]) {
+  proved require 0 <= lane < lanes and @lane(lane).is_unused()
+  proved require tag.size <= 32 and is_dna(capitals(tag))
+  claim @lane(lane).spells(capitals(tag))
+  claim every k in 0..lanes { k == lane or @lane(k) == (old self).lane(k) }
+
+  for at, letter in tag {
+    invariant @lane(lane).spells(capitals(tag)[..at])
+    invariant every k in 0..lanes { k == lane or @lane(k) == (old self).lane(k) }
+
+    spec before = @lane(lane)
+    @places[dna.code_of(letter)][lane] |= u32(1) << at
+    proof one_more_letter(before, @lane(lane), capitals(tag), at)
+  }
 }
 
 // Returns `distance(tag, sequence)` for each tag, in the order that they were added.
 pub simd fn Panel.distances(self, sequence: [u8]) -> List<u8> {
+  proved require sequence.size <= max_sequence
+  claim result.size == @size
+  claim every index in 0..@size { result[index] == distance(@tag(index), capitals(sequence)) }
+
   var distances = List.filled(@blocks.size * lanes, u8(0))
   for index, block in @blocks {
+    invariant every done in 0..min(index * lanes, @size) {
+      distances[done] == distance(@tag(done), capitals(sequence))
+    }
+
     least = block.align(@length, sequence).least_in_last_row
+    prove every k in 0..min(lanes, @size - index * lanes) {
+      least[k] == distance(@tag(index * lanes + k), capitals(sequence))
+    } by {
+      least_is_distance(block.lane(k).tag(@length), capitals(sequence))
+    }
+
     edit out = distances.chunk(index, lanes)
     for k in 0..lanes { out[k] = u8(least[k]) }
   }
@@ -42,20 +96,52 @@ pub simd fn Panel.distances(self, sequence: [u8]) -> List<u8> {
 
 // Returns the first tag whose `separation` from the candidate is at most `limit`.
 pub simd fn Panel.find_near(self, candidate: [u8], limit: u32) -> Int? {
+  spec letters = capitals(candidate)
+  proved require candidate.size <= max_sequence
+  claim if result is some(near) {
+    0 <= near < @size and separation(@tag(near), letters) <= limit
+  }
+
+  claim every index in 0..(result else @size) { separation(@tag(index), letters) > limit }
+
   for index, block in @blocks {
+    invariant every done in 0..min(index * lanes, @size) { separation(@tag(done), letters) > limit }
+
     // The last row's least cell is the distance from the tag to the candidate, and the last
     // column's is the distance back.
     edges = block.align(@length, candidate)
     var least = copy edges.least_in_last_row, cell = [u32(candidate.size); lanes]
+    spec tables = block.tables(@length, candidate)
     for row in 0..@length {
+      invariant every lane in 0..lanes { tables[lane].has_gone_down(row, cell[lane], least[lane]) }
+
       for k in 0..lanes {
+        invariant every lane in 0..lanes {
+          tables[lane].has_gone_down(row + Int(lane < k), cell[lane], least[lane])
+        }
+
+        proof next_row(tables[k], row, edges.rises[k], edges.falls[k], cell[k], least[k])
         least[k] = min(least[k], cell[k])
         cell[k] = step(cell[k], edges.rises[k], edges.falls[k], row)
       }
     }
 
+    prove every k in 0..lanes {
+      least[k]
+        == if index * lanes + k < @size {
+          separation(@tag(index * lanes + k), letters)
+        } else {
+          min(@length, candidate.size)
+        }
+    } by {
+      least_is_separation(tables[k], cell[k], least[k])
+    }
+
     var near: u32 = 0
     for k in 0..lanes {
+      invariant every lane in 0..32 { has_bit32(near, lane) == (lane < k and least[lane] <= limit) }
+
+      proof set_bit_if32(near, k, least[k] <= limit)
       near |= if least[k] <= limit { u32(1) << k } else { 0 }
     }
 
@@ -69,11 +155,39 @@ pub simd fn Panel.find_near(self, candidate: [u8], limit: u32) -> Int? {
 type Edges { rises: [u32; lanes], falls: [u32; lanes], least_in_last_row: [u32; lanes] }
 
 inline fn Block.align(self, length: Length, sequence: [u8]) -> Edges {
+  spec tables = @tables(length, sequence)
+  proved require sequence.size <= max_sequence
+  proved require every k in 0..lanes { @lane(k).spells(@lane(k).tag(length)) }
+  claim every k in 0..lanes {
+    tables[k].has_column(sequence.size, result.rises[k], result.falls[k])
+      and result.least_in_last_row[k] == tables[k].least_in_last_row(sequence.size)
+  }
+
   var rises = [~u32(0); lanes], falls = [u32(0); lanes]
   var bottom = [u32(length); lanes], least = [u32(length); lanes]
-  for letter in sequence {
+  prove every k in 0..lanes {
+    tables[k].has_gone_across(0, rises[k], falls[k], bottom[k], least[k])
+  } by {
+    first_column(tables[k])
+  }
+
+  for _column, letter in sequence {
+    invariant every lane in 0..lanes {
+      tables[lane].has_gone_across(_column, rises[lane], falls[lane], bottom[lane], least[lane])
+    }
+
     matches = @places[dna.code_of(letter)]
     for k in 0..lanes {
+      invariant every lane in 0..lanes {
+        column = _column + Int(lane < k)
+        tables[lane].has_gone_across(column, rises[lane], falls[lane], bottom[lane], least[lane])
+      }
+
+      proof {
+        word_shows_matches(@lane(k), tables[k], _column, matches[k])
+        next_column(tables[k], _column, matches[k], rises[k], falls[k], bottom[k], least[k])
+      }
+
       // These cells equal the one above and to the left. The sum carries a match down the column.
       level = (((matches[k] & rises[k]) +% rises[k]) ^ rises[k]) | matches[k] | falls[k]
 

@@ -8,7 +8,7 @@ import ./forms { Forms }
 import ./head { Head, head_size }
 import ./panel { Panel }
 import ./pieces { Piece, Probe }
-import ./rules { Edits, Length }
+import ./rules { Edits, Length, max_length }
 import ./tag_set { TagSet }
 import ./verdict { Bin, Verdict, ambiguous_bin, first_sample_bin, judge, unmatched_bin }
 
@@ -20,8 +20,11 @@ pub type Sorter {
   sure: List<Piece>,
   rescues: List<List<Piece>>,  // Each of these indexes goes one edit further than the last.
   panel: Panel,
-  reach: Size,  // The most edits that an assigned read may have.
+  reach: Reach,
 }
+
+// The most edits that an assigned read may have: the promised ones and the rescued ones.
+type Reach = Int where 0 <= it <= 2 * max_length
 
 // `rescue` is how many edits to allow beyond the promised ones.
 pub fn Sorter.new(set: TagSet, rescue: Edits, budget: Int = forms.default_budget) -> Sorter {
