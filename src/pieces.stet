@@ -5,6 +5,7 @@
 // that has slipped by at most j places. Each piece has a table of those slipped stretches.
 import parallel
 import ./band { Depth, Reads, Tags, lanes, within }
+import ./groups { Groups }
 import ./head { Head, Span }
 import ./rules { Length }
 
@@ -33,13 +34,15 @@ fn cuts(tag_count: Size, length: Length, depth: Depth) -> List<Cut> {
   if tests < tag_count.ceil_div(lanes) { chosen } else { [no_letters] }
 }
 
-// Visits the key of each stretch of the tag that could be this piece.
-inline fn Cut.each_key(self, tag: Head, length: Length, visit: fn(Int)) {
-  for from in @start - @slip..=@start + @slip {
+// Adds the key of each stretch of the tag that could be this piece.
+inline fn Cut.add_keys(self, tag: Head, length: Length, edit keys: List<u32>) {
+  for from in @start - @slip..@start + @slip + 1 {
     if from + @width <= length {
-      visit(tag.key(from, @width))
+      keys.push(u32(tag.key(from, @width)))
     } else {
-      for code in 0..4 { visit(tag.with_letter(length, code).key(from, @width)) }
+      for code in 0..4 {
+        keys.push(u32(tag.with_letter(length, code).key(from, @width)))
+      }
     }
   }
 }
@@ -63,28 +66,26 @@ pub fn index(tags: [Head], length: Length, depth: Depth) -> List<Piece> {
 }
 
 fn Piece.new(tags: [Head], length: Length, depth: Depth, cut: Cut) -> Piece {
-  // This is a counting sort, which fills each key's entries from their end.
-  var starts = List.filled((1 << (2 * cut.width)) + 1, u32(0)), total = u32(0)
-  for tag in tags {
-    cut.each_key(tag, length, key => { starts[key] += 1 })
-  }
-
-  for edit start in starts {
-    total += start
-    start = total
-  }
-
-  var samples = List.filled(if total == 0 { 0 } else { Int(total) + lanes - 1 }, u32(0))
-  for sample, tag in reverse tags {
-    cut.each_key(tag, length, key => {
-      starts[key] -= 1
-      samples[starts[key]] = u32(sample)
-    })
-  }
-
+  Groups { starts, members: samples } = take cut.group(tags, length)
   low = samples.map(sample => tags[sample].low)
   high = samples.map(sample => tags[sample].high)
   Piece { cut, length, depth, starts, low, high, samples }
+}
+
+// Groups the samples by their tags' keys.
+fn Cut.group(self, tags: [Head], length: Length) -> Groups {
+  var keys = List<u32>(), samples = List<u32>()
+  for sample, tag in tags {
+    @add_keys(tag, length, edit keys)
+    samples.grow_to(keys.size, u32(sample))
+    if sample == 0 {
+      // Every tag has as many keys as the first.
+      keys.reserve(keys.size * tags.size)
+      samples.reserve(samples.size * tags.size)
+    }
+  }
+
+  Groups.of(keys, samples, 1 << (2 * @width), padding: lanes - 1)
 }
 
 // A test of one head against 16 entries. Bit k of `near` is its result for entry `first + k`.

@@ -17,14 +17,11 @@ test "some piece of a damaged tag is among its keys" (
   shifted = random_word(edit rng, "ACGT", depth) + tag
   for word in [with_edits(edit rng, tag, "ACGTN", depth), shifted, copy tag[min(depth, length)..]] {
     head = Head.of(word + tail)
-    var is_found = false
-    for cut in cuts(planned, length, depth) {
-      cut.each_key(Head.of(tag), length, key => {
-        if key == head.key(cut.start, cut.width) { is_found = true }
-      })
-    }
-
-    expect is_found
+    expect cuts(planned, length, depth).any(cut => {
+      var keys = List<u32>()
+      cut.add_keys(Head.of(tag), length, edit keys)
+      keys.has(u32(head.key(cut.start, cut.width)))
+    })
   }
 }
 

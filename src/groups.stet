@@ -1,0 +1,143 @@
+// Groups numbers by their keys, with a counting sort.
+
+// The numbers that have a key are members[starts[key]..starts[key + 1]], in their order.
+pub data Groups { starts: List<u32>, members: List<u32> }
+
+// The member is in the key's group, and no greater one comes before it.
+pub spec fn is_listed(starts: [u32], members: [u32], key: Int, member: Int) -> Bool {
+  opaque
+  0 <= key < starts.size - 1
+    and starts[key + 1] <= members.size
+    and any at in Int(starts[key])..Int(starts[key + 1]) {
+      members[at] == member and every earlier in Int(starts[key])..at { members[earlier] <= member }
+    }
+}
+
+// members[i] has keys[i]. Unless there are none, `padding` zeros follow the last group.
+pub fn Groups.of(keys: [u32], members: [u32], key_count: Size, padding: Size) -> Groups {
+  proved require members.size == keys.size and is_rising(members)
+  claim every at, key in keys { is_listed(result.starts, result.members, key, members[at]) }
+  claim every member in result.members { members.size > 0 and member <= members[members.size - 1] }
+
+  var starts = ends_of_groups(keys, key_count)
+  var grouped = List.filled(if keys.is_empty() { 0 } else { keys.size + padding }, u32(0))
+
+  // Each group is filled from its end.
+  for at, key in reverse keys {
+    invariant starts.size == key_count + 1
+    invariant every k in 0..=key_count { starts[k] == slot(keys, k, at) }
+    invariant every done in at..keys.size { grouped[slot(keys, keys[done], done)] == members[done] }
+    invariant every done in at..keys.size {
+      every earlier in Int(starts[keys[done]])..slot(keys, keys[done], done) {
+        grouped[earlier] <= members[done]
+      }
+    }
+
+    invariant every member in grouped { members.size > 0 and member <= members[members.size - 1] }
+
+    prove every k in 0..=key_count {
+      slot(keys, k, at + 1) == slot(keys, k, at) + Int(key == k)
+    } by {
+      slots_follow(keys, k, at)
+    }
+
+    prove every done in at + 1..keys.size {
+      slot(keys, keys[done], done) != slot(keys, key, at)
+    } by {
+      slots_differ(keys, at, done)
+    }
+
+    starts[key] -= 1
+    grouped[starts[key]] = members[at]
+  }
+
+  prove every at, key in keys { is_listed(starts, grouped, key, members[at]) } by {
+    slot_is_in_its_group(keys, at)
+    unfold is_listed(starts, grouped, key, members[at])
+    prove starts[key] <= slot(keys, key, at) < starts[key + 1]
+      and grouped[slot(keys, key, at)] == members[at]
+  }
+
+  Groups { starts, members: grouped }
+}
+
+pub spec fn is_rising(members: [u32]) -> Bool {
+  every later in 0..members.size {
+    every earlier in 0..later { members[earlier] <= members[later] }
+  }
+}
+
+fn ends_of_groups(keys: [u32], key_count: Size) -> List<u32> {
+  claim result.size == key_count + 1 and every key in keys { key < key_count }
+  claim every k in 0..=key_count { result[k] == slot(keys, k, keys.size) }
+
+  var ends = List.filled(key_count + 1, u32(0)), total = u32(0)
+  for at, key in keys {
+    invariant every k in 0..=key_count { ends[k] == keys[..at].count(each => each == k) }
+    invariant every done in 0..at { keys[done] < key_count }
+
+    ends[..key_count][key] += 1
+  }
+
+  for key, edit end in ends {
+    invariant total == slot(keys, key, 0)
+    invariant every k in 0..=key_count {
+      ends[k] == if k < key { slot(keys, k, keys.size) } else { keys.count(each => each == k) }
+    }
+
+    proof groups_follow(keys, key)
+    total += end
+    end = total
+  }
+
+  ends
+}
+
+// Where the first member with this key from `at` on belongs.
+spec fn slot(keys: [u32], key: Int, at: Int) -> Int {
+  opaque
+
+  require 0 <= at <= keys.size
+  claim 0 <= result
+
+  keys.count(each => each < key) + keys[..at].count(each => each == key)
+}
+
+proof fn slots_follow(keys: [u32], key: Int, at: Int) {
+  require 0 <= at < keys.size
+  claim slot(keys, key, at + 1) == slot(keys, key, at) + Int(keys[at] == key)
+}
+
+proof fn groups_follow(keys: [u32], key: Int) {
+  claim slot(keys, key, keys.size) == slot(keys, key, 0) + keys.count(each => each == key)
+  claim slot(keys, key + 1, 0) == slot(keys, key, keys.size)
+}
+
+proof fn slot_is_in_its_group(keys: [u32], at: Int) {
+  require 0 <= at < keys.size
+
+  spec key = Int(keys[at])
+  claim slot(keys, key, 0) <= slot(keys, key, at) < slot(keys, key + 1, 0) <= keys.size
+
+  groups_follow(keys, key)
+  slots_follow(keys, key, at)
+  prove slot(keys, key, at + 1) <= slot(keys, key, keys.size)
+}
+
+proof fn slots_differ(keys: [u32], a: Int, b: Int) {
+  require 0 <= a < b < keys.size
+  claim slot(keys, keys[a], a) != slot(keys, keys[b], b)
+
+  slot_is_in_its_group(keys, a)
+  slot_is_in_its_group(keys, b)
+  slots_follow(keys, keys[a], a)
+  prove slot(keys, keys[a], a + 1) <= slot(keys, keys[a], b)
+  prove if keys[a] < keys[b] { slot(keys, keys[a] + 1, 0) <= slot(keys, keys[b], 0) }
+  prove if keys[b] < keys[a] { slot(keys, keys[b] + 1, 0) <= slot(keys, keys[a], 0) }
+}
+
+test "each key's members stay in order, and padding follows them" {
+  expect Groups.of([2, 0, 2, 2], [5, 6, 6, 7], 3, 2)
+    == Groups { starts: [0, 1, 1, 4], members: [6, 5, 6, 7, 0, 0] }
+  expect Groups.of([], [], 1, 2) == Groups { starts: [0, 0], members: [] }
+}
