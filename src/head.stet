@@ -122,8 +122,57 @@ inline fn pack(block: [u8], size: Span) -> Head {
 
 // The `width` letters from `start`, as a number below 4^width.
 pub inline fn Head.key(self, start: Span, width: Span) -> Int {
+  claim result == @key_of(start, width)
+
   mask = u64(first_bits(width))
   Int((((u64(@high) >> start) & mask) << width) | ((u64(@low) >> start) & mask))
+}
+
+pub spec fn Head.key_of(self, start: Span, width: Span) -> Int {
+  opaque
+  Int((stretch(@high, start, width) <<% width) | stretch(@low, start, width))
+}
+
+spec fn stretch(bits: u32, start: Span, width: Span) -> u64 {
+  (u64(bits) >> start) & ((u64(1) <<% width) -% 1)
+}
+
+// A key depends only on the letters that it's made of, wherever they are.
+pub proof fn same_letters_have_one_key(
+  a: Head,
+  a_start: Span,
+  b: Head,
+  b_start: Span,
+  width: Span,
+) {
+  require every k in 0..width {
+    spelling(a.low, a.high, a_start + k) == spelling(b.low, b.high, b_start + k)
+  }
+
+  claim a.key_of(a_start, width) == b.key_of(b_start, width)
+
+  same_bits_make_one_stretch(a.low, a_start, b.low, b_start, width)
+  same_bits_make_one_stretch(a.high, a_start, b.high, b_start, width)
+}
+
+proof fn same_bits_make_one_stretch(a: u32, a_start: Span, b: u32, b_start: Span, width: Span) {
+  require every k in 0..width { has_bit32(a, a_start + k) == has_bit32(b, b_start + k) }
+  decreases width
+  claim stretch(a, a_start, width) == stretch(b, b_start, width)
+
+  if width > 0 {
+    same_bits_make_one_stretch(a, a_start, b, b_start, width - 1)
+    stretch_grows(a, a_start, width - 1)
+    stretch_grows(b, b_start, width - 1)
+    prove has_bit32(a, a_start + (width - 1)) == has_bit32(b, b_start + (width - 1))
+  }
+}
+
+proof fn stretch_grows(bits: u32, start: Span, width: Span) {
+  require width < head_size
+  claim stretch(bits, start, width + 1)
+    == stretch(bits, start, width)
+      | (if has_bit32(bits, start + width) { u64(1) <<% width } else { 0 }) by bits
 }
 
 pub inline fn first_bits(count: Span) -> u32 { u32((u64(1) << count) - 1) }
@@ -131,6 +180,13 @@ pub inline fn first_bits(count: Span) -> u32 { u32((u64(1) << count) - 1) }
 // Puts one of the four letters at a position.
 pub inline fn Head.with_letter(self, at: Int, code: Int) -> Head {
   require 0 <= at < head_size, 0 <= code < 4
+  claim every k in 0..head_size {
+    has_bit32(result.low, k) == if k == at { code & 1 == 1 } else { has_bit32(@low, k) }
+  }
+
+  claim every k in 0..head_size {
+    has_bit32(result.high, k) == if k == at { code >= 2 } else { has_bit32(@high, k) }
+  }
 
   bit = u32(1) << at
   Head {

@@ -3,10 +3,13 @@
 // Cut the read's beginning into one more piece than there are edits, and number the pieces from 0.
 // Then some piece j has no edit of its own and just j edits before it, so it's a stretch of the tag
 // that has slipped by at most j places. Each piece has a table of those slipped stretches.
+part proofs/pieces
+
 import parallel
-import ./band { Depth, Reads, Tags, lanes, within }
-import ./groups { Groups }
-import ./head { Head, Span }
+import ./band { Depth, Reads, Measure, Tags, lanes, measured, within }
+import ./distance { distance, separation }
+import ./groups { Groups, is_listed, is_rising }
+import ./head { Head, Span, head_size, same_letters_have_one_key, spelling }
 import ./rules { Length }
 
 // A piece is `width` letters of the read from `start`, which may have slipped by `slip` places.
@@ -16,13 +19,19 @@ data Cut { start: Span, width: Span, slip: Depth }
 const no_letters = Cut { start: 0, width: 0, slip: 0 }
 
 fn cuts(tag_count: Size, length: Length, depth: Depth) -> List<Cut> {
+  claim result == [no_letters]
+    or (result.size == depth + 1 and are_in_a_row(result, length - depth + min(depth, 1)))
+
   // A damaged tag fills at least `length - depth` letters. The pieces take in one more, which makes
   // them tell tags apart better, though it may not be the tag's.
   letters = length - depth + min(depth, 1)
   if letters <= depth { return [no_letters] }
 
   var chosen = List<Cut>(), start = 0, tests = 0
-  for slip in 0..=depth {
+  for slip in 0..depth + 1 {
+    invariant chosen.size == slip and are_in_a_row(chosen, letters)
+    invariant start == start_of(chosen, slip) and start <= letters
+
     // More than a few keys for each entry would only take up room.
     entries = tag_count * (2 * slip + 1)
     width = min((letters - start) / (depth + 1 - slip), entries.bit_width() / 2 + 1)
@@ -36,13 +45,40 @@ fn cuts(tag_count: Size, length: Length, depth: Depth) -> List<Cut> {
 
 // Adds the key of each stretch of the tag that could be this piece.
 inline fn Cut.add_keys(self, tag: Head, length: Length, edit keys: List<u32>) {
+  spec first = (old keys).size
+  claim (old keys).is_prefix_of(keys)
+  claim every head: Head {
+    if @leads_to(tag.tag(length), head) { is_among(@key(head), keys, first) }
+  }
+
   for from in @start - @slip..@start + @slip + 1 {
+    invariant (old keys).is_prefix_of(keys)
+    invariant every head: Head {
+      every done in @start - @slip..from {
+        if @is_stretch(tag.tag(length), done, head) { is_among(@key(head), keys, (old keys).size) }
+      }
+    }
+
+    spec before = keys
     if from + @width <= length {
       keys.push(u32(tag.key(from, @width)))
     } else {
       for code in 0..4 {
+        invariant before.is_prefix_of(keys) and keys.size == before.size + code
+        invariant every done in 0..code {
+          keys[before.size + done] == tag.with_letter(length, done).key_of(from, @width)
+        }
+
         keys.push(u32(tag.with_letter(length, code).key(from, @width)))
       }
+    }
+
+    prove every head: Head {
+      if @is_stretch(tag.tag(length), from, head) { is_among(@key(head), keys, before.size) }
+    } by {
+      stretch_has_the_key(self, tag, length, from, head)
+      at = before.size + if from + @width <= length { 0 } else { @last_code(head) }
+      prove keys[at] == @key(head)
     }
   }
 }
@@ -58,26 +94,96 @@ pub type Piece {
   low: List<u32>,
   high: List<u32>,
   samples: List<u32>,
+  tags: ProofOnly<List<Head>>,
+}
+  claim @has_real_entries() and @has_every_entry()
+
+pub spec fn Piece.is_for(self, tags: [Head], length: Length, depth: Depth) -> Bool {
+  @tags == tags and @length == length and @depth == depth
+}
+
+pub spec fn Piece.is_near(self, sample: Int, head: Head) -> Bool {
+  0 <= sample < @tags.size and distance(@tags[sample].tag(@length), head.letters()) <= @depth
+}
+
+pub spec fn Piece.leads_to(self, sample: Int, head: Head) -> Bool {
+  0 <= sample < @tags.size and @cut.leads_to(@tags[sample].tag(@length), head)
+}
+
+pub spec fn is_index(pieces: [Piece], tags: [Head], length: Length, depth: Depth) -> Bool {
+  (every piece in pieces { piece.is_for(tags, length, depth) }) and every head: Head {
+    every sample, tag in tags {
+      if distance(tag.tag(length), head.letters()) <= depth {
+        any piece in pieces { piece.leads_to(sample, head) }
+      }
+    }
+  }
 }
 
 // Between them, these pieces find every tag that's within `depth` edits of a head.
 pub fn index(tags: [Head], length: Length, depth: Depth) -> List<Piece> {
-  cuts(tags.size, length, depth).map(cut => Piece.new(tags, length, depth, cut))
+  claim is_index(result, tags, length, depth)
+
+  chosen = cuts(tags.size, length, depth)
+  var pieces = List<Piece>()
+  for at, cut in chosen {
+    invariant pieces.size == at
+    invariant every done, piece in pieces {
+      piece.is_for(tags, length, depth) and piece.cut == chosen[done]
+    }
+
+    pieces.push(Piece.new(tags, length, depth, cut))
+  }
+
+  prove every head: Head {
+    every sample, tag in tags {
+      if distance(tag.tag(length), head.letters()) <= depth {
+        any piece in pieces { piece.leads_to(sample, head) }
+      }
+    }
+  } by {
+    at = leading_cut(chosen, :distance, tag.tag(length), head, depth)
+    prove pieces[at].leads_to(sample, head)
+  }
+
+  pieces
 }
 
 fn Piece.new(tags: [Head], length: Length, depth: Depth, cut: Cut) -> Piece {
+  claim result.is_for(tags, length, depth) and result.cut == cut
+
   Groups { starts, members: samples } = take cut.group(tags, length)
   low = samples.map(sample => tags[sample].low)
   high = samples.map(sample => tags[sample].high)
-  Piece { cut, length, depth, starts, low, high, samples }
+  Piece { cut, length, depth, starts, low, high, samples, tags: proof_only(tags) }
 }
 
 // Groups the samples by their tags' keys.
 fn Cut.group(self, tags: [Head], length: Length) -> Groups {
+  claim every member in result.members { member < tags.size }
+  claim @lists_all(tags, length, result.starts, result.members)
+
   var keys = List<u32>(), samples = List<u32>()
   for sample, tag in tags {
+    invariant samples.size == keys.size and is_rising(samples)
+    invariant every member in samples { member < sample }
+    invariant every head: Head {
+      every done in 0..sample {
+        if @leads_to(tags[done].tag(length), head) { has_pair(keys, samples, @key(head), done) }
+      }
+    }
+
+    spec (old_keys, old_samples) = (keys, samples)
     @add_keys(tag, length, edit keys)
     samples.grow_to(keys.size, u32(sample))
+    prove every head: Head {
+      every done in 0..sample + 1 {
+        if @leads_to(tags[done].tag(length), head) { has_pair(keys, samples, @key(head), done) }
+      }
+    } by {
+      pairs_are_added(old_keys, old_samples, keys, samples, sample, @key(head), done)
+    }
+
     if sample == 0 {
       // Every tag has as many keys as the first.
       keys.reserve(keys.size * tags.size)

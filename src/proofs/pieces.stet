@@ -1,0 +1,225 @@
+// Why no near tag is missed: one piece of the read is a stretch of it, and is listed under it.
+part of pieces
+
+spec fn Cut.key(self, head: Head) -> Int { head.key_of(@start, @width) }
+
+// These letters of the read are the tag's from `from` on. Any letter will do past the tag's end.
+spec fn agrees(tag: [u8], from: Int, letters: [u8], start: Int, count: Int) -> Bool {
+  0 <= from and 0 <= start and start + count <= letters.size and every at in start..start + count {
+    from + at - start >= tag.size or tag[from + at - start] == letters[at]
+  }
+}
+
+spec fn Cut.is_stretch(self, tag: [u8], from: Int, head: Head) -> Bool {
+  opaque
+  from + @width <= tag.size + 1 and agrees(tag, from, head.letters(), @start, @width)
+}
+
+spec fn Cut.leads_to(self, tag: [u8], head: Head) -> Bool {
+  opaque
+  any from in @start - @slip..@start + @slip + 1 { @is_stretch(tag, from, head) }
+}
+
+spec fn start_of(cuts: [Cut], index: Int) -> Int {
+  if 0 < index <= cuts.size { cuts[index - 1].start + cuts[index - 1].width } else { 0 }
+}
+
+// The cuts follow each other from the read's beginning, within this many letters.
+spec fn are_in_a_row(cuts: [Cut], letters: Int) -> Bool {
+  every index, cut in cuts {
+    cut.slip == index and cut.start == start_of(cuts, index) and cut.start + cut.width <= letters
+  }
+}
+
+// A cut that leads from the head to a tag that's near it.
+spec fn leading_cut(cuts: [Cut], measure: Measure, tag: [u8], head: Head, depth: Depth) -> Int {
+  opaque
+
+  require 1 <= tag.size < head_size, measured(measure, tag, head) <= depth
+  require cuts == [no_letters]
+    or (cuts.size == depth + 1 and are_in_a_row(cuts, tag.size - depth + min(depth, 1)))
+  claim 0 <= result < cuts.size and cuts[result].leads_to(tag, head)
+
+  proof if cuts == [no_letters] {
+    prove no_letters.is_stretch(tag, 0, head)
+    prove cuts[0].leads_to(tag, head)
+  } else {
+    size = if measure is :distance { head_size } else { tag.size }
+    prove left(tag, 0, head.letters()[..size], 0) <= depth
+    some_piece_is_clean(cuts, tag, head, size, 0, 0, 0, 0)
+  }
+
+  cuts.find_where(cut => cut.leads_to(tag, head)) else 0
+}
+
+// The fewest edits from here to the end of either.
+spec fn left(tag: [u8], row: Int, letters: [u8], column: Int) -> Int {
+  opaque
+
+  claim result >= 0
+
+  if 0 <= row < tag.size and 0 <= column < letters.size {
+    separation(tag[row..], letters[column..])
+  } else {
+    0
+  }
+}
+
+proof fn left_takes_a_step(tag: [u8], row: Int, letters: [u8], column: Int) {
+  require 0 <= row, 0 <= column < letters.size
+
+  spec is_match = row >= tag.size or tag[row] == letters[column]
+  spec paired = left(tag, row + 1, letters, column + 1) + Int(not is_match)
+  spec dropped = left(tag, row + 1, letters, column) + 1
+  spec inserted = left(tag, row, letters, column + 1) + 1
+  claim left(tag, row, letters, column) == min(paired, min(dropped, inserted))
+
+  unfold left(tag, row, letters, column)
+  unfold left(tag, row + 1, letters, column + 1)
+  unfold left(tag, row + 1, letters, column)
+  unfold left(tag, row, letters, column + 1)
+  if row < tag.size {
+    prove tag[row..][1..] == tag[row + 1..], letters[column..][1..] == letters[column + 1..]
+    unfold distance(tag[row..], letters[column..])
+    unfold distance(letters[column..], tag[row..])
+  }
+}
+
+// Follows a best path, which is in piece `index` and has made at least that many edits. If it has
+// made no more, the piece is clean so far. It can't leave the last piece with more.
+proof fn some_piece_is_clean(
+  cuts: [Cut],
+  tag: [u8],
+  head: Head,
+  size: Int,
+  index: Int,
+  row: Int,
+  column: Int,
+  edits: Int,
+) {
+  spec depth = cuts.size - 1
+
+  require 0 <= index <= edits, index < cuts.size, tag.size <= size <= head_size
+  require are_in_a_row(cuts, tag.size - depth + min(depth, 1))
+
+  spec cut = cuts[index]
+
+  require cut.start <= column <= cut.start + cut.width, row >= 0, -edits <= row - column <= edits
+  require edits + left(tag, row, head.letters()[..size], column) <= depth
+  require if edits == index {
+    agrees(tag, row - (column - cut.start), head.letters(), cut.start, column - cut.start)
+  }
+
+  decreases (cuts.size - index, head_size - column, cuts.size - edits)
+
+  claim any each in cuts { each.leads_to(tag, head) }
+
+  letters = head.letters()[..size]
+  if column < cut.start + cut.width {
+    left_takes_a_step(tag, row, letters, column)
+    here = left(tag, row, letters, column)
+    if here == left(tag, row + 1, letters, column) + 1 {
+      some_piece_is_clean(cuts, tag, head, size, index, row + 1, column, edits + 1)
+    } else if here == left(tag, row, letters, column + 1) + 1 {
+      some_piece_is_clean(cuts, tag, head, size, index, row, column + 1, edits + 1)
+    } else if row >= tag.size or tag[row] == letters[column] {
+      some_piece_is_clean(cuts, tag, head, size, index, row + 1, column + 1, edits)
+    } else {
+      some_piece_is_clean(cuts, tag, head, size, index, row + 1, column + 1, edits + 1)
+    }
+  } else if edits > index {
+    prove cuts[index + 1].start == column
+    some_piece_is_clean(cuts, tag, head, size, index + 1, row, column, edits)
+  } else {
+    prove cut.is_stretch(tag, row - cut.width, head)
+    prove cut.leads_to(tag, head)
+  }
+}
+
+// The code of the piece's last letter.
+spec fn Cut.last_code(self, head: Head) -> Int {
+  last = @start + @width - 1
+  Int(has_bit32(head.low, last)) + 2 * Int(has_bit32(head.high, last))
+}
+
+proof fn stretch_has_the_key(cut: Cut, tag: Head, length: Length, from: Int, head: Head) {
+  require cut.is_stretch(tag.tag(length), from, head)
+
+  spec longer = tag.with_letter(length, cut.last_code(head))
+  claim 0 <= from <= head_size
+  claim cut.key(head)
+    == if from + cut.width <= length {
+      tag.key_of(from, cut.width)
+    } else {
+      longer.key_of(from, cut.width)
+    }
+
+  unfold cut.is_stretch(tag.tag(length), from, head)
+  prove every k in 0..min(cut.width, length - from) {
+    spelling(tag.low, tag.high, from + k) == spelling(head.low, head.high, cut.start + k)
+  } by {
+    prove tag.tag(length)[from + k] == head.letters()[cut.start + k]
+  }
+
+  if from + cut.width <= length {
+    same_letters_have_one_key(tag, from, head, cut.start, cut.width)
+  } else {
+    // The piece's last letter is past the tag, where each of the four was tried.
+    prove every at in 0..length {
+      spelling(longer.low, longer.high, at) == spelling(tag.low, tag.high, at)
+    }
+
+    prove if cut.width > 0 {
+      spelling(longer.low, longer.high, length)
+        == spelling(head.low, head.high, cut.start + cut.width - 1)
+    }
+
+    same_letters_have_one_key(longer, from, head, cut.start, cut.width)
+  }
+}
+
+spec fn is_among(key: Int, keys: [u32], first: Int) -> Bool {
+  any at in max(first, 0)..keys.size { keys[at] == key }
+}
+
+spec fn has_pair(keys: [u32], samples: [u32], key: Int, sample: Int) -> Bool {
+  opaque
+  any at in 0..min(keys.size, samples.size) { keys[at] == key and samples[at] == sample }
+}
+
+proof fn pairs_are_added(
+  old_keys: [u32],
+  old_samples: [u32],
+  keys: [u32],
+  samples: [u32],
+  added: Int,
+  key: Int,
+  sample: Int,
+) {
+  require old_keys.is_prefix_of(keys), old_samples.is_prefix_of(samples), samples.size == keys.size
+  require every at in old_keys.size..keys.size { samples[at] == added }
+  claim if has_pair(old_keys, old_samples, key, sample)
+      or (sample == added and is_among(key, keys, old_keys.size)) {
+    has_pair(keys, samples, key, sample)
+  }
+
+  unfold has_pair(old_keys, old_samples, key, sample)
+  unfold has_pair(keys, samples, key, sample)
+}
+
+// Each tag is listed under the key of every head that this cut leads to it from.
+spec fn Cut.lists_all(self, tags: [Head], length: Length, starts: [u32], samples: [u32]) -> Bool {
+  every head: Head {
+    every sample, tag in tags {
+      if @leads_to(tag.tag(length), head) { is_listed(starts, samples, @key(head), sample) }
+    }
+  }
+}
+
+spec fn Piece.has_every_entry(self) -> Bool { @cut.lists_all(@tags, @length, @starts, @samples) }
+
+spec fn Piece.has_real_entries(self) -> Bool {
+  @low.size == @samples.size and @high.size == @samples.size and every entry, sample in @samples {
+    sample < @tags.size and @low[entry] == @tags[sample].low and @high[entry] == @tags[sample].high
+  }
+}
