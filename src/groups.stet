@@ -13,6 +13,18 @@ pub spec fn is_listed(starts: [u32], members: [u32], key: Int, member: Int) -> B
     }
 }
 
+pub spec fn place_of(starts: [u32], members: [u32], key: Int, member: Int) -> Int {
+  opaque
+
+  require is_listed(starts, members, key, member)
+  claim 0 <= key < starts.size - 1 and starts[key] <= result < starts[key + 1] <= members.size
+  claim members[result] == member and every at in Int(starts[key])..result { members[at] <= member }
+
+  proof unfold is_listed(starts, members, key, member)
+
+  starts[key] + (members[starts[key]..starts[key + 1]].find_where(each => each == member) else 0)
+}
+
 // members[i] has keys[i]. Unless there are none, `padding` zeros follow the last group.
 pub fn Groups.of(keys: [u32], members: [u32], key_count: Size, padding: Size) -> Groups {
   proved require members.size == keys.size and is_rising(members)

@@ -8,7 +8,7 @@ part proofs/pieces
 import parallel
 import ./band { Depth, Reads, Measure, Tags, lanes, measured, within }
 import ./distance { distance, separation }
-import ./groups { Groups, is_listed, is_rising }
+import ./groups { Groups, is_listed, is_rising, place_of }
 import ./head { Head, Span, head_size, same_letters_have_one_key, spelling }
 import ./rules { Length }
 
@@ -197,42 +197,87 @@ fn Cut.group(self, tags: [Head], length: Length) -> Groups {
 // A test of one head against 16 entries. Bit k of `near` is its result for entry `first + k`.
 pub type Probe { position: u32, first: u32, near: u32 = 0 }
 
-// Looks up the heads at these positions, and calls `found` with a position and a sample for each
-// near tag that this piece leads to. A pair may come more than once. `probes` is scratch space.
-pub inline fn Piece.search(
+// The head at this position is near to this sample's tag.
+pub data Match { position: u32, sample: u32 }
+
+// Looks up the heads at these positions, and lists each near tag that this piece leads to. A match
+// may come more than once. `probes` is scratch space.
+pub fn Piece.search(
   self,
   heads: [Head],
   positions: [u32],
   edit probes: List<Probe>,
-  found: fn(u32, u32),
+  edit matches: List<Match>,
 ) {
+  claim every found in matches { positions.has(found.position) and @is_right(found, heads) }
+  claim every position in positions { @misses_none(matches, heads, position) }
+
   planned = @plan(heads, positions, edit probes)
-  hits = @run(heads, edit probes[..planned])
-  for hit in probes[..hits] {
-    var near = hit.near
-    while near != 0 {
-      found(hit.position, @samples[Int(hit.first) + near.trailing_zeros()])
-      near &= near - 1
+  spec plan = probes[..planned]
+  @run(heads, edit probes[..planned])
+  spec tested = probes[..planned]
+  hits = keep_hits(edit probes[..planned])
+  @list_matches(probes[..hits], edit matches)
+
+  prove @are_results(tested, plan, heads)
+  prove every found in matches { positions.has(found.position) and @is_right(found, heads) } by {
+    match_is_near(self, heads, positions, plan, tested, probes[..hits], found)
+  }
+
+  prove every position in positions { @misses_none(matches, heads, position) } by {
+    near_tags_are_matched(self, heads, plan, tested, probes[..hits], matches, position)
+  }
+}
+
+pub spec fn Piece.is_right(self, found: Match, heads: [Head]) -> Bool {
+  found.position < heads.size and @is_near(found.sample, heads[found.position])
+}
+
+pub spec fn Piece.misses_none(self, matches: [Match], heads: [Head], position: u32) -> Bool {
+  opaque
+  position < heads.size and every sample: u32 {
+    if @leads_to(sample, heads[position]) and @is_near(sample, heads[position]) {
+      matches.has(Match { position, sample })
     }
   }
 }
 
-// Lists the probes that these heads need, and returns how many there are. This and `run` always
-// write a probe, and then count it or not, since a branch would be mispredicted.
+// Lists the probes that these heads need, and returns how many there are. This and `keep_hits`
+// always write a probe, and then count it or not, since a branch would be mispredicted.
 fn Piece.plan(self, heads: [Head], positions: [u32], edit probes: List<Probe>) -> Size {
+  claim result <= probes.size and every probe in probes[..result] { positions.has(probe.position) }
+  claim every position in positions { @is_planned(probes[..result], heads, position) }
+
   var count: Size = 0
   probes.grow_to(2 * positions.size, Probe { position: 0, first: 0 })
-  for position in positions {
+  for _at, position in positions {
+    invariant count <= probes.size
+      and every probe in probes[..count] { positions.has(probe.position) }
+    invariant every done in 0.._at { @is_planned(probes[..count], heads, positions[done]) }
+
+    spec before = probes[..count]
     key = heads[position].key(@cut.start, @cut.width)
     first = @starts[key]
     end = @starts[key + 1]
     probes[count] = Probe { position, first }
     probes[count + 1] = Probe { position, first: first + lanes }
     count += Int(first < end) + Int(first + lanes < end)
-    for later in Int(first) + 2 * lanes..Int(end) by lanes {
+
+    var later = Int(first) + 2 * lanes
+    while later < end {
+      invariant later == first + lanes * (count - before.size)
+        or end <= min(later, first + lanes * (count - before.size))
+      invariant count <= probes.size and is_run_after(before, probes[..count], position, first)
+
       probes.grow_to(count + 1 + 2 * positions.size, Probe { position, first })
       probes[count] = Probe { position, first: u32(later) }
       count += 1
+      later += lanes
+    }
+
+    prove is_run_after(before, probes[..count], position, first)
+    prove every done in 0.._at + 1 { @is_planned(probes[..count], heads, positions[done]) } by {
+      run_extends_the_plan(self, before, probes[..count], heads, position, positions[done])
     }
   }
 
@@ -242,10 +287,15 @@ fn Piece.plan(self, heads: [Head], positions: [u32], edit probes: List<Probe>) -
 // How early a probe's entries are fetched from memory.
 const probes_ahead = 8
 
-// Moves the probes that find something to the front, and returns how many there are.
-simd fn Piece.run(self, heads: [Head], edit probes: [Probe]) -> Size {
-  var hits: Size = 0
+// Fills in each probe's result.
+simd fn Piece.run(self, heads: [Head], edit probes: [Probe]) {
+  claim probes.size == (old probes).size
+  claim every index, probe in probes { @is_result(probe, (old probes)[index], heads) }
+
   for index in 0..probes.size {
+    invariant probes[index..] == (old probes)[index..]
+    invariant every done in 0..index { @is_result(probes[done], (old probes)[done], heads) }
+
     if probes.get(index + probes_ahead) is some(soon) {
       @low.prefetch(soon.first)
       @low.prefetch(Int(soon.first) + lanes - 1)
@@ -257,8 +307,17 @@ simd fn Piece.run(self, heads: [Head], edit probes: [Probe]) -> Size {
     reads = Reads.repeat(heads[position])
     probes[index].near = within(:distance, @tags_from(first), @length, reads, @depth)
   }
+}
 
+// Moves the probes that found something to the front, and returns how many there are.
+fn keep_hits(edit probes: [Probe]) -> Size {
+  claim result <= probes.size and probes[..result] == (old probes).filter(probe => probe.near != 0)
+
+  var hits: Size = 0
   for index in 0..probes.size {
+    invariant hits <= index and probes[index..] == (old probes)[index..]
+    invariant probes[..hits] == (old probes)[..index].filter(probe => probe.near != 0)
+
     probe = probes[index]
     probes[hits] = probe
     hits += Int(probe.near != 0)
@@ -267,7 +326,48 @@ simd fn Piece.run(self, heads: [Head], edit probes: [Probe]) -> Size {
   hits
 }
 
+fn Piece.list_matches(self, hits: [Probe], edit matches: List<Match>) {
+  claim every found in matches {
+    any hit in hits { @has_found(hit, found) }
+  }
+
+  claim every hit in hits { @is_listed_below(32, hit, matches) }
+
+  matches.clear()
+  for _at, hit in hits {
+    invariant every found in matches {
+      any each in hits { @has_found(each, found) }
+    }
+
+    invariant every done in 0.._at { @is_listed_below(32, hits[done], matches) }
+
+    var near = hit.near
+    spec var from = 0
+    while near != 0 {
+      invariant every found in matches {
+        any each in hits { @has_found(each, found) }
+      }
+
+      invariant every done in 0.._at { @is_listed_below(32, hits[done], matches) }
+      invariant 0 <= from <= 32 and @is_listed_below(from, hit, matches)
+      invariant every k in 0..32 { has_bit32(near, k) == (k >= from and has_bit32(hit.near, k)) }
+
+      lane = near.trailing_zeros()
+      proof lowest_bit_is_cleared(near)
+      matches.push(Match { position: hit.position, sample: @samples[Int(hit.first) + lane] })
+      prove @has_found(hit, matches[matches.size - 1])
+      near &= near - 1
+      spec from = lane + 1
+    }
+  }
+}
+
 inline fn Piece.tags_from(self, first: Size) -> Tags {
+  claim first + lanes <= @samples.size
+  claim every k in 0..lanes {
+    result.tag(k, @length) == @tags[@samples[first + k]].tag(@length)
+  }
+
   low = @low[first..first + lanes]
   high = @high[first..first + lanes]
   var tags = Tags {}

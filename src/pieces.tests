@@ -27,7 +27,7 @@ test "some piece of a damaged tag is among its keys" (
 
 test "the pieces find the tags that the model finds" {
   (length, depth) = each((5, 0), (6, 1), (12, 2), (14, 3), (31, 5), (3, 4))
-  var rng = random.new(1), probes = List<Probe>()
+  var rng = random.new(1), probes = List<Probe>(), matches = List<Match>()
   tags = List.filled_by(150, _ => random_word(edit rng, "ACGT", length))
   reads = tags[..10].map(tag => with_edits(edit rng, tag, "ACGTN", depth))
 
@@ -38,8 +38,10 @@ test "the pieces find the tags that the model finds" {
       reads.map(word => Head.of(word)),
       List.filled_by(10, at => u32(at)),
       edit probes,
-      (position, sample) => { found.add((position, sample)) },
+      edit matches,
     )
+
+    for Match { position, sample } in matches { found.add((position, sample)) }
   }
 
   for position, word in reads {

@@ -7,7 +7,7 @@ import ./band { Depth, Reads, Tags, lanes, max_depth, within }
 import ./forms { Forms }
 import ./head { Head, head_size }
 import ./panel { Panel }
-import ./pieces { Piece, Probe }
+import ./pieces { Match, Piece, Probe }
 import ./rules { Edits, Length, max_length }
 import ./tag_set { TagSet }
 import ./verdict { Bin, Verdict, ambiguous_bin, first_sample_bin, judge, unmatched_bin }
@@ -58,6 +58,7 @@ pub type Batch {
   open: List<u32> = [],                     // Those of the reads that aren't settled yet.
   trials: List<Trial> = [],
   probes: List<Probe> = [],
+  matches: List<Match> = [],
 }
 
 pub fn Batch.new() -> Batch { Batch {} }
@@ -156,11 +157,12 @@ fn Sorter.search(self, heads: [Head], edit batch: Batch) {
 }
 
 fn Batch.search(edit self, heads: [Head], piece: Piece) {
-  piece.search(heads, @open, edit @probes, (position, sample) => {
+  piece.search(heads, @open, edit @probes, edit @matches)
+  for Match { position, sample } in @matches {
     bin = first_sample_bin + sample
     is_alone = @bins[position] == unmatched_bin or @bins[position] == bin
     @bins[position] = if is_alone { bin } else { ambiguous_bin }
-  })
+  }
 }
 
 // Closes the reads for which a tag has been found.

@@ -223,3 +223,153 @@ spec fn Piece.has_real_entries(self) -> Bool {
     sample < @tags.size and @low[entry] == @tags[sample].low and @high[entry] == @tags[sample].high
   }
 }
+
+spec fn Probe.covers(self, position: u32, entry: Int) -> Bool {
+  @position == position and @first <= entry < @first + lanes
+}
+
+// Each entry under this head's key has a probe.
+spec fn Piece.is_planned(self, probes: [Probe], heads: [Head], position: u32) -> Bool {
+  opaque
+
+  claim if result { position < heads.size }
+
+  if position >= heads.size { return false }
+  key = @cut.key(heads[position])
+  0 <= key < @starts.size - 1 and every entry in Int(@starts[key])..Int(@starts[key + 1]) {
+    any probe in probes { probe.covers(position, entry) }
+  }
+}
+
+// The probes are those `before`, and then some for one head's entries from `first` on.
+spec fn is_run_after(before: [Probe], probes: [Probe], position: u32, first: Int) -> Bool {
+  before.is_prefix_of(probes) and every at in before.size..probes.size {
+    probes[at].position == position and probes[at].first == first + lanes * (at - before.size)
+  }
+}
+
+proof fn run_extends_the_plan(
+  piece: Piece,
+  before: [Probe],
+  probes: [Probe],
+  heads: [Head],
+  added: u32,
+  position: u32,
+) {
+  require added < heads.size
+
+  spec key = piece.cut.key(heads[added])
+
+  require 0 <= key < piece.starts.size - 1, is_run_after(before, probes, added, piece.starts[key])
+  require piece.starts[key + 1] <= piece.starts[key] + lanes * (probes.size - before.size)
+  require position == added or piece.is_planned(before, heads, position)
+
+  claim piece.is_planned(probes, heads, position)
+
+  unfold piece.is_planned(before, heads, position)
+  unfold piece.is_planned(probes, heads, position)
+  prove every entry in Int(piece.starts[key])..Int(piece.starts[key + 1]) {
+    any probe in probes { probe.covers(added, entry) }
+  } by {
+    prove probes[before.size + (entry - piece.starts[key]) / lanes].covers(added, entry)
+  }
+}
+
+// It's the planned probe, with a bit set for each of its entries that's near.
+spec fn Piece.is_result(self, probe: Probe, planned: Probe, heads: [Head]) -> Bool {
+  opaque
+  probe.position == planned.position
+    and probe.first == planned.first
+    and probe.position < heads.size
+    and probe.first + lanes <= @samples.size
+    and every k in 0..32 {
+      has_bit32(probe.near, k)
+        == (k < lanes and @is_near(@samples[probe.first + k], heads[probe.position]))
+    }
+}
+
+spec fn Piece.has_found(self, hit: Probe, found: Match) -> Bool {
+  opaque
+  found.position == hit.position and any k in 0..32 {
+    has_bit32(hit.near, k) and @samples.get(hit.first + k) == found.sample
+  }
+}
+
+// The hit's bits below `end` are among the matches.
+spec fn Piece.is_listed_below(self, end: Int, hit: Probe, matches: [Match]) -> Bool {
+  every k in 0..end {
+    if has_bit32(hit.near, k) {
+      hit.first + k < @samples.size
+        and matches.has(Match { position: hit.position, sample: @samples[hit.first + k] })
+    }
+  }
+}
+
+proof fn lowest_bit_is_cleared(word: u32) {
+  require word != 0
+
+  spec lowest = word.trailing_zeros()
+  claim has_bit32(word, lowest) and every k in 0..lowest { not has_bit32(word, k) }
+  claim every k in 0..32 {
+    has_bit32(word & (word - 1), k) == (k != lowest and has_bit32(word, k))
+  }
+}
+
+spec fn Piece.are_results(self, tested: [Probe], plan: [Probe], heads: [Head]) -> Bool {
+  tested.size == plan.size
+    and every index, probe in tested { @is_result(probe, plan[index], heads) }
+}
+
+proof fn match_is_near(
+  piece: Piece,
+  heads: [Head],
+  positions: [u32],
+  plan: [Probe],
+  tested: [Probe],
+  hits: [Probe],
+  found: Match,
+) {
+  require every probe in plan { positions.has(probe.position) }
+  require piece.are_results(tested, plan, heads), hits == tested.filter(probe => probe.near != 0)
+  require any hit in hits { piece.has_found(hit, found) }
+  claim positions.has(found.position) and piece.is_right(found, heads)
+
+  if tested.find_where(probe => piece.has_found(probe, found)) is some(at) {
+    unfold piece.has_found(tested[at], found)
+    unfold piece.is_result(tested[at], plan[at], heads)
+  }
+}
+
+proof fn near_tags_are_matched(
+  piece: Piece,
+  heads: [Head],
+  plan: [Probe],
+  tested: [Probe],
+  hits: [Probe],
+  matches: [Match],
+  position: u32,
+) {
+  require piece.is_planned(plan, heads, position), piece.are_results(tested, plan, heads)
+  require hits == tested.filter(probe => probe.near != 0)
+  require every hit in hits { piece.is_listed_below(32, hit, matches) }
+  claim piece.misses_none(matches, heads, position)
+
+  key = piece.cut.key(heads[position])
+  unfold piece.misses_none(matches, heads, position)
+  prove every sample: u32 {
+    if piece.leads_to(sample, heads[position]) and piece.is_near(sample, heads[position]) {
+      matches.has(Match { position, sample })
+    }
+  } by {
+    prove is_listed(piece.starts, piece.samples, key, sample)
+    entry = place_of(piece.starts, piece.samples, key, sample)
+    unfold piece.is_planned(plan, heads, position)
+    prove any probe in plan { probe.covers(position, entry) }
+    if plan.find_where(probe => probe.covers(position, entry)) is some(at) {
+      unfold piece.is_result(tested[at], plan[at], heads)
+      prove has_bit32(tested[at].near, entry - tested[at].first)
+      prove hits.has(tested[at])
+      prove piece.is_listed_below(32, tested[at], matches)
+    }
+  }
+}
