@@ -49,4 +49,8 @@ pub spec fn capitals(sequence: [u8]) -> [u8] {
   sequence.map(byte => capital(byte))
 }
 
+pub proof fn dna_is_in_capitals(word: [u8]) {
+  claim if is_dna(word) { capitals(word) == word }
+}
+
 expect "ACGTacgtN.".bytes.map(code_of) == [0, 1, 2, 3, 0, 1, 2, 3, 4, 4]

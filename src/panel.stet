@@ -29,7 +29,12 @@ pub type Panel {
 
 // The tag that was added at this index.
 pub spec fn Panel.tag(self, index: Int) -> [u8] {
+  opaque
   if 0 <= index < @size { @blocks[index / lanes].lane(index % lanes).tag(@length) } else { [] }
+}
+
+pub spec fn Panel.holds(self, tags: [List<u8>], length: Length) -> Bool {
+  @length == length and @size == tags.size and every index, tag in tags { @tag(index) == tag }
 }
 
 // Keeps a cell of the table within a u32.
@@ -38,32 +43,32 @@ const max_sequence = 1 << 30
 pub fn Panel.new(length: Length) -> Panel { Panel { length } }
 
 pub fn Panel.add(edit self, tag: [u8]) {
-  require tag.size == @length, tag.all(letter => dna.code_of(letter) != dna.unknown)
+  proved require tag.size == @length and is_dna(tag)
   claim @size == old @size + 1 and @length == old @length
-  claim @tag(old @size) == capitals(tag)
+  claim @tag(old @size) == tag
   claim every index in 0..old @size { @tag(index) == (old self).tag(index) }
 
   lane = @size % lanes
   if lane == 0 { @blocks.push(Block { places: [[0; lanes]; 5] }) }
   edit block = @blocks[@size / lanes]
   block.put(lane, tag)
-  proof spelling_is_read_back(block.lane(lane), capitals(tag), @length)
+  proof spelling_is_read_back(block.lane(lane), tag, @length)
   @size += 1
 }
 
 inline fn Block.put(edit self, lane: Int, tag: [u8]) {
   proved require 0 <= lane < lanes and @lane(lane).is_unused()
-  proved require tag.size <= 32 and is_dna(capitals(tag))
-  claim @lane(lane).spells(capitals(tag))
+  proved require tag.size <= 32 and is_dna(tag)
+  claim @lane(lane).spells(tag)
   claim every k in 0..lanes { k == lane or @lane(k) == (old self).lane(k) }
 
   for at, letter in tag {
-    invariant @lane(lane).spells(capitals(tag)[..at])
+    invariant @lane(lane).spells(tag[..at])
     invariant every k in 0..lanes { k == lane or @lane(k) == (old self).lane(k) }
 
     spec before = @lane(lane)
     @places[dna.code_of(letter)][lane] |= u32(1) << at
-    proof one_more_letter(before, @lane(lane), capitals(tag), at)
+    proof one_more_letter(before, @lane(lane), tag, at)
   }
 }
 

@@ -378,25 +378,65 @@ inline fn Piece.tags_from(self, first: Size) -> Tags {
 
 // Whether the `separation` of every two tags is more than `depth`.
 pub fn are_apart(tags: [Head], length: Length, depth: Depth) -> Bool {
-  samples = List.filled_by(tags.size, sample => u32(sample))
-  cuts(tags.size, length, depth).all(cut => {
+  claim if result {
+    every later in 0..tags.size {
+      every earlier in 0..later {
+        measured(:separation, tags[earlier].tag(length), tags[later]) > depth
+      }
+    }
+  }
+
+  chosen = cuts(tags.size, length, depth)
+  for _at, cut in chosen {
+    invariant every done in 0.._at { chosen[done].clears(tags, length, depth) }
+
     piece = Piece.new(tags, length, depth, cut)
-    parallel.find_where(samples, sample => piece.finds_another(sample, tags[sample])) is none
-  })
+    clashes =
+      parallel.filled_by(tags.size, sample => piece.finds_another(u32(sample), tags[sample]))
+    if clashes.has(true) { return false }
+
+    prove every later in 0..tags.size { piece.has_no_earlier(later, tags[later]) } by {
+      prove not clashes[later]
+    }
+
+    proof piece_clears(piece, tags)
+  }
+
+  prove every later in 0..tags.size {
+    every earlier in 0..later {
+      measured(:separation, tags[earlier].tag(length), tags[later]) > depth
+    }
+  } by {
+    at = leading_cut(chosen, :separation, tags[earlier].tag(length), tags[later], depth)
+    unfold chosen[at].clears(tags, length, depth)
+  }
+
+  true
 }
 
 // It only has to look among the earlier tags, since a separation is the same from either side.
 simd fn Piece.finds_another(self, sample: u32, tag: Head) -> Bool {
+  claim result or @has_no_earlier(sample, tag)
+
   key = tag.key(@cut.start, @cut.width)
   reads = Reads.repeat(tag)
-  for first in Int(@starts[key])..Int(@starts[key + 1]) by lanes {
-    if @samples[first] >= sample { break }
-    var near = within(:separation, @tags_from(first), @length, reads, @depth)
+  var first = Int(@starts[key])
+  while first < @starts[key + 1] and @samples[first] < sample {
+    invariant first >= @starts[key]
+    invariant every entry in Int(@starts[key])..first { @is_harmless(entry, sample, tag) }
+
+    var near = u32(within(:separation, @tags_from(first), @length, reads, @depth))
     while near != 0 {
+      invariant every k in 0..lanes { has_bit32(near, k) or @is_harmless(first + k, sample, tag) }
+
+      proof lowest_bit_is_cleared(near)
       if @samples[first + near.trailing_zeros()] != sample { return true }
       near &= near - 1
     }
+
+    first += lanes
   }
 
+  proof earlier_ones_come_first(self, sample, tag, first)
   false
 }

@@ -373,3 +373,58 @@ proof fn near_tags_are_matched(
     }
   }
 }
+
+spec fn Piece.is_far(self, other: Int, tag: Head) -> Bool {
+  0 <= other < @tags.size and measured(:separation, @tags[other].tag(@length), tag) > @depth
+}
+
+// The entry is the sample's own, or is far from its tag.
+spec fn Piece.is_harmless(self, entry: Int, sample: u32, tag: Head) -> Bool {
+  @samples.get(entry) is some(other) and (other == sample or @is_far(other, tag))
+}
+
+spec fn Piece.has_no_earlier(self, sample: Int, tag: Head) -> Bool {
+  opaque
+  every other in 0..sample {
+    if @leads_to(other, tag) { @is_far(other, tag) }
+  }
+}
+
+proof fn earlier_ones_come_first(piece: Piece, sample: u32, tag: Head, stop: Int) {
+  spec key = piece.cut.key(tag)
+
+  require 0 <= key < piece.starts.size - 1, stop >= piece.starts[key]
+  require stop >= piece.starts[key + 1]
+    or (stop < piece.samples.size and piece.samples[stop] >= sample)
+  require every entry in Int(piece.starts[key])..stop { piece.is_harmless(entry, sample, tag) }
+
+  claim piece.has_no_earlier(sample, tag)
+
+  unfold piece.has_no_earlier(sample, tag)
+  prove every other in 0..Int(sample) {
+    if piece.leads_to(other, tag) { piece.is_far(other, tag) }
+  } by {
+    prove is_listed(piece.starts, piece.samples, key, other)
+    entry = place_of(piece.starts, piece.samples, key, other)
+    prove entry < stop and piece.is_harmless(entry, sample, tag)
+  }
+}
+
+// Each pair of tags that this cut leads to is far apart.
+spec fn Cut.clears(self, tags: [Head], length: Length, depth: Depth) -> Bool {
+  opaque
+  every later in 0..tags.size {
+    every earlier in 0..later {
+      tag = tags[earlier].tag(length)
+      if @leads_to(tag, tags[later]) { measured(:separation, tag, tags[later]) > depth }
+    }
+  }
+}
+
+proof fn piece_clears(piece: Piece, tags: [Head]) {
+  require piece.tags == tags,
+    every later in 0..tags.size { piece.has_no_earlier(later, tags[later]) }
+  claim piece.cut.clears(tags, piece.length, piece.depth)
+
+  unfold piece.cut.clears(tags, piece.length, piece.depth)
+}
