@@ -52,7 +52,7 @@ pub proof fn separated_tags_survive_slips(
   triangle(tag, other, damaged(tag, slips) + tail)
 }
 
-proof fn triangle(a: [u8], b: [u8], sequence: [u8]) {
+pub proof fn triangle(a: [u8], b: [u8], sequence: [u8]) {
   decreases a.size + b.size + sequence.size
   claim separation(a, b) <= distance(a, sequence) + distance(b, sequence)
 
@@ -66,7 +66,7 @@ proof fn triangle(a: [u8], b: [u8], sequence: [u8]) {
   }
 }
 
-proof fn slips_bound_distance(tag: [u8], slips: [Slip], tail: [u8]) {
+pub proof fn slips_bound_distance(tag: [u8], slips: [Slip], tail: [u8]) {
   claim distance(tag, damaged(tag, slips) + tail) <= slips.size
 
   if slips.last() is some(last) {

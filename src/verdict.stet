@@ -17,6 +17,12 @@ pub inline fn Verdict.bin(self) -> Bin {
   }
 }
 
+// Each verdict has a row of the counts to itself, and only the samples' rows hold assigned reads.
+pub proof fn bins_tell_verdicts_apart(a: Verdict, b: Verdict) {
+  claim if a.bin() returns a_bin and b.bin() returns b_bin { (a_bin == b_bin) == (a == b) }
+  claim if a.bin() returns bin { (bin >= first_sample_bin) == (a is :sample(_)) }
+}
+
 // The nearest tag wins, if it's within reach and no other is as near.
 pub simd fn judge(distances: [u8], reach: Int) -> Verdict {
   // A read never goes to a sample while another is as near.
@@ -35,7 +41,7 @@ pub simd fn judge(distances: [u8], reach: Int) -> Verdict {
   if distances[first + 1..].has(least) { :ambiguous } else { :sample(u32(first)) }
 }
 
-spec fn wins(distances: [u8], index: Int, reach: Int) -> Bool {
+pub spec fn wins(distances: [u8], index: Int, reach: Int) -> Bool {
   0 <= index < distances.size
     and distances[index] <= reach
     and every other in 0..distances.size { other == index or distances[other] > distances[index] }
