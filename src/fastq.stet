@@ -1,7 +1,10 @@
 // Splits FASTQ into records. Each has four lines: a header, the letters, a plus sign, and a quality
 // for each letter.
+part proofs/fastq
+
 import masks
 import ./head { Head }
+import ./reads { Read, is_ending, is_well_formed, line_end, reads_from, text_end }
 
 // These are offsets into the bytes that were split. The record includes its last line's ending.
 pub data Record { start: Size, letters_start: Size, letters_end: Size, end: Size }
@@ -9,6 +12,56 @@ pub data Record { start: Size, letters_start: Size, letters_end: Size, end: Size
 // Records, and the head of each one's letters. Splitting mostly waits to learn where the next
 // record is, so packing the heads at the same time costs next to nothing.
 pub data Records { places: List<Record> = [], heads: List<Head> = [] }
+
+// The reads that these records mark out.
+pub spec fn reads_at(bytes: [u8], records: [Record]) -> [Read] {
+  records.map(record => record.read(bytes))
+}
+
+pub spec fn Record.read(self, bytes: [u8]) -> Read {
+  if not @fits(bytes) { return Read { text: [], letters: [] } }
+  Read { text: bytes[@start..@end], letters: bytes[@letters_start..@letters_end] }
+}
+
+pub spec fn Record.fits(self, bytes: [u8]) -> Bool {
+  @start <= @letters_start <= @letters_end <= @end <= bytes.size
+}
+
+pub spec fn are_heads_of(heads: [Head], bytes: [u8], records: [Record]) -> Bool {
+  heads.size == records.size and every at, record in records {
+    record.fits(bytes) and heads[at].is_of(record.read(bytes).letters)
+  }
+}
+
+// The bytes up to `end` are these good records, in order, and blank lines.
+pub spec fn covers(records: [Record], bytes: [u8], end: Int, is_last: Bool) -> Bool {
+  is_blank(bytes, end_of(records, records.size), end) and every at, record in records {
+    is_blank(bytes, end_of(records, at), record.start) and record.is_in(bytes, is_last)
+  }
+}
+
+// Wherever the bytes come from in the input, their records are its next reads.
+pub proof fn records_are_the_next_reads(
+  input: [u8],
+  start: Int,
+  bytes: [u8],
+  records: [Record],
+  used: Int,
+  is_last: Bool,
+) {
+  require is_part(input, start, bytes, is_last), covers(records, bytes, used, is_last)
+  claim reads_from(input, start) == reads_at(bytes, records) + reads_from(input, start + used)
+
+  first_records_are_the_next_reads(input, start, bytes, records, used, is_last, records.size)
+  blanks_are_skipped(input, start, bytes, end_of(records, records.size), used)
+}
+
+pub spec fn is_part(input: [u8], start: Int, bytes: [u8], is_last: Bool) -> Bool {
+  0 <= start
+    and start + bytes.size <= input.size
+    and bytes == input[start..start + bytes.size]
+    and (not is_last or start + bytes.size == input.size)
+}
 
 pub fn Records.clear(edit self) {
   @places.clear()
@@ -31,10 +84,31 @@ pub table Fault | message: Str {
 // used. The rest have to be passed again, with more after them. If it fails, the records before the
 // bad one have been added.
 pub simd fn split(bytes: [u8], stop: Int, is_last: Bool, edit records: Records) -> Size {
-  tested claim same as plain_split
+  proved require records.places.is_empty() and records.heads.is_empty()
+  claim same as plain_split
+  claim are_heads_of(records.heads, bytes, records.places)
+  claim if succeeds {
+    result <= bytes.size and covers(records.places, bytes, result, is_last)
+  }
+
+  // It stops short only at `stop`, or where no good record begins.
+  claim if succeeds and result < min(stop, bytes.size) {
+    not is_last and not is_well_formed(bytes, result, false)
+  }
+
+  claim if fails {
+    any at in 0..bytes.size {
+      covers(records.places, bytes, at, is_last)
+        and not is_ending(bytes[at])
+        and not is_well_formed(bytes, at, true)
+    }
+  }
 
   var at: Size = 0
   while at < bytes.size {
+    invariant at <= bytes.size and covers(records.places, bytes, at, is_last)
+    invariant are_heads_of(records.heads, bytes, records.places)
+
     if bytes[at] is '\n' | '\r' {
       at += 1
     } else if at >= stop {
@@ -54,9 +128,12 @@ pub simd fn split(bytes: [u8], stop: Int, is_last: Bool, edit records: Records) 
 
 // Returns none unless a good record begins here, and may also if it's near the end of the bytes.
 inline fn quick_record_at(bytes: [u8], start: Size) -> Record? {
+  claim if result is some(record) { record.start == start and record.is_in(bytes, false) }
+
   var lines = try Lines.from(bytes, start)
   letters_start = try lines.next(bytes)
   plus_start = try lines.next(bytes)
+  prove letters_start == line_end(bytes, start) and plus_start == line_end(bytes, letters_start)
   quality_start = if bytes.get(plus_start + 1) == '\n' {
     plus_start + 2
   } else {
@@ -69,6 +146,7 @@ inline fn quick_record_at(bytes: [u8], start: Size) -> Record? {
   var qualities = try Lines.from(bytes, quality_start)
   if qualities.next(bytes) != end or bytes[start] != '@' or bytes[plus_start] != '+' { return none }
 
+  prove quality_start == line_end(bytes, plus_start) and end == line_end(bytes, quality_start)
   has_return = bytes[plus_start - 2] == '\r'
   if has_return != (bytes[end - 2] == '\r') { return none }
   Record { start, letters_start, letters_end: plus_start - 1 - Int(has_return), end }
@@ -77,19 +155,58 @@ inline fn quick_record_at(bytes: [u8], start: Size) -> Record? {
 const block_bytes = 64
 
 // Finds where lines begin. `endings` has a bit for each LF that's still to come in the block.
-type Lines { block: Size, endings: u64 }
+type Lines { block: Size, endings: u64, start: ProofOnly<Int> }
+
+// No LF comes between `start` and the block.
+spec fn Lines.is_in(self, bytes: [u8]) -> Bool {
+  0 <= @start <= @block + block_bytes <= bytes.size
+    and (every at in @start..@block { bytes[at] != '\n' })
+    and every k in 0..block_bytes {
+      has_bit(@endings, k) == (@block + k >= @start and bytes[@block + k] == '\n')
+    }
+}
 
 inline fn Lines.from(bytes: [u8], block: Size) -> Lines? {
+  claim if result is some(lines) {
+    lines.block == block and lines.start == block and lines.is_in(bytes)
+  }
+
   if block + block_bytes > bytes.size { return none }
   var row = [u8(0); block_bytes]
   for k in 0..block_bytes { row[k] = bytes[block + k] }
-  Lines { block, endings: masks.bitmask_x64(k => row[k] == '\n') }
+  Lines { block, endings: masks.bitmask_x64(k => row[k] == '\n'), start: proof_only(block) }
 }
 
 inline fn Lines.next(edit self, bytes: [u8]) -> Size? {
-  while @endings == 0 { self = try Lines.from(bytes, @block + block_bytes) }
+  proved require @is_in(bytes)
+  claim if result is some(next) {
+    old @start < next
+      and next == line_end(bytes, old @start)
+      and bytes[next - 1] == '\n'
+      and @start == next
+      and @is_in(bytes)
+  }
+
+  while @endings == 0 {
+    invariant @is_in(bytes)
+      and old @start <= @start
+      and every at in old @start..@start { bytes[at] != '\n' }
+    decreases bytes.size - @block
+
+    prove every at in @start..@block + block_bytes { bytes[at] != '\n' } by {
+      prove not has_bit(@endings, at - @block)
+    }
+
+    self = try Lines.from(bytes, @block + block_bytes)
+  }
+
   ending = @block + masks.first_set_bit(@endings)
+  prove every at in old @start..ending { bytes[at] != '\n' } by {
+    prove not has_bit(@endings, at - @block)
+  }
+
   @endings = masks.clear_first_set_bit(@endings)
+  @start = proof_only(ending + 1)
   ending + 1
 }
 
@@ -127,6 +244,13 @@ fn plain_split(bytes: [u8], stop: Int, is_last: Bool, edit records: Records) -> 
 
 // Returns none if the bytes end before the record does.
 inline fn record_at(bytes: [u8], start: Size, is_last: Bool) -> Record? {
+  claim (succeeds and result is not none) == is_well_formed(bytes, start, is_last)
+  claim if succeeds and result is some(record) {
+    record.start == start and record.is_in(bytes, is_last)
+  }
+
+  claim if fails { not is_well_formed(bytes, start, true) }
+
   if bytes[start] != '@' { fail Fault.no_header }
   letters_start = try next_line(bytes, start)
   plus_start = try next_line(bytes, letters_start)
@@ -144,6 +268,12 @@ inline fn record_at(bytes: [u8], start: Size, is_last: Bool) -> Record? {
 }
 
 inline fn next_line(bytes: [u8], start: Size) -> Size? {
+  proved require start <= bytes.size
+  claim match result {
+    some(next) => start < next and next == line_end(bytes, start) and bytes[next - 1] == '\n'
+    none => every at in start..bytes.size { bytes[at] != '\n' }
+  }
+
   start + (try bytes[start..].find('\n')) + 1
 }
 
