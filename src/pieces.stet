@@ -89,7 +89,7 @@ inline fn Cut.add_keys(self, tag: Head, length: Length, edit keys: List<u32>) {
 pub type Piece {
   cut: Cut,
   length: Length,
-  depth: Depth,
+  pub readonly depth: Depth,
   starts: List<u32>,
   low: List<u32>,
   high: List<u32>,

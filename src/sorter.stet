@@ -3,14 +3,22 @@
 // 1. The tables of damaged forms each guess one tag, and that's tested.
 // 2. The index of pieces finds any tag within the promise, and then those at each rescued edit.
 // 3. If the reach goes beyond the index, the read is measured against every tag.
+part proofs/sorter
+
 import ./band { Depth, Reads, Tags, lanes, max_depth, within }
+import ./distance { distance }
+import ./dna { capitals, is_dna }
+import ./fastq { Record, are_heads_of, reads_at }
 import ./forms { Forms }
-import ./head { Head, head_size }
+import ./grid
+import ./head { Head, head_size, spells_its_tag, stands_for_its_read }
+import ./nearest { is_nearest, is_out_of_reach, right_bin }
 import ./panel { Panel }
-import ./pieces { Match, Piece, Probe }
+import ./pieces { Match, Piece, Probe, is_index }
+import ./reads { Read }
 import ./rules { Edits, Length, max_length }
-import ./tag_set { TagSet }
-import ./verdict { Bin, Verdict, ambiguous_bin, first_sample_bin, judge, unmatched_bin }
+import ./tag_set { TagSet, are_separated }
+import ./verdict { Bin, Verdict, ambiguous_bin, first_sample_bin, judge, unmatched_bin, wins }
 
 pub type Sorter {
   length: Length,
@@ -20,7 +28,17 @@ pub type Sorter {
   sure: List<Piece>,
   rescues: List<List<Piece>>,  // Each of these indexes goes one edit further than the last.
   panel: Panel,
-  reach: Reach,
+  pub readonly reach: Reach,
+  pub readonly words: ProofOnly<List<List<u8>>>,  // The tags, as the set has them.
+}
+  claim @has_its_tags() and @has_its_indexes()
+
+pub spec fn Sorter.bin_for(self, sequence: [u8]) -> Int {
+  right_bin(@words, @reach, capitals(sequence))
+}
+
+pub spec fn Sorter.bins_for(self, reads: [Read]) -> [Int] {
+  reads.map(each => @bin_for(each.letters))
 }
 
 // The most edits that an assigned read may have: the promised ones and the rescued ones.
@@ -29,6 +47,7 @@ type Reach = Int where 0 <= it <= 2 * max_length
 // `rescue` is how many edits to allow beyond the promised ones.
 pub fn Sorter.new(set: TagSet, rescue: Edits, budget: Int = forms.default_budget) -> Sorter {
   require set.size() > 0
+  claim result.words == set.tags and result.reach == set.rules.edits + rescue
 
   length = set.rules.length
   tags = set.tags.map(tag => Head.of(tag))
@@ -36,15 +55,38 @@ pub fn Sorter.new(set: TagSet, rescue: Edits, budget: Int = forms.default_budget
   sure_depth = min(set.rules.edits, max_depth)
   var rescues = List<List<Piece>>()
   if can_index(length, reach) {
-    for depth in sure_depth + 1..=reach { rescues.push(pieces.index(tags, length, depth)) }
+    for depth in sure_depth + 1..reach + 1 {
+      invariant rescues.size == depth - sure_depth - 1
+      invariant every at, index in rescues { is_index(index, tags, length, sure_depth + 1 + at) }
+
+      rescues.push(pieces.index(tags, length, depth))
+    }
   }
 
   sure = pieces.index(tags, length, sure_depth)
   tables = forms.tables(tags, set.rules, budget)
-  Sorter { length, tags, tables, sure_depth, sure, rescues, panel: set.panel, reach }
+  prove every at, word in set.tags { is_dna(word) and tags[at].tag(length) == word } by {
+    spells_its_tag(tags[at], word)
+  }
+
+  Sorter {
+    length,
+    tags,
+    tables,
+    sure_depth,
+    sure,
+    rescues,
+    panel: set.panel,
+    reach,
+    words: proof_only(set.tags),
+  }
 }
 
-pub fn Sorter.sample_count(self) -> Size { @tags.size }
+pub fn Sorter.sample_count(self) -> Size {
+  claim result == @words.size
+
+  @tags.size
+}
 
 // Whether a band can hold this many edits, and a head can hold a tag with that many insertions.
 fn can_index(length: Length, reach: Size) -> Bool {
@@ -59,37 +101,90 @@ pub type Batch {
   trials: List<Trial> = [],
   probes: List<Probe> = [],
   matches: List<Match> = [],
+  guessed: ProofOnly<List<Bin>> = proof_only([]),  // The bins after the first stage.
 }
 
 pub fn Batch.new() -> Batch { Batch {} }
 
-// Gives each head a verdict. `sequence` returns the read that a head is from.
-pub inline fn Sorter.sort(self, heads: [Head], edit batch: Batch, sequence: fn(Int) -> [u8]) {
+// Gives a verdict to each of the records that were split from these bytes.
+pub fn Sorter.sort(self, bytes: [u8], records: [Record], heads: [Head], edit batch: Batch) {
+  spec wanted = @bins_for(reads_at(bytes, records))
+  proved require are_heads_of(heads, bytes, records)
+  claim batch.bins == wanted and records.size <= u32.max_value()
+  claim batch.unassigned == positions_below(batch.bins, first_sample_bin, records.size)
+
+  @sort_heads(heads, edit batch)
+  spec indexed = batch.bins
+  if not can_index(@length, @reach) {
+    for _at, position in batch.open {
+      invariant batch.bins.size == heads.size
+      invariant every at, bin in indexed { bin == unmatched_bin or batch.bins[at] == bin }
+      invariant every done in batch.open[.._at] { batch.bins[done] == wanted[done] }
+
+      record = records[position]
+      batch.bins[position] = @measure(bytes[record.letters_start..record.letters_end]).bin()
+    }
+  }
+
+  prove every at, record in records { batch.bins[at] == wanted[at] } by {
+    head_settles_its_read(self, heads[at], record.read(bytes).letters)
+    prove batch.open.has(u32(at)) == (indexed[at] == unmatched_bin)
+  }
+
+  proof narrowing(batch.guessed, ambiguous_bin, batch.bins, first_sample_bin, heads.size)
+  keep_below(edit batch.unassigned, batch.bins, first_sample_bin)
+}
+
+// The first two stages, which go by the heads alone.
+fn Sorter.sort_heads(self, heads: [Head], edit batch: Batch) {
+  claim @has_searched(batch.bins, batch.open, heads, @indexed_depth())
+  claim batch.guessed.size == heads.size
+  claim batch.unassigned == positions_below(batch.guessed, ambiguous_bin, heads.size)
+  claim every at, guess in batch.guessed {
+    guess == unmatched_bin or (guess >= first_sample_bin and guess == batch.bins[at])
+  }
+
   @guess_all(heads, edit batch)
-  for table in @tables[1..] { @guess_again(heads, table, edit batch) }
+  for table in @tables[1..] {
+    invariant @has_guessed(batch.bins, batch.open, heads)
+
+    @guess_again(heads, table, edit batch)
+  }
 
   batch.unassigned.clear()
   batch.unassigned.extend(batch.open)
-  @search(heads, edit batch)
-  if not can_index(@length, @reach) {
-    for position in batch.open { batch.bins[position] = @measure(sequence(position)).bin() }
+  batch.guessed = proof_only(batch.bins)
+  prove every at, guess in batch.bins {
+    guess == unmatched_bin or guess == @head_bin(heads[at])
+  } by {
+    sure_bin_is_final(self, guess, heads[at])
   }
 
-  keep_below(edit batch.unassigned, batch.bins, first_sample_bin)
+  @search(heads, edit batch)
 }
 
 // Opens the reads that the first table doesn't settle.
 fn Sorter.guess_all(self, heads: [Head], edit batch: Batch) {
-  claim batch.bins.size == heads.size
+  claim @has_guessed(batch.bins, batch.open, heads)
 
   rows = @guess(@tables[0], heads.size, edit batch.trials, position => heads[position])
   batch.bins.clear()
-  for trial in batch.trials[..rows] { batch.bins.extend(trial.bins) }
+  for _row, trial in batch.trials[..rows] {
+    invariant batch.bins.size == _row * lanes
+    invariant every at, bin in batch.bins { @is_sure(bin, heads[at]) }
+
+    prove every lane in 0..lanes { @is_sure(trial.bins[lane], heads[_row * lanes + lane]) }
+    batch.bins.extend(trial.bins)
+  }
+
   batch.bins.grow_to(heads.size, unmatched_bin)
 
   var count: Size = 0
   batch.open.grow_to(heads.size, 0)
   for position in u32(0)..u32(heads.size) {
+    invariant count <= position and batch.open.size >= heads.size
+    invariant batch.open[..count] == positions_below(batch.bins, ambiguous_bin, position)
+
     batch.open[count] = position
     count += Int(batch.bins[position] == unmatched_bin)
   }
@@ -98,11 +193,22 @@ fn Sorter.guess_all(self, heads: [Head], edit batch: Batch) {
 }
 
 fn Sorter.guess_again(self, heads: [Head], table: Forms, edit batch: Batch) {
+  proved require @has_guessed(batch.bins, batch.open, heads)
+  claim @has_guessed(batch.bins, batch.open, heads)
+
   rows = @guess(table, batch.open.size, edit batch.trials, index => heads[batch.open[index]])
   for row, trial in batch.trials[..rows] {
-    for lane, position in batch.open.chunk(row, lanes) { batch.bins[position] = trial.bins[lane] }
+    invariant @has_only_gained(batch.bins, old batch.bins, heads)
+
+    for lane, position in batch.open.chunk(row, lanes) {
+      invariant @has_only_gained(batch.bins, old batch.bins, heads)
+
+      prove position == batch.open[row * lanes + lane] and batch.open.has(position)
+      batch.bins[position] = trial.bins[lane]
+    }
   }
 
+  proof narrowing(old batch.bins, ambiguous_bin, batch.bins, ambiguous_bin, heads.size)
   batch.settle()
 }
 
@@ -117,10 +223,27 @@ inline fn Sorter.guess(
   edit trials: List<Trial>,
   head_at: fn(Int) -> Head,
 ) -> Size {
+  claim result == count / lanes and result <= trials.size
+  claim every row in 0..result {
+    every lane in 0..lanes {
+      @is_sure(trials[row].bins[lane], head_at(row * lanes + lane))
+    }
+  }
+
   rows = count / lanes
   trials.grow_to(rows, Trial {})
   for row, edit trial in trials[..rows] {
+    invariant every done in 0..row {
+      every k in 0..lanes {
+        @is_set_up(trials[done], k) and trials[done].reads.head(k) == head_at(done * lanes + k)
+      }
+    }
+
     for lane in 0..lanes {
+      invariant every k in 0..lane {
+        @is_set_up(trial, k) and trial.reads.head(k) == head_at(row * lanes + k)
+      }
+
       head = head_at(row * lanes + lane)
       sample = table.guess(head)
       trial.reads.put(lane, head)
@@ -134,44 +257,168 @@ inline fn Sorter.guess(
 }
 
 simd fn Sorter.reject_wrong_guesses(self, edit trials: [Trial]) {
-  for edit trial in trials {
+  proved require every trial in trials {
+    every k in 0..lanes { @is_set_up(trial, k) }
+  }
+
+  claim every row, trial in trials {
+    every k in 0..lanes { @is_sure(trial.bins[k], (old trials)[row].reads.head(k)) }
+  }
+
+  for _row, edit trial in trials {
+    invariant trials[_row..] == (old trials)[_row..]
+    invariant every done in 0.._row {
+      every k in 0..lanes {
+        @is_sure(trials[done].bins[k], (old trials)[done].reads.head(k))
+      }
+    }
+
     near = u32(within(:distance, trial.tags, @length, trial.reads, @sure_depth))
+    spec tried = trial
+    prove every k in 0..lanes {
+      if has_bit32(near, k) { @is_sure(tried.bins[k], tried.reads.head(k)) }
+    }
+
     for k in 0..lanes {
+      invariant every lane in k..lanes { trial.bins[lane] == tried.bins[lane] }
+      invariant every lane in 0..k { @is_sure(trial.bins[lane], tried.reads.head(lane)) }
+
       trial.bins[k] = if near & (u32(1) << k) != 0 { trial.bins[k] } else { unmatched_bin }
     }
   }
 }
 
 fn Sorter.search(self, heads: [Head], edit batch: Batch) {
+  proved require @has_guessed(batch.bins, batch.open, heads)
+  claim @has_searched(batch.bins, batch.open, heads, @indexed_depth())
+  claim batch.unassigned == old batch.unassigned and batch.guessed == old batch.guessed
+
   // A guess is usually wrong because of an early edit, so the later pieces go first.
-  for piece in reverse @sure {
-    batch.search(heads, piece)
+  for _at, piece in reverse @sure {
+    invariant @has_guessed(batch.bins, batch.open, heads)
+    invariant every at, bin in batch.bins { @has_tried(@sure[_at..], bin, heads[at]) }
+
+    spec before = batch.bins
+    @search_piece(piece, heads, edit batch)
+    prove every at, bin in batch.bins {
+      @is_sure(bin, heads[at]) and @has_tried(@sure[_at..], bin, heads[at])
+    } by {
+      prove (old batch.bins).size == heads.size
+      one_sure_piece(self, _at, before[at], bin, heads[at])
+    }
+
+    proof narrowing(before, ambiguous_bin, batch.bins, ambiguous_bin, heads.size)
     batch.settle()
   }
 
+  prove every at, bin in batch.bins { @is_right_so_far(bin, heads[at], @sure_depth) } by {
+    all_sure_pieces(self, bin, heads[at])
+  }
+
   // No open read has a nearer tag, so all that one index finds for it are equally near.
-  for index in @rescues {
-    for piece in index { batch.search(heads, piece) }
+  for _extra, index in @rescues {
+    invariant @has_searched(batch.bins, batch.open, heads, @sure_depth + _extra)
+
+    spec (before, depth) = (batch.bins, @sure_depth + _extra + 1)
+    for _at, piece in index {
+      invariant batch.bins.size == heads.size
+        and batch.open == positions_below(before, ambiguous_bin, heads.size)
+      invariant every at, bin in batch.bins {
+        if before[at] == unmatched_bin {
+          @has_gathered(index[.._at], depth, bin, heads[at])
+        } else {
+          bin == before[at]
+        }
+      }
+
+      spec earlier = batch.bins
+      @search_piece(piece, heads, edit batch)
+      prove every at, bin in batch.bins {
+        if before[at] == unmatched_bin {
+          @has_gathered(index[.._at + 1], depth, bin, heads[at])
+        } else {
+          bin == before[at]
+        }
+      } by {
+        prove batch.open.has(u32(at)) == (before[at] == unmatched_bin)
+        if before[at] == unmatched_bin {
+          one_rescue_piece(self, index, _at, depth, earlier[at], bin, heads[at])
+        }
+      }
+    }
+
+    prove every at, bin in batch.bins { @is_right_so_far(bin, heads[at], depth) } by {
+      if before[at] == unmatched_bin { all_rescue_pieces(self, index, depth, bin, heads[at]) }
+    }
+
+    proof narrowing(before, ambiguous_bin, batch.bins, ambiguous_bin, heads.size)
     batch.settle()
   }
 }
 
-fn Batch.search(edit self, heads: [Head], piece: Piece) {
-  piece.search(heads, @open, edit @probes, edit @matches)
-  for Match { position, sample } in @matches {
+// Notes the tags that the piece finds for each open read. A second one makes the read ambiguous.
+fn Sorter.search_piece(self, piece: Piece, heads: [Head], edit batch: Batch) {
+  proved require piece.is_for(@tags, @length, piece.depth) and batch.bins.size == heads.size
+  proved require heads.size <= u32.max_value()
+  claim batch.open == old batch.open and batch.bins.size == heads.size
+  claim batch.unassigned == old batch.unassigned and batch.guessed == old batch.guessed
+  claim every at, before in old batch.bins {
+    if batch.open.has(u32(at)) {
+      @is_update(piece, before, batch.bins[at], heads[at])
+    } else {
+      batch.bins[at] == before
+    }
+  }
+
+  piece.search(heads, batch.open, edit batch.probes, edit batch.matches)
+  for _done, Match { position, sample } in batch.matches {
+    invariant batch.bins.size == heads.size
+    invariant every at, before in old batch.bins {
+      if batch.open.has(u32(at)) {
+        @adds_to(piece.depth, before, batch.bins[at], heads[at])
+      } else {
+        batch.bins[at] == before
+      }
+    }
+
+    invariant every found in batch.matches[.._done] {
+      stands_for(batch.bins[found.position], found.sample)
+    }
+
     bin = first_sample_bin + sample
-    is_alone = @bins[position] == unmatched_bin or @bins[position] == bin
-    @bins[position] = if is_alone { bin } else { ambiguous_bin }
+    is_alone = batch.bins[position] == unmatched_bin or batch.bins[position] == bin
+    proof one_match(
+      self,
+      piece.depth,
+      (old batch.bins)[position],
+      batch.bins[position],
+      sample,
+      heads[position],
+    )
+    batch.bins[position] = if is_alone { bin } else { ambiguous_bin }
+  }
+
+  prove every at, before in old batch.bins {
+    if batch.open.has(u32(at)) { @is_update(piece, before, batch.bins[at], heads[at]) }
+  } by {
+    all_matches(self, piece, batch.matches, heads, u32(at), before, batch.bins[at])
   }
 }
 
 // Closes the reads for which a tag has been found.
-fn Batch.settle(edit self) { keep_below(edit @open, @bins, ambiguous_bin) }
+inline fn Batch.settle(edit self) { keep_below(edit @open, @bins, ambiguous_bin) }
 
 // Keeps the positions whose bins are below the limit. It's `retain` without a branch.
 fn keep_below(edit positions: List<u32>, bins: [Bin], limit: Bin) {
+  claim positions == those_below(old positions, bins, limit)
+
   var kept: Size = 0
   for index in 0..positions.size {
+    invariant kept <= index
+      and positions.size == (old positions).size
+      and positions[index..] == (old positions)[index..]
+    invariant positions[..kept] == those_below((old positions)[..index], bins, limit)
+
     position = positions[index]
     positions[kept] = position
     kept += Int(bins[position] < limit)
@@ -180,7 +427,29 @@ fn keep_below(edit positions: List<u32>, bins: [Bin], limit: Bin) {
   positions.truncate(kept)
 }
 
+// The positions below `count` whose bins are below the limit, in order.
+pub spec fn positions_below(bins: [Bin], limit: Bin, count: Int) -> [u32] {
+  opaque
+
+  require 0 <= count <= bins.size, count <= u32.max_value()
+  claim every position in result { position < count and bins[position] < limit }
+  claim every at in 0..count {
+    if bins[at] < limit { result.has(u32(at)) }
+  }
+
+  if count == 0 { return [] }
+  earlier = positions_below(bins, limit, count - 1)
+  if bins[count - 1] < limit { earlier + [u32(count - 1)] } else { earlier }
+}
+
 // The plain way, which is right for any read.
 fn Sorter.measure(self, sequence: [u8]) -> Verdict {
-  judge(@panel.distances(sequence.first_items(@length + @reach)), @reach)
+  claim is_bin_of(result, @bin_for(sequence))
+
+  front = sequence.first_items(@length + @reach)
+  distances = @panel.distances(front)
+  proof front_settles_its_read(self, front, sequence)
+  result = judge(distances, @reach)
+  proof judge_is_right(@words, @reach, capitals(front), distances, result)
+  result
 }

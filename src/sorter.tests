@@ -31,18 +31,29 @@ fn Batch.verdicts(self) -> List<Verdict> {
   verdicts
 }
 
+// Lays the reads end to end, as records that have nothing but letters.
+fn Sorter.sort_words(self, reads: [List<u8>], edit batch: Batch) {
+  var bytes = List<u8>(), records = List<Record>()
+  for letters in reads {
+    start = bytes.size
+    bytes.extend(letters)
+    records.push(Record { start, letters_start: start, letters_end: bytes.size, end: bytes.size })
+  }
+
+  @sort(bytes, records, reads.map(letters => Head.of(letters)), edit batch)
+}
+
 // Guesses are only made for whole rows of reads, so the last row is filled up.
 fn Sorter.sort_all(self, reads: [List<u8>]) -> List<Verdict> {
   var batch = Batch.new()
-  heads = List.filled_by(reads.size.round_up(lanes), at => Head.of(reads[at % reads.size]))
-  @sort(heads, edit batch, at => reads[at % reads.size])
+  @sort_words(List.filled_by(reads.size.round_up(lanes), at => reads[at % reads.size]), edit batch)
   copy batch.verdicts()[..reads.size]
 }
 
 // Sorts the read both with a guess and without one.
 fn Sorter.sort_one(self, sequence: [u8]) -> Verdict {
   var alone = Batch.new()
-  @sort([Head.of(sequence)], edit alone, _ => sequence)
+  @sort_words([copy sequence], edit alone)
   expect @sort_all([copy sequence]) == alone.verdicts()
   alone.verdicts()[0]
 }
@@ -124,7 +135,7 @@ test "with many tags, a batch is sorted as its reads are when they're measured" 
   var rng = random.new(1), batch = Batch.new()
   for slips in 0..=edits + rescue + 1 {
     reads = set.tags[slips..].map(tag => with_edits(edit rng, tag, "ACGTN", slips) + tag[..3])
-    sorter.sort(reads.map(word => Head.of(word)), edit batch, at => reads[at])
+    sorter.sort_words(reads, edit batch)
     expect batch.verdicts() == reads.map(word => sorter.measure(word))
   }
 }

@@ -1,6 +1,6 @@
 // Sorts stretches of FASTQ, counts their reads, and reports the counts.
 import ./counts { Counts }
-import ./fastq { Fault, Record }
+import ./fastq { Fault, Record, are_heads_of }
 import ./head { Head }
 import ./sorter { Batch, Sorter }
 import ./tag_file { Samples }
@@ -25,12 +25,12 @@ pub fn Sorted.add(
   heads: [Head],
   edit batch: Batch,
 ) {
-  require heads.size == records.size
+  proved require are_heads_of(heads, bytes, records)
 
   // Each record that's found gets one verdict.
   claim @bins.size == old @bins.size + records.size
 
-  sorter.sort(heads, edit batch, at => bytes[records[at].letters_start..records[at].letters_end])
+  sorter.sort(bytes, records, heads, edit batch)
   @bins.extend(batch.bins)
   for at in batch.unassigned {
     @unassigned.extend(bytes[records[at].start..records[at].end])
