@@ -10,6 +10,13 @@ pub fn Counts.new(samples: Size) -> Counts {
 
 pub fn Counts.of(self, verdict: Verdict) -> Int { @by_bin[verdict.bin()] }
 
+// Each row has grown by the number of these bins that name it.
+pub spec fn Counts.is_after(self, before: Counts, bins: [Int]) -> Bool {
+  @total == before.total + bins.size
+    and @by_bin.size == before.by_bin.size
+    and every row, count in before.by_bin { @by_bin[row] == count + bins.count(bin => bin == row) }
+}
+
 pub fn Counts.add(edit self, bin: Bin) {
   // A read adds one to the count that its verdict names, and changes no other.
   claim @total == old @total + 1

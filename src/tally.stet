@@ -1,13 +1,32 @@
 // Sorts stretches of FASTQ, counts their reads, and reports the counts.
 import ./counts { Counts }
-import ./fastq { Fault, Record, are_heads_of }
+import ./fastq { Fault, Record, are_heads_of, reads_at }
 import ./head { Head }
-import ./sorter { Batch, Sorter }
+import ./reads { Read }
+import ./sorter { Batch, Sorter, positions_below }
 import ./tag_file { Samples }
-import ./verdict { Bin }
+import ./verdict { Bin, first_sample_bin }
 
 // What some consecutive records came to.
 pub data Sorted { bins: List<Bin> = [], unassigned: List<u8> = [] }
+
+// It has these reads' bins, and the text of just those that go to no sample, in order.
+pub spec fn Sorted.is_of(self, sorter: Sorter, reads: [Read]) -> Bool {
+  @bins == sorter.bins_for(reads) and @unassigned == unassigned_among(sorter, reads)
+}
+
+pub spec fn unassigned_among(sorter: Sorter, reads: [Read]) -> [u8] {
+  reads.flat_map(each => if sorter.bin_for(each.letters) < first_sample_bin {
+    each.text
+  } else {
+    []
+  })
+}
+
+pub proof fn sorting_goes_in_parts(sorter: Sorter, a: [Read], b: [Read]) {
+  claim sorter.bins_for(a + b) == sorter.bins_for(a) + sorter.bins_for(b)
+  claim unassigned_among(sorter, a + b) == unassigned_among(sorter, a) + unassigned_among(sorter, b)
+}
 
 pub fn Sorted.clear(edit self) {
   @bins.clear()
@@ -27,13 +46,37 @@ pub fn Sorted.add(
 ) {
   proved require are_heads_of(heads, bytes, records)
 
-  // Each record that's found gets one verdict.
+  // Each record gets one verdict, which is the right one, and is kept if that names no sample.
   claim @bins.size == old @bins.size + records.size
+  claim @bins == old @bins + sorter.bins_for(reads_at(bytes, records))
+  claim @unassigned == old @unassigned + unassigned_among(sorter, reads_at(bytes, records))
 
   sorter.sort(bytes, records, heads, edit batch)
   @bins.extend(batch.bins)
-  for at in batch.unassigned {
+  spec reads = reads_at(bytes, records)
+  for _done, at in batch.unassigned {
+    invariant @unassigned == old @unassigned + texts_at(reads, batch.unassigned[.._done])
+
     @unassigned.extend(bytes[records[at].start..records[at].end])
+  }
+
+  proof positions_pick_the_unassigned(sorter, reads, batch.bins, reads.size)
+}
+
+spec fn texts_at(reads: [Read], positions: [u32]) -> [u8] {
+  positions.flat_map(at => if at < reads.size { reads[at].text } else { [] })
+}
+
+proof fn positions_pick_the_unassigned(sorter: Sorter, reads: [Read], bins: [Bin], count: Int) {
+  require bins == sorter.bins_for(reads), 0 <= count <= reads.size <= u32.max_value()
+  claim texts_at(reads, positions_below(bins, first_sample_bin, count))
+    == unassigned_among(sorter, reads[..count])
+
+  unfold positions_below(bins, first_sample_bin, count)
+  if count > 0 {
+    positions_pick_the_unassigned(sorter, reads, bins, count - 1)
+    prove reads[..count] == reads[..count - 1] + [reads[count - 1]]
+    prove bins[count - 1] == sorter.bin_for(reads[count - 1].letters)
   }
 }
 
@@ -41,8 +84,13 @@ pub data BadRead { number: Int, fault: Fault }
 
 pub fn count(edit counts: Counts, bins: [Bin]) {
   claim counts.total == old counts.total + bins.size
+  claim counts.is_after(old counts, bins)
 
-  for bin in bins { counts.add(bin) }
+  for _at, bin in bins {
+    invariant counts.is_after(old counts, bins[.._at])
+
+    counts.add(bin)
+  }
 }
 
 // A table with tabs between its columns. Every read is in exactly one row.
