@@ -135,8 +135,9 @@ fn sort_in_order(sorter: Sorter, take file: io.File?, out: Path?) -> Counts {
   }
 
   match out {
-    some(path) => io.save_or_print(path, add => stream.sort(sorter, edit input, edit counts, add))
-    none => stream.sort(sorter, edit input, edit counts, _ => {})
+    some(path) =>
+      io.save_or_print(path, add => { _ = stream.sort(sorter, edit input, edit counts, add) })
+    none => _ = stream.sort(sorter, edit input, edit counts, _ => {})
   }
 
   counts

@@ -20,7 +20,7 @@ type Outcome = good(Counts, unassigned: List<u8>) | bad(BadRead)
 
 fn in_order(sorter: Sorter) -> Outcome {
   var input = io.reader("reads"), counts = Counts.new(2), unassigned = List<u8>()
-  stream.sort(
+  _ = stream.sort(
     sorter,
     edit input,
     edit counts,
