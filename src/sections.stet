@@ -1,13 +1,16 @@
 // Sorts a FASTQ file on all cores. Each reads, sorts, counts and writes its own sections of it,
 // with buffers that it keeps, and they share only a ledger that says when a section's work stands.
+part proofs/sections
+
 import cores
 import io
 import tasks
 import ./counts { Counts }
-import ./fastq { Records }
-import ./ledger { Finding, Ledger, Ruling }
+import ./fastq { Records, reads_at, records_are_the_next_reads }
+import ./ledger { Finding, Ledger, Ruling, are_in_a_row, end_of, offset_of }
+import ./reads { Read, reads_from }
 import ./sorter { Batch, Sorter }
-import ./tally { Sorted }
+import ./tally { Sorted, sorting_goes_in_parts, unassigned_among }
 
 type Bytes = Size where it > 0
 
@@ -128,13 +131,42 @@ fn Worker.follow_rulings(edit self, job: Job) {
 
 // Sorts a section and enters it in the ledger. If its start isn't known, that's guessed.
 fn Worker.sort_section(edit self, job: Job, section: Size, start: Size?) -> Sorted {
+  (finding, sorted) = @read_section(job, section, start)
+  Progress.enter(section, finding)
+  ledger_changed.wake_all()
+  sorted
+}
+
+fn Worker.read_section(edit self, job: Job, section: Size, start: Size?) -> (Finding, Sorted) {
+  claim never uses files except [files.read]
+  claim @counts == old @counts
+  claim if succeeds and start is not none { result.0.start == start }
+
+  // Unless it's refused, a section has every read that begins before the next section does.
+  claim if succeeds and result.0.start is not none and result.0.fault is none {
+    result.0.end >= min((section + 1) * job.sizes.section, job.size)
+  }
+
+  claim every contents: List<u8> {
+    if succeeds and job.has_read(contents) { is_true_to(contents, job.sorter, result.0, result.1) }
+  }
+
   var sorted = @spare.pop() else Sorted {}
   sorted.clear()
   sorted.unassigned.reserve(job.sizes.section / 4)  // Unused room costs less than outgrown buffers.
 
   stop = min((section + 1) * job.sizes.section, job.size)
   var finding = Finding { start, end: start else (section * job.sizes.section) }, needed: Size = 0
+  spec var done: List<Read> = []
   while finding.end < stop and finding.fault is none {
+    invariant start is none or finding.start == start
+    invariant sorted.is_of(job.sorter, done) and (finding.start is not none or done == [])
+    invariant every contents: List<u8> {
+      if job.has_read(contents) and finding.start is some(first) and finding.fault is none {
+        reads_from(contents, first) == done + reads_from(contents, finding.end)
+      }
+    }
+
     at = finding.end
     size = min(max(needed, min(job.sizes.piece, stop - at) + job.sizes.overrun), job.size - at)
     @read(job.file, at, size)
@@ -153,15 +185,48 @@ fn Worker.sort_section(edit self, job: Job, section: Size, start: Size?) -> Sort
     sorted.add(job.sorter, piece, @records.places, @records.heads, edit @batch)
     finding.end = at + skipped + used
 
+    spec found = reads_at(piece, @records.places)
+    prove every contents: List<u8> {
+      if job.has_read(contents) and finding.fault is none {
+        reads_from(contents, at + skipped) == found + reads_from(contents, finding.end)
+      }
+    } by {
+      records_are_the_next_reads(contents, at + skipped, piece, @records.places, used, is_last)
+    }
+
+    proof sorting_goes_in_parts(job.sorter, done, found)
+    spec done += found
+
     // A record that's longer than a piece doubles the next one, until it fits.
     needed = 2 * (piece.size - used)
   }
 
   finding.reads = sorted.bins.size
   finding.unassigned_bytes = sorted.unassigned.size
-  Progress.enter(section, finding)
-  ledger_changed.wake_all()
-  sorted
+  prove every contents: List<u8> {
+    if job.has_read(contents) { is_true_to(contents, job.sorter, finding, sorted) }
+  } by {
+    sorting_goes_in_parts(job.sorter, done, reads_from(contents, finding.end))
+  }
+
+  (finding, sorted)
+}
+
+// The file has held these contents all along.
+spec fn Job.has_read(self, contents: [u8]) -> Bool {
+  io.holds(@file.name, contents) and contents.size == @size
+}
+
+// The finding has the sizes of what was sorted, and that's the work on just the reads in its range.
+spec fn is_true_to(contents: [u8], sorter: Sorter, finding: Finding, sorted: Sorted) -> Bool {
+  finding.reads == sorted.bins.size
+    and finding.unassigned_bytes == sorted.unassigned.size
+    and if finding.start is some(start) and finding.fault is none {
+      (from_start, from_end) = (reads_from(contents, start), reads_from(contents, finding.end))
+      sorter.bins_for(from_start) == sorted.bins + sorter.bins_for(from_end)
+        and unassigned_among(sorter, from_start)
+          == sorted.unassigned + unassigned_among(sorter, from_end)
+    }
 }
 
 fn Worker.read(edit self, file: io.File, at: Size, size: Size) {
