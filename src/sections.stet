@@ -35,6 +35,9 @@ pub fn sort(
   unassigned: read io.File?,
   largest: Sizes = Sizes {},
 ) -> Counts {
+  claim never uses tally.count except [Worker.accept]
+  claim never uses io.File.write_at except [Worker.accept]
+
   size = file.size()
   sizes = Sizes { ..largest, section: min(largest.section, size / min_sections + 1) }
   sections = size.ceil_div(sizes.section)
@@ -42,10 +45,10 @@ pub fn sort(
     cores.each(min(cores.count(), sections), _ => {
       var worker = Worker { counts: Counts.new(sorter.sample_count()) }
       worker.run(Job { sorter, file, size, unassigned, sizes })
-      Progress.add_counts(worker.counts)
+      Progress.add_work(worker.counts, worker.written)
     })
 
-    Progress.total_counts()
+    Progress.audited_counts(size) else panic("a section was lost or counted twice")
   }
 }
 
@@ -62,28 +65,55 @@ locked port Progress = Shared {
   enter,
   has_ruling,
   take_ruling,
-  add_counts,
-  total_counts,
+  add_work,
+  audited_counts,
 }
 
 const ledger_changed = tasks.Notify.new()
 
-type Shared { sections: Size, claimed: Size = 0, ledger: Ledger = Ledger.new(), counts: Counts }
+type Shared {
+  sections: Size,
+  claimed: Size = 0,
+  ledger: Ledger = Ledger.new(),
+  counts: Counts,
+  written: Size = 0,
+}
+  // No section is handed out twice, or skipped.
+  claim every method except [claim_section] { @claimed == old @claimed }
 
 fn Shared.claim_section(edit self) -> Size? {
+  claim if old @claimed < @sections {
+    result == old @claimed and @claimed == old @claimed + 1
+  } else {
+    result is none and @claimed == old @claimed
+  }
+
   if @claimed < @sections { replace(edit @claimed, @claimed + 1) } else { none }
 }
 
 fn Shared.enter(edit self, section: Size, finding: Finding) { @ledger.enter(section, finding) }
 fn Shared.has_ruling(self, section: Size) -> Bool { @ledger.has_ruling(section) }
 fn Shared.take_ruling(edit self, section: Size) -> Ruling? { @ledger.take_ruling(section) }
-fn Shared.add_counts(edit self, counts: Counts) { @counts.add_all(counts) }
-fn Shared.total_counts(self) -> Counts { @counts }
 
-// One core's state. `pending` has the sections that await a ruling, and the rest is scratch space.
+fn Shared.add_work(edit self, counts: Counts, written: Size) {
+  @counts.add_all(counts)
+  @written += written
+}
+
+// No proof spans the cores, so each run checks that they did just the work that the ledger
+// accepted, and that this was the whole file.
+fn Shared.audited_counts(self, file_size: Size) -> Counts? {
+  accepted = @ledger.accepted
+  is_whole = accepted.sections == @sections and accepted.bytes == file_size
+  is_done_once = @counts.total == accepted.reads and @written == accepted.unassigned_bytes
+  if is_whole and is_done_once { @counts } else { none }
+}
+
+// One core's state. The fields from `spare` on are scratch space.
 type Worker {
   counts: Counts,
-  pending: Deque<(Size, Sorted)> = Deque(),
+  written: Size = 0,  // Bytes of unassigned reads, even if there's no file for them.
+  pending: Deque<(Size, Sorted)> = Deque(),  // The sections that await a ruling.
   spare: List<Sorted> = [],
   buffer: List<u8> = [],
   records: Records = Records {},
@@ -111,13 +141,15 @@ fn Worker.has_room(self) -> Bool {
 }
 
 fn Worker.follow_rulings(edit self, job: Job) {
+  // Work only counts once the ledger has accepted it, and goes where the ledger says.
+  claim before Worker.accept(_, _, _, offset) {
+    last Progress.take_ruling returned ruling and ruling == :accepted(offset)
+  }
+
   while @pending.first() is some((oldest, _)) and Progress.take_ruling(oldest) is some(ruling) {
     (section, sorted) = @pending.pop_front() else panic("it has a first")
     match ruling {
-      :accepted(offset) => {
-        tally.count(edit @counts, sorted.bins)
-        if job.unassigned is some(out) { out.write_at(offset, sorted.unassigned) }
-      }
+      :accepted(offset) => @accept(job, sorted, offset)
       :redo(start) => {
         again = @sort_section(job, section, start)
         @pending.push_front((section, again))
@@ -129,8 +161,24 @@ fn Worker.follow_rulings(edit self, job: Job) {
   }
 }
 
+fn Worker.accept(edit self, job: Job, sorted: Sorted, offset: Size) {
+  claim @counts.is_after(old @counts, sorted.bins)
+  claim before io.File.write_at(_, at, bytes) { at == offset and bytes == sorted.unassigned }
+  claim if succeeds and job.unassigned is not none { io.File.write_at returned _ }
+
+  tally.count(edit @counts, sorted.bins)
+  if job.unassigned is some(out) { out.write_at(offset, sorted.unassigned) }
+  @written += sorted.unassigned.size
+}
+
 // Sorts a section and enters it in the ledger. If its start isn't known, that's guessed.
 fn Worker.sort_section(edit self, job: Job, section: Size, start: Size?) -> Sorted {
+  claim if succeeds {
+    any Worker.read_section(_, _, _, _) returned work {
+      work.1 == result and Progress.enter(section, work.0) called
+    }
+  }
+
   (finding, sorted) = @read_section(job, section, start)
   Progress.enter(section, finding)
   ledger_changed.wake_all()

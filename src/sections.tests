@@ -77,3 +77,18 @@ test "however the cores take turns, each read is counted once and kept in order"
     expect outcome == expected
   })
 }
+
+test "there are no counts unless the cores did just the work of the whole file" {
+  var progress = Shared { sections: 2, counts: Counts.new(1) }, one_read = Counts.new(1)
+  one_read.add(0)
+  progress.enter(0, Finding { start: 0, end: 10, reads: 1, unassigned_bytes: 10 })
+  progress.add_work(one_read, 10)
+  expect progress.audited_counts(10) is none
+
+  progress.enter(1, Finding { start: 10, end: 18, reads: 1, unassigned_bytes: 8 })
+  (reads, written, file_size) = (each(0..=2), each(0, 8, 16), each(18, 19))
+  for _ in 0..reads { progress.add_work(one_read, 0) }
+  progress.add_work(Counts.new(1), written)
+  is_right = reads == 1 and written == 8 and file_size == 18
+  expect progress.audited_counts(file_size)?.total == if is_right { some(2) } else { none }
+}
