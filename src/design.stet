@@ -14,6 +14,9 @@ const max_batch = 1 << 16
 
 // Returns `count` tags, or all that it found if there's no room for so many.
 pub fn design(rules: Rules, count: Int, seed: u64, patience: Size = default_patience) -> TagSet {
+  // So the set's claims are about the limits that were asked for.
+  claim result.rules == rules
+
   words = Words.new(rules.length, seed)
   var set = TagSet.new(rules), tried = 0, refused = 0
   while tried < words.count() {

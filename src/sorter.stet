@@ -6,7 +6,7 @@
 part proofs/sorter
 
 import ./band { Depth, Reads, Tags, lanes, max_depth, within }
-import ./distance { distance }
+import ./distance { Slip, damaged, distance }
 import ./dna { capitals, is_dna }
 import ./fastq { Record, are_heads_of, reads_at }
 import ./forms { Forms }
@@ -80,6 +80,23 @@ pub fn Sorter.new(set: TagSet, rescue: Edits, budget: Int = forms.default_budget
     reach,
     words: proof_only(set.tags),
   }
+}
+
+// The promise, for the sorter that's made from any set. `sort` gives each read its `bin_for`.
+pub proof fn promised_read_reaches_its_sample(
+  set: TagSet,
+  rescue: Edits,
+  budget: Int,
+  sample: Size,
+  slips: [Slip],
+  tail: [u8],
+) {
+  require sample < set.tags.size, slips.size <= set.rules.edits
+  claim if Sorter.new(set, rescue, budget) returns sorter {
+    sorter.bin_for(damaged(set.tags[sample], slips) + tail) == first_sample_bin + sample
+  }
+
+  nearest.promise_is_kept(set.tags, set.rules.edits, set.rules.edits + rescue, sample, slips, tail)
 }
 
 pub fn Sorter.sample_count(self) -> Size {

@@ -27,6 +27,11 @@ fn header(rules: Rules) -> Text {
 
 // The file may have been edited, so every tag is checked against the rules again.
 pub fn parse(text: Str) -> Samples {
+  // Every tag has a name, and so a row in the table of counts.
+  claim if succeeds {
+    result.names.size == result.set.tags.size and result.names.size > 0
+  }
+
   lines = text.lines()
   rules = parse_header(lines.first() else "")
     else fail BadLine { number: 1, message: "expected the line of rules that `design` writes" }
@@ -59,6 +64,8 @@ type Listing { names: Set<Text> = Set(), tags: List<List<u8>> = [], line_numbers
 
 // Stops at the first bad line, and returns it.
 fn Listing.add_lines(edit self, lines: [Str]) -> BadLine? {
+  claim @names.size - old @names.size == @tags.size - old @tags.size
+
   for index in 1..lines.size {
     number = index + 1
     if lines[index].is_blank() { continue }
