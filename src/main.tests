@@ -1,5 +1,9 @@
 // These tests run the real main on a simulated machine.
+import random
 import server/scenarios { CommandResult, check_all_or_nothing, read_file, run_command, write_file }
+import ./model {
+  is_balanced, most_repeats, plain_distance, plain_separation, random_word, with_edits,
+}
 
 const three_tags = "# length=8 edits=1 min-gc=40 max-gc=60 max-letter=40 max-repeat=2\n"
   + "S1\tCGACTATG\nS2\tTCGATACG\nS3\tTGCTCAAC\n"
@@ -176,5 +180,80 @@ test "a file that's sorted in sections is also saved whole or not at all" with s
   with_tool(() => {
     write_file("large", large_file())
     check_all_or_nothing("sort tags large -u rest")
+  })
+}
+
+// The proofs start from a set's rules, so this checks that each option becomes the right rule.
+test "designed tags obey the limits on the command line, and load again" with scenarios {
+  (length, edits, min_gc, max_gc, max_letter, max_repeat) =
+    each((10, 1, 70, 80, 50, 1), (9, 0, 0, 25, 45, 3), (12, 2, 50, 50, 25, 2))
+  with_tool(() => {
+    command = "design --count 6 --length {length} --edits {edits} --min-gc {min_gc} "
+      + "--max-gc {max_gc} --max-letter {max_letter} --max-repeat {max_repeat} -o new"
+    expect run_command(command) == CommandResult {}
+    lines = (read_file("new") else "").lines().map(line => copy line)
+    expect lines[0]
+      == "# length={length} edits={edits} min-gc={min_gc} max-gc={max_gc} "
+        + "max-letter={max_letter} max-repeat={max_repeat}"
+
+    tags = lines[1..].map(line => copy line["S1\t".size..])
+    expect tags.size == 6
+    for at, tag in tags {
+      expect tag.size == length and is_balanced(tag, min_gc, max_gc, max_letter)
+      expect most_repeats(tag) <= max_repeat
+      expect tags[..at].all(other => plain_separation(other, tag) > 2 * edits)
+    }
+
+    expect run_command("sort new reads").exit_code == 0
+  })
+}
+
+// The row that a read belongs in, where the samples' rows come first.
+fn plain_row(tags: [Str], letters: [u8], reach: Int) -> Int {
+  distances = tags.map(tag => plain_distance(tag, letters.upper_ascii()))
+  least = distances.min() else panic("there are tags")
+  if least > reach { return tags.size + 1 }
+  if distances.count(distance => distance == least) > 1 { return tags.size }
+  distances.find(least) else panic("the least is one of them")
+}
+
+// The proofs stop at a list of counts, so this follows names, options and rows through main.
+test "sort prints and saves what a plain model does" (seed: u32, is_piped: Bool) with scenarios {
+  var rng = random.new(seed)
+  var tags: List<Str> = ["CGACTATG", "TCGATACG", "TGCTCAAC"]
+  var names: List<Str> = ["zebra", "S2", "mouse"]
+  rng.shuffle(edit tags)
+  rng.shuffle(edit names)
+  rescue = [0, 1, 2, 7][rng.below(4)]
+
+  var listing = "{three_tags.lines()[0]}\n"
+  for at, name in names {
+    listing.add("{name} {tags[at]}\n{"\n".repeat(rng.below(2))}")
+  }
+
+  var input = "", unassigned = "", rows = [0; 5]
+  for number in 0..40 {
+    (tag, edits, tail) = (tags[rng.below(3)], rng.below(5), rng.below(5))
+    letters = with_edits(edit rng, tag, "ACGTNacgt", edits) + random_word(edit rng, "ACGTN", tail)
+    record = "@{number}\n{letters.utf8_lossy()}\n+\n{"@".repeat(letters.size)}\n".replace(
+      "\n",
+      ["\n", "\r\n"][rng.below(2)],
+    )
+    input.add(record + "\n".repeat(rng.below(2)))
+    row = plain_row(tags, letters, 1 + rescue)
+    rows[row] += 1
+    if row >= tags.size { unassigned.add(record) }
+  }
+
+  var stdout = "sample\ttag\treads\n"
+  for at, name in names { stdout.add("{name}\t{tags[at]}\t{rows[at]}\n") }
+  stdout.add("ambiguous\t-\t{rows[3]}\nunmatched\t-\t{rows[4]}\n")
+  with_tool(() => {
+    write_file("tags", listing)
+    if not is_piped { write_file("reads", input) }
+    command = "sort tags {if is_piped { "" } else { "reads " }}--rescue {rescue} -u rest"
+    expect run_command(command, input: if is_piped { input } else { "" })
+      == CommandResult { stdout }
+    expect read_file("rest") == unassigned
   })
 }

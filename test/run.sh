@@ -30,6 +30,10 @@ check_promise deep.tsv 3 200000 10
 "$PROGRAM" design --count 1000 --length 31 --edits 5 -o long.tsv
 check_promise long.tsv 5 100000 10
 
+# This promises more edits than a band holds, so many of its reads need the third stage.
+"$PROGRAM" design --count 20 --length 31 --edits 7 -o deepest.tsv
+check_promise deepest.tsv 7 100000 10
+
 # With heavy damage, through a pipe, every read is still in one row of the counts.
 "$PROGRAM" simulate tags.tsv --reads 300000 --error-rate 0.25 | tee reads.fastq |
   "$PROGRAM" sort tags.tsv --rescue 1 -u rest.fastq > counts.tsv
