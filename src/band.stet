@@ -107,7 +107,6 @@ inline fn within_fixed<depth>(measure: Measure, tags: Tags, length: Length, read
   if depth >= 5 { band.widen<5>(measure, tags, length, reads) }
   if depth >= 6 { band.widen<6>(measure, tags, length, reads) }
 
-  prove band.allows(pairs_of(measure, tags, length, reads), depth)
   last_letter = u32(1) << (length - 1)
   masks.bitmask_x16(k => band.never_passed[k] & last_letter == 0)
 }
@@ -135,8 +134,6 @@ inline fn Band.widen<edits>(
 
   before = copy @ahead
   for diagonal in max_depth - edits..max_depth + edits + 1 {
-    invariant every lane in 0..lanes { @is_done_below(diagonal, lane, pairs[lane], edits) }
-
     shift = diagonal - max_depth
     for k in 0..lanes {
       invariant every lane in 0..lanes {
@@ -179,9 +176,7 @@ inline fn Band.widen<edits>(
           before[max(diagonal - 1, 0)][k],
           stops,
         )
-        prove pairs[k].is_ahead(@ahead[diagonal][k], shift, edits)
         passing_is_noted(pairs[k], shift, edits, earlier.never_passed[k], @ahead[diagonal][k])
-        prove @is_done_below(diagonal + 1, k, pairs[k], edits)
       }
     }
   }

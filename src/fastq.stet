@@ -106,9 +106,6 @@ pub simd fn split(bytes: [u8], stop: Int, is_last: Bool, edit records: Records) 
 
   var at: Size = 0
   while at < bytes.size {
-    invariant at <= bytes.size and covers(records.places, bytes, at, is_last)
-    invariant are_heads_of(records.heads, bytes, records.places)
-
     if bytes[at] is '\n' | '\r' {
       at += 1
     } else if at >= stop {
@@ -133,7 +130,6 @@ inline fn quick_record_at(bytes: [u8], start: Size) -> Record? {
   var lines = try Lines.from(bytes, start)
   letters_start = try lines.next(bytes)
   plus_start = try lines.next(bytes)
-  prove letters_start == line_end(bytes, start) and plus_start == line_end(bytes, letters_start)
   quality_start = if bytes.get(plus_start + 1) == '\n' {
     plus_start + 2
   } else {
@@ -146,7 +142,6 @@ inline fn quick_record_at(bytes: [u8], start: Size) -> Record? {
   var qualities = try Lines.from(bytes, quality_start)
   if qualities.next(bytes) != end or bytes[start] != '@' or bytes[plus_start] != '+' { return none }
 
-  prove quality_start == line_end(bytes, plus_start) and end == line_end(bytes, quality_start)
   has_return = bytes[plus_start - 2] == '\r'
   if has_return != (bytes[end - 2] == '\r') { return none }
   Record { start, letters_start, letters_end: plus_start - 1 - Int(has_return), end }
@@ -193,17 +188,10 @@ inline fn Lines.next(edit self, bytes: [u8]) -> Size? {
       and every at in old @start..@start { bytes[at] != '\n' }
     decreases bytes.size - @block
 
-    prove every at in @start..@block + block_bytes { bytes[at] != '\n' } by {
-      prove not has_bit(@endings, at - @block)
-    }
-
     self = try Lines.from(bytes, @block + block_bytes)
   }
 
   ending = @block + masks.first_set_bit(@endings)
-  prove every at in old @start..ending { bytes[at] != '\n' } by {
-    prove not has_bit(@endings, at - @block)
-  }
 
   @endings = masks.clear_first_set_bit(@endings)
   @start = proof_only(ending + 1)

@@ -36,18 +36,12 @@ pub proof fn neighbors_are_close(tag: [u8], sequence: [u8], row: Int, column: In
 
   if row > 0 { neighbors_are_close(tag, sequence, row - 1, column) }
   if column > 0 { neighbors_are_close(tag, sequence, row, column - 1) }
-  unfold cell(tag, sequence, row, column)
-  unfold cell(tag, sequence, row + 1, column)
-  unfold cell(tag, sequence, row, column + 1)
-  unfold cell(tag, sequence, row + 1, column + 1)
 }
 
 pub proof fn is_symmetric(a: [u8], b: [u8], row: Int, column: Int) {
   decreases max(row, 0) + max(column, 0)
   claim cell(a, b, row, column) == cell(b, a, column, row)
 
-  unfold cell(a, b, row, column)
-  unfold cell(b, a, column, row)
   if row > 0 and column > 0 {
     is_symmetric(a, b, row - 1, column - 1)
     is_symmetric(a, b, row - 1, column)
@@ -86,49 +80,15 @@ spec fn remaining(tag: [u8], sequence: [u8], row: Int, column: Int) -> Int {
   distance(tag[row..], sequence[min(column, sequence.size)..])
 }
 
-proof fn remaining_takes_a_step(tag: [u8], sequence: [u8], row: Int, column: Int) {
-  require 0 <= row <= tag.size, 0 <= column
-
-  spec here = remaining(tag, sequence, row, column)
-  claim if row == tag.size or column >= sequence.size { here == tag.size - row }
-  claim if row < tag.size {
-    paired = remaining(tag, sequence, row + 1, column + 1)
-      + if matches(tag, sequence, row, column) { 0 } else { 1 }
-    dropped = remaining(tag, sequence, row + 1, column) + 1
-    inserted = remaining(tag, sequence, row, column + 1) + 1
-    here == min(paired, min(dropped, inserted))
-  }
-
-  if row < tag.size and column < sequence.size {
-    prove tag[row..][1..] == tag[row + 1..], sequence[column..][1..] == sequence[column + 1..]
-    unfold distance(tag[row..], sequence[column..])
-  }
-}
-
 proof fn any_path_is_a_bound(tag: [u8], sequence: [u8], row: Int, column: Int) {
   require 0 <= row <= tag.size, 0 <= column
   decreases row + column
   claim distance(tag, sequence)
     <= cell(tag, sequence, row, column) + remaining(tag, sequence, row, column)
 
-  unfold cell(tag, sequence, row, column)
-  remaining_takes_a_step(tag, sequence, row, column)
-  if row > 0 {
-    any_path_is_a_bound(tag, sequence, row - 1, column)
-    remaining_takes_a_step(tag, sequence, row - 1, column)
-    unfold cell(tag, sequence, row - 1, column)
-  }
-
-  if column > 0 {
-    any_path_is_a_bound(tag, sequence, row, column - 1)
-    remaining_takes_a_step(tag, sequence, row, column - 1)
-    unfold cell(tag, sequence, row, column - 1)
-  }
-
-  if row > 0 and column > 0 {
-    any_path_is_a_bound(tag, sequence, row - 1, column - 1)
-    remaining_takes_a_step(tag, sequence, row - 1, column - 1)
-  }
+  if row > 0 { any_path_is_a_bound(tag, sequence, row - 1, column) }
+  if column > 0 { any_path_is_a_bound(tag, sequence, row, column - 1) }
+  if row > 0 and column > 0 { any_path_is_a_bound(tag, sequence, row - 1, column - 1) }
 }
 
 // Where the best path from a cell reaches the last row.
@@ -156,14 +116,9 @@ proof fn best_column_is_reached(tag: [u8], sequence: [u8], row: Int, column: Int
   claim cell(tag, sequence, tag.size, best_column(tag, sequence, row, column))
     <= cell(tag, sequence, row, column) + remaining(tag, sequence, row, column)
 
-  unfold best_column(tag, sequence, row, column)
-  remaining_takes_a_step(tag, sequence, row, column)
   if row < tag.size {
-    neighbors_are_close(tag, sequence, row, column)
-    remaining_takes_a_step(tag, sequence, row + 1, column)
     best_column_is_reached(tag, sequence, row + 1, column)
     if column < sequence.size {
-      unfold cell(tag, sequence, row + 1, column + 1)
       best_column_is_reached(tag, sequence, row, column + 1)
       best_column_is_reached(tag, sequence, row + 1, column + 1)
     }
@@ -182,10 +137,7 @@ pub proof fn more_matches_cost_less(tag: [u8], a: [u8], b: [u8], row: Int, colum
   decreases max(row, 0) + max(column, 0)
   claim cell(tag, b, row, column) <= cell(tag, a, row, column)
 
-  unfold cell(tag, a, row, column)
-  unfold cell(tag, b, row, column)
   if row > 0 and column > 0 {
-    prove if matches(tag, a, row - 1, column - 1) { matches(tag, b, row - 1, column - 1) }
     more_matches_cost_less(tag, a, b, row - 1, column - 1)
     more_matches_cost_less(tag, a, b, row - 1, column)
     more_matches_cost_less(tag, a, b, row, column - 1)
@@ -199,6 +151,7 @@ pub proof fn only_near_matches_count(tag: [u8], a: [u8], b: [u8]) {
     distance(tag, b) <= distance(tag, a)
   }
 
+  // The best path through `a` ends within those letters, and costs no more through `b`.
   if matches_as_well(tag, a, b, tag.size + distance(tag, a)) {
     last = nearest_column(tag, a)
     more_matches_cost_less(tag, a, b, tag.size, last)

@@ -36,7 +36,6 @@ pub fn Groups.of(keys: [u32], members: [u32], key_count: Size, padding: Size) ->
 
   // Each group is filled from its end.
   for at, key in reverse keys {
-    invariant starts.size == key_count + 1
     invariant every k in 0..=key_count { starts[k] == slot(keys, k, at) }
     invariant every done in at..keys.size { grouped[slot(keys, keys[done], done)] == members[done] }
     invariant every done in at..keys.size {
@@ -45,13 +44,7 @@ pub fn Groups.of(keys: [u32], members: [u32], key_count: Size, padding: Size) ->
       }
     }
 
-    invariant every member in grouped { members.size > 0 and member <= members[members.size - 1] }
-
-    prove every k in 0..=key_count {
-      slot(keys, k, at + 1) == slot(keys, k, at) + Int(key == k)
-    } by {
-      slots_follow(keys, k, at)
-    }
+    prove every k in 0..=key_count { slot(keys, k, at + 1) == slot(keys, k, at) + Int(key == k) }
 
     prove every done in at + 1..keys.size {
       slot(keys, keys[done], done) != slot(keys, key, at)
@@ -65,9 +58,6 @@ pub fn Groups.of(keys: [u32], members: [u32], key_count: Size, padding: Size) ->
 
   prove every at, key in keys { is_listed(starts, grouped, key, members[at]) } by {
     slot_is_in_its_group(keys, at)
-    unfold is_listed(starts, grouped, key, members[at])
-    prove starts[key] <= slot(keys, key, at) < starts[key + 1]
-      and grouped[slot(keys, key, at)] == members[at]
   }
 
   Groups { starts, members: grouped }
@@ -93,11 +83,7 @@ fn ends_of_groups(keys: [u32], key_count: Size) -> List<u32> {
 
   for key, edit end in ends {
     invariant total == slot(keys, key, 0)
-    invariant every k in 0..=key_count {
-      ends[k] == if k < key { slot(keys, k, keys.size) } else { keys.count(each => each == k) }
-    }
 
-    proof groups_follow(keys, key)
     total += end
     end = total
   }
@@ -115,11 +101,6 @@ spec fn slot(keys: [u32], key: Int, at: Int) -> Int {
   keys.count(each => each < key) + keys[..at].count(each => each == key)
 }
 
-proof fn slots_follow(keys: [u32], key: Int, at: Int) {
-  require 0 <= at < keys.size
-  claim slot(keys, key, at + 1) == slot(keys, key, at) + Int(keys[at] == key)
-}
-
 proof fn groups_follow(keys: [u32], key: Int) {
   claim slot(keys, key, keys.size) == slot(keys, key, 0) + keys.count(each => each == key)
   claim slot(keys, key + 1, 0) == slot(keys, key, keys.size)
@@ -132,8 +113,6 @@ proof fn slot_is_in_its_group(keys: [u32], at: Int) {
   claim slot(keys, key, 0) <= slot(keys, key, at) < slot(keys, key + 1, 0) <= keys.size
 
   groups_follow(keys, key)
-  slots_follow(keys, key, at)
-  prove slot(keys, key, at + 1) <= slot(keys, key, keys.size)
 }
 
 proof fn slots_differ(keys: [u32], a: Int, b: Int) {
@@ -141,11 +120,7 @@ proof fn slots_differ(keys: [u32], a: Int, b: Int) {
   claim slot(keys, keys[a], a) != slot(keys, keys[b], b)
 
   slot_is_in_its_group(keys, a)
-  slot_is_in_its_group(keys, b)
-  slots_follow(keys, keys[a], a)
   prove slot(keys, keys[a], a + 1) <= slot(keys, keys[a], b)
-  prove if keys[a] < keys[b] { slot(keys, keys[a] + 1, 0) <= slot(keys, keys[b], 0) }
-  prove if keys[b] < keys[a] { slot(keys, keys[b] + 1, 0) <= slot(keys, keys[a], 0) }
 }
 
 test "each key's members stay in order, and padding follows them" {

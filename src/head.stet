@@ -67,9 +67,6 @@ pub proof fn stands_for_its_read(tag: [u8], head: Head, sequence: [u8]) {
   claim whole <= distance(tag, head.letters())
   claim if tag.size + whole <= head_size { whole == distance(tag, head.letters()) }
 
-  unfold head.is_of(sequence)
-  prove not tag.has('N')
-  prove grid.matches_as_well(tag, capitals(sequence), head.letters(), head_size)
   grid.only_near_matches_count(tag, head.letters(), capitals(sequence))
   grid.only_near_matches_count(tag, capitals(sequence), head.letters())
 }
@@ -77,9 +74,6 @@ pub proof fn stands_for_its_read(tag: [u8], head: Head, sequence: [u8]) {
 pub proof fn spells_its_tag(head: Head, tag: [u8]) {
   require is_dna(tag), tag.size <= head_size, head.is_of(tag)
   claim head.tag(tag.size) == tag, head.letters()[..tag.size] == tag
-
-  unfold head.is_of(tag)
-  prove every at in 0..tag.size { head.letters()[at] == tag[at] }
 }
 
 // These two bits of ASCII tell the four letters apart, in either case.
@@ -164,7 +158,6 @@ proof fn same_bits_make_one_stretch(a: u32, a_start: Span, b: u32, b_start: Span
     same_bits_make_one_stretch(a, a_start, b, b_start, width - 1)
     stretch_grows(a, a_start, width - 1)
     stretch_grows(b, b_start, width - 1)
-    prove has_bit32(a, a_start + (width - 1)) == has_bit32(b, b_start + (width - 1))
   }
 }
 

@@ -61,8 +61,6 @@ pub proof fn rival_prevents_assignment(
   require sample < tags.size, rival < tags.size, rival != sample
   require distance(tags[rival], letters) <= distance(tags[sample], letters)
   claim right_bin(tags, reach, letters) != first_sample_bin + sample
-
-  meaning_of_bin(tags, reach, letters)
 }
 
 pub proof fn meaning_of_bin(tags: [List<u8>], reach: Int, letters: [u8]) {
@@ -72,8 +70,6 @@ pub proof fn meaning_of_bin(tags: [List<u8>], reach: Int, letters: [u8]) {
   claim every sample in 0..tags.size {
     if is_nearest(tags, reach, letters, sample) { bin == first_sample_bin + sample }
   }
-
-  unfold right_bin(tags, reach, letters)
 }
 
 // Within the promise, the first tag that's found is the only one.
@@ -93,8 +89,6 @@ pub proof fn near_tag_wins(
     triangle(tags[sample], tag, letters)
   }
 
-  prove is_nearest(tags, reach, letters, sample)
-
   meaning_of_bin(tags, reach, letters)
 }
 
@@ -106,14 +100,6 @@ pub proof fn only_near_tags_count(tags: [List<u8>], reach: Int, part: [u8], whol
   }
 
   claim right_bin(tags, reach, part) == right_bin(tags, reach, whole)
-
-  prove is_out_of_reach(tags, reach, part) == is_out_of_reach(tags, reach, whole)
-  prove every sample in 0..tags.size {
-    is_nearest(tags, reach, part, sample) == is_nearest(tags, reach, whole, sample)
-  }
-
-  meaning_of_bin(tags, reach, part)
-  meaning_of_bin(tags, reach, whole)
 }
 
 // Once a tag is within reach, reaching further changes nothing.
@@ -121,11 +107,4 @@ pub proof fn further_reach_is_idle(tags: [List<u8>], reach: Int, further: Int, l
   require reach <= further, not is_out_of_reach(tags, reach, letters)
   claim right_bin(tags, further, letters) == right_bin(tags, reach, letters)
   claim right_bin(tags, further, letters) != unmatched_bin
-
-  prove every sample in 0..tags.size {
-    is_nearest(tags, reach, letters, sample) == is_nearest(tags, further, letters, sample)
-  }
-
-  meaning_of_bin(tags, reach, letters)
-  meaning_of_bin(tags, further, letters)
 }

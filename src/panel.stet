@@ -64,11 +64,8 @@ inline fn Block.put(edit self, lane: Int, tag: [u8]) {
 
   for at, letter in tag {
     invariant @lane(lane).spells(tag[..at])
-    invariant every k in 0..lanes { k == lane or @lane(k) == (old self).lane(k) }
 
-    spec before = @lane(lane)
     @places[dna.code_of(letter)][lane] |= u32(1) << at
-    proof one_more_letter(before, @lane(lane), tag, at)
   }
 }
 
@@ -80,10 +77,6 @@ pub simd fn Panel.distances(self, sequence: [u8]) -> List<u8> {
 
   var distances = List.filled(@blocks.size * lanes, u8(0))
   for index, block in @blocks {
-    invariant every done in 0..min(index * lanes, @size) {
-      distances[done] == distance(@tag(done), capitals(sequence))
-    }
-
     least = block.align(@length, sequence).least_in_last_row
     prove every k in 0..min(lanes, @size - index * lanes) {
       least[k] == distance(@tag(index * lanes + k), capitals(sequence))
@@ -170,17 +163,8 @@ inline fn Block.align(self, length: Length, sequence: [u8]) -> Edges {
 
   var rises = [~u32(0); lanes], falls = [u32(0); lanes]
   var bottom = [u32(length); lanes], least = [u32(length); lanes]
-  prove every k in 0..lanes {
-    tables[k].has_gone_across(0, rises[k], falls[k], bottom[k], least[k])
-  } by {
-    first_column(tables[k])
-  }
 
   for _column, letter in sequence {
-    invariant every lane in 0..lanes {
-      tables[lane].has_gone_across(_column, rises[lane], falls[lane], bottom[lane], least[lane])
-    }
-
     matches = @places[dna.code_of(letter)]
     for k in 0..lanes {
       invariant every lane in 0..lanes {

@@ -6,7 +6,7 @@
 part proofs/pieces
 
 import parallel
-import ./band { Depth, Reads, Measure, Tags, lanes, measured, within }
+import ./band { Depth, Measure, Reads, Tags, lanes, measured, within }
 import ./distance { distance, separation }
 import ./groups { Groups, is_listed, is_rising, place_of }
 import ./head { Head, Span, head_size, same_letters_have_one_key, spelling }
@@ -52,7 +52,6 @@ inline fn Cut.add_keys(self, tag: Head, length: Length, edit keys: List<u32>) {
   }
 
   for from in @start - @slip..@start + @slip + 1 {
-    invariant (old keys).is_prefix_of(keys)
     invariant every head: Head {
       every done in @start - @slip..from {
         if @is_stretch(tag.tag(length), done, head) { is_among(@key(head), keys, (old keys).size) }
@@ -77,8 +76,6 @@ inline fn Cut.add_keys(self, tag: Head, length: Length, edit keys: List<u32>) {
       if @is_stretch(tag.tag(length), from, head) { is_among(@key(head), keys, before.size) }
     } by {
       stretch_has_the_key(self, tag, length, from, head)
-      at = before.size + if from + @width <= length { 0 } else { @last_code(head) }
-      prove keys[at] == @key(head)
     }
   }
 }
@@ -173,16 +170,8 @@ fn Cut.group(self, tags: [Head], length: Length) -> Groups {
       }
     }
 
-    spec (old_keys, old_samples) = (keys, samples)
     @add_keys(tag, length, edit keys)
     samples.grow_to(keys.size, u32(sample))
-    prove every head: Head {
-      every done in 0..sample + 1 {
-        if @leads_to(tags[done].tag(length), head) { has_pair(keys, samples, @key(head), done) }
-      }
-    } by {
-      pairs_are_added(old_keys, old_samples, keys, samples, sample, @key(head), done)
-    }
 
     if sample == 0 {
       // Every tag has as many keys as the first.
@@ -219,7 +208,6 @@ pub fn Piece.search(
   hits = keep_hits(edit probes[..planned])
   @list_matches(probes[..hits], edit matches)
 
-  prove @are_results(tested, plan, heads)
   prove every found in matches { positions.has(found.position) and @is_right(found, heads) } by {
     match_is_near(self, heads, positions, plan, tested, probes[..hits], found)
   }
@@ -251,8 +239,6 @@ fn Piece.plan(self, heads: [Head], positions: [u32], edit probes: List<Probe>) -
   var count: Size = 0
   probes.grow_to(2 * positions.size, Probe { position: 0, first: 0 })
   for _at, position in positions {
-    invariant count <= probes.size
-      and every probe in probes[..count] { positions.has(probe.position) }
     invariant every done in 0.._at { @is_planned(probes[..count], heads, positions[done]) }
 
     spec before = probes[..count]
@@ -265,8 +251,6 @@ fn Piece.plan(self, heads: [Head], positions: [u32], edit probes: List<Probe>) -
 
     var later = Int(first) + 2 * lanes
     while later < end {
-      invariant later == first + lanes * (count - before.size)
-        or end <= min(later, first + lanes * (count - before.size))
       invariant count <= probes.size and is_run_after(before, probes[..count], position, first)
 
       probes.grow_to(count + 1 + 2 * positions.size, Probe { position, first })
@@ -275,7 +259,6 @@ fn Piece.plan(self, heads: [Head], positions: [u32], edit probes: List<Probe>) -
       later += lanes
     }
 
-    prove is_run_after(before, probes[..count], position, first)
     prove every done in 0.._at + 1 { @is_planned(probes[..count], heads, positions[done]) } by {
       run_extends_the_plan(self, before, probes[..count], heads, position, positions[done])
     }
@@ -293,9 +276,6 @@ simd fn Piece.run(self, heads: [Head], edit probes: [Probe]) {
   claim every index, probe in probes { @is_result(probe, (old probes)[index], heads) }
 
   for index in 0..probes.size {
-    invariant probes[index..] == (old probes)[index..]
-    invariant every done in 0..index { @is_result(probes[done], (old probes)[done], heads) }
-
     if probes.get(index + probes_ahead) is some(soon) {
       @low.prefetch(soon.first)
       @low.prefetch(Int(soon.first) + lanes - 1)
@@ -316,7 +296,6 @@ fn keep_hits(edit probes: [Probe]) -> Size {
   var hits: Size = 0
   for index in 0..probes.size {
     invariant hits <= index and probes[index..] == (old probes)[index..]
-    invariant probes[..hits] == (old probes)[..index].filter(probe => probe.near != 0)
 
     probe = probes[index]
     probes[hits] = probe
@@ -335,12 +314,6 @@ fn Piece.list_matches(self, hits: [Probe], edit matches: List<Match>) {
 
   matches.clear()
   for _at, hit in hits {
-    invariant every found in matches {
-      any each in hits { @has_found(each, found) }
-    }
-
-    invariant every done in 0.._at { @is_listed_below(32, hits[done], matches) }
-
     var near = hit.near
     spec var from = 0
     while near != 0 {
@@ -353,9 +326,7 @@ fn Piece.list_matches(self, hits: [Probe], edit matches: List<Match>) {
       invariant every k in 0..32 { has_bit32(near, k) == (k >= from and has_bit32(hit.near, k)) }
 
       lane = near.trailing_zeros()
-      proof lowest_bit_is_cleared(near)
       matches.push(Match { position: hit.position, sample: @samples[Int(hit.first) + lane] })
-      prove @has_found(hit, matches[matches.size - 1])
       near &= near - 1
       spec from = lane + 1
     }
@@ -422,7 +393,7 @@ simd fn Piece.finds_another(self, sample: u32, tag: Head) -> Bool {
   reads = Reads.repeat(tag)
   var first = Int(@starts[key])
   while first < @starts[key + 1] and @samples[first] < sample {
-    invariant first >= @starts[key]
+    // The tag has been compared with each entry so far. Those that follow its own are later tags.
     invariant every entry in Int(@starts[key])..first { @is_harmless(entry, sample, tag) }
 
     var near = u32(within(:separation, @tags_from(first), @length, reads, @depth))

@@ -190,7 +190,7 @@ fn Worker.read_section(edit self, job: Job, section: Size, start: Size?) -> (Fin
   claim @counts == old @counts
   claim if succeeds and start is not none { result.0.start == start }
 
-  // Unless it's refused, a section has every read that begins before the next section does.
+  // Unless it's at fault, it goes on at least until the next section's bytes begin.
   claim if succeeds and result.0.start is not none and result.0.fault is none {
     result.0.end >= min((section + 1) * job.sizes.section, job.size)
   }
@@ -207,8 +207,9 @@ fn Worker.read_section(edit self, job: Job, section: Size, start: Size?) -> (Fin
   var finding = Finding { start, end: start else (section * job.sizes.section) }, needed: Size = 0
   spec var done: List<Read> = []
   while finding.end < stop and finding.fault is none {
-    invariant start is none or finding.start == start
     invariant sorted.is_of(job.sorter, done) and (finding.start is not none or done == [])
+
+    // The reads that have been sorted are all of those from the section's start to `finding.end`.
     invariant every contents: List<u8> {
       if job.has_read(contents) and finding.start is some(first) and finding.fault is none {
         reads_from(contents, first) == done + reads_from(contents, finding.end)
@@ -242,7 +243,6 @@ fn Worker.read_section(edit self, job: Job, section: Size, start: Size?) -> (Fin
       records_are_the_next_reads(contents, at + skipped, piece, @records.places, used, is_last)
     }
 
-    proof sorting_goes_in_parts(job.sorter, done, found)
     spec done += found
 
     // A record that's longer than a piece doubles the next one, until it fits.
@@ -251,12 +251,6 @@ fn Worker.read_section(edit self, job: Job, section: Size, start: Size?) -> (Fin
 
   finding.reads = sorted.bins.size
   finding.unassigned_bytes = sorted.unassigned.size
-  prove every contents: List<u8> {
-    if job.has_read(contents) { is_true_to(contents, job.sorter, finding, sorted) }
-  } by {
-    sorting_goes_in_parts(job.sorter, done, reads_from(contents, finding.end))
-  }
-
   (finding, sorted)
 }
 

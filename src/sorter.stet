@@ -57,7 +57,6 @@ pub fn Sorter.new(set: TagSet, rescue: Edits, budget: Int = forms.default_budget
   if can_index(length, reach) {
     for depth in sure_depth + 1..reach + 1 {
       invariant rescues.size == depth - sure_depth - 1
-      invariant every at, index in rescues { is_index(index, tags, length, sure_depth + 1 + at) }
 
       rescues.push(pieces.index(tags, length, depth))
     }
@@ -134,7 +133,6 @@ pub fn Sorter.sort(self, bytes: [u8], records: [Record], heads: [Head], edit bat
   spec indexed = batch.bins
   if not can_index(@length, @reach) {
     for _at, position in batch.open {
-      invariant batch.bins.size == heads.size
       invariant every at, bin in indexed { bin == unmatched_bin or batch.bins[at] == bin }
       invariant every done in batch.open[.._at] { batch.bins[done] == wanted[done] }
 
@@ -145,7 +143,6 @@ pub fn Sorter.sort(self, bytes: [u8], records: [Record], heads: [Head], edit bat
 
   prove every at, record in records { batch.bins[at] == wanted[at] } by {
     head_settles_its_read(self, heads[at], record.read(bytes).letters)
-    prove batch.open.has(u32(at)) == (indexed[at] == unmatched_bin)
   }
 
   proof narrowing(batch.guessed, ambiguous_bin, batch.bins, first_sample_bin, heads.size)
@@ -162,11 +159,7 @@ fn Sorter.sort_heads(self, heads: [Head], edit batch: Batch) {
   }
 
   @guess_all(heads, edit batch)
-  for table in @tables[1..] {
-    invariant @has_guessed(batch.bins, batch.open, heads)
-
-    @guess_again(heads, table, edit batch)
-  }
+  for table in @tables[1..] { @guess_again(heads, table, edit batch) }
 
   batch.unassigned.clear()
   batch.unassigned.extend(batch.open)
@@ -190,7 +183,6 @@ fn Sorter.guess_all(self, heads: [Head], edit batch: Batch) {
     invariant batch.bins.size == _row * lanes
     invariant every at, bin in batch.bins { @is_sure(bin, heads[at]) }
 
-    prove every lane in 0..lanes { @is_sure(trial.bins[lane], heads[_row * lanes + lane]) }
     batch.bins.extend(trial.bins)
   }
 
@@ -199,7 +191,6 @@ fn Sorter.guess_all(self, heads: [Head], edit batch: Batch) {
   var count: Size = 0
   batch.open.grow_to(heads.size, 0)
   for position in u32(0)..u32(heads.size) {
-    invariant count <= position and batch.open.size >= heads.size
     invariant batch.open[..count] == positions_below(batch.bins, ambiguous_bin, position)
 
     batch.open[count] = position
@@ -217,12 +208,7 @@ fn Sorter.guess_again(self, heads: [Head], table: Forms, edit batch: Batch) {
   for row, trial in batch.trials[..rows] {
     invariant @has_only_gained(batch.bins, old batch.bins, heads)
 
-    for lane, position in batch.open.chunk(row, lanes) {
-      invariant @has_only_gained(batch.bins, old batch.bins, heads)
-
-      prove position == batch.open[row * lanes + lane] and batch.open.has(position)
-      batch.bins[position] = trial.bins[lane]
-    }
+    for lane, position in batch.open.chunk(row, lanes) { batch.bins[position] = trial.bins[lane] }
   }
 
   proof narrowing(old batch.bins, ambiguous_bin, batch.bins, ambiguous_bin, heads.size)
@@ -292,12 +278,8 @@ simd fn Sorter.reject_wrong_guesses(self, edit trials: [Trial]) {
 
     near = u32(within(:distance, trial.tags, @length, trial.reads, @sure_depth))
     spec tried = trial
-    prove every k in 0..lanes {
-      if has_bit32(near, k) { @is_sure(tried.bins[k], tried.reads.head(k)) }
-    }
 
     for k in 0..lanes {
-      invariant every lane in k..lanes { trial.bins[lane] == tried.bins[lane] }
       invariant every lane in 0..k { @is_sure(trial.bins[lane], tried.reads.head(lane)) }
 
       trial.bins[k] = if near & (u32(1) << k) != 0 { trial.bins[k] } else { unmatched_bin }
@@ -320,7 +302,6 @@ fn Sorter.search(self, heads: [Head], edit batch: Batch) {
     prove every at, bin in batch.bins {
       @is_sure(bin, heads[at]) and @has_tried(@sure[_at..], bin, heads[at])
     } by {
-      prove (old batch.bins).size == heads.size
       one_sure_piece(self, _at, before[at], bin, heads[at])
     }
 
@@ -338,8 +319,6 @@ fn Sorter.search(self, heads: [Head], edit batch: Batch) {
 
     spec (before, depth) = (batch.bins, @sure_depth + _extra + 1)
     for _at, piece in index {
-      invariant batch.bins.size == heads.size
-        and batch.open == positions_below(before, ambiguous_bin, heads.size)
       invariant every at, bin in batch.bins {
         if before[at] == unmatched_bin {
           @has_gathered(index[.._at], depth, bin, heads[at])
@@ -348,20 +327,7 @@ fn Sorter.search(self, heads: [Head], edit batch: Batch) {
         }
       }
 
-      spec earlier = batch.bins
       @search_piece(piece, heads, edit batch)
-      prove every at, bin in batch.bins {
-        if before[at] == unmatched_bin {
-          @has_gathered(index[.._at + 1], depth, bin, heads[at])
-        } else {
-          bin == before[at]
-        }
-      } by {
-        prove batch.open.has(u32(at)) == (before[at] == unmatched_bin)
-        if before[at] == unmatched_bin {
-          one_rescue_piece(self, index, _at, depth, earlier[at], bin, heads[at])
-        }
-      }
     }
 
     prove every at, bin in batch.bins { @is_right_so_far(bin, heads[at], depth) } by {
@@ -388,18 +354,13 @@ fn Sorter.search_piece(self, piece: Piece, heads: [Head], edit batch: Batch) {
   }
 
   piece.search(heads, batch.open, edit batch.probes, edit batch.matches)
-  for _done, Match { position, sample } in batch.matches {
-    invariant batch.bins.size == heads.size
+  for Match { position, sample } in batch.matches {
     invariant every at, before in old batch.bins {
       if batch.open.has(u32(at)) {
         @adds_to(piece.depth, before, batch.bins[at], heads[at])
       } else {
         batch.bins[at] == before
       }
-    }
-
-    invariant every found in batch.matches[.._done] {
-      stands_for(batch.bins[found.position], found.sample)
     }
 
     bin = first_sample_bin + sample
@@ -431,9 +392,6 @@ fn keep_below(edit positions: List<u32>, bins: [Bin], limit: Bin) {
 
   var kept: Size = 0
   for index in 0..positions.size {
-    invariant kept <= index
-      and positions.size == (old positions).size
-      and positions[index..] == (old positions)[index..]
     invariant positions[..kept] == those_below((old positions)[..index], bins, limit)
 
     position = positions[index]

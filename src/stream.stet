@@ -106,7 +106,6 @@ fn sort_job(sorter: Sorter, piece: [u8], records: Records, job: Size) -> Sorted 
 
   places = records.places.chunk_up_to(job, reads_per_job)
   heads = records.heads.chunk_up_to(job, reads_per_job)
-  prove reads_at(piece, places) == job_reads(reads_at(piece, records.places), job)
 
   var sorted = Sorted {}, batch = Batch.new()
   sorted.add(sorter, piece, places, heads, edit batch)

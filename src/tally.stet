@@ -72,11 +72,8 @@ proof fn positions_pick_the_unassigned(sorter: Sorter, reads: [Read], bins: [Bin
   claim texts_at(reads, positions_below(bins, first_sample_bin, count))
     == unassigned_among(sorter, reads[..count])
 
-  unfold positions_below(bins, first_sample_bin, count)
   if count > 0 {
     positions_pick_the_unassigned(sorter, reads, bins, count - 1)
-    prove reads[..count] == reads[..count - 1] + [reads[count - 1]]
-    prove bins[count - 1] == sorter.bin_for(reads[count - 1].letters)
   }
 }
 
@@ -86,11 +83,7 @@ pub fn count(edit counts: Counts, bins: [Bin]) {
   claim counts.total == old counts.total + bins.size
   claim counts.is_after(old counts, bins)
 
-  for _at, bin in bins {
-    invariant counts.is_after(old counts, bins[.._at])
-
-    counts.add(bin)
-  }
+  for bin in bins { counts.add(bin) }
 }
 
 // A table with tabs between its columns. Every read is in exactly one row.

@@ -93,22 +93,6 @@ proof fn slid_words_show_differences(
   claim pair.differs(word, shift)
 
   unfold pair.differs(word, shift)
-  prove every at in 0..length {
-    has_bit32(word, at) == not matches(pair.tag, pair.head.letters(), at, at + shift)
-  } by {
-    one_difference(tags.low[k], tags.high[k], reads.head(k), shift, at)
-  }
-}
-
-proof fn one_difference(low: u32, high: u32, head: Head, shift: Int, at: Int) {
-  require -max_depth <= shift <= max_depth, 0 <= at < head_size
-
-  spec word =
-    ~slide(head.known, shift) | (low ^ slide(head.low, shift)) | (high ^ slide(head.high, shift))
-  claim has_bit32(word, at)
-    == (not has_bit32(head.known, at + shift)
-      or has_bit32(low, at) != has_bit32(head.low, at + shift)
-      or has_bit32(high, at) != has_bit32(head.high, at + shift)) by bits
 }
 
 // Ukkonen's step. `same`, `right` and `left` are this diagonal and its neighbors, an edit earlier.
@@ -135,11 +119,6 @@ proof fn one_more_edit(
   spec ahead = stops | (0 -% stops)
   claim pair.is_ahead(ahead, shift, edits)
 
-  unfold pair.differs(differs, shift)
-  unfold pair.is_ahead(same, shift, edits - 1)
-  unfold pair.is_ahead(right, shift + 1, edits - 1)
-  unfold pair.is_ahead(left, shift - 1, edits - 1)
-  unfold pair.is_ahead(ahead, shift, edits)
   prove every at in 0..pair.tag.size {
     has_bit32(ahead, at) == pair.is_beyond(at, shift, edits)
   } by {
@@ -155,9 +134,6 @@ proof fn one_more_edit(
       at,
     )
     one_more_letter(pair, at, shift, edits)
-    prove if at > 0 {
-      has_bit32(ahead, at - 1) == pair.is_beyond(at - 1, shift, edits)
-    }
   }
 }
 
@@ -199,13 +175,7 @@ proof fn one_more_letter(pair: Pair, at: Int, shift: Int, edits: Int) {
         and (not shift - 1 > -edits or pair.is_beyond(at, shift - 1, edits - 1))))
 
   letters = pair.head.letters()
-  if at + shift >= 0 {
-    grid.neighbors_are_close(pair.tag, letters, at, at + shift)
-    unfold cell(pair.tag, letters, at + 1, at + 1 + shift)
-    unfold cell(pair.tag, letters, at, at + shift)
-    unfold cell(pair.tag, letters, at, at + 1 + shift)
-    unfold cell(pair.tag, letters, at + 1, at + shift)
-  }
+  if at + shift >= 0 { grid.neighbors_are_close(pair.tag, letters, at, at + shift) }
 }
 
 proof fn passing_is_noted(pair: Pair, shift: Int, edits: Int, never_passed: u32, ahead: u32) {
@@ -216,18 +186,8 @@ proof fn passing_is_noted(pair: Pair, shift: Int, edits: Int, never_passed: u32,
   claim has_bit32(never_passed & (ahead <<% head_start), pair.tag.size - 1)
     == pair.is_open_below(shift + 1, edits)
 
-  unfold pair.is_ahead(ahead, shift, edits)
-  unfold pair.is_open_below(shift, edits)
-  unfold pair.is_open_below(shift + 1, edits)
-  one_passing(never_passed, ahead, head_start, pair.tag.size - 1)
   prove has_bit32(ahead, pair.last_letter(shift))
     == pair.is_beyond(pair.last_letter(shift), shift, edits)
-}
-
-proof fn one_passing(never_passed: u32, ahead: u32, head_start: Int, at: Int) {
-  require 0 <= head_start <= max_depth, 0 <= at < head_size
-  claim has_bit32(never_passed & (ahead <<% head_start), at)
-    == (has_bit32(never_passed, at) and has_bit32(ahead, at - head_start)) by bits
 }
 
 // A path with this many edits can't leave the band, so the band alone decides.
@@ -258,10 +218,6 @@ proof fn other_has_the_same_cell(pair: Pair, row: Int, column: Int) {
   claim cell(pair.tag, pair.head.letters(), row, column)
     == cell(pair.tag, pair.other(), row, column)
   claim cell(pair.tag, pair.other(), row, column) == cell(pair.other(), pair.tag, column, row)
-
-  grid.more_matches_cost_less(pair.tag, pair.head.letters(), pair.other(), row, column)
-  grid.more_matches_cost_less(pair.tag, pair.other(), pair.head.letters(), row, column)
-  grid.is_symmetric(pair.tag, pair.other(), row, column)
 }
 
 proof fn no_diagonal_is_nearer(pair: Pair, shift: Int, edits: Int) {
@@ -269,7 +225,6 @@ proof fn no_diagonal_is_nearer(pair: Pair, shift: Int, edits: Int) {
   claim pair.is_beyond(pair.last_letter(shift), shift, edits)
 
   row = pair.last_letter(shift) + 1
-  prove edits < pair.tag.size
   other_has_the_same_cell(pair, row, row + shift)
   grid.no_cell_is_less(pair.tag, pair.other(), row + shift)
   grid.no_cell_is_less(pair.other(), pair.tag, row)

@@ -23,25 +23,7 @@ proof fn blanks_are_skipped(input: [u8], start: Int, bytes: [u8], from: Int, to:
   decreases to - from
   claim reads_from(input, start + from) == reads_from(input, start + to)
 
-  if from < to {
-    prove input[start + from] == bytes[from]
-    unfold reads_from(input, start + from)
-    blanks_are_skipped(input, start, bytes, from + 1, to)
-  }
-}
-
-proof fn line_ends_alike(input: [u8], start: Int, bytes: [u8], at: Int, is_last: Bool) {
-  require is_part(input, start, bytes, is_last), 0 <= at <= bytes.size
-  require is_last or (at < bytes.size and bytes[line_end(bytes, at) - 1] == '\n')
-  decreases bytes.size - at
-  claim line_end(input, start + at) == start + line_end(bytes, at)
-
-  unfold line_end(input, start + at)
-  unfold line_end(bytes, at)
-  if at < bytes.size {
-    prove input[start + at] == bytes[at]
-    if bytes[at] != '\n' { line_ends_alike(input, start, bytes, at + 1, is_last) }
-  }
+  if from < to { blanks_are_skipped(input, start, bytes, from + 1, to) }
 }
 
 proof fn record_is_the_next_read(
@@ -54,18 +36,6 @@ proof fn record_is_the_next_read(
   require is_part(input, start, bytes, is_last), record.is_in(bytes, is_last)
   claim reads_from(input, start + record.start)
     == [record.read(bytes)] + reads_from(input, start + record.end)
-
-  third = line_end(bytes, record.letters_start)
-  line_ends_alike(input, start, bytes, record.start, is_last)
-  line_ends_alike(input, start, bytes, record.letters_start, is_last)
-  line_ends_alike(input, start, bytes, third, is_last)
-  line_ends_alike(input, start, bytes, line_end(bytes, third), is_last)
-  prove record.fits(bytes) and input[start + record.start] == '@'
-  prove text_end(input, start + record.letters_start, start + third) == start + record.letters_end
-  prove input[start + record.start..start + record.end] == bytes[record.start..record.end]
-  prove input[start + record.letters_start..start + record.letters_end]
-    == bytes[record.letters_start..record.letters_end]
-  unfold reads_from(input, start + record.start)
 }
 
 proof fn first_records_are_the_next_reads(
@@ -87,7 +57,5 @@ proof fn first_records_are_the_next_reads(
     first_records_are_the_next_reads(input, start, bytes, records, used, is_last, count - 1)
     blanks_are_skipped(input, start, bytes, end_of(records, count - 1), last.start)
     record_is_the_next_read(input, start, bytes, last, is_last)
-    prove reads_at(bytes, records[..count])
-      == reads_at(bytes, records[..count - 1]) + [last.read(bytes)]
   }
 }

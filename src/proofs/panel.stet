@@ -59,33 +59,14 @@ spec fn Places.is_sound(self, length: Length, is_used: Bool) -> Bool {
   @is_unused() != is_used and @spells(@tag(length))
 }
 
-proof fn one_more_letter(before: Places, after: Places, tag: [u8], at: Int) {
-  require 0 <= at < tag.size <= 32, is_dna(tag), before.spells(tag[..at])
-  require after.unknown == before.unknown
-  require after.a == before.a | (if tag[at] == 'A' { u32(1) <<% at } else { 0 })
-  require after.c == before.c | (if tag[at] == 'C' { u32(1) <<% at } else { 0 })
-  require after.g == before.g | (if tag[at] == 'G' { u32(1) <<% at } else { 0 })
-  require after.t == before.t | (if tag[at] == 'T' { u32(1) <<% at } else { 0 })
-  claim after.spells(tag[..at + 1])
-
-  unfold before.spells(tag[..at])
-  unfold after.spells(tag[..at + 1])
-  set_bit_if32(before.a, at, tag[at] == 'A')
-  set_bit_if32(before.c, at, tag[at] == 'C')
-  set_bit_if32(before.g, at, tag[at] == 'G')
-  set_bit_if32(before.t, at, tag[at] == 'T')
-}
-
 proof fn spelling_is_read_back(places: Places, tag: [u8], length: Length) {
   require places.spells(tag), tag.size == length
   claim not places.is_unused() and places.tag(length) == tag
 
-  unfold places.spells(tag)
   prove has_bit32(places.a, 0)
     or has_bit32(places.c, 0)
     or has_bit32(places.g, 0)
     or has_bit32(places.t, 0)
-  prove every at in 0..length { places.letter(at) == tag[at] }
 }
 
 // One lane's table. It has `rows` below the top one, even if the lane has no tag.
@@ -160,17 +141,6 @@ proof fn word_shows_matches(places: Places, table: Table, column: Int, word: u32
   }
 
   claim table.shows_matches(column, word)
-
-  unfold places.spells(table.tag)
-  unfold table.shows_matches(column, word)
-}
-
-proof fn first_column(table: Table) {
-  claim table.has_gone_across(0, ~u32(0), 0, u32(table.rows), u32(table.rows))
-
-  prove every row in 0..=table.rows { table.at(row, 0) == row }
-
-  unfold table.has_column(0, ~u32(0), 0)
 }
 
 // The words of Myers' step, as `align` works them out.
@@ -218,15 +188,11 @@ proof fn rows_are_right(table: Table, column: Int, matches: u32, rises: u32, fal
   claim corner - table.at(row, column + 1) == change(next.rises, next.falls, row)
 
   unfold table.has_column(column, rises, falls)
-  unfold table.shows_matches(column, matches)
   if row > 0 {
     rows_are_right(table, column, matches, rises, falls, row - 1)
   }
 
   one_row(matches, rises, falls, row)
-  prove table.at(row + 1, column) - table.at(row, column) == change(rises, falls, row)
-  unfold grid.cell(table.tag, table.letters, row + 1, column + 1)
-  prove corner - table.at(row, column) == Int(not has_bit32(next.level, row))
 }
 
 proof fn next_column(
@@ -257,12 +223,9 @@ proof fn next_column(
     rows_are_right(table, column, matches, rises, falls, row)
   }
 
-  prove rises & falls == 0 by { unfold table.has_column(column, rises, falls) }
   prove next.rises & next.falls == 0 by bits
-  unfold table.has_column(column + 1, next.rises, next.falls)
   rows_are_right(table, column, matches, rises, falls, table.rows - 1)
   prove next_bottom == table.at(table.rows, column + 1)
-  unfold least_in_row(table.tag, table.letters, table.rows, column + 1)
 }
 
 proof fn least_is_distance(tag: [u8], letters: [u8]) {
@@ -290,10 +253,7 @@ proof fn next_row(table: Table, row: Int, rises: u32, falls: u32, cell: u32, lea
   require table.has_column(table.letters.size, rises, falls), table.has_gone_down(row, cell, least)
   claim table.has_gone_down(row + 1, step(cell, rises, falls, row), min(least, cell))
 
-  unfold table.has_column(table.letters.size, rises, falls)
-  prove step(cell, rises, falls, row) == table.at(row + 1, table.letters.size)
   grid.is_symmetric(table.tag, table.letters, row + 1, table.letters.size)
-  unfold least_in_row(table.letters, table.tag, table.letters.size, row + 1)
 }
 
 // A lane with no tag is as far as a tag can be.
@@ -303,7 +263,6 @@ proof fn least_is_separation(table: Table, cell: u32, least: u32) {
   claim if table.tag.size == 0 { least == min(table.rows, table.letters.size) }
 
   least_is_distance(table.tag, table.letters)
-  least_is_distance(table.letters, table.tag)
   if table.tag.size == 0 {
     prove every column in 0..=table.letters.size { table.at(table.rows, column) >= table.rows } by {
       nothing_matches(table.tag, table.letters, table.rows, column)
@@ -311,13 +270,7 @@ proof fn least_is_separation(table: Table, cell: u32, least: u32) {
 
     prove every row in 0..=table.rows {
       grid.cell(table.letters, table.tag, table.letters.size, row) >= table.letters.size
-    } by {
-      nothing_matches(table.letters, table.tag, table.letters.size, row)
     }
-
-    prove table.least_in_last_row(table.letters.size) <= table.at(table.rows, 0)
-    prove least_in_row(table.letters, table.tag, table.letters.size, table.rows)
-      <= grid.cell(table.letters, table.tag, table.letters.size, 0)
   }
 }
 
@@ -326,7 +279,6 @@ proof fn nothing_matches(a: [u8], b: [u8], row: Int, column: Int) {
   decreases row + column
   claim grid.cell(a, b, row, column) == max(row, column)
 
-  unfold grid.cell(a, b, row, column)
   if row > 0 and column > 0 {
     nothing_matches(a, b, row - 1, column - 1)
     nothing_matches(a, b, row - 1, column)

@@ -65,26 +65,6 @@ spec fn left(tag: [u8], row: Int, letters: [u8], column: Int) -> Int {
   }
 }
 
-proof fn left_takes_a_step(tag: [u8], row: Int, letters: [u8], column: Int) {
-  require 0 <= row, 0 <= column < letters.size
-
-  spec is_match = row >= tag.size or tag[row] == letters[column]
-  spec paired = left(tag, row + 1, letters, column + 1) + Int(not is_match)
-  spec dropped = left(tag, row + 1, letters, column) + 1
-  spec inserted = left(tag, row, letters, column + 1) + 1
-  claim left(tag, row, letters, column) == min(paired, min(dropped, inserted))
-
-  unfold left(tag, row, letters, column)
-  unfold left(tag, row + 1, letters, column + 1)
-  unfold left(tag, row + 1, letters, column)
-  unfold left(tag, row, letters, column + 1)
-  if row < tag.size {
-    prove tag[row..][1..] == tag[row + 1..], letters[column..][1..] == letters[column + 1..]
-    unfold distance(tag[row..], letters[column..])
-    unfold distance(letters[column..], tag[row..])
-  }
-}
-
 // Follows a best path, which is in piece `index` and has made at least that many edits. If it has
 // made no more, the piece is clean so far. It can't leave the last piece with more.
 proof fn some_piece_is_clean(
@@ -116,7 +96,6 @@ proof fn some_piece_is_clean(
 
   letters = head.letters()[..size]
   if column < cut.start + cut.width {
-    left_takes_a_step(tag, row, letters, column)
     here = left(tag, row, letters, column)
     if here == left(tag, row + 1, letters, column) + 1 {
       some_piece_is_clean(cuts, tag, head, size, index, row + 1, column, edits + 1)
@@ -128,11 +107,7 @@ proof fn some_piece_is_clean(
       some_piece_is_clean(cuts, tag, head, size, index, row + 1, column + 1, edits + 1)
     }
   } else if edits > index {
-    prove cuts[index + 1].start == column
     some_piece_is_clean(cuts, tag, head, size, index + 1, row, column, edits)
-  } else {
-    prove cut.is_stretch(tag, row - cut.width, head)
-    prove cut.leads_to(tag, head)
   }
 }
 
@@ -155,11 +130,6 @@ proof fn stretch_has_the_key(cut: Cut, tag: Head, length: Length, from: Int, hea
     }
 
   unfold cut.is_stretch(tag.tag(length), from, head)
-  prove every k in 0..min(cut.width, length - from) {
-    spelling(tag.low, tag.high, from + k) == spelling(head.low, head.high, cut.start + k)
-  } by {
-    prove tag.tag(length)[from + k] == head.letters()[cut.start + k]
-  }
 
   if from + cut.width <= length {
     same_letters_have_one_key(tag, from, head, cut.start, cut.width)
@@ -185,26 +155,6 @@ spec fn is_among(key: Int, keys: [u32], first: Int) -> Bool {
 spec fn has_pair(keys: [u32], samples: [u32], key: Int, sample: Int) -> Bool {
   opaque
   any at in 0..min(keys.size, samples.size) { keys[at] == key and samples[at] == sample }
-}
-
-proof fn pairs_are_added(
-  old_keys: [u32],
-  old_samples: [u32],
-  keys: [u32],
-  samples: [u32],
-  added: Int,
-  key: Int,
-  sample: Int,
-) {
-  require old_keys.is_prefix_of(keys), old_samples.is_prefix_of(samples), samples.size == keys.size
-  require every at in old_keys.size..keys.size { samples[at] == added }
-  claim if has_pair(old_keys, old_samples, key, sample)
-      or (sample == added and is_among(key, keys, old_keys.size)) {
-    has_pair(keys, samples, key, sample)
-  }
-
-  unfold has_pair(old_keys, old_samples, key, sample)
-  unfold has_pair(keys, samples, key, sample)
 }
 
 // Each tag is listed under the key of every head that this cut leads to it from.
@@ -266,8 +216,6 @@ proof fn run_extends_the_plan(
 
   claim piece.is_planned(probes, heads, position)
 
-  unfold piece.is_planned(before, heads, position)
-  unfold piece.is_planned(probes, heads, position)
   prove every entry in Int(piece.starts[key])..Int(piece.starts[key + 1]) {
     any probe in probes { probe.covers(added, entry) }
   } by {
@@ -333,11 +281,6 @@ proof fn match_is_near(
   require piece.are_results(tested, plan, heads), hits == tested.filter(probe => probe.near != 0)
   require any hit in hits { piece.has_found(hit, found) }
   claim positions.has(found.position) and piece.is_right(found, heads)
-
-  if tested.find_where(probe => piece.has_found(probe, found)) is some(at) {
-    unfold piece.has_found(tested[at], found)
-    unfold piece.is_result(tested[at], plan[at], heads)
-  }
 }
 
 proof fn near_tags_are_matched(
@@ -355,22 +298,13 @@ proof fn near_tags_are_matched(
   claim piece.misses_none(matches, heads, position)
 
   key = piece.cut.key(heads[position])
-  unfold piece.misses_none(matches, heads, position)
   prove every sample: u32 {
     if piece.leads_to(sample, heads[position]) and piece.is_near(sample, heads[position]) {
       matches.has(Match { position, sample })
     }
   } by {
-    prove is_listed(piece.starts, piece.samples, key, sample)
     entry = place_of(piece.starts, piece.samples, key, sample)
-    unfold piece.is_planned(plan, heads, position)
     prove any probe in plan { probe.covers(position, entry) }
-    if plan.find_where(probe => probe.covers(position, entry)) is some(at) {
-      unfold piece.is_result(tested[at], plan[at], heads)
-      prove has_bit32(tested[at].near, entry - tested[at].first)
-      prove hits.has(tested[at])
-      prove piece.is_listed_below(32, tested[at], matches)
-    }
   }
 }
 
@@ -400,13 +334,8 @@ proof fn earlier_ones_come_first(piece: Piece, sample: u32, tag: Head, stop: Int
 
   claim piece.has_no_earlier(sample, tag)
 
-  unfold piece.has_no_earlier(sample, tag)
   prove every other in 0..Int(sample) {
     if piece.leads_to(other, tag) { piece.is_far(other, tag) }
-  } by {
-    prove is_listed(piece.starts, piece.samples, key, other)
-    entry = place_of(piece.starts, piece.samples, key, other)
-    prove entry < stop and piece.is_harmless(entry, sample, tag)
   }
 }
 
@@ -425,6 +354,4 @@ proof fn piece_clears(piece: Piece, tags: [Head]) {
   require piece.tags == tags,
     every later in 0..tags.size { piece.has_no_earlier(later, tags[later]) }
   claim piece.cut.clears(tags, piece.length, piece.depth)
-
-  unfold piece.cut.clears(tags, piece.length, piece.depth)
 }

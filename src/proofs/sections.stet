@@ -17,14 +17,7 @@ pub proof fn sections_make_the_whole(
     offset_of(findings, section) == unassigned_in(parts[..section]).size
   }
 
-  prove reads_from(contents, end_of(findings, findings.size)) == []
-
   first_sections_make_the_beginning(contents, sorter, findings, parts, parts.size)
-  prove every section in 0..=parts.size {
-    offset_of(findings, section) == unassigned_in(parts[..section]).size
-  } by {
-    first_sections_make_the_beginning(contents, sorter, findings, parts, section)
-  }
 }
 
 spec fn are_true_to(contents: [u8], sorter: Sorter, findings: [Finding], parts: [Sorted]) -> Bool {
@@ -56,7 +49,5 @@ proof fn first_sections_make_the_beginning(
 
   if count > 0 {
     first_sections_make_the_beginning(contents, sorter, findings, parts, count - 1)
-    prove is_true_to(contents, sorter, findings[count - 1], parts[count - 1])
-    prove parts[..count] == parts[..count - 1] + [parts[count - 1]]
   }
 }

@@ -84,8 +84,6 @@ proof fn narrowing(before: [Bin], old_limit: Bin, bins: [Bin], limit: Bin, count
   claim those_below(positions_below(before, old_limit, count), bins, limit)
     == positions_below(bins, limit, count)
 
-  unfold positions_below(before, old_limit, count)
-  unfold positions_below(bins, limit, count)
   if count > 0 { narrowing(before, old_limit, bins, limit, count - 1) }
 }
 
@@ -93,7 +91,6 @@ proof fn sure_bin_is_final(sorter: Sorter, bin: Bin, head: Head) {
   require sorter.is_sure(bin, head)
   claim bin == unmatched_bin or bin == sorter.head_bin(head)
 
-  unfold sorter.is_sure(bin, head)
   if bin != unmatched_bin {
     nearest.near_tag_wins(
       sorter.words,
@@ -155,10 +152,6 @@ proof fn one_match(sorter: Sorter, depth: Int, before: Bin, bin: Bin, sample: u3
   spec is_alone = bin == unmatched_bin or bin == first_sample_bin + sample
   spec next = if is_alone { u32(first_sample_bin + sample) } else { ambiguous_bin }
   claim sorter.adds_to(depth, before, next, head)
-
-  unfold sorter.adds_to(depth, before, bin, head)
-  unfold sorter.adds_to(depth, before, next, head)
-  unfold sorter.has_two(head, depth)
 }
 
 proof fn all_matches(
@@ -179,8 +172,6 @@ proof fn all_matches(
 
   claim sorter.is_update(piece, before, bin, heads[position])
 
-  unfold piece.misses_none(matches, heads, position)
-  unfold sorter.is_update(piece, before, bin, heads[position])
   prove every sample in 0..sorter.words.size {
     if piece.leads_to(sample, heads[position])
         and sorter.is_near(sample, heads[position], piece.depth) {
@@ -212,21 +203,12 @@ proof fn one_sure_piece(sorter: Sorter, at: Int, before: Bin, bin: Bin, head: He
 
   claim sorter.is_sure(bin, head) and sorter.has_tried(sorter.sure[at..], bin, head)
 
-  unfold sorter.has_tried(sorter.sure[at + 1..], before, head)
-  unfold sorter.has_tried(sorter.sure[at..], bin, head)
-  if before == unmatched_bin {
-    prove sorter.sure[at].depth == sorter.sure_depth
-    unfold sorter.is_update(sorter.sure[at], before, bin, head)
-    unfold sorter.adds_to(sorter.sure_depth, before, bin, head)
-    unfold sorter.is_sure(bin, head)
-    no_two_are_sure(sorter, head)
-  }
+  if before == unmatched_bin { no_two_are_sure(sorter, head) }
 }
 
 proof fn no_two_are_sure(sorter: Sorter, head: Head) {
   claim not sorter.has_two(head, sorter.sure_depth)
 
-  unfold sorter.has_two(head, sorter.sure_depth)
   if sorter.words.find_where(word => distance(word, head.letters()) <= sorter.sure_depth)
       is some(sample) {
     nearest.near_tag_wins(
@@ -246,13 +228,6 @@ proof fn index_finds_all(sorter: Sorter, index: [Piece], depth: Depth, bin: Bin,
   claim every sample in 0..sorter.words.size {
     if sorter.is_near(sample, head, depth) { stands_for(bin, sample) }
   }
-
-  prove every sample in 0..sorter.words.size {
-    if sorter.is_near(sample, head, depth) { stands_for(bin, sample) }
-  } by {
-    prove sorter.tags[sample].tag(sorter.length) == sorter.words[sample]
-    prove any piece in index { piece.leads_to(sample, head) }
-  }
 }
 
 proof fn all_sure_pieces(sorter: Sorter, bin: Bin, head: Head) {
@@ -261,9 +236,7 @@ proof fn all_sure_pieces(sorter: Sorter, bin: Bin, head: Head) {
 
   sure_bin_is_final(sorter, bin, head)
   if bin == unmatched_bin {
-    unfold sorter.has_tried(sorter.sure, bin, head)
     index_finds_all(sorter, sorter.sure, sorter.sure_depth, bin, head)
-    nearest.meaning_of_bin(sorter.words, sorter.sure_depth, head.letters())
   }
 }
 
@@ -275,45 +248,15 @@ spec fn Sorter.has_gathered(self, pieces: [Piece], depth: Int, bin: Bin, head: H
   @is_true(bin, head, depth) and every piece in pieces { @has_all_from(piece, depth, bin, head) }
 }
 
-proof fn one_rescue_piece(
-  sorter: Sorter,
-  index: [Piece],
-  at: Int,
-  depth: Int,
-  before: Bin,
-  bin: Bin,
-  head: Head,
-) {
-  require 0 <= at < index.size, index[at].depth == depth
-  require sorter.has_gathered(index[..at], depth, before, head),
-    sorter.is_update(index[at], before, bin, head)
-  claim sorter.has_gathered(index[..at + 1], depth, bin, head)
-
-  unfold sorter.has_gathered(index[..at], depth, before, head)
-  unfold sorter.has_gathered(index[..at + 1], depth, bin, head)
-  unfold sorter.is_update(index[at], before, bin, head)
-  unfold sorter.adds_to(depth, before, bin, head)
-}
-
 proof fn all_rescue_pieces(sorter: Sorter, index: [Piece], depth: Depth, bin: Bin, head: Head) {
   require depth <= sorter.indexed_depth(), is_index(index, sorter.tags, sorter.length, depth)
   require right_bin(sorter.words, depth - 1, head.letters()) == unmatched_bin
   require sorter.has_gathered(index, depth, bin, head)
   claim sorter.is_right_so_far(bin, head, depth)
 
-  unfold sorter.has_gathered(index, depth, bin, head)
-  unfold sorter.has_two(head, depth)
   index_finds_all(sorter, index, depth, bin, head)
   nearest.meaning_of_bin(sorter.words, depth - 1, head.letters())
   nearest.meaning_of_bin(sorter.words, depth, head.letters())
-  prove if bin >= first_sample_bin {
-    is_nearest(sorter.words, depth, head.letters(), bin - first_sample_bin)
-  }
-
-  prove bin == right_bin(sorter.words, depth, head.letters())
-  if bin != unmatched_bin {
-    nearest.further_reach_is_idle(sorter.words, depth, sorter.indexed_depth(), head.letters())
-  }
 }
 
 proof fn head_settles_its_read(sorter: Sorter, head: Head, sequence: [u8]) {
@@ -330,10 +273,7 @@ proof fn head_settles_its_read(sorter: Sorter, head: Head, sequence: [u8]) {
     } by {
       stands_for_its_read(word, head, sequence)
     }
-
-    nearest.only_near_tags_count(sorter.words, sorter.reach, head.letters(), letters)
   } else {
-    nearest.meaning_of_bin(sorter.words, sorter.sure_depth, head.letters())
     if sorter.words.find_where(word => distance(word, head.letters()) <= sorter.sure_depth)
         is some(sample) {
       stands_for_its_read(sorter.words[sample], head, sequence)
@@ -358,12 +298,9 @@ proof fn front_settles_its_read(sorter: Sorter, front: [u8], sequence: [u8]) {
     distance(word, whole) == distance(word, part)
       or sorter.reach < distance(word, whole) <= distance(word, part)
   } by {
-    prove word.size == sorter.length
     grid.only_near_matches_count(word, part, whole)
     grid.only_near_matches_count(word, whole, part)
   }
-
-  nearest.only_near_tags_count(sorter.words, sorter.reach, part, whole)
 }
 
 spec fn is_bin_of(verdict: Verdict, bin: Int) -> Bool {
@@ -391,10 +328,6 @@ proof fn judge_is_right(
 
   require (verdict is :unmatched) == every each in distances { each > reach }
   claim is_bin_of(verdict, right_bin(words, reach, letters))
-
-  prove every at in 0..words.size {
-    wins(distances, at, reach) == is_nearest(words, reach, letters, at)
-  }
 
   nearest.meaning_of_bin(words, reach, letters)
 }
