@@ -123,6 +123,20 @@ test "reads that are longer than a piece are counted once" with scenarios {
   })
 }
 
+test "the unassigned reads of several jobs are all saved, in order" with scenarios {
+  var reads = "", unassigned = ""
+  for number in 0..650 {
+    record = "@{number}\nG\n+\nI\n"
+    reads.add(record + fastq_of(["CGACTATG"]))
+    unassigned.add(record)
+  }
+
+  with_tool(() => {
+    expect run_command("sort tags -u rest", input: reads) == counts_of([650, 0, 0], 0, 650)
+    expect read_file("rest") == unassigned
+  })
+}
+
 test "after a bad record, there are no counts and no file" with scenarios {
   with_tool(() => {
     expect run_command("sort tags -u rest", input: mixed_reads() + "@last\nAC") == CommandResult {
