@@ -35,8 +35,9 @@ pub fn sort(
   unassigned: read io.File?,
   largest: Sizes = Sizes {},
 ) -> Counts {
-  claim never uses tally.count except [Worker.accept]
+  claim never uses Counts.add except [Worker.accept]
   claim never uses io.File.write_at except [Worker.accept]
+  claim never uses Worker.accept except [Worker.follow_rulings]
 
   size = file.size()
   sizes = Sizes { ..largest, section: min(largest.section, size / min_sections + 1) }
