@@ -8,7 +8,7 @@
 
 ## Rules that must always hold
 1. A read whose tag has no more than the promised number of inserted, dropped or changed letters reaches the right sample, whatever follows the tag, even if nothing does.
-2. Every tag obeys the letter-balance and repeat limits.
+2. Every tag obeys the letter-balance and repeat limits, and any two in a set are more than twice the promised edits apart.
 3. Each read is counted exactly once.
 4. A read that's equally near to two tags, with none nearer, goes to no sample.
 5. The file of unassigned reads has exactly the reads that went to no sample, unchanged and in order.

@@ -46,16 +46,24 @@ bench/load.sh makes and times the first five runs below. Each read has 100 lette
 | Sorting half a million reads by those | 0.09 s | 40 MB |
 
 ## What's proved
-- Every tag in a set, whether designed or read from a file, obeys that set's limits on length, letter balance and repeats. The check of those limits refuses no tag that obeys them.
-- If two tags are far enough apart, a read of one with at most the promised edits is within the promise of that tag and outside the other's, whatever follows it. This is about the definition of distance. That the fast code measures that distance is only tested.
-- In the third stage, given a read's distance from each tag, it goes to a sample exactly when that tag is within reach and nearer than every other, so a tie goes to none. That the first two stages give the same answers is only tested, and they usually settle every read.
-- Each record that's found gets one verdict, each verdict that's counted adds one to its own row and no other, and adding up the cores' counts loses none. The total is always the sum of the rows. Finding the records, counting each section of a file just once and printing the counts are only tested.
+The proofs are about the code that runs, vector code included. They compare it with slow definitions: src/distance.stet for edits, src/nearest.stet for where a read has to go, src/reads.stet for the reads in some FASTQ, and `obeys` in src/rules.stet for the limits. They cover the calls that return, so they don't rule out a panic or a run that never ends.
+
+- **Tags.** Every tag in a set, whether designed or read from a file, obeys that set's limits on length, letter balance and repeats, and every two are more than twice the promised edits apart. A list of tags is accepted exactly when that's so. Reading the limits and tags from options or text is only tested, and so is writing them out.
+- **The promise.** A read of a tag with at most the promised edits goes to that tag's sample, whatever follows it, and with any `--rescue`.
+- **Ties.** In all three stages, a read goes to a sample exactly when that tag is within reach and nearer than every other. Otherwise it's `unmatched` if no tag is within reach, and `ambiguous` if one is. Each of those verdicts has a row of the counts to itself.
+- **Records.** The records that are found in a piece of input are well formed, have only line endings between them, and are the reads that the whole input has there. The fast splitter gives the plain one's records and faults, and faults only at a place where no good record begins in that piece.
+- **Reading in order,** as from a pipe. If the run succeeds, and a file doesn't change meanwhile, each of the input's reads has added one to its right row and to no other. The text that's gathered for `--unassigned` is that of exactly the reads that went to no sample, unchanged and in order. Handing it to the file is only tested.
+- **Reading in sections,** if the file doesn't change meanwhile. A section's verdicts and unassigned reads are those of just the reads in its range. The ledger accepts each section at most once, with no gap or overlap in the input or in the unassigned reads, and a core counts and writes only after it's given an acceptance. Sections that are accepted up to the file's end add up to the whole file, and adding up the cores' counts loses none. No proof spans the cores, so that they finish every section, and pair each ruling with the right work, is left to the check and the tests below.
+
+## What's checked at run time
+- After a file is sorted in sections, the accepted sections have to reach its end, and the cores have to have counted as many reads, and gathered as many unassigned bytes, as those sections hold. Otherwise `sort` panics, prints no counts and leaves the file of unassigned reads as it was.
+- Indexes and arithmetic that the compiler can't prove safe.
 
 ## What's only tested
-- The vector code, the tables, the index and the search for tags are compared with slow, plain versions. For small sets, that includes every read of up to six letters, and every way to make two edits.
-- Two claims are tested and not proved: that FASTQ is split as the plain splitter does it, and that a tag file is judged as it would be pair by pair.
-- Sorting a file in sections is compared with reading it in order, with cuts in many places, and with qualities that look like headers.
-- test/run.sh sorts over two million reads that have the full promised damage, and compares the counts with the truth in their headers.
+- What joins the proved parts in src/main.stet: options, samples' names and the printed table. The whole output is compared with a plain model's.
+- Sorting a file in sections is compared with reading it in order, with cuts in many places, with qualities that look like headers, and with the cores taking turns in many orders.
+- That a good record isn't refused because of where a piece ends, and that a bad read or a bad tag is reported by the right number. One claim is tested and not proved: that the index never panics on a list of tags, and refuses it for the reason that checking pair by pair would.
+- That `design` finds tags, and that `simulate` makes the reads that its headers describe.
+- The tables of damaged forms, which can only change the speed, since each guess is checked.
 - Reading and writing files is tested on damaged input, and saving the unassigned reads under simulated crashes and disk failures.
-
-Indexes and arithmetic that the compiler can't prove safe are checked at run time.
+- test/run.sh sorts over two million reads that have the full promised damage, and compares the counts with the truth in their headers.
