@@ -139,3 +139,13 @@ test "with many tags, a batch is sorted as its reads are when they're measured" 
     expect batch.verdicts() == reads.map(word => sorter.measure(word))
   }
 }
+
+// Reads that a trimmer has emptied are tiny, so a batch has many, and each is tried at every depth.
+test "a deep rescue doesn't take memory for every pair of a read and a tag" {
+  sorter = Sorter.new(designed(8, 0, 320, 1), 6)
+  reads = List.filled(2000, List<u8>())
+  var batch = Batch.new()
+  sorter.sort_words(reads, edit batch)
+  expect batch.verdicts().all(verdict => verdict is :unmatched)
+  expect batch.probes.size <= 5 * reads.size
+}
