@@ -189,6 +189,9 @@ pub type Probe { position: u32, first: u32, near: u32 = 0 }
 // The head at this position is near to this sample's tag.
 pub data Match { position: u32, sample: u32 }
 
+// About how many probes are held at a time.
+const max_probes = 1 << 12
+
 // Looks up the heads at these positions, and lists each near tag that this piece leads to. A match
 // may come more than once. `probes` is scratch space.
 pub fn Piece.search(
@@ -200,6 +203,10 @@ pub fn Piece.search(
 ) {
   claim every found in matches { positions.has(found.position) and @is_right(found, heads) }
   claim every position in positions { @misses_none(matches, heads, position) }
+
+  // Both lists grow with the reads plus the tags, and not with their product.
+  claim probes.size <= max((old probes).size, max_probes + 2 * positions.size + @samples.size)
+  claim matches.size <= 32 * (max_probes + @samples.size)
 
   planned = @plan(heads, positions, edit probes)
   spec plan = probes[..planned]
