@@ -30,6 +30,7 @@ pub fn Groups.of(keys: [u32], members: [u32], key_count: Size, padding: Size) ->
   proved require members.size == keys.size and is_rising(members)
   claim every at, key in keys { is_listed(result.starts, result.members, key, members[at]) }
   claim every member in result.members { members.size > 0 and member <= members[members.size - 1] }
+  claim every start in result.starts { start <= result.members.size }
 
   var starts = ends_of_groups(keys, key_count)
   var grouped = List.filled(if keys.is_empty() { 0 } else { keys.size + padding }, u32(0))

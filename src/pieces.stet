@@ -94,6 +94,7 @@ pub type Piece {
   tags: ProofOnly<List<Head>>,
 }
   claim @has_real_entries() and @has_every_entry()
+  claim every start in @starts { start <= @samples.size }
 
 pub spec fn Piece.is_for(self, tags: [Head], length: Length, depth: Depth) -> Bool {
   @tags == tags and @length == length and @depth == depth
@@ -159,6 +160,7 @@ fn Piece.new(tags: [Head], length: Length, depth: Depth, cut: Cut) -> Piece {
 fn Cut.group(self, tags: [Head], length: Length) -> Groups {
   claim every member in result.members { member < tags.size }
   claim @lists_all(tags, length, result.starts, result.members)
+  claim every start in result.starts { start <= result.members.size }
 
   var keys = List<u32>(), samples = List<u32>()
   for sample, tag in tags {
@@ -192,23 +194,24 @@ pub data Match { position: u32, sample: u32 }
 // About how many probes are held at a time.
 const max_probes = 1 << 12
 
-// Looks up the heads at these positions, and lists each near tag that this piece leads to. A match
-// may come more than once. `probes` is scratch space.
+// Looks up the heads at the first few of these positions, and returns how many. It lists each near
+// tag that this piece leads to, and a match may come more than once. `probes` is scratch space.
 pub fn Piece.search(
   self,
   heads: [Head],
   positions: [u32],
   edit probes: List<Probe>,
   edit matches: List<Match>,
-) {
+) -> Size {
+  claim min(positions.size, 1) <= result <= positions.size
   claim every found in matches { positions.has(found.position) and @is_right(found, heads) }
-  claim every position in positions { @misses_none(matches, heads, position) }
+  claim every position in positions[..result] { @misses_none(matches, heads, position) }
 
   // Both lists grow with the reads plus the tags, and not with their product.
   claim probes.size <= max((old probes).size, max_probes + 2 * positions.size + @samples.size)
   claim matches.size <= 32 * (max_probes + @samples.size)
 
-  planned = @plan(heads, positions, edit probes)
+  (taken, planned) = @plan(heads, positions, edit probes)
   spec plan = probes[..planned]
   @run(heads, edit probes[..planned])
   spec tested = probes[..planned]
@@ -219,9 +222,11 @@ pub fn Piece.search(
     match_is_near(self, heads, positions, plan, tested, probes[..hits], found)
   }
 
-  prove every position in positions { @misses_none(matches, heads, position) } by {
+  prove every position in positions[..taken] { @misses_none(matches, heads, position) } by {
     near_tags_are_matched(self, heads, plan, tested, probes[..hits], matches, position)
   }
+
+  taken
 }
 
 pub spec fn Piece.is_right(self, found: Match, heads: [Head]) -> Bool {
@@ -237,16 +242,21 @@ pub spec fn Piece.misses_none(self, matches: [Match], heads: [Head], position: u
   }
 }
 
-// Lists the probes that these heads need, and returns how many there are. This and `keep_hits`
-// always write a probe, and then count it or not, since a branch would be mispredicted.
-fn Piece.plan(self, heads: [Head], positions: [u32], edit probes: List<Probe>) -> Size {
-  claim result <= probes.size and every probe in probes[..result] { positions.has(probe.position) }
-  claim every position in positions { @is_planned(probes[..result], heads, position) }
+// Lists the probes that the first few heads need, and returns how many heads and probes. This and
+// `keep_hits` always write a probe, and then count it or not, since a branch would be mispredicted.
+fn Piece.plan(self, heads: [Head], positions: [u32], edit probes: List<Probe>) -> (Size, Size) {
+  claim min(positions.size, 1) <= result.0 <= positions.size
+  claim result.1 <= probes.size and result.1 <= max_probes + @samples.size
+  claim every probe in probes[..result.1] { positions.has(probe.position) }
+  claim every position in positions[..result.0] { @is_planned(probes[..result.1], heads, position) }
+  claim probes.size <= max((old probes).size, max_probes + 2 * positions.size + @samples.size)
 
   var count: Size = 0
   probes.grow_to(2 * positions.size, Probe { position: 0, first: 0 })
-  for _at, position in positions {
-    invariant every done in 0.._at { @is_planned(probes[..count], heads, positions[done]) }
+  for at, position in positions {
+    invariant every done in 0..at { @is_planned(probes[..count], heads, positions[done]) }
+
+    if count >= max_probes { return (at, count) }
 
     spec before = probes[..count]
     key = heads[position].key(@cut.start, @cut.width)
@@ -266,12 +276,12 @@ fn Piece.plan(self, heads: [Head], positions: [u32], edit probes: List<Probe>) -
       later += lanes
     }
 
-    prove every done in 0.._at + 1 { @is_planned(probes[..count], heads, positions[done]) } by {
+    prove every done in 0..at + 1 { @is_planned(probes[..count], heads, positions[done]) } by {
       run_extends_the_plan(self, before, probes[..count], heads, position, positions[done])
     }
   }
 
-  count
+  (positions.size, count)
 }
 
 // How early a probe's entries are fetched from memory.
@@ -318,6 +328,7 @@ fn Piece.list_matches(self, hits: [Probe], edit matches: List<Match>) {
   }
 
   claim every hit in hits { @is_listed_below(32, hit, matches) }
+  claim matches.size <= 32 * hits.size
 
   matches.clear()
   for _at, hit in hits {
@@ -330,6 +341,7 @@ fn Piece.list_matches(self, hits: [Probe], edit matches: List<Match>) {
 
       invariant every done in 0.._at { @is_listed_below(32, hits[done], matches) }
       invariant 0 <= from <= 32 and @is_listed_below(from, hit, matches)
+      invariant matches.size <= 32 * _at + from
       invariant every k in 0..32 { has_bit32(near, k) == (k >= from and has_bit32(hit.near, k)) }
 
       lane = near.trailing_zeros()

@@ -34,13 +34,14 @@ test "the pieces find the tags that the model finds" {
   var found = Set<(Int, Int)>(), expected = Set<(Int, Int)>()
   pieces = index(tags.map(tag => Head.of(tag)), length, depth)
   for piece in pieces {
-    piece.search(
+    searched = piece.search(
       reads.map(word => Head.of(word)),
       List.filled_by(10, at => u32(at)),
       edit probes,
       edit matches,
     )
 
+    expect searched == 10
     for Match { position, sample } in matches { found.add((position, sample)) }
   }
 

@@ -353,33 +353,39 @@ fn Sorter.search_piece(self, piece: Piece, heads: [Head], edit batch: Batch) {
     }
   }
 
-  piece.search(heads, batch.open, edit batch.probes, edit batch.matches)
-  for Match { position, sample } in batch.matches {
-    invariant every at, before in old batch.bins {
-      if batch.open.has(u32(at)) {
-        @adds_to(piece.depth, before, batch.bins[at], heads[at])
-      } else {
-        batch.bins[at] == before
-      }
+  var done: Size = 0
+  while done < batch.open.size {
+    invariant @adds_to_open(piece.depth, batch.open, old batch.bins, batch.bins, heads)
+    invariant every at in batch.open[..done] {
+      at < heads.size and @has_all_from(piece, piece.depth, batch.bins[at], heads[at])
     }
 
-    bin = first_sample_bin + sample
-    is_alone = batch.bins[position] == unmatched_bin or batch.bins[position] == bin
-    proof one_match(
-      self,
-      piece.depth,
-      (old batch.bins)[position],
-      batch.bins[position],
-      sample,
-      heads[position],
-    )
-    batch.bins[position] = if is_alone { bin } else { ambiguous_bin }
-  }
+    spec (earlier, was_done) = (batch.bins, done)
+    done += piece.search(heads, batch.open[done..], edit batch.probes, edit batch.matches)
+    for Match { position, sample } in batch.matches {
+      invariant @adds_to_open(piece.depth, batch.open, old batch.bins, batch.bins, heads)
+      invariant every at, bin in earlier {
+        bin == unmatched_bin or batch.bins[at] == bin or batch.bins[at] == ambiguous_bin
+      }
 
-  prove every at, before in old batch.bins {
-    if batch.open.has(u32(at)) { @is_update(piece, before, batch.bins[at], heads[at]) }
-  } by {
-    all_matches(self, piece, batch.matches, heads, u32(at), before, batch.bins[at])
+      bin = first_sample_bin + sample
+      is_alone = batch.bins[position] == unmatched_bin or batch.bins[position] == bin
+      proof one_match(
+        self,
+        piece.depth,
+        (old batch.bins)[position],
+        batch.bins[position],
+        sample,
+        heads[position],
+      )
+      batch.bins[position] = if is_alone { bin } else { ambiguous_bin }
+    }
+
+    prove every at in batch.open[was_done..done] {
+      at < heads.size and @has_all_from(piece, piece.depth, batch.bins[at], heads[at])
+    } by {
+      all_matches(self, piece, batch.matches, heads, at, batch.bins)
+    }
   }
 }
 

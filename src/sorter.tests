@@ -149,3 +149,11 @@ test "a deep rescue doesn't take memory for every pair of a read and a tag" {
   expect batch.verdicts().all(verdict => verdict is :unmatched)
   expect batch.probes.size <= 5 * reads.size
 }
+
+test "a batch that takes several searches is sorted as its reads are when they're measured" {
+  var rng = random.new(1), batch = Batch.new()
+  sorter = Sorter.new(designed(8, 0, 320, 1), 6)
+  reads = List.filled_by(600, at => random_word(edit rng, "ACGTN", [3, 3, 6][at % 3]))
+  sorter.sort_words(reads, edit batch)
+  expect batch.verdicts() == reads.map(word => sorter.measure(word))
+}

@@ -134,6 +134,23 @@ spec fn Sorter.adds_to(self, depth: Int, before: Bin, bin: Bin, head: Head) -> B
     and if @is_true(before, head, depth) { @is_true(bin, head, depth) }
 }
 
+spec fn Sorter.adds_to_open(
+  self,
+  depth: Int,
+  open: [u32],
+  before: [Bin],
+  bins: [Bin],
+  heads: [Head],
+) -> Bool {
+  before.size == heads.size and bins.size == heads.size and every at, bin in bins {
+    if at <= u32.max_value() and open.has(u32(at)) {
+      @adds_to(depth, before[at], bin, heads[at])
+    } else {
+      bin == before[at]
+    }
+  }
+}
+
 spec fn Sorter.has_all_from(self, piece: Piece, depth: Int, bin: Bin, head: Head) -> Bool {
   every sample in 0..@words.size {
     if piece.leads_to(sample, head) and @is_near(sample, head, depth) { stands_for(bin, sample) }
@@ -160,18 +177,19 @@ proof fn all_matches(
   matches: [Match],
   heads: [Head],
   position: u32,
-  before: Bin,
-  bin: Bin,
+  bins: [Bin],
 ) {
   require piece.is_for(sorter.tags, sorter.length, piece.depth),
     piece.misses_none(matches, heads, position)
-  require position < heads.size, sorter.adds_to(piece.depth, before, bin, heads[position])
+  require bins.size == heads.size
   require every found in matches {
-    if found.position == position { stands_for(bin, found.sample) }
+    found.position < bins.size and stands_for(bins[found.position], found.sample)
   }
 
-  claim sorter.is_update(piece, before, bin, heads[position])
+  claim position < heads.size
+    and sorter.has_all_from(piece, piece.depth, bins[position], heads[position])
 
+  bin = bins[position]
   prove every sample in 0..sorter.words.size {
     if piece.leads_to(sample, heads[position])
         and sorter.is_near(sample, heads[position], piece.depth) {
