@@ -1,0 +1,29 @@
+#!/bin/sh
+set -eu
+# A mistake in a large tag file is found by the built program, $PROGRAM, in well under a second.
+# Comparing every pair of these tags would take minutes.
+
+awk 'BEGIN {
+  print "# length=12 edits=0 min-gc=0 max-gc=100 max-letter=100 max-repeat=12"
+  for (n = 1; n <= 300000; n++) {
+    word = n * 40503
+    tag = ""
+    for (at = 0; at < 12; at++) {
+      tag = tag substr("ACGT", word % 4 + 1, 1)
+      word = int(word / 4)
+    }
+    print "S" n, tag
+  }
+}' > large.tsv
+
+# Takes a tag to add, and what's wrong with it.
+check_refusal() {
+  { cat large.tsv; echo "extra $1"; } > mistaken.tsv
+  status=0
+  timeout 20 "$PROGRAM" sort mistaken.tsv /dev/null 2> refusal || status=$?
+  [ $status = 1 ] || { echo "adding $1 ended with $status, where 124 means too slow"; exit 1; }
+  echo "sliptag: mistaken.tsv: line 300002: the tag of extra $2" | diff - refusal
+}
+
+check_refusal ACGT "has the wrong length"
+check_refusal "$(sed -n 's/^S1 //p' large.tsv)" "is too near to that of S1"
