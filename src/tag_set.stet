@@ -1,6 +1,6 @@
 // A set of tags that keeps its promise. Designed tags come in by `add`, and a file's by `of`.
 import parallel
-import ./band { Depth }
+import ./band { Depth, max_depth }
 import ./distance { separation }
 import ./dna
 import ./head { Head, spells_its_tag }
@@ -66,6 +66,10 @@ pub data Refused { index: Int, refusal: Refusal }
 pub fn TagSet.of(rules: Rules, take tags: List<List<u8>>) -> TagSet {
   claim succeeds == is_allowed(tags, rules)
   claim if succeeds { result.rules == rules and result.tags == tags }
+
+  // Comparing a tag with all the others is slow. If the index can hold the separation, that's only
+  // done for a tag that's refused.
+  claim if 2 * rules.edits <= max_depth { TagSet.refusal never returned none }
 
   // This adds that both ways fail alike, and that the index never panics.
   tested claim same as one_by_one
