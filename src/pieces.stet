@@ -366,47 +366,59 @@ inline fn Piece.tags_from(self, first: Size) -> Tags {
   tags
 }
 
-// Whether the `separation` of every two tags is more than `depth`.
-pub fn are_apart(tags: [Head], length: Length, depth: Depth) -> Bool {
-  claim if result {
-    every later in 0..tags.size {
-      every earlier in 0..later {
-        measured(:separation, tags[earlier].tag(length), tags[later]) > depth
-      }
+// Returns the index of the first tag whose `separation` from an earlier one is at most `depth`, or
+// else the number of tags.
+pub fn first_clash(tags: [Head], length: Length, depth: Depth) -> Size {
+  claim result <= tags.size
+  claim every later in 0..result {
+    every earlier in 0..later {
+      measured(:separation, tags[earlier].tag(length), tags[later]) > depth
     }
   }
+
+  claim result == tags.size or clashes(tags, length, depth, result)
 
   chosen = cuts(tags.size, length, depth)
+  var first = tags.size
   for _at, cut in chosen {
-    invariant every done in 0.._at { chosen[done].clears(tags, length, depth) }
+    invariant first == tags.size or clashes(tags, length, depth, first)
+    invariant every done in 0.._at { chosen[done].clears(tags, first, length, depth) }
 
     piece = Piece.new(tags, length, depth, cut)
-    clashes =
-      parallel.filled_by(tags.size, sample => piece.finds_another(u32(sample), tags[sample]))
-    if clashes.has(true) { return false }
+    found = parallel.filled_by(first, sample => piece.finds_earlier(u32(sample), tags[sample]))
+    first = found.find(true) else first
 
-    prove every later in 0..tags.size { piece.has_no_earlier(later, tags[later]) } by {
-      prove not clashes[later]
+    prove every later in 0..first { piece.has_no_earlier(later, tags[later]) } by {
+      prove not found[later]
     }
 
-    proof piece_clears(piece, tags)
+    proof piece_clears(piece, tags, first)
   }
 
-  prove every later in 0..tags.size {
+  prove every later in 0..first {
     every earlier in 0..later {
       measured(:separation, tags[earlier].tag(length), tags[later]) > depth
     }
   } by {
     at = leading_cut(chosen, :separation, tags[earlier].tag(length), tags[later], depth)
-    unfold chosen[at].clears(tags, length, depth)
+    unfold chosen[at].clears(tags, first, length, depth)
   }
 
-  true
+  first
+}
+
+pub spec fn clashes(tags: [Head], length: Length, depth: Depth, later: Int) -> Bool {
+  later < tags.size and any earlier in 0..later {
+    measured(:separation, tags[earlier].tag(length), tags[later]) <= depth
+  }
 }
 
 // It only has to look among the earlier tags, since a separation is the same from either side.
-simd fn Piece.finds_another(self, sample: u32, tag: Head) -> Bool {
+simd fn Piece.finds_earlier(self, sample: u32, tag: Head) -> Bool {
   claim result or @has_no_earlier(sample, tag)
+  claim if result {
+    any other in 0..min(Int(sample), @tags.size) { not @is_far(other, tag) }
+  }
 
   key = tag.key(@cut.start, @cut.width)
   reads = Reads.repeat(tag)
@@ -418,9 +430,12 @@ simd fn Piece.finds_another(self, sample: u32, tag: Head) -> Bool {
     var near = u32(within(:separation, @tags_from(first), @length, reads, @depth))
     while near != 0 {
       invariant every k in 0..lanes { has_bit32(near, k) or @is_harmless(first + k, sample, tag) }
+      invariant every k in 0..32 {
+        if has_bit32(near, k) { k < lanes and not @is_far(@samples[first + k], tag) }
+      }
 
       proof lowest_bit_is_cleared(near)
-      if @samples[first + near.trailing_zeros()] != sample { return true }
+      if @samples[first + near.trailing_zeros()] < sample { return true }
       near &= near - 1
     }
 

@@ -60,11 +60,14 @@ test "the pieces find the tags that the model finds" {
 test "one near pair is noticed among many tags, in either order" (seed: u32, is_first: Bool) {
   var rng = random.new(seed)
   var tags = List.filled_by(200, _ => random_word(edit rng, "ACGT", 31))
-  original = tags[rng.below(200)]
+  place = rng.below(200)
+  original = tags[place]
   twin = copy (with_edits(edit rng, original, "ACGT", 4) + tags[0])[..31]
   apart = plain_separation(original, twin)
   tags.insert(if is_first { 0 } else { 200 }, twin)
+  later = if is_first { place + 1 } else { 200 }
   for depth in 0..=4 {
-    expect are_apart(tags.map(tag => Head.of(tag)), 31, depth) == (apart > depth)
+    expect first_clash(tags.map(tag => Head.of(tag)), 31, depth)
+      == if apart > depth { tags.size } else { later }
   }
 }

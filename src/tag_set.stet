@@ -74,10 +74,8 @@ pub fn TagSet.of(rules: Rules, take tags: List<List<u8>>) -> TagSet {
   // This adds that both ways fail alike, and that the index never panics.
   tested claim same as one_by_one
 
-  // Comparing every pair takes long, so it's only done if the index can't clear them all.
-  is_flawed = parallel.find_where(tags, tag => rules.flaw(tag) is not none) is not none
-  if is_flawed or not are_surely_apart(rules, tags) { return one_by_one(rules, tags) }
-
+  spec all = tags
+  rest = tags.split_off(count_cleared(rules, tags))
   var panel = Panel.new(rules.length)
   for _at, tag in tags {
     invariant panel.holds(tags[.._at], rules.length)
@@ -85,24 +83,38 @@ pub fn TagSet.of(rules: Rules, take tags: List<List<u8>>) -> TagSet {
     panel.add(tag)
   }
 
-  TagSet { rules, tags, panel }
+  var set = TagSet { rules, tags, panel }
+  for _at, tag in rest {
+    invariant set.rules == rules and set.tags == all[..all.size - rest.size + _at]
+    invariant if 2 * rules.edits <= max_depth { _at == 0 }
+
+    if set.add(tag) is some(refusal) { fail Refused { index: set.size(), refusal } }
+  }
+
+  set
 }
 
-fn are_surely_apart(rules: Rules, tags: [List<u8>]) -> Bool {
-  proved require every tag in tags { obeys(tag, rules) }
-  claim if result { are_separated(tags, rules.edits) }
+// How many of the first tags the index shows to be allowed.
+fn count_cleared(rules: Rules, tags: [List<u8>]) -> Size {
+  claim result <= tags.size and is_allowed(tags[..result], rules)
+  claim if 2 * rules.edits <= max_depth and result < tags.size {
+    not is_allowed(tags[..result + 1], rules)
+  }
 
-  depth = Depth.of(2 * rules.edits) else return false
-  heads = tags.map(tag => Head.of(tag))
-  prove every at, tag in tags {
+  depth = Depth.of(2 * rules.edits) else return 0
+  first_flawed = parallel.find_where(tags, tag => rules.flaw(tag) is not none)
+  sound = tags[..first_flawed else tags.size]
+  heads = sound.map(tag => Head.of(tag))
+  prove every at, tag in sound {
     heads[at].tag(rules.length) == tag and heads[at].letters()[..rules.length] == tag
   } by {
     spells_its_tag(heads[at], tag)
   }
 
-  pieces.are_apart(heads, rules.length, depth)
+  pieces.first_clash(heads, rules.length, depth)
 }
 
+// The plain version, which `TagSet.of` has to agree with.
 fn one_by_one(rules: Rules, take tags: List<List<u8>>) -> TagSet {
   claim succeeds == is_allowed(tags, rules)
   claim if succeeds { result.rules == rules and result.tags == tags }

@@ -312,9 +312,9 @@ spec fn Piece.is_far(self, other: Int, tag: Head) -> Bool {
   0 <= other < @tags.size and measured(:separation, @tags[other].tag(@length), tag) > @depth
 }
 
-// The entry is the sample's own, or is far from its tag.
+// The entry is the sample's own or a later one's, or is far from its tag.
 spec fn Piece.is_harmless(self, entry: Int, sample: u32, tag: Head) -> Bool {
-  @samples.get(entry) is some(other) and (other == sample or @is_far(other, tag))
+  @samples.get(entry) is some(other) and (other >= sample or @is_far(other, tag))
 }
 
 spec fn Piece.has_no_earlier(self, sample: Int, tag: Head) -> Bool {
@@ -339,10 +339,10 @@ proof fn earlier_ones_come_first(piece: Piece, sample: u32, tag: Head, stop: Int
   }
 }
 
-// Each pair of tags that this cut leads to is far apart.
-spec fn Cut.clears(self, tags: [Head], length: Length, depth: Depth) -> Bool {
+// Each pair of the first `count` tags that this cut leads to is far apart.
+spec fn Cut.clears(self, tags: [Head], count: Int, length: Length, depth: Depth) -> Bool {
   opaque
-  every later in 0..tags.size {
+  every later in 0..min(count, tags.size) {
     every earlier in 0..later {
       tag = tags[earlier].tag(length)
       if @leads_to(tag, tags[later]) { measured(:separation, tag, tags[later]) > depth }
@@ -350,8 +350,9 @@ spec fn Cut.clears(self, tags: [Head], length: Length, depth: Depth) -> Bool {
   }
 }
 
-proof fn piece_clears(piece: Piece, tags: [Head]) {
+proof fn piece_clears(piece: Piece, tags: [Head], count: Int) {
   require piece.tags == tags,
-    every later in 0..tags.size { piece.has_no_earlier(later, tags[later]) }
-  claim piece.cut.clears(tags, piece.length, piece.depth)
+    count <= tags.size,
+    every later in 0..count { piece.has_no_earlier(later, tags[later]) }
+  claim piece.cut.clears(tags, count, piece.length, piece.depth)
 }
