@@ -1,10 +1,50 @@
 #!/bin/sh
 set -eu
-# Runs the built program, $PROGRAM, with its standard output sent to one of its other files.
+# Runs the built program, $PROGRAM, with each output sent to each of the command's other files.
 
 die() { echo "$1"; exit 1; }
 
 "$PROGRAM" design -o tags
 "$PROGRAM" simulate tags --reads 100 --error-rate 0.2 -o reads
-if "$PROGRAM" sort tags reads -u rest > rest; then die "the counts were lost"; fi
-if "$PROGRAM" sort tags reads >> reads; then die "the counts were added to the reads"; fi
+"$PROGRAM" sort tags reads -u rest > counts
+for file in tags reads rest; do
+  ln $file $file.hard
+  ln -s $file $file.soft
+done
+before=$(cksum tags* reads* rest*)
+
+check_refused() {
+  status=0
+  eval "\"\$PROGRAM\" $1" 2> err || status=$?
+  [ $status = 1 ] || die "$1: the exit code was $status"
+  [ "$(cksum tags* reads* rest*)" = "$before" ] || die "$1: a file was changed"
+}
+
+for link in "" .hard .soft; do
+  for output in -o ">>" "1<>"; do
+    check_refused "simulate tags --reads 1 $output tags$link"
+  done
+
+  for sort in "sort tags reads" "sort tags < reads" "sort tags <> reads"; do
+    for output in -u ">>" "1<>"; do
+      check_refused "$sort $output tags$link"
+      check_refused "$sort $output reads$link"
+    done
+
+    check_refused "$sort -u rest$link >> rest"
+  done
+done
+
+# A script may have read the first record itself.
+{
+  for _ in 1 2 3 4; do read -r _; done
+  check_refused "sort tags -u reads"
+} < reads
+
+# Streams can be shared, since nothing in them is replaced.
+for stream in /dev/stdout /dev/stderr /dev/fd/1 /dev/fd/2; do
+  "$PROGRAM" sort tags reads -u $stream > both 2>&1
+  cat rest counts | cmp - both
+done
+
+"$PROGRAM" sort tags -u /dev/null < /dev/null > /dev/null
