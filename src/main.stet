@@ -79,12 +79,31 @@ fn load_samples(file: cli.File) -> Samples {
   }
 }
 
+fn leads_to(path: Path, file: io.Stat) -> Bool {
+  io.stat(path) is some(found) and found.is_same_file(file)
+}
+
 fn refuse_to_overwrite(out: cli.File?, input: io.Stat?) {
-  if out is some(file)
-      and input is some(source)
-      and io.stat(file.path()) is some(target)
-      and target.is_same_file(source) {
+  source = input else return
+
+  // Writing to a terminal, /dev/null or a socket doesn't change what's read from it.
+  if source.kind is :char_device | :socket { return }
+
+  if out is some(file) and leads_to(file.path(), source) {
     fail Problem { message: "{file.text()} is an input, so it won't be overwritten" }
+  }
+
+  if leads_to("/dev/stdout", source) {
+    fail Problem { message: "standard output is one of the inputs" }
+  }
+}
+
+// A save replaces its file, so what's printed to that file is lost. A stream is only added to.
+fn refuse_to_lose_counts(unassigned: cli.File) {
+  if unassigned.text() is "/dev/stdout" | "/dev/stderr" | "/dev/fd/1" | "/dev/fd/2" { return }
+  printed = io.stat("/dev/stdout") else return
+  if printed.kind is :file and leads_to(unassigned.path(), printed) {
+    fail Problem { message: "{unassigned.text()} can't hold both the counts and unassigned reads" }
   }
 }
 
@@ -100,16 +119,11 @@ fn run_simulate(tags: cli.File, options: SimulateOptions) {
   io.save_or_print(options.out?.path(), add => simulate.simulate(samples, plan, add))
 }
 
-// Returns none for standard input that isn't a file.
+// Returns none for standard input that has to be read in order, which may still be a file.
 fn open_reads(reads: cli.File?, out: cli.File?) -> io.File? {
-  if reads is some(named) {
-    refuse_to_overwrite(out, io.stat(named.path()))
-    return io.open(named.path())
-  }
-
-  redirected = try io.open_stdin()
-  refuse_to_overwrite(out, redirected.stat())
-  redirected
+  opened = if reads is some(named) { some(io.open(named.path())) } else { io.open_stdin() }
+  refuse_to_overwrite(out, opened?.stat() else io.stat("/dev/stdin"))
+  opened
 }
 
 // Every core has to be able to read the input and write the output, which rules out pipes. A
@@ -146,6 +160,7 @@ fn sort_in_order(sorter: Sorter, take file: io.File?, out: Path?) -> Counts {
 fn run_sort(tags: cli.File, reads: cli.File?, options: SortOptions) {
   refuse_to_overwrite(options.unassigned, io.stat(tags.path()))
   input = open_reads(reads, options.unassigned)
+  if options.unassigned is some(named) { refuse_to_lose_counts(named) }
   out = options.unassigned?.path()
   samples = load_samples(tags)
   sorter = Sorter.new(samples.set, options.rescue)
