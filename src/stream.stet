@@ -23,12 +23,12 @@ pub fn sort(
   spec name = old input.name
   spec start = (old input).position()
 
+  // A reader with a limit would leave the later reads uncounted.
+  proved require input.end == system.no_limit
+
   // Each of the input's reads is counted once, in its right row, and is kept if it's unassigned.
   claim every contents: List<u8> {
-    if succeeds
-        and old input.end == system.no_limit
-        and start <= contents.size
-        and io.holds(name, contents) {
+    if succeeds and start <= contents.size and io.holds(name, contents) {
       all = reads_from(contents, start)
       counts.is_after(old counts, sorter.bins_for(all)) and result == unassigned_among(sorter, all)
     }
@@ -41,7 +41,7 @@ pub fn sort(
     invariant counts.is_after(old counts, sorter.bins_for(done))
       and kept == unassigned_among(sorter, done)
     invariant every contents: List<u8> {
-      if input.end == system.no_limit and start <= contents.size and io.holds(name, contents) {
+      if start <= contents.size and io.holds(name, contents) {
         input.position() <= contents.size
           and reads_from(contents, start) == done + reads_from(contents, input.position())
       }
@@ -59,7 +59,7 @@ pub fn sort(
 
     spec (at, found) = (input.position(), reads_at(piece, records.places))
     prove every contents: List<u8> {
-      if input.end == system.no_limit and start <= contents.size and io.holds(name, contents) {
+      if start <= contents.size and io.holds(name, contents) {
         at + used <= contents.size
           and reads_from(contents, at) == found + reads_from(contents, at + used)
           and (not is_last or reads_from(contents, at + used) == [])
