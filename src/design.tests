@@ -14,18 +14,22 @@ test "the scrambled order has every word once" (length: Short, seed: u64) {
 
 test "it keeps the same tags as a plain greedy search" {
   (length, edits) = each((4, 0), (6, 1), (7, 2))
+  patience = each(default_patience, 40)
   words = Words.new(length, 7)
-  var expected = List<Text>()
+  var expected = List<Text>(), last_kept = -1
   for index in 0..words.count() {
+    if index > last_kept + patience { break }
     word = words.at(index)[..length].utf8_lossy()
     if model.is_balanced(word, 40, 60, 40)
         and model.most_repeats(word) <= 2
         and expected.all(tag => model.plain_separation(tag, word) > 2 * edits) {
       expected.push(word)
+      last_kept = index
     }
   }
 
-  expect design(usual(length, edits), 10_000, 7).tags.map(tag => tag.utf8_lossy()) == expected
+  set = design(usual(length, edits), 10_000, 7, patience)
+  expect set.tags.map(tag => tag.utf8_lossy()) == expected
 }
 
 test "asking for more tags keeps the earlier ones" {

@@ -73,6 +73,22 @@ test "simulate gives the same reads for the same seed" with scenarios {
   })
 }
 
+test "each of simulate's options reaches its plan" with scenarios {
+  (option, damage) = each(
+    ("--edits 3", Damage.exactly(3)),
+    ("--error-rate 0.5", Damage.per_letter(0.5)),
+    ("", Damage.per_letter(0.02)),
+  )
+
+  var stdout = ""
+  plan = Plan { reads: 30, damage, tail: 70, seed: 9 }
+  simulate.simulate(tag_file.parse(three_tags), plan, block => stdout.add(block.utf8_lossy()))
+  with_tool(() => {
+    expect run_command("simulate tags --reads 30 --tail 70 --seed 9 {option}")
+      == CommandResult { stdout }
+  })
+}
+
 test "simulate refuses options that make no sense" with scenarios {
   options = each("--error-rate 1.5", "--error-rate nan", "--edits 1 --error-rate 0.1", "--tail -1")
   with_tool(() => { expect run_command("simulate tags {options}").exit_code == 2 })
@@ -176,11 +192,13 @@ test "a large input isn't overwritten either, however it's spelled" with scenari
   })
 }
 
-test "after a bad record in a later section, the old file is left" with scenarios {
+test "after a bad record in a later section or piece, the old file is left" with scenarios {
+  reads = large_file() + "AC\n"
+  source = each("tags large", "tags")
   with_tool(() => {
-    write_file("large", large_file() + "AC\n")
+    write_file("large", reads)
     write_file("rest", "old")
-    expect run_command("sort tags large -u rest") == CommandResult {
+    expect run_command("sort {source} -u rest", input: reads) == CommandResult {
       exit_code: 1,
       stderr: "sliptag: read 25: its first line doesn't begin with @\n",
     }

@@ -78,6 +78,23 @@ test "however the cores take turns, each read is counted once and kept in order"
   })
 }
 
+test "a file that has grown is read to its old size, and one that has shrunk is refused" {
+  record = "@a\nAC\n+\nII\n"
+  sorter = two_tag_sorter()
+  records_now = each(1, 3)
+  io.save("reads", record.repeat(records_now))
+  file = io.open("reads")
+  job = Job { sorter, file, size: 2 * record.size, unassigned: none, sizes: Sizes {} }
+
+  var worker = Worker { counts: Counts.new(2) }
+  if records_now < 2 {
+    expect worker.read_section(job, 0, none) fails io.Error { reason: :busy, .. }
+  } else {
+    expect worker.read_section(job, 0, none).0
+      == Finding { start: 0, end: job.size, reads: 2, unassigned_bytes: job.size }
+  }
+}
+
 test "there are no counts unless the cores did just the work of the whole file" {
   var progress = Shared { sections: 2, counts: Counts.new(1) }, one_read = Counts.new(1)
   one_read.add(0)

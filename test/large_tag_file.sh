@@ -27,3 +27,7 @@ check_refusal() {
 
 check_refusal ACGT "has the wrong length"
 check_refusal "$(sed -n 's/^S1 //p' large.tsv)" "is too near to that of S1"
+
+# The tables of damaged forms can't name this many samples, but each still gets its read.
+awk 'NR > 1 { print "@" $1 "\n" $2 "\n+\n" $2 }' large.tsv | "$PROGRAM" sort large.tsv > counts.tsv
+[ "$(grep -c '^S.*	1$' counts.tsv)" = 300000 ]
