@@ -63,6 +63,11 @@ pub spec fn is_part(input: [u8], start: Int, bytes: [u8], is_last: Bool) -> Bool
     and (not is_last or start + bytes.size == input.size)
 }
 
+// No good record begins here, whatever follows the bytes.
+spec fn stays_bad(bytes: [u8], at: Int) -> Bool {
+  every more: List<u8> { not is_well_formed(bytes + more, at, true) }
+}
+
 pub fn Records.clear(edit self) {
   @places.clear()
   @heads.clear()
@@ -101,6 +106,7 @@ pub simd fn split(bytes: [u8], stop: Int, is_last: Bool, edit records: Records) 
       covers(records.places, bytes, at, is_last)
         and not is_ending(bytes[at])
         and not is_well_formed(bytes, at, true)
+        and (is_last or stays_bad(bytes, at))
     }
   }
 
@@ -238,6 +244,7 @@ inline fn record_at(bytes: [u8], start: Size, is_last: Bool) -> Record? {
   }
 
   claim if fails { not is_well_formed(bytes, start, true) }
+  claim if fails and not is_last { stays_bad(bytes, start) }
 
   if bytes[start] != '@' { fail Fault.no_header }
   letters_start = try next_line(bytes, start)

@@ -67,6 +67,13 @@ pub fn TagSet.of(rules: Rules, take tags: List<List<u8>>) -> TagSet {
   claim succeeds == is_allowed(tags, rules)
   claim if succeeds { result.rules == rules and result.tags == tags }
 
+  // The tag that's blamed is the first bad one.
+  claim if fails Refused { index, .. } {
+    0 <= index < tags.size
+      and is_allowed(tags[..index], rules)
+      and not is_allowed(tags[..index + 1], rules)
+  }
+
   // Comparing a tag with all the others is slow. If the index can hold the separation, that's only
   // done for a tag that's refused.
   claim if 2 * rules.edits <= max_depth { TagSet.refusal never returned none }
