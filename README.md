@@ -48,10 +48,11 @@ bench/load.sh makes and times the first five runs below. Each read has 100 lette
 ## What's proved
 The proofs are about the code that runs, vector code included. They compare it with slow definitions: src/distance.stet for edits, src/nearest.stet for where a read has to go, src/reads.stet for the reads in some FASTQ, and `obeys` in src/rules.stet for the limits. They cover the calls that return, so they don't rule out a panic or a run that never ends.
 
-- **Tags.** Every tag in a set, whether designed or read from a file, obeys that set's limits on length, letter balance and repeats, and every two are more than twice the promised edits apart. A list of tags is accepted exactly when that's so. Reading the limits and tags from options or text is only tested, and so is writing them out.
+- **Tags.** Every tag in a set, whether designed or read from a file, obeys that set's limits on length, letter balance and repeats, and every two are more than twice the promised edits apart. A list of tags is accepted exactly when that's so, and otherwise its first bad tag is blamed. If it promises up to three edits, only that tag is compared with the others without the index. Reading the limits and tags from options or text is only tested, and so is writing them out.
 - **The promise.** A read of a tag with at most the promised edits goes to that tag's sample, whatever follows it, and with any `--rescue`.
 - **Ties.** In all three stages, a read goes to a sample exactly when that tag is within reach and nearer than every other. Otherwise it's `unmatched` if no tag is within reach, and `ambiguous` if one is. Each of those verdicts has a row of the counts to itself.
-- **Records.** The records that are found in a piece of input are well formed, have only line endings between them, and are the reads that the whole input has there. The fast splitter gives the plain one's records and faults, and faults only at a place where no good record begins in that piece.
+- **Memory.** The lists that a search of the index fills grow at most with a batch's reads plus the index's size, and not with their product. All other use of memory is only measured.
+- **Records.** The records that are found in a piece of input are well formed, have only line endings between them, and are the reads that the whole input has there. The fast splitter gives the plain one's records and faults, and faults only at a place where no good record begins, however the input goes on after that piece.
 - **Reading in order,** as from a pipe. If the run succeeds, and a file doesn't change meanwhile, each of the input's reads has added one to its right row and to no other. The text that's gathered for `--unassigned` is that of exactly the reads that went to no sample, unchanged and in order. Handing it to the file is only tested.
 - **Reading in sections,** if the file doesn't change meanwhile. A section's verdicts and unassigned reads are those of just the reads in its range. The ledger accepts each section at most once, with no gap or overlap in the input or in the unassigned reads, and a core counts and writes only after it's given an acceptance. Sections that are accepted up to the file's end add up to the whole file, and adding up the cores' counts loses none. No proof spans the cores, so that they finish every section, and pair each ruling with the right work, is left to the check and the tests below.
 
@@ -62,8 +63,9 @@ The proofs are about the code that runs, vector code included. They compare it w
 ## What's only tested
 - What joins the proved parts in src/main.stet: options, samples' names and the printed table. The whole output is compared with a plain model's.
 - Sorting a file in sections is compared with reading it in order, with cuts in many places, with qualities that look like headers, and with the cores taking turns in many orders.
-- That a good record isn't refused because of where a piece ends, and that a bad read or a bad tag is reported by the right number. One claim is tested and not proved: that the index never panics on a list of tags, and refuses it for the reason that checking pair by pair would.
+- That a run on good input succeeds, and that a bad read or a bad tag is reported by the right number or line. One claim is tested and not proved: that the index never panics on a list of tags, and refuses it for the reason that checking pair by pair would.
 - That `design` finds tags, and that `simulate` makes the reads that its headers describe.
 - The tables of damaged forms, which can only change the speed, since each guess is checked.
 - Reading and writing files is tested on damaged input, and saving the unassigned reads under simulated crashes and disk failures.
+- That no output replaces an input (test/redirects.sh), and that files, links and pipes give the same output (test/routes.sh).
 - test/run.sh sorts over two million reads that have the full promised damage, and compares the counts with the truth in their headers.

@@ -1,6 +1,6 @@
 // The limits on one tag's letters.
 
-// A tag has to fit in a u64 at two bits a letter, with one bit left to mark its end.
+// A tag and the letter after it have to fit in a packed head, which holds 32.
 pub const max_length = 31
 
 pub type Length = Int where 1 <= it <= max_length
