@@ -363,7 +363,7 @@ fn Sorter.search_piece(self, piece: Piece, heads: [Head], edit batch: Batch) {
     spec (earlier, was_done) = (batch.bins, done)
     done += piece.search(heads, batch.open[done..], edit batch.probes, edit batch.matches)
     for Match { position, sample } in batch.matches {
-      invariant @adds_to_open(piece.depth, batch.open, old batch.bins, batch.bins, heads)
+      // What an earlier search found isn't undone.
       invariant every at, bin in earlier {
         bin == unmatched_bin or batch.bins[at] == bin or batch.bins[at] == ambiguous_bin
       }

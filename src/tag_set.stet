@@ -78,7 +78,7 @@ pub fn TagSet.of(rules: Rules, take tags: List<List<u8>>) -> TagSet {
   // done for a tag that's refused.
   claim if 2 * rules.edits <= max_depth { TagSet.refusal never returned none }
 
-  // This adds that both ways fail alike, and that the index never panics.
+  // This adds that the reason is the plain version's, and that the index never panics.
   tested claim same as one_by_one
 
   spec all = tags

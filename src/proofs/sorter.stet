@@ -188,16 +188,6 @@ proof fn all_matches(
 
   claim position < heads.size
     and sorter.has_all_from(piece, piece.depth, bins[position], heads[position])
-
-  bin = bins[position]
-  prove every sample in 0..sorter.words.size {
-    if piece.leads_to(sample, heads[position])
-        and sorter.is_near(sample, heads[position], piece.depth) {
-      stands_for(bin, sample)
-    }
-  } by {
-    prove matches.has(Match { position, sample: u32(sample) })
-  }
 }
 
 // The read is settled, or none of these pieces leads from it to a tag within the promise.
@@ -273,7 +263,6 @@ proof fn all_rescue_pieces(sorter: Sorter, index: [Piece], depth: Depth, bin: Bi
   claim sorter.is_right_so_far(bin, head, depth)
 
   index_finds_all(sorter, index, depth, bin, head)
-  nearest.meaning_of_bin(sorter.words, depth - 1, head.letters())
   nearest.meaning_of_bin(sorter.words, depth, head.letters())
 }
 
