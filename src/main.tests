@@ -193,14 +193,14 @@ test "a large input isn't overwritten either, however it's spelled" with scenari
 }
 
 test "after a bad record in a later section or piece, the old file is left" with scenarios {
-  reads = large_file() + "AC\n"
+  reads = large_file().repeat(2) + "AC\n"  // A reader may buffer a little more than a piece.
   source = each("tags large", "tags")
   with_tool(() => {
     write_file("large", reads)
     write_file("rest", "old")
     expect run_command("sort {source} -u rest", input: reads) == CommandResult {
       exit_code: 1,
-      stderr: "sliptag: read 25: its first line doesn't begin with @\n",
+      stderr: "sliptag: read 49: its first line doesn't begin with @\n",
     }
 
     expect read_file("rest") == "old"
