@@ -1,14 +1,7 @@
 # Notes
 
 ## Open questions
-- **What are "balanced letters"?** Labs usually mean the share of G and C, but that lets in a tag with no G and no T at all. So there are two limits: one on G and C together, and one on any single letter.
-- **What is a "long repeat"?** It's taken to be any stretch that comes too many times in a row, so the limit that rules out AAA rules out ACACAC too.
-- **When is a read ambiguous?** When two tags tie for nearest. That can only happen beyond the promised edits, where by default no read is assigned anyway. So such reads are only told apart from other unassigned ones if the user asks to look further than the promise.
-- **Should each sample's reads be written out?** The spec's outputs are the tags, the counts and the unassigned reads, so assigned reads are only counted.
-- **How many reads with no tag may reach a sample?** Some begin within the promised edits of a tag by chance, and so have to. With the default tags that's about 1.5% of them, and 22% with `--rescue 1`. Longer default tags would lower it.
-- **Is there a longest read?** There's no limit, so a record is held in memory whole. A damaged file that ends in 2 GB with no newline takes 2 GB before it's refused. A limit would stop that, but could refuse real reads. `simulate --tail` has none either.
-- **Should Ctrl-C clean up?** A signal or a panic leaves the old output as it was, but also a hidden `.NAME.….saving~` beside it, which can be gigabytes. The next save of that name removes it. Catching signals would remove it at once, but a busy run would be slower to stop.
-- **May a tag file have a byte-order mark, or another encoding?** Some editors save them so. It has to be plain UTF-8: a mark is refused as a bad first line (exit code 1), and another encoding as a file that can't be read (2).
+None.
 
 ## Rules that must always hold
 1. A read whose tag has no more than the promised number of inserted, dropped or changed letters reaches the right sample, whatever follows the tag, even if nothing does.
@@ -16,8 +9,14 @@
 3. Each read is counted exactly once.
 4. A read that's equally near to two tags, with none nearer, goes to no sample.
 5. The file of unassigned reads has exactly the reads that went to no sample, unchanged and in order.
+6. With `--split`, each read is written exactly once, in order, to the file of the row that counted it. It loses nothing but the cut, and its mate is at the same place in the partner file.
+7. However a run ends, the folder that it makes is complete or absent.
 
 ## Other rules
+- Letters are balanced by two limits: one on G and C together, and one on any single letter.
+- A tag file is UTF-8, and may begin with a byte-order mark. Another encoding is refused as a file that can't be read (exit code 2).
+- There's no longest read, so a record is held in memory whole, even a damaged one with no end.
+- A signal or a panic leaves the old output as it was, but may also leave a hidden `.NAME.….saving~` or `.partial-tree-of-NAME` beside it. The next save of that name removes it.
 - In a read, lower case counts as upper case, and any other byte, such as N, matches no letter. Qualities are ignored, but there has to be one for each letter.
 - A FASTQ record has exactly four lines. CR LF, blank lines between records and a missing last newline are accepted.
 - A bad record stops `sort`. It names the read's number, prints no counts and leaves the file of unassigned reads as it was.
@@ -28,3 +27,13 @@
 - A simulated edit may undo an earlier one, so a read can be nearer to its tag than its header says.
 - No command writes to one of its inputs, even through a link or a redirection. It can't see which file is behind a pipe, so `cat reads | sliptag sort tags -u reads` does replace the reads.
 - `sort` refuses to print the counts to the file that `--unassigned` would replace. With `-u /dev/stdout` they follow the reads.
+
+With `--split`:
+- A sample's read loses the beginning that's the fewest edits from its tag, or the longest of those that tie, and as many qualities. Other reads, and all mates, aren't cut.
+- Each line is written with one LF in place of its LF or CR LF. Any other CR is part of the line, and stays.
+- A read and its mate have the same name: the header up to its first space or tab, less one final `/1` or `/2`. Either may have either ending, and case matters.
+- The first pair at fault is reported, with exit code 1. It's "read N" if the read is a bad record and its mate isn't, and otherwise "mate N".
+- The mates are an input like any other, so they're never overwritten.
+- The exit code is 1 if anything is at FOLDER, even a broken link or something that appears during the run, or if another run is just saving it. It's also 1 if `--unassigned` is FOLDER or inside it, and 2 if the folder above is missing.
+- A sample's name has only ASCII letters, digits, `_`, `-` and `.`, and begins with a letter or digit. It can't differ only in case from another's, or from `ambiguous` or `unmatched`.
+- The folder is put in place first, then the file of unassigned reads, and then the counts are printed. So a failure to write either of those can leave a complete folder.
