@@ -19,7 +19,7 @@ The last command prints:
 
 - **design** writes a line of rules, and then a sample and its tag on each line. By default that's 96 tags of 12 letters that survive 2 edits, with 40 to 60% G and C, no letter above 40%, and nothing three times in a row (no AAA or ACACAC). A tag can have up to 31 letters. You may rename samples or add tags, since the file is checked whenever it's read.
 - **simulate** writes FASTQ, with each read's true sample and number of edits in its header. `--edits N` makes exactly N edits in every tag.
-- **sort** reads FASTQ from a file or standard input. A read goes to the sample whose tag it begins with, give or take the promised edits, and is otherwise `unmatched`. `--rescue N` allows N more edits: the nearest tag wins, and a tie is `ambiguous`. A read with more edits than were promised can reach the wrong sample, and a rescue makes that likelier.
+- **sort** reads FASTQ from a file or standard input. A read goes to the sample whose tag it begins with, give or take the promised edits, and is otherwise `unmatched`. `--rescue N` allows N more edits: the nearest tag wins, and a tie is `ambiguous`. A read with more edits than were promised can reach the wrong sample, and a rescue makes that likelier. So can a read with no tag, if it happens to begin like one: with the default tags, about 1.5% of random reads reach a sample, and 21% with `--rescue 1`. Longer tags make that rarer.
 
 Each command has `--help`. The exit code is 1 for bad data or a request that can't be met, and 2 for a wrong option or a file that can't be read or written.
 

@@ -110,6 +110,13 @@ test "a tag file that's missing or wrong is reported, and is never overwritten" 
   })
 }
 
+test "a tag file may begin with a byte-order mark" with scenarios {
+  with_tool(() => {
+    write_file("marked", "\u{feff}{three_tags}")
+    expect run_command("sort marked reads") == counts_of([3, 1, 1], 0, 3)
+  })
+}
+
 test "sort counts each read once, and saves the unassigned ones" with scenarios {
   with_tool(() => {
     expect run_command("sort tags reads -u rest") == counts_of([3, 1, 1], 0, 3)
