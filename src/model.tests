@@ -9,7 +9,7 @@ pub fn spelled(letters: [Letter]) -> Text {
 }
 
 // The textbook table of edit distances, from the tag to each beginning of the sequence.
-pub fn plain_distance(tag: [u8], sequence: [u8]) -> Int {
+fn edits_to_beginnings(tag: [u8], sequence: [u8]) -> List<Int> {
   var row = List.filled_by(sequence.size + 1, j => j)
   for i, tag_letter in tag {
     var next: List<Int> = [i + 1]
@@ -20,7 +20,16 @@ pub fn plain_distance(tag: [u8], sequence: [u8]) -> Int {
     row = next
   }
 
-  row.min() else panic("a row is never empty")
+  row
+}
+
+pub fn plain_distance(tag: [u8], sequence: [u8]) -> Int {
+  edits_to_beginnings(tag, sequence).min() else panic("a row is never empty")
+}
+
+pub fn plain_cut(tag: [u8], letters: [u8]) -> Int {
+  edits = edits_to_beginnings(tag, letters.upper_ascii())
+  edits.find_last_where(each => each == edits.min()) else panic("the least is one of them")
 }
 
 pub fn all_words(alphabet: Str, length: Int) -> List<Text> {
