@@ -262,7 +262,7 @@ inline fn record_at(bytes: [u8], start: Size, is_last: Bool) -> Record? {
   Record { start, letters_start, letters_end: letters_start + size, end }
 }
 
-inline fn next_line(bytes: [u8], start: Size) -> Size? {
+pub inline fn next_line(bytes: [u8], start: Size) -> Size? {
   proved require start <= bytes.size
   claim match result {
     some(next) => start < next and next == line_end(bytes, start) and bytes[next - 1] == '\n'
@@ -273,7 +273,7 @@ inline fn next_line(bytes: [u8], start: Size) -> Size? {
 }
 
 // The size of a line without its LF or CR LF.
-inline fn text_size(line: [u8]) -> Size {
+pub inline fn text_size(line: [u8]) -> Size {
   var size = line.size
   if size > 0 and line[size - 1] == '\n' { size -= 1 }
   if size > 0 and line[size - 1] == '\r' { size -= 1 }

@@ -1,0 +1,57 @@
+// How a record is written to its row's file.
+import ./fastq
+import ./reads { line_end, text_end }
+
+// Where one of a record's lines begins. The header is line 0.
+spec fn line_start(record: [u8], number: Int) -> Int {
+  decreases max(number, 0)
+  claim 0 <= result <= record.size
+
+  if number <= 0 { 0 } else { line_end(record, line_start(record, number - 1)) }
+}
+
+// That line, without its ending.
+pub spec fn line(record: [u8], number: Int) -> [u8] {
+  start = line_start(record, number)
+  record[start..text_end(record, start, line_end(record, start))]
+}
+
+spec fn ended(text: [u8], cut: Int) -> [u8] { text[min(max(cut, 0), text.size)..] + ['\n'] }
+
+// The record with plain newlines, and without its first `cut` letters and qualities.
+pub spec fn rewritten(record: [u8], cut: Int) -> [u8] {
+  opaque
+
+  ended(line(record, 0), 0)
+    + ended(line(record, 1), cut)
+    + ended(line(record, 2), 0)
+    + ended(line(record, 3), cut)
+}
+
+pub fn add(edit out: List<u8>, record: [u8], cut: Size) {
+  claim out == old out + rewritten(record, cut)
+
+  letters_start = add_line(edit out, record, 0, 0)
+  plus_start = add_line(edit out, record, letters_start, cut)
+  quality_start = add_line(edit out, record, plus_start, 0)
+  _ = add_line(edit out, record, quality_start, cut)
+}
+
+// Returns where the next line begins.
+inline fn add_line(edit out: List<u8>, record: [u8], start: Size, cut: Size) -> Size {
+  proved require start <= record.size
+  claim result == line_end(record, start)
+  claim out == old out + ended(record[start..text_end(record, start, result)], cut)
+
+  end = end_of_line(record, start)
+  out.extend(record[start + cut..start + fastq.text_size(record[start..end])])
+  out.push('\n')
+  end
+}
+
+inline fn end_of_line(record: [u8], start: Size) -> Size {
+  proved require start <= record.size
+  claim result == line_end(record, start)
+
+  fastq.next_line(record, start) else record.size
+}
