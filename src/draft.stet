@@ -3,6 +3,7 @@
 // `io.save_with` has the disk start early only if no other core is at work. Otherwise its last sync
 // has everything to write, which would be a sixth of the time that sorting takes.
 import io
+import system { OpenFile, Overwrite }
 import tasks
 
 const pause_between_syncs = 1ms
@@ -12,17 +13,8 @@ const pause_between_syncs = 1ms
 pub fn save<R: Owned, E>(path: Path, fill: fn(io.File) -> R fails E | io.Error) -> R
     fails E | io.Error {
   check_path(path)
-  folder = match take Disk.open_to_change(:path(path)) {
-    :ok(handle) => handle
-    :failed(reason) => fail io.error(path, reason)
-  }
-
-  name = path.name() else fail io.error(path, :is_folder)
-  draft = match take Disk.draft(folder, name.bytes, :writable, none) {
-    :ok(handle) => io.File.of(handle, path.display())
-    :failed(reason) => fail io.error(path, reason)
-  }
-
+  folder = open_folder_of(path)
+  draft = begin(folder, path, :writable, none)
   result = fill_and_publish(draft, fill) catch e {
     _ = Disk.unlink(draft.handle)
     fail e
@@ -30,6 +22,33 @@ pub fn save<R: Owned, E>(path: Path, fill: fn(io.File) -> R fails E | io.Error) 
 
   io.sync_parent(path)
   result
+}
+
+// A draft with no name, which is gone once it's dropped or the program ends. A draft's folder has
+// to stay open.
+pub type Scratch { pub readonly file: io.File, folder: OpenFile }
+
+// It's on the disk that `path` will be on, and needs no access to any other path.
+pub fn Scratch.beside(path: Path) -> Scratch {
+  folder = open_folder_of(path)
+  file = begin(folder, path, :nothing, 0o600)
+  if Disk.unlink(file.handle) is :failed(reason) { fail file.error(reason) }
+  Scratch { file, folder }
+}
+
+fn open_folder_of(path: Path) -> OpenFile {
+  match take Disk.open_to_change(:path(path)) {
+    :ok(handle) => handle
+    :failed(reason) => fail io.error(path, reason)
+  }
+}
+
+fn begin(folder: OpenFile, path: Path, overwrite: Overwrite, mode: Int?) -> io.File {
+  name = path.name() else fail io.error(path, :is_folder)
+  match take Disk.draft(folder, name.bytes, overwrite, mode) {
+    :ok(handle) => io.File.of(handle, path.display())
+    :failed(reason) => fail io.error(path, reason)
+  }
 }
 
 type Abandoned {}

@@ -1,0 +1,83 @@
+// Gathers text for any number of rows, in bounded memory and one open file.
+//
+// Whenever it holds enough, it adds a *run* to the file: an entry for each row, and then the rows'
+// text. An entry says where its row's text is, and where the next run begins. Neighboring rows are
+// neighbors on the disk, so reading the rows back in order goes through each run in order.
+import io
+import ./draft { Scratch }
+
+pub type Spool {
+  scratch: Scratch,
+  end: Size = 0,         // Where the next run goes.
+  held: List<List<u8>>,  // Each row's text since the last run.
+  held_bytes: Size = 0,
+  run_bytes: Size,
+  pub readonly rows: ProofOnly<List<List<u8>>>,  // All that each row has been given.
+}
+  claim @rows.size == @held.size
+
+// With many rows a run has to be larger, or each row would be read back in tiny parts.
+pub fn run_bytes_for(row_count: Size) -> Size { (4 << 20) + 1024 * row_count }
+
+pub fn Spool.beside(path: Path, row_count: Size, run_bytes: Size) -> Spool {
+  claim if succeeds {
+    result.rows.size == row_count and every row in result.rows { row == [] }
+  }
+
+  held = List.filled(row_count, List<u8>())
+  Spool { scratch: Scratch.beside(path), rows: proof_only(held), held, run_bytes }
+}
+
+pub fn Spool.add(edit self, row: Size, text: [u8]) {
+  claim @rows.size == (old @rows).size
+  claim every at, before in old @rows {
+    @rows[at] == if at == row { before + text } else { before }
+  }
+
+  @held[row].extend(text)
+  @held_bytes += text.size
+  @rows = proof_only(@rows[..row] + [@rows[row] + text] + @rows[row + 1..])
+  if @held_bytes >= @run_bytes { @write_run() }
+}
+
+const entry_bytes = 24
+
+fn Spool.write_run(edit self) {
+  claim @rows == old @rows
+
+  var start = @end + @held.size * entry_bytes, run = List<u8>()
+  next_run = start + @held_bytes
+  run.reserve(next_run - @end)
+  for text in @held {
+    for number in [start, text.size, next_run] { run.put_le64(u64(number)) }
+    start += text.size
+  }
+
+  for edit text in @held {
+    run.extend(text)
+    text = []  // Clearing it would keep its room, and every row might come to have a whole run's.
+  }
+
+  @scratch.file.write_at(@end, run)
+  (@end, @held_bytes) = (next_run, 0)
+}
+
+// Passes on all that the row was given, in order.
+pub fn Spool.read_row<E>(self, row: Size, add: fn([u8]) fails E) {
+  var run: Size = 0
+  while run < @end {
+    entry = @read_exact(run + row * entry_bytes, entry_bytes)
+    add(@read_exact(number_in(entry, 0), number_in(entry, 1)))
+    run = number_in(entry, 2)
+  }
+
+  add(@held[row])
+}
+
+fn Spool.read_exact(self, at: Size, size: Size) -> List<u8> {
+  @scratch.file.read_exact(at, size) else fail @scratch.file.error(:changed)
+}
+
+fn number_in(entry: [u8], index: Size) -> Size {
+  Size(entry.le64(8 * index) else panic("an entry has three numbers"))
+}
