@@ -38,7 +38,7 @@ proof fn record_is_the_next_read(
     == [record.read(bytes)] + reads_from(input, start + record.end)
 }
 
-proof fn first_records_are_the_next_reads(
+pub proof fn first_records_are_the_next_reads(
   input: [u8],
   start: Int,
   bytes: [u8],

@@ -1,0 +1,176 @@
+// Reads FASTQ in order, as many records at a time as the caller takes, so that two inputs can be
+// kept in step.
+import io
+import system
+import tasks
+import ./fastq { Fault, Record, Records, are_heads_of, covers, is_part, reads_at }
+import ./reads { Read, reads_from }
+import ./stream { piece_bytes }
+
+// What comes after the records that are ready.
+pub type Next = unread | end | bad(Fault)
+
+pub unique type Feed {
+  pub readonly input: io.Reader,
+  pub readonly ready: Records = Records {},  // These are in the input's buffer.
+  pub readonly next: Next = :unread,
+  pub readonly taken: ProofOnly<List<Read>> = proof_only([]),
+  wanted: Size,  // How many bytes to buffer.
+  patience: Duration = least_patience,
+}
+  claim are_heads_of(@ready.heads, @input.buffered(), @ready.places)
+  claim @input.end == system.no_limit
+
+// One program may be writing both inputs, and can't add to one pipe while the other is full. So a
+// feed only waits briefly for a pipe, and lets it get this far ahead.
+const pipe_lead_bytes = 8 << 20
+const least_patience = 1ms
+const most_patience = 250ms
+
+pub fn Feed.new(take input: io.Reader) -> Feed {
+  // Otherwise some of the reads would be left out.
+  proved require input.position() == 0 and input.end == system.no_limit
+  claim result.taken == [] and every contents: List<u8> { result.is_reading(contents) }
+
+  wanted = if input.size() is none { pipe_lead_bytes } else { piece_bytes }
+  Feed { input, wanted }
+}
+
+pub fn Feed.count(self) -> Size { @ready.places.size }
+
+pub spec fn Feed.reads(self) -> [Read] { reads_at(@input.buffered(), @ready.places) }
+
+pub fn Feed.text(self, at: Size) -> [u8] {
+  claim result == @reads()[at].text
+
+  @input.buffered()[@ready.places[at].start..@ready.places[at].end]
+}
+
+pub fn Feed.letters(self, at: Size) -> [u8] {
+  claim result == @reads()[at].letters
+
+  @input.buffered()[@ready.places[at].letters_start..@ready.places[at].letters_end]
+}
+
+// The reads of this FASTQ are those that were taken, those that are ready, and those still unread.
+pub spec fn Feed.is_reading(self, contents: [u8]) -> Bool {
+  reads_from(contents, 0) == @taken + reads_from(contents, @input.position())
+    and come_next(contents, @input.position(), @input.buffered(), @ready.places)
+    and (@next is not :end or reads_from(contents, @input.position()) == @reads())
+}
+
+// However many of the records are taken, the rest of the reads begin where those end.
+spec fn come_next(contents: [u8], start: Int, bytes: [u8], records: [Record]) -> Bool {
+  start <= contents.size and every count in 1..=records.size {
+    end = start + records[count - 1].end
+    end <= contents.size
+      and reads_from(contents, start)
+        == reads_at(bytes, records[..count]) + reads_from(contents, end)
+  }
+}
+
+proof fn split_records_come_next(
+  contents: [u8],
+  start: Int,
+  bytes: [u8],
+  records: [Record],
+  is_last: Bool,
+) {
+  require is_part(contents, start, bytes, is_last)
+  require any used in 0..=bytes.size { covers(records, bytes, used, is_last) }
+  claim come_next(contents, start, bytes, records)
+
+  used = records.last()?.end else 0
+  prove every count in 1..=records.size {
+    end = start + records[count - 1].end
+    reads_from(contents, start) == reads_at(bytes, records[..count]) + reads_from(contents, end)
+  } by {
+    fastq.first_records_are_the_next_reads(contents, start, bytes, records, used, is_last, count)
+  }
+}
+
+// Makes ready the records that have come, up to about a piece of them. There may be none yet.
+pub fn Feed.refill(edit self) {
+  claim @taken == old @taken and @input.name == old @input.name
+  claim every contents: List<u8> {
+    if succeeds and io.holds(@input.name, contents) and (old self).is_reading(contents) {
+      @is_reading(contents)
+    }
+  }
+
+  @ready.clear()
+  is_last = fill(edit @input, @wanted, @patience)
+  @patience = min(@patience * 2, most_patience)
+  (used, next) = find_records(@input.buffered(), is_last, edit @ready)
+  @next = next
+  if @ready.places.is_empty() and next is :unread {
+    @input.skip(used)
+
+    // A record that fills the buffer doubles it, until it fits.
+    if @input.buffered().size >= @wanted { @wanted *= 2 }
+  }
+}
+
+// Returns how many bytes were used, and what comes after the records.
+fn find_records(bytes: [u8], is_last: Bool, edit ready: Records) -> (Size, Next) {
+  proved require ready.places.is_empty() and ready.heads.is_empty()
+  claim are_heads_of(ready.heads, bytes, ready.places) and result.0 <= bytes.size
+  claim every contents: List<u8>, start: Int {
+    if is_part(contents, start, bytes, is_last) {
+      (found, rest) = (reads_at(bytes, ready.places), reads_from(contents, start + result.0))
+      come_next(contents, start, bytes, ready.places)
+        and (result.1 is :bad(_) or reads_from(contents, start) == found + rest)
+        and (result.1 is not :end or rest == [])
+    }
+  }
+
+  used = fastq.split(bytes, piece_bytes, is_last, edit ready) catch fault {
+    prove every contents: List<u8>, start: Int {
+      if is_part(contents, start, bytes, is_last) {
+        come_next(contents, start, bytes, ready.places)
+      }
+    } by {
+      split_records_come_next(contents, start, bytes, ready.places, is_last)
+    }
+
+    return (0, :bad(fault))
+  }
+
+  prove every contents: List<u8>, start: Int {
+    if is_part(contents, start, bytes, is_last) {
+      come_next(contents, start, bytes, ready.places)
+        and reads_from(contents, start)
+          == reads_at(bytes, ready.places) + reads_from(contents, start + used)
+    }
+  } by {
+    split_records_come_next(contents, start, bytes, ready.places, is_last)
+    fastq.records_are_the_next_reads(contents, start, bytes, ready.places, used, is_last)
+  }
+
+  (used, if is_last and used == bytes.size { :end } else { :unread })
+}
+
+// Returns whether the input is known to have ended.
+inline fn fill(edit input: io.Reader, wanted: Size, patience: Duration) -> Bool {
+  if input.size() is not none { return input.fill(wanted) < wanted }
+  tasks.limit_waits(patience, () => input.fill(wanted) < wanted) catch e {
+    if e.reason is not :busy | :canceled { fail e }
+    _ = input.fill(0)  // This reads nothing, but `io.holds` only covers a fill that returns.
+    false
+  }
+}
+
+// Moves past the first of the records that are ready. The next `refill` finds the others again.
+pub fn Feed.advance(edit self, count: Size) {
+  require 0 < count <= @count()
+  claim @taken == old @taken + (old self).reads()[..count] and @input.name == old @input.name
+  claim every contents: List<u8> {
+    if (old self).is_reading(contents) { @is_reading(contents) }
+  }
+
+  @taken = proof_only(@taken + @reads()[..count])
+  end = @ready.places[count - 1].end
+  @ready.clear()
+  @input.skip(end)
+  (@next, @patience) = (:unread, least_patience)
+}

@@ -1,0 +1,36 @@
+import random
+import system { FakeDisk }
+import ./model { random_fastq }
+
+with Fs, Disk, FileInfo, FileControl = FakeDisk.new()
+
+// Takes the records a few at a time, and returns them and what came after.
+fn drain(contents: [u8], edit rng: random.Rng) -> (List<List<u8>>, Next) {
+  io.save("reads", contents)
+  var feed = Feed { input: io.reader("reads"), wanted: 1 }, texts = List<List<u8>>()
+  loop {
+    feed.refill()
+    if feed.count() > 0 {
+      count = 1 + rng.below(feed.count())
+      for at in 0..count { texts.push(feed.text(at)) }
+      feed.advance(count)
+    } else if feed.next is not :unread {
+      return (texts, feed.next)
+    }
+  }
+}
+
+test "a feed gives the records, and the fault, that splitting the whole input does" (seed: u32) {
+  var rng = random.new(seed), whole = Records {}, next = Next.end
+  contents = random_fastq(edit rng, ["ACGT"], 60, 100, Int(seed % 3))
+  _ = fastq.split(contents, contents.size, true, edit whole) catch fault { next = :bad(fault) }
+  texts = whole.places.map(record => copy contents[record.start..record.end])
+  expect drain(contents, edit rng) == (texts, next)
+}
+
+test "more than a piece of blank lines isn't taken for the end" {
+  var rng = random.new(1)
+  record = "@a\nA\n+\nI\n"
+  (texts, next) = drain(record + "\n".repeat(piece_bytes + 1) + record, edit rng)
+  expect texts.size == 2 and next is :end
+}
