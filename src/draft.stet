@@ -31,7 +31,7 @@ pub type Scratch { pub readonly file: io.File, folder: OpenFile }
 // It's on the disk that `path` will be on, and needs no access to any other path.
 pub fn Scratch.beside(path: Path) -> Scratch {
   folder = open_folder_of(path)
-  file = begin(folder, path, :nothing, 0o600)
+  file = begin(folder, path, :anything, 0o600)
   if Disk.unlink(file.handle) is :failed(reason) { fail file.error(reason) }
   Scratch { file, folder }
 }

@@ -30,10 +30,14 @@ const most_patience = 250ms
 pub fn Feed.new(take input: io.Reader) -> Feed {
   // Otherwise some of the reads would be left out.
   proved require input.position() == 0 and input.end == system.no_limit
-  claim result.taken == [] and every contents: List<u8> { result.is_reading(contents) }
+  claim result.is_new()
 
   wanted = if input.size() is none { pipe_lead_bytes } else { piece_bytes }
   Feed { input, wanted }
+}
+
+pub spec fn Feed.is_new(self) -> Bool {
+  @input.position() == 0 and @taken == [] and @ready.places.size == 0 and @next is :unread
 }
 
 pub fn Feed.count(self) -> Size { @ready.places.size }
@@ -44,12 +48,6 @@ pub fn Feed.text(self, at: Size) -> [u8] {
   claim result == @reads()[at].text
 
   @input.buffered()[@ready.places[at].start..@ready.places[at].end]
-}
-
-pub fn Feed.letters(self, at: Size) -> [u8] {
-  claim result == @reads()[at].letters
-
-  @input.buffered()[@ready.places[at].letters_start..@ready.places[at].letters_end]
 }
 
 // The reads of this FASTQ are those that were taken, those that are ready, and those still unread.

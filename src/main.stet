@@ -1,14 +1,19 @@
 // The command line, and the files that it names.
 import cli
+import error
+import file_details
 import io
 import system
 import ./counts { Counts }
 import ./design
 import ./draft
+import ./feed { Feed }
+import ./folder { Files, Taken }
 import ./rules { Edits, Length, Percent, Rules }
 import ./sections
 import ./simulate { Damage, Plan, Probability }
 import ./sorter { Sorter }
+import ./split { Split }
 import ./stream
 import ./tag_file { Samples }
 import ./tally { BadRead }
@@ -51,9 +56,12 @@ SimulateOptions is cli.Cli { out as "-o --out FILE" }
 data SortOptions {
   rescue: Edits = 0,      // allow this many edits beyond the promise, at the risk of a wrong sample
   unassigned: cli.File?,  // where to write the reads that go to no sample
+  split: cli.File?,       // make this folder, with a file of each sample's reads without their tags
 }
 
-SortOptions is cli.Cli { unassigned as "-u --unassigned FILE" }
+SortOptions is cli.Cli {
+  unassigned as "-u --unassigned FILE", split as "--split FOLDER"
+}
 
 // A fault in what was asked for or given, with a message for the user.
 type Problem { message: Text }
@@ -141,19 +149,69 @@ fn sort_in_sections(sorter: Sorter, file: io.File, out: Path?) -> Counts {
   }
 }
 
-fn sort_in_order(sorter: Sorter, take file: io.File?, out: Path?) -> Counts {
-  var counts = Counts.new(sorter.sample_count())
-  var input = match take file {
+fn reader_of(take file: io.File?) -> io.Reader {
+  match take file {
     some(opened) => opened.into_reader()
     none => io.stdin()
   }
+}
 
+fn sort_in_order(sorter: Sorter, take file: io.File?, out: Path?) -> Counts {
+  var counts = Counts.new(sorter.sample_count())
+  var input = reader_of(file)
   match out {
     some(path) =>
       io.save_or_print(path, add => { _ = stream.sort(sorter, edit input, edit counts, add) })
     none => _ = stream.sort(sorter, edit input, edit counts, _ => {})
   }
 
+  counts
+}
+
+fn refuse_to_split(place: cli.File, unassigned: cli.File?, samples: Samples) {
+  folder.check_free(place.path())
+
+  // `is_within` doesn't follow a link to a folder that isn't there yet, though a save would.
+  if unassigned is some(file)
+      and io.is_within(file_details.resolve_link(file.path()), place.path()) {
+    fail Problem { message: "the unassigned reads can't go in {place.text()}" }
+  }
+
+  folder.check_names(samples.names) catch bad {
+    fail Problem { message: "with --split, the name of sample {bad.name} {bad.flaw}" }
+  }
+}
+
+fn sort_to_folder(
+  sorter: Sorter,
+  samples: Samples,
+  take file: io.File?,
+  place: Path,
+  out: Path?,
+) -> Counts {
+  var input = Feed.new(reader_of(file)), counts = Counts.new(sorter.sample_count())
+
+  // The folder is saved inside this save, so that if it's refused the old file is left.
+  match out {
+    some(path) => io.save_or_print(path, add => {
+      counts = make_folder(sorter, samples, edit input, place, add)
+    })
+    none => counts = make_folder(sorter, samples, edit input, place, _ => {})
+  }
+
+  counts
+}
+
+fn make_folder(
+  sorter: Sorter,
+  samples: Samples,
+  edit reads: Feed,
+  place: Path,
+  keep_unassigned: fn([u8]) fails io.Error,
+) -> Counts {
+  Split { counts, spool, .. } =
+    split.sort_reads(sorter, samples.set.tags, edit reads, place, keep_unassigned)
+  folder.save(place, samples.names, [Files { ending: ".fastq", spool }])
   counts
 }
 
@@ -165,7 +223,10 @@ fn run_sort(tags: cli.File, reads: cli.File?, options: SortOptions) {
   samples = load_samples(tags)
   sorter = Sorter.new(samples.set, options.rescue)
 
-  counts = if input is some(file) and suits_sections(file.stat(), out) {
+  counts = if options.split is some(place) {
+    refuse_to_split(place, options.unassigned, samples)
+    sort_to_folder(sorter, samples, input, place.path(), out)
+  } else if input is some(file) and suits_sections(file.stat(), out) {
     sort_in_sections(sorter, file, out)
   } else {
     sort_in_order(sorter, input, out)
@@ -190,7 +251,9 @@ fn main() -> u8 {
     return match e {
       Problem(problem) => report_problem(problem.message)
       BadRead(bad) => report_problem("read {bad.number}: {bad.fault.message}")
+      Taken(taken) => report_problem("{taken.name} already exists")
       io.Error(reason) => io.report(2, "sliptag: {reason}")
+      error.Error(reason) => io.report(2, "sliptag: {reason}")
     }
   }
 

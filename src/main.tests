@@ -1,8 +1,11 @@
 // These tests run the real main on a simulated machine.
 import random
-import server/scenarios { CommandResult, check_all_or_nothing, read_file, run_command, write_file }
+import server/scenarios {
+  CommandResult, check_all_or_nothing, check_concurrent, main_host, read_file, run_command,
+  start_command, write_file,
+}
 import ./model {
-  is_balanced, most_repeats, plain_distance, plain_separation, random_word, with_edits,
+  is_balanced, most_repeats, plain_cut, plain_distance, plain_separation, random_word, with_edits,
 }
 
 const three_tags = "# length=8 edits=1 min-gc=40 max-gc=60 max-letter=40 max-repeat=2\n"
@@ -295,4 +298,112 @@ test "sort prints and saves what a plain model does" (seed: u32, is_piped: Bool)
       == CommandResult { stdout }
     expect read_file("rest") == unassigned
   })
+}
+
+const long_tags = "# length=12 edits=2 min-gc=40 max-gc=60 max-letter=40 max-repeat=2\n"
+  + "S1\tCGAATCGAGTAT\nS2\tTCCGGTGTAAGT\nS3\tCCAGAACGTTGA\n"
+
+// Its qualities all differ, to show which were cut.
+fn record_of(header: Str, letters: Str) -> Text {
+  "@{header}\n{letters}\n+\n{"ABCDEFGHIJ0123456789"[..letters.size]}\n"
+}
+
+// The last column of the counts.
+fn numbers_in(run: CommandResult) -> Text {
+  expect run.exit_code == 0 and run.stderr == ""
+  run.stdout.lines()[1..].map(line => line.split('\t').last() else "").join(" ")
+}
+
+fn all_files() -> Text {
+  main_host().edit_disk(disk => disk.files.keys()).sorted().join(" ")
+}
+
+test "a split gives each row a file, and cuts the samples' reads" with scenarios {
+  untagged = record_of("none", "NNNNNNNNNNNNGGCA")
+  reads = record_of("whole", "CGAATCGAGTATGGCA").replace("+", "+whole")
+    + record_of("dropped", "CGATCGAGTATCCGA")
+    + record_of("other", "TCCGGTGTAAGTACAC")
+    + record_of("inserted", "CGAACTCGAGGTATgacc")
+    + untagged
+    + record_of("tied", "CGAATCGAGTACTAGGC")
+    + record_of("bare", "CGAATCGAGTAT")
+  starts = "# length=4 edits=0 min-gc=0 max-gc=100 max-letter=100 max-repeat=4\n"
+    + "whole\tGGCA\ndropped\tCCGA\ninserted\tGACC\ntied\tAGGC\n"
+  with_tool(() => {
+    write_file("tags", long_tags)
+    write_file("reads", reads)
+    expect numbers_in(run_command("sort tags reads --split out")) == "5 1 0 0 1"
+    expect all_files()
+      == "out/S1.fastq out/S2.fastq out/S3.fastq out/ambiguous.fastq out/unmatched.fastq reads tags"
+    expect read_file("out/S1.fastq")
+      == "@whole\nGGCA\n+whole\n2345\n@dropped\nCCGA\n+\n1234\n@inserted\ngacc\n+\n4567\n"
+        + "@tied\nAGGC\n+\n3456\n@bare\n\n+\n\n"
+    expect read_file("out/S2.fastq") == "@other\nACAC\n+\n2345\n"
+    expect read_file("out/S3.fastq") == "" and read_file("out/unmatched.fastq") == untagged
+
+    write_file("starts", starts)
+    expect numbers_in(run_command("sort starts out/S1.fastq")) == "1 1 1 1 0 1"
+    expect run_command("sort tags reads --split out")
+      == CommandResult { exit_code: 1, stderr: "sliptag: out already exists\n" }
+  })
+}
+
+fn expect_refusal(command: Str, exit_code: Int, message: Str) {
+  write_file("rest", "old")
+  before = main_host().edit_disk(disk => copy disk.files)
+  expect run_command(command) == CommandResult { exit_code, stderr: "sliptag: {message}\n" }
+  expect main_host().edit_disk(disk => disk.files == before)
+}
+
+test "a split that's refused, or meets a bad read, changes nothing" with scenarios {
+  (arguments, exit_code, message) = each(
+    ("tags reads --split tags -u rest", 1, "tags already exists"),
+    ("tags reads --split . -u rest", 1, ". already exists"),
+    ("tags reads --split out/ -u out", 1, "the unassigned reads can't go in out/"),
+    ("tags reads --split out -u ./out/a/b", 1, "the unassigned reads can't go in out"),
+    ("tags reads --split no/out -u rest", 2, "\"no/out\": no such file or folder"),
+    ("tags reads --split out -u no/rest", 2, "\"no/rest\": no such file or folder"),
+    ("tags bad --split out -u rest", 1, "read 9: the input ends in the middle of it"),
+  )
+  with_tool(() => {
+    write_file("bad", mixed_reads() + "@last\nAC")
+    expect_refusal("sort {arguments}", exit_code, message)
+    expect run_command("sort tags reads --split out -u out2") == counts_of([3, 1, 1], 0, 3)
+  })
+}
+
+test "a sample's name has to suit a file, but only in a split" with scenarios {
+  with_tool(() => {
+    write_file("tags", long_tags.replace("S2", "../liver"))
+    expect run_command("sort tags reads").exit_code == 0
+    expect_refusal(
+      "sort tags reads --split out -u rest",
+      1,
+      "with --split, the name of sample ../liver may have only ASCII letters, digits, _, - and .",
+    )
+  })
+}
+
+test "a folder that appears during a split is left alone, and so is the old file" with scenarios {
+  with_tool(() => {
+    write_file("rest", "old")
+    slow = start_command("sort tags --split out -u rest")
+    slow.type_text(fastq_of([junk]))
+    scenarios.wait(1s)
+    expect run_command("sort tags reads --split out").exit_code == 0
+    slow.close_input()
+    expect slow.wait_for_exit(1s) == 1 and slow.stdout() == ""
+    expect read_file("out/unmatched.fastq") == fastq_of([tied, worn, junk])
+    expect read_file("rest") == "old"
+  })
+}
+
+test "of two splits to one folder, just one makes it" with scenarios {
+  with_tool(() => {
+    check_concurrent("sort tags reads --split out", "sort tags reads --rescue 1 --split out")
+  })
+}
+
+test "however a split ends, its folder is complete or absent" with scenarios {
+  with_tool(() => check_all_or_nothing("sort tags reads --split out"))
 }

@@ -1,0 +1,149 @@
+// Sorts reads as `stream` does, and also gathers the text of each row's file.
+import io
+import parallel
+import ./counts { Counts }
+import ./cut { right_cut }
+import ./feed { Feed }
+import ./folder
+import ./reads { Read, reads_from }
+import ./rewrite { rewritten }
+import ./sorter { Batch, Sorter }
+import ./spool { Spool }
+import ./tally { BadRead, Sorted, sorting_goes_in_parts, unassigned_among }
+import ./verdict { Bin, first_sample_bin }
+
+// How many letters and qualities a read loses.
+spec fn cut_for(sorter: Sorter, letters: [u8]) -> Int {
+  bin = sorter.bin_for(letters)
+  if bin < first_sample_bin { 0 } else { right_cut(sorter.words[bin - first_sample_bin], letters) }
+}
+
+// What a row's file of reads has to hold.
+spec fn reads_file(sorter: Sorter, reads: [Read], row: Int) -> [u8] {
+  reads.flat_map(each => if sorter.bin_for(each.letters) == row {
+    rewritten(each.text, cut_for(sorter, each.letters))
+  } else {
+    []
+  })
+}
+
+// What the reads so far have come to. `kept` is all that was passed on as unassigned.
+pub data Split { counts: Counts, spool: Spool, kept: ProofOnly<List<u8>> = proof_only([]) }
+
+// Each read is counted once and filed once, in the same row, and is kept if it's unassigned.
+spec fn Split.is_of(self, sorter: Sorter, reads: [Read]) -> Bool {
+  row_count = first_sample_bin + sorter.words.size
+  @counts.by_bin.size == row_count
+    and (every row, count in @counts.by_bin {
+      count == sorter.bins_for(reads).count(bin => bin == row)
+    })
+    and @spool.rows.size == row_count
+    and (every row, text in @spool.rows { text == reads_file(sorter, reads, row) })
+    and @kept == unassigned_among(sorter, reads)
+}
+
+fn Split.new(sorter: Sorter, place: Path) -> Split {
+  claim if succeeds { result.is_of(sorter, []) }
+
+  samples = sorter.sample_count()
+  Split { counts: Counts.new(samples), spool: folder.spool_for(place, samples) }
+}
+
+pub fn sort_reads(
+  sorter: Sorter,
+  tags: [List<u8>],
+  edit reads: Feed,
+  place: Path,
+  keep_unassigned: fn([u8]) fails io.Error,
+) -> Split {
+  spec name = old reads.input.name
+  proved require tags == sorter.words and reads.is_new()
+  claim every contents: List<u8> {
+    if succeeds and io.holds(name, contents) { result.is_of(sorter, reads_from(contents, 0)) }
+  }
+
+  var split = Split.new(sorter, place)
+  loop {
+    invariant reads.input.name == name and split.is_of(sorter, reads.taken)
+    invariant every contents: List<u8> {
+      if io.holds(name, contents) { reads.is_reading(contents) }
+    }
+
+    reads.refill()
+    if reads.count() > 0 {
+      _ = split.add(sorter, tags, reads, reads.count(), keep_unassigned)
+      reads.advance(reads.count())
+      continue
+    }
+
+    match reads.next {
+      :unread => {}
+      :end => return split
+      :bad(fault) => fail BadRead { number: split.counts.total + 1, fault }
+    }
+  }
+}
+
+// Sorts the first of the reads that are ready, and returns their rows.
+fn Split.add(
+  edit self,
+  sorter: Sorter,
+  tags: [List<u8>],
+  reads: Feed,
+  count: Size,
+  keep_unassigned: fn([u8]) fails io.Error,
+) -> List<Bin> {
+  proved require count <= reads.count() and tags == sorter.words
+  proved require @is_of(sorter, reads.taken)
+  spec added = reads.reads()[..count]
+  claim if succeeds {
+    @is_of(sorter, reads.taken + added) and result == sorter.bins_for(added)
+  }
+
+  var sorted = Sorted {}, batch = Batch.new()
+  sorted.add(
+    sorter,
+    reads.input.buffered(),
+    reads.ready.places[..count],
+    reads.ready.heads[..count],
+    edit batch,
+  )
+  tally.count(edit @counts, sorted.bins)
+  file_reads(edit @spool, sorter, tags, reads, sorted.bins)
+  keep_unassigned(sorted.unassigned)
+  @kept = proof_only(@kept + sorted.unassigned)
+  proof sorting_goes_in_parts(sorter, reads.taken, added)
+  sorted.bins
+}
+
+fn file_reads(edit spool: Spool, _sorter: Sorter, tags: [List<u8>], reads: Feed, bins: [Bin]) {
+  proved require tags == _sorter.words and bins.size <= reads.count()
+  spec added = reads.reads()[..bins.size]
+  proved require bins == _sorter.bins_for(added)
+  claim if succeeds {
+    spool.rows.size == (old spool.rows).size and every row, before in old spool.rows {
+      spool.rows[row] == before + reads_file(_sorter, added, row)
+    }
+  }
+
+  bytes = reads.input.buffered()
+  records = reads.ready.places[..]
+  cuts = parallel.filled_by(bins.size, at => {
+    cut_size(tags, bins[at], bytes[records[at].letters_start..records[at].letters_end])
+  })
+
+  var record = List<u8>()
+  for at, bin in bins {
+    invariant spool.rows.size == (old spool.rows).size and every row, before in old spool.rows {
+      spool.rows[row] == before + reads_file(_sorter, added[..at], row)
+    }
+
+    record.clear()
+    rewrite.add(edit record, reads.text(at), cuts[at])
+    spool.add(bin, record)
+  }
+}
+
+fn cut_size(tags: [List<u8>], bin: Bin, letters: [u8]) -> Size {
+  if bin < first_sample_bin { 0 } else { cut.size(tags[bin - first_sample_bin], letters) }
+}
