@@ -42,6 +42,11 @@ pub spec fn Feed.is_new(self) -> Bool {
 
 pub fn Feed.count(self) -> Size { @ready.places.size }
 
+// Why no record is ready, if none is.
+pub fn Feed.obstacle(self) -> Next? {
+  if @count() == 0 { @next } else { none }
+}
+
 pub spec fn Feed.reads(self) -> [Read] { reads_at(@input.buffered(), @ready.places) }
 
 pub fn Feed.text(self, at: Size) -> [u8] {

@@ -9,6 +9,7 @@ import ./design
 import ./draft
 import ./feed { Feed }
 import ./folder { Files, Taken }
+import ./pairs { BadMate }
 import ./rules { Edits, Length, Percent, Rules }
 import ./sections
 import ./simulate { Damage, Plan, Probability }
@@ -54,13 +55,14 @@ data SimulateOptions {
 SimulateOptions is cli.Cli { out as "-o --out FILE" }
 
 data SortOptions {
-  rescue: Edits = 0,      // allow this many edits beyond the promise, at the risk of a wrong sample
+  rescue: Edits = 0,  // allow this many edits beyond the promise, at the risk of a wrong sample
   unassigned: cli.File?,  // where to write the reads that go to no sample
-  split: cli.File?,       // make this folder, with a file of each sample's reads without their tags
-}
+  split: cli.File?,  // make this folder, with a file of each sample's reads without their tags
+  mates: cli.File?,  // the reads' mates, as FASTQ in the same order, to be split along with them
+} where mates is none or split is not none, "--mates needs --split"
 
 SortOptions is cli.Cli {
-  unassigned as "-u --unassigned FILE", split as "--split FOLDER"
+  unassigned as "-u --unassigned FILE", split as "--split FOLDER", mates as "--mates FILE"
 }
 
 // A fault in what was asked for or given, with a message for the user.
@@ -168,12 +170,15 @@ fn sort_in_order(sorter: Sorter, take file: io.File?, out: Path?) -> Counts {
   counts
 }
 
+// What's already there, such as a pipe, can't be in a new folder. A save follows a link to a name
+// that's still free, but `is_within` doesn't.
+fn would_save_within(out: Path, new_folder: Path) -> Bool {
+  io.stat(out) is none and io.is_within(file_details.resolve_link(out), new_folder)
+}
+
 fn refuse_to_split(place: cli.File, unassigned: cli.File?, samples: Samples) {
   folder.check_free(place.path())
-
-  // `is_within` doesn't follow a link to a folder that isn't there yet, though a save would.
-  if unassigned is some(file)
-      and io.is_within(file_details.resolve_link(file.path()), place.path()) {
+  if unassigned is some(file) and would_save_within(file.path(), place.path()) {
     fail Problem { message: "the unassigned reads can't go in {place.text()}" }
   }
 
@@ -186,17 +191,22 @@ fn sort_to_folder(
   sorter: Sorter,
   samples: Samples,
   take file: io.File?,
+  take mates_file: io.File?,
   place: Path,
   out: Path?,
 ) -> Counts {
-  var input = Feed.new(reader_of(file)), counts = Counts.new(sorter.sample_count())
+  var reads = Feed.new(reader_of(file)), counts = Counts.new(sorter.sample_count())
+  var mates = match take mates_file {
+    some(opened) => some(Feed.new(opened.into_reader()))
+    none => none
+  }
 
   // The folder is saved inside this save, so that if it's refused the old file is left.
   match out {
     some(path) => io.save_or_print(path, add => {
-      counts = make_folder(sorter, samples, edit input, place, add)
+      counts = make_folder(sorter, samples, edit reads, edit mates, place, add)
     })
-    none => counts = make_folder(sorter, samples, edit input, place, _ => {})
+    none => counts = make_folder(sorter, samples, edit reads, edit mates, place, _ => {})
   }
 
   counts
@@ -206,9 +216,21 @@ fn make_folder(
   sorter: Sorter,
   samples: Samples,
   edit reads: Feed,
+  edit mates: Feed?,
   place: Path,
   keep_unassigned: fn([u8]) fails io.Error,
 ) -> Counts {
+  if edit mates is some(paired) {
+    (Split { counts, spool, .. }, mates_spool) =
+      split.sort_pairs(sorter, samples.set.tags, edit reads, edit paired, place, keep_unassigned)
+    files: List<Files> = [
+      Files { ending: "_R1.fastq", spool },
+      Files { ending: "_R2.fastq", spool: mates_spool },
+    ]
+    folder.save(place, samples.names, files)
+    return counts
+  }
+
   Split { counts, spool, .. } =
     split.sort_reads(sorter, samples.set.tags, edit reads, place, keep_unassigned)
   folder.save(place, samples.names, [Files { ending: ".fastq", spool }])
@@ -218,6 +240,7 @@ fn make_folder(
 fn run_sort(tags: cli.File, reads: cli.File?, options: SortOptions) {
   refuse_to_overwrite(options.unassigned, io.stat(tags.path()))
   input = open_reads(reads, options.unassigned)
+  mates = if options.mates is some(named) { open_reads(named, options.unassigned) } else { none }
   if options.unassigned is some(named) { refuse_to_lose_counts(named) }
   out = options.unassigned?.path()
   samples = load_samples(tags)
@@ -225,7 +248,7 @@ fn run_sort(tags: cli.File, reads: cli.File?, options: SortOptions) {
 
   counts = if options.split is some(place) {
     refuse_to_split(place, options.unassigned, samples)
-    sort_to_folder(sorter, samples, input, place.path(), out)
+    sort_to_folder(sorter, samples, input, mates, place.path(), out)
   } else if input is some(file) and suits_sections(file.stat(), out) {
     sort_in_sections(sorter, file, out)
   } else {
@@ -251,6 +274,7 @@ fn main() -> u8 {
     return match e {
       Problem(problem) => report_problem(problem.message)
       BadRead(bad) => report_problem("read {bad.number}: {bad.fault.message}")
+      BadMate(bad) => report_problem("mate {bad.number}: {bad.flaw.message()}")
       Taken(taken) => report_problem("{taken.name} already exists")
       io.Error(reason) => io.report(2, "sliptag: {reason}")
       error.Error(reason) => io.report(2, "sliptag: {reason}")

@@ -37,6 +37,12 @@ pub fn add(edit out: List<u8>, record: [u8], cut: Size) {
   _ = add_line(edit out, record, quality_start, cut)
 }
 
+pub fn header(record: [u8]) -> [u8] {
+  claim result == line(record, 0)
+
+  record[..fastq.text_size(record[..end_of_line(record, 0)])]
+}
+
 // Returns where the next line begins.
 inline fn add_line(edit out: List<u8>, record: [u8], start: Size, cut: Size) -> Size {
   proved require start <= record.size

@@ -3,8 +3,9 @@ import io
 import parallel
 import ./counts { Counts }
 import ./cut { right_cut }
-import ./feed { Feed }
+import ./feed { Feed, Next }
 import ./folder
+import ./pairs { BadMate, Flaw }
 import ./reads { Read, reads_from }
 import ./rewrite { rewritten }
 import ./sorter { Batch, Sorter }
@@ -25,6 +26,21 @@ spec fn reads_file(sorter: Sorter, reads: [Read], row: Int) -> [u8] {
   } else {
     []
   })
+}
+
+// What a row's file of mates has to hold, where `bins` are the rows of their reads.
+spec fn mates_file(bins: [Int], mates: [Read], row: Int) -> [u8] {
+  decreases mates.size
+
+  last = mates.size - 1
+  if last < 0 or bins.size != mates.size { return [] }
+  mates_file(bins[..last], mates[..last], row)
+    + if bins[last] == row { rewritten(mates[last].text, 0) } else { [] }
+}
+
+// There's a mate for each of the reads, which is filed once, whole, in its read's row.
+spec fn has_mates(spool: Spool, bins: [Int], mates: [Read]) -> Bool {
+  mates.size == bins.size and every row, text in spool.rows { text == mates_file(bins, mates, row) }
 }
 
 // What the reads so far have come to. `kept` is all that was passed on as unassigned.
@@ -80,6 +96,77 @@ pub fn sort_reads(
       :unread => {}
       :end => return split
       :bad(fault) => fail BadRead { number: split.counts.total + 1, fault }
+    }
+  }
+}
+
+// Also returns the text of each row's mates.
+pub fn sort_pairs(
+  sorter: Sorter,
+  tags: [List<u8>],
+  edit reads: Feed,
+  edit mates: Feed,
+  place: Path,
+  keep_unassigned: fn([u8]) fails io.Error,
+) -> (Split, Spool) {
+  spec name = old reads.input.name
+  spec mates_name = old mates.input.name
+  proved require tags == sorter.words and reads.is_new() and mates.is_new()
+  claim if succeeds { result.1.rows.size == result.0.spool.rows.size }
+  claim every first: List<u8>, second: List<u8> {
+    if succeeds and io.holds(name, first) and io.holds(mates_name, second) {
+      result.0.is_of(sorter, reads_from(first, 0))
+        and has_mates(result.1, sorter.bins_for(reads_from(first, 0)), reads_from(second, 0))
+    }
+  }
+
+  var split = Split.new(sorter, place), mates_spool = folder.spool_for(place, tags.size)
+  loop {
+    invariant reads.input.name == name and split.is_of(sorter, reads.taken)
+    invariant mates.input.name == mates_name and mates_spool.rows.size == split.spool.rows.size
+    invariant has_mates(mates_spool, sorter.bins_for(reads.taken), mates.taken)
+    invariant every contents: List<u8> {
+      if io.holds(name, contents) { reads.is_reading(contents) }
+    }
+
+    invariant every contents: List<u8> {
+      if io.holds(mates_name, contents) { mates.is_reading(contents) }
+    }
+
+    reads.refill()
+    mates.refill()
+    (count, number) = (min(reads.count(), mates.count()), split.counts.total + 1)
+    if count > 0 {
+      check_names(reads, mates, count, number)
+      bins = split.add(sorter, tags, reads, count, keep_unassigned)
+      file_mates(edit mates_spool, mates, bins)
+      reads.advance(count)
+      mates.advance(count)
+    } else if have_both_ended(reads.obstacle(), mates.obstacle(), number) {
+      return (split, mates_spool)
+    }
+  }
+}
+
+// Decides why the pair with this number isn't ready. It waits to hear from both inputs, so that the
+// answer doesn't depend on which is faster.
+fn have_both_ended(reads: Next?, mates: Next?, number: Int) -> Bool {
+  claim if succeeds { result == (reads is some(:end) and mates is some(:end)) }
+
+  match (reads, mates) {
+    (_, some(:bad(fault))) => fail BadMate { number, flaw: :bad_record(fault) }
+    (some(:unread), _) | (_, some(:unread)) | (none, none) => false
+    (some(:bad(fault)), _) => fail BadRead { number, fault }
+    (some(:end), some(:end)) => true
+    (some(:end), none) => fail BadMate { number, flaw: :no_read }
+    (none, some(:end)) => fail BadMate { number, flaw: :missing }
+  }
+}
+
+fn check_names(reads: Feed, mates: Feed, count: Size, first_number: Int) {
+  for at in 0..count {
+    if pairs.name(reads.text(at)) != pairs.name(mates.text(at)) {
+      fail BadMate { number: first_number + at, flaw: :other_name }
     }
   }
 }
@@ -146,4 +233,13 @@ fn file_reads(edit spool: Spool, _sorter: Sorter, tags: [List<u8>], reads: Feed,
 
 fn cut_size(tags: [List<u8>], bin: Bin, letters: [u8]) -> Size {
   if bin < first_sample_bin { 0 } else { cut.size(tags[bin - first_sample_bin], letters) }
+}
+
+fn file_mates(edit spool: Spool, mates: Feed, bins: [Bin]) {
+  var record = List<u8>()
+  for at, bin in bins {
+    record.clear()
+    rewrite.add(edit record, mates.text(at), 0)
+    spool.add(bin, record)
+  }
 }

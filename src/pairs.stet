@@ -1,0 +1,35 @@
+// Whether two records are a read and its mate.
+import ./fastq { Fault }
+import ./rewrite
+
+pub type Flaw = other_name | missing | no_read | bad_record(Fault)
+
+// Pairs are numbered from 1.
+pub data BadMate { number: Int, flaw: Flaw }
+
+pub fn Flaw.message(self) -> Str {
+  match self {
+    :other_name => "its name isn't the same as its read's"
+    :missing => "it's missing, since there are fewer mates than reads"
+    :no_read => "it has no read, since there are more mates than reads"
+    :bad_record(fault) => fault.message
+  }
+}
+
+// The header up to its first space or tab, less one final /1 or /2.
+pub fn name(record: [u8]) -> [u8] {
+  header = rewrite.header(record)
+  word = header[..header.find_where(byte => byte is ' ' | '\t') else header.size]
+  word.strip_suffix("/1") else word.strip_suffix("/2") else word
+}
+
+test "a name ends at a space, a tab or the line's end, and loses one /1 or /2" {
+  ending = each("", "/1", "/2") + each("", " b/1", "\tb c") + each("\n", "\r\n")
+  expect name("@a{ending}A C\n+\nI I\n") == "@a".bytes
+}
+
+test "nothing else is taken from a name" {
+  (header, expected) =
+    each(("@a/2/1", "@a/2"), ("@a/1/2", "@a/1"), ("@a/3", "@a/3"), ("@A/1b", "@A/1b"), ("@ a", "@"))
+  expect name("{header}\n\n+\n\n") == expected.bytes
+}
