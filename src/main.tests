@@ -479,3 +479,61 @@ test "mates need a split, have to be there, and aren't overwritten" with scenari
 test "a folder of pairs is complete or absent too" with scenarios {
   with_pairs(() => check_all_or_nothing("sort tags reads --mates mates --split out"))
 }
+
+// Adds a record to the input in any allowed form, and returns it as a split has to write it.
+fn add_random_record(
+  edit rng: random.Rng,
+  edit input: Text,
+  name: Str,
+  letters: Str,
+  cut: Int,
+) -> Text {
+  header = "@{name}{["", "/1", "/2"][rng.below(3)]}{["", " x/1 ", "\ty"][rng.below(3)]}"
+  plus = ["+", "+{name} "][rng.below(2)]
+  qualities = random_word(edit rng, "@+ABCDEF", letters.size).utf8_lossy()
+  for line in [header[..], letters, plus[..], qualities[..]] {
+    input.add(line + ["\n", "\r\n"][rng.below(2)])
+  }
+
+  input.add(["", "\n", "\r\n"][rng.below(3)])
+  "{header}\n{letters[cut..]}\n{plus}\n{qualities[cut..]}\n"
+}
+
+test "a split writes what a plain model does, and changes no other output" (
+  seed: u32,
+  is_paired: Bool,
+) with scenarios {
+  var rng = random.new(seed), tags: List<Str> = ["CGACTATG", "TCGATACG", "TGCTCAAC"]
+  rng.shuffle(edit tags)
+  names = ["zebra", "S2", "S2_R1", "ambiguous", "unmatched"]
+  rescue = [0, 1, 2, 7][rng.below(4)]
+  var listing = "{three_tags.lines()[0]}\n"
+  for at, tag in tags { listing.add("{names[at]} {tag}\n") }
+
+  var reads = "", mates = "", files = List.filled(names.size, (Text(), Text()))
+  for number in 0..rng.below(30) {
+    (tag, edits, tail) = (tags[rng.below(3)], rng.below(5), rng.below(5))
+    letters = with_edits(edit rng, tag, "ACGTNacgt", edits) + random_word(edit rng, "ACgtN", tail)
+    mate = if rng.below(4) == 0 { "" } else { tags[rng.below(3)] }
+    row = plain_row(tags, letters, 1 + rescue)
+    cut = if row < tags.size { plain_cut(tags[row], letters) } else { 0 }
+    files[row].0.add(add_random_record(edit rng, edit reads, "{number}", letters.utf8_lossy(), cut))
+    files[row].1.add(add_random_record(edit rng, edit mates, "{number}", mate, 0))
+  }
+
+  command = "sort tags{["", " reads"][rng.below(2)]} --rescue {rescue}"
+  with_tool(() => {
+    write_file("tags", listing)
+    write_file("reads", reads)
+    write_file("mates", mates)
+    options = if is_paired { "--split out --mates mates" } else { "--split out" }
+    expect run_command("{command} -u rest {options}", input: reads)
+      == run_command("{command} -u plain", input: reads)
+    expect read_file("rest") == read_file("plain")
+    expect all_files().count("out/") == names.size * (1 + Int(is_paired))
+    for row, name in names {
+      expect read_file("out/{name}{if is_paired { "_R1" } else { "" }}.fastq") == files[row].0
+      if is_paired { expect read_file("out/{name}_R2.fastq") == files[row].1 }
+    }
+  })
+}
