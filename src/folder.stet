@@ -64,7 +64,8 @@ pub fn save(path: Path, samples: [Text], take sets: List<Files>) {
 
   file_trees.save_tree_with(path, options, tree => {
     // Each spool is dropped once it's copied, which frees its room on the disk.
-    while sets.pop() is some(files) {
+    while sets.pop() is some(last) {
+      var files = last
       for (name, verdict) in rows(samples) {
         tree.add_file(name + files.ending, add => files.spool.read_row(verdict.bin(), add))
       }

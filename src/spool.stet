@@ -8,13 +8,16 @@ import ./draft { Scratch }
 
 pub type Spool {
   scratch: Scratch,
-  end: Size = 0,         // Where the next run goes.
-  held: List<List<u8>>,  // Each row's text since the last run.
-  held_bytes: Size = 0,
+  end: Size = 0,        // Where the next run goes.
+  held: List<u8> = [],  // The text since the last run, in the order that it came.
+  parts: List<Part> = [],
+  sizes: List<Size>,  // How much of it each row has.
   run_bytes: Size,
   pub readonly rows: ProofOnly<List<List<u8>>>,  // All that each row has been given.
 }
-  claim @rows.size == @held.size
+  claim @rows.size == @sizes.size
+
+type Part { row: Size, size: Size }
 
 // With many rows a run has to be larger, or each row would be read back in tiny parts.
 pub fn run_bytes_for(row_count: Size) -> Size { (4 << 20) + 1024 * row_count }
@@ -24,8 +27,12 @@ pub fn Spool.beside(path: Path, row_count: Size, run_bytes: Size) -> Spool {
     result.rows.size == row_count and every row in result.rows { row == [] }
   }
 
-  held = List.filled(row_count, List<u8>())
-  Spool { scratch: Scratch.beside(path), rows: proof_only(held), held, run_bytes }
+  Spool {
+    scratch: Scratch.beside(path),
+    sizes: List.filled(row_count, 0),
+    run_bytes,
+    rows: proof_only(List.filled(row_count, List<u8>())),
+  }
 }
 
 pub fn Spool.add(edit self, row: Size, text: [u8]) {
@@ -34,10 +41,11 @@ pub fn Spool.add(edit self, row: Size, text: [u8]) {
     @rows[at] == if at == row { before + text } else { before }
   }
 
-  @held[row].extend(text)
-  @held_bytes += text.size
+  @held.extend(text)
+  @parts.push(Part { row, size: text.size })
+  @sizes[row] += text.size
   @rows = proof_only(@rows[..row] + [@rows[row] + text] + @rows[row + 1..])
-  if @held_bytes >= @run_bytes { @write_run() }
+  if @held.size >= @run_bytes { @write_run() }
 }
 
 const entry_bytes = 24
@@ -45,33 +53,40 @@ const entry_bytes = 24
 fn Spool.write_run(edit self) {
   claim @rows == old @rows
 
-  var start = @end + @held.size * entry_bytes, run = List<u8>()
-  next_run = start + @held_bytes
-  run.reserve(next_run - @end)
-  for text in @held {
-    for number in [start, text.size, next_run] { run.put_le64(u64(number)) }
-    start += text.size
+  var start = @sizes.size * entry_bytes, run = List<u8>(), places = List<Size>()
+  run_size = start + @held.size
+  run.reserve(run_size)
+  for size in @sizes {
+    for number in [@end + start, size, @end + run_size] { run.put_le64(u64(number)) }
+    places.push(start)
+    start += size
   }
 
-  for edit text in @held {
-    run.extend(text)
-    text = []  // Clearing it would keep its room, and every row might come to have a whole run's.
+  run.grow_to(run_size, 0)
+  var done: Size = 0
+  for Part { row, size } in @parts {
+    run[places[row]..places[row] + size].copy_from(@held[done..done + size])
+    places[row] += size
+    done += size
   }
 
   @scratch.file.write_at(@end, run)
-  (@end, @held_bytes) = (next_run, 0)
+  @end += run_size
+  @held.clear()
+  @parts.clear()
+  @sizes.fill(0)
 }
 
 // Passes on all that the row was given, in order.
-pub fn Spool.read_row<E>(self, row: Size, add: fn([u8]) fails E) {
+pub fn Spool.read_row<E>(edit self, row: Size, add: fn([u8]) fails E) {
+  if not @held.is_empty() { @write_run() }
+
   var run: Size = 0
   while run < @end {
     entry = @read_exact(run + row * entry_bytes, entry_bytes)
     add(@read_exact(number_in(entry, 0), number_in(entry, 1)))
     run = number_in(entry, 2)
   }
-
-  add(@held[row])
 }
 
 fn Spool.read_exact(self, at: Size, size: Size) -> List<u8> {

@@ -5,7 +5,7 @@ with Fs, Disk, FileInfo, FileControl = FakeDisk.new()
 
 type Row = Int where 0 <= it < 4
 
-fn Spool.text_of(self, row: Size) -> List<u8> {
+fn Spool.text_of(edit self, row: Size) -> List<u8> {
   var text = List<u8>()
   @read_row(row, part => text.extend(part))
   text
@@ -19,7 +19,7 @@ test "each row reads back what it was given, however often it's written out" (
   for (row, text) in parts {
     spool.add(row, text)
     rows[row].extend(text)
-    expect spool.held.sum(each => each.size) <= run_bytes
+    expect spool.held.size <= run_bytes
   }
 
   for row, text in rows { expect spool.text_of(row) == text }
