@@ -15,7 +15,8 @@ pub unique type Feed {
   pub readonly ready: Records = Records {},  // These are in the input's buffer.
   pub readonly next: Next = :unread,
   pub readonly taken: ProofOnly<List<Read>> = proof_only([]),
-  wanted: Size,  // How many bytes to buffer.
+  wanted: Size,          // How many bytes to buffer.
+  needed: Size? = none,  // The least that could keep the records coming, just after some are taken.
   patience: Duration = least_patience,
 }
   claim are_heads_of(@ready.heads, @input.buffered(), @ready.places)
@@ -102,7 +103,7 @@ pub fn Feed.refill(edit self) {
   }
 
   @ready.clear()
-  is_last = fill(edit @input, @wanted, @patience)
+  is_last = fill(edit @input, @wanted, @needed.take(), @patience)
   @patience = min(@patience * 2, most_patience)
   (used, next) = find_records(@input.buffered(), is_last, edit @ready)
   @next = next
@@ -154,9 +155,12 @@ fn find_records(bytes: [u8], is_last: Bool, edit ready: Records) -> (Size, Next)
 }
 
 // Returns whether the input is known to have ended.
-inline fn fill(edit input: io.Reader, wanted: Size, patience: Duration) -> Bool {
+inline fn fill(edit input: io.Reader, wanted: Size, needed: Size?, patience: Duration) -> Bool {
   if input.size() is not none { return input.fill(wanted) < wanted }
-  tasks.limit_waits(patience, () => input.fill(wanted) < wanted) catch e {
+
+  // Asking for more than is needed would often use up the whole wait.
+  asked = needed else wanted
+  tasks.limit_waits(patience, () => input.fill(asked) < asked) catch e {
     if e.reason is not :busy | :canceled { fail e }
     _ = input.fill(0)  // This reads nothing, but `io.holds` only covers a fill that returns.
     false
@@ -173,6 +177,7 @@ pub fn Feed.advance(edit self, count: Size) {
 
   @taken = proof_only(@taken + @reads()[..count])
   end = @ready.places[count - 1].end
+  @needed = if count < @count() { 0 } else { @input.buffered().size - end + 1 }
   @ready.clear()
   @input.skip(end)
   (@next, @patience) = (:unread, least_patience)
