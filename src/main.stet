@@ -195,6 +195,8 @@ fn sort_to_folder(
   place: Path,
   out: Path?,
 ) -> Counts {
+  proved require samples.set.tags == sorter.words
+
   var reads = Feed.new(reader_of(file)), counts = Counts.new(sorter.sample_count())
   var mates = match take mates_file {
     some(opened) => some(Feed.new(opened.into_reader()))
@@ -220,6 +222,9 @@ fn make_folder(
   place: Path,
   keep_unassigned: fn([u8]) fails io.Error,
 ) -> Counts {
+  proved require samples.set.tags == sorter.words and reads.is_new()
+  proved require if mates is some(feed) { feed.is_new() }
+
   if edit mates is some(paired) {
     (Split { counts, spool, .. }, mates_spool) =
       split.sort_pairs(sorter, samples.set.tags, edit reads, edit paired, place, keep_unassigned)

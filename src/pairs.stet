@@ -1,5 +1,6 @@
 // Whether two records are a read and its mate.
 import ./fastq { Fault }
+import ./reads { Read }
 import ./rewrite
 
 pub type Flaw = other_name | missing | no_read | bad_record(Fault)
@@ -17,7 +18,23 @@ pub fn Flaw.message(self) -> Str {
 }
 
 // The header up to its first space or tab, less one final /1 or /2.
+spec fn name_of(record: [u8]) -> [u8] {
+  opaque
+
+  header = rewrite.line(record, 0)
+  end = header.find_where(byte => byte is ' ' | '\t') else header.size
+  has_side = end >= 2 and header[end - 2] == '/' and header[end - 1] is '1' | '2'
+  header[..if has_side { end - 2 } else { end }]
+}
+
+pub spec fn are_paired(reads: [Read], mates: [Read]) -> Bool {
+  mates.size == reads.size
+    and every at, each in reads { name_of(each.text) == name_of(mates[at].text) }
+}
+
 pub fn name(record: [u8]) -> [u8] {
+  claim result == name_of(record)
+
   header = rewrite.header(record)
   word = header[..header.find_where(byte => byte is ' ' | '\t') else header.size]
   word.strip_suffix("/1") else word.strip_suffix("/2") else word

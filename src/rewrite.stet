@@ -1,6 +1,6 @@
 // How a record is written to its row's file.
 import ./fastq
-import ./reads { line_end, text_end }
+import ./reads { line_end, reads_from, text_end }
 
 // Where one of a record's lines begins. The header is line 0.
 spec fn line_start(record: [u8], number: Int) -> Int {
@@ -14,6 +14,22 @@ spec fn line_start(record: [u8], number: Int) -> Int {
 pub spec fn line(record: [u8], number: Int) -> [u8] {
   start = line_start(record, number)
   record[start..text_end(record, start, line_end(record, start))]
+}
+
+// The line that's cut is the one that the read was sorted and measured by.
+pub proof fn letters_are_line_one(bytes: [u8], at: Int) {
+  decreases bytes.size - at
+  claim every each in reads_from(bytes, at) { each.letters == line(each.text, 1) }
+
+  if 0 <= at < bytes.size {
+    second = line_end(bytes, at)
+    third = line_end(bytes, second)
+    end = line_end(bytes, line_end(bytes, third))
+    prove line_end(bytes[at..end], 0) == second - at
+    prove line_end(bytes[at..end], second - at) == third - at
+    letters_are_line_one(bytes, at + 1)
+    letters_are_line_one(bytes, end)
+  }
 }
 
 spec fn ended(text: [u8], cut: Int) -> [u8] { text[min(max(cut, 0), text.size)..] + ['\n'] }

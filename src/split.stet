@@ -5,7 +5,7 @@ import ./counts { Counts }
 import ./cut { right_cut }
 import ./feed { Feed, Next }
 import ./folder
-import ./pairs { BadMate, Flaw }
+import ./pairs { BadMate, are_paired }
 import ./reads { Read, reads_from }
 import ./rewrite { rewritten }
 import ./sorter { Batch, Sorter }
@@ -117,6 +117,7 @@ pub fn sort_pairs(
     if succeeds and io.holds(name, first) and io.holds(mates_name, second) {
       result.0.is_of(sorter, reads_from(first, 0))
         and has_mates(result.1, sorter.bins_for(reads_from(first, 0)), reads_from(second, 0))
+        and are_paired(reads_from(first, 0), reads_from(second, 0))
     }
   }
 
@@ -125,6 +126,7 @@ pub fn sort_pairs(
     invariant reads.input.name == name and split.is_of(sorter, reads.taken)
     invariant mates.input.name == mates_name and mates_spool.rows.size == split.spool.rows.size
     invariant has_mates(mates_spool, sorter.bins_for(reads.taken), mates.taken)
+    invariant are_paired(reads.taken, mates.taken)
     invariant every contents: List<u8> {
       if io.holds(name, contents) { reads.is_reading(contents) }
     }
@@ -139,7 +141,7 @@ pub fn sort_pairs(
     if count > 0 {
       check_names(reads, mates, count, number)
       bins = split.add(sorter, tags, reads, count, keep_unassigned)
-      file_mates(edit mates_spool, mates, bins)
+      file_mates(edit mates_spool, mates, bins, proof_only(sorter.bins_for(reads.taken)))
       reads.advance(count)
       mates.advance(count)
     } else if have_both_ended(reads.obstacle(), mates.obstacle(), number) {
@@ -164,7 +166,12 @@ fn have_both_ended(reads: Next?, mates: Next?, number: Int) -> Bool {
 }
 
 fn check_names(reads: Feed, mates: Feed, count: Size, first_number: Int) {
+  proved require count <= reads.count() and count <= mates.count()
+  claim if succeeds { are_paired(reads.reads()[..count], mates.reads()[..count]) }
+
   for at in 0..count {
+    invariant are_paired(reads.reads()[..at], mates.reads()[..at])
+
     if pairs.name(reads.text(at)) != pairs.name(mates.text(at)) {
       fail BadMate { number: first_number + at, flaw: :other_name }
     }
@@ -235,9 +242,20 @@ fn cut_size(tags: [List<u8>], bin: Bin, letters: [u8]) -> Size {
   if bin < first_sample_bin { 0 } else { cut.size(tags[bin - first_sample_bin], letters) }
 }
 
-fn file_mates(edit spool: Spool, mates: Feed, bins: [Bin]) {
+// `earlier` are the rows of the mates that are already filed.
+fn file_mates(edit spool: Spool, mates: Feed, bins: [Bin], earlier: ProofOnly<List<Int>>) {
+  spec rows = bins.map(bin => Int(bin))
+  proved require bins.size <= mates.count() and has_mates(spool, earlier, mates.taken)
+  claim if succeeds {
+    spool.rows.size == (old spool.rows).size
+      and has_mates(spool, earlier + rows, mates.taken + mates.reads()[..bins.size])
+  }
+
   var record = List<u8>()
   for at, bin in bins {
+    invariant spool.rows.size == (old spool.rows).size
+    invariant has_mates(spool, earlier + rows[..at], mates.taken + mates.reads()[..at])
+
     record.clear()
     rewrite.add(edit record, mates.text(at), 0)
     spool.add(bin, record)

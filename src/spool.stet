@@ -31,7 +31,7 @@ pub fn Spool.beside(path: Path, row_count: Size, run_bytes: Size) -> Spool {
     scratch: Scratch.beside(path),
     sizes: List.filled(row_count, 0),
     run_bytes,
-    rows: proof_only(List.filled(row_count, List<u8>())),
+    rows: proof_only(range_list(0, row_count).map(_ => List<u8>())),
   }
 }
 
