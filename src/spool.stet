@@ -11,7 +11,8 @@ pub type Spool {
   end: Size = 0,        // Where the next run goes.
   held: List<u8> = [],  // The text since the last run, in the order that it came.
   parts: List<Part> = [],
-  sizes: List<Size>,  // How much of it each row has.
+  sizes: List<Size>,   // How much of it each row has.
+  run: List<u8> = [],  // Room to lay out a run in.
   run_bytes: Size,
   pub readonly rows: ProofOnly<List<List<u8>>>,  // All that each row has been given.
 }
@@ -53,24 +54,24 @@ const entry_bytes = 24
 fn Spool.write_run(edit self) {
   claim @rows == old @rows
 
-  var start = @sizes.size * entry_bytes, run = List<u8>(), places = List<Size>()
+  var start = @sizes.size * entry_bytes, places = List<Size>()
   run_size = start + @held.size
-  run.reserve(run_size)
+  @run.clear()
   for size in @sizes {
-    for number in [@end + start, size, @end + run_size] { run.put_le64(u64(number)) }
+    for number in [@end + start, size, @end + run_size] { @run.put_le64(u64(number)) }
     places.push(start)
     start += size
   }
 
-  run.grow_to(run_size, 0)
+  @run.grow_to(run_size, 0)
   var done: Size = 0
   for Part { row, size } in @parts {
-    run[places[row]..places[row] + size].copy_from(@held[done..done + size])
+    @run[places[row]..places[row] + size].copy_from(@held[done..done + size])
     places[row] += size
     done += size
   }
 
-  @scratch.file.write_at(@end, run)
+  @scratch.file.write_at(@end, @run)
   @end += run_size
   @held.clear()
   @parts.clear()
