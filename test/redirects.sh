@@ -33,6 +33,10 @@ for link in "" .hard .soft; do
 
     check_refused "$sort -u rest$link >> rest"
   done
+
+  for output in -u ">>" "1<>"; do
+    cat reads | check_refused "sort tags --mates reads --split out $output reads$link"
+  done
 done
 
 # A script may have read the first record itself.
