@@ -1,7 +1,7 @@
 # Notes
 
 ## Open questions
-None.
+- **May a split take twice its folder's size on the disk while it runs?** The reads are gathered in an unnamed file and then copied out. Writing them in place would save that room and some time, but the program would need the right to edit all of the folder above.
 
 ## Rules that must always hold
 1. A read whose tag has no more than the promised number of inserted, dropped or changed letters reaches the right sample, whatever follows the tag, even if nothing does.
@@ -34,6 +34,6 @@ With `--split`:
 - A read and its mate have the same name: the header up to its first space or tab, less one final `/1` or `/2`. Either may have either ending, and case matters.
 - The first pair at fault is reported, with exit code 1. It's "read N" if the read is a bad record and its mate isn't, and otherwise "mate N".
 - The mates are an input like any other, so they're never overwritten.
-- The exit code is 1 if anything is at FOLDER, even a broken link or something that appears during the run, or if another run is just saving it. It's also 1 if `--unassigned` is FOLDER or inside it, and 2 if the folder above is missing.
-- A sample's name has only ASCII letters, digits, `_`, `-` and `.`, and begins with a letter or digit. It can't differ only in case from another's, or from `ambiguous` or `unmatched`.
+- The exit code is 1 if anything is at FOLDER, even a broken link or something that appears during the run, or if another run is just saving it. It's also 1 if `--unassigned` is FOLDER or inside it, and 2 if the folder above is missing, or if `--unassigned` is a link to a name in a missing folder, even FOLDER.
+- A sample's name has only ASCII letters, digits, `_`, `-` and `.`, and begins with a letter or digit. It can't differ only in case from another's, or from `ambiguous` or `unmatched`. One that's too long for the disk fails once the reads are sorted, with exit code 2.
 - The folder is put in place first, then the file of unassigned reads, and then the counts are printed. So a failure to write either of those can leave a complete folder.

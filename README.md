@@ -23,6 +23,17 @@ The last command prints:
 
 Each command has `--help`. The exit code is 1 for bad data or a request that can't be met, and 2 for a wrong option or a file that can't be read or written.
 
+## A file for each sample
+    tmp/sliptag sort tmp/tags.tsv tmp/reads.fastq --split tmp/samples
+    tmp/sliptag sort tmp/tags.tsv <(zcat R1.gz) --mates <(zcat R2.gz) --split tmp/pairs
+
+`--split FOLDER` makes a new folder with a FASTQ file for each row of the counts, even a row of 0: `S1.fastq` and so on, `ambiguous.fastq` and `unmatched.fastq`. Each has its reads in the input's order, with plain newlines. However the run ends, the folder is complete or absent. The counts and the `--unassigned` file are the same as without it.
+
+- **The cut.** A sample's read loses the beginning that's the fewest edits from its tag, or the longest of those that tie, and as many qualities. Other reads aren't cut. **A slip near a tag's end can make the cut miss the true end.** For example, if the tag's last letter was dropped, that looks like a change of it, so one letter too many is cut.
+- **Pairs.** `--mates FILE` gives the reads' mates, in the same order. Each row then has two files, such as `S1_R1.fastq` and `S1_R2.fastq`. Only the read decides the row, and a mate is never cut. The two must have the same name: the header up to its first space or tab, less one final `/1` or `/2`. Either input may be a pipe. If one program writes both, it can get up to 8 MB ahead in either.
+- **Refusals.** Nothing may be at FOLDER yet, the folder above it has to exist, and `--unassigned` can't be in it. A sample's name may have only ASCII letters, digits, `_`, `-` and `.`, has to begin with a letter or digit, and can't differ only in case from another row's. After a refusal, a bad record or a bad pair, there are no counts and no new files.
+- **Room.** While it runs, it needs up to twice the folder's size on that disk.
+
 ## How it works
 A dropped letter pulls the next one into the tag's place, so the usual edit distance is too hopeful. Here the distance from a tag to a read is the fewest edits that turn the tag into *some beginning* of the read (src/distance.stet). Any two tags are more than twice the promised edits apart by that measure, in both directions.
 
@@ -45,6 +56,8 @@ bench/load.sh makes and times the first five runs below. Each read has 100 lette
 | Designing 100,000 one-edit tags of 16 letters | 40 s | 13 MB |
 | Sorting half a million reads by those | 0.09 s | 40 MB |
 
+A split reads its inputs in order (src/feed.stet, src/split.stet) and gathers the rows' text in one unnamed file for each input (src/spool.stet). Then it copies out one row's file at a time (src/folder.stet). So only a few files are ever open, and memory doesn't grow with the reads. Ten million reads by the default tags took 8 s and 15 MB, and 20 million pairs (11 GB) by 10,000 tags took 56 s and 76 MB.
+
 ## What's proved
 The proofs are about the code that runs, vector code included. They compare it with slow definitions: src/distance.stet for edits, src/nearest.stet for where a read has to go, src/reads.stet for the reads in some FASTQ, and `obeys` in src/rules.stet for the limits. They cover the calls that return, so they don't rule out a panic or a run that never ends.
 
@@ -55,6 +68,8 @@ The proofs are about the code that runs, vector code included. They compare it w
 - **Records.** The records that are found in a piece of input are well formed, have only line endings between them, and are the reads that the whole input has there. The fast splitter gives the plain one's records and faults, and faults only at a place where no good record begins, however the input goes on after that piece.
 - **Reading in order,** as from a pipe. If the run succeeds, and a file doesn't change meanwhile, each of the input's reads has added one to its right row and to no other. The text that's gathered for `--unassigned` is that of exactly the reads that went to no sample, unchanged and in order. Handing it to the file is only tested.
 - **Reading in sections,** if the file doesn't change meanwhile. A section's verdicts and unassigned reads are those of just the reads in its range. The ledger accepts each section at most once, with no gap or overlap in the input or in the unassigned reads, and a core counts and writes only after it's given an acceptance. Sections that are accepted up to the file's end add up to the whole file, and adding up the cores' counts loses none. No proof spans the cores, so that they finish every section, and pair each ruling with the right work, is left to the check and the tests below.
+- **The cut** is the longest of a read's beginnings that are the fewest edits from its sample's tag (src/cut.stet).
+- **Splitting,** if it succeeds and the inputs don't change meanwhile. Each read is counted once, in its right row. The text that's gathered for a row is that of just its reads, in order, with plain newlines and nothing lost but the cut (src/rewrite.stet). There are as many mates as reads, each has its read's name, and each is gathered uncut at the same place in the same row. What's gathered for `--unassigned` is as above. Keeping that text on the disk, and getting it into the right files, is only tested.
 
 ## What's checked at run time
 - After a file is sorted in sections, the accepted sections have to reach its end, and the cores have to have counted as many reads, and gathered as many unassigned bytes, as those sections hold. Otherwise `sort` panics, prints no counts and leaves the file of unassigned reads as it was.
@@ -68,4 +83,6 @@ The proofs are about the code that runs, vector code included. They compare it w
 - The tables of damaged forms, which can only change the speed, since each guess is checked.
 - Reading and writing files is tested on damaged input, and saving the unassigned reads under simulated crashes and disk failures.
 - That no output replaces an input (test/redirects.sh), and that files, links and pipes give the same output (test/routes.sh).
+- A split's files are compared with a plain model's. Its refusals, and which pair it blames, are tested by example. That the folder is complete or absent is tested under simulated kills, power cuts and disk failures, and with two runs at once.
+- test/split.sh splits 200,000 pairs among 10,000 samples with 1,024 open files allowed, from files and from two pipes that have one writer.
 - test/run.sh sorts over two million reads that have the full promised damage, and compares the counts with the truth in their headers.
