@@ -35,7 +35,7 @@ for link in "" .hard .soft; do
   done
 
   for output in -u ">>" "1<>"; do
-    cat reads | check_refused "sort tags --mates reads --split out $output reads$link"
+    check_refused "sort tags rest --mates reads --split out $output reads$link"
   done
 done
 
