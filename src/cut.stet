@@ -38,6 +38,7 @@ pub fn size(tag: [u8], letters: [u8]) -> Size {
 
   // Each letter beyond the tag's length takes an edit, so a longer beginning can't even tie.
   while done < letters.size and done < tag.size + fewest {
+    // The column's last cell is the edits to the beginning that ends here.
     invariant is_column(column, tag, letters, done)
     invariant done <= letters.size and best == nearest_up_to(tag, letters, done)
     invariant fewest == edits_to(tag, letters, best)

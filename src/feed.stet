@@ -147,7 +147,6 @@ fn find_records(bytes: [u8], is_last: Bool, edit ready: Records) -> (Size, Next)
           == reads_at(bytes, ready.places) + reads_from(contents, start + used)
     }
   } by {
-    split_records_come_next(contents, start, bytes, ready.places, is_last)
     fastq.records_are_the_next_reads(contents, start, bytes, ready.places, used, is_last)
   }
 

@@ -25,8 +25,6 @@ pub proof fn letters_are_line_one(bytes: [u8], at: Int) {
     second = line_end(bytes, at)
     third = line_end(bytes, second)
     end = line_end(bytes, line_end(bytes, third))
-    prove line_end(bytes[at..end], 0) == second - at
-    prove line_end(bytes[at..end], second - at) == third - at
     letters_are_line_one(bytes, at + 1)
     letters_are_line_one(bytes, end)
   }

@@ -80,6 +80,7 @@ pub fn sort_reads(
 
   var split = Split.new(sorter, place)
   loop {
+    // The split has just the reads that were taken, and the feed has all the others.
     invariant reads.input.name == name and split.is_of(sorter, reads.taken)
     invariant every contents: List<u8> {
       if io.holds(name, contents) { reads.is_reading(contents) }
@@ -170,8 +171,6 @@ fn check_names(reads: Feed, mates: Feed, count: Size, first_number: Int) {
   claim if succeeds { are_paired(reads.reads()[..count], mates.reads()[..count]) }
 
   for at in 0..count {
-    invariant are_paired(reads.reads()[..at], mates.reads()[..at])
-
     if pairs.name(reads.text(at)) != pairs.name(mates.text(at)) {
       fail BadMate { number: first_number + at, flaw: :other_name }
     }
@@ -253,7 +252,6 @@ fn file_mates(edit spool: Spool, mates: Feed, bins: [Bin], earlier: ProofOnly<Li
 
   var record = List<u8>()
   for at, bin in bins {
-    invariant spool.rows.size == (old spool.rows).size
     invariant has_mates(spool, earlier + rows[..at], mates.taken + mates.reads()[..at])
 
     record.clear()
