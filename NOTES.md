@@ -1,7 +1,7 @@
 # Notes
 
 ## Open questions
-- **May a split take twice its folder's size on the disk while it runs?** The reads are gathered in an unnamed file and then copied out. Writing them in place would save that room and some time, but the program would need the right to edit all of the folder above.
+- **Should `design --keep` refuse a setting that a kept tag breaks,** such as another `--length`, more `--edits` or a tighter limit? The ticket lets an option replace any of FILE's settings, but no set could then keep both rule 2 and rule 8. So it exits with 1, names the first such sample and writes nothing.
 
 ## Rules that must always hold
 1. A read whose tag has no more than the promised number of inserted, dropped or changed letters reaches the right sample, whatever follows the tag, even if nothing does.
@@ -11,6 +11,7 @@
 5. The file of unassigned reads has exactly the reads that went to no sample, unchanged and in order.
 6. With `--split`, each read is written exactly once, in order, to the file of the row that counted it. It loses nothing but the cut, and its mate is at the same place in the partner file.
 7. However a run ends, the folder that it makes is complete or absent.
+8. A set that `design --keep` writes begins with all of FILE's samples, in order, with their names and tags unchanged.
 
 ## Other rules
 - Letters are balanced by two limits: one on G and C together, and one on any single letter.
@@ -27,6 +28,13 @@
 - A simulated edit may undo an earlier one, so a read can be nearer to its tag than its header says.
 - No command writes to one of its inputs, even through a link or a redirection. It can't see which file is behind a pipe, so `cat reads | sliptag sort tags -u reads` does replace the reads.
 - `sort` refuses to print the counts to the file that `--unassigned` would replace. With `-u /dev/stdout` they follow the reads.
+
+With `design --keep`:
+- FILE is read as `sort` reads it, so its tags have to obey its own line of rules, even if an option loosens them. It's an input, so it's never overwritten.
+- Each of the six settings is FILE's unless its option is given. `--count` and `--seed` have their usual defaults, and a count below FILE's is refused with exit code 1.
+- `--min-gc` above `--max-gc` is a wrong option (2) if both are given. If one of them is FILE's, it's a setting that the kept tags break (1).
+- The search tries the seed's words from the start. A word that's a kept tag counts as found, and so ends a row of refused words.
+- A new sample's name is `S` and its place in the list, padded to as many digits as `--count` has. If an earlier sample has that name, in either case, it takes the next higher number whose name is free. `S3` and `S03` are different names.
 
 With `--split`:
 - A sample's read loses the beginning that's the fewest edits from its tag, or the longest of those that tie, and as many qualities. Other reads, and all mates, aren't cut.
