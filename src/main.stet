@@ -9,6 +9,7 @@ import ./design
 import ./draft
 import ./feed { Feed }
 import ./folder { Files, Taken }
+import ./naming
 import ./pairs { BadMate }
 import ./rules { Edits, Length, Percent, Rules }
 import ./sections
@@ -79,7 +80,8 @@ fn run_design(options: DesignOptions) {
     }
   }
 
-  io.save_or_print(options.out?.path(), add => add(tag_file.format(set)))
+  samples = Samples { set, names: naming.fill([], options.count) }
+  io.save_or_print(options.out?.path(), add => add(tag_file.format(samples)))
 }
 
 fn load_samples(file: cli.File) -> Samples {

@@ -10,12 +10,9 @@ pub data Samples { set: TagSet, names: List<Text> }
 
 pub data BadLine { number: Int, message: Text }
 
-pub fn format(set: TagSet) -> Text {
-  var text = "{header(set.rules)}\n"
-  digits = "{set.size()}".size
-  for index, tag in set.tags {
-    text.add("S{(index + 1).zero_pad(digits)}\t{tag.utf8_lossy()}\n")
-  }
+pub fn format(samples: Samples) -> Text {
+  var text = "{header(samples.set.rules)}\n"
+  for index, tag in samples.set.tags { text.add("{samples.names[index]}\t{tag.utf8_lossy()}\n") }
 
   text
 }
