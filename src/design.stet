@@ -3,7 +3,7 @@
 import parallel
 import random
 import ./dna
-import ./rules { Length, Rules, max_length }
+import ./rules { Length, max_length }
 import ./tag_set { TagSet }
 
 // The search gives up once this many words in a row have been refused. That's enough to try every
@@ -12,31 +12,50 @@ const default_patience = 1 << 24
 
 const max_batch = 1 << 16
 
-// Returns `count` tags, or all that it found if there's no room for so many.
-pub fn design(rules: Rules, count: Int, seed: u64, patience: Size = default_patience) -> TagSet {
+// Returns the kept tags and then new ones, until there are `count` or there's no room for more.
+pub fn design(kept: TagSet, count: Int, seed: u64, patience: Size = default_patience) -> TagSet {
   // So the set's claims are about the limits that were asked for.
-  claim result.rules == rules
+  claim result.rules == kept.rules
 
+  rules = kept.rules
   words = Words.new(rules.length, seed)
-  var set = TagSet.new(rules), tried = 0, refused = 0
+  var set = copy kept, tried = 0, refused = 0
   while tried < words.count() {
     // Most words are refused, so all cores sift a batch first. Batches start small, because the
     // first few tags refuse little.
     batch = min(min(1 + tried / 8, max_batch), words.count() - tried)
-    is_promising = parallel.filled_by(batch, offset => {
-      set.refusal(words.at(tried + offset)[..rules.length]) is none
+    prospects = parallel.filled_by(batch, offset => {
+      prospect(set, words.at(tried + offset)[..rules.length])
     })
 
     for offset in 0..batch {
       if set.size() >= count or refused >= patience { return set }
-      is_added = is_promising[offset] and set.add(words.at(tried + offset)[..rules.length]) is none
-      refused = if is_added { 0 } else { refused + 1 }
+
+      // A kept tag counts as found, or the search could give up before it reached the word where
+      // the last one stopped.
+      is_found = match prospects[offset] {
+        :kept => true
+        :promising => set.add(words.at(tried + offset)[..rules.length]) is none
+        :refused => false
+      }
+
+      refused = if is_found { 0 } else { refused + 1 }
     }
 
     tried += batch
   }
 
   set
+}
+
+type Prospect = kept | promising | refused
+
+fn prospect(set: TagSet, word: [u8]) -> Prospect {
+  match set.refusal(word) {
+    none => :promising
+    some(:too_near(other)) if set.tags[other] == word => :kept
+    some(_) => :refused
+  }
 }
 
 // Every word of one length, each once, in an order that depends on the seed.

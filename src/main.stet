@@ -18,6 +18,7 @@ import ./sorter { Sorter }
 import ./split { Split }
 import ./stream
 import ./tag_file { Samples }
+import ./tag_set { TagSet }
 import ./tally { BadRead }
 
 // Designs DNA sample tags that survive inserted, dropped and changed letters, and sorts reads.
@@ -72,7 +73,7 @@ type Problem { message: Text }
 fn run_design(options: DesignOptions) {
   DesignOptions { length, edits, min_gc, max_gc, max_letter, max_repeat, .. } = options
   rules = Rules { length, edits, min_gc, max_gc, max_letter, max_repeat }
-  set = design.design(rules, options.count, options.seed)
+  set = design.design(TagSet.new(rules), options.count, options.seed)
   if set.size() < options.count {
     fail Problem {
       message: "found only {set.size()} of {options.count} tags; "

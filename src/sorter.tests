@@ -5,7 +5,7 @@ import ./rules { Rules }
 
 fn designed(length: Length, edits: Edits, count: Int, seed: u64) -> TagSet {
   rules = Rules { length, edits, min_gc: 0, max_gc: 100, max_letter: 100, max_repeat: 3 }
-  design(rules, count, seed, patience: 200)
+  design(TagSet.new(rules), count, seed, patience: 200)
 }
 
 // Measures the whole read against every tag.

@@ -5,7 +5,7 @@ const first_line = "# length=8 edits=1 min-gc=40 max-gc=60 max-letter=40 max-rep
 
 test "what's written reads back the same" {
   rules = Rules { length: 10, edits: 1, min_gc: 30, max_gc: 70, max_letter: 50, max_repeat: 3 }
-  set = design(rules, 10, 1)
+  set = design(TagSet.new(rules), 10, 1)
   written = format(Samples { set, names: naming.fill([], 10) })
   samples = parse(written.replace("\n", each("\n", "\r\n", "\n\n")))
   expect samples.set.rules == rules and samples.set.tags == set.tags

@@ -17,7 +17,7 @@ test "a tag is refused if it's flawed, or too near to another" {
 test "a whole list is judged as its tags are, one by one" {
   (length, edits) = each((6, 0), (9, 1), (14, 2), (20, 3), (24, 4))
   rules = Rules { ..loose, length, edits }
-  designed = design(rules, 70, 1)
+  designed = design(TagSet.new(rules), 70, 1)
   expect TagSet.of(rules, designed.tags) == designed
 
   var rng = random.new(1)
