@@ -3,7 +3,7 @@
 //     # length=8 edits=1 min-gc=40 max-gc=60 max-letter=40 max-repeat=2
 //     S1	ACGTGTCA
 import ./rules { Edits, Length, Percent, Rules }
-import ./tag_set { TagSet }
+import ./tag_set { Refused, TagSet }
 
 // names[i] is the sample that has set.tags[i].
 pub data Samples { set: TagSet, names: List<Text> }
@@ -38,14 +38,7 @@ pub fn parse(text: Str) -> Samples {
   unreadable = listing.add_lines(lines)
   Listing { names, tags, line_numbers } = take listing
   set = TagSet.of(rules, tags) catch refused {
-    listed = names.keys()
-    reason: Text = match refused.refusal {
-      :flawed(flaw) => flaw.message
-      :too_near(other) => "is too near to that of {listed[other]}"
-    }
-
-    message = "the tag of {listed[refused.index]} {reason}"
-    fail BadLine { number: line_numbers[refused.index], message }
+    fail BadLine { number: line_numbers[refused.index], message: explain(refused, names.keys()) }
   }
 
   if unreadable is some(line) { fail line }
@@ -54,6 +47,15 @@ pub fn parse(text: Str) -> Samples {
   }
 
   Samples { set, names: names.keys() }
+}
+
+pub fn explain(refused: Refused, names: [Text]) -> Text {
+  reason: Text = match refused.refusal {
+    :flawed(flaw) => flaw.message
+    :too_near(other) => "is too near to that of {names[other]}"
+  }
+
+  "the tag of {names[refused.index]} {reason}"
 }
 
 // The samples as the file lists them, before their tags are checked.

@@ -22,6 +22,7 @@ check_refused() {
 
 for link in "" .hard .soft; do
   for output in -o ">>" "1<>"; do
+    check_refused "design --keep tags --count 97 $output tags$link"
     check_refused "simulate tags --reads 1 $output tags$link"
   done
 
