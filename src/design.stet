@@ -16,6 +16,7 @@ const max_batch = 1 << 16
 pub fn design(kept: TagSet, count: Int, seed: u64, patience: Size = default_patience) -> TagSet {
   // So the set's claims are about the limits that were asked for.
   claim result.rules == kept.rules
+  claim result.tags.starts_with(kept.tags) and result.size() <= max(count, kept.size())
 
   rules = kept.rules
   words = Words.new(rules.length, seed)

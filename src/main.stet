@@ -122,6 +122,18 @@ fn starting_samples(options: DesignOptions) -> Samples {
 }
 
 fn run_design(options: DesignOptions) {
+  // No sample of the kept file is lost, moved, renamed or given another tag.
+  claim before tag_file.format(written) {
+    written.set.size() == options.count
+      and if options.keep is some(file) {
+        any load_samples(loaded) returned kept {
+          identical(loaded, file)
+            and written.begins_with(kept)
+            and written.set.rules == options.rules(kept.set.rules)
+        }
+      }
+  }
+
   start = starting_samples(options)
   set = design.design(start.set, options.count, options.seed)
   if set.size() < options.count {

@@ -10,9 +10,28 @@ pub data Samples { set: TagSet, names: List<Text> }
 
 pub data BadLine { number: Int, message: Text }
 
+pub spec fn Samples.begins_with(self, kept: Samples) -> Bool {
+  @names.starts_with(kept.names) and @set.tags.starts_with(kept.set.tags)
+}
+
+// The lines of the first `count` samples.
+spec fn Samples.lines(self, count: Int) -> [u8] {
+  name = @names.get(count - 1) else return []
+  tag = @set.tags.get(count - 1) else return []
+  @lines(count - 1) + name.bytes + ['\t'] + tag + ['\n']
+}
+
 pub fn format(samples: Samples) -> Text {
+  proved require samples.names.size == samples.set.size()
+  claim result.bytes == header(samples.set.rules).bytes + ['\n'] + samples.lines(samples.set.size())
+
   var text = "{header(samples.set.rules)}\n"
-  for index, tag in samples.set.tags { text.add("{samples.names[index]}\t{tag.utf8_lossy()}\n") }
+  for index, tag in samples.set.tags {
+    invariant text.bytes == header(samples.set.rules).bytes + ['\n'] + samples.lines(index)
+
+    proof utf8_ascii(tag)
+    text.add("{samples.names[index]}\t{tag.utf8_lossy()}\n")
+  }
 
   text
 }
