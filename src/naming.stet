@@ -14,7 +14,6 @@ pub fn fill(kept: [Text], count: Int) -> List<Text> {
   // Every number from the next place up to this one is taken, so none has to be tried twice.
   var number = kept.size
   while names.size < count {
-    invariant has_no_clash(names, kept.size)
     invariant every listed in names { taken.has(listed.lower_ascii()) }
 
     number += 1

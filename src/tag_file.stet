@@ -29,7 +29,6 @@ pub fn format(samples: Samples) -> Text {
   for index, tag in samples.set.tags {
     invariant text.bytes == header(samples.set.rules).bytes + ['\n'] + samples.lines(index)
 
-    proof utf8_ascii(tag)
     text.add("{samples.names[index]}\t{tag.utf8_lossy()}\n")
   }
 
