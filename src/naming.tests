@@ -9,6 +9,11 @@ test "a name that's taken, in either case, is passed over" {
   expect fill(["S9", "s10"], 9).join(" ") == "S9 s10 S3 S4 S5 S6 S7 S8 S11"
 }
 
+test "a long run of taken names is passed over only once" {
+  kept = List.filled_by(50_000, index => "S{(50_001 + index).zero_pad(6)}")
+  expect fill(kept, 100_000).last() == "S150000"
+}
+
 type Few = Int where 0 <= it <= 15
 
 test "the names are those of a search from each sample's own place" (

@@ -31,3 +31,9 @@ check_refusal "$(sed -n 's/^S1 //p' large.tsv)" "is too near to that of S1"
 # The tables of damaged forms can't name this many samples, but each still gets its read.
 awk 'NR > 1 { print "@" $1 "\n" $2 "\n+\n" $2 }' large.tsv | "$PROGRAM" sort large.tsv > counts.tsv
 [ "$(grep -c '^S.*	1$' counts.tsv)" = 300000 ]
+
+# The set is grown as quickly, even under other rules, and with the next 300,000 names taken.
+awk 'NR == 1 { print; next } { print "s" NR + 299999 "\t" $2 }' large.tsv > kept.tsv
+timeout 20 "$PROGRAM" design --keep kept.tsv --count 300050 --max-repeat 13 -o grown.tsv
+head -n 300001 grown.tsv | sed '1s/=13$/=12/' | cmp - kept.tsv
+[ "$(tail -n 1 grown.tsv | cut -f 1)" = S600050 ]
