@@ -20,13 +20,16 @@ pub fn design(kept: TagSet, count: Int, seed: u64, patience: Size = default_pati
 
   rules = kept.rules
   words = Words.new(rules.length, seed)
+  kept_tags = Set.of(kept.tags)
   var set = copy kept, tried = 0, refused = 0
   while tried < words.count() {
     // Most words are refused, so all cores sift a batch first. Batches start small, because the
     // first few tags refuse little.
     batch = min(min(1 + tried / 8, max_batch), words.count() - tried)
-    prospects = parallel.filled_by(batch, offset => {
-      prospect(set, words.at(tried + offset)[..rules.length])
+    is_promising = parallel.filled_by(batch, offset => {
+      word = words.at(tried + offset)
+      is_kept = not kept_tags.is_empty() and kept_tags.has(word[..rules.length])
+      is_kept or set.refusal(word[..rules.length]) is none
     })
 
     for offset in 0..batch {
@@ -34,10 +37,9 @@ pub fn design(kept: TagSet, count: Int, seed: u64, patience: Size = default_pati
 
       // A kept tag counts as found, or the search could give up before it reached the word where
       // the last one stopped.
-      is_found = match prospects[offset] {
-        :kept => true
-        :promising => set.add(words.at(tried + offset)[..rules.length]) is none
-        :refused => false
+      is_found = is_promising[offset] and {
+        word = words.at(tried + offset)
+        kept_tags.has(word[..rules.length]) or set.add(word[..rules.length]) is none
       }
 
       refused = if is_found { 0 } else { refused + 1 }
@@ -47,16 +49,6 @@ pub fn design(kept: TagSet, count: Int, seed: u64, patience: Size = default_pati
   }
 
   set
-}
-
-type Prospect = kept | promising | refused
-
-fn prospect(set: TagSet, word: [u8]) -> Prospect {
-  match set.refusal(word) {
-    none => :promising
-    some(:too_near(other)) if set.tags[other] == word => :kept
-    some(_) => :refused
-  }
 }
 
 // Every word of one length, each once, in an order that depends on the seed.
