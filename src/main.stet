@@ -129,6 +129,7 @@ fn run_design(options: DesignOptions) {
         any load_samples(loaded) returned kept {
           identical(loaded, file)
             and written.begins_with(kept)
+            and naming.has_no_clash(written.names, kept.names.size)
             and written.set.rules == options.rules(kept.set.rules)
         }
       }

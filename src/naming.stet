@@ -24,7 +24,7 @@ pub fn fill(kept: [Text], count: Int) -> List<Text> {
   names
 }
 
-spec fn has_no_clash(names: [Text], first_new: Size) -> Bool {
+pub spec fn has_no_clash(names: [Text], first_new: Size) -> Bool {
   every later in first_new..names.size {
     every earlier in 0..later { names[earlier].lower_ascii() != names[later].lower_ascii() }
   }
