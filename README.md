@@ -23,6 +23,15 @@ The last command prints:
 
 Each command has `--help`. The exit code is 1 for bad data or a request that can't be met, and 2 for a wrong option or a file that can't be read or written.
 
+## Adding tags to a set
+    tmp/sliptag design --keep tmp/tags.tsv --count 200 --min-gc 25 --max-gc 75 --max-letter 50 --max-repeat 3 -o tmp/more.tsv
+
+`--keep FILE` starts from a tag file. Its samples come first, with their names and tags unchanged, and new ones follow until there are `--count` in all. The search is the usual one for `--seed`, and takes each word that fits beside the tags before it.
+
+- **Rules.** Each of the six settings is FILE's unless you give its option, and the new line of rules shows the result. It's for the whole set, so fewer `--edits` weaken the promise for the kept samples too.
+- **Names.** A new sample is `S` and its place in the list, padded with zeros to as many digits as `--count` has. If an earlier sample has that name, in either case, it takes the next higher number that's free.
+- **Refusals.** It exits with 1 and writes nothing if `--count` is below the number in FILE, if too few tags are found, if the output is FILE, or if a kept tag would break the new rules, as with another `--length`.
+
 ## A file for each sample
     tmp/sliptag sort tmp/tags.tsv tmp/reads.fastq --split tmp/samples
     tmp/sliptag sort tmp/tags.tsv <(zcat R1.gz) --mates <(zcat R2.gz) --split tmp/pairs
@@ -55,13 +64,15 @@ bench/load.sh makes and times the first five runs below. Each read has 100 lette
 | 5 million by 10,000 two-edit tags of 20 letters | 0.10 s | 12 MB |
 | Designing 100,000 one-edit tags of 16 letters | 40 s | 13 MB |
 | Sorting half a million reads by those | 0.09 s | 40 MB |
+| Adding 1,000 tags to those | 3.3 s | 39 MB |
 
 A split reads its inputs in order (src/feed.stet, src/split.stet) and gathers the rows' text in one unnamed file for each input (src/spool.stet). Then it copies out one row's file at a time (src/folder.stet). So only a few files are ever open, and memory doesn't grow with the reads. Ten million reads by the default tags took 8 s and 15 MB, and 20 million pairs (11 GB) by 10,000 tags took 56 s and 76 MB.
 
 ## What's proved
 The proofs are about the code that runs, vector code included. They compare it with slow definitions: src/distance.stet for edits, src/nearest.stet for where a read has to go, src/reads.stet for the reads in some FASTQ, and `obeys` in src/rules.stet for the limits. They cover the calls that return, so they don't rule out a panic or a run that never ends.
 
-- **Tags.** Every tag in a set, whether designed or read from a file, obeys that set's limits on length, letter balance and repeats, and every two are more than twice the promised edits apart. A list of tags is accepted exactly when that's so, and otherwise its first bad tag is blamed. If it promises up to three edits, only that tag is compared with the others without the index. Reading the limits and tags from options or text is only tested, and so is writing them out.
+- **Tags.** Every tag in a set, whether designed or read from a file, obeys that set's limits on length, letter balance and repeats, and every two are more than twice the promised edits apart. A list of tags is accepted exactly when that's so, and otherwise its first bad tag is blamed. If it promises up to three edits, only that tag is compared with the others without the index. Reading the limits and tags from options or text is only tested, and so are wording the line of rules and handing the text to the output.
+- **Adding tags.** The text that `design` makes has a line of rules, and then just a line for each of `--count` samples, with its name and tag. With `--keep`, those begin with all the samples that were read from FILE, in order, with their names and tags unchanged. No new name equals an earlier one, even in the other case. Reading FILE is only tested.
 - **The promise.** A read of a tag with at most the promised edits goes to that tag's sample, whatever follows it, and with any `--rescue`.
 - **Ties.** In all three stages, a read goes to a sample exactly when that tag is within reach and nearer than every other. Otherwise it's `unmatched` if no tag is within reach, and `ambiguous` if one is. Each of those verdicts has a row of the counts to itself.
 - **Memory.** The lists that a search of the index fills grow at most with a batch's reads plus the index's size, and not with their product. All other use of memory is only measured.
@@ -80,6 +91,7 @@ The proofs are about the code that runs, vector code included. They compare it w
 - Sorting a file in sections is compared with reading it in order, with cuts in many places, with qualities that look like headers, and with the cores taking turns in many orders.
 - That a run on good input succeeds, and that a bad read or a bad tag is reported by the right number or line. One claim is tested and not proved: that the index never panics on a list of tags, and refuses it for the reason that checking pair by pair would.
 - That `design` finds tags, and that `simulate` makes the reads that its headers describe.
+- Which settings, words and numbers `design --keep` chooses, and its refusals. The words and numbers are compared with plain models'. test/keep.sh and test/large_tag_file.sh grow a full set, a sparse one and one of 300,000 tags.
 - The tables of damaged forms, which can only change the speed, since each guess is checked.
 - Reading and writing files is tested on damaged input, and saving the unassigned reads under simulated crashes and disk failures.
 - That no output replaces an input (test/redirects.sh), and that files, links and pipes give the same output (test/routes.sh).
