@@ -69,18 +69,24 @@ bench/load.sh makes and times the first five runs below. Each read has 100 lette
 A split reads its inputs in order (src/feed.stet, src/split.stet) and gathers the rows' text in one unnamed file for each input (src/spool.stet). Then it copies out one row's file at a time (src/folder.stet). So only a few files are ever open, and memory doesn't grow with the reads. Ten million reads by the default tags took 8 s and 15 MB, and 20 million pairs (11 GB) by 10,000 tags took 56 s and 76 MB.
 
 ## What's proved
-The proofs are about the code that runs, vector code included. They compare it with slow definitions: src/distance.stet for edits, src/nearest.stet for where a read has to go, src/reads.stet for the reads in some FASTQ, and `obeys` in src/rules.stet for the limits. They cover the calls that return, so they don't rule out a panic or a run that never ends.
+The proofs are about the code that runs, vector code included. They compare it with slow definitions: src/distance.stet and src/grid.stet for edits, src/nearest.stet for where a read has to go, src/reads.stet for the reads in some FASTQ, and `obeys` in src/rules.stet for the limits.
 
-- **Tags.** Every tag in a set, whether designed or read from a file, obeys that set's limits on length, letter balance and repeats, and every two are more than twice the promised edits apart. A list of tags is accepted exactly when that's so, and otherwise its first bad tag is blamed. If it promises up to three edits, only that tag is compared with the others without the index. Reading the limits and tags from options or text is only tested, and so are wording the line of rules and handing the text to the output.
-- **Adding tags.** The text that `design` makes has a line of rules, and then just a line for each of `--count` samples, with its name and tag. With `--keep`, those begin with all the samples that were read from FILE, in order, with their names and tags unchanged. No new name equals an earlier one, even in the other case. Reading FILE is only tested.
+They all have these limits:
+- They don't rule out a panic, a run that never ends, or a run that fails on good input. What they say of an input holds if the run succeeds and the input doesn't change meanwhile.
+- Reading the options and the tag file's text is only tested, including which name goes with which tag.
+- So is all output: wording the line of rules, printing each count beside its sample's name, and getting any text into its file.
+
+The rules:
+- **Tags.** Every tag in a set, whether designed or read from a file, obeys that set's limits on length, letter balance and repeats, and every two are more than twice the promised edits apart. A list of tags is accepted exactly when that's so, and otherwise its first bad tag is blamed.
+- **Adding tags.** The text that `design` makes has a line of rules, and then just a line for each of `--count` samples, with its name and tag. With `--keep`, those begin with all the samples that were read from FILE, in order, with their names and tags unchanged. No new name equals an earlier one, even if case is ignored.
 - **The promise.** A read of a tag with at most the promised edits goes to that tag's sample, whatever follows it, and with any `--rescue`.
-- **Ties.** In all three stages, a read goes to a sample exactly when that tag is within reach and nearer than every other. Otherwise it's `unmatched` if no tag is within reach, and `ambiguous` if one is. Each of those verdicts has a row of the counts to itself.
-- **Memory.** The lists that a search of the index fills grow at most with a batch's reads plus the index's size, and not with their product. All other use of memory is only measured.
-- **Records.** The records that are found in a piece of input are well formed, have only line endings between them, and are the reads that the whole input has there. The fast splitter gives the plain one's records and faults, and faults only at a place where no good record begins, however the input goes on after that piece.
-- **Reading in order,** as from a pipe. If the run succeeds, and a file doesn't change meanwhile, each of the input's reads has added one to its right row and to no other. The text that's gathered for `--unassigned` is that of exactly the reads that went to no sample, unchanged and in order. Handing it to the file is only tested.
-- **Reading in sections,** if the file doesn't change meanwhile. A section's verdicts and unassigned reads are those of just the reads in its range. The ledger accepts each section at most once, with no gap or overlap in the input or in the unassigned reads, and a core counts and writes only after it's given an acceptance. Sections that are accepted up to the file's end add up to the whole file, and adding up the cores' counts loses none. No proof spans the cores, so that they finish every section, and pair each ruling with the right work, is left to the check and the tests below.
-- **The cut** is the longest of a read's beginnings that are the fewest edits from its sample's tag (src/cut.stet).
-- **Splitting,** if it succeeds and the inputs don't change meanwhile. Each read is counted once, in its right row. The text that's gathered for a row is that of just its reads, in order, with plain newlines and nothing lost but the cut (src/rewrite.stet). There are as many mates as reads, each has its read's name, and each is gathered uncut at the same place in the same row. What's gathered for `--unassigned` is as above. Keeping that text on the disk, and getting it into the right files, is only tested.
+- **Ties.** A read goes to a sample exactly when that tag is nearer than every other, and within reach: the promised edits plus `--rescue`. It's `ambiguous` if the nearest tags within reach tie, and `unmatched` if none is within reach.
+- **Records.** Each FASTQ record that's accepted is well formed, and only line endings are skipped between records. The code that finds records never calls a good one bad.
+- **Counting, when one core reads the input,** as from a pipe. Each read adds one to its right row and to no other. The reads that are picked for `--unassigned` are exactly those that went to no sample, unchanged and in order.
+- **Counting, when the cores share a file,** as is usual above 1 MB. Here only the parts of that rule are proved. Each section of the file is sorted rightly. A section is accepted at most once, with no gap or overlap, and accepted sections that reach the file's end give the whole file's answer. That the cores finish every section, and count and save just the accepted work, is tested, and the totals are checked on every run.
+- **The cut** is the longest of a read's beginnings that are the fewest edits from its sample's tag.
+- **Splitting.** Each read is counted once in its right row, and is handed over once, in order, to be stored for that row. It has plain newlines, and has lost nothing but the cut. There are as many mates as reads. Each has its read's name, and is handed over uncut for the same place in the same row. The right reads are picked for `--unassigned`. Storing what's handed over, in memory and then on the disk, is only tested.
+- **Speed and memory.** If a tag file promises up to three edits, only a refused tag is compared with all the others without the index. The memory for one search of the index grows at most with the reads in a batch plus the index's size. All other speed and memory is only measured.
 
 ## What's checked at run time
 - After a file is sorted in sections, the accepted sections have to reach its end, and the cores have to have counted as many reads, and gathered as many unassigned bytes, as those sections hold. Otherwise `sort` panics, prints no counts and leaves the file of unassigned reads as it was.
