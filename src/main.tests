@@ -212,6 +212,20 @@ test "the kept file is never overwritten" with scenarios {
   })
 }
 
+test "a second --keep is refused, and the first set is left as it was" with scenarios {
+  with_tool(() => {
+    write_file("A", usual_rules + organs)
+    write_file("B", usual_rules + "gut\tGCATCTCTGCTA\nskin\tCAACAAGTGTCG\n")
+    expect_refusal(
+      "design --keep A --keep B --count 5 -o A",
+      2,
+      "--keep was given twice (see --help)",
+    )
+    expect run_command("design --keep A --count 2")
+      == CommandResult { stdout: usual_rules + organs }
+  })
+}
+
 test "simulate gives the same reads for the same seed" with scenarios {
   with_tool(() => {
     reads = run_command("simulate tags --reads 5").stdout
