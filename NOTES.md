@@ -12,6 +12,7 @@
 6. With `--split`, each read is written exactly once, in order, to the file of the row that counted it. It loses nothing but the cut, and its mate is at the same place in the partner file.
 7. However a run ends, the folder that it makes is complete or absent.
 8. A set that `design --keep` writes begins with all of FILE's samples, in order, with their names and tags unchanged.
+9. No value given to an option is silently replaced by a later one.
 
 ## Other rules
 - Letters are balanced by two limits: one on G and C together, and one on any single letter.

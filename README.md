@@ -21,7 +21,7 @@ The last command prints:
 - **simulate** writes FASTQ, with each read's true sample and number of edits in its header. `--edits N` makes exactly N edits in every tag.
 - **sort** reads FASTQ from a file or standard input. A read goes to the sample whose tag it begins with, give or take the promised edits, and is otherwise `unmatched`. `--rescue N` allows N more edits: the nearest tag wins, and a tie is `ambiguous`. A read with more edits than were promised can reach the wrong sample, and a rescue makes that likelier. So can a read with no tag, if it happens to begin like one: with the default tags, about 1.5% of random reads reach a sample, and 21% with `--rescue 1`. Longer tags make that rarer.
 
-Each command has `--help`. The exit code is 1 for bad data or a request that can't be met, and 2 for a wrong option or a file that can't be read or written.
+Each command has `--help`. The exit code is 1 for bad data or a request that can't be met, and 2 for a wrong option or a file that can't be read or written. Giving an option twice is a wrong option, in any spelling, and even if the values agree.
 
 ## Adding tags to a set
     tmp/sliptag design --keep tmp/tags.tsv --count 200 --min-gc 25 --max-gc 75 --max-letter 50 --max-repeat 3 -o tmp/more.tsv

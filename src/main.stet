@@ -340,7 +340,7 @@ fn run(command: Command) {
 fn report_problem(message: Str) -> u8 { io.report(1, "sliptag: {system.unquoted_line(message)}") }
 
 fn main() -> u8 {
-  command = cli.read<Command>("sliptag") catch e { return cli.report(e) }
+  command = cli.read<Command>("sliptag", reject_repeats: true) catch e { return cli.report(e) }
   run(command) catch e {
     return match e {
       Problem(problem) => report_problem(problem.message)
