@@ -668,6 +668,18 @@ test "mates need a split, have to be there, and aren't overwritten" with scenari
   })
 }
 
+test "reads aren't accepted as their own mates, but a copy of them is" with scenarios {
+  with_pairs(() => {
+    expect_refusal(
+      "sort tags reads --mates ./reads --split out -u rest",
+      1,
+      "the reads and the mates are the same file",
+    )
+    write_file("twin", some_reads.join(""))
+    expect numbers_in(run_command("sort tags reads --mates twin --split out")) == "0 2 0 0 1"
+  })
+}
+
 test "a folder of pairs is complete or absent too" with scenarios {
   with_pairs(() => check_all_or_nothing("sort tags reads --mates mates --split out"))
 }
