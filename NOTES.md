@@ -13,6 +13,7 @@
 7. However a run ends, the folder that it makes is complete or absent.
 8. A set that `design --keep` writes begins with all of FILE's samples, in order, with their names and tags unchanged.
 9. No value given to an option is silently replaced by a later one.
+10. A read is never paired with itself by giving one file as both inputs.
 
 ## Other rules
 - Letters are balanced by two limits: one on G and C together, and one on any single letter.
@@ -43,6 +44,7 @@ With `--split`:
 - A read and its mate have the same name: the header up to its first space or tab, less one final `/1` or `/2`. Either may have either ending, and case matters.
 - The first pair at fault is reported, with exit code 1. It's "read N" if the read is a bad record and its mate isn't, and otherwise "mate N".
 - The mates are an input like any other, so they're never overwritten.
+- One pipe or device, even /dev/null, counts as one file, so it can't be both the reads and the mates. What's behind two pipes isn't compared.
 - The exit code is 1 if anything is at FOLDER, even a broken link or something that appears during the run, or if another run is just saving it. It's also 1 if `--unassigned` is FOLDER or inside it, and 2 if the folder above is missing, or if `--unassigned` is a link to a name in a missing folder, even FOLDER.
 - A sample's name has only ASCII letters, digits, `_`, `-` and `.`, and begins with a letter or digit. It can't differ only in case from another's, or from `ambiguous` or `unmatched`. One that's too long for the disk fails once the reads are sorted, with exit code 2.
 - The folder is put in place first, then the file of unassigned reads, and then the counts are printed. So a failure to write either of those can leave a complete folder.

@@ -39,7 +39,7 @@ Each command has `--help`. The exit code is 1 for bad data or a request that can
 `--split FOLDER` makes a new folder with a FASTQ file for each row of the counts, even a row of 0: `S1.fastq` and so on, `ambiguous.fastq` and `unmatched.fastq`. Each has its reads in the input's order, with plain newlines. However the run ends, the folder is complete or absent. The counts and the `--unassigned` file are the same as without it.
 
 - **The cut.** A sample's read loses the beginning that's the fewest edits from its tag, or the longest of those that tie, and as many qualities. Other reads aren't cut. **A slip near a tag's end can make the cut miss the true end.** For example, if the tag's last letter was dropped, that looks like a change of it, so one letter too many is cut.
-- **Pairs.** `--mates FILE` gives the reads' mates, in the same order. Each row then has two files, such as `S1_R1.fastq` and `S1_R2.fastq`. Only the read decides the row, and a mate is never cut. The two must have the same name: the header up to its first space or tab, less one final `/1` or `/2`. Either input may be a pipe. If one program writes both, it can get up to 8 MB ahead in either.
+- **Pairs.** `--mates FILE` gives the reads' mates, in the same order. Each row then has two files, such as `S1_R1.fastq` and `S1_R2.fastq`. Only the read decides the row, and a mate is never cut. The two must have the same name: the header up to its first space or tab, less one final `/1` or `/2`. If the reads and the mates are one file, by any path, link or redirection, `sort` exits with 1. Either input may be a pipe. If one program writes both, it can get up to 8 MB ahead in either.
 - **Refusals.** Nothing may be at FOLDER yet, the folder above it has to exist, and `--unassigned` can't be in it. A sample's name may have only ASCII letters, digits, `_`, `-` and `.`, has to begin with a letter or digit, and can't differ only in case from another row's. After a refusal, a bad record or a bad pair, there are no counts and no new files.
 - **Room.** While it runs, it needs up to twice the folder's size on that disk.
 
@@ -102,5 +102,6 @@ The rules:
 - Reading and writing files is tested on damaged input, and saving the unassigned reads under simulated crashes and disk failures.
 - That no output replaces an input (test/redirects.sh), and that files, links and pipes give the same output (test/routes.sh).
 - A split's files are compared with a plain model's. Its refusals, and which pair it blames, are tested by example. That the folder is complete or absent is tested under simulated kills, power cuts and disk failures, and with two runs at once.
+- That one file is never taken as both the reads and their mates (test/mates.sh).
 - test/split.sh splits 200,000 pairs among 10,000 samples with 1,024 open files allowed, from files and from two pipes that have one writer.
 - test/run.sh sorts over two million reads that have the full promised damage, and compares the counts with the truth in their headers.

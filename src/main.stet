@@ -198,8 +198,16 @@ fn run_simulate(tags: cli.File, options: SimulateOptions) {
 // Returns none for standard input that has to be read in order, which may still be a file.
 fn open_reads(reads: cli.File?, out: cli.File?) -> io.File? {
   opened = if reads is some(named) { some(io.open(named.path())) } else { io.open_stdin() }
-  refuse_to_overwrite(out, opened?.stat() else io.stat("/dev/stdin"))
+  refuse_to_overwrite(out, stat_of(opened))
   opened
+}
+
+fn stat_of(input: io.File?) -> io.Stat? { input?.stat() else io.stat("/dev/stdin") }
+
+fn refuse_own_mates(reads: io.File?, mates: io.File) {
+  if stat_of(reads) is some(source) and source.is_same_file(mates.stat()) {
+    fail Problem { message: "the reads and the mates are the same file" }
+  }
 }
 
 // Every core has to be able to read the input and write the output, which rules out pipes. A
@@ -312,6 +320,7 @@ fn run_sort(tags: cli.File, reads: cli.File?, options: SortOptions) {
   refuse_to_overwrite(options.unassigned, io.stat(tags.path()))
   input = open_reads(reads, options.unassigned)
   mates = if options.mates is some(named) { open_reads(named, options.unassigned) } else { none }
+  if mates is some(file) { refuse_own_mates(input, file) }
   if options.unassigned is some(named) { refuse_to_lose_counts(named) }
   out = options.unassigned?.path()
   samples = load_samples(tags)
