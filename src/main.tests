@@ -322,6 +322,16 @@ test "sort counts each read once, and saves the unassigned ones" with scenarios 
   })
 }
 
+test "the counts begin a line of their own after a last read with no newline" with scenarios {
+  unended = "@a\nAAAA\n+\nIIII"
+  with_tool(() => {
+    expect run_command("sort tags -u /dev/stdout", input: unended)
+      == CommandResult { stdout: "{unended}\n{counts_of([0, 0, 0], 0, 1).stdout}" }
+    expect run_command("sort tags -u rest", input: unended) == counts_of([0, 0, 0], 0, 1)
+    expect read_file("rest") == unended
+  })
+}
+
 test "a rescue takes a read with one nearest tag, and leaves a tie" with scenarios {
   with_tool(() => {
     expect run_command("sort tags reads --rescue 1 -u rest") == counts_of([3, 1, 2], 1, 1)
