@@ -29,7 +29,7 @@
 - `design` gives up after 16,777,216 refused words in a row, or once it has tried every word. It then says how many tags it found, and writes none. The search is greedy, so a larger set may exist.
 - A simulated edit may undo an earlier one, so a read can be nearer to its tag than its header says.
 - No command writes to one of its inputs, even through a link or a redirection. It can't see which file is behind a pipe, so `cat reads | sliptag sort tags -u reads` does replace the reads.
-- `sort` refuses to print the counts to the file that `--unassigned` would replace. With `-u /dev/stdout` they follow the reads.
+- `sort` refuses to print the counts to the file that `--unassigned` would replace. If the two share a stream, as with `-u /dev/stdout`, the counts follow the reads, with one LF between if the reads don't end in one.
 
 With `design --keep`:
 - FILE is read as `sort` reads it, so its tags have to obey its own line of rules, even if an option loosens them. It's an input, so it's never overwritten.

@@ -232,12 +232,33 @@ fn reader_of(take file: io.File?) -> io.Reader {
   }
 }
 
+fn is_standard_output(path: Path) -> Bool {
+  match path.display() {
+    "/dev/stdout" | "/dev/fd/1" => true  // These are printed to even where there's no such file.
+    "/dev/tty" => Terminal.is_terminal(:output)  // It's a device that stands for another.
+    else => io.stat("/dev/stdout") is some(printed) and leads_to(path, printed)
+  }
+}
+
+// If the counts will follow the reads, it ends their last line.
+fn save_unassigned<E>(path: Path, fill: fn(fn([u8]) fails io.Error) fails E | io.Error) {
+  io.save_or_print(path, add => {
+    var is_line_open = false
+    fill(text => {
+      add(text)
+      if text.last() is some(last) { is_line_open = last != '\n' }
+    })
+
+    if is_line_open and is_standard_output(path) { add("\n") }
+  })
+}
+
 fn sort_in_order(sorter: Sorter, take file: io.File?, out: Path?) -> Counts {
   var counts = Counts.new(sorter.sample_count())
   var input = reader_of(file)
   match out {
     some(path) =>
-      io.save_or_print(path, add => { _ = stream.sort(sorter, edit input, edit counts, add) })
+      save_unassigned(path, add => { _ = stream.sort(sorter, edit input, edit counts, add) })
     none => _ = stream.sort(sorter, edit input, edit counts, _ => {})
   }
 
@@ -279,7 +300,7 @@ fn sort_to_folder(
 
   // The folder is saved inside this save, so that if it's refused the old file is left.
   match out {
-    some(path) => io.save_or_print(path, add => {
+    some(path) => save_unassigned(path, add => {
       counts = make_folder(sorter, samples, edit reads, edit mates, place, add)
     })
     none => counts = make_folder(sorter, samples, edit reads, edit mates, place, _ => {})
