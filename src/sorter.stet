@@ -129,6 +129,9 @@ pub fn Sorter.sort(self, bytes: [u8], records: [Record], heads: [Head], edit bat
   claim batch.bins == wanted and records.size <= u32.max_value()
   claim batch.unassigned == positions_below(batch.bins, first_sample_bin, records.size)
 
+  // Measuring a read against every tag is slow. If the index can hold the reach, that's never done.
+  claim if @reach <= max_depth { Panel.distances never called }
+
   @sort_heads(heads, edit batch)
   spec indexed = batch.bins
   if not can_index(@length, @reach) {
