@@ -48,8 +48,8 @@ A dropped letter pulls the next one into the tag's place, so the usual edit dist
 
 `sort` packs each read's first 32 letters at two bits a letter, and takes it through up to three stages (src/sorter.stet). They give the same answers, and differ only in speed.
 1. Small tables of how the tags' damaged forms begin give a guess (src/forms.stet). Vector code tests it, 16 reads at a time (src/band.stet).
-2. If that fails, an index of the tags' pieces lists the few tags that could be within reach, and those are tested (src/pieces.stet). The same index checks a tag file that promises up to three edits.
-3. If the reach is over six edits, or it and a tag's length come to over 32, a read that's still left is measured against every tag (src/panel.stet).
+2. If that fails, an index of the tags' pieces lists the few tags that could be within reach, and those are tested (src/pieces.stet). Where a tag and its edits come to over 32 letters, the index goes by the tag's beginning, and each tag that it finds is then tested whole. The same index checks a tag file that promises up to three edits.
+3. If the promised edits and `--rescue` come to over six, a read that's still left is measured against every tag (src/panel.stet). **That's slow for a large set:** each such read takes about 20 µs for 10,000 tags. So two million reads at `--error-rate 0.05` take 9 s with two-edit tags of 31 letters and `--rescue 5`, where they take 0.1 s with no rescue and 0.25 s with `--rescue 4`.
 
 Each core reads and sorts its own sections of a file (src/sections.stet), and the unassigned reads go to the disk meanwhile (src/draft.stet). If the reads come from a pipe, or `--unassigned` names a pipe, a device or a link, one core does all the reading, which takes several times as long.
 
@@ -86,7 +86,7 @@ The rules:
 - **Counting, when the cores share a file,** as is usual above 1 MB. Here only the parts of that rule are proved. Each section of the file is sorted rightly. A section is accepted at most once, with no gap or overlap, and accepted sections that reach the file's end give the whole file's answer. That the cores finish every section, and count and save just the accepted work, is tested, and the totals are checked on every run.
 - **The cut** is the longest of a read's beginnings that are the fewest edits from its sample's tag.
 - **Splitting.** Each read is counted once in its right row, and is handed over once, in order, to be stored for that row. It has plain newlines, and has lost nothing but the cut. There are as many mates as reads. Each has its read's name, and is handed over uncut for the same place in the same row. The right reads are picked for `--unassigned`. Storing what's handed over, in memory and then on the disk, is only tested.
-- **Speed and memory.** If a tag file promises up to three edits, only a refused tag is compared with all the others without the index. The memory for one search of the index grows at most with the reads in a batch plus the index's size. All other speed and memory is only measured.
+- **Speed and memory.** If a tag file promises up to three edits, only a refused tag is compared with all the others without the index. If the promised edits and `--rescue` come to six or fewer, no read goes to the third stage. The memory for one search of the index grows at most with the reads in a batch plus the index's size. All other speed and memory is only measured.
 
 ## What's checked at run time
 - After a file is sorted in sections, the accepted sections have to reach its end, and the cores have to have counted as many reads, and gathered as many unassigned bytes, as those sections hold. Otherwise `sort` panics, prints no counts and leaves the file of unassigned reads as it was.

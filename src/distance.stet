@@ -66,6 +66,18 @@ pub proof fn triangle(a: [u8], b: [u8], sequence: [u8]) {
   }
 }
 
+pub proof fn beginning_is_no_further(tag: [u8], size: Int, sequence: [u8]) {
+  require 0 <= size <= tag.size
+  decreases size + sequence.size
+  claim distance(tag[..size], sequence) <= distance(tag, sequence)
+
+  if size > 0 and sequence.size > 0 {
+    beginning_is_no_further(tag[1..], size - 1, sequence[1..])
+    beginning_is_no_further(tag[1..], size - 1, sequence)
+    beginning_is_no_further(tag, size, sequence[1..])
+  }
+}
+
 pub proof fn slips_bound_distance(tag: [u8], slips: [Slip], tail: [u8]) {
   claim distance(tag, damaged(tag, slips) + tail) <= slips.size
 

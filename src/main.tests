@@ -339,6 +339,23 @@ test "a rescue takes a read with one nearest tag, and leaves a tie" with scenari
   })
 }
 
+test "a rescue goes by the whole of a long tag" with scenarios {
+  tags = "# length=31 edits=2 min-gc=40 max-gc=60 max-letter=40 max-repeat=2\n"
+    + "S1\tGTCTGGACTTCCGATGCTAGTCGGTCATGCG\nS2\tAGGAAGAACCTCCTTGCCGGAGCTTCACTAA\n"
+  last_changed = "GTTCTGGACTATCCGATGCCTAGTCGGTCATGCANNNN"
+  reads = fastq_of([
+    "GTTCTGGACTATCCGATGCCTAGTCGGTCATGCGNNNN",
+    last_changed,
+    "GGAAGAACCCCTTGCCGGGCTTCACTAA",
+    "AGGAAGAACCTCCTTGCCGGAGCTTCACTAAACGT",
+  ])
+  with_tool(() => {
+    write_file("tags", tags)
+    expect numbers_in(run_command("sort tags --rescue 1 -u rest", input: reads)) == "1 2 0 1"
+    expect read_file("rest") == fastq_of([last_changed])
+  })
+}
+
 test "reads that are longer than a piece are counted once" with scenarios {
   tail = "A".repeat(stream.piece_bytes)
   with_tool(() => {

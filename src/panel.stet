@@ -69,6 +69,17 @@ inline fn Block.put(edit self, lane: Int, tag: [u8]) {
   }
 }
 
+// Returns `distance(tag, sequence)` for the tag that was added at this index.
+pub simd fn Panel.distance_from(self, index: Size, sequence: [u8]) -> u32 {
+  require index < @size
+  proved require sequence.size <= max_sequence
+  claim result == distance(@tag(index), capitals(sequence))
+
+  block = @blocks[index / lanes]
+  proof least_is_distance(block.lane(index % lanes).tag(@length), capitals(sequence))
+  block.align(@length, sequence).least_in_last_row[index % lanes]
+}
+
 // Returns `distance(tag, sequence)` for each tag, in the order that they were added.
 pub simd fn Panel.distances(self, sequence: [u8]) -> List<u8> {
   proved require sequence.size <= max_sequence

@@ -16,7 +16,10 @@ test "distances agree with the model" (seed: u32, length: Length, count: Count) 
   var sequence = with_edits(edit rng, tags[count - 1], "ACGTN", edits)
   sequence.append(random_word(edit rng, "ACGTN", 8))
   sequence.truncate(rng.below(2 * sequence.size))
-  expect panel_of(tags).distances(sequence) == tags.map(tag => u8(plain_distance(tag, sequence)))
+  panel = panel_of(tags)
+  expected = tags.map(tag => u8(plain_distance(tag, sequence)))
+  expect panel.distances(sequence) == expected
+  expect panel.distance_from(count - 1, sequence) == expected[count - 1]
 }
 
 test "the first near tag is the model's" (seed: u32, length: Length, count: Count) {

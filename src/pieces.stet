@@ -85,7 +85,7 @@ inline fn Cut.add_keys(self, tag: Head, length: Length, edit keys: List<u32>) {
 // every entry is a real tag, even in the padding at the end.
 pub type Piece {
   cut: Cut,
-  length: Length,
+  pub readonly length: Length,
   pub readonly depth: Depth,
   starts: List<u32>,
   low: List<u32>,

@@ -2,17 +2,19 @@
 // that it's given, and leaves the rest to a slower one:
 // 1. The tables of damaged forms each guess one tag, and that's tested.
 // 2. The index of pieces finds any tag within the promise, and then those at each rescued edit.
+//    Where a damaged tag might not fit in a head, the index goes by the tag's beginning, and what
+//    it finds is tested whole.
 // 3. If the reach goes beyond the index, the read is measured against every tag.
 part proofs/sorter
 
 import ./band { Depth, Reads, Tags, lanes, max_depth, within }
-import ./distance { Slip, damaged, distance }
+import ./distance { Slip, beginning_is_no_further, damaged, distance }
 import ./dna { capitals, is_dna }
 import ./fastq { Record, are_heads_of, reads_at }
 import ./forms { Forms }
 import ./grid
 import ./head { Head, head_size, spells_its_tag, stands_for_its_read }
-import ./nearest { is_nearest, is_out_of_reach, right_bin }
+import ./nearest { right_bin }
 import ./panel { Panel }
 import ./pieces { Match, Piece, Probe, is_index }
 import ./reads { Read }
@@ -54,15 +56,15 @@ pub fn Sorter.new(set: TagSet, rescue: Edits, budget: Int = forms.default_budget
   reach = set.rules.edits + rescue
   sure_depth = min(set.rules.edits, max_depth)
   var rescues = List<List<Piece>>()
-  if can_index(length, reach) {
+  if reach <= max_depth {
     for depth in sure_depth + 1..reach + 1 {
       invariant rescues.size == depth - sure_depth - 1
 
-      rescues.push(pieces.index(tags, length, depth))
+      rescues.push(pieces.index(tags, indexed_length(length, depth), depth))
     }
   }
 
-  sure = pieces.index(tags, length, sure_depth)
+  sure = pieces.index(tags, indexed_length(length, sure_depth), sure_depth)
   tables = forms.tables(tags, set.rules, budget)
   prove every at, word in set.tags { is_dna(word) and tags[at].tag(length) == word } by {
     spells_its_tag(tags[at], word)
@@ -104,9 +106,18 @@ pub fn Sorter.sample_count(self) -> Size {
   @tags.size
 }
 
-// Whether a band can hold this many edits, and a head can hold a tag with that many insertions.
-fn can_index(length: Length, reach: Size) -> Bool {
-  reach <= max_depth and length + reach <= head_size
+// How many of a tag's letters are still in a head after this many insertions.
+fn indexed_length(length: Length, depth: Depth) -> Length { min(length, head_size - depth) }
+
+// Some records, the bytes that they were split from, and their heads.
+type Input { bytes: [u8], records: [Record], heads: [Head] }
+  claim are_heads_of(@heads, @bytes, @records)
+
+fn Input.letters(self, position: u32) -> [u8] {
+  claim result == @sequence(position)
+
+  record = @records[position]
+  @bytes[record.letters_start..record.letters_end]
 }
 
 // Some reads' verdicts. The private lists are scratch space, so use one batch many times.
@@ -132,48 +143,47 @@ pub fn Sorter.sort(self, bytes: [u8], records: [Record], heads: [Head], edit bat
   // Measuring a read against every tag is slow. If the index can hold the reach, that's never done.
   claim if @reach <= max_depth { Panel.distances never called }
 
-  @sort_heads(heads, edit batch)
+  input = Input { bytes, records, heads }
+  @guess_and_search(input, edit batch)
   spec indexed = batch.bins
-  if not can_index(@length, @reach) {
+  if @reach > max_depth {
     for _at, position in batch.open {
       invariant every at, bin in indexed { bin == unmatched_bin or batch.bins[at] == bin }
       invariant every done in batch.open[.._at] { batch.bins[done] == wanted[done] }
 
-      record = records[position]
-      batch.bins[position] = @measure(bytes[record.letters_start..record.letters_end]).bin()
+      batch.bins[position] = @measure(input.letters(position)).bin()
     }
   }
 
-  prove every at, record in records { batch.bins[at] == wanted[at] } by {
-    head_settles_its_read(self, heads[at], record.read(bytes).letters)
-  }
-
+  prove every at in 0..records.size { batch.bins[at] == wanted[at] }
   proof narrowing(batch.guessed, ambiguous_bin, batch.bins, first_sample_bin, heads.size)
   keep_below(edit batch.unassigned, batch.bins, first_sample_bin)
 }
 
-// The first two stages, which go by the heads alone.
-fn Sorter.sort_heads(self, heads: [Head], edit batch: Batch) {
-  claim @has_searched(batch.bins, batch.open, heads, @indexed_depth())
-  claim batch.guessed.size == heads.size
-  claim batch.unassigned == positions_below(batch.guessed, ambiguous_bin, heads.size)
+// The first two stages.
+fn Sorter.guess_and_search(self, input: Input, edit batch: Batch) {
+  claim @has_searched(batch.bins, batch.open, input, @indexed_depth())
+  claim batch.guessed.size == input.heads.size
+  claim batch.unassigned == positions_below(batch.guessed, ambiguous_bin, input.heads.size)
   claim every at, guess in batch.guessed {
     guess == unmatched_bin or (guess >= first_sample_bin and guess == batch.bins[at])
   }
 
-  @guess_all(heads, edit batch)
-  for table in @tables[1..] { @guess_again(heads, table, edit batch) }
+  @guess_all(input.heads, edit batch)
+  for table in @tables[1..] { @guess_again(input.heads, table, edit batch) }
 
   batch.unassigned.clear()
   batch.unassigned.extend(batch.open)
   batch.guessed = proof_only(batch.bins)
   prove every at, guess in batch.bins {
-    guess == unmatched_bin or guess == @head_bin(heads[at])
+    @is_sure(guess, input.sequence(at))
+      and (guess == unmatched_bin or guess == @bin_for(input.sequence(at)))
   } by {
-    sure_bin_is_final(self, guess, heads[at])
+    good_guess_is_sure(self, guess, input.heads[at], input.sequence(at))
+    sure_bin_is_final(self, guess, input.sequence(at))
   }
 
-  @search(heads, edit batch)
+  @search(input, edit batch)
 }
 
 // Opens the reads that the first table doesn't settle.
@@ -184,7 +194,7 @@ fn Sorter.guess_all(self, heads: [Head], edit batch: Batch) {
   batch.bins.clear()
   for _row, trial in batch.trials[..rows] {
     invariant batch.bins.size == _row * lanes
-    invariant every at, bin in batch.bins { @is_sure(bin, heads[at]) }
+    invariant every at, bin in batch.bins { @is_good_guess(bin, heads[at]) }
 
     batch.bins.extend(trial.bins)
   }
@@ -232,7 +242,7 @@ inline fn Sorter.guess(
   claim result == count / lanes and result <= trials.size
   claim every row in 0..result {
     every lane in 0..lanes {
-      @is_sure(trials[row].bins[lane], head_at(row * lanes + lane))
+      @is_good_guess(trials[row].bins[lane], head_at(row * lanes + lane))
     }
   }
 
@@ -268,14 +278,16 @@ simd fn Sorter.reject_wrong_guesses(self, edit trials: [Trial]) {
   }
 
   claim every row, trial in trials {
-    every k in 0..lanes { @is_sure(trial.bins[k], (old trials)[row].reads.head(k)) }
+    every k in 0..lanes {
+      @is_good_guess(trial.bins[k], (old trials)[row].reads.head(k))
+    }
   }
 
   for _row, edit trial in trials {
     invariant trials[_row..] == (old trials)[_row..]
     invariant every done in 0.._row {
       every k in 0..lanes {
-        @is_sure(trials[done].bins[k], (old trials)[done].reads.head(k))
+        @is_good_guess(trials[done].bins[k], (old trials)[done].reads.head(k))
       }
     }
 
@@ -283,74 +295,74 @@ simd fn Sorter.reject_wrong_guesses(self, edit trials: [Trial]) {
     spec tried = trial
 
     for k in 0..lanes {
-      invariant every lane in 0..k { @is_sure(trial.bins[lane], tried.reads.head(lane)) }
+      invariant every lane in 0..k { @is_good_guess(trial.bins[lane], tried.reads.head(lane)) }
 
       trial.bins[k] = if near & (u32(1) << k) != 0 { trial.bins[k] } else { unmatched_bin }
     }
   }
 }
 
-fn Sorter.search(self, heads: [Head], edit batch: Batch) {
-  proved require @has_guessed(batch.bins, batch.open, heads)
-  claim @has_searched(batch.bins, batch.open, heads, @indexed_depth())
+fn Sorter.search(self, input: Input, edit batch: Batch) {
+  proved require @are_sure(batch.bins, batch.open, input)
+  claim @has_searched(batch.bins, batch.open, input, @indexed_depth())
   claim batch.unassigned == old batch.unassigned and batch.guessed == old batch.guessed
 
   // A guess is usually wrong because of an early edit, so the later pieces go first.
   for _at, piece in reverse @sure {
-    invariant @has_guessed(batch.bins, batch.open, heads)
-    invariant every at, bin in batch.bins { @has_tried(@sure[_at..], bin, heads[at]) }
+    invariant @are_sure(batch.bins, batch.open, input)
+    invariant every at, bin in batch.bins { @has_tried(@sure[_at..], bin, input, at) }
 
     spec before = batch.bins
-    @search_piece(piece, heads, edit batch)
+    @search_piece(piece, input, edit batch)
     prove every at, bin in batch.bins {
-      @is_sure(bin, heads[at]) and @has_tried(@sure[_at..], bin, heads[at])
+      @is_sure(bin, input.sequence(at)) and @has_tried(@sure[_at..], bin, input, at)
     } by {
-      one_sure_piece(self, _at, before[at], bin, heads[at])
+      one_sure_piece(self, _at, before[at], bin, input, at)
     }
 
-    proof narrowing(before, ambiguous_bin, batch.bins, ambiguous_bin, heads.size)
+    proof narrowing(before, ambiguous_bin, batch.bins, ambiguous_bin, input.heads.size)
     batch.settle()
   }
 
-  prove every at, bin in batch.bins { @is_right_so_far(bin, heads[at], @sure_depth) } by {
-    all_sure_pieces(self, bin, heads[at])
+  prove every at, bin in batch.bins { @is_right_so_far(bin, input.sequence(at), @sure_depth) } by {
+    all_sure_pieces(self, bin, input, at)
   }
 
   // No open read has a nearer tag, so all that one index finds for it are equally near.
   for _extra, index in @rescues {
-    invariant @has_searched(batch.bins, batch.open, heads, @sure_depth + _extra)
+    invariant @has_searched(batch.bins, batch.open, input, @sure_depth + _extra)
 
     spec (before, depth) = (batch.bins, @sure_depth + _extra + 1)
     for _at, piece in index {
       invariant every at, bin in batch.bins {
         if before[at] == unmatched_bin {
-          @has_gathered(index[.._at], depth, bin, heads[at])
+          @has_gathered(index[.._at], depth, bin, input, at)
         } else {
           bin == before[at]
         }
       }
 
-      @search_piece(piece, heads, edit batch)
+      @search_piece(piece, input, edit batch)
     }
 
-    prove every at, bin in batch.bins { @is_right_so_far(bin, heads[at], depth) } by {
-      if before[at] == unmatched_bin { all_rescue_pieces(self, index, depth, bin, heads[at]) }
+    prove every at, bin in batch.bins { @is_right_so_far(bin, input.sequence(at), depth) } by {
+      if before[at] == unmatched_bin { all_rescue_pieces(self, index, depth, bin, input, at) }
     }
 
-    proof narrowing(before, ambiguous_bin, batch.bins, ambiguous_bin, heads.size)
+    proof narrowing(before, ambiguous_bin, batch.bins, ambiguous_bin, input.heads.size)
     batch.settle()
   }
 }
 
 // Notes the tags that the piece finds for each open read. A second one makes the read ambiguous.
-fn Sorter.search_piece(self, piece: Piece, heads: [Head], edit batch: Batch) {
-  proved require piece.is_for(@tags, @length, piece.depth) and batch.bins.size == heads.size
-  proved require heads.size <= u32.max_value()
-  claim batch.open == old batch.open and batch.bins.size == heads.size
+fn Sorter.search_piece(self, piece: Piece, input: Input, edit batch: Batch) {
+  proved require @owns(piece) and batch.bins.size == input.heads.size
+  proved require input.heads.size <= u32.max_value()
+  claim batch.open == old batch.open and batch.bins.size == input.heads.size
   claim batch.unassigned == old batch.unassigned and batch.guessed == old batch.guessed
   claim every at, before in old batch.bins {
     if batch.open.has(u32(at)) {
-      @is_update(piece, before, batch.bins[at], heads[at])
+      @is_update(piece, before, batch.bins[at], input, at)
     } else {
       batch.bins[at] == before
     }
@@ -358,13 +370,13 @@ fn Sorter.search_piece(self, piece: Piece, heads: [Head], edit batch: Batch) {
 
   var done: Size = 0
   while done < batch.open.size {
-    invariant @adds_to_open(piece.depth, batch.open, old batch.bins, batch.bins, heads)
+    invariant @adds_to_open(piece.depth, batch.open, old batch.bins, batch.bins, input)
     invariant every at in batch.open[..done] {
-      at < heads.size and @has_all_from(piece, piece.depth, batch.bins[at], heads[at])
+      at < input.heads.size and @has_all_from(piece, piece.depth, batch.bins[at], input, at)
     }
 
     spec (earlier, was_done) = (batch.bins, done)
-    done += piece.search(heads, batch.open[done..], edit batch.probes, edit batch.matches)
+    done += @find_matches(piece, input, batch.open[done..], edit batch.probes, edit batch.matches)
     for Match { position, sample } in batch.matches {
       // What an earlier search found isn't undone.
       invariant every at, bin in earlier {
@@ -379,17 +391,108 @@ fn Sorter.search_piece(self, piece: Piece, heads: [Head], edit batch: Batch) {
         (old batch.bins)[position],
         batch.bins[position],
         sample,
-        heads[position],
+        input.sequence(position),
       )
       batch.bins[position] = if is_alone { bin } else { ambiguous_bin }
     }
 
     prove every at in batch.open[was_done..done] {
-      at < heads.size and @has_all_from(piece, piece.depth, batch.bins[at], heads[at])
+      at < input.heads.size and @has_all_from(piece, piece.depth, batch.bins[at], input, at)
     } by {
-      all_matches(self, piece, batch.matches, heads, at, batch.bins)
+      all_matches(self, piece, batch.matches, input, at, batch.bins)
     }
   }
+}
+
+// It's `Piece.search`, for the whole of each tag and read.
+inline fn Sorter.find_matches(
+  self,
+  piece: Piece,
+  input: Input,
+  positions: [u32],
+  edit probes: List<Probe>,
+  edit matches: List<Match>,
+) -> Size {
+  proved require @owns(piece)
+  claim min(positions.size, 1) <= result <= positions.size
+  claim every found in matches {
+    positions.has(found.position) and @is_right(found, input, piece.depth)
+  }
+
+  claim every position in positions[..result] { @misses_none(piece, matches, input, position) }
+
+  taken = piece.search(input.heads, positions, edit probes, edit matches)
+  spec listed = matches
+  if piece.length < @length {
+    matches.dedup()  // A piece's padding repeats the first tag.
+    matches = @confirmed(matches, input, piece.depth)
+  }
+
+  prove every found in listed { matches.has(found) == @is_right(found, input, piece.depth) } by {
+    whole_match_is_right(self, piece, input, found)
+  }
+
+  prove every position in positions[..taken] { @misses_none(piece, matches, input, position) } by {
+    no_match_is_lost(self, piece, listed, matches, input, position)
+  }
+
+  taken
+}
+
+// The matches whose whole tag is within this depth of the read. Mostly the head shows that.
+fn Sorter.confirmed(self, matches: [Match], input: Input, depth: Depth) -> List<Match> {
+  claim result == matches.filter(found => @is_right(found, input, depth))
+
+  var kept = List<Match>(), shown = u32(0)
+  kept.reserve(matches.size)
+  for at, found in matches {
+    invariant kept == matches[..at].filter(each => @is_right(each, input, depth))
+    invariant at % lanes == 0 or @marks_right_ones(shown, matches[at - at % lanes..], input, depth)
+
+    lane = at % lanes
+    if lane == 0 { shown = @test_heads(matches[at..], input, depth) }
+    if shown & (u32(1) << lane) != 0 or @test_read(found, input, depth) { kept.push(found) }
+  }
+
+  kept
+}
+
+// Returns a bit for each of the first 16 matches whose whole tag is near to the read's head.
+simd fn Sorter.test_heads(self, matches: [Match], input: Input, depth: Depth) -> u32 {
+  claim @marks_right_ones(result, matches, input, depth)
+
+  row = matches.first_items(lanes)
+  var reads = Reads {}, tags = Tags {}
+  for lane, found in row {
+    invariant every k in 0..lane {
+      row[k].position < input.heads.size
+        and row[k].sample < @words.size
+        and reads.head(k) == input.heads[row[k].position]
+        and tags.tag(k, @length) == @words[row[k].sample]
+    }
+
+    reads.put(lane, input.heads[found.position])
+    tags.put(lane, @tags[found.sample])
+  }
+
+  near = u32(within(:distance, tags, @length, reads, depth))
+  prove every k, found in row {
+    if has_bit32(near, k) { @is_right(found, input, depth) }
+  } by {
+    stands_for_its_read(@words[found.sample], reads.head(k), input.sequence(found.position))
+  }
+
+  near
+}
+
+fn Sorter.test_read(self, found: Match, input: Input, depth: Depth) -> Bool {
+  claim result == @is_right(found, input, depth)
+
+  sequence = input.letters(found.position)
+  front = sequence.first_items(@length + depth)
+  edits = @panel.distance_from(found.sample, front)
+  proof front_is_enough(@words[found.sample], depth, front, sequence)
+  edits <= depth
 }
 
 // Closes the reads for which a tag has been found.

@@ -127,7 +127,7 @@ test "badly damaged reads are sorted as the model sorts them" (
 // A few tags are all tested against every read, so it takes many to bring in the pieces.
 test "with many tags, a batch is sorted as its reads are when they're measured" {
   (length, edits, rescue) =
-    each((6, 0, 1), (9, 1, 0), (10, 1, 2), (14, 2, 1), (29, 2, 1), (31, 2, 0))
+    each((6, 0, 1), (9, 1, 0), (10, 1, 2), (14, 2, 1), (29, 2, 1), (31, 2, 0), (31, 2, 4))
   set = designed(length, edits, 120, 1)
   sorter = Sorter.new(set, rescue)
   expect sorter.sure.size == edits + 1 and sorter.rescues.size == rescue
@@ -137,6 +137,24 @@ test "with many tags, a batch is sorted as its reads are when they're measured" 
     reads = set.tags[slips..].map(tag => with_edits(edit rng, tag, "ACGTN", slips) + tag[..3])
     sorter.sort_words(reads, edit batch)
     expect batch.verdicts() == reads.map(word => sorter.measure(word))
+  }
+}
+
+test "tags that differ only in their last letters are told apart beyond a head" {
+  (length, rescue) = each((27, 6), (29, 4), (30, 3), (31, 2), (31, 6))
+  var rng = random.new(1)
+  stem = random_word(edit rng, "ACGT", length - 3)
+  tags = ["ACG", "ACT", "GTC"].map(ending => concat([stem, ending]))
+  rules = Rules { length, edits: 0, min_gc: 0, max_gc: 100, max_letter: 100, max_repeat: length }
+  sorter = Sorter.new(TagSet.of(rules, tags), rescue)
+  for inserted in rescue - 1..=rescue + 1 {
+    reads = ["ACG", "act", "ACA", "AC", "GTC", "GTA", "GTTC", ""].map(ending => concat([
+      stem[..9],
+      "N".repeat(inserted),
+      stem[9..],
+      ending,
+    ]))
+    expect sorter.sort_all(reads) == reads.map(word => plain_sort(tags, word, rescue))
   }
 }
 

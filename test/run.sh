@@ -22,7 +22,7 @@ if tail -n +2 tags.tsv | cut -f 2 | grep '\(..*\)\1\1'; then die "a tag has a lo
 check_promise tags.tsv 2 2000000 10
 check_promise tags.tsv 2 100000 0
 
-# These sets have many tags, many edits, and damaged tags that are too long for the index.
+# These sets have many tags, many edits, and damaged tags that are too long for a head.
 "$PROGRAM" design --count 10000 --length 20 -o many.tsv
 check_promise many.tsv 2 200000 10
 "$PROGRAM" design --length 18 --edits 3 -o deep.tsv

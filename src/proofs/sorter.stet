@@ -12,28 +12,60 @@ spec fn Sorter.has_its_tags(self) -> Bool {
 
 spec fn Sorter.has_its_indexes(self) -> Bool {
   @sure_depth <= @reach
-    and @indexed_depth() == (if can_index(@length, @reach) { @reach } else { @sure_depth })
-    and is_index(@sure, @tags, @length, @sure_depth)
-    and every at, index in @rescues { is_index(index, @tags, @length, @sure_depth + 1 + at) }
+    and @indexed_depth() == (if @reach <= max_depth { @reach } else { @sure_depth })
+    and @is_its_index(@sure, @sure_depth)
+    and every at, index in @rescues { @is_its_index(index, @sure_depth + 1 + at) }
 }
 
-spec fn Sorter.is_near(self, sample: Int, head: Head, depth: Int) -> Bool {
-  0 <= sample < @words.size and distance(@words[sample], head.letters()) <= depth
+spec fn Sorter.is_its_index(self, index: [Piece], depth: Int) -> Bool {
+  0 <= depth <= max_depth and is_index(index, @tags, indexed_length(@length, depth), depth)
 }
 
-// What the first two stages should make of a head.
-spec fn Sorter.head_bin(self, head: Head) -> Int {
-  right_bin(@words, @indexed_depth(), head.letters())
+spec fn Sorter.owns(self, piece: Piece) -> Bool {
+  piece.is_for(@tags, indexed_length(@length, piece.depth), piece.depth)
+}
+
+spec fn Input.sequence(self, at: Int) -> [u8] {
+  opaque
+
+  claim if 0 <= at < @heads.size { @heads[at].is_of(result) }
+
+  if 0 <= at < @records.size { @records[at].read(@bytes).letters } else { [] }
+}
+
+spec fn Sorter.is_near(self, sample: Int, sequence: [u8], depth: Int) -> Bool {
+  0 <= sample < @words.size and distance(@words[sample], capitals(sequence)) <= depth
 }
 
 // The bin is still empty, or names a tag that's within the promise.
-spec fn Sorter.is_sure(self, bin: Bin, head: Head) -> Bool {
+spec fn Sorter.is_sure(self, bin: Bin, sequence: [u8]) -> Bool {
   opaque
 
   claim if bin == unmatched_bin { result }
   claim if bin == ambiguous_bin { not result }
 
-  bin == unmatched_bin or @is_near(bin - first_sample_bin, head, @sure_depth)
+  bin == unmatched_bin or @is_near(bin - first_sample_bin, sequence, @sure_depth)
+}
+
+// The head alone shows that the bin is sure.
+spec fn Sorter.is_good_guess(self, bin: Bin, head: Head) -> Bool {
+  opaque
+
+  claim if bin == unmatched_bin { result }
+  claim if bin == ambiguous_bin { not result }
+
+  sample = Int(bin) - first_sample_bin
+  bin == unmatched_bin
+    or (0 <= sample < @words.size and distance(@words[sample], head.letters()) <= @sure_depth)
+}
+
+proof fn good_guess_is_sure(sorter: Sorter, bin: Bin, head: Head, sequence: [u8]) {
+  require sorter.is_good_guess(bin, head), head.is_of(sequence)
+  claim sorter.is_sure(bin, sequence)
+
+  if bin != unmatched_bin {
+    stands_for_its_read(sorter.words[bin - first_sample_bin], head, sequence)
+  }
 }
 
 spec fn Sorter.is_set_up(self, trial: Trial, k: Int) -> Bool {
@@ -49,26 +81,31 @@ spec fn has_open(bins: [Bin], open: [u32], heads: [Head]) -> Bool {
 }
 
 spec fn Sorter.has_guessed(self, bins: [Bin], open: [u32], heads: [Head]) -> Bool {
-  has_open(bins, open, heads) and every at, bin in bins { @is_sure(bin, heads[at]) }
+  has_open(bins, open, heads) and every at, bin in bins { @is_good_guess(bin, heads[at]) }
 }
 
 spec fn Sorter.has_only_gained(self, bins: [Bin], before: [Bin], heads: [Head]) -> Bool {
   bins.size == heads.size and before.size == heads.size and every at, bin in bins {
-    @is_sure(bin, heads[at]) and (before[at] == unmatched_bin or bin == before[at])
+    @is_good_guess(bin, heads[at]) and (before[at] == unmatched_bin or bin == before[at])
   }
+}
+
+spec fn Sorter.are_sure(self, bins: [Bin], open: [u32], input: Input) -> Bool {
+  has_open(bins, open, input.heads) and every at, bin in bins { @is_sure(bin, input.sequence(at)) }
 }
 
 // The bin is the final one, or else it's empty and no tag is within this depth.
-spec fn Sorter.is_right_so_far(self, bin: Bin, head: Head, depth: Int) -> Bool {
+spec fn Sorter.is_right_so_far(self, bin: Bin, sequence: [u8], depth: Int) -> Bool {
   if bin == unmatched_bin {
-    right_bin(@words, depth, head.letters()) == unmatched_bin
+    right_bin(@words, depth, capitals(sequence)) == unmatched_bin
   } else {
-    bin == @head_bin(head)
+    bin == @bin_for(sequence)
   }
 }
 
-spec fn Sorter.has_searched(self, bins: [Bin], open: [u32], heads: [Head], depth: Int) -> Bool {
-  has_open(bins, open, heads) and every at, bin in bins { @is_right_so_far(bin, heads[at], depth) }
+spec fn Sorter.has_searched(self, bins: [Bin], open: [u32], input: Input, depth: Int) -> Bool {
+  has_open(bins, open, input.heads)
+    and every at, bin in bins { @is_right_so_far(bin, input.sequence(at), depth) }
 }
 
 spec fn those_below(positions: [u32], bins: [Bin], limit: Bin) -> [u32] {
@@ -87,16 +124,16 @@ proof fn narrowing(before: [Bin], old_limit: Bin, bins: [Bin], limit: Bin, count
   if count > 0 { narrowing(before, old_limit, bins, limit, count - 1) }
 }
 
-proof fn sure_bin_is_final(sorter: Sorter, bin: Bin, head: Head) {
-  require sorter.is_sure(bin, head)
-  claim bin == unmatched_bin or bin == sorter.head_bin(head)
+proof fn sure_bin_is_final(sorter: Sorter, bin: Bin, sequence: [u8]) {
+  require sorter.is_sure(bin, sequence)
+  claim bin == unmatched_bin or bin == sorter.bin_for(sequence)
 
   if bin != unmatched_bin {
     nearest.near_tag_wins(
       sorter.words,
       sorter.sure_depth,
-      sorter.indexed_depth(),
-      head.letters(),
+      sorter.reach,
+      capitals(sequence),
       bin - first_sample_bin,
     )
   }
@@ -107,31 +144,33 @@ spec fn stands_for(bin: Bin, sample: Int) -> Bool {
   bin == ambiguous_bin or bin == first_sample_bin + sample
 }
 
-spec fn Sorter.has_two(self, head: Head, depth: Int) -> Bool {
+spec fn Sorter.has_two(self, sequence: [u8], depth: Int) -> Bool {
   opaque
   any a in 0..@words.size {
-    any b in 0..a { @is_near(a, head, depth) and @is_near(b, head, depth) }
+    any b in 0..a {
+      @is_near(a, sequence, depth) and @is_near(b, sequence, depth)
+    }
   }
 }
 
 // Whatever the bin says has been found is really within this depth.
-spec fn Sorter.is_true(self, bin: Bin, head: Head, depth: Int) -> Bool {
+spec fn Sorter.is_true(self, bin: Bin, sequence: [u8], depth: Int) -> Bool {
   bin == unmatched_bin
     or if bin == ambiguous_bin {
-      @has_two(head, depth)
+      @has_two(sequence, depth)
     } else {
-      @is_near(bin - first_sample_bin, head, depth)
+      @is_near(bin - first_sample_bin, sequence, depth)
     }
 }
 
 // The bin stays true, and forgets nothing.
-spec fn Sorter.adds_to(self, depth: Int, before: Bin, bin: Bin, head: Head) -> Bool {
+spec fn Sorter.adds_to(self, depth: Int, before: Bin, bin: Bin, sequence: [u8]) -> Bool {
   opaque
 
   claim if bin == before { result }
 
   (before == unmatched_bin or bin == before or bin == ambiguous_bin)
-    and if @is_true(before, head, depth) { @is_true(bin, head, depth) }
+    and if @is_true(before, sequence, depth) { @is_true(bin, sequence, depth) }
 }
 
 spec fn Sorter.adds_to_open(
@@ -140,160 +179,261 @@ spec fn Sorter.adds_to_open(
   open: [u32],
   before: [Bin],
   bins: [Bin],
-  heads: [Head],
+  input: Input,
 ) -> Bool {
-  before.size == heads.size and bins.size == heads.size and every at, bin in bins {
+  before.size == input.heads.size and bins.size == input.heads.size and every at, bin in bins {
     if at <= u32.max_value() and open.has(u32(at)) {
-      @adds_to(depth, before[at], bin, heads[at])
+      @adds_to(depth, before[at], bin, input.sequence(at))
     } else {
       bin == before[at]
     }
   }
 }
 
-spec fn Sorter.has_all_from(self, piece: Piece, depth: Int, bin: Bin, head: Head) -> Bool {
-  every sample in 0..@words.size {
-    if piece.leads_to(sample, head) and @is_near(sample, head, depth) { stands_for(bin, sample) }
+spec fn Sorter.has_all_from(
+  self,
+  piece: Piece,
+  depth: Int,
+  bin: Bin,
+  input: Input,
+  at: Int,
+) -> Bool {
+  0 <= at < input.heads.size and every sample in 0..@words.size {
+    if piece.leads_to(sample, input.heads[at]) and @is_near(sample, input.sequence(at), depth) {
+      stands_for(bin, sample)
+    }
   }
 }
 
-spec fn Sorter.is_update(self, piece: Piece, before: Bin, bin: Bin, head: Head) -> Bool {
+spec fn Sorter.is_update(self, piece: Piece, before: Bin, bin: Bin, input: Input, at: Int) -> Bool {
   opaque
-  @adds_to(piece.depth, before, bin, head) and @has_all_from(piece, piece.depth, bin, head)
+  @adds_to(piece.depth, before, bin, input.sequence(at))
+    and @has_all_from(piece, piece.depth, bin, input, at)
 }
 
-proof fn one_match(sorter: Sorter, depth: Int, before: Bin, bin: Bin, sample: u32, head: Head) {
-  require sorter.adds_to(depth, before, bin, head), sorter.is_near(sample, head, depth)
+spec fn Sorter.is_right(self, found: Match, input: Input, depth: Int) -> Bool {
+  found.position < input.heads.size
+    and @is_near(found.sample, input.sequence(found.position), depth)
+}
+
+spec fn Sorter.marks_right_ones(
+  self,
+  bits: u32,
+  matches: [Match],
+  input: Input,
+  depth: Int,
+) -> Bool {
+  every k in 0..min(lanes, matches.size) {
+    if has_bit32(bits, k) { @is_right(matches[k], input, depth) }
+  }
+}
+
+spec fn Sorter.misses_none(
+  self,
+  piece: Piece,
+  matches: [Match],
+  input: Input,
+  position: u32,
+) -> Bool {
+  opaque
+  position < input.heads.size and every sample: u32 {
+    if piece.leads_to(sample, input.heads[position])
+        and @is_near(sample, input.sequence(position), piece.depth) {
+      matches.has(Match { position, sample })
+    }
+  }
+}
+
+// A piece that has the whole of each tag needs no second opinion.
+proof fn whole_match_is_right(sorter: Sorter, piece: Piece, input: Input, found: Match) {
+  require sorter.owns(piece), piece.is_right(found, input.heads)
+  claim piece.length < sorter.length or sorter.is_right(found, input, piece.depth)
+
+  at = found.position
+  stands_for_its_read(sorter.words[found.sample], input.heads[at], input.sequence(at))
+}
+
+// If a tag is near to a read, the part of it that's in the index is near to the read's head.
+proof fn beginning_is_near(sorter: Sorter, depth: Depth, sample: Int, head: Head, sequence: [u8]) {
+  require head.is_of(sequence), sorter.is_near(sample, sequence, depth)
+
+  spec size = indexed_length(sorter.length, depth)
+  claim distance(sorter.tags[sample].tag(size), head.letters()) <= depth
+
+  word = sorter.words[sample]
+  prove sorter.tags[sample].tag(size) == word[..size]
+  beginning_is_no_further(word, size, capitals(sequence))
+  stands_for_its_read(word[..size], head, sequence)
+}
+
+proof fn no_match_is_lost(
+  sorter: Sorter,
+  piece: Piece,
+  listed: [Match],
+  matches: [Match],
+  input: Input,
+  position: u32,
+) {
+  require sorter.owns(piece), piece.misses_none(listed, input.heads, position)
+  require every found in listed {
+    matches.has(found) == sorter.is_right(found, input, piece.depth)
+  }
+
+  claim sorter.misses_none(piece, matches, input, position)
+
+  (head, sequence) = (input.heads[position], input.sequence(position))
+  prove every sample: u32 {
+    if piece.leads_to(sample, head) and sorter.is_near(sample, sequence, piece.depth) {
+      matches.has(Match { position, sample })
+    }
+  } by {
+    beginning_is_near(sorter, piece.depth, sample, head, sequence)
+  }
+}
+
+proof fn one_match(sorter: Sorter, depth: Int, before: Bin, bin: Bin, sample: u32, sequence: [u8]) {
+  require sorter.adds_to(depth, before, bin, sequence), sorter.is_near(sample, sequence, depth)
   require first_sample_bin + sample <= u32.max_value()
 
   spec is_alone = bin == unmatched_bin or bin == first_sample_bin + sample
   spec next = if is_alone { u32(first_sample_bin + sample) } else { ambiguous_bin }
-  claim sorter.adds_to(depth, before, next, head)
+  claim sorter.adds_to(depth, before, next, sequence)
 }
 
 proof fn all_matches(
   sorter: Sorter,
   piece: Piece,
   matches: [Match],
-  heads: [Head],
+  input: Input,
   position: u32,
   bins: [Bin],
 ) {
-  require piece.is_for(sorter.tags, sorter.length, piece.depth),
-    piece.misses_none(matches, heads, position)
-  require bins.size == heads.size
+  require sorter.owns(piece), sorter.misses_none(piece, matches, input, position)
+  require bins.size == input.heads.size
   require every found in matches {
     found.position < bins.size and stands_for(bins[found.position], found.sample)
   }
 
-  claim position < heads.size
-    and sorter.has_all_from(piece, piece.depth, bins[position], heads[position])
+  claim position < input.heads.size
+    and sorter.has_all_from(piece, piece.depth, bins[position], input, position)
 }
 
 // The read is settled, or none of these pieces leads from it to a tag within the promise.
-spec fn Sorter.has_tried(self, pieces: [Piece], bin: Bin, head: Head) -> Bool {
+spec fn Sorter.has_tried(self, pieces: [Piece], bin: Bin, input: Input, at: Int) -> Bool {
   opaque
 
   claim if pieces.size == 0 { result }
 
-  bin != unmatched_bin or every piece in pieces { @has_all_from(piece, @sure_depth, bin, head) }
+  bin != unmatched_bin
+    or every piece in pieces { @has_all_from(piece, @sure_depth, bin, input, at) }
 }
 
-proof fn one_sure_piece(sorter: Sorter, at: Int, before: Bin, bin: Bin, head: Head) {
-  require 0 <= at < sorter.sure.size,
-    sorter.is_sure(before, head),
-    sorter.has_tried(sorter.sure[at + 1..], before, head)
+proof fn one_sure_piece(sorter: Sorter, piece: Int, before: Bin, bin: Bin, input: Input, at: Int) {
+  require 0 <= piece < sorter.sure.size,
+    sorter.is_sure(before, input.sequence(at)),
+    sorter.has_tried(sorter.sure[piece + 1..], before, input, at)
   require if before == unmatched_bin {
-    sorter.is_update(sorter.sure[at], before, bin, head)
+    sorter.is_update(sorter.sure[piece], before, bin, input, at)
   } else {
     bin == before
   }
 
-  claim sorter.is_sure(bin, head) and sorter.has_tried(sorter.sure[at..], bin, head)
+  claim sorter.is_sure(bin, input.sequence(at))
+    and sorter.has_tried(sorter.sure[piece..], bin, input, at)
 
-  if before == unmatched_bin { no_two_are_sure(sorter, head) }
+  if before == unmatched_bin { no_two_are_sure(sorter, input.sequence(at)) }
 }
 
-proof fn no_two_are_sure(sorter: Sorter, head: Head) {
-  claim not sorter.has_two(head, sorter.sure_depth)
+proof fn no_two_are_sure(sorter: Sorter, sequence: [u8]) {
+  claim not sorter.has_two(sequence, sorter.sure_depth)
 
-  if sorter.words.find_where(word => distance(word, head.letters()) <= sorter.sure_depth)
+  if sorter.words.find_where(word => distance(word, capitals(sequence)) <= sorter.sure_depth)
       is some(sample) {
     nearest.near_tag_wins(
       sorter.words,
       sorter.sure_depth,
       sorter.sure_depth,
-      head.letters(),
+      capitals(sequence),
       sample,
     )
   }
 }
 
 // Between them, an index's pieces find every near tag.
-proof fn index_finds_all(sorter: Sorter, index: [Piece], depth: Depth, bin: Bin, head: Head) {
-  require is_index(index, sorter.tags, sorter.length, depth)
-  require every piece in index { sorter.has_all_from(piece, depth, bin, head) }
+proof fn index_finds_all(
+  sorter: Sorter,
+  index: [Piece],
+  depth: Depth,
+  bin: Bin,
+  input: Input,
+  at: Int,
+) {
+  require sorter.is_its_index(index, depth), 0 <= at < input.heads.size
+  require every piece in index { sorter.has_all_from(piece, depth, bin, input, at) }
   claim every sample in 0..sorter.words.size {
-    if sorter.is_near(sample, head, depth) { stands_for(bin, sample) }
+    if sorter.is_near(sample, input.sequence(at), depth) { stands_for(bin, sample) }
+  } by {
+    beginning_is_near(sorter, depth, sample, input.heads[at], input.sequence(at))
   }
 }
 
-proof fn all_sure_pieces(sorter: Sorter, bin: Bin, head: Head) {
-  require sorter.is_sure(bin, head), sorter.has_tried(sorter.sure, bin, head)
-  claim sorter.is_right_so_far(bin, head, sorter.sure_depth)
+proof fn all_sure_pieces(sorter: Sorter, bin: Bin, input: Input, at: Int) {
+  require 0 <= at < input.heads.size
+  require sorter.is_sure(bin, input.sequence(at)), sorter.has_tried(sorter.sure, bin, input, at)
+  claim sorter.is_right_so_far(bin, input.sequence(at), sorter.sure_depth)
 
-  sure_bin_is_final(sorter, bin, head)
+  sure_bin_is_final(sorter, bin, input.sequence(at))
   if bin == unmatched_bin {
-    index_finds_all(sorter, sorter.sure, sorter.sure_depth, bin, head)
+    index_finds_all(sorter, sorter.sure, sorter.sure_depth, bin, input, at)
   }
 }
 
-spec fn Sorter.has_gathered(self, pieces: [Piece], depth: Int, bin: Bin, head: Head) -> Bool {
+spec fn Sorter.has_gathered(
+  self,
+  pieces: [Piece],
+  depth: Int,
+  bin: Bin,
+  input: Input,
+  at: Int,
+) -> Bool {
   opaque
 
   claim if pieces.size == 0 and bin == unmatched_bin { result }
 
-  @is_true(bin, head, depth) and every piece in pieces { @has_all_from(piece, depth, bin, head) }
+  @is_true(bin, input.sequence(at), depth)
+    and every piece in pieces { @has_all_from(piece, depth, bin, input, at) }
 }
 
-proof fn all_rescue_pieces(sorter: Sorter, index: [Piece], depth: Depth, bin: Bin, head: Head) {
-  require depth <= sorter.indexed_depth(), is_index(index, sorter.tags, sorter.length, depth)
-  require right_bin(sorter.words, depth - 1, head.letters()) == unmatched_bin
-  require sorter.has_gathered(index, depth, bin, head)
-  claim sorter.is_right_so_far(bin, head, depth)
+proof fn all_rescue_pieces(
+  sorter: Sorter,
+  index: [Piece],
+  depth: Depth,
+  bin: Bin,
+  input: Input,
+  at: Int,
+) {
+  spec letters = capitals(input.sequence(at))
 
-  index_finds_all(sorter, index, depth, bin, head)
-  nearest.meaning_of_bin(sorter.words, depth, head.letters())
+  require depth <= sorter.reach, sorter.is_its_index(index, depth), 0 <= at < input.heads.size
+  require right_bin(sorter.words, depth - 1, letters) == unmatched_bin
+  require sorter.has_gathered(index, depth, bin, input, at)
+
+  claim sorter.is_right_so_far(bin, input.sequence(at), depth)
+
+  index_finds_all(sorter, index, depth, bin, input, at)
+  nearest.meaning_of_bin(sorter.words, depth, letters)
 }
 
-proof fn head_settles_its_read(sorter: Sorter, head: Head, sequence: [u8]) {
-  require head.is_of(sequence)
-  claim if can_index(sorter.length, sorter.reach) or sorter.head_bin(head) != unmatched_bin {
-    sorter.head_bin(head) == sorter.bin_for(sequence)
-  }
+// No tag gets further into a read than its length plus its edits.
+proof fn front_is_enough(word: [u8], depth: Int, front: [u8], sequence: [u8]) {
+  require depth >= 0, front == sequence[..min(sequence.size, word.size + depth)]
 
-  letters = capitals(sequence)
-  if can_index(sorter.length, sorter.reach) {
-    prove every word in sorter.words {
-      distance(word, letters) == distance(word, head.letters())
-        or sorter.reach < distance(word, letters) <= distance(word, head.letters())
-    } by {
-      stands_for_its_read(word, head, sequence)
-    }
-  } else {
-    if sorter.words.find_where(word => distance(word, head.letters()) <= sorter.sure_depth)
-        is some(sample) {
-      stands_for_its_read(sorter.words[sample], head, sequence)
-      nearest.near_tag_wins(
-        sorter.words,
-        sorter.sure_depth,
-        sorter.sure_depth,
-        head.letters(),
-        sample,
-      )
-      nearest.near_tag_wins(sorter.words, sorter.sure_depth, sorter.reach, letters, sample)
-    }
-  }
+  spec (part, whole) = (capitals(front), capitals(sequence))
+  claim distance(word, whole) == distance(word, part)
+    or depth < distance(word, whole) <= distance(word, part)
+
+  grid.only_near_matches_count(word, part, whole)
+  grid.only_near_matches_count(word, whole, part)
 }
 
 proof fn front_settles_its_read(sorter: Sorter, front: [u8], sequence: [u8]) {
@@ -305,8 +445,7 @@ proof fn front_settles_its_read(sorter: Sorter, front: [u8], sequence: [u8]) {
     distance(word, whole) == distance(word, part)
       or sorter.reach < distance(word, whole) <= distance(word, part)
   } by {
-    grid.only_near_matches_count(word, part, whole)
-    grid.only_near_matches_count(word, whole, part)
+    front_is_enough(word, sorter.reach, front, sequence)
   }
 }
 
