@@ -62,9 +62,13 @@ bench/load.sh makes and times the first five runs below. Each read has 100 lette
 | 10 million by 1,536 two-edit tags of 16 letters | 0.14 s | 8 MB |
 | 10 million by 384 three-edit tags of 18 letters | 0.13 s | 7 MB |
 | 5 million by 10,000 two-edit tags of 20 letters | 0.10 s | 12 MB |
-| Designing 100,000 one-edit tags of 16 letters | 40 s | 13 MB |
-| Sorting half a million reads by those | 0.09 s | 40 MB |
-| Adding 1,000 tags to those | 3.3 s | 39 MB |
+| Half a million by 100,000 one-edit tags of 16 letters | 0.09 s | 40 MB |
+| Designing 200,000 one-edit tags of 20 letters | 0.4 s | 60 MB |
+| 200,000 two-edit tags of 24 letters | 1.6 s | 105 MB |
+| 200,000 three-edit tags of 31 letters | 7 s | 170 MB |
+| The same of 28 letters, and of 26 | 11 s, 22 s | 170 MB |
+
+`design` tries its words a batch at a time (src/growth.stet). For up to three edits, it looks each one up in an index of the tags so far, and then in one of its batch (src/sieve.stet). **A set that promises four edits or more has no such index,** so every pair is compared, both to design it and whenever it's read. Reading 10,000 such tags takes 0.7 s, and 30,000 take 6.5 s.
 
 A split reads its inputs in order (src/feed.stet, src/split.stet) and gathers the rows' text in one unnamed file for each input (src/spool.stet). Then it copies out one row's file at a time (src/folder.stet). So only a few files are ever open, and memory doesn't grow with the reads. Ten million reads by the default tags took 8 s and 15 MB, and 20 million pairs (11 GB) by 10,000 tags took 56 s and 76 MB.
 
@@ -79,6 +83,7 @@ They all have these limits:
 The rules:
 - **Tags.** Every tag in a set, whether designed or read from a file, obeys that set's limits on length, letter balance and repeats, and every two are more than twice the promised edits apart. A list of tags is accepted exactly when that's so, and otherwise its first bad tag is blamed.
 - **Adding tags.** The text that `design` makes has a line of rules, and then just a line for each of `--count` samples, with its name and tag. With `--keep`, those begin with all the samples that were read from FILE, in order, with their names and tags unchanged. No new name equals an earlier one, even if case is ignored.
+- **The search.** Until the set has `--count` tags, the indexes never turn away a word that fits. Which words are tried, and in what order, is only tested.
 - **The promise.** A read of a tag with at most the promised edits goes to that tag's sample, whatever follows it, and with any `--rescue`.
 - **Ties.** A read goes to a sample exactly when that tag is nearer than every other, and within reach: the promised edits plus `--rescue`. It's `ambiguous` if the nearest tags within reach tie, and `unmatched` if none is within reach.
 - **Records.** Each FASTQ record that's accepted is well formed, and only line endings are skipped between records. The code that finds records never calls a good one bad.
@@ -98,6 +103,7 @@ The rules:
 - That a run on good input succeeds, and that a bad read or a bad tag is reported by the right number or line. One claim is tested and not proved: that the index never panics on a list of tags, and refuses it for the reason that checking pair by pair would.
 - That `design` finds tags, and that `simulate` makes the reads that its headers describe.
 - Which settings, words and numbers `design --keep` chooses, and its refusals. The words and numbers are compared with plain models'. test/keep.sh and test/large_tag_file.sh grow a full set, a sparse one and one of 300,000 tags.
+- That long tags sort about as fast as shorter ones (test/long_tags.sh), and that large sets are designed quickly and keep their tags from release to release (test/large_design.sh, and by hand slow/largest_design.sh).
 - The tables of damaged forms, which can only change the speed, since each guess is checked.
 - Reading and writing files is tested on damaged input, and saving the unassigned reads under simulated crashes and disk failures.
 - That no output replaces an input (test/redirects.sh), and that files, links and pipes give the same output (test/routes.sh).

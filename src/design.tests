@@ -1,5 +1,5 @@
 import ./model
-import ./rules { Rules }
+import ./rules { Rules, max_length }
 
 fn usual(length: Length, edits: Int) -> Rules {
   Rules { length, edits, min_gc: 40, max_gc: 60, max_letter: 40, max_repeat: 2 }

@@ -103,18 +103,23 @@ pub simd fn Panel.distances(self, sequence: [u8]) -> List<u8> {
   distances
 }
 
-// Returns the first tag whose `separation` from the candidate is at most `limit`.
-pub simd fn Panel.find_near(self, candidate: [u8], limit: u32) -> Int? {
+// Returns the first tag whose `separation` from the candidate is at most `limit`. It begins with
+// the block that has tag `from`.
+pub simd fn Panel.find_near(self, candidate: [u8], limit: u32, from: Size = 0) -> Int? {
   spec letters = capitals(candidate)
   proved require candidate.size <= max_sequence
   claim if result is some(near) {
     0 <= near < @size and separation(@tag(near), letters) <= limit
   }
 
-  claim every index in 0..(result else @size) { separation(@tag(index), letters) > limit }
+  claim every index in from..(result else @size) { separation(@tag(index), letters) > limit }
 
-  for index, block in @blocks {
-    invariant every done in 0..min(index * lanes, @size) { separation(@tag(done), letters) > limit }
+  for index in from / lanes..@blocks.size {
+    invariant every done in from..min(index * lanes, @size) {
+      separation(@tag(done), letters) > limit
+    }
+
+    block = @blocks[index]
 
     // The last row's least cell is the distance from the tag to the candidate, and the last
     // column's is the distance back.
@@ -146,6 +151,7 @@ pub simd fn Panel.find_near(self, candidate: [u8], limit: u32) -> Int? {
       least_is_separation(tables[k], cell[k], least[k])
     }
 
+    prove index * lanes < @size and least[0] <= min(@length, candidate.size)
     var near: u32 = 0
     for k in 0..lanes {
       invariant every lane in 0..32 { has_bit32(near, lane) == (lane < k and least[lane] <= limit) }

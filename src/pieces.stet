@@ -3,14 +3,15 @@
 // Cut the read's beginning into one more piece than there are edits, and number the pieces from 0.
 // Then some piece j has no edit of its own and just j edits before it, so it's a stretch of the tag
 // that has slipped by at most j places. Each piece has a table of those slipped stretches.
-part proofs/pieces
+part sieve, proofs/pieces
 
 import parallel
 import ./band { Depth, Measure, Reads, Tags, lanes, measured, within }
 import ./distance { distance, separation }
+import ./dna { is_dna }
 import ./groups { Groups, is_listed, is_rising, place_of }
-import ./head { Head, Span, head_size, same_letters_have_one_key, spelling }
-import ./rules { Length }
+import ./head { Head, Span, head_size, same_letters_have_one_key, spelling, spells_its_tag }
+import ./rules { Length, Rules, obeys }
 
 // A piece is `width` letters of the read from `start`, which may have slipped by `slip` places.
 data Cut { start: Span, width: Span, slip: Depth }
@@ -19,8 +20,7 @@ data Cut { start: Span, width: Span, slip: Depth }
 const no_letters = Cut { start: 0, width: 0, slip: 0 }
 
 fn cuts(tag_count: Size, length: Length, depth: Depth) -> List<Cut> {
-  claim result == [no_letters]
-    or (result.size == depth + 1 and are_in_a_row(result, length - depth + min(depth, 1)))
+  claim are_enough(result, length, depth)
 
   // A damaged tag fills at least `length - depth` letters. The pieces take in one more, which makes
   // them tell tags apart better, though it may not be the tag's.

@@ -1,7 +1,7 @@
-// A set of tags that keeps its promise. Designed tags come in by `add`, and a file's by `of`.
+// A set of tags that keeps its promise. Designed tags come in by `push`, and a file's by `of`.
 import parallel
 import ./band { Depth, max_depth }
-import ./distance { separation }
+import ./distance { separation, slips_bound_distance }
 import ./dna
 import ./head { Head, spells_its_tag }
 import ./panel { Panel }
@@ -28,7 +28,7 @@ spec fn is_allowed(tags: [List<u8>], rules: Rules) -> Bool {
   (every tag in tags { obeys(tag, rules) }) and are_separated(tags, rules.edits)
 }
 
-spec fn TagSet.has_room_for(self, tag: [u8]) -> Bool {
+pub spec fn TagSet.has_room_for(self, tag: [u8]) -> Bool {
   obeys(tag, @rules) and every other in @tags { separation(other, tag) > 2 * @rules.edits }
 }
 
@@ -55,9 +55,30 @@ pub fn TagSet.add(edit self, tag: [u8]) -> Refusal? {
   claim @rules == old @rules and @tags == if result is none { old @tags + [tag] } else { old @tags }
 
   if @refusal(tag) is some(reason) { return reason }
+  @push(tag)
+  none
+}
+
+pub fn TagSet.push(edit self, tag: [u8]) {
+  proved require @has_room_for(tag)
+  claim @rules == old @rules and @tags == old @tags + [tag]
+  claim not @has_room_for(tag)
+
+  proof slips_bound_distance(tag, [], [])
   @tags.push(tag)
   @panel.add(tag)
-  none
+}
+
+// Whether a tag is too near to the word. Those before `from` may be passed over.
+pub fn TagSet.has_near(self, word: [u8], from: Size) -> Bool {
+  proved require word.size == @rules.length
+  claim if result { not @has_room_for(word) }
+  claim if not result and obeys(word, @rules) {
+    every at in from..@tags.size { separation(@tags[at], word) > 2 * @rules.edits }
+  }
+
+  proof dna.dna_is_in_capitals(word)
+  @panel.find_near(word, u32(2 * @rules.edits), from) is not none
 }
 
 pub data Refused { index: Int, refusal: Refusal }

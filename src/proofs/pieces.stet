@@ -31,13 +31,18 @@ spec fn are_in_a_row(cuts: [Cut], letters: Int) -> Bool {
   }
 }
 
+// This many edits can't spoil all of these cuts.
+spec fn are_enough(cuts: [Cut], length: Int, depth: Int) -> Bool {
+  cuts == [no_letters]
+    or (cuts.size == depth + 1 and are_in_a_row(cuts, length - depth + min(depth, 1)))
+}
+
 // A cut that leads from the head to a tag that's near it.
 spec fn leading_cut(cuts: [Cut], measure: Measure, tag: [u8], head: Head, depth: Depth) -> Int {
   opaque
 
   require 1 <= tag.size < head_size, measured(measure, tag, head) <= depth
-  require cuts == [no_letters]
-    or (cuts.size == depth + 1 and are_in_a_row(cuts, tag.size - depth + min(depth, 1)))
+  require are_enough(cuts, tag.size, depth)
   claim 0 <= result < cuts.size and cuts[result].leads_to(tag, head)
 
   proof if cuts == [no_letters] {
