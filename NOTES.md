@@ -1,7 +1,7 @@
 # Notes
 
 ## Open questions
-- **Should `design --keep` refuse a setting that a kept tag breaks,** such as another `--length`, more `--edits` or a tighter limit? The ticket lets an option replace any of FILE's settings, but no set could then keep both rule 2 and rule 8. So it exits with 1, names the first such sample and writes nothing.
+None.
 
 ## Rules that must always hold
 1. A read whose tag has no more than the promised number of inserted, dropped or changed letters reaches the right sample, whatever follows the tag, even if nothing does.
@@ -24,16 +24,18 @@
 - A FASTQ record has exactly four lines. CR LF, blank lines between records and a missing last newline are accepted.
 - A bad record stops `sort`. It names the read's number, prints no counts and leaves the file of unassigned reads as it was.
 - `sort` reads a file as far as the size that it had when sorting began. If it shrinks meanwhile, `sort` fails and says that it's busy.
-- A sample's name is one word, is listed once, and isn't `ambiguous` or `unmatched`. Its tag is in upper case.
+- A sample's name is one word, is listed once, and isn't `ambiguous` or `unmatched`. It may begin with `#`, so that doesn't comment a sample out. Its tag is in upper case.
 - The same options and seed give the same output. A larger `--count` keeps the tags that a smaller one gave.
 - `design` gives up after 16,777,216 refused words in a row, or once it has tried every word. It then says how many tags it found, and writes none. The search is greedy, so a larger set may exist.
 - A simulated edit may undo an earlier one, so a read can be nearer to its tag than its header says.
-- No command writes to one of its inputs, even through a link or a redirection. It can't see which file is behind a pipe, so `cat reads | sliptag sort tags -u reads` does replace the reads.
+- An input with no reads gets no warning, and every count is 0.
+- An output replaces an existing file, but no command writes to one of its inputs, even through a link or a redirection. It can't see which file is behind a pipe, so `cat reads | sliptag sort tags -u reads` does replace the reads.
 - `sort` refuses to print the counts to the file that `--unassigned` would replace. If the two share a stream, as with `-u /dev/stdout`, the counts follow the reads, with one LF between if the reads don't end in one.
 
 With `design --keep`:
 - FILE is read as `sort` reads it, so its tags have to obey its own line of rules, even if an option loosens them. It's an input, so it's never overwritten.
 - Each of the six settings is FILE's unless its option is given. `--count` and `--seed` have their usual defaults, and a count below FILE's is refused with exit code 1.
+- A setting that a kept tag breaks is refused with exit code 1, and the first such sample is named.
 - `--min-gc` above `--max-gc` is a wrong option (2) if both are given. If one of them is FILE's, it's a setting that the kept tags break (1).
 - The search tries the seed's words from the start. A word that's a kept tag counts as found, and so ends a row of refused words.
 - A new sample's name is `S` and its place in the list, padded to as many digits as `--count` has. If an earlier sample has that name, in either case, it takes the next higher number whose name is free. `S3` and `S03` are different names.

@@ -17,7 +17,7 @@ The last command prints:
     ambiguous	-	0
     unmatched	-	12204
 
-- **design** writes a line of rules, and then a sample and its tag on each line. By default that's 96 tags of 12 letters that survive 2 edits, with 40 to 60% G and C, no letter above 40%, and nothing three times in a row (no AAA or ACACAC). A tag can have up to 31 letters. You may rename samples or add tags, since the file is checked whenever it's read.
+- **design** writes a line of rules, and then a sample and its tag on each line. By default that's 96 tags of 12 letters that survive 2 edits, with 40 to 60% G and C, no letter above 40%, and nothing three times in a row (no AAA or ACACAC). A tag can have up to 31 letters. You may rename samples or add tags, since the file is checked whenever it's read. It shows no progress, and a nearly full set can take many minutes before it's found or given up on. A longer tag is the remedy.
 - **simulate** writes FASTQ, with each read's true sample and number of edits in its header. `--edits N` makes exactly N edits in every tag.
 - **sort** reads FASTQ from a file or standard input. A read goes to the sample whose tag it begins with, give or take the promised edits, and is otherwise `unmatched`. `--rescue N` allows N more edits: the nearest tag wins, and a tie is `ambiguous`. A read with more edits than were promised can reach the wrong sample, and a rescue makes that likelier. So can a read with no tag, if it happens to begin like one: with the default tags, about 1.5% of random reads reach a sample, and 21% with `--rescue 1`. Longer tags make that rarer.
 
@@ -28,7 +28,8 @@ Each command has `--help`. The exit code is 1 for bad data or a request that can
 
 `--keep FILE` starts from a tag file. Its samples come first, with their names and tags unchanged, and new ones follow until there are `--count` in all. The search is the usual one for `--seed`, and takes each word that fits beside the tags before it.
 
-- **Rules.** Each of the six settings is FILE's unless you give its option, and the new line of rules shows the result. It's for the whole set, so fewer `--edits` weaken the promise for the kept samples too.
+- **Rules.** Each of the six settings is FILE's unless you give its option, and the new line of rules shows the result. It's for the whole set, so fewer `--edits` weaken the promise for the kept samples too, with no warning.
+- **Deleted samples.** A tag whose line was deleted from FILE may be given to a new sample.
 - **Names.** A new sample is `S` and its place in the list, padded with zeros to as many digits as `--count` has. If an earlier sample has that name, in either case, it takes the next higher number that's free.
 - **Refusals.** It exits with 1 and writes nothing if `--count` is below the number in FILE, if too few tags are found, if the output is FILE, or if a kept tag would break the new rules, as with another `--length`.
 
@@ -38,8 +39,8 @@ Each command has `--help`. The exit code is 1 for bad data or a request that can
 
 `--split FOLDER` makes a new folder with a FASTQ file for each row of the counts, even a row of 0: `S1.fastq` and so on, `ambiguous.fastq` and `unmatched.fastq`. Each has its reads in the input's order, with plain newlines. However the run ends, the folder is complete or absent. The counts and the `--unassigned` file are the same as without it.
 
-- **The cut.** A sample's read loses the beginning that's the fewest edits from its tag, or the longest of those that tie, and as many qualities. Other reads aren't cut. **A slip near a tag's end can make the cut miss the true end.** For example, if the tag's last letter was dropped, that looks like a change of it, so one letter too many is cut.
-- **Pairs.** `--mates FILE` gives the reads' mates, in the same order. Each row then has two files, such as `S1_R1.fastq` and `S1_R2.fastq`. Only the read decides the row, and a mate is never cut. The two must have the same name: the header up to its first space or tab, less one final `/1` or `/2`. If the reads and the mates are one file, by any path, link or redirection, `sort` exits with 1. Either input may be a pipe. If one program writes both, it can get up to 8 MB ahead in either.
+- **The cut.** A sample's read loses the beginning that's the fewest edits from its tag, or the longest of those that tie, and as many qualities. Other reads aren't cut. **A slip near a tag's end can make the cut miss the true end.** For example, if the tag's last letter was dropped, that looks like a change of it, so one letter too many is cut. In a million simulated reads of the default tags, it missed for 2% of the assigned reads at the default error rate. It missed for none with no edits, 9% with one and 17% with two, by up to four letters.
+- **Pairs.** `--mates FILE` gives the reads' mates, in the same order. Each row then has two files, such as `S1_R1.fastq` and `S1_R2.fastq`. Only the read decides the row, and a mate is never cut. The two must have the same name: the header up to its first space or tab, less one final `/1` or `/2`. If the reads and the mates are one file, by any path, link or redirection, `sort` exits with 1. Either input may be a pipe. If one program writes both, it can get up to 8 MB ahead in either. Beyond that, both sides wait without end.
 - **Refusals.** Nothing may be at FOLDER yet, the folder above it has to exist, and `--unassigned` can't be in it. A sample's name may have only ASCII letters, digits, `_`, `-` and `.`, has to begin with a letter or digit, and can't differ only in case from another row's. After a refusal, a bad record or a bad pair, there are no counts and no new files.
 - **Room.** While it runs, it needs up to twice the folder's size on that disk.
 
@@ -106,7 +107,7 @@ The rules:
 - That long tags sort about as fast as shorter ones (test/long_tags.sh), and that large sets are designed quickly and keep their tags from release to release (test/large_design.sh, and by hand slow/largest_design.sh).
 - The tables of damaged forms, which can only change the speed, since each guess is checked.
 - Reading and writing files is tested on damaged input, and saving the unassigned reads under simulated crashes and disk failures.
-- That no output replaces an input (test/redirects.sh), and that files, links and pipes give the same output (test/routes.sh).
+- That no output replaces an input (test/redirects.sh), that files, links and pipes give the same output (test/routes.sh), and that the counts never run into a read (test/shared_output.sh).
 - A split's files are compared with a plain model's. Its refusals, and which pair it blames, are tested by example. That the folder is complete or absent is tested under simulated kills, power cuts and disk failures, and with two runs at once.
 - That one file is never taken as both the reads and their mates (test/mates.sh).
 - test/split.sh splits 200,000 pairs among 10,000 samples with 1,024 open files allowed, from files and from two pipes that have one writer.

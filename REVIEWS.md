@@ -1,4 +1,5 @@
 # Reviews
+The three bugs below have since been fixed. Of the questions, a repeated option and one file as both reads and mates are now refused, and the owner settled the rest as README.md and NOTES.md say.
 
 ## 2027-01-08, at 444aeeb
 There are two small bugs. Nothing that I tried miscounted a read, sent one to the wrong row or cut it wrongly.
