@@ -64,9 +64,6 @@ inline fn Cut.add_keys(self, tag: Head, length: Length, edit keys: List<u32>) {
     } else {
       for code in 0..4 {
         invariant before.is_prefix_of(keys) and keys.size == before.size + code
-        invariant every done in 0..code {
-          keys[before.size + done] == tag.with_letter(length, done).key_of(from, @width)
-        }
 
         keys.push(u32(tag.with_letter(length, code).key(from, @width)))
       }
@@ -268,8 +265,6 @@ fn Piece.plan(self, heads: [Head], positions: [u32], edit probes: List<Probe>) -
 
     var later = Int(first) + 2 * lanes
     while later < end {
-      invariant count <= probes.size and is_run_after(before, probes[..count], position, first)
-
       probes.grow_to(count + 1 + 2 * positions.size, Probe { position, first })
       probes[count] = Probe { position, first: u32(later) }
       count += 1
@@ -339,7 +334,6 @@ fn Piece.list_matches(self, hits: [Probe], edit matches: List<Match>) {
         any each in hits { @has_found(each, found) }
       }
 
-      invariant every done in 0.._at { @is_listed_below(32, hits[done], matches) }
       invariant 0 <= from <= 32 and @is_listed_below(from, hit, matches)
       invariant matches.size <= 32 * _at + from
       invariant every k in 0..32 { has_bit32(near, k) == (k >= from and has_bit32(hit.near, k)) }

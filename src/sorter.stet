@@ -285,11 +285,6 @@ simd fn Sorter.reject_wrong_guesses(self, edit trials: [Trial]) {
 
   for _row, edit trial in trials {
     invariant trials[_row..] == (old trials)[_row..]
-    invariant every done in 0.._row {
-      every k in 0..lanes {
-        @is_good_guess(trials[done].bins[k], (old trials)[done].reads.head(k))
-      }
-    }
 
     near = u32(within(:distance, trial.tags, @length, trial.reads, @sure_depth))
     spec tried = trial
@@ -371,6 +366,8 @@ fn Sorter.search_piece(self, piece: Piece, input: Input, edit batch: Batch) {
   var done: Size = 0
   while done < batch.open.size {
     invariant @adds_to_open(piece.depth, batch.open, old batch.bins, batch.bins, input)
+
+    // Each read that's been looked up has every near tag that this piece leads to.
     invariant every at in batch.open[..done] {
       at < input.heads.size and @has_all_from(piece, piece.depth, batch.bins[at], input, at)
     }
@@ -504,8 +501,6 @@ fn keep_below(edit positions: List<u32>, bins: [Bin], limit: Bin) {
 
   var kept: Size = 0
   for index in 0..positions.size {
-    invariant positions[..kept] == those_below((old positions)[..index], bins, limit)
-
     position = positions[index]
     positions[kept] = position
     kept += Int(bins[position] < limit)

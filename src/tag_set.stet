@@ -105,11 +105,7 @@ pub fn TagSet.of(rules: Rules, take tags: List<List<u8>>) -> TagSet {
   spec all = tags
   rest = tags.split_off(count_cleared(rules, tags))
   var panel = Panel.new(rules.length)
-  for _at, tag in tags {
-    invariant panel.holds(tags[.._at], rules.length)
-
-    panel.add(tag)
-  }
+  for tag in tags { panel.add(tag) }
 
   var set = TagSet { rules, tags, panel }
   for _at, tag in rest {

@@ -1,7 +1,7 @@
 #!/bin/sh
 set -eu
-# Ends an input in each allowed way, and sends its unassigned reads by each route. The built program,
-# $PROGRAM, adds an LF only where the counts would otherwise go on from a read's last line.
+# Ends an input in each allowed way, and sends its unassigned reads by each route. The built
+# program, $PROGRAM, adds an LF only where the counts would otherwise go on from a read's last line.
 
 "$PROGRAM" design --count 1 -o tags
 ln -s /dev/stdout link

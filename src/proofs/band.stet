@@ -91,8 +91,6 @@ proof fn slid_words_show_differences(
     | (tags.low[k] ^ slide(reads.low[k], shift))
     | (tags.high[k] ^ slide(reads.high[k], shift))
   claim pair.differs(word, shift)
-
-  unfold pair.differs(word, shift)
 }
 
 // Ukkonen's step. `same`, `right` and `left` are this diagonal and its neighbors, an edit earlier.
