@@ -4,6 +4,8 @@ import error
 import file_details
 import io
 import system
+import ./commands/outputs { refuse_to_lose_counts, refuse_to_overwrite, with_unassigned }
+import ./commands/problem { Problem }
 import ./counts { Counts }
 import ./design
 import ./draft
@@ -94,9 +96,6 @@ SortOptions is cli.Cli {
   unassigned as "-u --unassigned FILE", split as "--split FOLDER", mates as "--mates FILE"
 }
 
-// A fault in what was asked for or given, with a message for the user.
-type Problem { message: Text }
-
 // The kept samples, under the rules that the options ask for.
 fn carry_over(kept: Samples, options: DesignOptions) -> Samples {
   if options.count < kept.set.size() {
@@ -117,7 +116,7 @@ fn carry_over(kept: Samples, options: DesignOptions) -> Samples {
 fn starting_samples(options: DesignOptions) -> Samples {
   file = options.keep
     else return Samples { set: TagSet.new(options.rules(default_rules)), names: [] }
-  refuse_to_overwrite(options.out, io.stat(file.path()))
+  refuse_to_overwrite(io.stat(file.path()), options.out)
   carry_over(load_samples(file), options)
 }
 
@@ -155,36 +154,8 @@ fn load_samples(file: cli.File) -> Samples {
   }
 }
 
-fn leads_to(path: Path, file: io.Stat) -> Bool {
-  io.stat(path) is some(found) and found.is_same_file(file)
-}
-
-fn refuse_to_overwrite(out: cli.File?, input: io.Stat?) {
-  source = input else return
-
-  // Writing to a terminal, /dev/null or a socket doesn't change what's read from it.
-  if source.kind is :char_device | :socket { return }
-
-  if out is some(file) and leads_to(file.path(), source) {
-    fail Problem { message: "{file.text()} is an input, so it won't be overwritten" }
-  }
-
-  if leads_to("/dev/stdout", source) {
-    fail Problem { message: "standard output is one of the inputs" }
-  }
-}
-
-// A save replaces its file, so what's printed to that file is lost. A stream is only added to.
-fn refuse_to_lose_counts(unassigned: cli.File) {
-  if unassigned.text() is "/dev/stdout" | "/dev/stderr" | "/dev/fd/1" | "/dev/fd/2" { return }
-  printed = io.stat("/dev/stdout") else return
-  if printed.kind is :file and leads_to(unassigned.path(), printed) {
-    fail Problem { message: "{unassigned.text()} can't hold both the counts and unassigned reads" }
-  }
-}
-
 fn run_simulate(tags: cli.File, options: SimulateOptions) {
-  refuse_to_overwrite(options.out, io.stat(tags.path()))
+  refuse_to_overwrite(io.stat(tags.path()), options.out)
   samples = load_samples(tags)
   damage: Damage = match options.edits {
     some(edits) => :exactly(edits)
@@ -196,10 +167,8 @@ fn run_simulate(tags: cli.File, options: SimulateOptions) {
 }
 
 // Returns none for standard input that has to be read in order, which may still be a file.
-fn open_reads(reads: cli.File?, out: cli.File?) -> io.File? {
-  opened = if reads is some(named) { some(io.open(named.path())) } else { io.open_stdin() }
-  refuse_to_overwrite(out, stat_of(opened))
-  opened
+fn open_reads(reads: cli.File?) -> io.File? {
+  if reads is some(named) { io.open(named.path()) } else { io.open_stdin() }
 }
 
 fn stat_of(input: io.File?) -> io.Stat? { input?.stat() else io.stat("/dev/stdin") }
@@ -232,36 +201,10 @@ fn reader_of(take file: io.File?) -> io.Reader {
   }
 }
 
-fn is_standard_output(path: Path) -> Bool {
-  match path.display() {
-    "/dev/stdout" | "/dev/fd/1" => true  // These are printed to even where there's no such file.
-    "/dev/tty" => Terminal.is_terminal(:output)  // It's a device that stands for another.
-    else => io.stat("/dev/stdout") is some(printed) and leads_to(path, printed)
-  }
-}
-
-// If the counts will follow the reads, it ends their last line.
-fn save_unassigned<E>(path: Path, fill: fn(fn([u8]) fails io.Error) fails E | io.Error) {
-  io.save_or_print(path, add => {
-    var is_line_open = false
-    fill(text => {
-      add(text)
-      if text.last() is some(last) { is_line_open = last != '\n' }
-    })
-
-    if is_line_open and is_standard_output(path) { add("\n") }
-  })
-}
-
 fn sort_in_order(sorter: Sorter, take file: io.File?, out: Path?) -> Counts {
   var counts = Counts.new(sorter.sample_count())
   var input = reader_of(file)
-  match out {
-    some(path) =>
-      save_unassigned(path, add => { _ = stream.sort(sorter, edit input, edit counts, add) })
-    none => _ = stream.sort(sorter, edit input, edit counts, _ => {})
-  }
-
+  with_unassigned(out, add => { _ = stream.sort(sorter, edit input, edit counts, add) })
   counts
 }
 
@@ -299,12 +242,9 @@ fn sort_to_folder(
   }
 
   // The folder is saved inside this save, so that if it's refused the old file is left.
-  match out {
-    some(path) => save_unassigned(path, add => {
-      counts = make_folder(sorter, samples, edit reads, edit mates, place, add)
-    })
-    none => counts = make_folder(sorter, samples, edit reads, edit mates, place, _ => {})
-  }
+  with_unassigned(out, add => {
+    counts = make_folder(sorter, samples, edit reads, edit mates, place, add)
+  })
 
   counts
 }
@@ -338,10 +278,15 @@ fn make_folder(
 }
 
 fn run_sort(tags: cli.File, reads: cli.File?, options: SortOptions) {
-  refuse_to_overwrite(options.unassigned, io.stat(tags.path()))
-  input = open_reads(reads, options.unassigned)
-  mates = if options.mates is some(named) { open_reads(named, options.unassigned) } else { none }
-  if mates is some(file) { refuse_own_mates(input, file) }
+  refuse_to_overwrite(io.stat(tags.path()), options.unassigned)
+  input = open_reads(reads)
+  refuse_to_overwrite(stat_of(input), options.unassigned)
+  mates = if options.mates is some(named) { some(io.open(named.path())) } else { none }
+  if mates is some(file) {
+    refuse_to_overwrite(file.stat(), options.unassigned)
+    refuse_own_mates(input, file)
+  }
+
   if options.unassigned is some(named) { refuse_to_lose_counts(named) }
   out = options.unassigned?.path()
   samples = load_samples(tags)
