@@ -6,19 +6,14 @@ import io
 import system
 import ./commands/outputs { refuse_to_lose_counts, refuse_to_overwrite, with_unassigned }
 import ./commands/problem { Problem }
-import ./counts { Counts }
+import ./commands/routes
 import ./design
-import ./draft
-import ./feed { Feed }
-import ./folder { Files, Taken }
+import ./folder { Taken }
 import ./naming
 import ./pairs { BadMate }
 import ./rules { Edits, Length, Percent, Rules }
-import ./sections
 import ./simulate { Damage, Plan, Probability }
 import ./sorter { Sorter }
-import ./split { Split }
-import ./stream
 import ./tag_file { Samples }
 import ./tag_set { TagSet }
 import ./tally { BadRead }
@@ -179,35 +174,6 @@ fn refuse_own_mates(reads: io.File?, mates: io.File) {
   }
 }
 
-// Every core has to be able to read the input and write the output, which rules out pipes. A
-// tiny file isn't worth starting them for.
-fn suits_sections(input: io.Stat, out: Path?) -> Bool {
-  if input.kind is not :file or input.size <= stream.piece_bytes { return false }
-  path = out else return true
-  (io.stat_no_follow(path)?.kind else :file) is :file
-}
-
-fn sort_in_sections(sorter: Sorter, file: io.File, out: Path?) -> Counts {
-  match out {
-    some(path) => draft.save(path, unassigned => sections.sort(sorter, file, unassigned))
-    none => sections.sort(sorter, file, none)
-  }
-}
-
-fn reader_of(take file: io.File?) -> io.Reader {
-  match take file {
-    some(opened) => opened.into_reader()
-    none => io.stdin()
-  }
-}
-
-fn sort_in_order(sorter: Sorter, take file: io.File?, out: Path?) -> Counts {
-  var counts = Counts.new(sorter.sample_count())
-  var input = reader_of(file)
-  with_unassigned(out, add => { _ = stream.sort(sorter, edit input, edit counts, add) })
-  counts
-}
-
 // What's already there, such as a pipe, can't be in a new folder. A save follows a link to a name
 // that's still free, but `is_within` doesn't.
 fn would_save_within(out: Path, new_folder: Path) -> Bool {
@@ -223,58 +189,6 @@ fn refuse_to_split(place: cli.File, unassigned: cli.File?, samples: Samples) {
   folder.check_names(samples.names) catch bad {
     fail Problem { message: "with --split, the name of sample {bad.name} {bad.flaw}" }
   }
-}
-
-fn sort_to_folder(
-  sorter: Sorter,
-  samples: Samples,
-  take file: io.File?,
-  take mates_file: io.File?,
-  place: Path,
-  out: Path?,
-) -> Counts {
-  proved require samples.set.tags == sorter.words
-
-  var reads = Feed.new(reader_of(file)), counts = Counts.new(sorter.sample_count())
-  var mates = match take mates_file {
-    some(opened) => some(Feed.new(opened.into_reader()))
-    none => none
-  }
-
-  // The folder is saved inside this save, so that if it's refused the old file is left.
-  with_unassigned(out, add => {
-    counts = make_folder(sorter, samples, edit reads, edit mates, place, add)
-  })
-
-  counts
-}
-
-fn make_folder(
-  sorter: Sorter,
-  samples: Samples,
-  edit reads: Feed,
-  edit mates: Feed?,
-  place: Path,
-  keep_unassigned: fn([u8]) fails io.Error,
-) -> Counts {
-  proved require samples.set.tags == sorter.words and reads.is_new()
-  proved require if mates is some(feed) { feed.is_new() }
-
-  if edit mates is some(paired) {
-    (Split { counts, spool, .. }, mates_spool) =
-      split.sort_pairs(sorter, samples.set.tags, edit reads, edit paired, place, keep_unassigned)
-    files: List<Files> = [
-      Files { ending: "_R1.fastq", spool },
-      Files { ending: "_R2.fastq", spool: mates_spool },
-    ]
-    folder.save(place, samples.names, files)
-    return counts
-  }
-
-  Split { counts, spool, .. } =
-    split.sort_reads(sorter, samples.set.tags, edit reads, place, keep_unassigned)
-  folder.save(place, samples.names, [Files { ending: ".fastq", spool }])
-  counts
 }
 
 fn run_sort(tags: cli.File, reads: cli.File?, options: SortOptions) {
@@ -294,11 +208,9 @@ fn run_sort(tags: cli.File, reads: cli.File?, options: SortOptions) {
 
   counts = if options.split is some(place) {
     refuse_to_split(place, options.unassigned, samples)
-    sort_to_folder(sorter, samples, input, mates, place.path(), out)
-  } else if input is some(file) and suits_sections(file.stat(), out) {
-    sort_in_sections(sorter, file, out)
+    routes.sort_to_folder(sorter, samples, input, mates, place.path(), out)
   } else {
-    sort_in_order(sorter, input, out)
+    routes.sort(sorter, input, out)
   }
 
   io.with_stdout(add => add(tally.report(samples, counts)))

@@ -7,6 +7,7 @@ import server/scenarios {
 import ./model {
   is_balanced, most_repeats, plain_cut, plain_distance, plain_separation, random_word, with_edits,
 }
+import ./stream
 
 const three_tags = "# length=8 edits=1 min-gc=40 max-gc=60 max-letter=40 max-repeat=2\n"
   + "S1\tCGACTATG\nS2\tTCGATACG\nS3\tTGCTCAAC\n"
