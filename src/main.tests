@@ -7,7 +7,9 @@ import server/scenarios {
 import ./model {
   is_balanced, most_repeats, plain_cut, plain_distance, plain_separation, random_word, with_edits,
 }
+import ./simulate as simulator { Damage, Plan }
 import ./stream
+import ./tag_file
 
 const three_tags = "# length=8 edits=1 min-gc=40 max-gc=60 max-letter=40 max-repeat=2\n"
   + "S1\tCGACTATG\nS2\tTCGATACG\nS3\tTGCTCAAC\n"
@@ -278,7 +280,7 @@ test "each of simulate's options reaches its plan" with scenarios {
 
   var stdout = ""
   plan = Plan { reads: 30, damage, tail: 70, seed: 9 }
-  simulate.simulate(tag_file.parse(three_tags), plan, block => stdout.add(block.utf8_lossy()))
+  simulator.simulate(tag_file.parse(three_tags), plan, block => stdout.add(block.utf8_lossy()))
   with_tool(() => {
     expect run_command("simulate tags --reads 30 --tail 70 --seed 9 {option}")
       == CommandResult { stdout }
