@@ -4,6 +4,7 @@ import io
 import system
 import tasks
 import ./fastq { Fault, Record, Records, are_heads_of, covers, is_part, reads_at }
+import ./parsed { Parsed }
 import ./reads { Read, reads_from }
 import ./stream { piece_bytes }
 
@@ -12,7 +13,7 @@ pub type Next = unread | end | bad(Fault)
 
 pub unique type Feed {
   pub readonly input: io.Reader,
-  pub readonly ready: Records = Records {},  // These are in the input's buffer.
+  ready: Records = Records {},  // These are in the input's buffer.
   pub readonly next: Next = :unread,
   pub readonly taken: ProofOnly<List<Read>> = proof_only([]),
   wanted: Size,          // How many bytes to buffer.
@@ -50,10 +51,12 @@ pub fn Feed.obstacle(self) -> Next? {
 
 pub spec fn Feed.reads(self) -> [Read] { reads_at(@input.buffered(), @ready.places) }
 
-pub fn Feed.text(self, at: Size) -> [u8] {
-  claim result == @reads()[at].text
+// The first of the records that are ready.
+pub fn Feed.first(self, count: Size) -> Parsed {
+  proved require count <= @count()
+  claim result.reads() == @reads()[..count]
 
-  @input.buffered()[@ready.places[at].start..@ready.places[at].end]
+  Parsed.of(@input.buffered(), @ready).slice(0, count)
 }
 
 // The reads of this FASTQ are those that were taken, those that are ready, and those still unread.

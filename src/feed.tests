@@ -12,7 +12,7 @@ fn drain(contents: [u8], edit rng: random.Rng) -> (List<List<u8>>, Next) {
     feed.refill()
     if feed.count() > 0 {
       count = 1 + rng.below(feed.count())
-      for at in 0..count { texts.push(feed.text(at)) }
+      for at in 0..count { texts.push(feed.first(count).text(at)) }
       feed.advance(count)
     } else if feed.next is not :unread {
       return (texts, feed.next)

@@ -8,6 +8,7 @@ import tasks
 import ./counts { Counts }
 import ./fastq { Records, reads_at, records_are_the_next_reads }
 import ./ledger { Finding, Ledger, Ruling, are_in_a_row, end_of, offset_of }
+import ./parsed { Parsed }
 import ./reads { Read, reads_from }
 import ./sorter { Batch, Sorter }
 import ./tally { Sorted, sorting_goes_in_parts, unassigned_among }
@@ -232,7 +233,7 @@ fn Worker.read_section(edit self, job: Job, section: Size, start: Size?) -> (Fin
       0
     }
 
-    sorted.add(job.sorter, piece, @records.places, @records.heads, edit @batch)
+    sorted.add(job.sorter, Parsed.of(piece, @records), edit @batch)
     finding.end = at + skipped + used
 
     spec found = reads_at(piece, @records.places)

@@ -10,12 +10,12 @@ part proofs/sorter
 import ./band { Depth, Reads, Tags, lanes, max_depth, within }
 import ./distance { Slip, beginning_is_no_further, damaged, distance }
 import ./dna { capitals, is_dna }
-import ./fastq { Record, are_heads_of, reads_at }
 import ./forms { Forms }
 import ./grid
 import ./head { Head, head_size, spells_its_tag, stands_for_its_read }
 import ./nearest { right_bin }
 import ./panel { Panel }
+import ./parsed { Parsed }
 import ./pieces { Match, Piece, Probe, is_index }
 import ./reads { Read }
 import ./rules { Edits, Length, max_length }
@@ -109,17 +109,6 @@ pub fn Sorter.sample_count(self) -> Size {
 // How many of a tag's letters are still in a head after this many insertions.
 fn indexed_length(length: Length, depth: Depth) -> Length { min(length, head_size - depth) }
 
-// Some records, the bytes that they were split from, and their heads.
-type Input { bytes: [u8], records: [Record], heads: [Head] }
-  claim are_heads_of(@heads, @bytes, @records)
-
-fn Input.letters(self, position: u32) -> [u8] {
-  claim result == @sequence(position)
-
-  record = @records[position]
-  @bytes[record.letters_start..record.letters_end]
-}
-
 // Some reads' verdicts. The private lists are scratch space, so use one batch many times.
 pub type Batch {
   pub readonly bins: List<Bin> = [],
@@ -133,57 +122,55 @@ pub type Batch {
 
 pub fn Batch.new() -> Batch { Batch {} }
 
-// Gives a verdict to each of the records that were split from these bytes.
-pub fn Sorter.sort(self, bytes: [u8], records: [Record], heads: [Head], edit batch: Batch) {
-  spec wanted = @bins_for(reads_at(bytes, records))
-  proved require are_heads_of(heads, bytes, records)
-  claim batch.bins == wanted and records.size <= u32.max_value()
-  claim batch.unassigned == positions_below(batch.bins, first_sample_bin, records.size)
+// Gives a verdict to each of the reads.
+pub fn Sorter.sort(self, parsed: Parsed, edit batch: Batch) {
+  spec wanted = @bins_for(parsed.reads())
+  claim batch.bins == wanted and parsed.heads.size <= u32.max_value()
+  claim batch.unassigned == positions_below(batch.bins, first_sample_bin, parsed.heads.size)
 
   // Measuring a read against every tag is slow. If the index can hold the reach, that's never done.
   claim if @reach <= max_depth { Panel.distances never called }
 
-  input = Input { bytes, records, heads }
-  @guess_and_search(input, edit batch)
+  @guess_and_search(parsed, edit batch)
   spec indexed = batch.bins
   if @reach > max_depth {
     for _at, position in batch.open {
       invariant every at, bin in indexed { bin == unmatched_bin or batch.bins[at] == bin }
       invariant every done in batch.open[.._at] { batch.bins[done] == wanted[done] }
 
-      batch.bins[position] = @measure(input.letters(position)).bin()
+      batch.bins[position] = @measure(parsed.letters(position)).bin()
     }
   }
 
-  prove every at in 0..records.size { batch.bins[at] == wanted[at] }
-  proof narrowing(batch.guessed, ambiguous_bin, batch.bins, first_sample_bin, heads.size)
+  prove every at in 0..parsed.heads.size { batch.bins[at] == wanted[at] }
+  proof narrowing(batch.guessed, ambiguous_bin, batch.bins, first_sample_bin, parsed.heads.size)
   keep_below(edit batch.unassigned, batch.bins, first_sample_bin)
 }
 
 // The first two stages.
-fn Sorter.guess_and_search(self, input: Input, edit batch: Batch) {
-  claim @has_searched(batch.bins, batch.open, input, @indexed_depth())
-  claim batch.guessed.size == input.heads.size
-  claim batch.unassigned == positions_below(batch.guessed, ambiguous_bin, input.heads.size)
+fn Sorter.guess_and_search(self, parsed: Parsed, edit batch: Batch) {
+  claim @has_searched(batch.bins, batch.open, parsed, @indexed_depth())
+  claim batch.guessed.size == parsed.heads.size
+  claim batch.unassigned == positions_below(batch.guessed, ambiguous_bin, parsed.heads.size)
   claim every at, guess in batch.guessed {
     guess == unmatched_bin or (guess >= first_sample_bin and guess == batch.bins[at])
   }
 
-  @guess_all(input.heads, edit batch)
-  for table in @tables[1..] { @guess_again(input.heads, table, edit batch) }
+  @guess_all(parsed.heads, edit batch)
+  for table in @tables[1..] { @guess_again(parsed.heads, table, edit batch) }
 
   batch.unassigned.clear()
   batch.unassigned.extend(batch.open)
   batch.guessed = proof_only(batch.bins)
   prove every at, guess in batch.bins {
-    @is_sure(guess, input.sequence(at))
-      and (guess == unmatched_bin or guess == @bin_for(input.sequence(at)))
+    @is_sure(guess, parsed.sequence(at))
+      and (guess == unmatched_bin or guess == @bin_for(parsed.sequence(at)))
   } by {
-    good_guess_is_sure(self, guess, input.heads[at], input.sequence(at))
-    sure_bin_is_final(self, guess, input.sequence(at))
+    good_guess_is_sure(self, guess, parsed.heads[at], parsed.sequence(at))
+    sure_bin_is_final(self, guess, parsed.sequence(at))
   }
 
-  @search(input, edit batch)
+  @search(parsed, edit batch)
 }
 
 // Opens the reads that the first table doesn't settle.
@@ -297,67 +284,67 @@ simd fn Sorter.reject_wrong_guesses(self, edit trials: [Trial]) {
   }
 }
 
-fn Sorter.search(self, input: Input, edit batch: Batch) {
-  proved require @are_sure(batch.bins, batch.open, input)
-  claim @has_searched(batch.bins, batch.open, input, @indexed_depth())
+fn Sorter.search(self, parsed: Parsed, edit batch: Batch) {
+  proved require @are_sure(batch.bins, batch.open, parsed)
+  claim @has_searched(batch.bins, batch.open, parsed, @indexed_depth())
   claim batch.unassigned == old batch.unassigned and batch.guessed == old batch.guessed
 
   // A guess is usually wrong because of an early edit, so the later pieces go first.
   for _at, piece in reverse @sure {
-    invariant @are_sure(batch.bins, batch.open, input)
-    invariant every at, bin in batch.bins { @has_tried(@sure[_at..], bin, input, at) }
+    invariant @are_sure(batch.bins, batch.open, parsed)
+    invariant every at, bin in batch.bins { @has_tried(@sure[_at..], bin, parsed, at) }
 
     spec before = batch.bins
-    @search_piece(piece, input, edit batch)
+    @search_piece(piece, parsed, edit batch)
     prove every at, bin in batch.bins {
-      @is_sure(bin, input.sequence(at)) and @has_tried(@sure[_at..], bin, input, at)
+      @is_sure(bin, parsed.sequence(at)) and @has_tried(@sure[_at..], bin, parsed, at)
     } by {
-      one_sure_piece(self, _at, before[at], bin, input, at)
+      one_sure_piece(self, _at, before[at], bin, parsed, at)
     }
 
-    proof narrowing(before, ambiguous_bin, batch.bins, ambiguous_bin, input.heads.size)
+    proof narrowing(before, ambiguous_bin, batch.bins, ambiguous_bin, parsed.heads.size)
     batch.settle()
   }
 
-  prove every at, bin in batch.bins { @is_right_so_far(bin, input.sequence(at), @sure_depth) } by {
-    all_sure_pieces(self, bin, input, at)
+  prove every at, bin in batch.bins { @is_right_so_far(bin, parsed.sequence(at), @sure_depth) } by {
+    all_sure_pieces(self, bin, parsed, at)
   }
 
   // No open read has a nearer tag, so all that one index finds for it are equally near.
   for _extra, index in @rescues {
-    invariant @has_searched(batch.bins, batch.open, input, @sure_depth + _extra)
+    invariant @has_searched(batch.bins, batch.open, parsed, @sure_depth + _extra)
 
     spec (before, depth) = (batch.bins, @sure_depth + _extra + 1)
     for _at, piece in index {
       invariant every at, bin in batch.bins {
         if before[at] == unmatched_bin {
-          @has_gathered(index[.._at], depth, bin, input, at)
+          @has_gathered(index[.._at], depth, bin, parsed, at)
         } else {
           bin == before[at]
         }
       }
 
-      @search_piece(piece, input, edit batch)
+      @search_piece(piece, parsed, edit batch)
     }
 
-    prove every at, bin in batch.bins { @is_right_so_far(bin, input.sequence(at), depth) } by {
-      if before[at] == unmatched_bin { all_rescue_pieces(self, index, depth, bin, input, at) }
+    prove every at, bin in batch.bins { @is_right_so_far(bin, parsed.sequence(at), depth) } by {
+      if before[at] == unmatched_bin { all_rescue_pieces(self, index, depth, bin, parsed, at) }
     }
 
-    proof narrowing(before, ambiguous_bin, batch.bins, ambiguous_bin, input.heads.size)
+    proof narrowing(before, ambiguous_bin, batch.bins, ambiguous_bin, parsed.heads.size)
     batch.settle()
   }
 }
 
 // Notes the tags that the piece finds for each open read. A second one makes the read ambiguous.
-fn Sorter.search_piece(self, piece: Piece, input: Input, edit batch: Batch) {
-  proved require @owns(piece) and batch.bins.size == input.heads.size
-  proved require input.heads.size <= u32.max_value()
-  claim batch.open == old batch.open and batch.bins.size == input.heads.size
+fn Sorter.search_piece(self, piece: Piece, parsed: Parsed, edit batch: Batch) {
+  proved require @owns(piece) and batch.bins.size == parsed.heads.size
+  proved require parsed.heads.size <= u32.max_value()
+  claim batch.open == old batch.open and batch.bins.size == parsed.heads.size
   claim batch.unassigned == old batch.unassigned and batch.guessed == old batch.guessed
   claim every at, before in old batch.bins {
     if batch.open.has(u32(at)) {
-      @is_update(piece, before, batch.bins[at], input, at)
+      @is_update(piece, before, batch.bins[at], parsed, at)
     } else {
       batch.bins[at] == before
     }
@@ -365,15 +352,15 @@ fn Sorter.search_piece(self, piece: Piece, input: Input, edit batch: Batch) {
 
   var done: Size = 0
   while done < batch.open.size {
-    invariant @adds_to_open(piece.depth, batch.open, old batch.bins, batch.bins, input)
+    invariant @adds_to_open(piece.depth, batch.open, old batch.bins, batch.bins, parsed)
 
     // Each read that's been looked up has every near tag that this piece leads to.
     invariant every at in batch.open[..done] {
-      at < input.heads.size and @has_all_from(piece, piece.depth, batch.bins[at], input, at)
+      at < parsed.heads.size and @has_all_from(piece, piece.depth, batch.bins[at], parsed, at)
     }
 
     spec (earlier, was_done) = (batch.bins, done)
-    done += @find_matches(piece, input, batch.open[done..], edit batch.probes, edit batch.matches)
+    done += @find_matches(piece, parsed, batch.open[done..], edit batch.probes, edit batch.matches)
     for Match { position, sample } in batch.matches {
       // What an earlier search found isn't undone.
       invariant every at, bin in earlier {
@@ -388,15 +375,15 @@ fn Sorter.search_piece(self, piece: Piece, input: Input, edit batch: Batch) {
         (old batch.bins)[position],
         batch.bins[position],
         sample,
-        input.sequence(position),
+        parsed.sequence(position),
       )
       batch.bins[position] = if is_alone { bin } else { ambiguous_bin }
     }
 
     prove every at in batch.open[was_done..done] {
-      at < input.heads.size and @has_all_from(piece, piece.depth, batch.bins[at], input, at)
+      at < parsed.heads.size and @has_all_from(piece, piece.depth, batch.bins[at], parsed, at)
     } by {
-      all_matches(self, piece, batch.matches, input, at, batch.bins)
+      all_matches(self, piece, batch.matches, parsed, at, batch.bins)
     }
   }
 }
@@ -405,7 +392,7 @@ fn Sorter.search_piece(self, piece: Piece, input: Input, edit batch: Batch) {
 inline fn Sorter.find_matches(
   self,
   piece: Piece,
-  input: Input,
+  parsed: Parsed,
   positions: [u32],
   edit probes: List<Probe>,
   edit matches: List<Match>,
@@ -413,79 +400,79 @@ inline fn Sorter.find_matches(
   proved require @owns(piece)
   claim min(positions.size, 1) <= result <= positions.size
   claim every found in matches {
-    positions.has(found.position) and @is_right(found, input, piece.depth)
+    positions.has(found.position) and @is_right(found, parsed, piece.depth)
   }
 
-  claim every position in positions[..result] { @misses_none(piece, matches, input, position) }
+  claim every position in positions[..result] { @misses_none(piece, matches, parsed, position) }
 
-  taken = piece.search(input.heads, positions, edit probes, edit matches)
+  taken = piece.search(parsed.heads, positions, edit probes, edit matches)
   spec listed = matches
   if piece.length < @length {
     matches.dedup()  // A piece's padding repeats the first tag.
-    matches = @confirmed(matches, input, piece.depth)
+    matches = @confirmed(matches, parsed, piece.depth)
   }
 
-  prove every found in listed { matches.has(found) == @is_right(found, input, piece.depth) } by {
-    whole_match_is_right(self, piece, input, found)
+  prove every found in listed { matches.has(found) == @is_right(found, parsed, piece.depth) } by {
+    whole_match_is_right(self, piece, parsed, found)
   }
 
-  prove every position in positions[..taken] { @misses_none(piece, matches, input, position) } by {
-    no_match_is_lost(self, piece, listed, matches, input, position)
+  prove every position in positions[..taken] { @misses_none(piece, matches, parsed, position) } by {
+    no_match_is_lost(self, piece, listed, matches, parsed, position)
   }
 
   taken
 }
 
 // The matches whose whole tag is within this depth of the read. Mostly the head shows that.
-fn Sorter.confirmed(self, matches: [Match], input: Input, depth: Depth) -> List<Match> {
-  claim result == matches.filter(found => @is_right(found, input, depth))
+fn Sorter.confirmed(self, matches: [Match], parsed: Parsed, depth: Depth) -> List<Match> {
+  claim result == matches.filter(found => @is_right(found, parsed, depth))
 
   var kept = List<Match>(), shown = u32(0)
   kept.reserve(matches.size)
   for at, found in matches {
-    invariant kept == matches[..at].filter(each => @is_right(each, input, depth))
-    invariant at % lanes == 0 or @marks_right_ones(shown, matches[at - at % lanes..], input, depth)
+    invariant kept == matches[..at].filter(each => @is_right(each, parsed, depth))
+    invariant at % lanes == 0 or @marks_right_ones(shown, matches[at - at % lanes..], parsed, depth)
 
     lane = at % lanes
-    if lane == 0 { shown = @test_heads(matches[at..], input, depth) }
-    if shown & (u32(1) << lane) != 0 or @test_read(found, input, depth) { kept.push(found) }
+    if lane == 0 { shown = @test_heads(matches[at..], parsed, depth) }
+    if shown & (u32(1) << lane) != 0 or @test_read(found, parsed, depth) { kept.push(found) }
   }
 
   kept
 }
 
 // Returns a bit for each of the first 16 matches whose whole tag is near to the read's head.
-simd fn Sorter.test_heads(self, matches: [Match], input: Input, depth: Depth) -> u32 {
-  claim @marks_right_ones(result, matches, input, depth)
+simd fn Sorter.test_heads(self, matches: [Match], parsed: Parsed, depth: Depth) -> u32 {
+  claim @marks_right_ones(result, matches, parsed, depth)
 
   row = matches.first_items(lanes)
   var reads = Reads {}, tags = Tags {}
   for lane, found in row {
     invariant every k in 0..lane {
-      row[k].position < input.heads.size
+      row[k].position < parsed.heads.size
         and row[k].sample < @words.size
-        and reads.head(k) == input.heads[row[k].position]
+        and reads.head(k) == parsed.heads[row[k].position]
         and tags.tag(k, @length) == @words[row[k].sample]
     }
 
-    reads.put(lane, input.heads[found.position])
+    reads.put(lane, parsed.heads[found.position])
     tags.put(lane, @tags[found.sample])
   }
 
   near = u32(within(:distance, tags, @length, reads, depth))
   prove every k, found in row {
-    if has_bit32(near, k) { @is_right(found, input, depth) }
+    if has_bit32(near, k) { @is_right(found, parsed, depth) }
   } by {
-    stands_for_its_read(@words[found.sample], reads.head(k), input.sequence(found.position))
+    stands_for_its_read(@words[found.sample], reads.head(k), parsed.sequence(found.position))
   }
 
   near
 }
 
-fn Sorter.test_read(self, found: Match, input: Input, depth: Depth) -> Bool {
-  claim result == @is_right(found, input, depth)
+fn Sorter.test_read(self, found: Match, parsed: Parsed, depth: Depth) -> Bool {
+  claim result == @is_right(found, parsed, depth)
 
-  sequence = input.letters(found.position)
+  sequence = parsed.letters(found.position)
   front = sequence.first_items(@length + depth)
   edits = @panel.distance_from(found.sample, front)
   proof front_is_enough(@words[found.sample], depth, front, sequence)

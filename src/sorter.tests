@@ -1,5 +1,6 @@
 import random
 import ./design { design }
+import ./fastq { Record, Records }
 import ./model { all_words, neighbors, plain_distance, random_word, with_edits }
 import ./rules { Rules }
 
@@ -33,14 +34,15 @@ fn Batch.verdicts(self) -> List<Verdict> {
 
 // Lays the reads end to end, as records that have nothing but letters.
 fn Sorter.sort_words(self, reads: [List<u8>], edit batch: Batch) {
-  var bytes = List<u8>(), records = List<Record>()
+  var bytes = List<u8>(), places = List<Record>()
   for letters in reads {
     start = bytes.size
     bytes.extend(letters)
-    records.push(Record { start, letters_start: start, letters_end: bytes.size, end: bytes.size })
+    places.push(Record { start, letters_start: start, letters_end: bytes.size, end: bytes.size })
   }
 
-  @sort(bytes, records, reads.map(letters => Head.of(letters)), edit batch)
+  records = Records { places, heads: reads.map(letters => Head.of(letters)) }
+  @sort(Parsed.of(bytes, records), edit batch)
 }
 
 // Guesses are only made for whole rows of reads, so the last row is filled up.

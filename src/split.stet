@@ -6,6 +6,7 @@ import ./cut { right_cut }
 import ./feed { Feed, Next }
 import ./folder
 import ./pairs { BadMate, are_paired }
+import ./parsed { Parsed }
 import ./reads { Read, reads_from }
 import ./rewrite { rewritten }
 import ./sorter { Batch, Sorter }
@@ -140,7 +141,7 @@ pub fn sort_pairs(
     mates.refill()
     (count, number) = (min(reads.count(), mates.count()), split.counts.total + 1)
     if count > 0 {
-      check_names(reads, mates, count, number)
+      check_names(reads.first(count), mates.first(count), number)
       bins = split.add(sorter, tags, reads, count, keep_unassigned)
       file_mates(edit mates_spool, mates, bins, proof_only(sorter.bins_for(reads.taken)))
       reads.advance(count)
@@ -166,11 +167,11 @@ fn have_both_ended(reads: Next?, mates: Next?, number: Int) -> Bool {
   }
 }
 
-fn check_names(reads: Feed, mates: Feed, count: Size, first_number: Int) {
-  proved require count <= reads.count() and count <= mates.count()
-  claim if succeeds { are_paired(reads.reads()[..count], mates.reads()[..count]) }
+fn check_names(reads: Parsed, mates: Parsed, first_number: Int) {
+  proved require reads.size() == mates.size()
+  claim if succeeds { are_paired(reads.reads(), mates.reads()) }
 
-  for at in 0..count {
+  for at in 0..reads.size() {
     if pairs.name(reads.text(at)) != pairs.name(mates.text(at)) {
       fail BadMate { number: first_number + at, flaw: :other_name }
     }
@@ -193,38 +194,27 @@ fn Split.add(
     @is_of(sorter, reads.taken + added) and result == sorter.bins_for(added)
   }
 
+  parsed = reads.first(count)
   var sorted = Sorted {}, batch = Batch.new()
-  sorted.add(
-    sorter,
-    reads.input.buffered(),
-    reads.ready.places[..count],
-    reads.ready.heads[..count],
-    edit batch,
-  )
+  sorted.add(sorter, parsed, edit batch)
   tally.count(edit @counts, sorted.bins)
-  file_reads(edit @spool, sorter, tags, reads, sorted.bins)
+  file_reads(edit @spool, sorter, tags, parsed, sorted.bins)
   keep_unassigned(sorted.unassigned)
   @kept = proof_only(@kept + sorted.unassigned)
   proof sorting_goes_in_parts(sorter, reads.taken, added)
   sorted.bins
 }
 
-fn file_reads(edit spool: Spool, _sorter: Sorter, tags: [List<u8>], reads: Feed, bins: [Bin]) {
-  proved require tags == _sorter.words and bins.size <= reads.count()
-  spec added = reads.reads()[..bins.size]
-  proved require bins == _sorter.bins_for(added)
+fn file_reads(edit spool: Spool, _sorter: Sorter, tags: [List<u8>], parsed: Parsed, bins: [Bin]) {
+  spec added = parsed.reads()
+  proved require tags == _sorter.words and bins == _sorter.bins_for(added)
   claim if succeeds {
     spool.rows.size == (old spool.rows).size and every row, before in old spool.rows {
       spool.rows[row] == before + reads_file(_sorter, added, row)
     }
   }
 
-  bytes = reads.input.buffered()
-  records = reads.ready.places[..]
-  cuts = parallel.filled_by(bins.size, at => {
-    cut_size(tags, bins[at], bytes[records[at].letters_start..records[at].letters_end])
-  })
-
+  cuts = parallel.filled_by(bins.size, at => cut_size(tags, bins[at], parsed.letters(at)))
   var record = List<u8>()
   for at, bin in bins {
     invariant spool.rows.size == (old spool.rows).size and every row, before in old spool.rows {
@@ -232,7 +222,7 @@ fn file_reads(edit spool: Spool, _sorter: Sorter, tags: [List<u8>], reads: Feed,
     }
 
     record.clear()
-    rewrite.add(edit record, reads.text(at), cuts[at])
+    rewrite.add(edit record, parsed.text(at), cuts[at])
     spool.add(bin, record)
   }
 }
@@ -250,12 +240,13 @@ fn file_mates(edit spool: Spool, mates: Feed, bins: [Bin], earlier: ProofOnly<Li
       and has_mates(spool, earlier + rows, mates.taken + mates.reads()[..bins.size])
   }
 
+  parsed = mates.first(bins.size)
   var record = List<u8>()
   for at, bin in bins {
     invariant has_mates(spool, earlier + rows[..at], mates.taken + mates.reads()[..at])
 
     record.clear()
-    rewrite.add(edit record, mates.text(at), 0)
+    rewrite.add(edit record, parsed.text(at), 0)
     spool.add(bin, record)
   }
 }

@@ -4,6 +4,7 @@ import parallel
 import system
 import ./counts { Counts }
 import ./fastq { Records, are_heads_of, reads_at, records_are_the_next_reads }
+import ./parsed { Parsed }
 import ./reads { Read, reads_from }
 import ./sorter { Batch, Sorter }
 import ./tally { BadRead, Sorted, sorting_goes_in_parts, unassigned_among }
@@ -69,7 +70,7 @@ pub fn sort(
     }
 
     spec earlier = done
-    for _job, sorted in sort_jobs(sorter, piece, records) {
+    for _job, sorted in sort_jobs(sorter, Parsed.of(piece, records)) {
       invariant done == earlier + found[..job_start(found, _job)]
       invariant counts.is_after(old counts, sorter.bins_for(done))
         and kept == unassigned_among(sorter, done)
@@ -87,28 +88,20 @@ pub fn sort(
   }
 }
 
-// Sorts a piece's records on all cores.
-fn sort_jobs(sorter: Sorter, piece: [u8], records: Records) -> List<Sorted> {
-  spec found = reads_at(piece, records.places)
-  proved require are_heads_of(records.heads, piece, records.places)
-  claim result.size == (found.size + reads_per_job - 1) / reads_per_job
-  claim every job, sorted in result { sorted.is_of(sorter, job_reads(found, job)) }
+// Sorts the records on all cores.
+fn sort_jobs(sorter: Sorter, parsed: Parsed) -> List<Sorted> {
+  claim result.size == (parsed.reads().size + reads_per_job - 1) / reads_per_job
+  claim every job, sorted in result { sorted.is_of(sorter, job_reads(parsed.reads(), job)) }
 
-  parallel.filled_by(
-    records.places.size.ceil_div(reads_per_job),
-    job => sort_job(sorter, piece, records, job),
-  )
+  parallel.filled_by(parsed.size().ceil_div(reads_per_job), job => sort_job(sorter, parsed, job))
 }
 
-fn sort_job(sorter: Sorter, piece: [u8], records: Records, job: Size) -> Sorted {
-  proved require are_heads_of(records.heads, piece, records.places)
-  claim result.is_of(sorter, job_reads(reads_at(piece, records.places), job))
+fn sort_job(sorter: Sorter, parsed: Parsed, job: Size) -> Sorted {
+  claim result.is_of(sorter, job_reads(parsed.reads(), job))
 
-  places = records.places.chunk_up_to(job, reads_per_job)
-  heads = records.heads.chunk_up_to(job, reads_per_job)
-
+  start = job * reads_per_job
   var sorted = Sorted {}, batch = Batch.new()
-  sorted.add(sorter, piece, places, heads, edit batch)
+  sorted.add(sorter, parsed.slice(start, min(start + reads_per_job, parsed.size())), edit batch)
   sorted
 }
 

@@ -1,7 +1,7 @@
 // Sorts stretches of FASTQ, counts their reads, and reports the counts.
 import ./counts { Counts }
-import ./fastq { Fault, Record, are_heads_of, reads_at }
-import ./head { Head }
+import ./fastq { Fault }
+import ./parsed { Parsed }
 import ./reads { Read }
 import ./sorter { Batch, Sorter, positions_below }
 import ./tag_file { Samples }
@@ -35,29 +35,21 @@ pub fn Sorted.clear(edit self) {
 
 pub fn Sorted.bytes(self) -> Int { 4 * @bins.size + @unassigned.size }
 
-// Sorts records that were split from these bytes. `batch` is scratch space.
-pub fn Sorted.add(
-  edit self,
-  sorter: Sorter,
-  bytes: [u8],
-  records: [Record],
-  heads: [Head],
-  edit batch: Batch,
-) {
-  proved require are_heads_of(heads, bytes, records)
+// Sorts the next records. `batch` is scratch space.
+pub fn Sorted.add(edit self, sorter: Sorter, parsed: Parsed, edit batch: Batch) {
+  spec reads = parsed.reads()
 
-  // Each record gets one verdict, which is the right one, and is kept if that names no sample.
-  claim @bins.size == old @bins.size + records.size
-  claim @bins == old @bins + sorter.bins_for(reads_at(bytes, records))
-  claim @unassigned == old @unassigned + unassigned_among(sorter, reads_at(bytes, records))
+  // Each record gets one verdict, which is the right one, and is unassigned if that's no sample.
+  claim @bins.size == old @bins.size + reads.size
+  claim @bins == old @bins + sorter.bins_for(reads)
+  claim @unassigned == old @unassigned + unassigned_among(sorter, reads)
 
-  sorter.sort(bytes, records, heads, edit batch)
+  sorter.sort(parsed, edit batch)
   @bins.extend(batch.bins)
-  spec reads = reads_at(bytes, records)
   for _done, at in batch.unassigned {
     invariant @unassigned == old @unassigned + texts_at(reads, batch.unassigned[.._done])
 
-    @unassigned.extend(bytes[records[at].start..records[at].end])
+    @unassigned.extend(parsed.text(at))
   }
 
   proof positions_pick_the_unassigned(sorter, reads, batch.bins, reads.size)

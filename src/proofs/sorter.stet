@@ -25,14 +25,6 @@ spec fn Sorter.owns(self, piece: Piece) -> Bool {
   piece.is_for(@tags, indexed_length(@length, piece.depth), piece.depth)
 }
 
-spec fn Input.sequence(self, at: Int) -> [u8] {
-  opaque
-
-  claim if 0 <= at < @heads.size { @heads[at].is_of(result) }
-
-  if 0 <= at < @records.size { @records[at].read(@bytes).letters } else { [] }
-}
-
 spec fn Sorter.is_near(self, sample: Int, sequence: [u8], depth: Int) -> Bool {
   0 <= sample < @words.size and distance(@words[sample], capitals(sequence)) <= depth
 }
@@ -90,8 +82,9 @@ spec fn Sorter.has_only_gained(self, bins: [Bin], before: [Bin], heads: [Head]) 
   }
 }
 
-spec fn Sorter.are_sure(self, bins: [Bin], open: [u32], input: Input) -> Bool {
-  has_open(bins, open, input.heads) and every at, bin in bins { @is_sure(bin, input.sequence(at)) }
+spec fn Sorter.are_sure(self, bins: [Bin], open: [u32], parsed: Parsed) -> Bool {
+  has_open(bins, open, parsed.heads)
+    and every at, bin in bins { @is_sure(bin, parsed.sequence(at)) }
 }
 
 // The bin is the final one, or else it's empty and no tag is within this depth.
@@ -103,9 +96,9 @@ spec fn Sorter.is_right_so_far(self, bin: Bin, sequence: [u8], depth: Int) -> Bo
   }
 }
 
-spec fn Sorter.has_searched(self, bins: [Bin], open: [u32], input: Input, depth: Int) -> Bool {
-  has_open(bins, open, input.heads)
-    and every at, bin in bins { @is_right_so_far(bin, input.sequence(at), depth) }
+spec fn Sorter.has_searched(self, bins: [Bin], open: [u32], parsed: Parsed, depth: Int) -> Bool {
+  has_open(bins, open, parsed.heads)
+    and every at, bin in bins { @is_right_so_far(bin, parsed.sequence(at), depth) }
 }
 
 spec fn those_below(positions: [u32], bins: [Bin], limit: Bin) -> [u32] {
@@ -179,11 +172,11 @@ spec fn Sorter.adds_to_open(
   open: [u32],
   before: [Bin],
   bins: [Bin],
-  input: Input,
+  parsed: Parsed,
 ) -> Bool {
-  before.size == input.heads.size and bins.size == input.heads.size and every at, bin in bins {
+  before.size == parsed.heads.size and bins.size == parsed.heads.size and every at, bin in bins {
     if at <= u32.max_value() and open.has(u32(at)) {
-      @adds_to(depth, before[at], bin, input.sequence(at))
+      @adds_to(depth, before[at], bin, parsed.sequence(at))
     } else {
       bin == before[at]
     }
@@ -195,36 +188,43 @@ spec fn Sorter.has_all_from(
   piece: Piece,
   depth: Int,
   bin: Bin,
-  input: Input,
+  parsed: Parsed,
   at: Int,
 ) -> Bool {
-  0 <= at < input.heads.size and every sample in 0..@words.size {
-    if piece.leads_to(sample, input.heads[at]) and @is_near(sample, input.sequence(at), depth) {
+  0 <= at < parsed.heads.size and every sample in 0..@words.size {
+    if piece.leads_to(sample, parsed.heads[at]) and @is_near(sample, parsed.sequence(at), depth) {
       stands_for(bin, sample)
     }
   }
 }
 
-spec fn Sorter.is_update(self, piece: Piece, before: Bin, bin: Bin, input: Input, at: Int) -> Bool {
+spec fn Sorter.is_update(
+  self,
+  piece: Piece,
+  before: Bin,
+  bin: Bin,
+  parsed: Parsed,
+  at: Int,
+) -> Bool {
   opaque
-  @adds_to(piece.depth, before, bin, input.sequence(at))
-    and @has_all_from(piece, piece.depth, bin, input, at)
+  @adds_to(piece.depth, before, bin, parsed.sequence(at))
+    and @has_all_from(piece, piece.depth, bin, parsed, at)
 }
 
-spec fn Sorter.is_right(self, found: Match, input: Input, depth: Int) -> Bool {
-  found.position < input.heads.size
-    and @is_near(found.sample, input.sequence(found.position), depth)
+spec fn Sorter.is_right(self, found: Match, parsed: Parsed, depth: Int) -> Bool {
+  found.position < parsed.heads.size
+    and @is_near(found.sample, parsed.sequence(found.position), depth)
 }
 
 spec fn Sorter.marks_right_ones(
   self,
   bits: u32,
   matches: [Match],
-  input: Input,
+  parsed: Parsed,
   depth: Int,
 ) -> Bool {
   every k in 0..min(lanes, matches.size) {
-    if has_bit32(bits, k) { @is_right(matches[k], input, depth) }
+    if has_bit32(bits, k) { @is_right(matches[k], parsed, depth) }
   }
 }
 
@@ -232,25 +232,25 @@ spec fn Sorter.misses_none(
   self,
   piece: Piece,
   matches: [Match],
-  input: Input,
+  parsed: Parsed,
   position: u32,
 ) -> Bool {
   opaque
-  position < input.heads.size and every sample: u32 {
-    if piece.leads_to(sample, input.heads[position])
-        and @is_near(sample, input.sequence(position), piece.depth) {
+  position < parsed.heads.size and every sample: u32 {
+    if piece.leads_to(sample, parsed.heads[position])
+        and @is_near(sample, parsed.sequence(position), piece.depth) {
       matches.has(Match { position, sample })
     }
   }
 }
 
 // A piece that has the whole of each tag needs no second opinion.
-proof fn whole_match_is_right(sorter: Sorter, piece: Piece, input: Input, found: Match) {
-  require sorter.owns(piece), piece.is_right(found, input.heads)
-  claim piece.length < sorter.length or sorter.is_right(found, input, piece.depth)
+proof fn whole_match_is_right(sorter: Sorter, piece: Piece, parsed: Parsed, found: Match) {
+  require sorter.owns(piece), piece.is_right(found, parsed.heads)
+  claim piece.length < sorter.length or sorter.is_right(found, parsed, piece.depth)
 
   at = found.position
-  stands_for_its_read(sorter.words[found.sample], input.heads[at], input.sequence(at))
+  stands_for_its_read(sorter.words[found.sample], parsed.heads[at], parsed.sequence(at))
 }
 
 // If a tag is near to a read, the part of it that's in the index is near to the read's head.
@@ -271,17 +271,17 @@ proof fn no_match_is_lost(
   piece: Piece,
   listed: [Match],
   matches: [Match],
-  input: Input,
+  parsed: Parsed,
   position: u32,
 ) {
-  require sorter.owns(piece), piece.misses_none(listed, input.heads, position)
+  require sorter.owns(piece), piece.misses_none(listed, parsed.heads, position)
   require every found in listed {
-    matches.has(found) == sorter.is_right(found, input, piece.depth)
+    matches.has(found) == sorter.is_right(found, parsed, piece.depth)
   }
 
-  claim sorter.misses_none(piece, matches, input, position)
+  claim sorter.misses_none(piece, matches, parsed, position)
 
-  (head, sequence) = (input.heads[position], input.sequence(position))
+  (head, sequence) = (parsed.heads[position], parsed.sequence(position))
   prove every sample: u32 {
     if piece.leads_to(sample, head) and sorter.is_near(sample, sequence, piece.depth) {
       matches.has(Match { position, sample })
@@ -304,44 +304,51 @@ proof fn all_matches(
   sorter: Sorter,
   piece: Piece,
   matches: [Match],
-  input: Input,
+  parsed: Parsed,
   position: u32,
   bins: [Bin],
 ) {
-  require sorter.owns(piece), sorter.misses_none(piece, matches, input, position)
-  require bins.size == input.heads.size
+  require sorter.owns(piece), sorter.misses_none(piece, matches, parsed, position)
+  require bins.size == parsed.heads.size
   require every found in matches {
     found.position < bins.size and stands_for(bins[found.position], found.sample)
   }
 
-  claim position < input.heads.size
-    and sorter.has_all_from(piece, piece.depth, bins[position], input, position)
+  claim position < parsed.heads.size
+    and sorter.has_all_from(piece, piece.depth, bins[position], parsed, position)
 }
 
 // The read is settled, or none of these pieces leads from it to a tag within the promise.
-spec fn Sorter.has_tried(self, pieces: [Piece], bin: Bin, input: Input, at: Int) -> Bool {
+spec fn Sorter.has_tried(self, pieces: [Piece], bin: Bin, parsed: Parsed, at: Int) -> Bool {
   opaque
 
   claim if pieces.size == 0 { result }
 
   bin != unmatched_bin
-    or every piece in pieces { @has_all_from(piece, @sure_depth, bin, input, at) }
+    or every piece in pieces { @has_all_from(piece, @sure_depth, bin, parsed, at) }
 }
 
-proof fn one_sure_piece(sorter: Sorter, piece: Int, before: Bin, bin: Bin, input: Input, at: Int) {
+proof fn one_sure_piece(
+  sorter: Sorter,
+  piece: Int,
+  before: Bin,
+  bin: Bin,
+  parsed: Parsed,
+  at: Int,
+) {
   require 0 <= piece < sorter.sure.size,
-    sorter.is_sure(before, input.sequence(at)),
-    sorter.has_tried(sorter.sure[piece + 1..], before, input, at)
+    sorter.is_sure(before, parsed.sequence(at)),
+    sorter.has_tried(sorter.sure[piece + 1..], before, parsed, at)
   require if before == unmatched_bin {
-    sorter.is_update(sorter.sure[piece], before, bin, input, at)
+    sorter.is_update(sorter.sure[piece], before, bin, parsed, at)
   } else {
     bin == before
   }
 
-  claim sorter.is_sure(bin, input.sequence(at))
-    and sorter.has_tried(sorter.sure[piece..], bin, input, at)
+  claim sorter.is_sure(bin, parsed.sequence(at))
+    and sorter.has_tried(sorter.sure[piece..], bin, parsed, at)
 
-  if before == unmatched_bin { no_two_are_sure(sorter, input.sequence(at)) }
+  if before == unmatched_bin { no_two_are_sure(sorter, parsed.sequence(at)) }
 }
 
 proof fn no_two_are_sure(sorter: Sorter, sequence: [u8]) {
@@ -365,26 +372,26 @@ proof fn index_finds_all(
   index: [Piece],
   depth: Depth,
   bin: Bin,
-  input: Input,
+  parsed: Parsed,
   at: Int,
 ) {
-  require sorter.is_its_index(index, depth), 0 <= at < input.heads.size
-  require every piece in index { sorter.has_all_from(piece, depth, bin, input, at) }
+  require sorter.is_its_index(index, depth), 0 <= at < parsed.heads.size
+  require every piece in index { sorter.has_all_from(piece, depth, bin, parsed, at) }
   claim every sample in 0..sorter.words.size {
-    if sorter.is_near(sample, input.sequence(at), depth) { stands_for(bin, sample) }
+    if sorter.is_near(sample, parsed.sequence(at), depth) { stands_for(bin, sample) }
   } by {
-    beginning_is_near(sorter, depth, sample, input.heads[at], input.sequence(at))
+    beginning_is_near(sorter, depth, sample, parsed.heads[at], parsed.sequence(at))
   }
 }
 
-proof fn all_sure_pieces(sorter: Sorter, bin: Bin, input: Input, at: Int) {
-  require 0 <= at < input.heads.size
-  require sorter.is_sure(bin, input.sequence(at)), sorter.has_tried(sorter.sure, bin, input, at)
-  claim sorter.is_right_so_far(bin, input.sequence(at), sorter.sure_depth)
+proof fn all_sure_pieces(sorter: Sorter, bin: Bin, parsed: Parsed, at: Int) {
+  require 0 <= at < parsed.heads.size
+  require sorter.is_sure(bin, parsed.sequence(at)), sorter.has_tried(sorter.sure, bin, parsed, at)
+  claim sorter.is_right_so_far(bin, parsed.sequence(at), sorter.sure_depth)
 
-  sure_bin_is_final(sorter, bin, input.sequence(at))
+  sure_bin_is_final(sorter, bin, parsed.sequence(at))
   if bin == unmatched_bin {
-    index_finds_all(sorter, sorter.sure, sorter.sure_depth, bin, input, at)
+    index_finds_all(sorter, sorter.sure, sorter.sure_depth, bin, parsed, at)
   }
 }
 
@@ -393,15 +400,15 @@ spec fn Sorter.has_gathered(
   pieces: [Piece],
   depth: Int,
   bin: Bin,
-  input: Input,
+  parsed: Parsed,
   at: Int,
 ) -> Bool {
   opaque
 
   claim if pieces.size == 0 and bin == unmatched_bin { result }
 
-  @is_true(bin, input.sequence(at), depth)
-    and every piece in pieces { @has_all_from(piece, depth, bin, input, at) }
+  @is_true(bin, parsed.sequence(at), depth)
+    and every piece in pieces { @has_all_from(piece, depth, bin, parsed, at) }
 }
 
 proof fn all_rescue_pieces(
@@ -409,18 +416,18 @@ proof fn all_rescue_pieces(
   index: [Piece],
   depth: Depth,
   bin: Bin,
-  input: Input,
+  parsed: Parsed,
   at: Int,
 ) {
-  spec letters = capitals(input.sequence(at))
+  spec letters = capitals(parsed.sequence(at))
 
-  require depth <= sorter.reach, sorter.is_its_index(index, depth), 0 <= at < input.heads.size
+  require depth <= sorter.reach, sorter.is_its_index(index, depth), 0 <= at < parsed.heads.size
   require right_bin(sorter.words, depth - 1, letters) == unmatched_bin
-  require sorter.has_gathered(index, depth, bin, input, at)
+  require sorter.has_gathered(index, depth, bin, parsed, at)
 
-  claim sorter.is_right_so_far(bin, input.sequence(at), depth)
+  claim sorter.is_right_so_far(bin, parsed.sequence(at), depth)
 
-  index_finds_all(sorter, index, depth, bin, input, at)
+  index_finds_all(sorter, index, depth, bin, parsed, at)
   nearest.meaning_of_bin(sorter.words, depth, letters)
 }
 
