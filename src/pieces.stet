@@ -201,7 +201,10 @@ pub fn Piece.search(
   edit matches: List<Match>,
 ) -> Size {
   claim min(positions.size, 1) <= result <= positions.size
-  claim every found in matches { positions.has(found.position) and @is_right(found, heads) }
+  claim every found in matches {
+    positions.has(found.position) and @is_near_match(found, heads)
+  }
+
   claim every position in positions[..result] { @misses_none(matches, heads, position) }
 
   // Both lists grow with the reads plus the tags, and not with their product.
@@ -215,7 +218,9 @@ pub fn Piece.search(
   hits = keep_hits(edit probes[..planned])
   @list_matches(probes[..hits], edit matches)
 
-  prove every found in matches { positions.has(found.position) and @is_right(found, heads) } by {
+  prove every found in matches {
+    positions.has(found.position) and @is_near_match(found, heads)
+  } by {
     match_is_near(self, heads, positions, plan, tested, probes[..hits], found)
   }
 
@@ -226,7 +231,7 @@ pub fn Piece.search(
   taken
 }
 
-pub spec fn Piece.is_right(self, found: Match, heads: [Head]) -> Bool {
+pub spec fn Piece.is_near_match(self, found: Match, heads: [Head]) -> Bool {
   found.position < heads.size and @is_near(found.sample, heads[found.position])
 }
 

@@ -2,41 +2,38 @@
 // that it's given, and leaves the rest to a slower one:
 // 1. The tables of damaged forms each guess one tag, and that's tested.
 // 2. The index of pieces finds any tag within the promise, and then those at each rescued edit.
-//    Where a damaged tag might not fit in a head, the index goes by the tag's beginning, and what
-//    it finds is tested whole.
 // 3. If the reach goes beyond the index, the read is measured against every tag.
 part proofs/sorter
 
 import ./band { Depth, Reads, Tags, lanes, max_depth, within }
-import ./distance { Slip, beginning_is_no_further, damaged, distance }
-import ./dna { capitals, is_dna }
+import ./distance { Slip, damaged, distance }
+import ./dna { capitals }
 import ./forms { Forms }
-import ./grid
-import ./head { Head, head_size, spells_its_tag, stands_for_its_read }
+import ./head { Head, stands_for_its_read }
+import ./matcher { Matcher, front_is_enough, some_piece_leads_to }
 import ./nearest { right_bin }
 import ./panel { Panel }
 import ./parsed { Parsed }
-import ./pieces { Match, Piece, Probe, is_index }
+import ./pieces { Match, Piece, Probe }
 import ./reads { Read }
-import ./rules { Edits, Length, max_length }
+import ./rules { Edits, max_length }
 import ./tag_set { TagSet, are_separated }
 import ./verdict { Bin, Verdict, ambiguous_bin, first_sample_bin, judge, unmatched_bin, wins }
 
 pub type Sorter {
-  length: Length,
-  tags: List<Head>,
+  matcher: Matcher,
   tables: List<Forms>,
   sure_depth: Depth,  // A tag this near is within the promise, so every other is further away.
   sure: List<Piece>,
   rescues: List<List<Piece>>,  // Each of these indexes goes one edit further than the last.
-  panel: Panel,
   pub readonly reach: Reach,
-  pub readonly words: ProofOnly<List<List<u8>>>,  // The tags, as the set has them.
 }
-  claim @has_its_tags() and @has_its_indexes()
+  claim are_separated(@tags(), @sure_depth) and @has_its_indexes()
+
+pub spec fn Sorter.tags(self) -> [List<u8>] { @matcher.tags }
 
 pub spec fn Sorter.bin_for(self, sequence: [u8]) -> Int {
-  right_bin(@words, @reach, capitals(sequence))
+  right_bin(@tags(), @reach, capitals(sequence))
 }
 
 pub spec fn Sorter.bins_for(self, reads: [Read]) -> [Int] {
@@ -49,10 +46,9 @@ type Reach = Int where 0 <= it <= 2 * max_length
 // `rescue` is how many edits to allow beyond the promised ones.
 pub fn Sorter.new(set: TagSet, rescue: Edits, budget: Int = forms.default_budget) -> Sorter {
   require set.size() > 0
-  claim result.words == set.tags and result.reach == set.rules.edits + rescue
+  claim result.tags() == set.tags and result.reach == set.rules.edits + rescue
 
-  length = set.rules.length
-  tags = set.tags.map(tag => Head.of(tag))
+  matcher = Matcher.new(set)
   reach = set.rules.edits + rescue
   sure_depth = min(set.rules.edits, max_depth)
   var rescues = List<List<Piece>>()
@@ -60,27 +56,13 @@ pub fn Sorter.new(set: TagSet, rescue: Edits, budget: Int = forms.default_budget
     for depth in sure_depth + 1..reach + 1 {
       invariant rescues.size == depth - sure_depth - 1
 
-      rescues.push(pieces.index(tags, indexed_length(length, depth), depth))
+      rescues.push(matcher.index(depth))
     }
   }
 
-  sure = pieces.index(tags, indexed_length(length, sure_depth), sure_depth)
-  tables = forms.tables(tags, set.rules, budget)
-  prove every at, word in set.tags { is_dna(word) and tags[at].tag(length) == word } by {
-    spells_its_tag(tags[at], word)
-  }
-
-  Sorter {
-    length,
-    tags,
-    tables,
-    sure_depth,
-    sure,
-    rescues,
-    panel: set.panel,
-    reach,
-    words: proof_only(set.tags),
-  }
+  sure = matcher.index(sure_depth)
+  tables = forms.tables(matcher.tag_heads, set.rules, budget)
+  Sorter { matcher, tables, sure_depth, sure, rescues, reach }
 }
 
 // The promise, for the sorter that's made from any set. `sort` gives each read its `bin_for`.
@@ -101,13 +83,10 @@ pub proof fn promised_read_reaches_its_sample(
 }
 
 pub fn Sorter.sample_count(self) -> Size {
-  claim result == @words.size
+  claim result == @tags().size
 
-  @tags.size
+  @matcher.tag_heads.size
 }
-
-// How many of a tag's letters are still in a head after this many insertions.
-fn indexed_length(length: Length, depth: Depth) -> Length { min(length, head_size - depth) }
 
 // Some reads' verdicts. The private lists are scratch space, so use one batch many times.
 pub type Batch {
@@ -250,7 +229,7 @@ inline fn Sorter.guess(
       head = head_at(row * lanes + lane)
       sample = table.guess(head)
       trial.reads.put(lane, head)
-      trial.tags.put(lane, @tags[sample])
+      trial.tags.put(lane, @matcher.tag_heads[sample])
       trial.bins[lane] = first_sample_bin + sample
     }
   }
@@ -273,7 +252,7 @@ simd fn Sorter.reject_wrong_guesses(self, edit trials: [Trial]) {
   for _row, edit trial in trials {
     invariant trials[_row..] == (old trials)[_row..]
 
-    near = u32(within(:distance, trial.tags, @length, trial.reads, @sure_depth))
+    near = u32(within(:distance, trial.tags, @matcher.length, trial.reads, @sure_depth))
     spec tried = trial
 
     for k in 0..lanes {
@@ -338,7 +317,7 @@ fn Sorter.search(self, parsed: Parsed, edit batch: Batch) {
 
 // Notes the tags that the piece finds for each open read. A second one makes the read ambiguous.
 fn Sorter.search_piece(self, piece: Piece, parsed: Parsed, edit batch: Batch) {
-  proved require @owns(piece) and batch.bins.size == parsed.heads.size
+  proved require @matcher.owns(piece) and batch.bins.size == parsed.heads.size
   proved require parsed.heads.size <= u32.max_value()
   claim batch.open == old batch.open and batch.bins.size == parsed.heads.size
   claim batch.unassigned == old batch.unassigned and batch.guessed == old batch.guessed
@@ -360,7 +339,13 @@ fn Sorter.search_piece(self, piece: Piece, parsed: Parsed, edit batch: Batch) {
     }
 
     spec (earlier, was_done) = (batch.bins, done)
-    done += @find_matches(piece, parsed, batch.open[done..], edit batch.probes, edit batch.matches)
+    done += @matcher.search(
+      piece,
+      parsed,
+      batch.open[done..],
+      edit batch.probes,
+      edit batch.matches,
+    )
     for Match { position, sample } in batch.matches {
       // What an earlier search found isn't undone.
       invariant every at, bin in earlier {
@@ -386,97 +371,6 @@ fn Sorter.search_piece(self, piece: Piece, parsed: Parsed, edit batch: Batch) {
       all_matches(self, piece, batch.matches, parsed, at, batch.bins)
     }
   }
-}
-
-// It's `Piece.search`, for the whole of each tag and read.
-inline fn Sorter.find_matches(
-  self,
-  piece: Piece,
-  parsed: Parsed,
-  positions: [u32],
-  edit probes: List<Probe>,
-  edit matches: List<Match>,
-) -> Size {
-  proved require @owns(piece)
-  claim min(positions.size, 1) <= result <= positions.size
-  claim every found in matches {
-    positions.has(found.position) and @is_right(found, parsed, piece.depth)
-  }
-
-  claim every position in positions[..result] { @misses_none(piece, matches, parsed, position) }
-
-  taken = piece.search(parsed.heads, positions, edit probes, edit matches)
-  spec listed = matches
-  if piece.length < @length {
-    matches.dedup()  // A piece's padding repeats the first tag.
-    matches = @confirmed(matches, parsed, piece.depth)
-  }
-
-  prove every found in listed { matches.has(found) == @is_right(found, parsed, piece.depth) } by {
-    whole_match_is_right(self, piece, parsed, found)
-  }
-
-  prove every position in positions[..taken] { @misses_none(piece, matches, parsed, position) } by {
-    no_match_is_lost(self, piece, listed, matches, parsed, position)
-  }
-
-  taken
-}
-
-// The matches whose whole tag is within this depth of the read. Mostly the head shows that.
-fn Sorter.confirmed(self, matches: [Match], parsed: Parsed, depth: Depth) -> List<Match> {
-  claim result == matches.filter(found => @is_right(found, parsed, depth))
-
-  var kept = List<Match>(), shown = u32(0)
-  kept.reserve(matches.size)
-  for at, found in matches {
-    invariant kept == matches[..at].filter(each => @is_right(each, parsed, depth))
-    invariant at % lanes == 0 or @marks_right_ones(shown, matches[at - at % lanes..], parsed, depth)
-
-    lane = at % lanes
-    if lane == 0 { shown = @test_heads(matches[at..], parsed, depth) }
-    if shown & (u32(1) << lane) != 0 or @test_read(found, parsed, depth) { kept.push(found) }
-  }
-
-  kept
-}
-
-// Returns a bit for each of the first 16 matches whose whole tag is near to the read's head.
-simd fn Sorter.test_heads(self, matches: [Match], parsed: Parsed, depth: Depth) -> u32 {
-  claim @marks_right_ones(result, matches, parsed, depth)
-
-  row = matches.first_items(lanes)
-  var reads = Reads {}, tags = Tags {}
-  for lane, found in row {
-    invariant every k in 0..lane {
-      row[k].position < parsed.heads.size
-        and row[k].sample < @words.size
-        and reads.head(k) == parsed.heads[row[k].position]
-        and tags.tag(k, @length) == @words[row[k].sample]
-    }
-
-    reads.put(lane, parsed.heads[found.position])
-    tags.put(lane, @tags[found.sample])
-  }
-
-  near = u32(within(:distance, tags, @length, reads, depth))
-  prove every k, found in row {
-    if has_bit32(near, k) { @is_right(found, parsed, depth) }
-  } by {
-    stands_for_its_read(@words[found.sample], reads.head(k), parsed.sequence(found.position))
-  }
-
-  near
-}
-
-fn Sorter.test_read(self, found: Match, parsed: Parsed, depth: Depth) -> Bool {
-  claim result == @is_right(found, parsed, depth)
-
-  sequence = parsed.letters(found.position)
-  front = sequence.first_items(@length + depth)
-  edits = @panel.distance_from(found.sample, front)
-  proof front_is_enough(@words[found.sample], depth, front, sequence)
-  edits <= depth
 }
 
 // Closes the reads for which a tag has been found.
@@ -515,10 +409,10 @@ pub spec fn positions_below(bins: [Bin], limit: Bin, count: Int) -> [u32] {
 fn Sorter.measure(self, sequence: [u8]) -> Verdict {
   claim is_bin_of(result, @bin_for(sequence))
 
-  front = sequence.first_items(@length + @reach)
-  distances = @panel.distances(front)
+  front = sequence.first_items(@matcher.length + @reach)
+  distances = @matcher.panel.distances(front)
   proof front_settles_its_read(self, front, sequence)
   result = judge(distances, @reach)
-  proof judge_is_right(@words, @reach, capitals(front), distances, result)
+  proof judge_is_right(@tags(), @reach, capitals(front), distances, result)
   result
 }

@@ -2,7 +2,7 @@ import random
 import ./design { design }
 import ./fastq { Record, Records }
 import ./model { all_words, neighbors, plain_distance, random_word, with_edits }
-import ./rules { Rules }
+import ./rules { Length, Rules }
 
 fn designed(length: Length, edits: Edits, count: Int, seed: u64) -> TagSet {
   rules = Rules { length, edits, min_gc: 0, max_gc: 100, max_letter: 100, max_repeat: 3 }

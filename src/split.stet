@@ -17,7 +17,7 @@ import ./verdict { Bin, first_sample_bin }
 // How many letters and qualities a read loses.
 spec fn cut_for(sorter: Sorter, letters: [u8]) -> Int {
   bin = sorter.bin_for(letters)
-  if bin < first_sample_bin { 0 } else { right_cut(sorter.words[bin - first_sample_bin], letters) }
+  if bin < first_sample_bin { 0 } else { right_cut(sorter.tags()[bin - first_sample_bin], letters) }
 }
 
 // What a row's file of reads has to hold.
@@ -49,7 +49,7 @@ pub data Split { counts: Counts, spool: Spool, kept: ProofOnly<List<u8>> = proof
 
 // Each read is counted once and filed once, in the same row, and is kept if it's unassigned.
 spec fn Split.is_of(self, sorter: Sorter, reads: [Read]) -> Bool {
-  row_count = first_sample_bin + sorter.words.size
+  row_count = first_sample_bin + sorter.tags().size
   @counts.by_bin.size == row_count
     and (every row, count in @counts.by_bin {
       count == sorter.bins_for(reads).count(bin => bin == row)
@@ -74,7 +74,7 @@ pub fn sort_reads(
   keep_unassigned: fn([u8]) fails io.Error,
 ) -> Split {
   spec name = old reads.input.name
-  proved require tags == sorter.words and reads.is_new()
+  proved require tags == sorter.tags() and reads.is_new()
   claim every contents: List<u8> {
     if succeeds and io.holds(name, contents) { result.is_of(sorter, reads_from(contents, 0)) }
   }
@@ -113,7 +113,7 @@ pub fn sort_pairs(
 ) -> (Split, Spool) {
   spec name = old reads.input.name
   spec mates_name = old mates.input.name
-  proved require tags == sorter.words and reads.is_new() and mates.is_new()
+  proved require tags == sorter.tags() and reads.is_new() and mates.is_new()
   claim if succeeds { result.1.rows.size == result.0.spool.rows.size }
   claim every first: List<u8>, second: List<u8> {
     if succeeds and io.holds(name, first) and io.holds(mates_name, second) {
@@ -187,7 +187,7 @@ fn Split.add(
   count: Size,
   keep_unassigned: fn([u8]) fails io.Error,
 ) -> List<Bin> {
-  proved require count <= reads.count() and tags == sorter.words
+  proved require count <= reads.count() and tags == sorter.tags()
   proved require @is_of(sorter, reads.taken)
   spec added = reads.reads()[..count]
   claim if succeeds {
@@ -207,7 +207,7 @@ fn Split.add(
 
 fn file_reads(edit spool: Spool, _sorter: Sorter, tags: [List<u8>], parsed: Parsed, bins: [Bin]) {
   spec added = parsed.reads()
-  proved require tags == _sorter.words and bins == _sorter.bins_for(added)
+  proved require tags == _sorter.tags() and bins == _sorter.bins_for(added)
   claim if succeeds {
     spool.rows.size == (old spool.rows).size and every row, before in old spool.rows {
       spool.rows[row] == before + reads_file(_sorter, added, row)

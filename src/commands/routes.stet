@@ -58,7 +58,7 @@ pub fn sort_to_folder(
   place: Path,
   out: Path?,
 ) -> Counts {
-  proved require samples.set.tags == sorter.words
+  proved require samples.set.tags == sorter.tags()
 
   var reads = Feed.new(reader_of(file)), counts = Counts.new(sorter.sample_count())
   var mates = match take mates_file {
@@ -82,7 +82,7 @@ fn make_folder(
   place: Path,
   keep_unassigned: fn([u8]) fails io.Error,
 ) -> Counts {
-  proved require samples.set.tags == sorter.words and reads.is_new()
+  proved require samples.set.tags == sorter.tags() and reads.is_new()
   proved require if mates is some(feed) { feed.is_new() }
 
   if edit mates is some(paired) {

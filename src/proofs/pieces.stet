@@ -285,7 +285,7 @@ proof fn match_is_near(
   require every probe in plan { positions.has(probe.position) }
   require piece.are_results(tested, plan, heads), hits == tested.filter(probe => probe.near != 0)
   require any hit in hits { piece.has_found(hit, found) }
-  claim positions.has(found.position) and piece.is_right(found, heads)
+  claim positions.has(found.position) and piece.is_near_match(found, heads)
 }
 
 proof fn near_tags_are_matched(

@@ -3,30 +3,11 @@ part of sorter
 
 spec fn Sorter.indexed_depth(self) -> Int { @sure_depth + @rescues.size }
 
-spec fn Sorter.has_its_tags(self) -> Bool {
-  @tags.size == @words.size
-    and (every at, word in @words { is_dna(word) and @tags[at].tag(@length) == word })
-    and are_separated(@words, @sure_depth)
-    and @panel.holds(@words, @length)
-}
-
 spec fn Sorter.has_its_indexes(self) -> Bool {
   @sure_depth <= @reach
     and @indexed_depth() == (if @reach <= max_depth { @reach } else { @sure_depth })
-    and @is_its_index(@sure, @sure_depth)
-    and every at, index in @rescues { @is_its_index(index, @sure_depth + 1 + at) }
-}
-
-spec fn Sorter.is_its_index(self, index: [Piece], depth: Int) -> Bool {
-  0 <= depth <= max_depth and is_index(index, @tags, indexed_length(@length, depth), depth)
-}
-
-spec fn Sorter.owns(self, piece: Piece) -> Bool {
-  piece.is_for(@tags, indexed_length(@length, piece.depth), piece.depth)
-}
-
-spec fn Sorter.is_near(self, sample: Int, sequence: [u8], depth: Int) -> Bool {
-  0 <= sample < @words.size and distance(@words[sample], capitals(sequence)) <= depth
+    and @matcher.is_its_index(@sure, @sure_depth)
+    and every at, index in @rescues { @matcher.is_its_index(index, @sure_depth + 1 + at) }
 }
 
 // The bin is still empty, or names a tag that's within the promise.
@@ -36,7 +17,7 @@ spec fn Sorter.is_sure(self, bin: Bin, sequence: [u8]) -> Bool {
   claim if bin == unmatched_bin { result }
   claim if bin == ambiguous_bin { not result }
 
-  bin == unmatched_bin or @is_near(bin - first_sample_bin, sequence, @sure_depth)
+  bin == unmatched_bin or @matcher.is_near(bin - first_sample_bin, sequence, @sure_depth)
 }
 
 // The head alone shows that the bin is sure.
@@ -48,7 +29,7 @@ spec fn Sorter.is_good_guess(self, bin: Bin, head: Head) -> Bool {
 
   sample = Int(bin) - first_sample_bin
   bin == unmatched_bin
-    or (0 <= sample < @words.size and distance(@words[sample], head.letters()) <= @sure_depth)
+    or (0 <= sample < @tags().size and distance(@tags()[sample], head.letters()) <= @sure_depth)
 }
 
 proof fn good_guess_is_sure(sorter: Sorter, bin: Bin, head: Head, sequence: [u8]) {
@@ -56,14 +37,14 @@ proof fn good_guess_is_sure(sorter: Sorter, bin: Bin, head: Head, sequence: [u8]
   claim sorter.is_sure(bin, sequence)
 
   if bin != unmatched_bin {
-    stands_for_its_read(sorter.words[bin - first_sample_bin], head, sequence)
+    stands_for_its_read(sorter.tags()[bin - first_sample_bin], head, sequence)
   }
 }
 
 spec fn Sorter.is_set_up(self, trial: Trial, k: Int) -> Bool {
   0 <= k < lanes
-    and first_sample_bin <= trial.bins[k] < first_sample_bin + @words.size
-    and trial.tags.tag(k, @length) == @words[trial.bins[k] - first_sample_bin]
+    and first_sample_bin <= trial.bins[k] < first_sample_bin + @tags().size
+    and trial.tags.tag(k, @matcher.length) == @tags()[trial.bins[k] - first_sample_bin]
 }
 
 spec fn has_open(bins: [Bin], open: [u32], heads: [Head]) -> Bool {
@@ -90,7 +71,7 @@ spec fn Sorter.are_sure(self, bins: [Bin], open: [u32], parsed: Parsed) -> Bool 
 // The bin is the final one, or else it's empty and no tag is within this depth.
 spec fn Sorter.is_right_so_far(self, bin: Bin, sequence: [u8], depth: Int) -> Bool {
   if bin == unmatched_bin {
-    right_bin(@words, depth, capitals(sequence)) == unmatched_bin
+    right_bin(@tags(), depth, capitals(sequence)) == unmatched_bin
   } else {
     bin == @bin_for(sequence)
   }
@@ -123,7 +104,7 @@ proof fn sure_bin_is_final(sorter: Sorter, bin: Bin, sequence: [u8]) {
 
   if bin != unmatched_bin {
     nearest.near_tag_wins(
-      sorter.words,
+      sorter.tags(),
       sorter.sure_depth,
       sorter.reach,
       capitals(sequence),
@@ -139,9 +120,9 @@ spec fn stands_for(bin: Bin, sample: Int) -> Bool {
 
 spec fn Sorter.has_two(self, sequence: [u8], depth: Int) -> Bool {
   opaque
-  any a in 0..@words.size {
+  any a in 0..@tags().size {
     any b in 0..a {
-      @is_near(a, sequence, depth) and @is_near(b, sequence, depth)
+      @matcher.is_near(a, sequence, depth) and @matcher.is_near(b, sequence, depth)
     }
   }
 }
@@ -152,7 +133,7 @@ spec fn Sorter.is_true(self, bin: Bin, sequence: [u8], depth: Int) -> Bool {
     or if bin == ambiguous_bin {
       @has_two(sequence, depth)
     } else {
-      @is_near(bin - first_sample_bin, sequence, depth)
+      @matcher.is_near(bin - first_sample_bin, sequence, depth)
     }
 }
 
@@ -191,8 +172,9 @@ spec fn Sorter.has_all_from(
   parsed: Parsed,
   at: Int,
 ) -> Bool {
-  0 <= at < parsed.heads.size and every sample in 0..@words.size {
-    if piece.leads_to(sample, parsed.heads[at]) and @is_near(sample, parsed.sequence(at), depth) {
+  0 <= at < parsed.heads.size and every sample in 0..@tags().size {
+    if piece.leads_to(sample, parsed.heads[at])
+        and @matcher.is_near(sample, parsed.sequence(at), depth) {
       stands_for(bin, sample)
     }
   }
@@ -211,88 +193,9 @@ spec fn Sorter.is_update(
     and @has_all_from(piece, piece.depth, bin, parsed, at)
 }
 
-spec fn Sorter.is_right(self, found: Match, parsed: Parsed, depth: Int) -> Bool {
-  found.position < parsed.heads.size
-    and @is_near(found.sample, parsed.sequence(found.position), depth)
-}
-
-spec fn Sorter.marks_right_ones(
-  self,
-  bits: u32,
-  matches: [Match],
-  parsed: Parsed,
-  depth: Int,
-) -> Bool {
-  every k in 0..min(lanes, matches.size) {
-    if has_bit32(bits, k) { @is_right(matches[k], parsed, depth) }
-  }
-}
-
-spec fn Sorter.misses_none(
-  self,
-  piece: Piece,
-  matches: [Match],
-  parsed: Parsed,
-  position: u32,
-) -> Bool {
-  opaque
-  position < parsed.heads.size and every sample: u32 {
-    if piece.leads_to(sample, parsed.heads[position])
-        and @is_near(sample, parsed.sequence(position), piece.depth) {
-      matches.has(Match { position, sample })
-    }
-  }
-}
-
-// A piece that has the whole of each tag needs no second opinion.
-proof fn whole_match_is_right(sorter: Sorter, piece: Piece, parsed: Parsed, found: Match) {
-  require sorter.owns(piece), piece.is_right(found, parsed.heads)
-  claim piece.length < sorter.length or sorter.is_right(found, parsed, piece.depth)
-
-  at = found.position
-  stands_for_its_read(sorter.words[found.sample], parsed.heads[at], parsed.sequence(at))
-}
-
-// If a tag is near to a read, the part of it that's in the index is near to the read's head.
-proof fn beginning_is_near(sorter: Sorter, depth: Depth, sample: Int, head: Head, sequence: [u8]) {
-  require head.is_of(sequence), sorter.is_near(sample, sequence, depth)
-
-  spec size = indexed_length(sorter.length, depth)
-  claim distance(sorter.tags[sample].tag(size), head.letters()) <= depth
-
-  word = sorter.words[sample]
-  prove sorter.tags[sample].tag(size) == word[..size]
-  beginning_is_no_further(word, size, capitals(sequence))
-  stands_for_its_read(word[..size], head, sequence)
-}
-
-proof fn no_match_is_lost(
-  sorter: Sorter,
-  piece: Piece,
-  listed: [Match],
-  matches: [Match],
-  parsed: Parsed,
-  position: u32,
-) {
-  require sorter.owns(piece), piece.misses_none(listed, parsed.heads, position)
-  require every found in listed {
-    matches.has(found) == sorter.is_right(found, parsed, piece.depth)
-  }
-
-  claim sorter.misses_none(piece, matches, parsed, position)
-
-  (head, sequence) = (parsed.heads[position], parsed.sequence(position))
-  prove every sample: u32 {
-    if piece.leads_to(sample, head) and sorter.is_near(sample, sequence, piece.depth) {
-      matches.has(Match { position, sample })
-    }
-  } by {
-    beginning_is_near(sorter, piece.depth, sample, head, sequence)
-  }
-}
-
 proof fn one_match(sorter: Sorter, depth: Int, before: Bin, bin: Bin, sample: u32, sequence: [u8]) {
-  require sorter.adds_to(depth, before, bin, sequence), sorter.is_near(sample, sequence, depth)
+  require sorter.adds_to(depth, before, bin, sequence),
+    sorter.matcher.is_near(sample, sequence, depth)
   require first_sample_bin + sample <= u32.max_value()
 
   spec is_alone = bin == unmatched_bin or bin == first_sample_bin + sample
@@ -308,7 +211,7 @@ proof fn all_matches(
   position: u32,
   bins: [Bin],
 ) {
-  require sorter.owns(piece), sorter.misses_none(piece, matches, parsed, position)
+  require sorter.matcher.owns(piece), sorter.matcher.misses_none(piece, matches, parsed, position)
   require bins.size == parsed.heads.size
   require every found in matches {
     found.position < bins.size and stands_for(bins[found.position], found.sample)
@@ -354,10 +257,10 @@ proof fn one_sure_piece(
 proof fn no_two_are_sure(sorter: Sorter, sequence: [u8]) {
   claim not sorter.has_two(sequence, sorter.sure_depth)
 
-  if sorter.words.find_where(word => distance(word, capitals(sequence)) <= sorter.sure_depth)
+  if sorter.tags().find_where(tag => distance(tag, capitals(sequence)) <= sorter.sure_depth)
       is some(sample) {
     nearest.near_tag_wins(
-      sorter.words,
+      sorter.tags(),
       sorter.sure_depth,
       sorter.sure_depth,
       capitals(sequence),
@@ -375,12 +278,12 @@ proof fn index_finds_all(
   parsed: Parsed,
   at: Int,
 ) {
-  require sorter.is_its_index(index, depth), 0 <= at < parsed.heads.size
+  require sorter.matcher.is_its_index(index, depth), 0 <= at < parsed.heads.size
   require every piece in index { sorter.has_all_from(piece, depth, bin, parsed, at) }
-  claim every sample in 0..sorter.words.size {
-    if sorter.is_near(sample, parsed.sequence(at), depth) { stands_for(bin, sample) }
+  claim every sample in 0..sorter.tags().size {
+    if sorter.matcher.is_near(sample, parsed.sequence(at), depth) { stands_for(bin, sample) }
   } by {
-    beginning_is_near(sorter, depth, sample, parsed.heads[at], parsed.sequence(at))
+    some_piece_leads_to(sorter.matcher, index, depth, sample, parsed.heads[at], parsed.sequence(at))
   }
 }
 
@@ -421,38 +324,28 @@ proof fn all_rescue_pieces(
 ) {
   spec letters = capitals(parsed.sequence(at))
 
-  require depth <= sorter.reach, sorter.is_its_index(index, depth), 0 <= at < parsed.heads.size
-  require right_bin(sorter.words, depth - 1, letters) == unmatched_bin
+  require depth <= sorter.reach,
+    sorter.matcher.is_its_index(index, depth),
+    0 <= at < parsed.heads.size
+  require right_bin(sorter.tags(), depth - 1, letters) == unmatched_bin
   require sorter.has_gathered(index, depth, bin, parsed, at)
 
   claim sorter.is_right_so_far(bin, parsed.sequence(at), depth)
 
   index_finds_all(sorter, index, depth, bin, parsed, at)
-  nearest.meaning_of_bin(sorter.words, depth, letters)
-}
-
-// No tag gets further into a read than its length plus its edits.
-proof fn front_is_enough(word: [u8], depth: Int, front: [u8], sequence: [u8]) {
-  require depth >= 0, front == sequence[..min(sequence.size, word.size + depth)]
-
-  spec (part, whole) = (capitals(front), capitals(sequence))
-  claim distance(word, whole) == distance(word, part)
-    or depth < distance(word, whole) <= distance(word, part)
-
-  grid.only_near_matches_count(word, part, whole)
-  grid.only_near_matches_count(word, whole, part)
+  nearest.meaning_of_bin(sorter.tags(), depth, letters)
 }
 
 proof fn front_settles_its_read(sorter: Sorter, front: [u8], sequence: [u8]) {
-  require front == sequence[..min(sequence.size, sorter.length + sorter.reach)]
+  require front == sequence[..min(sequence.size, sorter.matcher.length + sorter.reach)]
   claim sorter.bin_for(front) == sorter.bin_for(sequence)
 
   (part, whole) = (capitals(front), capitals(sequence))
-  prove every word in sorter.words {
-    distance(word, whole) == distance(word, part)
-      or sorter.reach < distance(word, whole) <= distance(word, part)
+  prove every tag in sorter.tags() {
+    distance(tag, whole) == distance(tag, part)
+      or sorter.reach < distance(tag, whole) <= distance(tag, part)
   } by {
-    front_is_enough(word, sorter.reach, front, sequence)
+    front_is_enough(tag, sorter.reach, front, sequence)
   }
 }
 
@@ -466,21 +359,21 @@ spec fn is_bin_of(verdict: Verdict, bin: Int) -> Bool {
 
 // It requires what `judge` claims.
 proof fn judge_is_right(
-  words: [List<u8>],
+  tags: [List<u8>],
   reach: Int,
   letters: [u8],
   distances: [u8],
   verdict: Verdict,
 ) {
-  require distances.size == words.size,
-    every at, word in words { distances[at] == distance(word, letters) }
+  require distances.size == tags.size,
+    every at, tag in tags { distances[at] == distance(tag, letters) }
   require if verdict is :sample(chosen) { wins(distances, chosen, reach) }
   require every at in 0..distances.size {
     if wins(distances, at, reach) { verdict is :sample(_) }
   }
 
   require (verdict is :unmatched) == every each in distances { each > reach }
-  claim is_bin_of(verdict, right_bin(words, reach, letters))
+  claim is_bin_of(verdict, right_bin(tags, reach, letters))
 
-  nearest.meaning_of_bin(words, reach, letters)
+  nearest.meaning_of_bin(tags, reach, letters)
 }
