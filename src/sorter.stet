@@ -93,10 +93,10 @@ pub type Batch {
   pub readonly bins: List<Bin> = [],
   pub readonly unassigned: List<u32> = [],  // The positions of the reads that go to no sample.
   open: List<u32> = [],                     // Those of the reads that aren't settled yet.
+  unguessed: List<u32> = [],                // Those of the reads that the first stage left open.
   trials: List<Trial> = [],
   probes: List<Probe> = [],
   matches: List<Match> = [],
-  guessed: ProofOnly<List<Bin>> = proof_only([]),  // The bins after the first stage.
 }
 
 pub fn Batch.new() -> Batch { Batch {} }
@@ -110,37 +110,32 @@ pub fn Sorter.sort(self, parsed: Parsed, edit batch: Batch) {
   // Measuring a read against every tag is slow. If the index can hold the reach, that's never done.
   claim if @reach <= max_depth { Panel.distances never called }
 
-  @guess_and_search(parsed, edit batch)
-  spec indexed = batch.bins
-  if @reach > max_depth {
-    for _at, position in batch.open {
-      invariant every at, bin in indexed { bin == unmatched_bin or batch.bins[at] == bin }
-      invariant every done in batch.open[.._at] { batch.bins[done] == wanted[done] }
+  @guess_by_tables(parsed, edit batch)
 
-      batch.bins[position] = @measure(parsed.letters(position)).bin()
-    }
-  }
+  // The guesses assign most reads. Noting the others saves going through them all again at the end.
+  batch.unguessed.clear()
+  batch.unguessed.extend(batch.open)
+  spec guessed = batch.bins
+
+  @search_indexes(parsed, edit batch)
+  if @reach > max_depth { @measure_open_reads(parsed, edit batch) }
 
   prove every at in 0..parsed.heads.size { batch.bins[at] == wanted[at] }
-  proof narrowing(batch.guessed, ambiguous_bin, batch.bins, first_sample_bin, parsed.heads.size)
-  keep_below(edit batch.unassigned, batch.bins, first_sample_bin)
+  proof narrowing(guessed, ambiguous_bin, batch.bins, first_sample_bin, parsed.heads.size)
+  keep_below(edit batch.unguessed, batch.bins, first_sample_bin)
+  swap(edit batch.unassigned, edit batch.unguessed)
 }
 
-// The first two stages.
-fn Sorter.guess_and_search(self, parsed: Parsed, edit batch: Batch) {
-  claim @has_searched(batch.bins, batch.open, parsed, @indexed_depth())
-  claim batch.guessed.size == parsed.heads.size
-  claim batch.unassigned == positions_below(batch.guessed, ambiguous_bin, parsed.heads.size)
-  claim every at, guess in batch.guessed {
-    guess == unmatched_bin or (guess >= first_sample_bin and guess == batch.bins[at])
+// Gives every read a bin, and opens those for which no guess was right.
+fn Sorter.guess_by_tables(self, parsed: Parsed, edit batch: Batch) {
+  claim @are_sure(batch.bins, batch.open, parsed)
+  claim every at, guess in batch.bins {
+    guess == unmatched_bin or (guess >= first_sample_bin and guess == @bin_for(parsed.sequence(at)))
   }
 
   @guess_all(parsed.heads, edit batch)
   for table in @tables[1..] { @guess_again(parsed.heads, table, edit batch) }
 
-  batch.unassigned.clear()
-  batch.unassigned.extend(batch.open)
-  batch.guessed = proof_only(batch.bins)
   prove every at, guess in batch.bins {
     @is_sure(guess, parsed.sequence(at))
       and (guess == unmatched_bin or guess == @bin_for(parsed.sequence(at)))
@@ -148,8 +143,6 @@ fn Sorter.guess_and_search(self, parsed: Parsed, edit batch: Batch) {
     good_guess_is_sure(self, guess, parsed.heads[at], parsed.sequence(at))
     sure_bin_is_final(self, guess, parsed.sequence(at))
   }
-
-  @search(parsed, edit batch)
 }
 
 // Opens the reads that the first table doesn't settle.
@@ -263,10 +256,21 @@ simd fn Sorter.reject_wrong_guesses(self, edit trials: [Trial]) {
   }
 }
 
-fn Sorter.search(self, parsed: Parsed, edit batch: Batch) {
+// Settles each open read that has a tag within the deepest index.
+fn Sorter.search_indexes(self, parsed: Parsed, edit batch: Batch) {
   proved require @are_sure(batch.bins, batch.open, parsed)
   claim @has_searched(batch.bins, batch.open, parsed, @indexed_depth())
-  claim batch.unassigned == old batch.unassigned and batch.guessed == old batch.guessed
+  claim batch.unguessed == old batch.unguessed
+
+  @search_within_promise(parsed, edit batch)
+  @search_rescues(parsed, edit batch)
+}
+
+// The first tag that's found is the only one, so it settles its read at once.
+fn Sorter.search_within_promise(self, parsed: Parsed, edit batch: Batch) {
+  proved require @are_sure(batch.bins, batch.open, parsed)
+  claim @has_searched(batch.bins, batch.open, parsed, @sure_depth)
+  claim batch.unguessed == old batch.unguessed
 
   // A guess is usually wrong because of an early edit, so the later pieces go first.
   for _at, piece in reverse @sure {
@@ -288,8 +292,14 @@ fn Sorter.search(self, parsed: Parsed, edit batch: Batch) {
   prove every at, bin in batch.bins { @is_right_so_far(bin, parsed.sequence(at), @sure_depth) } by {
     all_sure_pieces(self, bin, parsed, at)
   }
+}
 
-  // No open read has a nearer tag, so all that one index finds for it are equally near.
+// No open read has a nearer tag, so all that one index finds for it are equally near.
+fn Sorter.search_rescues(self, parsed: Parsed, edit batch: Batch) {
+  proved require @has_searched(batch.bins, batch.open, parsed, @sure_depth)
+  claim @has_searched(batch.bins, batch.open, parsed, @indexed_depth())
+  claim batch.unguessed == old batch.unguessed
+
   for _extra, index in @rescues {
     invariant @has_searched(batch.bins, batch.open, parsed, @sure_depth + _extra)
 
@@ -320,7 +330,7 @@ fn Sorter.search_piece(self, piece: Piece, parsed: Parsed, edit batch: Batch) {
   proved require @matcher.owns(piece) and batch.bins.size == parsed.heads.size
   proved require parsed.heads.size <= u32.max_value()
   claim batch.open == old batch.open and batch.bins.size == parsed.heads.size
-  claim batch.unassigned == old batch.unassigned and batch.guessed == old batch.guessed
+  claim batch.unguessed == old batch.unguessed
   claim every at, before in old batch.bins {
     if batch.open.has(u32(at)) {
       @is_update(piece, before, batch.bins[at], parsed, at)
@@ -403,6 +413,21 @@ pub spec fn positions_below(bins: [Bin], limit: Bin, count: Int) -> [u32] {
   if count == 0 { return [] }
   earlier = positions_below(bins, limit, count - 1)
   if bins[count - 1] < limit { earlier + [u32(count - 1)] } else { earlier }
+}
+
+fn Sorter.measure_open_reads(self, parsed: Parsed, edit batch: Batch) {
+  proved require @has_searched(batch.bins, batch.open, parsed, @indexed_depth())
+  claim batch.bins.size == parsed.heads.size and batch.unguessed == old batch.unguessed
+  claim every at, bin in batch.bins { bin == @bin_for(parsed.sequence(at)) }
+
+  for _at, position in batch.open {
+    invariant every at, bin in old batch.bins { bin == unmatched_bin or batch.bins[at] == bin }
+    invariant every done in batch.open[.._at] {
+      batch.bins[done] == @bin_for(parsed.sequence(done))
+    }
+
+    batch.bins[position] = @measure(parsed.letters(position)).bin()
+  }
 }
 
 // The plain way, which is right for any read.
