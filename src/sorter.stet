@@ -23,12 +23,12 @@ import ./verdict { Bin, Verdict, ambiguous_bin, first_sample_bin, judge, unmatch
 pub type Sorter {
   matcher: Matcher,
   tables: List<Forms>,
-  sure_depth: Depth,  // A tag this near is within the promise, so every other is further away.
-  sure: List<Piece>,
-  rescues: List<List<Piece>>,  // Each of these indexes goes one edit further than the last.
+  promised_depth: Depth,  // A tag this near is within the promise, so every other is further away.
+  promised_index: List<Piece>,
+  rescue_indexes: List<List<Piece>>,  // Each goes one edit further than the last.
   pub readonly reach: Reach,
 }
-  claim are_separated(@tags(), @sure_depth) and @has_its_indexes()
+  claim are_separated(@tags(), @promised_depth) and @has_its_indexes()
 
 pub spec fn Sorter.tags(self) -> [List<u8>] { @matcher.tags }
 
@@ -50,19 +50,19 @@ pub fn Sorter.new(set: TagSet, rescue: Edits, budget: Int = forms.default_budget
 
   matcher = Matcher.new(set)
   reach = set.rules.edits + rescue
-  sure_depth = min(set.rules.edits, max_depth)
-  var rescues = List<List<Piece>>()
+  promised_depth = min(set.rules.edits, max_depth)
+  var rescue_indexes = List<List<Piece>>()
   if reach <= max_depth {
-    for depth in sure_depth + 1..reach + 1 {
-      invariant rescues.size == depth - sure_depth - 1
+    for depth in promised_depth + 1..reach + 1 {
+      invariant rescue_indexes.size == depth - promised_depth - 1
 
-      rescues.push(matcher.index(depth))
+      rescue_indexes.push(matcher.index(depth))
     }
   }
 
-  sure = matcher.index(sure_depth)
+  promised_index = matcher.index(promised_depth)
   tables = forms.tables(matcher.tag_heads, set.rules, budget)
-  Sorter { matcher, tables, sure_depth, sure, rescues, reach }
+  Sorter { matcher, tables, promised_depth, promised_index, rescue_indexes, reach }
 }
 
 // The promise, for the sorter that's made from any set. `sort` gives each read its `bin_for`.
@@ -128,7 +128,7 @@ pub fn Sorter.sort(self, parsed: Parsed, edit batch: Batch) {
 
 // Gives every read a bin, and opens those for which no guess was right.
 fn Sorter.guess_by_tables(self, parsed: Parsed, edit batch: Batch) {
-  claim @are_sure(batch.bins, batch.open, parsed)
+  claim @are_open_or_promised(batch.bins, batch.open, parsed)
   claim every at, guess in batch.bins {
     guess == unmatched_bin or (guess >= first_sample_bin and guess == @bin_for(parsed.sequence(at)))
   }
@@ -137,11 +137,11 @@ fn Sorter.guess_by_tables(self, parsed: Parsed, edit batch: Batch) {
   for table in @tables[1..] { @guess_again(parsed.heads, table, edit batch) }
 
   prove every at, guess in batch.bins {
-    @is_sure(guess, parsed.sequence(at))
+    @is_open_or_promised(guess, parsed.sequence(at))
       and (guess == unmatched_bin or guess == @bin_for(parsed.sequence(at)))
   } by {
-    good_guess_is_sure(self, guess, parsed.heads[at], parsed.sequence(at))
-    sure_bin_is_final(self, guess, parsed.sequence(at))
+    good_guess_is_promised(self, guess, parsed.heads[at], parsed.sequence(at))
+    promised_bin_is_final(self, guess, parsed.sequence(at))
   }
 }
 
@@ -245,7 +245,7 @@ simd fn Sorter.reject_wrong_guesses(self, edit trials: [Trial]) {
   for _row, edit trial in trials {
     invariant trials[_row..] == (old trials)[_row..]
 
-    near = u32(within(:distance, trial.tags, @matcher.length, trial.reads, @sure_depth))
+    near = u32(within(:distance, trial.tags, @matcher.length, trial.reads, @promised_depth))
     spec tried = trial
 
     for k in 0..lanes {
@@ -258,7 +258,7 @@ simd fn Sorter.reject_wrong_guesses(self, edit trials: [Trial]) {
 
 // Settles each open read that has a tag within the deepest index.
 fn Sorter.search_indexes(self, parsed: Parsed, edit batch: Batch) {
-  proved require @are_sure(batch.bins, batch.open, parsed)
+  proved require @are_open_or_promised(batch.bins, batch.open, parsed)
   claim @has_searched(batch.bins, batch.open, parsed, @indexed_depth())
   claim batch.unguessed == old batch.unguessed
 
@@ -268,42 +268,45 @@ fn Sorter.search_indexes(self, parsed: Parsed, edit batch: Batch) {
 
 // The first tag that's found is the only one, so it settles its read at once.
 fn Sorter.search_within_promise(self, parsed: Parsed, edit batch: Batch) {
-  proved require @are_sure(batch.bins, batch.open, parsed)
-  claim @has_searched(batch.bins, batch.open, parsed, @sure_depth)
+  proved require @are_open_or_promised(batch.bins, batch.open, parsed)
+  claim @has_searched(batch.bins, batch.open, parsed, @promised_depth)
   claim batch.unguessed == old batch.unguessed
 
   // A guess is usually wrong because of an early edit, so the later pieces go first.
-  for _at, piece in reverse @sure {
-    invariant @are_sure(batch.bins, batch.open, parsed)
-    invariant every at, bin in batch.bins { @has_tried(@sure[_at..], bin, parsed, at) }
+  for _at, piece in reverse @promised_index {
+    invariant @are_open_or_promised(batch.bins, batch.open, parsed)
+    invariant every at, bin in batch.bins { @has_tried(@promised_index[_at..], bin, parsed, at) }
 
     spec before = batch.bins
     @search_piece(piece, parsed, edit batch)
     prove every at, bin in batch.bins {
-      @is_sure(bin, parsed.sequence(at)) and @has_tried(@sure[_at..], bin, parsed, at)
+      @is_open_or_promised(bin, parsed.sequence(at))
+        and @has_tried(@promised_index[_at..], bin, parsed, at)
     } by {
-      one_sure_piece(self, _at, before[at], bin, parsed, at)
+      one_promised_piece(self, _at, before[at], bin, parsed, at)
     }
 
     proof narrowing(before, ambiguous_bin, batch.bins, ambiguous_bin, parsed.heads.size)
     batch.settle()
   }
 
-  prove every at, bin in batch.bins { @is_right_so_far(bin, parsed.sequence(at), @sure_depth) } by {
-    all_sure_pieces(self, bin, parsed, at)
+  prove every at, bin in batch.bins {
+    @is_final_or_beyond(bin, parsed.sequence(at), @promised_depth)
+  } by {
+    all_promised_pieces(self, bin, parsed, at)
   }
 }
 
 // No open read has a nearer tag, so all that one index finds for it are equally near.
 fn Sorter.search_rescues(self, parsed: Parsed, edit batch: Batch) {
-  proved require @has_searched(batch.bins, batch.open, parsed, @sure_depth)
+  proved require @has_searched(batch.bins, batch.open, parsed, @promised_depth)
   claim @has_searched(batch.bins, batch.open, parsed, @indexed_depth())
   claim batch.unguessed == old batch.unguessed
 
-  for _extra, index in @rescues {
-    invariant @has_searched(batch.bins, batch.open, parsed, @sure_depth + _extra)
+  for _extra, index in @rescue_indexes {
+    invariant @has_searched(batch.bins, batch.open, parsed, @promised_depth + _extra)
 
-    spec (before, depth) = (batch.bins, @sure_depth + _extra + 1)
+    spec (before, depth) = (batch.bins, @promised_depth + _extra + 1)
     for _at, piece in index {
       invariant every at, bin in batch.bins {
         if before[at] == unmatched_bin {
@@ -316,7 +319,7 @@ fn Sorter.search_rescues(self, parsed: Parsed, edit batch: Batch) {
       @search_piece(piece, parsed, edit batch)
     }
 
-    prove every at, bin in batch.bins { @is_right_so_far(bin, parsed.sequence(at), depth) } by {
+    prove every at, bin in batch.bins { @is_final_or_beyond(bin, parsed.sequence(at), depth) } by {
       if before[at] == unmatched_bin { all_rescue_pieces(self, index, depth, bin, parsed, at) }
     }
 

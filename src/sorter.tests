@@ -132,7 +132,7 @@ test "with many tags, a batch is sorted as its reads are when they're measured" 
     each((6, 0, 1), (9, 1, 0), (10, 1, 2), (14, 2, 1), (29, 2, 1), (31, 2, 0), (31, 2, 4))
   set = designed(length, edits, 120, 1)
   sorter = Sorter.new(set, rescue)
-  expect sorter.sure.size == edits + 1 and sorter.rescues.size == rescue
+  expect sorter.promised_index.size == edits + 1 and sorter.rescue_indexes.size == rescue
 
   var rng = random.new(1), batch = Batch.new()
   for slips in 0..=edits + rescue + 1 {

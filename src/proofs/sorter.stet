@@ -1,26 +1,28 @@
 // Why each stage leaves a read either in its right bin, or open for the next.
 part of sorter
 
-spec fn Sorter.indexed_depth(self) -> Int { @sure_depth + @rescues.size }
+spec fn Sorter.indexed_depth(self) -> Int { @promised_depth + @rescue_indexes.size }
 
 spec fn Sorter.has_its_indexes(self) -> Bool {
-  @sure_depth <= @reach
-    and @indexed_depth() == (if @reach <= max_depth { @reach } else { @sure_depth })
-    and @matcher.is_its_index(@sure, @sure_depth)
-    and every at, index in @rescues { @matcher.is_its_index(index, @sure_depth + 1 + at) }
+  @promised_depth <= @reach
+    and @indexed_depth() == (if @reach <= max_depth { @reach } else { @promised_depth })
+    and @matcher.is_its_index(@promised_index, @promised_depth)
+    and every at, index in @rescue_indexes {
+      @matcher.is_its_index(index, @promised_depth + 1 + at)
+    }
 }
 
 // The bin is still empty, or names a tag that's within the promise.
-spec fn Sorter.is_sure(self, bin: Bin, sequence: [u8]) -> Bool {
+spec fn Sorter.is_open_or_promised(self, bin: Bin, sequence: [u8]) -> Bool {
   opaque
 
   claim if bin == unmatched_bin { result }
   claim if bin == ambiguous_bin { not result }
 
-  bin == unmatched_bin or @matcher.is_near(bin - first_sample_bin, sequence, @sure_depth)
+  bin == unmatched_bin or @matcher.is_near(bin - first_sample_bin, sequence, @promised_depth)
 }
 
-// The head alone shows that the bin is sure.
+// The head alone shows that the bin is empty, or names a tag that's within the promise.
 spec fn Sorter.is_good_guess(self, bin: Bin, head: Head) -> Bool {
   opaque
 
@@ -29,12 +31,12 @@ spec fn Sorter.is_good_guess(self, bin: Bin, head: Head) -> Bool {
 
   sample = Int(bin) - first_sample_bin
   bin == unmatched_bin
-    or (0 <= sample < @tags().size and distance(@tags()[sample], head.letters()) <= @sure_depth)
+    or (0 <= sample < @tags().size and distance(@tags()[sample], head.letters()) <= @promised_depth)
 }
 
-proof fn good_guess_is_sure(sorter: Sorter, bin: Bin, head: Head, sequence: [u8]) {
+proof fn good_guess_is_promised(sorter: Sorter, bin: Bin, head: Head, sequence: [u8]) {
   require sorter.is_good_guess(bin, head), head.is_of(sequence)
-  claim sorter.is_sure(bin, sequence)
+  claim sorter.is_open_or_promised(bin, sequence)
 
   if bin != unmatched_bin {
     stands_for_its_read(sorter.tags()[bin - first_sample_bin], head, sequence)
@@ -63,13 +65,13 @@ spec fn Sorter.has_only_gained(self, bins: [Bin], before: [Bin], heads: [Head]) 
   }
 }
 
-spec fn Sorter.are_sure(self, bins: [Bin], open: [u32], parsed: Parsed) -> Bool {
+spec fn Sorter.are_open_or_promised(self, bins: [Bin], open: [u32], parsed: Parsed) -> Bool {
   has_open(bins, open, parsed.heads)
-    and every at, bin in bins { @is_sure(bin, parsed.sequence(at)) }
+    and every at, bin in bins { @is_open_or_promised(bin, parsed.sequence(at)) }
 }
 
 // The bin is the final one, or else it's empty and no tag is within this depth.
-spec fn Sorter.is_right_so_far(self, bin: Bin, sequence: [u8], depth: Int) -> Bool {
+spec fn Sorter.is_final_or_beyond(self, bin: Bin, sequence: [u8], depth: Int) -> Bool {
   if bin == unmatched_bin {
     right_bin(@tags(), depth, capitals(sequence)) == unmatched_bin
   } else {
@@ -79,7 +81,7 @@ spec fn Sorter.is_right_so_far(self, bin: Bin, sequence: [u8], depth: Int) -> Bo
 
 spec fn Sorter.has_searched(self, bins: [Bin], open: [u32], parsed: Parsed, depth: Int) -> Bool {
   has_open(bins, open, parsed.heads)
-    and every at, bin in bins { @is_right_so_far(bin, parsed.sequence(at), depth) }
+    and every at, bin in bins { @is_final_or_beyond(bin, parsed.sequence(at), depth) }
 }
 
 spec fn those_below(positions: [u32], bins: [Bin], limit: Bin) -> [u32] {
@@ -98,14 +100,14 @@ proof fn narrowing(before: [Bin], old_limit: Bin, bins: [Bin], limit: Bin, count
   if count > 0 { narrowing(before, old_limit, bins, limit, count - 1) }
 }
 
-proof fn sure_bin_is_final(sorter: Sorter, bin: Bin, sequence: [u8]) {
-  require sorter.is_sure(bin, sequence)
+proof fn promised_bin_is_final(sorter: Sorter, bin: Bin, sequence: [u8]) {
+  require sorter.is_open_or_promised(bin, sequence)
   claim bin == unmatched_bin or bin == sorter.bin_for(sequence)
 
   if bin != unmatched_bin {
     nearest.near_tag_wins(
       sorter.tags(),
-      sorter.sure_depth,
+      sorter.promised_depth,
       sorter.reach,
       capitals(sequence),
       bin - first_sample_bin,
@@ -128,7 +130,7 @@ spec fn Sorter.has_two(self, sequence: [u8], depth: Int) -> Bool {
 }
 
 // Whatever the bin says has been found is really within this depth.
-spec fn Sorter.is_true(self, bin: Bin, sequence: [u8], depth: Int) -> Bool {
+spec fn Sorter.has_only_near_tags(self, bin: Bin, sequence: [u8], depth: Int) -> Bool {
   bin == unmatched_bin
     or if bin == ambiguous_bin {
       @has_two(sequence, depth)
@@ -144,7 +146,9 @@ spec fn Sorter.adds_to(self, depth: Int, before: Bin, bin: Bin, sequence: [u8]) 
   claim if bin == before { result }
 
   (before == unmatched_bin or bin == before or bin == ambiguous_bin)
-    and if @is_true(before, sequence, depth) { @is_true(bin, sequence, depth) }
+    and if @has_only_near_tags(before, sequence, depth) {
+      @has_only_near_tags(bin, sequence, depth)
+    }
 }
 
 spec fn Sorter.adds_to_open(
@@ -228,10 +232,10 @@ spec fn Sorter.has_tried(self, pieces: [Piece], bin: Bin, parsed: Parsed, at: In
   claim if pieces.size == 0 { result }
 
   bin != unmatched_bin
-    or every piece in pieces { @has_all_from(piece, @sure_depth, bin, parsed, at) }
+    or every piece in pieces { @has_all_from(piece, @promised_depth, bin, parsed, at) }
 }
 
-proof fn one_sure_piece(
+proof fn one_promised_piece(
   sorter: Sorter,
   piece: Int,
   before: Bin,
@@ -239,30 +243,30 @@ proof fn one_sure_piece(
   parsed: Parsed,
   at: Int,
 ) {
-  require 0 <= piece < sorter.sure.size,
-    sorter.is_sure(before, parsed.sequence(at)),
-    sorter.has_tried(sorter.sure[piece + 1..], before, parsed, at)
+  require 0 <= piece < sorter.promised_index.size,
+    sorter.is_open_or_promised(before, parsed.sequence(at)),
+    sorter.has_tried(sorter.promised_index[piece + 1..], before, parsed, at)
   require if before == unmatched_bin {
-    sorter.is_update(sorter.sure[piece], before, bin, parsed, at)
+    sorter.is_update(sorter.promised_index[piece], before, bin, parsed, at)
   } else {
     bin == before
   }
 
-  claim sorter.is_sure(bin, parsed.sequence(at))
-    and sorter.has_tried(sorter.sure[piece..], bin, parsed, at)
+  claim sorter.is_open_or_promised(bin, parsed.sequence(at))
+    and sorter.has_tried(sorter.promised_index[piece..], bin, parsed, at)
 
-  if before == unmatched_bin { no_two_are_sure(sorter, parsed.sequence(at)) }
+  if before == unmatched_bin { no_two_are_promised(sorter, parsed.sequence(at)) }
 }
 
-proof fn no_two_are_sure(sorter: Sorter, sequence: [u8]) {
-  claim not sorter.has_two(sequence, sorter.sure_depth)
+proof fn no_two_are_promised(sorter: Sorter, sequence: [u8]) {
+  claim not sorter.has_two(sequence, sorter.promised_depth)
 
-  if sorter.tags().find_where(tag => distance(tag, capitals(sequence)) <= sorter.sure_depth)
+  if sorter.tags().find_where(tag => distance(tag, capitals(sequence)) <= sorter.promised_depth)
       is some(sample) {
     nearest.near_tag_wins(
       sorter.tags(),
-      sorter.sure_depth,
-      sorter.sure_depth,
+      sorter.promised_depth,
+      sorter.promised_depth,
       capitals(sequence),
       sample,
     )
@@ -287,14 +291,15 @@ proof fn index_finds_all(
   }
 }
 
-proof fn all_sure_pieces(sorter: Sorter, bin: Bin, parsed: Parsed, at: Int) {
+proof fn all_promised_pieces(sorter: Sorter, bin: Bin, parsed: Parsed, at: Int) {
   require 0 <= at < parsed.heads.size
-  require sorter.is_sure(bin, parsed.sequence(at)), sorter.has_tried(sorter.sure, bin, parsed, at)
-  claim sorter.is_right_so_far(bin, parsed.sequence(at), sorter.sure_depth)
+  require sorter.is_open_or_promised(bin, parsed.sequence(at)),
+    sorter.has_tried(sorter.promised_index, bin, parsed, at)
+  claim sorter.is_final_or_beyond(bin, parsed.sequence(at), sorter.promised_depth)
 
-  sure_bin_is_final(sorter, bin, parsed.sequence(at))
+  promised_bin_is_final(sorter, bin, parsed.sequence(at))
   if bin == unmatched_bin {
-    index_finds_all(sorter, sorter.sure, sorter.sure_depth, bin, parsed, at)
+    index_finds_all(sorter, sorter.promised_index, sorter.promised_depth, bin, parsed, at)
   }
 }
 
@@ -310,7 +315,7 @@ spec fn Sorter.has_gathered(
 
   claim if pieces.size == 0 and bin == unmatched_bin { result }
 
-  @is_true(bin, parsed.sequence(at), depth)
+  @has_only_near_tags(bin, parsed.sequence(at), depth)
     and every piece in pieces { @has_all_from(piece, depth, bin, parsed, at) }
 }
 
@@ -330,7 +335,7 @@ proof fn all_rescue_pieces(
   require right_bin(sorter.tags(), depth - 1, letters) == unmatched_bin
   require sorter.has_gathered(index, depth, bin, parsed, at)
 
-  claim sorter.is_right_so_far(bin, parsed.sequence(at), depth)
+  claim sorter.is_final_or_beyond(bin, parsed.sequence(at), depth)
 
   index_finds_all(sorter, index, depth, bin, parsed, at)
   nearest.meaning_of_bin(sorter.tags(), depth, letters)
