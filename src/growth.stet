@@ -17,7 +17,7 @@ pub type Growth {
   comparisons: Int = 0,  // How many times since then a word has been compared with a later tag.
 }
   claim if @sieve is some(sieve) {
-    sieve.size <= @set.size() and sieve.holds(@set.tags[..sieve.size], @set.rules)
+    sieve.size() <= @set.size() and sieve.holds(@set.tags[..sieve.size()], @set.rules)
   }
 
 pub fn Growth.new(take set: TagSet) -> Growth { Growth { set } }
@@ -85,13 +85,13 @@ fn Growth.prepare_for(edit self, word_count: Size) {
   }
 }
 
-fn Growth.sieved(self) -> Size { @sieve?.size else 0 }
+fn Growth.sieved(self) -> Size { @sieve?.size() else 0 }
 
 fn Growth.has_room_for(self, word: [u8]) -> Bool {
   proved require word.size == @set.rules.length
   claim result == @set.has_room_for(word)
 
-  if @sieve is some(sieve) and sieve.catches(word, sieve.size) { return false }
+  if @sieve is some(sieve) and sieve.catches(word, sieve.size()) { return false }
   not @set.has_near(word, @sieved()) and @set.rules.flaw(word) is none
 }
 

@@ -3,7 +3,7 @@
 // Cut the read's beginning into one more piece than there are edits, and number the pieces from 0.
 // Then some piece j has no edit of its own and just j edits before it, so it's a stretch of the tag
 // that has slipped by at most j places. Each piece has a table of those slipped stretches.
-part sieve, proofs/pieces
+part sieve, proofs/pieces, proofs/sieve
 
 import parallel
 import ./band { Depth, Measure, Reads, Tags, lanes, measured, within }
@@ -148,8 +148,14 @@ fn Piece.new(tags: [Head], length: Length, depth: Depth, cut: Cut) -> Piece {
   claim result.is_for(tags, length, depth) and result.cut == cut
 
   Groups { starts, members: samples } = take cut.group(tags, length)
-  low = samples.map(sample => tags[sample].low)
-  high = samples.map(sample => tags[sample].high)
+  var low = List<u32>(), high = List<u32>()
+  low.reserve(samples.size)
+  high.reserve(samples.size)
+  for sample in samples {
+    low.push(tags[sample].low)
+    high.push(tags[sample].high)
+  }
+
   Piece { cut, length, depth, starts, low, high, samples, tags: proof_only(tags) }
 }
 
@@ -363,84 +369,4 @@ inline fn Piece.tags_from(self, first: Size) -> Tags {
   for k in 0..lanes { tags.low[k] = low[k] }
   for k in 0..lanes { tags.high[k] = high[k] }
   tags
-}
-
-// Returns the index of the first tag whose `separation` from an earlier one is at most `depth`, or
-// else the number of tags.
-pub fn first_clash(tags: [Head], length: Length, depth: Depth) -> Size {
-  claim result <= tags.size
-  claim every later in 0..result {
-    every earlier in 0..later {
-      measured(:separation, tags[earlier].tag(length), tags[later]) > depth
-    }
-  }
-
-  claim result == tags.size or clashes(tags, length, depth, result)
-
-  chosen = cuts(tags.size, length, depth)
-  var first = tags.size
-  for _at, cut in chosen {
-    invariant first == tags.size or clashes(tags, length, depth, first)
-    invariant every done in 0.._at { chosen[done].clears(tags, first, length, depth) }
-
-    piece = Piece.new(tags, length, depth, cut)
-    found = parallel.filled_by(first, sample => piece.finds_earlier(u32(sample), tags[sample]))
-    first = found.find(true) else first
-
-    prove every later in 0..first { piece.has_no_earlier(later, tags[later]) } by {
-      prove not found[later]
-    }
-
-    proof piece_clears(piece, tags, first)
-  }
-
-  prove every later in 0..first {
-    every earlier in 0..later {
-      measured(:separation, tags[earlier].tag(length), tags[later]) > depth
-    }
-  } by {
-    at = leading_cut(chosen, :separation, tags[earlier].tag(length), tags[later], depth)
-    unfold chosen[at].clears(tags, first, length, depth)
-  }
-
-  first
-}
-
-pub spec fn clashes(tags: [Head], length: Length, depth: Depth, later: Int) -> Bool {
-  later < tags.size and any earlier in 0..later {
-    measured(:separation, tags[earlier].tag(length), tags[later]) <= depth
-  }
-}
-
-// It only has to look among the earlier tags, since a separation is the same from either side.
-simd fn Piece.finds_earlier(self, sample: u32, tag: Head) -> Bool {
-  claim result or @has_no_earlier(sample, tag)
-  claim if result {
-    any other in 0..min(Int(sample), @tags.size) { not @is_far(other, tag) }
-  }
-
-  key = tag.key(@cut.start, @cut.width)
-  reads = Reads.repeat(tag)
-  var first = Int(@starts[key])
-  while first < @starts[key + 1] and @samples[first] < sample {
-    // The tag has been compared with each entry so far. Those that follow its own are later tags.
-    invariant every entry in Int(@starts[key])..first { @is_harmless(entry, sample, tag) }
-
-    var near = u32(within(:separation, @tags_from(first), @length, reads, @depth))
-    while near != 0 {
-      invariant every k in 0..lanes { has_bit32(near, k) or @is_harmless(first + k, sample, tag) }
-      invariant every k in 0..32 {
-        if has_bit32(near, k) { k < lanes and not @is_far(@samples[first + k], tag) }
-      }
-
-      proof lowest_bit_is_cleared(near)
-      if @samples[first + near.trailing_zeros()] < sample { return true }
-      near &= near - 1
-    }
-
-    first += lanes
-  }
-
-  proof earlier_ones_come_first(self, sample, tag, first)
-  false
 }

@@ -67,7 +67,6 @@ test "one near pair is noticed among many tags, in either order" (seed: u32, is_
   tags.insert(if is_first { 0 } else { 200 }, twin)
   later = if is_first { place + 1 } else { 200 }
   for depth in 0..=4 {
-    expect first_clash(tags.map(tag => Head.of(tag)), 31, depth)
-      == if apart > depth { tags.size } else { later }
+    expect first_clash(tags, 31, depth) == if apart > depth { tags.size } else { later }
   }
 }

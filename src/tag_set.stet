@@ -1,9 +1,8 @@
 // A set of tags that keeps its promise. Designed tags come in by `push`, and a file's by `of`.
 import parallel
-import ./band { Depth, max_depth }
+import ./band { max_depth }
 import ./distance { separation, slips_bound_distance }
 import ./dna
-import ./head { Head, spells_its_tag }
 import ./panel { Panel }
 import ./pieces
 import ./rules { Flaw, Rules, obeys }
@@ -125,17 +124,9 @@ fn count_cleared(rules: Rules, tags: [List<u8>]) -> Size {
     not is_allowed(tags[..result + 1], rules)
   }
 
-  depth = Depth.of(2 * rules.edits) else return 0
+  depth = pieces.clash_depth(rules) else return 0
   first_flawed = parallel.find_where(tags, tag => rules.flaw(tag) is not none)
-  sound = tags[..first_flawed else tags.size]
-  heads = sound.map(tag => Head.of(tag))
-  prove every at, tag in sound {
-    heads[at].tag(rules.length) == tag and heads[at].letters()[..rules.length] == tag
-  } by {
-    spells_its_tag(heads[at], tag)
-  }
-
-  pieces.first_clash(heads, rules.length, depth)
+  pieces.first_clash(tags[..first_flawed else tags.size], rules.length, depth)
 }
 
 // The plain version, which `TagSet.of` has to agree with.

@@ -258,16 +258,6 @@ spec fn Piece.is_listed_below(self, end: Int, hit: Probe, matches: [Match]) -> B
   }
 }
 
-proof fn lowest_bit_is_cleared(word: u32) {
-  require word != 0
-
-  spec lowest = word.trailing_zeros()
-  claim has_bit32(word, lowest) and every k in 0..lowest { not has_bit32(word, k) }
-  claim every k in 0..32 {
-    has_bit32(word & (word - 1), k) == (k != lowest and has_bit32(word, k))
-  }
-}
-
 spec fn Piece.are_results(self, tested: [Probe], plan: [Probe], heads: [Head]) -> Bool {
   tested.size == plan.size
     and every index, probe in tested { @is_result(probe, plan[index], heads) }
@@ -311,53 +301,4 @@ proof fn near_tags_are_matched(
     entry = place_of(piece.starts, piece.samples, key, sample)
     prove any probe in plan { probe.covers(position, entry) }
   }
-}
-
-spec fn Piece.is_far(self, other: Int, tag: Head) -> Bool {
-  0 <= other < @tags.size and measured(:separation, @tags[other].tag(@length), tag) > @depth
-}
-
-// The entry is the sample's own or a later one's, or is far from its tag.
-spec fn Piece.is_harmless(self, entry: Int, sample: u32, tag: Head) -> Bool {
-  @samples.get(entry) is some(other) and (other >= sample or @is_far(other, tag))
-}
-
-spec fn Piece.has_no_earlier(self, sample: Int, tag: Head) -> Bool {
-  opaque
-  every other in 0..sample {
-    if @leads_to(other, tag) { @is_far(other, tag) }
-  }
-}
-
-proof fn earlier_ones_come_first(piece: Piece, sample: u32, tag: Head, stop: Int) {
-  spec key = piece.cut.key(tag)
-
-  require 0 <= key < piece.starts.size - 1, stop >= piece.starts[key]
-  require stop >= piece.starts[key + 1]
-    or (stop < piece.samples.size and piece.samples[stop] >= sample)
-  require every entry in Int(piece.starts[key])..stop { piece.is_harmless(entry, sample, tag) }
-
-  claim piece.has_no_earlier(sample, tag)
-
-  prove every other in 0..Int(sample) {
-    if piece.leads_to(other, tag) { piece.is_far(other, tag) }
-  }
-}
-
-// Each pair of the first `count` tags that this cut leads to is far apart.
-spec fn Cut.clears(self, tags: [Head], count: Int, length: Length, depth: Depth) -> Bool {
-  opaque
-  every later in 0..min(count, tags.size) {
-    every earlier in 0..later {
-      tag = tags[earlier].tag(length)
-      if @leads_to(tag, tags[later]) { measured(:separation, tag, tags[later]) > depth }
-    }
-  }
-}
-
-proof fn piece_clears(piece: Piece, tags: [Head], count: Int) {
-  require piece.tags == tags,
-    count <= tags.size,
-    every later in 0..count { piece.has_no_earlier(later, tags[later]) }
-  claim piece.cut.clears(tags, count, piece.length, piece.depth)
 }
