@@ -16,9 +16,8 @@ pub unique type Feed {
   ready: Records = Records {},  // These are in the input's buffer.
   pub readonly next: Next = :unread,
   pub readonly taken: ProofOnly<List<Read>> = proof_only([]),
-  wanted: Size,          // How many bytes to buffer.
-  needed: Size? = none,  // The least that could keep the records coming, just after some are taken.
-  patience: Duration = least_patience,
+  capacity: Size,  // How many bytes to buffer.
+  last_turn: Turn = :first,
 }
   claim are_heads_of(@ready.heads, @input.buffered(), @ready.places)
   claim @input.end == system.no_limit
@@ -29,13 +28,31 @@ const pipe_lead_bytes = 8 << 20
 const least_patience = 1ms
 const most_patience = 250ms
 
+// What the caller did with the records that the last refill made ready.
+type Turn = first | took_some | took_all | took_none(waited: Duration)
+
+// A refill waits until this many bytes are buffered, or its patience runs out.
+type Wait { bytes: Size, patience: Duration }
+
+// While records are being taken, a refill asks for the least that could keep them coming, since
+// more would often use up the whole wait. Otherwise the writer may be stuck on this pipe, so it
+// asks for a full buffer, and waits longer each time.
+fn Turn.next_wait(self, buffered: Size, capacity: Size) -> Wait {
+  match self {
+    :first => Wait { bytes: capacity, patience: least_patience }
+    :took_some => Wait { bytes: 0, patience: least_patience }
+    :took_all => Wait { bytes: buffered + 1, patience: least_patience }
+    :took_none(waited) => Wait { bytes: capacity, patience: min(waited * 2, most_patience) }
+  }
+}
+
 pub fn Feed.new(take input: io.Reader) -> Feed {
   // Otherwise some of the reads would be left out.
   proved require input.position() == 0 and input.end == system.no_limit
   claim result.is_new()
 
-  wanted = if input.size() is none { pipe_lead_bytes } else { piece_bytes }
-  Feed { input, wanted }
+  capacity = if input.size() is none { pipe_lead_bytes } else { piece_bytes }
+  Feed { input, capacity }
 }
 
 pub spec fn Feed.is_new(self) -> Bool {
@@ -105,17 +122,24 @@ pub fn Feed.refill(edit self) {
     }
   }
 
+  @capacity = @next_capacity()
   @ready.clear()
-  is_last = fill(edit @input, @wanted, @needed.take(), @patience)
-  @patience = min(@patience * 2, most_patience)
-  (used, next) = find_records(@input.buffered(), is_last, edit @ready)
-  @next = next
-  if @ready.places.is_empty() and next is :unread {
-    @input.skip(used)
-
-    // A record that fills the buffer doubles it, until it fits.
-    if @input.buffered().size >= @wanted { @wanted *= 2 }
+  wait = @last_turn.next_wait(@input.buffered().size, @capacity)
+  is_last = if @input.size() is none {
+    fill_briefly(edit @input, wait)
+  } else {
+    @input.fill(@capacity) < @capacity
   }
+
+  (used, next) = find_records(@input.buffered(), is_last, edit @ready)
+  (@next, @last_turn) = (next, :took_none(wait.patience))
+  if @obstacle() is some(:unread) { @input.skip(used) }
+}
+
+// A record that fills the buffer doubles it, until it fits.
+fn Feed.next_capacity(self) -> Size {
+  has_no_record = @last_turn is :took_none(_) and @obstacle() is some(:unread)
+  if has_no_record and @input.buffered().size >= @capacity { 2 * @capacity } else { @capacity }
 }
 
 // Returns how many bytes were used, and what comes after the records.
@@ -157,12 +181,8 @@ fn find_records(bytes: [u8], is_last: Bool, edit ready: Records) -> (Size, Next)
 }
 
 // Returns whether the input is known to have ended.
-inline fn fill(edit input: io.Reader, wanted: Size, needed: Size?, patience: Duration) -> Bool {
-  if input.size() is not none { return input.fill(wanted) < wanted }
-
-  // Asking for more than is needed would often use up the whole wait.
-  asked = needed else wanted
-  tasks.limit_waits(patience, () => input.fill(asked) < asked) catch e {
+inline fn fill_briefly(edit input: io.Reader, wait: Wait) -> Bool {
+  tasks.limit_waits(wait.patience, () => input.fill(wait.bytes) < wait.bytes) catch e {
     if e.reason is not :busy | :canceled { fail e }
     _ = input.fill(0)  // This reads nothing, but `io.holds` only covers a fill that returns.
     false
@@ -179,8 +199,8 @@ pub fn Feed.advance(edit self, count: Size) {
 
   @taken = proof_only(@taken + @reads()[..count])
   end = @ready.places[count - 1].end
-  @needed = if count < @count() { 0 } else { @input.buffered().size - end + 1 }
+  @last_turn = if count < @count() { :took_some } else { :took_all }
   @ready.clear()
   @input.skip(end)
-  (@next, @patience) = (:unread, least_patience)
+  @next = :unread
 }

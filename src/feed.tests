@@ -7,7 +7,7 @@ with Fs, Disk, FileInfo, FileControl = FakeDisk.new()
 // Takes the records a few at a time, and returns them and what came after.
 fn drain(contents: [u8], edit rng: random.Rng) -> (List<List<u8>>, Next) {
   io.save("reads", contents)
-  var feed = Feed { input: io.reader("reads"), wanted: 1 }, texts = List<List<u8>>()
+  var feed = Feed { input: io.reader("reads"), capacity: 1 }, texts = List<List<u8>>()
   loop {
     feed.refill()
     if feed.count() > 0 {
@@ -33,4 +33,12 @@ test "more than a piece of blank lines isn't taken for the end" {
   record = "@a\nA\n+\nI\n"
   (texts, next) = drain(record + "\n".repeat(piece_bytes + 1) + record, edit rng)
   expect texts.size == 2 and next is :end
+}
+
+test "a refill asks for little while records are taken, and waits ever longer while none are" {
+  expect Turn.took_some.next_wait(70, 900) == Wait { bytes: 0, patience: 1ms }
+  expect Turn.took_all.next_wait(70, 900) == Wait { bytes: 71, patience: 1ms }
+  expect Turn.first.next_wait(0, 900) == Wait { bytes: 900, patience: 1ms }
+  expect Turn.took_none(4ms).next_wait(70, 900) == Wait { bytes: 900, patience: 8ms }
+  expect Turn.took_none(each(128ms, 250ms)).next_wait(70, 900).patience == 250ms
 }
