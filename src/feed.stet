@@ -1,12 +1,17 @@
-// Reads FASTQ in order, as many records at a time as the caller takes, so that two inputs can be
-// kept in step.
+// Reads FASTQ in order, as many records at a time as the caller takes.
 import io
 import system
 import tasks
 import ./fastq { Fault, Record, Records, are_heads_of, covers, is_part, reads_at }
 import ./parsed { Parsed }
 import ./reads { Read, reads_from }
-import ./stream { piece_bytes }
+
+// About how much of the input is made ready at a time.
+pub const buffer_bytes = 1 << 20
+
+pub type Pace =
+  | in_bulk  // It waits for a full buffer, and the caller takes all of its records.
+  | in_step  // The caller may take just a few, to stay level with another input.
 
 // What comes after the records that are ready.
 pub type Next = unread | end | bad(Fault)
@@ -16,6 +21,7 @@ pub unique type Feed {
   ready: Records = Records {},  // These are in the input's buffer.
   pub readonly next: Next = :unread,
   pub readonly taken: ProofOnly<List<Read>> = proof_only([]),
+  pace: Pace,
   capacity: Size,  // How many bytes to buffer.
   last_turn: Turn = :first,
 }
@@ -23,10 +29,12 @@ pub unique type Feed {
   claim @input.end == system.no_limit
 
 // One program may be writing both inputs, and can't add to one pipe while the other is full. So a
-// feed only waits briefly for a pipe, and lets it get this far ahead.
+// feed that's in step only waits briefly for a pipe, and lets it get this far ahead.
 const pipe_lead_bytes = 8 << 20
 const least_patience = 1ms
 const most_patience = 250ms
+
+fn Pace.waits_briefly(self, input: io.Reader) -> Bool { self is :in_step and input.size() is none }
 
 // What the caller did with the records that the last refill made ready.
 type Turn = first | took_some | took_all | took_none(waited: Duration)
@@ -46,13 +54,13 @@ fn Turn.next_wait(self, buffered: Size, capacity: Size) -> Wait {
   }
 }
 
-pub fn Feed.new(take input: io.Reader) -> Feed {
+pub fn Feed.new(take input: io.Reader, pace: Pace) -> Feed {
   // Otherwise some of the reads would be left out.
   proved require input.position() == 0 and input.end == system.no_limit
   claim result.is_new()
 
-  capacity = if input.size() is none { pipe_lead_bytes } else { piece_bytes }
-  Feed { input, capacity }
+  capacity = if pace.waits_briefly(input) { pipe_lead_bytes } else { buffer_bytes }
+  Feed { input, pace, capacity }
 }
 
 pub spec fn Feed.is_new(self) -> Bool {
@@ -113,7 +121,7 @@ proof fn split_records_come_next(
   }
 }
 
-// Makes ready the records that have come, up to about a piece of them. There may be none yet.
+// Makes ready the records that have come, up to about a buffer of them. There may be none yet.
 pub fn Feed.refill(edit self) {
   claim @taken == old @taken and @input.name == old @input.name
   claim every contents: List<u8> {
@@ -125,25 +133,31 @@ pub fn Feed.refill(edit self) {
   @capacity = @next_capacity()
   @ready.clear()
   wait = @last_turn.next_wait(@input.buffered().size, @capacity)
-  is_last = if @input.size() is none {
+  is_last = if @pace.waits_briefly(@input) {
     fill_briefly(edit @input, wait)
   } else {
     @input.fill(@capacity) < @capacity
   }
 
-  (used, next) = find_records(@input.buffered(), is_last, edit @ready)
+  // Records that aren't taken have to be found again, so in step a large buffer isn't split whole.
+  stop = if @pace is :in_step { buffer_bytes } else { @input.buffered().size }
+  (used, next) = find_records(@input.buffered(), stop, is_last, edit @ready)
   (@next, @last_turn) = (next, :took_none(wait.patience))
   if @obstacle() is some(:unread) { @input.skip(used) }
 }
 
-// A record that fills the buffer doubles it, until it fits.
+// A long record doubles the buffer, until it fits. In bulk, all that's left in the buffer is the
+// start of one record. In step, that's only so if none was ready, and the buffer never shrinks
+// again, since the input may need as long a lead later.
 fn Feed.next_capacity(self) -> Size {
-  has_no_record = @last_turn is :took_none(_) and @obstacle() is some(:unread)
-  if has_no_record and @input.buffered().size >= @capacity { 2 * @capacity } else { @capacity }
+  buffered = @input.buffered().size
+  if @pace is :in_bulk { return max(buffer_bytes, 2 * buffered) }
+  was_none_ready = @last_turn is :took_none(_) and @obstacle() is some(:unread)
+  if was_none_ready and buffered >= @capacity { 2 * @capacity } else { @capacity }
 }
 
 // Returns how many bytes were used, and what comes after the records.
-fn find_records(bytes: [u8], is_last: Bool, edit ready: Records) -> (Size, Next) {
+fn find_records(bytes: [u8], stop: Size, is_last: Bool, edit ready: Records) -> (Size, Next) {
   proved require ready.places.is_empty() and ready.heads.is_empty()
   claim are_heads_of(ready.heads, bytes, ready.places) and result.0 <= bytes.size
   claim every contents: List<u8>, start: Int {
@@ -155,7 +169,7 @@ fn find_records(bytes: [u8], is_last: Bool, edit ready: Records) -> (Size, Next)
     }
   }
 
-  used = fastq.split(bytes, piece_bytes, is_last, edit ready) catch fault {
+  used = fastq.split(bytes, stop, is_last, edit ready) catch fault {
     prove every contents: List<u8>, start: Int {
       if is_part(contents, start, bytes, is_last) {
         come_next(contents, start, bytes, ready.places)

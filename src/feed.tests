@@ -4,14 +4,15 @@ import ./model { random_fastq }
 
 with Fs, Disk, FileInfo, FileControl = FakeDisk.new()
 
-// Takes the records a few at a time, and returns them and what came after.
+// Takes the records at each pace, and returns them and what came after.
 fn drain(contents: [u8], edit rng: random.Rng) -> (List<List<u8>>, Next) {
   io.save("reads", contents)
-  var feed = Feed { input: io.reader("reads"), capacity: 1 }, texts = List<List<u8>>()
+  pace = each(Pace.all)
+  var feed = Feed { input: io.reader("reads"), pace, capacity: 1 }, texts = List<List<u8>>()
   loop {
     feed.refill()
     if feed.count() > 0 {
-      count = 1 + rng.below(feed.count())
+      count = if pace is :in_step { 1 + rng.below(feed.count()) } else { feed.count() }
       for at in 0..count { texts.push(feed.first(count).text(at)) }
       feed.advance(count)
     } else if feed.next is not :unread {
@@ -28,10 +29,10 @@ test "a feed gives the records, and the fault, that splitting the whole input do
   expect drain(contents, edit rng) == (texts, next)
 }
 
-test "more than a piece of blank lines isn't taken for the end" {
+test "more than a buffer of blank lines isn't taken for the end" {
   var rng = random.new(1)
   record = "@a\nA\n+\nI\n"
-  (texts, next) = drain(record + "\n".repeat(piece_bytes + 1) + record, edit rng)
+  (texts, next) = drain(record + "\n".repeat(buffer_bytes + 1) + record, edit rng)
   expect texts.size == 2 and next is :end
 }
 

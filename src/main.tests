@@ -4,11 +4,11 @@ import server/scenarios {
   CommandResult, check_all_or_nothing, check_concurrent, main_host, read_file, run_command,
   start_command, write_file,
 }
+import ./feed { buffer_bytes }
 import ./model {
   is_balanced, most_repeats, plain_cut, plain_distance, plain_separation, random_word, with_edits,
 }
 import ./simulate as simulator { Damage, Plan }
-import ./stream
 import ./tag_file
 
 const three_tags = "# length=8 edits=1 min-gc=40 max-gc=60 max-letter=40 max-repeat=2\n"
@@ -360,7 +360,7 @@ test "a rescue goes by the whole of a long tag" with scenarios {
 }
 
 test "reads that are longer than a piece are counted once" with scenarios {
-  tail = "A".repeat(stream.piece_bytes)
+  tail = "A".repeat(buffer_bytes)
   with_tool(() => {
     reads = fastq_of([junk, "CGACTATG" + tail, junk + tail, "TCGATACG"])
     write_file("long", reads)
@@ -410,9 +410,7 @@ test "whatever fails, the unassigned reads are saved whole or not at all" with s
 
 // It's sorted in sections, and the first and the last have unassigned reads.
 fn large_file() -> Text {
-  mixed_reads()
-    + fastq_of(["CGACTATG" + "A".repeat(stream.piece_bytes / 16)]).repeat(8)
-    + mixed_reads()
+  mixed_reads() + fastq_of(["CGACTATG" + "A".repeat(buffer_bytes / 16)]).repeat(8) + mixed_reads()
 }
 
 test "a large input isn't overwritten either, however it's spelled" with scenarios {

@@ -1,6 +1,7 @@
 import random
 import system { FakeDisk }
 import ./draft
+import ./feed { Feed }
 import ./model { random_fastq }
 import ./stream
 import ./tag_file
@@ -19,10 +20,11 @@ const starts: [Str; 3] = ["CGACTATG", "TCGTACG", "CCGATATG"]
 type Outcome = good(Counts, unassigned: List<u8>) | bad(BadRead)
 
 fn in_order(sorter: Sorter) -> Outcome {
-  var input = io.reader("reads"), counts = Counts.new(2), unassigned = List<u8>()
+  var reads = Feed.new(io.reader("reads"), :in_bulk)
+  var counts = Counts.new(2), unassigned = List<u8>()
   _ = stream.sort(
     sorter,
-    edit input,
+    edit reads,
     edit counts,
     bytes => unassigned.extend(bytes),
   ) catch BadRead(bad) {

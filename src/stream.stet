@@ -1,77 +1,50 @@
 // Sorts FASTQ that has to be read in order, as from a pipe.
 import io
 import parallel
-import system
 import ./counts { Counts }
-import ./fastq { Records, are_heads_of, reads_at, records_are_the_next_reads }
+import ./feed { Feed }
 import ./parsed { Parsed }
 import ./reads { Read, reads_from }
 import ./sorter { Batch, Sorter }
 import ./tally { BadRead, Sorted, sorting_goes_in_parts, unassigned_among }
-
-// How much is sorted at a time.
-pub const piece_bytes = 1 << 20
 
 const reads_per_job = 512
 
 // The result is all that was passed to `keep_unassigned`.
 pub fn sort(
   sorter: Sorter,
-  edit input: io.Reader,
+  edit reads: Feed,
   edit counts: Counts,
   keep_unassigned: fn([u8]) fails io.Error,
 ) -> ProofOnly<List<u8>> {
-  spec name = old input.name
-  spec start = (old input).position()
-
-  // A reader with a limit would leave the later reads uncounted.
-  proved require input.end == system.no_limit
+  spec name = old reads.input.name
+  proved require reads.is_new()
 
   // Each of the input's reads is counted once, in its right row, and is kept if it's unassigned.
   claim every contents: List<u8> {
-    if succeeds and start <= contents.size and io.holds(name, contents) {
-      all = reads_from(contents, start)
+    if succeeds and io.holds(name, contents) {
+      all = reads_from(contents, 0)
       counts.is_after(old counts, sorter.bins_for(all)) and result == unassigned_among(sorter, all)
     }
   }
 
-  var records = Records {}
-  spec var done: List<Read> = [], kept: List<u8> = []
+  spec var kept: List<u8> = []
   loop {
-    invariant input.name == name and input.end == old input.end
-    invariant counts.is_after(old counts, sorter.bins_for(done))
-      and kept == unassigned_among(sorter, done)
+    invariant reads.input.name == name
+    invariant counts.is_after(old counts, sorter.bins_for(reads.taken))
+      and kept == unassigned_among(sorter, reads.taken)
     invariant every contents: List<u8> {
-      if start <= contents.size and io.holds(name, contents) {
-        input.position() <= contents.size
-          and reads_from(contents, start) == done + reads_from(contents, input.position())
-      }
+      if io.holds(name, contents) { reads.is_reading(contents) }
     }
 
-    // A record that's longer than a piece doubles the next one, until it fits.
-    wanted = max(piece_bytes, 2 * input.buffered().size)
-    is_last = input.fill(wanted) < wanted
-    piece = input.buffered()
+    reads.refill()
+    count = reads.count()
+    if reads.next is :bad(fault) { fail BadRead { number: counts.total + count + 1, fault } }
 
-    records.clear()
-    used = fastq.split(piece, piece.size, is_last, edit records) catch fault {
-      fail BadRead { number: counts.total + records.places.size + 1, fault }
-    }
-
-    spec (at, found) = (input.position(), reads_at(piece, records.places))
-    prove every contents: List<u8> {
-      if start <= contents.size and io.holds(name, contents) {
-        at + used <= contents.size
-          and reads_from(contents, at) == found + reads_from(contents, at + used)
-          and (not is_last or reads_from(contents, at + used) == [])
-      }
-    } by {
-      records_are_the_next_reads(contents, at, piece, records.places, used, is_last)
-    }
-
-    spec earlier = done
-    for _job, sorted in sort_jobs(sorter, Parsed.of(piece, records)) {
-      invariant done == earlier + found[..job_start(found, _job)]
+    spec found = reads.reads()
+    spec var done: List<Read> = reads.taken
+    for _job, sorted in sort_jobs(sorter, reads.first(count)) {
+      invariant done == reads.taken + found[..job_start(found, _job)]
       invariant counts.is_after(old counts, sorter.bins_for(done))
         and kept == unassigned_among(sorter, done)
 
@@ -82,9 +55,9 @@ pub fn sort(
       spec done += job_reads(found, _job)
     }
 
-    prove done == earlier + found
-    if is_last { return proof_only(kept) }
-    input.skip(used)
+    prove done == reads.taken + found
+    if reads.next is :end { return proof_only(kept) }
+    if count > 0 { reads.advance(count) }
   }
 }
 

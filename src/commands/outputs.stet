@@ -44,8 +44,9 @@ pub fn refuse_to_lose_counts(unassigned: cli.File) {
 }
 
 // Saves the unassigned reads that `sort` passes on, or drops them if there's no `out`. If the
-// counts will follow them, it ends their last line.
-pub fn with_unassigned<E>(out: Path?, sort: fn(fn([u8]) fails io.Error) fails E | io.Error) {
+// counts will follow them, it ends their last line. It's inline so that the proofs in `sort` can
+// use what its caller knows.
+pub inline fn with_unassigned<E>(out: Path?, sort: fn(fn([u8]) fails io.Error) fails E | io.Error) {
   path = out else return sort(_ => {})
   io.save_or_print(path, add => {
     var is_line_open = false

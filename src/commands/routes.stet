@@ -23,7 +23,7 @@ pub fn sort(sorter: Sorter, take file: io.File?, out: Path?) -> Counts {
 // Every core has to be able to read the input and write the output, which rules out pipes. A
 // tiny file isn't worth starting them for.
 fn suits_sections(input: io.Stat, out: Path?) -> Bool {
-  if input.kind is not :file or input.size <= stream.piece_bytes { return false }
+  if input.kind is not :file or input.size <= feed.buffer_bytes { return false }
   path = out else return true
   (io.stat_no_follow(path)?.kind else :file) is :file
 }
@@ -37,8 +37,11 @@ fn sort_in_sections(sorter: Sorter, file: io.File, out: Path?) -> Counts {
 
 fn sort_in_order(sorter: Sorter, take file: io.File?, out: Path?) -> Counts {
   var counts = Counts.new(sorter.sample_count())
-  var input = reader_of(file)
-  with_unassigned(out, add => { _ = stream.sort(sorter, edit input, edit counts, add) })
+  with_unassigned(out, add => {
+    var reads = Feed.new(reader_of(file.take()), :in_bulk)
+    _ = stream.sort(sorter, edit reads, edit counts, add)
+  })
+
   counts
 }
 
@@ -60,15 +63,10 @@ pub fn sort_to_folder(
 ) -> Counts {
   proved require samples.set.tags == sorter.tags()
 
-  var reads = Feed.new(reader_of(file)), counts = Counts.new(sorter.sample_count())
-  var mates = match take mates_file {
-    some(opened) => some(Feed.new(opened.into_reader()))
-    none => none
-  }
-
   // The folder is saved inside this save, so that if it's refused the old file is left.
+  var counts = Counts.new(sorter.sample_count())
   with_unassigned(out, add => {
-    counts = make_folder(sorter, samples, edit reads, edit mates, place, add)
+    counts = make_folder(sorter, samples, file.take(), mates_file.take(), place, add)
   })
 
   counts
@@ -77,17 +75,18 @@ pub fn sort_to_folder(
 fn make_folder(
   sorter: Sorter,
   samples: Samples,
-  edit reads: Feed,
-  edit mates: Feed?,
+  take file: io.File?,
+  take mates_file: io.File?,
   place: Path,
   keep_unassigned: fn([u8]) fails io.Error,
 ) -> Counts {
-  proved require samples.set.tags == sorter.tags() and reads.is_new()
-  proved require if mates is some(feed) { feed.is_new() }
+  proved require samples.set.tags == sorter.tags()
 
-  if edit mates is some(paired) {
+  var reads = Feed.new(reader_of(file), :in_step)
+  if take mates_file is some(opened) {
+    var mates = Feed.new(opened.into_reader(), :in_step)
     (Split { counts, spool, .. }, mates_spool) =
-      split.sort_pairs(sorter, samples.set.tags, edit reads, edit paired, place, keep_unassigned)
+      split.sort_pairs(sorter, samples.set.tags, edit reads, edit mates, place, keep_unassigned)
     files: List<Files> = [
       Files { ending: "_R1.fastq", spool },
       Files { ending: "_R2.fastq", spool: mates_spool },
