@@ -5,26 +5,15 @@ import server/scenarios {
   start_command, write_file,
 }
 import ./feed { buffer_bytes }
+import ./fixtures {
+  fastq_of, junk, mixed_reads, record_of, short_rules, short_tag_file, short_tags, tied,
+  usual_rules, usual_tag_file, worn,
+}
 import ./model {
-  is_balanced, most_repeats, plain_cut, plain_distance, plain_separation, random_word, with_edits,
+  is_balanced, most_repeats, plain_cut, plain_row, plain_separation, random_word, with_edits,
 }
 import ./simulate as simulator { Damage, Plan }
 import ./tag_file
-
-const three_tags = "# length=8 edits=1 min-gc=40 max-gc=60 max-letter=40 max-repeat=2\n"
-  + "S1\tCGACTATG\nS2\tTCGATACG\nS3\tTGCTCAAC\n"
-
-const tied = "CCGATATG"  // It's two edits from both S1 and S2.
-const worn = "TGGTCTAC"  // It's two edits from S3.
-const junk = "GGGGGGGG"
-
-fn fastq_of(reads: [Str]) -> Text {
-  reads.map(letters => "@read\n{letters}\n+\n{"I".repeat(letters.size)}\n").join("")
-}
-
-fn mixed_reads() -> Text {
-  fastq_of(["CGACTATGAA", tied, "CGCTATG", "TCGATTACGA", worn, "TGCNCAACN", junk, "cgactctg"])
-}
 
 fn counts_of(samples: [Int; 3], ambiguous: Int, unmatched: Int) -> CommandResult {
   CommandResult {
@@ -37,7 +26,7 @@ fn with_tool(scene: fn()) {
   scenarios.run(
     main,
     autostart: false,
-    files: [("tags", three_tags), ("reads", mixed_reads())],
+    files: [("tags", short_tag_file), ("reads", mixed_reads())],
     scene,
   )
 }
@@ -45,10 +34,10 @@ fn with_tool(scene: fn()) {
 test "design prints its tags, or saves them" with scenarios {
   with_tool(() => {
     command = "design --count 3 --length 8 --edits 1"
-    expect run_command(command) == CommandResult { stdout: three_tags }
+    expect run_command(command) == CommandResult { stdout: short_tag_file }
     expect run_command("{command} -o new") == CommandResult {}
-    expect read_file("new") == three_tags
-    expect run_command("{command} --seed 2").stdout != three_tags
+    expect read_file("new") == short_tag_file
+    expect run_command("{command} --seed 2").stdout != short_tag_file
   })
 }
 
@@ -68,7 +57,6 @@ test "design refuses options that are out of range" with scenarios {
   with_tool(() => { expect run_command("design {options}").exit_code == 2 })
 }
 
-const usual_rules = "# length=12 edits=2 min-gc=40 max-gc=60 max-letter=40 max-repeat=2\n"
 const organs = "liver\tCGAATCGAGTAT\nlung\tTCCGGTGTAAGT\n"
 
 fn grow(kept: Str, options: Str) -> CommandResult {
@@ -194,7 +182,7 @@ test "the kept tags count among those that were found" with scenarios {
 }
 
 test "a file that sort refuses can't be kept, even with looser limits" with scenarios {
-  kept = each("", usual_rules, "{usual_rules}gut\tAAACGTCGTCGT", "{three_tags}S4\tGACTATGC")
+  kept = each("", usual_rules, "{usual_rules}gut\tAAACGTCGTCGT", "{short_tag_file}S4\tGACTATGC")
   with_tool(() => {
     refused = grow(kept, "--edits 0 --max-repeat 3")
     expect refused.exit_code == 1 and refused == run_command("sort kept reads")
@@ -280,7 +268,7 @@ test "each of simulate's options reaches its plan" with scenarios {
 
   var stdout = ""
   plan = Plan { reads: 30, damage, tail: 70, seed: 9 }
-  simulator.simulate(tag_file.parse(three_tags), plan, block => stdout.add(block.utf8_lossy()))
+  simulator.simulate(tag_file.parse(short_tag_file), plan, block => stdout.add(block.utf8_lossy()))
   with_tool(() => {
     expect run_command("simulate tags --reads 30 --tail 70 --seed 9 {option}")
       == CommandResult { stdout }
@@ -297,20 +285,20 @@ test "a tag file that's missing or wrong is reported, and is never overwritten" 
     expect run_command("simulate x")
       == CommandResult { exit_code: 2, stderr: "sliptag: \"x\": no such file or folder\n" }
 
-    write_file("near", "{three_tags}S4\tGACTATGC\n")
+    write_file("near", "{short_tag_file}S4\tGACTATGC\n")
     expect run_command("simulate near") == CommandResult {
       exit_code: 1,
       stderr: "sliptag: near: line 5: the tag of S4 is too near to that of S1\n",
     }
 
     expect run_command("simulate tags -o ./tags").exit_code == 1
-    expect read_file("tags") == three_tags
+    expect read_file("tags") == short_tag_file
   })
 }
 
 test "a tag file may begin with a byte-order mark" with scenarios {
   with_tool(() => {
-    write_file("marked", "\u{feff}{three_tags}")
+    write_file("marked", "\u{feff}{short_tag_file}")
     expect run_command("sort marked reads") == counts_of([3, 1, 1], 0, 3)
   })
 }
@@ -400,7 +388,7 @@ test "sort overwrites neither input" with scenarios {
   input = each("tags", "reads")
   with_tool(() => {
     expect run_command("sort tags reads -u {input}").exit_code == 1
-    expect read_file("tags") == three_tags and read_file("reads") == mixed_reads()
+    expect read_file("tags") == short_tag_file and read_file("reads") == mixed_reads()
   })
 }
 
@@ -418,7 +406,7 @@ test "a large input isn't overwritten either, however it's spelled" with scenari
   with_tool(() => {
     write_file("large", large_file())
     expect run_command("sort tags large -u {out}").exit_code == exit_code
-    expect read_file("tags") == three_tags and read_file("large") == large_file()
+    expect read_file("tags") == short_tag_file and read_file("large") == large_file()
   })
 }
 
@@ -470,25 +458,16 @@ test "designed tags obey the limits on the command line, and load again" with sc
   })
 }
 
-// The row that a read belongs in, where the samples' rows come first.
-fn plain_row(tags: [Str], letters: [u8], reach: Int) -> Int {
-  distances = tags.map(tag => plain_distance(tag, letters.upper_ascii()))
-  least = distances.min() else panic("there are tags")
-  if least > reach { return tags.size + 1 }
-  if distances.count(distance => distance == least) > 1 { return tags.size }
-  distances.find(least) else panic("the least is one of them")
-}
-
 // The proofs stop at a list of counts, so this follows names, options and rows through main.
 test "sort prints and saves what a plain model does" (seed: u32, is_piped: Bool) with scenarios {
   var rng = random.new(seed)
-  var tags: List<Str> = ["CGACTATG", "TCGATACG", "TGCTCAAC"]
+  var tags = copy short_tags
   var names: List<Str> = ["zebra", "S2", "mouse"]
   rng.shuffle(edit tags)
   rng.shuffle(edit names)
   rescue = [0, 1, 2, 7][rng.below(4)]
 
-  var listing = "{three_tags.lines()[0]}\n"
+  var listing = copy short_rules
   for at, name in names {
     listing.add("{name} {tags[at]}\n{"\n".repeat(rng.below(2))}")
   }
@@ -502,7 +481,7 @@ test "sort prints and saves what a plain model does" (seed: u32, is_piped: Bool)
       ["\n", "\r\n"][rng.below(2)],
     )
     input.add(record + "\n".repeat(rng.below(2)))
-    row = plain_row(tags, letters, 1 + rescue)
+    row = plain_row(tags.map(each => copy each.bytes), letters, 1 + rescue)
     rows[row] += 1
     if row >= tags.size { unassigned.add(record) }
   }
@@ -518,14 +497,6 @@ test "sort prints and saves what a plain model does" (seed: u32, is_piped: Bool)
       == CommandResult { stdout }
     expect read_file("rest") == unassigned
   })
-}
-
-const long_tags = "# length=12 edits=2 min-gc=40 max-gc=60 max-letter=40 max-repeat=2\n"
-  + "S1\tCGAATCGAGTAT\nS2\tTCCGGTGTAAGT\nS3\tCCAGAACGTTGA\n"
-
-// Its qualities all differ, to show which were cut.
-fn record_of(header: Str, letters: Str) -> Text {
-  "@{header}\n{letters}\n+\n{"ABCDEFGHIJ0123456789"[..letters.size]}\n"
 }
 
 // The last column of the counts.
@@ -550,7 +521,7 @@ test "a split gives each row a file, and cuts the samples' reads" with scenarios
   starts = "# length=4 edits=0 min-gc=0 max-gc=100 max-letter=100 max-repeat=4\n"
     + "whole\tGGCA\ndropped\tCCGA\ninserted\tGACC\ntied\tAGGC\n"
   with_tool(() => {
-    write_file("tags", long_tags)
+    write_file("tags", usual_tag_file)
     write_file("reads", reads)
     expect numbers_in(run_command("sort tags reads --split out")) == "5 1 0 0 1"
     expect all_files()
@@ -594,7 +565,7 @@ test "a split that's refused, or meets a bad read, changes nothing" with scenari
 
 test "a sample's name has to suit a file, but only in a split" with scenarios {
   with_tool(() => {
-    write_file("tags", long_tags.replace("S2", "../liver"))
+    write_file("tags", usual_tag_file.replace("S2", "../liver"))
     expect run_command("sort tags reads").exit_code == 0
     expect_refusal(
       "sort tags reads --split out -u rest",
@@ -642,7 +613,7 @@ const their_mates: [Text; 3] = [
 
 fn with_pairs(scene: fn()) {
   with_tool(() => {
-    write_file("tags", long_tags)
+    write_file("tags", usual_tag_file)
     write_file("reads", some_reads.join(""))
     write_file("mates", their_mates.join(""))
     scene()
@@ -735,11 +706,11 @@ test "a split writes what a plain model does, and changes no other output" (
   seed: u32,
   is_paired: Bool,
 ) with scenarios {
-  var rng = random.new(seed), tags: List<Str> = ["CGACTATG", "TCGATACG", "TGCTCAAC"]
+  var rng = random.new(seed), tags = copy short_tags
   rng.shuffle(edit tags)
   names = ["zebra", "S2", "S2_R1", "ambiguous", "unmatched"]
   rescue = [0, 1, 2, 7][rng.below(4)]
-  var listing = "{three_tags.lines()[0]}\n"
+  var listing = copy short_rules
   for at, tag in tags { listing.add("{names[at]} {tag}\n") }
 
   var reads = "", mates = "", files = List.filled(names.size, (Text(), Text()))
@@ -747,7 +718,7 @@ test "a split writes what a plain model does, and changes no other output" (
     (tag, edits, tail) = (tags[rng.below(3)], rng.below(5), rng.below(5))
     letters = with_edits(edit rng, tag, "ACGTNacgt", edits) + random_word(edit rng, "ACgtN", tail)
     mate = if rng.below(4) == 0 { "" } else { tags[rng.below(3)] }
-    row = plain_row(tags, letters, 1 + rescue)
+    row = plain_row(tags.map(each => copy each.bytes), letters, 1 + rescue)
     cut = if row < tags.size { plain_cut(tags[row], letters) } else { 0 }
     files[row].0.add(add_random_record(edit rng, edit reads, "{number}", letters.utf8_lossy(), cut))
     files[row].1.add(add_random_record(edit rng, edit mates, "{number}", mate, 0))

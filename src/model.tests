@@ -27,6 +27,15 @@ pub fn plain_distance(tag: [u8], sequence: [u8]) -> Int {
   edits_to_beginnings(tag, sequence).min() else panic("a row is never empty")
 }
 
+// The row of the counts that a read belongs in: a sample's, then ambiguous, and then unmatched.
+pub fn plain_row(tags: [List<u8>], letters: [u8], reach: Int) -> Int {
+  distances = tags.map(tag => plain_distance(tag, letters.upper_ascii()))
+  least = distances.min() else panic("there are tags")
+  if least > reach { return tags.size + 1 }
+  if distances.count(distance => distance == least) > 1 { return tags.size }
+  distances.find(least) else panic("the least is one of them")
+}
+
 pub fn plain_cut(tag: [u8], letters: [u8]) -> Int {
   edits = edits_to_beginnings(tag, letters.upper_ascii())
   edits.find_last_where(each => each == edits.min()) else panic("the least is one of them")

@@ -2,6 +2,7 @@ import random
 import system { FakeDisk }
 import ./draft
 import ./feed { Feed }
+import ./fixtures { short_rules, short_tags, tag_file_of, tied }
 import ./model { random_fastq }
 import ./stream
 import ./tag_file
@@ -10,12 +11,10 @@ import ./tally { BadRead }
 with Fs, Disk, FileInfo, FileControl = FakeDisk.new()
 
 fn two_tag_sorter() -> Sorter {
-  rules = "# length=8 edits=1 min-gc=40 max-gc=60 max-letter=40 max-repeat=2"
-  Sorter.new(tag_file.parse("{rules}\nS1 CGACTATG\nS2 TCGATACG").set, 1)
+  Sorter.new(tag_file.parse(tag_file_of(short_rules, short_tags[..2])).set, 1)
 }
 
-// The last is as near to one tag as to the other.
-const starts: [Str; 3] = ["CGACTATG", "TCGTACG", "CCGATATG"]
+const starts: [Str; 3] = [short_tags[0], "TCGTACG", tied]
 
 type Outcome = good(Counts, unassigned: List<u8>) | bad(BadRead)
 

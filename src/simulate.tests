@@ -1,7 +1,8 @@
+import ./fixtures { short_rules, short_tags }
 import ./model { plain_distance }
 
-const two_tags = "# length=8 edits=1 min-gc=40 max-gc=60 max-letter=40 max-repeat=2\n"
-  + "CGACTATG CGACTATG\nTCGATACG TCGATACG"  // Each sample is named after its tag.
+// Each sample is named after its tag.
+const two_tags = short_rules + short_tags[..2].map(tag => "{tag} {tag}").join("\n")
 
 type Made { tag: Text, edits: Int, sequence: Text }
 

@@ -1,7 +1,7 @@
 import random
 import ./design { design }
 import ./fastq { Record, Records }
-import ./model { all_words, neighbors, plain_distance, random_word, with_edits }
+import ./model { all_words, neighbors, plain_row, random_word, with_edits }
 import ./rules { Length, Rules }
 
 fn designed(length: Length, edits: Edits, count: Int, seed: u64) -> TagSet {
@@ -9,15 +9,16 @@ fn designed(length: Length, edits: Edits, count: Int, seed: u64) -> TagSet {
   design(TagSet.new(rules), count, seed, patience: 200)
 }
 
-// Measures the whole read against every tag.
-fn plain_sort(tags: [List<u8>], sequence: [u8], reach: Int) -> Verdict {
-  distances = tags.map(tag => plain_distance(tag, sequence.upper_ascii()))
-  for edits in 0..=reach {
-    if distances.count(distance => distance == edits) > 1 { return :ambiguous }
-    if distances.find(edits) is some(sample) { return :sample(u32(sample)) }
+// The model's row for the read, as a verdict.
+fn expected_verdict(tags: [List<u8>], sequence: [u8], reach: Int) -> Verdict {
+  row = plain_row(tags, sequence, reach)
+  if row < tags.size {
+    :sample(u32(row))
+  } else if row == tags.size {
+    :ambiguous
+  } else {
+    :unmatched
   }
-
-  :unmatched
 }
 
 fn Batch.verdicts(self) -> List<Verdict> {
@@ -100,7 +101,7 @@ test "every short read is sorted as the model sorts it" {
   var ambiguous = 0
   for size in 0..=6 {
     words = all_words("ACGTN", size).map(word => copy word.bytes)
-    expected = words.map(word => plain_sort(set.tags, word, 1 + rescue))
+    expected = words.map(word => expected_verdict(set.tags, word, 1 + rescue))
     expect with_table.sort_all(words) == expected and without_table.sort_all(words) == expected
     ambiguous += expected.count(verdict => verdict is :ambiguous)
   }
@@ -122,7 +123,7 @@ test "badly damaged reads are sorted as the model sorts them" (
   sorter = Sorter.new(set, rescue, budget)
   for extra, tag in set.tags {
     sequence = with_edits(edit rng, tag, "ACGTacgtN", edits + extra) + tail
-    expect sorter.sort_one(sequence) == plain_sort(set.tags, sequence, edits + rescue)
+    expect sorter.sort_one(sequence) == expected_verdict(set.tags, sequence, edits + rescue)
   }
 }
 
@@ -156,7 +157,7 @@ test "tags that differ only in their last letters are told apart beyond a head" 
       stem[9..],
       ending,
     ]))
-    expect sorter.sort_all(reads) == reads.map(word => plain_sort(tags, word, rescue))
+    expect sorter.sort_all(reads) == reads.map(word => expected_verdict(tags, word, rescue))
   }
 }
 

@@ -1,7 +1,6 @@
 import ./design { design }
+import ./fixtures { short_rules, short_tags, tag_file_of }
 import ./naming
-
-const first_line = "# length=8 edits=1 min-gc=40 max-gc=60 max-letter=40 max-repeat=2\n"
 
 test "what's written reads back the same" {
   rules = Rules { length: 10, edits: 1, min_gc: 30, max_gc: 70, max_letter: 50, max_repeat: 3 }
@@ -22,23 +21,23 @@ test "a bad line is named" {
     ("lung TTTGCACG", "the tag of lung has a long repeat"),
     ("lung GACTATGC", "the tag of lung is too near to that of liver"),
   )
-  expect parse("{first_line}liver CGACTATG\n\n{line}") fails BadLine { number: 4, message }
+  expect parse("{short_rules}liver CGACTATG\n\n{line}") fails BadLine { number: 4, message }
 }
 
 test "of two bad lines, the first is named" {
   (first, second) =
     each(("lung", "skin GACTATGC"), ("skin GACTATGC", "lung"), ("skin GACTATGC", "lung T"))
-  expect parse("{first_line}liver CGACTATG\n{first}\n{second}") fails BadLine { number: 3, .. }
+  expect parse("{short_rules}liver CGACTATG\n{first}\n{second}") fails BadLine { number: 3, .. }
 }
 
 test "a file needs its rules, in range, and a tag" {
   tag = "S1 CGACTATG"
-  text = each("", tag, first_line, first_line.replace("=8", "=32") + tag)
+  text = each("", tag, short_rules, short_rules.replace("=8", "=32") + tag)
   expect parse(text) fails BadLine { number: 1, .. }
 }
 
 test "a damaged file is read or refused, with no panic" (position: u8, new_byte: u8?) {
-  var bytes = concat([first_line, "S1\tCGACTATG\nS2\tTCGATACG\n"])
+  var bytes = tag_file_of(short_rules, short_tags[..2]).into_bytes()
   at = Int(position) % bytes.size
   if new_byte is some(byte) { bytes[at] = byte } else { bytes.truncate(at) }
   samples = parse(bytes.utf8_lossy()) catch _ { return }
