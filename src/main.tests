@@ -1,221 +1,16 @@
 // These tests run the real main on a simulated machine.
 import random
 import server/scenarios {
-  CommandResult, check_all_or_nothing, check_concurrent, main_host, read_file, run_command,
-  start_command, write_file,
+  CommandResult, check_all_or_nothing, check_concurrent, read_file, run_command, start_command,
+  write_file,
 }
+import ./commands/tool { all_files, counts_of, expect_refusal, numbers_in, with_tool }
 import ./feed { buffer_bytes }
 import ./fixtures {
   fastq_of, junk, mixed_reads, record_of, short_rules, short_tag_file, short_tags, tied,
-  usual_rules, usual_tag_file, worn,
+  usual_tag_file, worn,
 }
-import ./model {
-  is_balanced, most_repeats, plain_cut, plain_row, plain_separation, random_word, with_edits,
-}
-import ./simulate as simulator { Damage, Plan }
-import ./tag_file
-
-fn counts_of(samples: [Int; 3], ambiguous: Int, unmatched: Int) -> CommandResult {
-  CommandResult {
-    stdout: "sample\ttag\treads\nS1\tCGACTATG\t{samples[0]}\nS2\tTCGATACG\t{samples[1]}\n"
-      + "S3\tTGCTCAAC\t{samples[2]}\nambiguous\t-\t{ambiguous}\nunmatched\t-\t{unmatched}\n",
-  }
-}
-
-fn with_tool(scene: fn()) {
-  scenarios.run(
-    main,
-    autostart: false,
-    files: [("tags", short_tag_file), ("reads", mixed_reads())],
-    scene,
-  )
-}
-
-test "design prints its tags, or saves them" with scenarios {
-  with_tool(() => {
-    command = "design --count 3 --length 8 --edits 1"
-    expect run_command(command) == CommandResult { stdout: short_tag_file }
-    expect run_command("{command} -o new") == CommandResult {}
-    expect read_file("new") == short_tag_file
-    expect run_command("{command} --seed 2").stdout != short_tag_file
-  })
-}
-
-test "design writes nothing unless it finds every tag" with scenarios {
-  with_tool(() => {
-    expect run_command("design --count 2 --length 4 --edits 2 -o new") == CommandResult {
-      exit_code: 1,
-      stderr: "sliptag: found only 1 of 2 tags; try longer tags, fewer edits or looser limits\n",
-    }
-
-    expect read_file("new") is none
-  })
-}
-
-test "design refuses options that are out of range" with scenarios {
-  options = each("--length 32", "--length 0", "--count 0", "--edits -1", "--min-gc 61")
-  with_tool(() => { expect run_command("design {options}").exit_code == 2 })
-}
-
-const organs = "liver\tCGAATCGAGTAT\nlung\tTCCGGTGTAAGT\n"
-
-fn grow(kept: Str, options: Str) -> CommandResult {
-  write_file("kept", kept)
-  run_command("design --keep kept {options}")
-}
-
-test "new samples follow the kept ones, under the file's rules" with scenarios {
-  (kept, options, added) = each(
-    (usual_rules + organs, "--count 4", "S3\tCCAGAACGTTGA\nS4\tGGCTCGCTATTA\n"),
-    (
-      usual_rules + "S4\tGGCTCGCTATTA\ns3\tTCCGGTGTAAGT\n",
-      "--count 4",
-      "S5\tCGAATCGAGTAT\nS6\tCCAGAACGTTGA\n",
-    ),
-    (
-      "# length=8 edits=1 min-gc=25 max-gc=75 max-letter=50 max-repeat=3\n"
-        + "gut\tACGTGTCA\nS2\tTTGACCAG\n",
-      "--count 10 --seed 5",
-      "S03\tAAACACGG\nS04\tTGCGGTGA\nS05\tAATCGAAT\nS06\tCAGGACCG\n"
-        + "S07\tGGTTCGAA\nS08\tCTAGTATA\nS09\tAAGGGAGA\nS10\tGCAGATGG\n",
-    ),
-  )
-
-  with_tool(() => {
-    expect grow(kept, options) == CommandResult { stdout: kept + added }
-    expect grow(kept, "{options} -o new") == CommandResult {}
-    expect read_file("new") == kept + added
-    expect run_command("sort new reads").exit_code == 0
-  })
-}
-
-test "a kept file is written in the usual layout" with scenarios {
-  kept = each("", "\u{feff}") + usual_rules + "lung  TCCGGTGTAAGT\n\nliver CGAATCGAGTAT"
-  ending = each("\n", "\r\n")
-  with_tool(() => {
-    expect grow(kept.replace("\n", ending), "--count 2")
-      == CommandResult { stdout: usual_rules + "lung\tTCCGGTGTAAGT\nliver\tCGAATCGAGTAT\n" }
-  })
-}
-
-test "any name that sort reads is kept as it is" with scenarios {
-  name = each("Lung", "#1", "../søren", "\u{feff}a\u{a0}b", "a\u{1b}\u{0}", "Unmatched")
-  kept = usual_rules + organs.replace("liver", name)
-  with_tool(() => {
-    expect grow(kept, "--count 3") == CommandResult { stdout: kept + "S3\tCCAGAACGTTGA\n" }
-  })
-}
-
-test "looser limits let in more tags beside the kept ones" with scenarios {
-  lung = "lung\tTCCGGTGTAAGT\n"
-  kept = "# length=12 edits=2 min-gc=50 max-gc=50 max-letter=40 max-repeat=2\n{lung}"
-  with_tool(() => {
-    expect grow(kept, "--count 6 --min-gc 25 --max-gc 60 --max-repeat 3") == CommandResult {
-      stdout: "# length=12 edits=2 min-gc=25 max-gc=60 max-letter=40 max-repeat=3\n{lung}"
-        + "S2\tCCGAGCAGTTTA\nS3\tGTAACTGGGCTC\nS4\tCCTACTAGATAT\nS5\tCGAATCGAGTAT\n"
-        + "S6\tGGCTCGCTATTA\n",
-    }
-  })
-}
-
-test "an option replaces just its own setting, even with its default value" with scenarios {
-  kept = "# length=12 edits=1 min-gc=10 max-gc=90 max-letter=70 max-repeat=4\n{organs}"
-  (setting, was, usual) = each(
-    ("length", 12, 12),
-    ("edits", 1, 2),
-    ("min-gc", 10, 40),
-    ("max-gc", 90, 60),
-    ("max-letter", 70, 40),
-    ("max-repeat", 4, 2),
-  )
-
-  with_tool(() => {
-    expect grow(kept, "--count 2 --{setting} {usual}")
-      == CommandResult { stdout: kept.replace("{setting}={was}", "{setting}={usual}") }
-  })
-}
-
-test "one limit on G and C is set against the file's other, and not the default" with scenarios {
-  kept = "# length=4 edits=0 min-gc=0 max-gc=100 max-letter=50 max-repeat=2\none\t"
-  crossed = CommandResult {
-    exit_code: 2,
-    stderr: "sliptag: --min-gc is above --max-gc (see --help)\n",
-  }
-
-  with_tool(() => {
-    expect grow("{kept}GCGA", "--count 3 --min-gc 75").exit_code == 0
-    expect grow("{kept}ATAC", "--count 3 --max-gc 25").exit_code == 0
-    expect grow("{kept}ACGT", "--count 3 --min-gc 51 --max-gc 50") == crossed
-    expect run_command("design --min-gc 75") == crossed
-    expect run_command("design --max-gc 25") == crossed
-  })
-}
-
-test "a count or a setting that doesn't suit the kept samples is refused" with scenarios {
-  blame = "with these options, the tag of"
-  (options, message) = each(
-    ("--count 1", "--count is 1, but there are 2 samples to keep"),
-    ("--length 13", "{blame} liver has the wrong length"),
-    ("--edits 4", "{blame} lung is too near to that of liver"),
-    ("--min-gc 50", "{blame} liver has too many or too few of G and C"),
-    ("--min-gc 61", "{blame} liver has too many or too few of G and C"),
-    ("--max-gc 45 --count 2", "{blame} lung has too many or too few of G and C"),
-    ("--max-letter 30", "{blame} liver has too many of one letter"),
-    ("--max-repeat 1", "{blame} liver has a long repeat"),
-  )
-
-  with_tool(() => {
-    expect grow(usual_rules + organs, "{options} -o new")
-      == CommandResult { exit_code: 1, stderr: "sliptag: {message}\n" }
-    expect read_file("new") is none
-  })
-}
-
-test "the kept tags count among those that were found" with scenarios {
-  kept = "# length=1 edits=0 min-gc=0 max-gc=100 max-letter=100 max-repeat=2\none\tG\n"
-  with_tool(() => {
-    expect grow(kept, "--count 5") == CommandResult {
-      exit_code: 1,
-      stderr: "sliptag: found only 4 of 5 tags; try longer tags, fewer edits or looser limits\n",
-    }
-  })
-}
-
-test "a file that sort refuses can't be kept, even with looser limits" with scenarios {
-  kept = each("", usual_rules, "{usual_rules}gut\tAAACGTCGTCGT", "{short_tag_file}S4\tGACTATGC")
-  with_tool(() => {
-    refused = grow(kept, "--edits 0 --max-repeat 3")
-    expect refused.exit_code == 1 and refused == run_command("sort kept reads")
-    expect run_command("design --keep x")
-      == CommandResult { exit_code: 2, stderr: "sliptag: \"x\": no such file or folder\n" }
-  })
-}
-
-test "the kept file is never overwritten" with scenarios {
-  out = each("kept", "./kept")
-  with_tool(() => {
-    expect grow(usual_rules + organs, "--count 4 -o {out}") == CommandResult {
-      exit_code: 1,
-      stderr: "sliptag: {out} is an input, so it won't be overwritten\n",
-    }
-
-    expect read_file("kept") == usual_rules + organs
-  })
-}
-
-test "a second --keep is refused, and the first set is left as it was" with scenarios {
-  with_tool(() => {
-    write_file("A", usual_rules + organs)
-    write_file("B", usual_rules + "gut\tGCATCTCTGCTA\nskin\tCAACAAGTGTCG\n")
-    expect_refusal(
-      "design --keep A --keep B --count 5 -o A",
-      2,
-      "--keep was given twice (see --help)",
-    )
-    expect run_command("design --keep A --count 2")
-      == CommandResult { stdout: usual_rules + organs }
-  })
-}
+import ./model { plain_cut, plain_row, random_word, with_edits }
 
 // The options come from the help, so one that's added later is tried too.
 test "no option takes a second value, in any spelling, even if the two agree" with scenarios {
@@ -245,54 +40,6 @@ test "a value or a file that looks like an option isn't a repeat" with scenarios
     expect run_command("sort tags reads --unassigned={name}") == counts_of([3, 1, 1], 0, 3)
     expect run_command("sort -u rest -- tags {name}") == counts_of([0, 0, 0], 0, 3)
     expect read_file("rest") == fastq_of([tied, worn, junk])
-  })
-}
-
-test "simulate gives the same reads for the same seed" with scenarios {
-  with_tool(() => {
-    reads = run_command("simulate tags --reads 5").stdout
-    expect reads.lines().size == 20 and reads.starts_with("@1 sample=S")
-    expect run_command("simulate tags --reads 5 -o new") == CommandResult {}
-    expect read_file("new") == reads
-    expect run_command("simulate tags --reads 5 --seed 2").stdout != reads
-    expect run_command("simulate tags --reads 0") == CommandResult {}
-  })
-}
-
-test "each of simulate's options reaches its plan" with scenarios {
-  (option, damage) = each(
-    ("--edits 3", Damage.exactly(3)),
-    ("--error-rate 0.5", Damage.per_letter(0.5)),
-    ("", Damage.per_letter(0.02)),
-  )
-
-  var stdout = ""
-  plan = Plan { reads: 30, damage, tail: 70, seed: 9 }
-  simulator.simulate(tag_file.parse(short_tag_file), plan, block => stdout.add(block.utf8_lossy()))
-  with_tool(() => {
-    expect run_command("simulate tags --reads 30 --tail 70 --seed 9 {option}")
-      == CommandResult { stdout }
-  })
-}
-
-test "simulate refuses options that make no sense" with scenarios {
-  options = each("--error-rate 1.5", "--error-rate nan", "--edits 1 --error-rate 0.1", "--tail -1")
-  with_tool(() => { expect run_command("simulate tags {options}").exit_code == 2 })
-}
-
-test "a tag file that's missing or wrong is reported, and is never overwritten" with scenarios {
-  with_tool(() => {
-    expect run_command("simulate x")
-      == CommandResult { exit_code: 2, stderr: "sliptag: \"x\": no such file or folder\n" }
-
-    write_file("near", "{short_tag_file}S4\tGACTATGC\n")
-    expect run_command("simulate near") == CommandResult {
-      exit_code: 1,
-      stderr: "sliptag: near: line 5: the tag of S4 is too near to that of S1\n",
-    }
-
-    expect run_command("simulate tags -o ./tags").exit_code == 1
-    expect read_file("tags") == short_tag_file
   })
 }
 
@@ -433,31 +180,6 @@ test "a file that's sorted in sections is also saved whole or not at all" with s
   })
 }
 
-// The proofs start from a set's rules, so this checks that each option becomes the right rule.
-test "designed tags obey the limits on the command line, and load again" with scenarios {
-  (length, edits, min_gc, max_gc, max_letter, max_repeat) =
-    each((10, 1, 70, 80, 50, 1), (9, 0, 0, 25, 45, 3), (12, 2, 50, 50, 25, 2))
-  with_tool(() => {
-    command = "design --count 6 --length {length} --edits {edits} --min-gc {min_gc} "
-      + "--max-gc {max_gc} --max-letter {max_letter} --max-repeat {max_repeat} -o new"
-    expect run_command(command) == CommandResult {}
-    lines = (read_file("new") else "").lines().map(line => copy line)
-    expect lines[0]
-      == "# length={length} edits={edits} min-gc={min_gc} max-gc={max_gc} "
-        + "max-letter={max_letter} max-repeat={max_repeat}"
-
-    tags = lines[1..].map(line => copy line["S1\t".size..])
-    expect tags.size == 6
-    for at, tag in tags {
-      expect tag.size == length and is_balanced(tag, min_gc, max_gc, max_letter)
-      expect most_repeats(tag) <= max_repeat
-      expect tags[..at].all(other => plain_separation(other, tag) > 2 * edits)
-    }
-
-    expect run_command("sort new reads").exit_code == 0
-  })
-}
-
 // The proofs stop at a list of counts, so this follows names, options and rows through main.
 test "sort prints and saves what a plain model does" (seed: u32, is_piped: Bool) with scenarios {
   var rng = random.new(seed)
@@ -499,16 +221,6 @@ test "sort prints and saves what a plain model does" (seed: u32, is_piped: Bool)
   })
 }
 
-// The last column of the counts.
-fn numbers_in(run: CommandResult) -> Text {
-  expect run.exit_code == 0 and run.stderr == ""
-  run.stdout.lines()[1..].map(line => line.split('\t').last() else "").join(" ")
-}
-
-fn all_files() -> Text {
-  main_host().edit_disk(disk => disk.files.keys()).sorted().join(" ")
-}
-
 test "a split gives each row a file, and cuts the samples' reads" with scenarios {
   untagged = record_of("none", "NNNNNNNNNNNNGGCA")
   reads = record_of("whole", "CGAATCGAGTATGGCA").replace("+", "+whole")
@@ -537,13 +249,6 @@ test "a split gives each row a file, and cuts the samples' reads" with scenarios
     expect run_command("sort tags reads --split out")
       == CommandResult { exit_code: 1, stderr: "sliptag: out already exists\n" }
   })
-}
-
-fn expect_refusal(command: Str, exit_code: Int, message: Str) {
-  write_file("rest", "old")
-  before = main_host().edit_disk(disk => copy disk.files)
-  expect run_command(command) == CommandResult { exit_code, stderr: "sliptag: {message}\n" }
-  expect main_host().edit_disk(disk => disk.files == before)
 }
 
 test "a split that's refused, or meets a bad read, changes nothing" with scenarios {
