@@ -2,7 +2,7 @@
 set -eu
 # Grows sets of a realistic size with the built program, $PROGRAM.
 
-die() { echo "$1"; exit 1; }
+. "$(dirname "$0")/helpers.sh"
 
 # The default limits run out at 161 tags, and looser ones make room beside them.
 "$PROGRAM" design --count 161 | sed 's/^S/mouse/' > full.tsv
@@ -13,11 +13,9 @@ tail -n +2 full.tsv | cmp - first
 
 # Old and new samples alike get their reads, with the full promised damage.
 "$PROGRAM" simulate grown.tsv --edits 2 --reads 100000 --tail 5 > reads.fastq
-awk -F '[ =]' 'NR % 4 == 1 { n[$3]++ } END { for (s in n) print s, n[s] }' reads.fastq |
-  sort > expected
-[ "$(wc -l < expected)" -eq 180 ] || die "there aren't 180 samples"
-"$PROGRAM" sort grown.tsv reads.fastq | awk 'NR > 1 && $3 > 0 { print $1, $3 }' | sort |
-  diff expected -
+"$PROGRAM" sort grown.tsv reads.fastq > counts.tsv
+check_counts reads.fastq counts.tsv
+[ "$(awk 'NR > 1 && $3 > 0' counts.tsv | wc -l)" -eq 180 ] || die "there aren't 180 samples"
 
 # Finding these takes several times as many words as may be refused in a row.
 "$PROGRAM" design --count 147 --length 16 --edits 3 -o sparse.tsv

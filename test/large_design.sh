@@ -3,7 +3,7 @@ set -eu
 # The built program, $PROGRAM, designs a large set within a few times what it takes to read it back.
 # This goes by the processor's time, since other scripts run meanwhile.
 
-die() { echo "$1"; exit 1; }
+. "$(dirname "$0")/helpers.sh"
 
 TIMEFORMAT=%U
 

@@ -3,6 +3,9 @@ set -eu
 # A mistake in a large tag file is found by the built program, $PROGRAM, in well under a second.
 # Comparing every pair of these tags would take minutes.
 
+. "$(dirname "$0")/helpers.sh"
+time_limit=20
+
 awk 'BEGIN {
   print "# length=12 edits=0 min-gc=0 max-gc=100 max-letter=100 max-repeat=12"
   for (n = 1; n <= 300000; n++) {
@@ -17,16 +20,14 @@ awk 'BEGIN {
 }' > large.tsv
 
 # Takes a tag to add, and what's wrong with it.
-check_refusal() {
+check_mistake() {
   { cat large.tsv; echo "extra $1"; } > mistaken.tsv
-  status=0
-  timeout 20 "$PROGRAM" sort mistaken.tsv /dev/null 2> refusal || status=$?
-  [ $status = 1 ] || { echo "adding $1 ended with $status, where 124 means too slow"; exit 1; }
-  echo "sliptag: mistaken.tsv: line 300002: the tag of extra $2" | diff - refusal
+  check_refused "$2" "sort mistaken.tsv /dev/null"
+  echo "sliptag: mistaken.tsv: line 300002: the tag of extra $2" | diff - err
 }
 
-check_refusal ACGT "has the wrong length"
-check_refusal "$(sed -n 's/^S1 //p' large.tsv)" "is too near to that of S1"
+check_mistake ACGT "has the wrong length"
+check_mistake "$(sed -n 's/^S1 //p' large.tsv)" "is too near to that of S1"
 
 # The tables of damaged forms can't name this many samples, but each still gets its read.
 awk 'NR > 1 { print "@" $1 "\n" $2 "\n+\n" $2 }' large.tsv | "$PROGRAM" sort large.tsv > counts.tsv

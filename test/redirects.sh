@@ -2,7 +2,7 @@
 set -eu
 # Runs the built program, $PROGRAM, with each output sent to each of the command's other files.
 
-die() { echo "$1"; exit 1; }
+. "$(dirname "$0")/helpers.sh"
 
 "$PROGRAM" design -o tags
 "$PROGRAM" simulate tags --reads 100 --error-rate 0.2 -o reads
@@ -11,39 +11,31 @@ for file in tags reads rest; do
   ln $file $file.hard
   ln -s $file $file.soft
 done
-before=$(cksum tags* reads* rest*)
-
-check_refused() {
-  status=0
-  eval "\"\$PROGRAM\" $1" 2> err || status=$?
-  [ $status = 1 ] || die "$1: the exit code was $status"
-  [ "$(cksum tags* reads* rest*)" = "$before" ] || die "$1: a file was changed"
-}
 
 for link in "" .hard .soft; do
   for output in -o ">>" "1<>"; do
-    check_refused "design --keep tags --count 97 $output tags$link"
-    check_refused "simulate tags --reads 1 $output tags$link"
+    check_refused input "design --keep tags --count 97 $output tags$link"
+    check_refused input "simulate tags --reads 1 $output tags$link"
   done
 
   for sort in "sort tags reads" "sort tags < reads" "sort tags <> reads"; do
     for output in -u ">>" "1<>"; do
-      check_refused "$sort $output tags$link"
-      check_refused "$sort $output reads$link"
+      check_refused input "$sort $output tags$link"
+      check_refused input "$sort $output reads$link"
     done
 
-    check_refused "$sort -u rest$link >> rest"
+    check_refused "can't hold both" "$sort -u rest$link >> rest"
   done
 
   for output in -u ">>" "1<>"; do
-    check_refused "sort tags rest --mates reads --split out $output reads$link"
+    check_refused input "sort tags rest --mates reads --split out $output reads$link"
   done
 done
 
 # A script may have read the first record itself.
 {
   for _ in 1 2 3 4; do read -r _; done
-  check_refused "sort tags -u reads"
+  check_refused input "sort tags -u reads"
 } < reads
 
 # Streams can be shared, since nothing in them is replaced.

@@ -3,16 +3,14 @@ set -eu
 # Runs the built program, $PROGRAM, at a realistic size, and checks its counts against the truth
 # that's in the reads' headers.
 
-die() { echo "$1"; exit 1; }
+. "$(dirname "$0")/helpers.sh"
 
 # Takes a tag file, its promised edits, a number of reads and the size of their tails.
 check_promise() {
   "$PROGRAM" simulate "$1" --edits "$2" --reads "$3" --tail "$4" > reads.fastq
   [ "$(wc -l < reads.fastq)" -eq $((4 * $3)) ] || die "$1: the number of reads is wrong"
   "$PROGRAM" sort "$1" reads.fastq -u rest.fastq > counts.tsv
-  awk -F '[ =]' 'NR % 4 == 1 { n[$3]++ } END { for (s in n) print s, n[s] }' reads.fastq |
-    sort > expected
-  awk 'NR > 1 && $3 > 0 { print $1, $3 }' counts.tsv | sort | diff expected -
+  check_counts reads.fastq counts.tsv
   [ ! -s rest.fastq ] || die "$1: reads within the promise were unassigned"
 }
 

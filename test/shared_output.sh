@@ -3,6 +3,8 @@ set -eu
 # Ends an input in each allowed way, and sends its unassigned reads by each route. The built
 # program, $PROGRAM, adds an LF only where the counts would otherwise go on from a read's last line.
 
+. "$(dirname "$0")/helpers.sh"
+
 "$PROGRAM" design --count 1 -o tags
 ln -s /dev/stdout link
 mkfifo pipe
@@ -12,7 +14,7 @@ check() {
   rm -rf got out
   eval "\"\$PROGRAM\" sort tags reads $split $2"
   wait
-  cmp "$1" got || { echo "$last$ending $split $2"; exit 1; }
+  cmp "$1" got || die "$last$ending $split $2"
 }
 
 check_routes() {

@@ -2,7 +2,7 @@
 set -eu
 # Runs the built program, $PROGRAM, with --split, for what a simulated machine can't show.
 
-die() { echo "$1"; exit 1; }
+. "$(dirname "$0")/helpers.sh"
 
 ulimit -n 1024
 umask 022
@@ -46,34 +46,24 @@ check_folder
 
 echo old > rest
 ln -s out link
-: > err
-before=$(ls -A)
 
-check_unchanged() {
-  [ "$(ls -A)" = "$before" ] && [ "$(cat rest)" = old ] && [ ! -s printed ] ||
-    die "$1: something was written"
-}
+for place in link link/ rest/ reads.pipe; do
+  check_refused exists "sort tags reads --split $place"
+done
 
-# Takes a part of the message, and the arguments.
-check_refused() {
-  message=$1
-  shift
-  status=0
-  "$PROGRAM" sort tags "$@" > printed 2> err || status=$?
-  [ $status = 1 ] && grep -q "$message" err || die "$*: exit code $status, $(cat err)"
-  check_unchanged "$*"
-}
-
-for place in link link/ rest/ reads.pipe; do check_refused "exists" reads --split $place; done
-for file in link "$PWD/out/x"; do check_refused "can't go in" reads --split out -u "$file"; done
+for file in link '"$PWD/out/x"'; do
+  check_refused "can't go in" "sort tags reads --split out -u $file"
+done
 
 # These faults come after much has gone to the disk.
-sed '799997s/@/@x/' mates | check_refused "mate 200000:" reads --mates /dev/stdin --split out -u rest
-sed '$d' mates | check_refused "mate 200000:" reads --mates /dev/stdin --split out -u rest
-head -n 799996 reads | check_refused "mate 200000:" --mates mates --split out -u rest
+check_last_pair_fails() { check_refused "mate 200000:" "sort tags $1 --split out -u rest"; }
+sed '799997s/@/@x/' mates | check_last_pair_fails "reads --mates /dev/stdin"
+sed '$d' mates | check_last_pair_fails "reads --mates /dev/stdin"
+head -n 799996 reads | check_last_pair_fails "--mates mates"
 
 # The pipe stays open, so the run is killed before it can finish.
+before=$(snapshot)
 "$PROGRAM" sort tags reads.pipe --split out > printed &
 { timeout 100 cat mates; kill -9 $!; } > reads.pipe
 wait
-check_unchanged "a kill"
+[ "$(snapshot)" = "$before" ] || die "a kill: something was written"
