@@ -1,6 +1,6 @@
 // Finds every tag that's within some edits of a read, while testing only a few of them.
 //
-// Cut the read's beginning into one more piece than there are edits, and number the pieces from 0.
+// Divide the read's beginning into one more piece than there are edits, and number them from 0.
 // Then some piece j has no edit of its own and just j edits before it, so it's a stretch of the tag
 // that has slipped by at most j places. Each piece has a table of those slipped stretches.
 part sieve, proofs/pieces, proofs/sieve
@@ -13,13 +13,13 @@ import ./groups { Groups, is_listed, is_rising, place_of }
 import ./head { Head, Span, head_size, same_letters_have_one_key, spelling, spells_its_tag }
 import ./rules { Length, Rules, obeys }
 
-// A piece is `width` letters of the read from `start`, which may have slipped by `slip` places.
-data Cut { start: Span, width: Span, slip: Depth }
+// Where a piece is: `width` letters of the read from `start`, which may have slipped `slip` places.
+data Window { start: Span, width: Span, slip: Depth }
 
 // With no letters to go by, every tag is tested.
-const no_letters = Cut { start: 0, width: 0, slip: 0 }
+const no_letters = Window { start: 0, width: 0, slip: 0 }
 
-fn cuts(tag_count: Size, length: Length, depth: Depth) -> List<Cut> {
+fn windows(tag_count: Size, length: Length, depth: Depth) -> List<Window> {
   claim are_enough(result, length, depth)
 
   // A damaged tag fills at least `length - depth` letters. The pieces take in one more, which makes
@@ -27,7 +27,7 @@ fn cuts(tag_count: Size, length: Length, depth: Depth) -> List<Cut> {
   letters = length - depth + min(depth, 1)
   if letters <= depth { return [no_letters] }
 
-  var chosen = List<Cut>(), start = 0, tests = 0
+  var chosen = List<Window>(), start = 0, tests = 0
   for slip in 0..depth + 1 {
     invariant chosen.size == slip and are_in_a_row(chosen, letters)
     invariant start == start_of(chosen, slip) and start <= letters
@@ -35,7 +35,7 @@ fn cuts(tag_count: Size, length: Length, depth: Depth) -> List<Cut> {
     // More than a few keys for each entry would only take up room.
     entries = tag_count * (2 * slip + 1)
     width = min((letters - start) / (depth + 1 - slip), entries.bit_width() / 2 + 1)
-    chosen.push(Cut { start, width, slip })
+    chosen.push(Window { start, width, slip })
     start += width
     tests += 1 + (entries >> (2 * width)) / lanes
   }
@@ -44,7 +44,7 @@ fn cuts(tag_count: Size, length: Length, depth: Depth) -> List<Cut> {
 }
 
 // Adds the key of each stretch of the tag that could be this piece.
-inline fn Cut.add_keys(self, tag: Head, length: Length, edit keys: List<u32>) {
+inline fn Window.add_keys(self, tag: Head, length: Length, edit keys: List<u32>) {
   spec first = (old keys).size
   claim (old keys).is_prefix_of(keys)
   claim every head: Head {
@@ -81,28 +81,29 @@ inline fn Cut.add_keys(self, tag: Head, length: Length, edit keys: List<u32>) {
 // their order. Tests take 16 entries at a time, and may run past those. That does no harm, since
 // every entry is a real tag, even in the padding at the end.
 pub type Piece {
-  cut: Cut,
+  window: Window,
   pub readonly length: Length,
   pub readonly depth: Depth,
   starts: List<u32>,
   low: List<u32>,
   high: List<u32>,
   samples: List<u32>,
-  tags: ProofOnly<List<Head>>,
+  tag_heads: ProofOnly<List<Head>>,
 }
   claim @has_real_entries() and @has_every_entry()
   claim every start in @starts { start <= @samples.size }
 
 pub spec fn Piece.is_for(self, tags: [Head], length: Length, depth: Depth) -> Bool {
-  @tags == tags and @length == length and @depth == depth
+  @tag_heads == tags and @length == length and @depth == depth
 }
 
 pub spec fn Piece.is_near(self, sample: Int, head: Head) -> Bool {
-  0 <= sample < @tags.size and distance(@tags[sample].tag(@length), head.letters()) <= @depth
+  0 <= sample < @tag_heads.size
+    and distance(@tag_heads[sample].tag(@length), head.letters()) <= @depth
 }
 
 pub spec fn Piece.leads_to(self, sample: Int, head: Head) -> Bool {
-  0 <= sample < @tags.size and @cut.leads_to(@tags[sample].tag(@length), head)
+  0 <= sample < @tag_heads.size and @window.leads_to(@tag_heads[sample].tag(@length), head)
 }
 
 pub spec fn is_index(pieces: [Piece], tags: [Head], length: Length, depth: Depth) -> Bool {
@@ -119,15 +120,15 @@ pub spec fn is_index(pieces: [Piece], tags: [Head], length: Length, depth: Depth
 pub fn index(tags: [Head], length: Length, depth: Depth) -> List<Piece> {
   claim is_index(result, tags, length, depth)
 
-  chosen = cuts(tags.size, length, depth)
+  chosen = windows(tags.size, length, depth)
   var pieces = List<Piece>()
-  for at, cut in chosen {
+  for at, window in chosen {
     invariant pieces.size == at
     invariant every done, piece in pieces {
-      piece.is_for(tags, length, depth) and piece.cut == chosen[done]
+      piece.is_for(tags, length, depth) and piece.window == chosen[done]
     }
 
-    pieces.push(Piece.new(tags, length, depth, cut))
+    pieces.push(Piece.new(tags, length, depth, window))
   }
 
   prove every head: Head {
@@ -137,17 +138,17 @@ pub fn index(tags: [Head], length: Length, depth: Depth) -> List<Piece> {
       }
     }
   } by {
-    at = leading_cut(chosen, :distance, tag.tag(length), head, depth)
+    at = leading_window(chosen, :distance, tag.tag(length), head, depth)
     prove pieces[at].leads_to(sample, head)
   }
 
   pieces
 }
 
-fn Piece.new(tags: [Head], length: Length, depth: Depth, cut: Cut) -> Piece {
-  claim result.is_for(tags, length, depth) and result.cut == cut
+fn Piece.new(tags: [Head], length: Length, depth: Depth, window: Window) -> Piece {
+  claim result.is_for(tags, length, depth) and result.window == window
 
-  Groups { starts, members: samples } = take cut.group(tags, length)
+  Groups { starts, members: samples } = take window.group(tags, length)
   var low = List<u32>(), high = List<u32>()
   low.reserve(samples.size)
   high.reserve(samples.size)
@@ -156,11 +157,11 @@ fn Piece.new(tags: [Head], length: Length, depth: Depth, cut: Cut) -> Piece {
     high.push(tags[sample].high)
   }
 
-  Piece { cut, length, depth, starts, low, high, samples, tags: proof_only(tags) }
+  Piece { window, length, depth, starts, low, high, samples, tag_heads: proof_only(tags) }
 }
 
 // Groups the samples by their tags' keys.
-fn Cut.group(self, tags: [Head], length: Length) -> Groups {
+fn Window.group(self, tags: [Head], length: Length) -> Groups {
   claim every member in result.members { member < tags.size }
   claim @lists_all(tags, length, result.starts, result.members)
   claim every start in result.starts { start <= result.members.size }
@@ -221,7 +222,7 @@ pub fn Piece.search(
   spec plan = probes[..planned]
   @run(heads, edit probes[..planned])
   spec tested = probes[..planned]
-  hits = keep_hits(edit probes[..planned])
+  hits = retain_hits(edit probes[..planned])
   @list_matches(probes[..hits], edit matches)
 
   prove every found in matches {
@@ -251,7 +252,8 @@ pub spec fn Piece.misses_none(self, matches: [Match], heads: [Head], position: u
 }
 
 // Lists the probes that the first few heads need, and returns how many heads and probes. This and
-// `keep_hits` always write a probe, and then count it or not, since a branch would be mispredicted.
+// `retain_hits` always write a probe, and then count it or not, since a branch would be
+// mispredicted.
 fn Piece.plan(self, heads: [Head], positions: [u32], edit probes: List<Probe>) -> (Size, Size) {
   claim min(positions.size, 1) <= result.0 <= positions.size
   claim result.1 <= probes.size and result.1 <= max_probes + @samples.size
@@ -267,7 +269,7 @@ fn Piece.plan(self, heads: [Head], positions: [u32], edit probes: List<Probe>) -
     if count >= max_probes { return (at, count) }
 
     spec before = probes[..count]
-    key = heads[position].key(@cut.start, @cut.width)
+    key = heads[position].key(@window.start, @window.width)
     first = @starts[key]
     end = @starts[key + 1]
     probes[count] = Probe { position, first }
@@ -313,7 +315,7 @@ simd fn Piece.run(self, heads: [Head], edit probes: [Probe]) {
 }
 
 // Moves the probes that found something to the front, and returns how many there are.
-fn keep_hits(edit probes: [Probe]) -> Size {
+fn retain_hits(edit probes: [Probe]) -> Size {
   claim result <= probes.size and probes[..result] == (old probes).filter(probe => probe.near != 0)
 
   var hits: Size = 0
@@ -360,7 +362,7 @@ fn Piece.list_matches(self, hits: [Probe], edit matches: List<Match>) {
 inline fn Piece.tags_from(self, first: Size) -> Tags {
   claim first + lanes <= @samples.size
   claim every k in 0..lanes {
-    result.tag(k, @length) == @tags[@samples[first + k]].tag(@length)
+    result.tag(k, @length) == @tag_heads[@samples[first + k]].tag(@length)
   }
 
   low = @low[first..first + lanes]

@@ -2,7 +2,7 @@ import random
 import ./head { head_size }
 import ./model { plain_distance, plain_separation, random_word, with_edits }
 
-// The cuts are chosen as for this many tags, since a few would all be tested anyway.
+// The windows are chosen as for this many tags, since a few would all be tested anyway.
 type Planned = Int where 0 <= it <= 5000
 
 test "some piece of a damaged tag is among its keys" (
@@ -17,10 +17,10 @@ test "some piece of a damaged tag is among its keys" (
   shifted = random_word(edit rng, "ACGT", depth) + tag
   for word in [with_edits(edit rng, tag, "ACGTN", depth), shifted, copy tag[min(depth, length)..]] {
     head = Head.of(word + tail)
-    expect cuts(planned, length, depth).any(cut => {
+    expect windows(planned, length, depth).any(window => {
       var keys = List<u32>()
-      cut.add_keys(Head.of(tag), length, edit keys)
-      keys.has(u32(head.key(cut.start, cut.width)))
+      window.add_keys(Head.of(tag), length, edit keys)
+      keys.has(u32(head.key(window.start, window.width)))
     })
   }
 }

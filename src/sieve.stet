@@ -9,15 +9,15 @@ part of pieces
 // Tags clash if they're within this many edits. It's none if that's more than an index can tell.
 pub fn clash_depth(rules: Rules) -> Depth? { Depth.of(2 * rules.edits) }
 
-// Some tags, ready to be indexed by a piece for each of the cuts.
+// Some tags, ready to be indexed by a piece for each of the windows.
 type PackedTags {
   length: Length,
   depth: Depth,
   heads: List<Head>,
-  cuts: List<Cut>,
+  windows: List<Window>,
   tags: ProofOnly<List<List<u8>>>,
 }
-  claim @heads.size == @tags.size and are_enough(@cuts, @length, @depth)
+  claim @heads.size == @tags.size and are_enough(@windows, @length, @depth)
   claim every at, tag in @tags {
     @heads[at].tag(@length) == tag and @heads[at].letters()[..@length] == tag
   }
@@ -33,28 +33,34 @@ fn PackedTags.of(tags: [List<u8>], length: Length, depth: Depth) -> PackedTags {
     spells_its_tag(heads[at], tag)
   }
 
-  PackedTags { length, depth, heads, cuts: cuts(tags.size, length, depth), tags: proof_only(tags) }
+  PackedTags {
+    length,
+    depth,
+    heads,
+    windows: windows(tags.size, length, depth),
+    tags: proof_only(tags),
+  }
 }
 
 spec fn PackedTags.owns(self, piece: Piece) -> Bool { piece.is_for(@heads, @length, @depth) }
 
-fn PackedTags.piece(self, cut: Cut) -> Piece {
-  claim @owns(result) and result.cut == cut
+fn PackedTags.piece(self, window: Window) -> Piece {
+  claim @owns(result) and result.window == window
 
-  Piece.new(@heads, @length, @depth, cut)
+  Piece.new(@heads, @length, @depth, window)
 }
 
 // Whether this piece shows that the word clashes with one of the first `count` tags.
 inline fn PackedTags.catches(self, piece: Piece, word: Head, count: Size) -> Bool {
   proved require @owns(piece) and count <= @tags.size
-  claim if result { @clashes(word, count) } else { @clears(piece.cut, word, count) }
+  claim if result { @clashes(word, count) } else { @clears(piece.window, word, count) }
 
   piece.finds_earlier(u32(count), word)
 }
 
 pub type Sieve { packed: PackedTags, pieces: List<Piece> }
-  claim @pieces.size == @packed.cuts.size
-  claim every at, piece in @pieces { @packed.owns(piece) and piece.cut == @packed.cuts[at] }
+  claim @pieces.size == @packed.windows.size
+  claim every at, piece in @pieces { @packed.owns(piece) and piece.window == @packed.windows[at] }
 
 pub spec fn Sieve.holds(self, tags: [List<u8>], rules: Rules) -> Bool {
   @packed.tags == tags and @packed.length == rules.length and @packed.depth == 2 * rules.edits
@@ -66,7 +72,7 @@ pub fn Sieve.of(tags: [List<u8>], rules: Rules) -> Sieve? {
   claim if result is some(sieve) { sieve.holds(tags, rules) }
 
   packed = PackedTags.of(tags, rules.length, try clash_depth(rules))
-  pieces = parallel.map(packed.cuts, cut => packed.piece(cut))
+  pieces = parallel.map(packed.windows, window => packed.piece(window))
   Sieve { packed, pieces }
 }
 
@@ -82,7 +88,7 @@ pub fn Sieve.catches(self, word: [u8], count: Size) -> Bool {
   head = Head.of(word)
   proof if is_dna(word) and word.size == @packed.length { spells_its_tag(head, word) }
   for _at, piece in @pieces {
-    invariant every done in 0.._at { @packed.clears(@packed.cuts[done], head, count) }
+    invariant every done in 0.._at { @packed.clears(@packed.windows[done], head, count) }
 
     if @packed.catches(piece, head, count) { return true }
   }
@@ -104,17 +110,19 @@ pub fn first_clash(tags: [List<u8>], length: Length, depth: Depth) -> Size {
 
   packed = PackedTags.of(tags, length, depth)
   var first = tags.size
-  for _at, cut in packed.cuts {
+  for _at, window in packed.windows {
     invariant first == tags.size or packed.clashes(packed.heads[first], first)
     invariant every later in 0..first {
-      every done in 0.._at { packed.clears(packed.cuts[done], packed.heads[later], later) }
+      every done in 0.._at {
+        packed.clears(packed.windows[done], packed.heads[later], later)
+      }
     }
 
-    piece = packed.piece(cut)
+    piece = packed.piece(window)
     caught = parallel.filled_by(first, later => packed.catches(piece, packed.heads[later], later))
     first = caught.find(true) else first
 
-    prove every later in 0..first { packed.clears(cut, packed.heads[later], later) } by {
+    prove every later in 0..first { packed.clears(window, packed.heads[later], later) } by {
       prove not caught[later]
     }
   }
@@ -130,10 +138,10 @@ pub fn first_clash(tags: [List<u8>], length: Length, depth: Depth) -> Size {
 simd fn Piece.finds_earlier(self, sample: u32, tag: Head) -> Bool {
   claim result or @has_no_earlier(sample, tag)
   claim if result {
-    any other in 0..min(Int(sample), @tags.size) { not @is_far(other, tag) }
+    any other in 0..min(Int(sample), @tag_heads.size) { not @is_far(other, tag) }
   }
 
-  key = tag.key(@cut.start, @cut.width)
+  key = tag.key(@window.start, @window.width)
   reads = Reads.repeat(tag)
   var first = Int(@starts[key])
   while first < @starts[key + 1] and @samples[first] < sample {

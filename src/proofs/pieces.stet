@@ -1,7 +1,7 @@
 // Why no near tag is missed: one piece of the read is a stretch of it, and is listed under it.
 part of pieces
 
-spec fn Cut.key(self, head: Head) -> Int { head.key_of(@start, @width) }
+spec fn Window.key(self, head: Head) -> Int { head.key_of(@start, @width) }
 
 // These letters of the read are the tag's from `from` on. Any letter will do past the tag's end.
 spec fn agrees(tag: [u8], from: Int, letters: [u8], start: Int, count: Int) -> Bool {
@@ -10,51 +10,59 @@ spec fn agrees(tag: [u8], from: Int, letters: [u8], start: Int, count: Int) -> B
   }
 }
 
-spec fn Cut.is_stretch(self, tag: [u8], from: Int, head: Head) -> Bool {
+spec fn Window.is_stretch(self, tag: [u8], from: Int, head: Head) -> Bool {
   opaque
   from + @width <= tag.size + 1 and agrees(tag, from, head.letters(), @start, @width)
 }
 
-spec fn Cut.leads_to(self, tag: [u8], head: Head) -> Bool {
+spec fn Window.leads_to(self, tag: [u8], head: Head) -> Bool {
   opaque
   any from in @start - @slip..@start + @slip + 1 { @is_stretch(tag, from, head) }
 }
 
-spec fn start_of(cuts: [Cut], index: Int) -> Int {
-  if 0 < index <= cuts.size { cuts[index - 1].start + cuts[index - 1].width } else { 0 }
+spec fn start_of(windows: [Window], index: Int) -> Int {
+  if 0 < index <= windows.size { windows[index - 1].start + windows[index - 1].width } else { 0 }
 }
 
-// The cuts follow each other from the read's beginning, within this many letters.
-spec fn are_in_a_row(cuts: [Cut], letters: Int) -> Bool {
-  every index, cut in cuts {
-    cut.slip == index and cut.start == start_of(cuts, index) and cut.start + cut.width <= letters
+// The windows follow each other from the read's beginning, within this many letters.
+spec fn are_in_a_row(windows: [Window], letters: Int) -> Bool {
+  every index, window in windows {
+    window.slip == index
+      and window.start == start_of(windows, index)
+      and window.start + window.width <= letters
   }
 }
 
-// This many edits can't spoil all of these cuts.
-spec fn are_enough(cuts: [Cut], length: Int, depth: Int) -> Bool {
-  cuts == [no_letters]
-    or (cuts.size == depth + 1 and are_in_a_row(cuts, length - depth + min(depth, 1)))
+// This many edits can't spoil all of these windows.
+spec fn are_enough(windows: [Window], length: Int, depth: Int) -> Bool {
+  windows == [no_letters]
+    or (windows.size == depth + 1 and are_in_a_row(windows, length - depth + min(depth, 1)))
 }
 
-// A cut that leads from the head to a tag that's near it.
-spec fn leading_cut(cuts: [Cut], measure: Measure, tag: [u8], head: Head, depth: Depth) -> Int {
+// A window that leads from the head to a tag that's near it.
+spec fn leading_window(
+  windows: [Window],
+  measure: Measure,
+  tag: [u8],
+  head: Head,
+  depth: Depth,
+) -> Int {
   opaque
 
   require 1 <= tag.size < head_size, measured(measure, tag, head) <= depth
-  require are_enough(cuts, tag.size, depth)
-  claim 0 <= result < cuts.size and cuts[result].leads_to(tag, head)
+  require are_enough(windows, tag.size, depth)
+  claim 0 <= result < windows.size and windows[result].leads_to(tag, head)
 
-  proof if cuts == [no_letters] {
+  proof if windows == [no_letters] {
     prove no_letters.is_stretch(tag, 0, head)
-    prove cuts[0].leads_to(tag, head)
+    prove windows[0].leads_to(tag, head)
   } else {
     size = if measure is :distance { head_size } else { tag.size }
     prove left(tag, 0, head.letters()[..size], 0) <= depth
-    some_piece_is_clean(cuts, tag, head, size, 0, 0, 0, 0)
+    some_piece_is_clean(windows, tag, head, size, 0, 0, 0, 0)
   }
 
-  cuts.find_where(cut => cut.leads_to(tag, head)) else 0
+  windows.find_where(window => window.leads_to(tag, head)) else 0
 }
 
 // The fewest edits from here to the end of either.
@@ -73,7 +81,7 @@ spec fn left(tag: [u8], row: Int, letters: [u8], column: Int) -> Int {
 // Follows a best path, which is in piece `index` and has made at least that many edits. If it has
 // made no more, the piece is clean so far. It can't leave the last piece with more.
 proof fn some_piece_is_clean(
-  cuts: [Cut],
+  windows: [Window],
   tag: [u8],
   head: Head,
   size: Int,
@@ -82,74 +90,76 @@ proof fn some_piece_is_clean(
   column: Int,
   edits: Int,
 ) {
-  spec depth = cuts.size - 1
+  spec depth = windows.size - 1
 
-  require 0 <= index <= edits, index < cuts.size, tag.size <= size <= head_size
-  require are_in_a_row(cuts, tag.size - depth + min(depth, 1))
+  require 0 <= index <= edits, index < windows.size, tag.size <= size <= head_size
+  require are_in_a_row(windows, tag.size - depth + min(depth, 1))
 
-  spec cut = cuts[index]
+  spec window = windows[index]
 
-  require cut.start <= column <= cut.start + cut.width, row >= 0, -edits <= row - column <= edits
+  require window.start <= column <= window.start + window.width,
+    row >= 0,
+    -edits <= row - column <= edits
   require edits + left(tag, row, head.letters()[..size], column) <= depth
   require if edits == index {
-    agrees(tag, row - (column - cut.start), head.letters(), cut.start, column - cut.start)
+    agrees(tag, row - (column - window.start), head.letters(), window.start, column - window.start)
   }
 
-  decreases (cuts.size - index, head_size - column, cuts.size - edits)
+  decreases (windows.size - index, head_size - column, windows.size - edits)
 
-  claim any each in cuts { each.leads_to(tag, head) }
+  claim any each in windows { each.leads_to(tag, head) }
 
   letters = head.letters()[..size]
-  if column < cut.start + cut.width {
+  if column < window.start + window.width {
     here = left(tag, row, letters, column)
     if here == left(tag, row + 1, letters, column) + 1 {
-      some_piece_is_clean(cuts, tag, head, size, index, row + 1, column, edits + 1)
+      some_piece_is_clean(windows, tag, head, size, index, row + 1, column, edits + 1)
     } else if here == left(tag, row, letters, column + 1) + 1 {
-      some_piece_is_clean(cuts, tag, head, size, index, row, column + 1, edits + 1)
+      some_piece_is_clean(windows, tag, head, size, index, row, column + 1, edits + 1)
     } else if row >= tag.size or tag[row] == letters[column] {
-      some_piece_is_clean(cuts, tag, head, size, index, row + 1, column + 1, edits)
+      some_piece_is_clean(windows, tag, head, size, index, row + 1, column + 1, edits)
     } else {
-      some_piece_is_clean(cuts, tag, head, size, index, row + 1, column + 1, edits + 1)
+      some_piece_is_clean(windows, tag, head, size, index, row + 1, column + 1, edits + 1)
     }
   } else if edits > index {
-    some_piece_is_clean(cuts, tag, head, size, index + 1, row, column, edits)
+    some_piece_is_clean(windows, tag, head, size, index + 1, row, column, edits)
   }
 }
 
 // The code of the piece's last letter.
-spec fn Cut.last_code(self, head: Head) -> Int {
+spec fn Window.last_code(self, head: Head) -> Int {
   last = @start + @width - 1
   Int(has_bit32(head.low, last)) + 2 * Int(has_bit32(head.high, last))
 }
 
-proof fn stretch_has_the_key(cut: Cut, tag: Head, length: Length, from: Int, head: Head) {
-  require cut.is_stretch(tag.tag(length), from, head)
+proof fn stretch_has_the_key(window: Window, tag: Head, length: Length, from: Int, head: Head) {
+  require window.is_stretch(tag.tag(length), from, head)
 
-  spec longer = tag.with_letter(length, cut.last_code(head))
+  spec longer = tag.with_letter(length, window.last_code(head))
   claim 0 <= from <= head_size
-  claim cut.key(head)
-    == if from + cut.width <= length {
-      tag.key_of(from, cut.width)
+  claim window.key(head)
+    == if from + window.width <= length {
+      tag.key_of(from, window.width)
     } else {
-      longer.key_of(from, cut.width)
+      longer.key_of(from, window.width)
     }
 
-  unfold cut.is_stretch(tag.tag(length), from, head)
+  unfold window.is_stretch(tag.tag(length), from, head)
 
-  if from + cut.width <= length {
-    same_letters_have_one_key(tag, from, head, cut.start, cut.width)
+  if from + window.width <= length {
+    same_letters_have_one_key(tag, from, head, window.start, window.width)
   } else {
     // The piece's last letter is past the tag, where each of the four was tried.
     prove every at in 0..length {
       spelling(longer.low, longer.high, at) == spelling(tag.low, tag.high, at)
     }
 
-    prove if cut.width > 0 {
+    prove if window.width > 0 {
       spelling(longer.low, longer.high, length)
-        == spelling(head.low, head.high, cut.start + cut.width - 1)
+        == spelling(head.low, head.high, window.start + window.width - 1)
     }
 
-    same_letters_have_one_key(longer, from, head, cut.start, cut.width)
+    same_letters_have_one_key(longer, from, head, window.start, window.width)
   }
 }
 
@@ -162,8 +172,14 @@ spec fn has_pair(keys: [u32], samples: [u32], key: Int, sample: Int) -> Bool {
   any at in 0..min(keys.size, samples.size) { keys[at] == key and samples[at] == sample }
 }
 
-// Each tag is listed under the key of every head that this cut leads to it from.
-spec fn Cut.lists_all(self, tags: [Head], length: Length, starts: [u32], samples: [u32]) -> Bool {
+// Each tag is listed under the key of every head that this window leads to it from.
+spec fn Window.lists_all(
+  self,
+  tags: [Head],
+  length: Length,
+  starts: [u32],
+  samples: [u32],
+) -> Bool {
   every head: Head {
     every sample, tag in tags {
       if @leads_to(tag.tag(length), head) { is_listed(starts, samples, @key(head), sample) }
@@ -171,11 +187,15 @@ spec fn Cut.lists_all(self, tags: [Head], length: Length, starts: [u32], samples
   }
 }
 
-spec fn Piece.has_every_entry(self) -> Bool { @cut.lists_all(@tags, @length, @starts, @samples) }
+spec fn Piece.has_every_entry(self) -> Bool {
+  @window.lists_all(@tag_heads, @length, @starts, @samples)
+}
 
 spec fn Piece.has_real_entries(self) -> Bool {
   @low.size == @samples.size and @high.size == @samples.size and every entry, sample in @samples {
-    sample < @tags.size and @low[entry] == @tags[sample].low and @high[entry] == @tags[sample].high
+    sample < @tag_heads.size
+      and @low[entry] == @tag_heads[sample].low
+      and @high[entry] == @tag_heads[sample].high
   }
 }
 
@@ -190,7 +210,7 @@ spec fn Piece.is_planned(self, probes: [Probe], heads: [Head], position: u32) ->
   claim if result { position < heads.size }
 
   if position >= heads.size { return false }
-  key = @cut.key(heads[position])
+  key = @window.key(heads[position])
   0 <= key < @starts.size - 1 and every entry in Int(@starts[key])..Int(@starts[key + 1]) {
     any probe in probes { probe.covers(position, entry) }
   }
@@ -213,7 +233,7 @@ proof fn run_extends_the_plan(
 ) {
   require added < heads.size
 
-  spec key = piece.cut.key(heads[added])
+  spec key = piece.window.key(heads[added])
 
   require 0 <= key < piece.starts.size - 1, is_run_after(before, probes, added, piece.starts[key])
   require piece.starts[key + 1] <= piece.starts[key] + lanes * (probes.size - before.size)
@@ -292,7 +312,7 @@ proof fn near_tags_are_matched(
   require every hit in hits { piece.is_listed_below(32, hit, matches) }
   claim piece.misses_none(matches, heads, position)
 
-  key = piece.cut.key(heads[position])
+  key = piece.window.key(heads[position])
   prove every sample: u32 {
     if piece.leads_to(sample, heads[position]) and piece.is_near(sample, heads[position]) {
       matches.has(Match { position, sample })

@@ -6,28 +6,29 @@ spec fn PackedTags.clashes(self, word: Head, count: Int) -> Bool {
   any at in 0..min(count, @tags.size) { measured(:separation, @tags[at], word) <= @depth }
 }
 
-// Of the first `count` tags, each that this cut leads to is far from the word.
-spec fn PackedTags.clears(self, cut: Cut, word: Head, count: Int) -> Bool {
+// Of the first `count` tags, each that this window leads to is far from the word.
+spec fn PackedTags.clears(self, window: Window, word: Head, count: Int) -> Bool {
   opaque
   every at in 0..min(count, @tags.size) {
-    if cut.leads_to(@tags[at], word) { measured(:separation, @tags[at], word) > @depth }
+    if window.leads_to(@tags[at], word) { measured(:separation, @tags[at], word) > @depth }
   }
 }
 
 proof fn no_clash_is_missed(packed: PackedTags, word: Head, count: Int) {
-  require every cut in packed.cuts { packed.clears(cut, word, count) }
+  require every window in packed.windows { packed.clears(window, word, count) }
   claim not packed.clashes(word, count)
 
   prove every other in 0..min(count, packed.tags.size) {
     measured(:separation, packed.tags[other], word) > packed.depth
   } by {
-    at = leading_cut(packed.cuts, :separation, packed.tags[other], word, packed.depth)
-    unfold packed.clears(packed.cuts[at], word, count)
+    at = leading_window(packed.windows, :separation, packed.tags[other], word, packed.depth)
+    unfold packed.clears(packed.windows[at], word, count)
   }
 }
 
 spec fn Piece.is_far(self, other: Int, tag: Head) -> Bool {
-  0 <= other < @tags.size and measured(:separation, @tags[other].tag(@length), tag) > @depth
+  0 <= other < @tag_heads.size
+    and measured(:separation, @tag_heads[other].tag(@length), tag) > @depth
 }
 
 // The entry is the sample's own or a later one's, or is far from its tag.
@@ -43,7 +44,7 @@ spec fn Piece.has_no_earlier(self, sample: Int, tag: Head) -> Bool {
 }
 
 proof fn earlier_ones_come_first(piece: Piece, sample: u32, tag: Head, stop: Int) {
-  spec key = piece.cut.key(tag)
+  spec key = piece.window.key(tag)
 
   require 0 <= key < piece.starts.size - 1, stop >= piece.starts[key]
   require stop >= piece.starts[key + 1]
