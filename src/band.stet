@@ -2,7 +2,7 @@
 // (Information and Control 64, 1985).
 //
 // In the textbook table of edit distances, a path with few edits stays in a band of diagonals, and
-// it's enough to know how far down each diagonal it can get. That's kept as a word with a bit set
+// it's enough to know how far down each diagonal it can get. That's held as a word with a bit set
 // for each letter of the tag that's still *ahead*, so a run of matches is passed in one step.
 part proofs/band
 

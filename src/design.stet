@@ -1,4 +1,4 @@
-// Finds tags greedily: it tries words in a scrambled order, and keeps each one that the set
+// Finds tags greedily: it tries words in a scrambled order, and takes each one that the set
 // accepts. In alphabetical order, most tags would begin alike, which sequencers read badly.
 import parallel
 import random

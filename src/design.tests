@@ -13,15 +13,15 @@ test "the scrambled order has every word once" (length: Short, seed: u64) {
   expect listed.sorted() == model.all_words("ACGT", length)
 }
 
-test "it keeps the same tags as a plain greedy search" {
+test "it finds the same tags as a plain greedy search" {
   (length, edits) = each((4, 0), (6, 1), (7, 2))
   patience = each(default_patience, 40)
   words = Words.new(length, 7)
   (kept_count, kept_seed) = each((0, 7), (2, 7), (2, 8))
   kept = design(TagSet.new(usual(length, edits)), kept_count, u64(kept_seed))
-  var expected = kept.tags.map(tag => tag.utf8_lossy()), last_kept = -1
+  var expected = kept.tags.map(tag => tag.utf8_lossy()), last_found = -1
   for index in 0..words.count() {
-    if index > last_kept + patience { break }
+    if index > last_found + patience { break }
     word = words.at(index)[..length].utf8_lossy()
     if model.is_balanced(word, 40, 60, 40)
         and model.most_repeats(word) <= 2
@@ -29,7 +29,7 @@ test "it keeps the same tags as a plain greedy search" {
       expected.push(word)
     }
 
-    if expected.has(word) { last_kept = index }
+    if expected.has(word) { last_found = index }
   }
 
   set = design(kept, 10_000, 7, patience)

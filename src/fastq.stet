@@ -82,7 +82,7 @@ pub table Fault | message: Str {
   no_header     | "its first line doesn't begin with @"
   no_plus       | "its third line doesn't begin with +"
   wrong_quality | "its letters and qualities differ in number"
-  cut_short     | "the input ends in the middle of it"
+  truncated     | "the input ends in the middle of it"
 }
 
 // Adds each whole record that begins before `stop` to `records`, and returns how many bytes it has
@@ -120,7 +120,7 @@ pub simd fn split(bytes: [u8], stop: Int, is_last: Bool, edit records: Records) 
       records.add(bytes, record)
       at = record.end
     } else if is_last {
-      fail Fault.cut_short
+      fail Fault.truncated
     } else {
       break
     }
@@ -227,7 +227,7 @@ fn plain_split(bytes: [u8], stop: Int, is_last: Bool, edit records: Records) -> 
       records.add(bytes, record)
       at = record.end
     } else if is_last {
-      fail Fault.cut_short
+      fail Fault.truncated
     } else {
       break
     }

@@ -1,10 +1,10 @@
 import random
 import ./model { random_fastq }
 
-// Returns each read's letters, from input that arrives in two pieces.
-fn letters_of(input: [u8], cut: Size = 0) -> List<Text> {
+// Returns each read's letters, from input that arrives in two parts.
+fn letters_of(input: [u8], boundary: Size = 0) -> List<Text> {
   var early = Records {}, late = Records {}
-  rest = input[split(input[..cut], cut, false, edit early)..]
+  rest = input[split(input[..boundary], boundary, false, edit early)..]
   used = split(rest, rest.size, true, edit late)
   expect used == rest.size
   early.places.map(record => input[record.letters_start..record.letters_end].utf8_lossy())
@@ -14,24 +14,24 @@ fn letters_of(input: [u8], cut: Size = 0) -> List<Text> {
 // It has qualities that look like other lines, an empty read, and a blank line.
 const awkward = "@1\nACGT\n+1\n@III\n@2\n\n+\n\n\n@3\nNN\n+\n+I"
 
-test "the records are the same wherever the input is cut" {
+test "the records are the same wherever the input is divided" {
   input = (awkward + each("", "\n", "\n\n")).replace("\n", each("\n", "\r\n"))
-  for cut in 0..=input.size { expect letters_of(input, cut) == ["ACGT", "", "NN"] }
+  for boundary in 0..=input.size { expect letters_of(input, boundary) == ["ACGT", "", "NN"] }
 }
 
 test "each fault is named" {
   expect letters_of(">1\nACGT\n") fails :no_header
   expect letters_of("@1\nAC\nGT\n+\nIIII\n") fails :no_plus
   expect letters_of(each("@1\nAC\n+\nIII\n", "@1\nAC\n+\nI")) fails :wrong_quality
-  expect letters_of(each("@", "@1\nAC\n", "@1\nAC\n+")) fails :cut_short
+  expect letters_of(each("@", "@1\nAC\n", "@1\nAC\n+")) fails :truncated
 }
 
-test "damaged input has one outcome, wherever it's cut" (position: u8, new_byte: u8?) {
+test "damaged input has one outcome, wherever it's divided" (position: u8, new_byte: u8?) {
   var input = copy awkward.bytes
   at = Int(position) % input.size
   if new_byte is some(byte) { input[at] = byte } else { input.truncate(at) }
-  outcomes = List.filled_by(input.size + 1, cut => {
-    letters_of(input, cut).join(" ") catch fault { copy fault.message }
+  outcomes = List.filled_by(input.size + 1, boundary => {
+    letters_of(input, boundary).join(" ") catch fault { copy fault.message }
   })
 
   expect Set.of(outcomes).size == 1

@@ -145,7 +145,7 @@ pub proof fn more_matches_cost_less(tag: [u8], a: [u8], b: [u8], row: Int, colum
 }
 
 // A distance depends only on the letters that match, among those that so many edits can reach. So a
-// read can be cut short, padded or packed.
+// read can be shortened, padded or packed.
 pub proof fn only_near_matches_count(tag: [u8], a: [u8], b: [u8]) {
   claim if matches_as_well(tag, a, b, tag.size + distance(tag, a)) {
     distance(tag, b) <= distance(tag, a)

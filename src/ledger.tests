@@ -1,7 +1,7 @@
 test "a section waits for those before it, even while one is redone" {
   var ledger = Ledger.new()
   ledger.enter(2, Finding { start: 20, end: 25, reads: 1, fault: :no_plus })
-  ledger.enter(1, Finding { start: each<Size?>(none, 9, 11), end: 20, reads: 7, fault: :cut_short })
+  ledger.enter(1, Finding { start: each<Size?>(none, 9, 11), end: 20, reads: 7, fault: :truncated })
   expect not ledger.has_ruling(1)
 
   ledger.enter(0, Finding { start: 0, end: 10, reads: 2, unassigned_bytes: 5 })

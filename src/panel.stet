@@ -166,7 +166,7 @@ pub simd fn Panel.find_near(self, candidate: [u8], limit: u32, from: Size = 0) -
   none
 }
 
-// What's kept of each lane's table. `rises` and `falls` are its last column.
+// What's left of each lane's table. `rises` and `falls` are its last column.
 type Edges { rises: [u32; lanes], falls: [u32; lanes], least_in_last_row: [u32; lanes] }
 
 inline fn Block.align(self, length: Length, sequence: [u8]) -> Edges {

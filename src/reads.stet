@@ -37,8 +37,8 @@ pub spec fn line_end(bytes: [u8], at: Int) -> Int {
 pub spec fn text_end(bytes: [u8], start: Int, end: Int) -> Int {
   require 0 <= start <= end <= bytes.size
 
-  cut = if end > start and bytes[end - 1] == '\n' { end - 1 } else { end }
-  if cut > start and bytes[cut - 1] == '\r' { cut - 1 } else { cut }
+  before_lf = if end > start and bytes[end - 1] == '\n' { end - 1 } else { end }
+  if before_lf > start and bytes[before_lf - 1] == '\r' { before_lf - 1 } else { before_lf }
 }
 
 // Whether a good record begins here. Only the input's very last line needs no ending.

@@ -1,5 +1,5 @@
 // Sorts a FASTQ file on all cores. Each reads, sorts, counts and writes its own sections of it,
-// with buffers that it keeps, and they share only a ledger that says when a section's work stands.
+// with buffers that it reuses. They share only a ledger that says when a section's work stands.
 part proofs/sections
 
 import cores
@@ -17,7 +17,7 @@ type Bytes = Size where it > 0
 
 pub data Sizes {
   section: Bytes = 1 << 22,  // A section has the records that begin in this many bytes.
-  piece: Bytes = 1 << 17,    // It's read this much at a time, which stays in the core's cache.
+  buffer: Bytes = 1 << 17,   // It's read this much at a time, which stays in the core's cache.
   overrun: Bytes = 1 << 11,  // This much past its end is usually enough to finish its last record.
 }
 
@@ -219,36 +219,36 @@ fn Worker.read_section(edit self, job: Job, section: Size, start: Size?) -> (Fin
     }
 
     at = finding.end
-    size = min(max(needed, min(job.sizes.piece, stop - at) + job.sizes.overrun), job.size - at)
+    size = min(max(needed, min(job.sizes.buffer, stop - at) + job.sizes.overrun), job.size - at)
     @read(job.file, at, size)
 
     skipped = if finding.start is none { fastq.guess_start(@buffer[..size]) else break } else { 0 }
     if finding.start is none { finding.start = at + skipped }
-    piece = @buffer[skipped..size]
+    bytes = @buffer[skipped..size]
     is_last = at + size == job.size
 
     @records.clear()
-    used = fastq.split(piece, stop - at - skipped, is_last, edit @records) catch fault {
+    used = fastq.split(bytes, stop - at - skipped, is_last, edit @records) catch fault {
       finding.fault = fault
       0
     }
 
-    sorted.add(job.sorter, Parsed.of(piece, @records), edit @batch)
+    sorted.add(job.sorter, Parsed.of(bytes, @records), edit @batch)
     finding.end = at + skipped + used
 
-    spec found = reads_at(piece, @records.places)
+    spec found = reads_at(bytes, @records.places)
     prove every contents: List<u8> {
       if job.has_read(contents) and finding.fault is none {
         reads_from(contents, at + skipped) == found + reads_from(contents, finding.end)
       }
     } by {
-      records_are_the_next_reads(contents, at + skipped, piece, @records.places, used, is_last)
+      records_are_the_next_reads(contents, at + skipped, bytes, @records.places, used, is_last)
     }
 
     spec done += found
 
-    // A record that's longer than a piece doubles the next one, until it fits.
-    needed = 2 * (piece.size - used)
+    // A record that's longer than the buffer doubles it, until it fits.
+    needed = 2 * (bytes.size - used)
   }
 
   finding.reads = sorted.bins.size

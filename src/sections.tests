@@ -44,14 +44,14 @@ fn in_sections(sorter: Sorter, sizes: Sizes) -> Outcome {
   :good(counts, io.read("rest"))
 }
 
-test "wherever the sections are cut, the outcome is that of reading in order" (seed: u32) {
+test "wherever the sections end, the outcome is that of reading in order" (seed: u32) {
   var rng = random.new(seed)
   sorter = two_tag_sorter()
   longest = 1 + rng.below(60)
   io.save("reads", random_fastq(edit rng, starts, 60, longest, seed % 2))
   sizes = Sizes {
     section: 10 + rng.below(300),
-    piece: 1 + rng.below(200),
+    buffer: 1 + rng.below(200),
     overrun: 1 + rng.below(99),
   }
 
@@ -67,7 +67,7 @@ test "qualities that pass for a header don't mislead it" {
   expect outcome is :good(counts, unassigned) and counts.total == 32 and unassigned == reads.bytes
 }
 
-test "however the cores take turns, each read is counted once and kept in order" {
+test "however the cores take turns, each read is counted once and saved in order" {
   var rng = random.new(1)
   sorter = two_tag_sorter()
   io.save("reads", random_fastq(edit rng, starts, 12, 10, 0))

@@ -39,7 +39,7 @@ pub fn simulate<E>(samples: Samples, plan: Plan, emit: fn([u8]) fails E) {
   }
 }
 
-// `tag` is scratch space, which is kept to save an allocation for each read.
+// `tag` is scratch space, which is reused to save an allocation for each read.
 type Maker { rng: Rng, fastq: List<u8> = [], tag: List<u8> = [] }
 
 fn Maker.add_read(edit self, samples: Samples, plan: Plan, number: Int) {

@@ -121,25 +121,25 @@ pub fn Sorter.sort(self, parsed: Parsed, edit batch: Batch) {
 
   prove every at in 0..parsed.heads.size { batch.bins[at] == wanted[at] }
   proof narrowing(guessed, ambiguous_bin, batch.bins, first_sample_bin, parsed.heads.size)
-  keep_below(edit batch.unguessed, batch.bins, first_sample_bin)
+  retain_below(edit batch.unguessed, batch.bins, first_sample_bin)
   swap(edit batch.unassigned, edit batch.unguessed)
 }
 
 // Closes the reads for which a tag has been found.
-inline fn Batch.settle(edit self) { keep_below(edit @open, @bins, ambiguous_bin) }
+inline fn Batch.settle(edit self) { retain_below(edit @open, @bins, ambiguous_bin) }
 
-// Keeps the positions whose bins are below the limit. It's `retain` without a branch.
-fn keep_below(edit positions: List<u32>, bins: [Bin], limit: Bin) {
+// Leaves the positions whose bins are below the limit. It's `retain` without a branch.
+fn retain_below(edit positions: List<u32>, bins: [Bin], limit: Bin) {
   claim positions == those_below(old positions, bins, limit)
 
-  var kept: Size = 0
+  var count: Size = 0
   for index in 0..positions.size {
     position = positions[index]
-    positions[kept] = position
-    kept += Int(bins[position] < limit)
+    positions[count] = position
+    count += Int(bins[position] < limit)
   }
 
-  positions.truncate(kept)
+  positions.truncate(count)
 }
 
 // The positions below `count` whose bins are below the limit, in order.

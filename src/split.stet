@@ -44,10 +44,10 @@ spec fn has_mates(spool: Spool, bins: [Int], mates: [Read]) -> Bool {
   mates.size == bins.size and every row, text in spool.rows { text == mates_file(bins, mates, row) }
 }
 
-// What the reads so far have come to. `kept` is all that was passed on as unassigned.
-pub data Split { counts: Counts, spool: Spool, kept: ProofOnly<List<u8>> = proof_only([]) }
+// What the reads so far have come to. `unassigned` is all that was passed to `add_unassigned`.
+pub data Split { counts: Counts, spool: Spool, unassigned: ProofOnly<List<u8>> = proof_only([]) }
 
-// Each read is counted once and filed once, in the same row, and is kept if it's unassigned.
+// Each read is counted once and filed once, in the same row, and is passed on if it's unassigned.
 spec fn Split.is_of(self, sorter: Sorter, reads: [Read]) -> Bool {
   row_count = first_sample_bin + sorter.tags().size
   @counts.by_bin.size == row_count
@@ -56,7 +56,7 @@ spec fn Split.is_of(self, sorter: Sorter, reads: [Read]) -> Bool {
     })
     and @spool.rows.size == row_count
     and (every row, text in @spool.rows { text == reads_file(sorter, reads, row) })
-    and @kept == unassigned_among(sorter, reads)
+    and @unassigned == unassigned_among(sorter, reads)
 }
 
 fn Split.new(sorter: Sorter, place: Path) -> Split {
@@ -71,7 +71,7 @@ pub fn sort_reads(
   tags: [List<u8>],
   edit reads: Feed,
   place: Path,
-  keep_unassigned: fn([u8]) fails io.Error,
+  add_unassigned: fn([u8]) fails io.Error,
 ) -> Split {
   spec name = old reads.input.name
   proved require tags == sorter.tags() and reads.is_new()
@@ -89,7 +89,7 @@ pub fn sort_reads(
 
     reads.refill()
     if reads.count() > 0 {
-      _ = split.add(sorter, tags, reads, reads.count(), keep_unassigned)
+      _ = split.add(sorter, tags, reads, reads.count(), add_unassigned)
       reads.advance(reads.count())
       continue
     }
@@ -109,7 +109,7 @@ pub fn sort_pairs(
   edit reads: Feed,
   edit mates: Feed,
   place: Path,
-  keep_unassigned: fn([u8]) fails io.Error,
+  add_unassigned: fn([u8]) fails io.Error,
 ) -> (Split, Spool) {
   spec name = old reads.input.name
   spec mates_name = old mates.input.name
@@ -142,7 +142,7 @@ pub fn sort_pairs(
     (count, number) = (min(reads.count(), mates.count()), split.counts.total + 1)
     if count > 0 {
       check_names(reads.first(count), mates.first(count), number)
-      bins = split.add(sorter, tags, reads, count, keep_unassigned)
+      bins = split.add(sorter, tags, reads, count, add_unassigned)
       file_mates(edit mates_spool, mates, bins, proof_only(sorter.bins_for(reads.taken)))
       reads.advance(count)
       mates.advance(count)
@@ -185,7 +185,7 @@ fn Split.add(
   tags: [List<u8>],
   reads: Feed,
   count: Size,
-  keep_unassigned: fn([u8]) fails io.Error,
+  add_unassigned: fn([u8]) fails io.Error,
 ) -> List<Bin> {
   proved require count <= reads.count() and tags == sorter.tags()
   proved require @is_of(sorter, reads.taken)
@@ -199,8 +199,8 @@ fn Split.add(
   sorted.add(sorter, parsed, edit batch)
   tally.count(edit @counts, sorted.bins)
   file_reads(edit @spool, sorter, tags, parsed, sorted.bins)
-  keep_unassigned(sorted.unassigned)
-  @kept = proof_only(@kept + sorted.unassigned)
+  add_unassigned(sorted.unassigned)
+  @unassigned = proof_only(@unassigned + sorted.unassigned)
   proof sorting_goes_in_parts(sorter, reads.taken, added)
   sorted.bins
 }

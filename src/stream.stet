@@ -10,17 +10,17 @@ import ./tally { BadRead, Sorted, sorting_goes_in_parts, unassigned_among }
 
 const reads_per_job = 512
 
-// The result is all that was passed to `keep_unassigned`.
+// The result is all that was passed to `add_unassigned`.
 pub fn sort(
   sorter: Sorter,
   edit reads: Feed,
   edit counts: Counts,
-  keep_unassigned: fn([u8]) fails io.Error,
+  add_unassigned: fn([u8]) fails io.Error,
 ) -> ProofOnly<List<u8>> {
   spec name = old reads.input.name
   proved require reads.is_new()
 
-  // Each of the input's reads is counted once, in its right row, and is kept if it's unassigned.
+  // Each read is counted once, in its right row, and is passed on if it's unassigned.
   claim every contents: List<u8> {
     if succeeds and io.holds(name, contents) {
       all = reads_from(contents, 0)
@@ -28,11 +28,11 @@ pub fn sort(
     }
   }
 
-  spec var kept: List<u8> = []
+  spec var unassigned: List<u8> = []
   loop {
     invariant reads.input.name == name
     invariant counts.is_after(old counts, sorter.bins_for(reads.taken))
-      and kept == unassigned_among(sorter, reads.taken)
+      and unassigned == unassigned_among(sorter, reads.taken)
     invariant every contents: List<u8> {
       if io.holds(name, contents) { reads.is_reading(contents) }
     }
@@ -46,17 +46,17 @@ pub fn sort(
     for _job, sorted in sort_jobs(sorter, reads.first(count)) {
       invariant done == reads.taken + found[..job_start(found, _job)]
       invariant counts.is_after(old counts, sorter.bins_for(done))
-        and kept == unassigned_among(sorter, done)
+        and unassigned == unassigned_among(sorter, done)
 
       tally.count(edit counts, sorted.bins)
-      keep_unassigned(sorted.unassigned)
-      spec kept += sorted.unassigned
+      add_unassigned(sorted.unassigned)
+      spec unassigned += sorted.unassigned
       proof sorting_goes_in_parts(sorter, done, job_reads(found, _job))
       spec done += job_reads(found, _job)
     }
 
     prove done == reads.taken + found
-    if reads.next is :end { return proof_only(kept) }
+    if reads.next is :end { return proof_only(unassigned) }
     if count > 0 { reads.advance(count) }
   }
 }

@@ -47,7 +47,7 @@ done
 # The unassigned reads are the ones that were counted so, unchanged and in order.
 "$PROGRAM" sort tags.tsv rest.fastq --rescue 1 | awk 'NR > 1 && $3 > 0' > again.tsv
 tail -n 2 counts.tsv | diff - again.tsv
-awk 'NR == FNR { if (FNR % 4 == 1) kept[$0]; next } FNR % 4 == 1 { show = $0 in kept } show' \
+awk 'NR == FNR { if (FNR % 4 == 1) rest[$0]; next } FNR % 4 == 1 { show = $0 in rest } show' \
   rest.fastq reads.fastq | cmp - rest.fastq
 
 if "$PROGRAM" sort tags.tsv -u reads.fastq < reads.fastq 2> err; then die "an input was replaced"; fi

@@ -44,7 +44,7 @@ for last in "$unassigned" "$assigned" "$unassigned\n$assigned" "$assigned\n$unas
   done
 done
 
-# These are sorted in several pieces, of which the last has no unassigned read, or the only one.
+# These are sorted in several buffers, of which the last has no unassigned read, or the only one.
 "$PROGRAM" simulate tags --reads 10000 --edits 0 > many
 split="" ending="" last=many
 { printf "$unassigned\n"; cat many; printf "$assigned"; } > reads

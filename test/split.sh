@@ -7,7 +7,7 @@ set -eu
 ulimit -n 1024
 umask 022
 
-# A mate is its read three times over, so that the two inputs' pieces end in different places.
+# A mate is its read three times over, so that the two inputs' buffers end in different places.
 "$PROGRAM" design --count 10000 --length 20 -o tags
 "$PROGRAM" simulate tags --reads 200000 --edits 0 --tail 30 > reads
 awk '{ print NR % 2 ? $0 : $0 $0 $0 }' reads > mates

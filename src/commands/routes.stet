@@ -78,7 +78,7 @@ fn make_folder(
   take file: io.File?,
   take mates_file: io.File?,
   place: Path,
-  keep_unassigned: fn([u8]) fails io.Error,
+  add_unassigned: fn([u8]) fails io.Error,
 ) -> Counts {
   proved require samples.set.tags == sorter.tags()
 
@@ -86,7 +86,7 @@ fn make_folder(
   if take mates_file is some(opened) {
     var mates = Feed.new(opened.into_reader(), :in_step)
     (Split { counts, spool, .. }, mates_spool) =
-      split.sort_pairs(sorter, samples.set.tags, edit reads, edit mates, place, keep_unassigned)
+      split.sort_pairs(sorter, samples.set.tags, edit reads, edit mates, place, add_unassigned)
     files: List<Files> = [
       Files { ending: "_R1.fastq", spool },
       Files { ending: "_R2.fastq", spool: mates_spool },
@@ -96,7 +96,7 @@ fn make_folder(
   }
 
   Split { counts, spool, .. } =
-    split.sort_reads(sorter, samples.set.tags, edit reads, place, keep_unassigned)
+    split.sort_reads(sorter, samples.set.tags, edit reads, place, add_unassigned)
   folder.save(place, samples.names, [Files { ending: ".fastq", spool }])
   counts
 }

@@ -54,7 +54,7 @@ test "a rescue goes by the whole of a long tag" with scenarios {
   })
 }
 
-test "reads that are longer than a piece are counted once" with scenarios {
+test "reads that are longer than a buffer are counted once" with scenarios {
   tail = "A".repeat(buffer_bytes)
   with_tool(() => {
     reads = fastq_of([junk, "CGACTATG" + tail, junk + tail, "TCGATACG"])
@@ -142,8 +142,8 @@ test "after a bad record, there are no counts and no file" with scenarios {
   })
 }
 
-test "after a bad record in a later section or piece, the old file is left" with scenarios {
-  reads = large_file().repeat(2) + "AC\n"  // A reader may buffer a little more than a piece.
+test "after a bad record in a later section or buffer, the old file is left" with scenarios {
+  reads = large_file().repeat(2) + "AC\n"  // A reader may buffer a little more than it's asked to.
   source = each("tags large", "tags")
   with_tool(() => {
     write_file("large", reads)

@@ -1,4 +1,4 @@
-// Why the records that are found in a piece of the input are the reads that the whole input has.
+// Why the records that are found in a buffer of the input are the reads that the whole input has.
 part of fastq
 
 spec fn is_blank(bytes: [u8], start: Int, end: Int) -> Bool {
