@@ -35,23 +35,7 @@ pub spec fn distance(tag: [u8], sequence: [u8]) -> Int {
 // How far apart two tags are, given that either may borrow letters from what follows it.
 pub spec fn separation(a: [u8], b: [u8]) -> Int { min(distance(a, b), distance(b, a)) }
 
-// If two tags are more than twice the promised edits apart, a read of one with no more than that
-// many slips is within the promise of its own tag, and outside the other's.
-pub proof fn separated_tags_survive_slips(
-  tag: [u8],
-  other: [u8],
-  promised: Size,
-  slips: [Slip],
-  tail: [u8],
-) {
-  require separation(tag, other) > 2 * promised, slips.size <= promised
-  claim distance(tag, damaged(tag, slips) + tail) <= promised
-  claim distance(other, damaged(tag, slips) + tail) > promised
-
-  slips_bound_distance(tag, slips, tail)
-  triangle(tag, other, damaged(tag, slips) + tail)
-}
-
+// No sequence is near to both of two tags that are far apart.
 pub proof fn triangle(a: [u8], b: [u8], sequence: [u8]) {
   decreases a.size + b.size + sequence.size
   claim separation(a, b) <= distance(a, sequence) + distance(b, sequence)

@@ -91,20 +91,3 @@ pub proof fn near_tag_wins(
 
   meaning_of_bin(tags, reach, letters)
 }
-
-// `part` may stand in for `whole` if it's never nearer to a tag, and is just as near within reach.
-pub proof fn only_near_tags_count(tags: [List<u8>], reach: Int, part: [u8], whole: [u8]) {
-  require every tag in tags {
-    distance(tag, whole) == distance(tag, part)
-      or reach < distance(tag, whole) <= distance(tag, part)
-  }
-
-  claim right_bin(tags, reach, part) == right_bin(tags, reach, whole)
-}
-
-// Once a tag is within reach, reaching further changes nothing.
-pub proof fn further_reach_is_idle(tags: [List<u8>], reach: Int, further: Int, letters: [u8]) {
-  require reach <= further, not is_out_of_reach(tags, reach, letters)
-  claim right_bin(tags, further, letters) == right_bin(tags, reach, letters)
-  claim right_bin(tags, further, letters) != unmatched_bin
-}
