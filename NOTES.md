@@ -8,8 +8,8 @@
 5. The file of unassigned reads has exactly the reads that went to no sample, unchanged and in order.
 6. However a run ends, the folder that it makes is complete or absent.
 7. A set that `design --keep` writes begins with all of FILE's samples, in order, with their names and tags unchanged.
-8. No value given to an option is silently replaced by a later one.
-9. A read is never paired with itself by giving one file as both inputs.
+8. No value given to an option is silently replaced by a later one. A repeat is refused in any spelling, even if the values agree.
+9. A read is never paired with itself by giving one file as both inputs, by any path, link or redirection.
 
 ## Other rules
 Tag files:
@@ -20,7 +20,7 @@ Tag files:
 Designing and simulating:
 - The same options and seed give the same output. A larger `--count` begins with the tags that a smaller one gave.
 - `design` tries the seed's words from the start, and gives up after 16,777,216 refused words in a row, or once it has tried every word. A word that's a kept tag ends such a row. On giving up it says how many tags it found, the kept ones included.
-- If a setting doesn't suit the kept tags, the first sample that breaks it is named.
+- With `--keep`, `--count` and `--seed` have their usual defaults. If a setting doesn't suit the kept tags, the first sample that breaks it is named.
 - `--min-gc` above `--max-gc` is a wrong option (exit code 2), unless one of them comes from the kept file. Then it's a setting that the kept tags break (1).
 - When new samples are numbered, `S3` and `S03` are different names.
 - A simulated edit may undo an earlier one, so a read can be nearer to its tag than its header says.

@@ -20,7 +20,8 @@ pub spec fn damaged(tag: [u8], slips: [Slip]) -> [u8] {
 }
 
 // The fewest edits that turn the tag into some beginning of the sequence. It differs from the usual
-// edit distance only in that whatever follows the tag is free.
+// edit distance only in that whatever follows the tag is free. The usual one would be too hopeful,
+// since a dropped letter pulls the next one into the tag's place.
 pub spec fn distance(tag: [u8], sequence: [u8]) -> Int {
   decreases tag.size + sequence.size
   claim 0 <= result <= tag.size
