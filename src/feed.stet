@@ -19,6 +19,7 @@ pub type Next = unread | end | bad(Fault)
 pub unique type Feed {
   pub readonly input: io.Reader,
   ready: Records = Records {},  // These are in the input's buffer.
+  used: Size = 0,               // Where they end, with any blank lines that follow them.
   pub readonly next: Next = :unread,
   pub readonly taken: ProofOnly<List<Read>> = proof_only([]),
   pace: Pace,
@@ -64,7 +65,11 @@ pub fn Feed.new(take input: io.Reader, pace: Pace) -> Feed {
 }
 
 pub spec fn Feed.is_new(self) -> Bool {
-  @input.position() == 0 and @taken == [] and @ready.places.size == 0 and @next is :unread
+  @input.position() == 0
+    and @taken == []
+    and @ready.places.size == 0
+    and @used == 0
+    and @next is :unread
 }
 
 pub fn Feed.count(self) -> Size { @ready.places.size }
@@ -88,7 +93,15 @@ pub fn Feed.first(self, count: Size) -> Parsed {
 pub spec fn Feed.is_reading(self, contents: [u8]) -> Bool {
   reads_from(contents, 0) == @taken + reads_from(contents, @input.position())
     and come_next(contents, @input.position(), @input.buffered(), @ready.places)
+    and (@next is not :unread or @rest_follows(contents))
     and (@next is not :end or reads_from(contents, @input.position()) == @reads())
+}
+
+// The reads that aren't ready begin after the bytes that were used.
+spec fn Feed.rest_follows(self, contents: [u8]) -> Bool {
+  end = @input.position() + @used
+  end <= contents.size
+    and reads_from(contents, @input.position()) == @reads() + reads_from(contents, end)
 }
 
 // However many of the records are taken, the rest of the reads begin where those end.
@@ -142,8 +155,8 @@ pub fn Feed.refill(edit self) {
   // Records that aren't taken have to be found again, so in step a large buffer isn't split whole.
   stop = if @pace is :in_step { buffer_bytes } else { @input.buffered().size }
   (used, next) = find_records(@input.buffered(), stop, is_last, edit @ready)
-  (@next, @last_turn) = (next, :took_none(wait.patience))
-  if @obstacle() is some(:unread) { @input.skip(used) }
+  (@used, @next, @last_turn) = (used, next, :took_none(wait.patience))
+  if @obstacle() is some(:unread) { @skip(used) }
 }
 
 // A long record doubles the buffer, until it fits. In bulk, all that's left in the buffer is the
@@ -214,7 +227,24 @@ pub fn Feed.advance(edit self, count: Size) {
   @taken = proof_only(@taken + @reads()[..count])
   end = @ready.places[count - 1].end
   @last_turn = if count < @count() { :took_some } else { :took_all }
+  @skip(end)
+}
+
+// Moves past all of the records that are ready, and the blank lines after them.
+pub fn Feed.advance_all(edit self) {
+  proved require @next is :unread
+  claim @taken == old @taken + (old self).reads() and @input.name == old @input.name
+  claim every contents: List<u8> {
+    if (old self).is_reading(contents) { @is_reading(contents) }
+  }
+
+  @taken = proof_only(@taken + @reads())
+  @last_turn = :took_all
+  @skip(@used)
+}
+
+inline fn Feed.skip(edit self, bytes: Size) {
   @ready.clear()
-  @input.skip(end)
-  @next = :unread
+  @input.skip(bytes)
+  (@used, @next) = (0, :unread)
 }

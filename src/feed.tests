@@ -36,6 +36,16 @@ test "more than a buffer of blank lines isn't taken for the end" {
   expect texts.size == 2 and next is :end
 }
 
+test "taking all of the records leaves just the start of the next one" {
+  blanks = "\n".repeat(buffer_bytes / 2)
+  io.save("reads", "@a\nA\n+\nI\n{blanks}@b\n{"A".repeat(buffer_bytes)}")
+  var feed = Feed.new(io.reader("reads"), :in_bulk)
+  feed.refill()
+  expect feed.count() == 1
+  feed.advance_all()
+  expect feed.input.buffered().starts_with("@b\n")
+}
+
 test "a refill asks for little while records are taken, and waits ever longer while none are" {
   expect Turn.took_some.next_wait(70, 900) == Wait { bytes: 0, patience: 1ms }
   expect Turn.took_all.next_wait(70, 900) == Wait { bytes: 71, patience: 1ms }

@@ -57,7 +57,7 @@ pub fn sort(
 
     prove done == reads.taken + found
     if reads.next is :end { return proof_only(unassigned) }
-    if count > 0 { reads.advance(count) }
+    reads.advance_all()
   }
 }
 
