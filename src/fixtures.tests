@@ -14,6 +14,9 @@ pub const usual_rules = "# length=12 edits=2 min-gc=40 max-gc=60 max-letter=40 m
 pub const usual_tag_file =
   tag_file_of(usual_rules, ["CGAATCGAGTAT", "TCCGGTGTAAGT", "CCAGAACGTTGA"])
 
+// The first two of those, renamed.
+pub const organs = "liver\tCGAATCGAGTAT\nlung\tTCCGGTGTAAGT\n"
+
 // Its samples are S1, S2 and so on.
 pub fn tag_file_of(rules: Str, tags: [Str]) -> Text {
   var text = copy rules

@@ -1,10 +1,8 @@
 // These tests run `design`, with and without `--keep`.
 import server/scenarios { CommandResult, read_file, run_command, write_file }
-import /src/fixtures { short_tag_file, usual_rules }
+import /src/fixtures { organs, short_tag_file, usual_rules }
 import /src/model { is_balanced, most_repeats, plain_separation }
 import ./tool { expect_refusal, with_tool }
-
-const organs = "liver\tCGAATCGAGTAT\nlung\tTCCGGTGTAAGT\n"
 
 fn grow(kept: Str, options: Str) -> CommandResult {
   write_file("kept", kept)
@@ -18,6 +16,16 @@ test "design prints its tags, or saves them" with scenarios {
     expect run_command("{command} -o new") == CommandResult {}
     expect read_file("new") == short_tag_file
     expect run_command("{command} --seed 2").stdout != short_tag_file
+  })
+}
+
+test "a seed always gives the same tags" with scenarios {
+  limits = "--min-gc 50 --max-gc 50 --max-letter 30 --max-repeat 1"
+  stdout = "# length=10 edits=1 min-gc=50 max-gc=50 max-letter=30 max-repeat=1\n"
+    + "S1\tCATCTGTAGC\nS2\tTAGCGTCGAT\nS3\tCTAGTACAGC\nS4\tCTGTCGATAG\nS5\tCGATGTAGCT\n"
+  with_tool(() => {
+    expect run_command("design --count 5 --length 10 --edits 1 {limits} --seed 3")
+      == CommandResult { stdout }
   })
 }
 

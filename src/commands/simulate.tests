@@ -15,6 +15,17 @@ test "simulate gives the same reads for the same seed" with scenarios {
   })
 }
 
+test "a seed's reads don't change from release to release" with scenarios {
+  stdout = "@1 sample=S1 edits=1\nCCACTATGACTAA\n+\nIIIIIIIIIIIII\n"
+    + "@2 sample=S1 edits=1\nCACTATGGGTTT\n+\nIIIIIIIIIIII\n"
+    + "@3 sample=S3 edits=1\nTGATCAACCTGTA\n+\nIIIIIIIIIIIII\n"
+    + "@4 sample=S3 edits=1\nTGCTCAGACGTGAT\n+\nIIIIIIIIIIIIII\n"
+  with_tool(() => {
+    expect run_command("simulate tags --reads 4 --edits 1 --tail 5 --seed 2")
+      == CommandResult { stdout }
+  })
+}
+
 test "each of simulate's options reaches its plan" with scenarios {
   (option, damage) = each(
     ("--edits 3", Damage.exactly(3)),

@@ -3,7 +3,8 @@ import random
 import server/scenarios { CommandResult, check_all_or_nothing, read_file, run_command, write_file }
 import /src/feed { buffer_bytes }
 import /src/fixtures {
-  fastq_of, junk, mixed_reads, short_rules, short_tag_file, short_tags, tied, worn,
+  fastq_of, junk, mixed_reads, organs, short_rules, short_tag_file, short_tags, tied, usual_rules,
+  worn,
 }
 import /src/model { plain_row, random_word, with_edits }
 import ./tool { counts_of, numbers_in, with_tool }
@@ -30,10 +31,27 @@ test "a tag file may begin with a byte-order mark" with scenarios {
   })
 }
 
+test "a # doesn't comment a sample out" with scenarios {
+  with_tool(() => {
+    write_file("tags", short_tag_file.replace("S2", "#S2"))
+    expect run_command("sort tags", input: "")
+      == CommandResult { stdout: counts_of([0, 0, 0], 0, 0).stdout.replace("S2", "#S2") }
+  })
+}
+
 test "a rescue takes a read with one nearest tag, and leaves a tie" with scenarios {
   with_tool(() => {
     expect run_command("sort tags reads --rescue 1 -u rest") == counts_of([3, 1, 2], 1, 1)
     expect read_file("rest") == fastq_of([tied, junk])
+  })
+}
+
+test "a deep rescue takes reads that end inside their tags" with scenarios {
+  reads = fastq_of(["CGAANC", "TCCG", "CGAAT", "TCCGG", ""])
+  with_tool(() => {
+    write_file("tags", usual_rules + organs)
+    expect numbers_in(run_command("sort tags --rescue 5 -u rest", input: reads)) == "1 1 1 2"
+    expect read_file("rest") == fastq_of(["TCCG", "CGAAT", ""])
   })
 }
 
