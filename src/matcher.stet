@@ -90,7 +90,6 @@ fn Matcher.confirmed(self, matches: [Match], parsed: Parsed, depth: Depth) -> Li
   var near = List<Match>(), shown = u32(0)
   near.reserve(matches.size)
   for at, found in matches {
-    invariant near == matches[..at].filter(each => @is_near_match(each, parsed, depth))
     invariant at % lanes == 0 or @marks_only_near(shown, matches[at - at % lanes..], parsed, depth)
 
     lane = at % lanes

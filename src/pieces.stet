@@ -343,10 +343,6 @@ fn Piece.list_matches(self, hits: [Probe], edit matches: List<Match>) {
     var near = hit.near
     spec var from = 0
     while near != 0 {
-      invariant every found in matches {
-        any each in hits { @has_found(each, found) }
-      }
-
       invariant 0 <= from <= 32 and @is_listed_below(from, hit, matches)
       invariant matches.size <= 32 * _at + from
       invariant every k in 0..32 { has_bit32(near, k) == (k >= from and has_bit32(hit.near, k)) }

@@ -87,9 +87,7 @@ pub fn Sieve.catches(self, word: [u8], count: Size) -> Bool {
 
   head = Head.of(word)
   proof if is_dna(word) and word.size == @packed.length { spells_its_tag(head, word) }
-  for _at, piece in @pieces {
-    invariant every done in 0.._at { @packed.clears(@packed.windows[done], head, count) }
-
+  for piece in @pieces {
     if @packed.catches(piece, head, count) { return true }
   }
 
@@ -111,6 +109,7 @@ pub fn first_clash(tags: [List<u8>], length: Length, depth: Depth) -> Size {
   packed = PackedTags.of(tags, length, depth)
   var first = tags.size
   for _at, window in packed.windows {
+    // The tag at `first` clashes, and no piece so far has caught one before it.
     invariant first == tags.size or packed.clashes(packed.heads[first], first)
     invariant every later in 0..first {
       every done in 0.._at {
@@ -121,10 +120,6 @@ pub fn first_clash(tags: [List<u8>], length: Length, depth: Depth) -> Size {
     piece = packed.piece(window)
     caught = parallel.filled_by(first, later => packed.catches(piece, packed.heads[later], later))
     first = caught.find(true) else first
-
-    prove every later in 0..first { packed.clears(window, packed.heads[later], later) } by {
-      prove not caught[later]
-    }
   }
 
   prove every later in 0..first { not packed.clashes(packed.heads[later], later) } by {

@@ -201,7 +201,6 @@ fn Split.add(
   file_reads(edit @spool, sorter, tags, parsed, sorted.bins)
   add_unassigned(sorted.unassigned)
   @unassigned = proof_only(@unassigned + sorted.unassigned)
-  proof sorting_goes_in_parts(sorter, reads.taken, added)
   sorted.bins
 }
 

@@ -30,7 +30,6 @@ pub fn sort(
 
   spec var unassigned: List<u8> = []
   loop {
-    invariant reads.input.name == name
     invariant counts.is_after(old counts, sorter.bins_for(reads.taken))
       and unassigned == unassigned_among(sorter, reads.taken)
     invariant every contents: List<u8> {

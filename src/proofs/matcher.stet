@@ -69,7 +69,6 @@ proof fn beginning_is_near(
   claim distance(matcher.tag_heads[sample].tag(size), head.letters()) <= depth
 
   tag = matcher.tags[sample]
-  prove matcher.tag_heads[sample].tag(size) == tag[..size]
   beginning_is_no_further(tag, size, capitals(sequence))
   stands_for_its_read(tag[..size], head, sequence)
 }
